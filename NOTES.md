@@ -1,0 +1,16 @@
+# Notes
+
+## Open questions
+SPEC.md is a short brief, so these are decisions that the owner may want to change.
+- **Who owns a frame while its handoff is pending?** The sender, until the recipient accepts. If the recipient dies first, the sender keeps the frame. If the sender dies or lets go first, the recipient owns it, and still finds it in its inbox.
+- **Who owns a frame that others are reading when its owner goes?** One of those readers, so a frame is never without an owner.
+- **Who knows that a client is dead?** The simulator, as an operating system would. A killed client writes nothing more, so the region itself can't tell.
+- **Do calls overlap?** No. They take turns, as under a lock that's released when its holder dies, so at most one operation is ever unfinished.
+
+## Rules that must always hold
+1. A frame that a living client holds is never reclaimed, and its bytes are never given to anyone else.
+2. Every frame has exactly one owner, wherever a handoff is interrupted.
+3. An interrupted operation happens completely or not at all.
+4. Repair takes a fixed small number of writes, however large the heap is.
+5. Repair and sweeping can themselves be interrupted and repeated, with the same outcome.
+6. After a sweep, the dead hold nothing, and every byte of the region is accounted for once.
