@@ -1,0 +1,66 @@
+// With only a few words, an intent often writes one of them twice.
+const word_count = 6
+
+type Word = Int where 0 <= it < word_count
+type Writes = List<(Word, u32)> where it.size <= max_intent_writes
+type Stop = Int where 0 <= it <= max_intent_writes + 1
+
+fn new_memory() -> Memory { Memory.new((record_words + word_count) * 4) }
+
+fn intent_of(writes: [(Word, u32)]) -> Intent {
+  var intent = Intent.new()
+  for (word, value) in writes { intent.set(record_words + word, value) }
+  intent
+}
+
+fn Memory.words(self) -> List<u32> { List.filled_by(word_count, i => @word(record_words + i)) }
+
+fn after_writes(take words: List<u32>, writes: [(Word, u32)]) -> List<u32> {
+  for (word, value) in writes { words[word] = value }
+  words
+}
+
+test "a plan reads its own writes, and changes nothing" (first: Writes, second: Writes) {
+  var memory = new_memory()
+  memory.commit(intent_of(first))
+  planned =
+    List.filled_by(word_count, i => memory.planned_word(intent_of(second), record_words + i))
+  expect memory.words() == after_writes(List.filled(word_count, u32(0)), first)
+  expect planned == after_writes(memory.words(), second)
+}
+
+test "a commit is all or nothing, however often it and its repair are stopped" (
+  first: Writes,
+  second: Writes,
+  repair_stops: List<Stop>,
+) {
+  for stop in 0..=2 * max_intent_writes + 2 {
+    var memory = new_memory()
+    memory.commit(intent_of(first))  // This leaves stale entries in the record.
+    before = memory.words()
+    memory.stop_after(stop)
+    memory.commit(intent_of(second)) catch _ {}
+    for repair_stop in repair_stops {
+      memory.stop_after(repair_stop)
+      memory.repair() catch _ {}
+    }
+
+    memory.stop_after(none)
+    memory.repair()
+    writes_to_commit = if second.size == 1 { 1 } else { second.size + 1 }
+    expect memory.words()
+      == if stop < writes_to_commit { before } else { after_writes(before, second) }
+    expect not memory.needs_repair()
+  }
+}
+
+test "repairing the longest intent takes 17 writes, and repairing again takes none" {
+  var memory = new_memory()
+  memory.stop_after(17)
+  expect memory.commit(intent_of(List.filled(16, (Word(0), u32(7))))) fails Stopped {}
+  expect memory.writes == 17 and memory.needs_repair()
+  memory.repair()
+  expect memory.writes == 17 + 17 and memory.words()[0] == 7
+  memory.repair()
+  expect memory.writes == 17 + 17
+}
