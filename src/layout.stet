@@ -1,0 +1,113 @@
+// Where everything is in the region. In order, it has:
+//
+//   the intent record
+//   a seat for each client
+//   a bit for each size class, which is set if the class has a free run
+//   the head of each size class's list of free runs
+//   a record for each page
+//   the pages, starting at a multiple of the page size
+//
+// No bookkeeping is kept in the pages, so nothing that a client puts in a frame can damage the
+// heap.
+import ./journal { Address, record_words }
+
+// A frame's unused bytes, which are at most a page, are counted in one word.
+pub type PageSize = Int where 1 <= it <= 1 << 31 and it.is_power_of_two()
+
+// A frame's owner and recipient share one word, and 0 stands for nobody.
+pub type ClientCount = Int where 1 <= it <= 0xffff
+
+// A client's position in the table of seats.
+pub type Seat = Int where 0 <= it < 0xffff
+
+pub type SizeProblem = too_small | too_many_pages
+
+SizeProblem is Shown {
+  fn text(self) -> Text {
+    match self {
+      :too_small => "the region is too small for its bookkeeping and one page"
+      :too_many_pages => "the region's bookkeeping would exceed 16 GiB, so raise page_size"
+    }
+  }
+}
+
+// A list's head, like each of its members, starts with the next and previous links.
+const link_words = 2
+
+// A seat has the head of its inbox, and then a word that says whether it's taken.
+const seat_words = link_words + 1
+
+// The words of a page's record that follow its links. Only the first page of a run uses them,
+// except that every page remembers its generation.
+pub table Field   | offset: Size {
+  pages           | 2  // The length of the run.
+  run_before      | 3  // The address of the run that ends where this one starts.
+  parties         | 4  // The owner and the recipient. It's 0 unless a frame starts here.
+  padding         | 5  // The bytes at the end of the last page that aren't part of the frame.
+  generation_low  | 6  // These two count the frames that have started at this page.
+  generation_high | 7
+  readers         | 8  // A bit for each seat, in as many words as that takes.
+}
+
+pub type Layout {
+  pub readonly page_size: PageSize,
+  pub readonly seats: ClientCount,
+  pub readonly classes: Size,
+  pub readonly pages: Size,
+  pub readonly reader_words: Size,
+  pub readonly words_per_record: Size,
+  pub readonly class_bits: Address,
+  free_lists: Address,
+  // The page records are at the addresses from first_record up to records_end.
+  pub readonly first_record: Address,
+  pub readonly records_end: Address,
+  // This one is in bytes.
+  pub readonly pages_offset: Size,
+}
+
+// Fits as many pages as it can into a region of this many bytes.
+pub fn Layout.new(size: Size, page_size: PageSize, seats: ClientCount) -> Layout fails SizeProblem {
+  reader_words = seats.ceil_div(32)
+  words_per_record = Field.readers.offset + reader_words
+  classes = size_class(size / page_size) + 1
+  class_bits = record_words + seats * seat_words
+  free_lists = class_bits + classes.ceil_div(32)
+  first_record = free_lists + classes * link_words
+
+  // The pages have to be aligned, so a part of a page at the region's end can't be used.
+  pages = (size.round_down(page_size) - first_record * 4) / (page_size + words_per_record * 4)
+  if pages < 1 { fail :too_small }
+  records_end = Address.of(first_record + pages * words_per_record) else fail :too_many_pages
+  Layout {
+    page_size,
+    seats,
+    classes,
+    pages,
+    reader_words,
+    words_per_record,
+    class_bits,
+    free_lists,
+    first_record,
+    records_end,
+    pages_offset: (records_end * 4).round_up(page_size),
+  }
+}
+
+pub fn inbox(seat: Seat) -> Address { record_words + seat * seat_words }
+
+pub fn taken_flag(seat: Seat) -> Address { inbox(seat) + link_words }
+
+pub fn Layout.free_list(self, class: Size) -> Address { @free_lists + class * link_words }
+
+pub fn Layout.record_of(self, page: Size) -> Address { @first_record + page * @words_per_record }
+
+pub fn Layout.page_of(self, record: Address) -> Size {
+  (record - @first_record) / @words_per_record
+}
+
+// Free runs are listed by length. Each length up to 15 has a class of its own, and after that
+// there are eight classes for each doubling.
+pub fn size_class(pages: Size) -> Size {
+  dropped_bits = max(pages.bit_width() - 4, 0)
+  dropped_bits * 8 + (pages >> dropped_bits)
+}
