@@ -28,7 +28,8 @@ pub data Stopped {}
 
 // Each entry has an address in its high half and a value in its low half, so that recording it
 // takes one write.
-pub type Intent { entries: [u64; max_intent_writes], size: Size } where size <= max_intent_writes
+pub type Intent { entries: [u64; max_intent_writes], pub readonly size: Size }
+  where size <= max_intent_writes
 
 pub fn Intent.new() -> Intent { Intent { entries: [0; max_intent_writes], size: 0 } }
 

@@ -1,0 +1,80 @@
+import random
+
+// The smallest region that has this many pages of one byte.
+fn region_of(pages: Size) -> Region {
+  var size = pages * 37 + 400
+  while Layout.new(size, 1, 2).pages > pages { size -= 1 }
+  while Layout.new(size, 1, 2).pages < pages { size += 1 }
+  Region.new(size, Layout.new(size, 1, 2))
+}
+
+// Takes a run, and returns its first page.
+fn Region.take_pages(edit self, pages: Size) -> Size? {
+  var intent = Intent.new()
+  run = try @take_run(edit intent, pages)
+  expect intent.size <= 12
+  set_field(edit intent, run, :parties, 1)
+  @memory.commit(intent)
+  @layout.page_of(run)
+}
+
+fn Region.free_pages(edit self, page: Size) {
+  var intent = Intent.new()
+  @free_run(edit intent, @layout.record_of(page))
+  expect intent.size <= 14
+  @memory.commit(intent)
+}
+
+test "a freed run merges with both of its neighbors" {
+  var region = region_of(30)
+  expect [0, 1, 2].map(_ => region.take_pages(10)) == [20, 10, 0]
+  region.free_pages(0)
+  region.free_pages(20)
+  expect region.take_pages(11) is none
+  region.free_pages(10)
+  expect region.take_pages(30) == 0
+}
+
+test "a run that fits is found behind a shorter one of the same class" {
+  var region = region_of(35)
+  expect [17, 1, 16, 1].map(pages => region.take_pages(pages)) == [18, 17, 1, 0]
+  region.free_pages(18)
+  region.free_pages(1)
+  expect region.take_pages(17) == 18
+}
+
+fn longest_gap(is_used: [Bool]) -> Int {
+  var longest = 0, gap = 0
+  for used in is_used {
+    gap = if used { 0 } else { gap + 1 }
+    longest = max(longest, gap)
+  }
+
+  longest
+}
+
+test "runs never overlap, and one is refused only if no gap is long enough" (seed: u32) {
+  var rng = random.new(seed), region = region_of(400)
+  var is_used = List.filled(400, false), runs = List<(Size, Size)>()
+  for _ in 0..300 {
+    if runs.size > 0 and rng.chance(0.45) {
+      (page, pages) = runs.swap_remove(rng.below(runs.size))
+      region.free_pages(page)
+      is_used[page..page + pages].fill(false)
+      continue
+    }
+
+    pages = 1 + rng.below(1 << rng.below(8))
+    page = region.take_pages(pages) else {
+      expect longest_gap(is_used) < pages
+      continue
+    }
+
+    expect not is_used[page..page + pages].has(true)
+    is_used[page..page + pages].fill(true)
+    runs.push((page, pages))
+  }
+
+  for (page, _) in runs { region.free_pages(page) }
+  expect region.take_pages(400) == 0
+}
