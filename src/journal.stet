@@ -11,6 +11,8 @@
 // Repair is stages 3 and 4 again. The record holds final values, and not differences, so it doesn't
 // matter how many of the writes were already made, or how often.
 
+import hint
+
 // The position of a word in the region, counted in words.
 pub type Address = Int where 0 <= it < 1 << 32
 
@@ -60,7 +62,21 @@ pub fn Memory.new(size: Size) -> Memory {
 // Lets this many more writes through, and stops the one after them. With none, it stops nothing.
 pub fn Memory.stop_after(edit self, writes: Size?) { @stop_at = writes.map(n => @writes + n) }
 
-pub fn Memory.word(self, address: Address) -> u32 { @bytes.load_le32(address * 4) }
+// The value that a word has, or will have after repair. So a reader never sees half of an
+// operation, and doesn't have to repair anything first.
+pub fn Memory.word(self, address: Address) -> u32 {
+  if @needs_repair() { @word_after_repair(address) } else { @load(address) }
+}
+
+fn Memory.word_after_repair(self, address: Address) -> u32 {
+  hint.no_inline()
+  for index in reverse 0..Int(@load(count_address)) {
+    entry = @recorded_entry(index)
+    if address_of(entry) == address { return value_of(entry) }
+  }
+
+  @load(address)
+}
 
 // The value that a word would have if the intent were committed.
 pub fn Memory.planned_word(self, intent: Intent, address: Address) -> u32 {
@@ -71,7 +87,14 @@ pub fn Memory.planned_word(self, intent: Intent, address: Address) -> u32 {
   @word(address)
 }
 
-pub fn Memory.needs_repair(self) -> Bool { @word(count_address) != 0 }
+// A frame's contents. They aren't bookkeeping, so writes to them aren't recorded or counted.
+pub fn Memory.contents(self, offset: Size, size: Size) -> edit [u8] {
+  require offset >= record_words * 4
+
+  @bytes[offset..offset + size]
+}
+
+pub fn Memory.needs_repair(self) -> Bool { @load(count_address) != 0 }
 
 pub fn Memory.commit(edit self, intent: Intent) fails Stopped {
   require not @needs_repair()
@@ -90,14 +113,18 @@ pub fn Memory.commit(edit self, intent: Intent) fails Stopped {
 
 // Finishes the operation in the intent record, if there is one.
 pub fn Memory.repair(edit self) fails Stopped {
-  count = Int(@word(count_address))
+  count = Int(@load(count_address))
   if count == 0 { return }
-  for index in 0..count {
-    @apply(@bytes.load_le64(first_entry_offset + index * entry_size))
-  }
+  for index in 0..count { @apply(@recorded_entry(index)) }
 
   @store(count_address, 0)
 }
+
+fn Memory.recorded_entry(self, index: Size) -> u64 {
+  @bytes.load_le64(first_entry_offset + index * entry_size)
+}
+
+fn Memory.load(self, address: Address) -> u32 { @bytes.load_le32(address * 4) }
 
 fn Memory.apply(edit self, entry: u64) fails Stopped { @store(address_of(entry), value_of(entry)) }
 

@@ -40,6 +40,7 @@ test "a commit is all or nothing, however often it and its repair are stopped" (
     before = memory.words()
     memory.stop_after(stop)
     memory.commit(intent_of(second)) catch _ {}
+    seen_before_repair = memory.words()
     for repair_stop in repair_stops {
       memory.stop_after(repair_stop)
       memory.repair() catch _ {}
@@ -50,7 +51,7 @@ test "a commit is all or nothing, however often it and its repair are stopped" (
     writes_to_commit = if second.size == 1 { 1 } else { second.size + 1 }
     expect memory.words()
       == if stop < writes_to_commit { before } else { after_writes(before, second) }
-    expect not memory.needs_repair()
+    expect memory.words() == seen_before_repair and not memory.needs_repair()
   }
 }
 

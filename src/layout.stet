@@ -105,6 +105,9 @@ pub fn Layout.page_of(self, record: Address) -> Size {
   (record - @first_record) / @words_per_record
 }
 
+// Where a page starts in the region, in bytes.
+pub fn Layout.offset_of(self, page: Size) -> Size { @pages_offset + page * @page_size }
+
 // Free runs are listed by length. Each length up to 15 has a class of its own, and after that
 // there are eight classes for each doubling.
 pub fn size_class(pages: Size) -> Size {

@@ -1,9 +1,10 @@
 // The heap as it's kept in the shared region. Each operation reads the region, plans its writes in
 // one Intent and commits that, so an operation that's refused writes nothing.
 import ./journal { Address, Intent, Memory }
-import ./layout { Field, Layout, size_class }
+import ./layout { Field, Layout, Seat, size_class, taken_flag }
+import ./problem { Problem }
 
-part lists, runs
+part lists, runs, seats, frames
 
 pub type Region { pub memory: Memory, pub readonly layout: Layout }
 
@@ -20,4 +21,10 @@ fn Region.field(self, run: Address, field: Field) -> u32 { @memory.word(run + fi
 
 fn set_field(edit intent: Intent, run: Address, field: Field, value: Int) {
   intent.set(run + field.offset, u32(value))
+}
+
+fn Region.commit_word(edit self, address: Address, value: u32) {
+  var intent = Intent.new()
+  intent.set(address, value)
+  @memory.commit(intent)
 }

@@ -2,9 +2,8 @@ import random
 
 // The smallest region that has this many pages of one byte.
 fn region_of(pages: Size) -> Region {
-  var size = pages * 37 + 400
-  while Layout.new(size, 1, 2).pages > pages { size -= 1 }
-  while Layout.new(size, 1, 2).pages < pages { size += 1 }
+  var size = pages * 37
+  while (Layout.new(size, 1, 2).pages catch _ { 0 }) < pages { size += 1 }
   Region.new(size, Layout.new(size, 1, 2))
 }
 
@@ -77,4 +76,18 @@ test "runs never overlap, and one is refused only if no gap is long enough" (see
 
   for (page, _) in runs { region.free_pages(page) }
   expect region.take_pages(400) == 0
+}
+
+// No generated test would get this far, so it starts just short of the carry.
+test "a page's generation doesn't wrap after 2^32 frames" {
+  var region = region_of(1)
+  first = region.allocate(0, 1)
+  region.release(0, first)
+  region.commit_word(region.layout.first_record + Field.generation_low.offset, 0xffff_ffff)
+  for generation in [u64(1) << 32, (u64(1) << 32) + 1] {
+    frame = region.allocate(0, 1)
+    expect frame.generation == generation
+    expect region.release(0, first) fails :frame_gone
+    region.release(0, frame)
+  }
 }

@@ -1,0 +1,15 @@
+// Why a call failed. After `killed`, its operation has either happened completely or not at all.
+// After any of the others, it hasn't happened.
+pub table Problem | message: Str {
+  killed          | "the client was killed during this call"
+  client_gone     | "the client is no longer running"
+  no_seat         | "every seat has a living client, so raise max_clients"
+  no_room         | "no free run of pages is long enough"
+  frame_gone      | "the frame has been freed"
+  not_held        | "the client doesn't hold the frame"
+  not_owner       | "the client doesn't own the frame"
+}
+
+pub Problem is Shown {
+  fn text(self) -> Text { @message }
+}
