@@ -57,19 +57,48 @@ pub fn Heap.allocate(edit self, client: Client, size: Size) -> Frame fails Probl
   @region.allocate(client.seat, size) catch Stopped(_) { @die(client) }
 }
 
-// Lets go of a frame, and frees it.
+// Makes the client one of a frame's readers until it releases the frame, whoever owns it meanwhile.
+// Holds aren't counted, so a second one does nothing.
+pub fn Heap.hold(edit self, client: Client, frame: Frame) fails Problem {
+  @begin(client)
+  @region.hold(client.seat, frame) catch Stopped(_) { @die(client) }
+}
+
+// Lets go of a frame, both as its reader and as its owner. Ownership passes to the recipient of a
+// pending offer, or else to a reader. With neither, the frame is freed.
 pub fn Heap.release(edit self, client: Client, frame: Frame) fails Problem {
   @begin(client)
   @region.release(client.seat, frame) catch Stopped(_) { @die(client) }
 }
 
-// Lends a frame's bytes to a client that holds it.
+// Starts a handoff, by putting the frame in the recipient's inbox. The sender owns it until it's
+// accepted, and keeps it if the recipient dies first.
+pub fn Heap.offer(edit self, client: Client, frame: Frame, to: Client) fails Problem {
+  @begin(client)
+  if not @is_alive(to) { fail Problem.recipient_gone }
+  @region.offer(client.seat, frame, to.seat) catch Stopped(_) { @die(client) }
+}
+
+// Takes over the oldest frame in the client's inbox, if there is one.
+pub fn Heap.accept(edit self, client: Client) -> Frame? fails Problem {
+  @begin(client)
+  @region.accept(client.seat) catch Stopped(_) { @die(client) }
+}
+
+// Takes back an offer that hasn't been accepted.
+pub fn Heap.withdraw(edit self, client: Client, frame: Frame) fails Problem {
+  @begin(client)
+  @region.withdraw(client.seat, frame) catch Stopped(_) { @die(client) }
+}
+
+// Lends a frame's bytes to its owner or one of its readers.
 pub fn Heap.read(self, client: Client, frame: Frame) -> [u8] fails Problem {
   if not @is_alive(client) { fail Problem.client_gone }
   @region.readable(client.seat, frame)
 }
 
-// Lends a frame's bytes to its owner, to change in place.
+// Lends a frame's bytes to its owner, to change in place. It's refused while the frame is on offer
+// or has another reader, so that a frame never changes under anyone.
 pub fn Heap.write(edit self, client: Client, frame: Frame) -> edit [u8] fails Problem {
   @begin(client)
   @region.writable(client.seat, frame)

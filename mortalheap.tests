@@ -75,3 +75,72 @@ test "the next client finishes an allocation that was stopped halfway" {
   expect not heap.needs_repair()
   expect heap.allocate(survivor, room - 64) succeeds
 }
+
+test "a reader keeps a frame unchanged, and inherits it from its owner" {
+  var heap = small_heap()
+  camera = heap.join()
+  viewer = heap.join()
+  frame = heap.allocate(camera, 3)
+  heap.write(camera, frame).copy_from("M42")
+  heap.hold(viewer, frame)
+  expect heap.write(camera, frame) fails :being_read
+  expect heap.write(viewer, frame) fails :not_owner
+  heap.release(camera, frame)
+  expect heap.read(camera, frame) fails :not_held
+  expect heap.read(viewer, frame) == "M42".bytes
+  expect heap.write(viewer, frame) succeeds
+  heap.release(viewer, frame)
+  expect heap.hold(viewer, frame) fails :frame_gone
+}
+
+test "frames are accepted in the order that they were offered, unless they're withdrawn" {
+  var heap = small_heap()
+  camera = heap.join()
+  stacker = heap.join()
+  frames = [0, 1, 2].map(_ => heap.allocate(camera, 1))
+  for index in [2, 0, 1] { heap.offer(camera, frames[index], to: stacker) }
+  expect heap.write(camera, frames[0]) fails :on_offer
+  expect heap.offer(camera, frames[0], to: stacker) fails :on_offer
+  expect heap.read(stacker, frames[0]) fails :not_held
+  heap.withdraw(camera, frames[0])
+  expect heap.withdraw(camera, frames[0]) fails :not_on_offer
+  expect heap.accept(stacker) == frames[2]
+  expect heap.accept(stacker) == frames[1]
+  expect heap.accept(stacker) is none
+  expect heap.withdraw(camera, frames[1]) fails :not_owner
+  expect heap.read(camera, frames[1]) fails :not_held
+}
+
+test "an offer survives the release of the frame by its sender and by its recipient" {
+  var heap = small_heap()
+  camera = heap.join()
+  stacker = heap.join()
+  frame = heap.allocate(camera, 1)
+  heap.hold(stacker, frame)
+  heap.offer(camera, frame, to: stacker)
+  heap.release(camera, frame)
+  heap.release(stacker, frame)
+  expect heap.accept(stacker) == frame
+  expect heap.write(stacker, frame) succeeds
+}
+
+test "a sender that holds a frame can still read it after the handoff" {
+  var heap = small_heap()
+  camera = heap.join()
+  stacker = heap.join()
+  frame = heap.allocate(camera, 1)
+  heap.hold(camera, frame)
+  heap.offer(camera, frame, to: stacker)
+  expect heap.accept(stacker) == frame
+  heap.release(stacker, frame)
+  expect heap.read(camera, frame) succeeds
+}
+
+test "nothing can be offered to a dead client" {
+  var heap = small_heap()
+  camera = heap.join()
+  stacker = heap.join()
+  frame = heap.allocate(camera, 1)
+  heap.kill(stacker)
+  expect heap.offer(camera, frame, to: stacker) fails :recipient_gone
+}

@@ -1,17 +1,10 @@
-// Frames, and who may use them.
+// Making frames, finding them by name, and lending their bytes.
 part of region
 
 // Names a frame. Once the frame is freed it names nothing, even if its pages are used again.
 pub type Frame { page: u32, generation: u64 }
 
 pub Frame is Equal
-
-// A seat is stored as one more than its number, which leaves 0 for nobody.
-fn Region.owner(self, run: Address) -> Seat { Int(@field(run, :parties) & 0xffff) - 1 }
-
-fn set_parties(edit intent: Intent, run: Address, owner: Seat) {
-  set_field(edit intent, run, :parties, owner + 1)
-}
 
 fn Region.generation(self, run: Address) -> u64 {
   (u64(@field(run, :generation_high)) << 32) | u64(@field(run, :generation_low))
@@ -32,24 +25,12 @@ fn Region.run_of(self, frame: Frame) -> Address {
   run
 }
 
-fn Region.held_run(self, seat: Seat, frame: Frame) -> Address {
-  run = @run_of(frame)
-  if @owner(run) != seat { fail Problem.not_held }
-  run
-}
-
-fn Region.owned_run(self, seat: Seat, frame: Frame) -> Address {
-  run = @run_of(frame)
-  if @owner(run) != seat { fail Problem.not_owner }
-  run
-}
-
 pub fn Region.allocate(edit self, seat: Seat, size: Size) -> Frame {
   // Even an empty frame takes a page, since its record is that page's.
   pages = max((size + @layout.page_size - 1) >> @layout.page_size.trailing_zeros(), 1)
   var intent = Intent.new()
   run = @take_run(edit intent, pages) else fail Problem.no_room
-  set_parties(edit intent, run, owner: seat)
+  set_parties(edit intent, run, owner: seat, recipient: none)
   set_field(edit intent, run, :padding, pages * @layout.page_size - size)
 
   generation = @generation(run) + 1
@@ -63,19 +44,15 @@ pub fn Region.allocate(edit self, seat: Seat, size: Size) -> Frame {
   @frame_at(run)
 }
 
-pub fn Region.release(edit self, seat: Seat, frame: Frame) {
-  run = @held_run(seat, frame)
-  var intent = Intent.new()
-  @free_run(edit intent, run)
-  @memory.commit(intent)
-}
-
 pub fn Region.readable(self, seat: Seat, frame: Frame) -> [u8] {
   size = @frame_size(@held_run(seat, frame))
   @memory.contents(@layout.offset_of(frame.page), size)
 }
 
 pub fn Region.writable(edit self, seat: Seat, frame: Frame) -> edit [u8] fails Problem {
-  size = @frame_size(@owned_run(seat, frame))
+  run = @owned_run(seat, frame)
+  if @recipient(run) is not none { fail Problem.on_offer }
+  if @other_reader(run, seat) is not none { fail Problem.being_read }
+  size = @frame_size(run)
   @memory.contents(@layout.offset_of(frame.page), size)
 }

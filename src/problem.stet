@@ -8,6 +8,10 @@ pub table Problem | message: Str {
   frame_gone      | "the frame has been freed"
   not_held        | "the client doesn't hold the frame"
   not_owner       | "the client doesn't own the frame"
+  being_read      | "another client is reading the frame"
+  on_offer        | "the frame has been offered, and not yet accepted"
+  not_on_offer    | "the frame isn't on offer"
+  recipient_gone  | "the recipient is no longer running"
 }
 
 pub Problem is Shown {

@@ -1,10 +1,10 @@
 // The heap as it's kept in the shared region. Each operation reads the region, plans its writes in
 // one Intent and commits that, so an operation that's refused writes nothing.
 import ./journal { Address, Intent, Memory }
-import ./layout { Field, Layout, Seat, size_class, taken_flag }
+import ./layout { Field, Layout, Seat, inbox, size_class, taken_flag }
 import ./problem { Problem }
 
-part lists, runs, seats, frames
+part lists, runs, seats, frames, ownership
 
 pub type Region { pub memory: Memory, pub readonly layout: Layout }
 
