@@ -6,16 +6,20 @@
 
 pub module
 
-import ./src/journal { Stopped }
+import ./src/journal { Stopped, max_intent_writes }
 import ./src/layout { Layout, Seat }
 import ./src/problem
 import ./src/region { Region }
 
 pub type Frame = region.Frame
+pub type Swept = region.Swept
 pub type Problem = problem.Problem
 pub type SizeProblem = layout.SizeProblem
 pub type PageSize = layout.PageSize
 pub type ClientCount = layout.ClientCount
+
+// A repair makes each write in the intent record, and one more to clear it.
+pub const max_repair_writes = max_intent_writes + 1
 
 // Names a simulated process. Its id is never used again, although its seat is.
 pub type Client { seat: Seat, pub readonly id: Int }
@@ -38,7 +42,7 @@ pub fn Heap.new(size: Size, page_size: PageSize = 4096, max_clients: ClientCount
   }
 }
 
-// Starts a new client.
+// Starts a new client. If every seat is taken it sweeps first, since there may be nobody left to.
 pub fn Heap.join(edit self) -> Client fails Problem {
   seat = @take_seat() catch Stopped(_) { fail Problem.killed }
   @joined += 1
@@ -48,46 +52,55 @@ pub fn Heap.join(edit self) -> Client fails Problem {
 
 fn Heap.take_seat(edit self) -> Seat {
   @region.memory.repair()
+  if @region.take_seat() is some(seat) { return seat }
+  _ = @sweep_the_dead()
   @region.take_seat() else fail Problem.no_seat
+}
+
+// Ends a client in good order. It lets go of all its frames, and offers to it lapse.
+pub fn Heap.leave(edit self, client: Client) fails Problem {
+  @repair(client)
+  _ = @region.sweep(seat => seat == client.seat) catch Stopped(_) { @die(client) }
+  @kill(client)
 }
 
 // Makes a frame of `size` bytes, which the client owns. Its bytes are whatever was there before.
 pub fn Heap.allocate(edit self, client: Client, size: Size) -> Frame fails Problem {
-  @begin(client)
+  @repair(client)
   @region.allocate(client.seat, size) catch Stopped(_) { @die(client) }
 }
 
 // Makes the client one of a frame's readers until it releases the frame, whoever owns it meanwhile.
 // Holds aren't counted, so a second one does nothing.
 pub fn Heap.hold(edit self, client: Client, frame: Frame) fails Problem {
-  @begin(client)
+  @repair(client)
   @region.hold(client.seat, frame) catch Stopped(_) { @die(client) }
 }
 
 // Lets go of a frame, both as its reader and as its owner. Ownership passes to the recipient of a
 // pending offer, or else to a reader. With neither, the frame is freed.
 pub fn Heap.release(edit self, client: Client, frame: Frame) fails Problem {
-  @begin(client)
+  @repair(client)
   @region.release(client.seat, frame) catch Stopped(_) { @die(client) }
 }
 
 // Starts a handoff, by putting the frame in the recipient's inbox. The sender owns it until it's
 // accepted, and keeps it if the recipient dies first.
 pub fn Heap.offer(edit self, client: Client, frame: Frame, to: Client) fails Problem {
-  @begin(client)
+  @repair(client)
   if not @is_alive(to) { fail Problem.recipient_gone }
   @region.offer(client.seat, frame, to.seat) catch Stopped(_) { @die(client) }
 }
 
 // Takes over the oldest frame in the client's inbox, if there is one.
 pub fn Heap.accept(edit self, client: Client) -> Frame? fails Problem {
-  @begin(client)
+  @repair(client)
   @region.accept(client.seat) catch Stopped(_) { @die(client) }
 }
 
 // Takes back an offer that hasn't been accepted.
 pub fn Heap.withdraw(edit self, client: Client, frame: Frame) fails Problem {
-  @begin(client)
+  @repair(client)
   @region.withdraw(client.seat, frame) catch Stopped(_) { @die(client) }
 }
 
@@ -100,14 +113,25 @@ pub fn Heap.read(self, client: Client, frame: Frame) -> [u8] fails Problem {
 // Lends a frame's bytes to its owner, to change in place. It's refused while the frame is on offer
 // or has another reader, so that a frame never changes under anyone.
 pub fn Heap.write(edit self, client: Client, frame: Frame) -> edit [u8] fails Problem {
-  @begin(client)
+  @repair(client)
   @region.writable(client.seat, frame)
 }
 
-fn Heap.begin(edit self, client: Client) {
+// Finishes the operation that a killed client left half done, if there is one, in at most
+// max_repair_writes writes. The client's other calls do this for themselves.
+pub fn Heap.repair(edit self, client: Client) fails Problem {
   if not @is_alive(client) { fail Problem.client_gone }
   @region.memory.repair() catch Stopped(_) { @die(client) }
 }
+
+// Lets go of everything that dead clients hold, as if they had left, and vacates their seats. That
+// frees the frames that no living client holds or has been offered.
+pub fn Heap.sweep(edit self, client: Client) -> Swept fails Problem {
+  @repair(client)
+  @sweep_the_dead() catch Stopped(_) { @die(client) }
+}
+
+fn Heap.sweep_the_dead(edit self) -> Swept { @region.sweep(seat => not @processes[seat].is_alive) }
 
 fn Heap.die(edit self, client: Client) -> never {
   @kill(client)

@@ -144,3 +144,65 @@ test "nothing can be offered to a dead client" {
   heap.kill(stacker)
   expect heap.offer(camera, frame, to: stacker) fails :recipient_gone
 }
+
+test "a sweep frees what the dead alone were holding, and nothing else" {
+  var heap = small_heap()
+  camera = heap.join()
+  viewer = heap.join()
+  stacker = heap.join()
+  abandoned = heap.allocate(camera, 100)
+  viewed = heap.allocate(camera, 1)
+  offered = heap.allocate(camera, 1)
+  borrowed = heap.allocate(stacker, 1)
+  heap.hold(viewer, viewed)
+  heap.offer(camera, offered, to: stacker)
+  heap.hold(camera, borrowed)
+  heap.kill(camera)
+  expect heap.sweep(viewer) == Swept { clients: 1, frames: 1, bytes: 100 }
+  expect heap.hold(viewer, abandoned) fails :frame_gone
+  expect heap.write(viewer, viewed) succeeds
+  expect heap.write(stacker, borrowed) succeeds
+  expect heap.accept(stacker) == offered
+  expect heap.sweep(viewer) == Swept {}
+}
+
+test "a sender keeps a frame whose recipient dies, and the seat's next client doesn't get it" {
+  var heap = small_heap()
+  camera = heap.join()
+  stacker = heap.join()
+  frame = heap.allocate(camera, 1)
+  heap.offer(camera, frame, to: stacker)
+  heap.kill(stacker)
+  expect heap.sweep(camera) == Swept { clients: 1 }
+  expect heap.write(camera, frame) succeeds
+  newcomer = heap.join()
+  expect newcomer.seat == stacker.seat and heap.accept(newcomer) is none
+  expect heap.accept(stacker) fails :client_gone
+  heap.kill(stacker)
+  expect heap.is_alive(newcomer)
+}
+
+test "a newcomer can join after every client has died" {
+  var heap = small_heap()
+  for _ in 0..4 {
+    client = heap.join()
+    _ = heap.allocate(client, 500)
+    heap.kill(client)
+  }
+
+  newcomer = heap.join()
+  expect heap.allocate(newcomer, heap.region.layout.pages * 64) succeeds
+}
+
+test "a client that leaves needs no sweep" {
+  var heap = small_heap()
+  camera = heap.join()
+  viewer = heap.join()
+  frames = [0, 1].map(_ => heap.allocate(camera, 1))
+  heap.hold(viewer, frames[0])
+  heap.leave(camera)
+  expect not heap.is_alive(camera)
+  expect heap.write(viewer, frames[0]) succeeds
+  expect heap.hold(viewer, frames[1]) fails :frame_gone
+  expect heap.sweep(viewer) == Swept {}
+}

@@ -91,3 +91,15 @@ test "a page's generation doesn't wrap after 2^32 frames" {
     region.release(0, frame)
   }
 }
+
+test "the highest seat can read, inherit and be offered a frame" {
+  last = 0xfffe
+  var region = Region.new(1 << 20, Layout.new(1 << 20, 4096, last + 1))
+  for seat in [0, last] { region.commit_word(taken_flag(seat), 1) }
+  frame = region.allocate(0, 1)
+  region.hold(last, frame)
+  expect region.sweep(seat => seat == 0) == Swept { clients: 1 }
+  region.offer(last, frame, last)
+  expect region.accept(last) == frame
+  expect region.sweep(_ => true) == Swept { clients: 1, frames: 1, bytes: 1 }
+}
