@@ -9,10 +9,11 @@ pub module
 import ./src/journal { Stopped, max_intent_writes }
 import ./src/layout { Layout, Seat }
 import ./src/problem
-import ./src/region { Region }
+import ./src/region { Record, Region }
 
 pub type Frame = region.Frame
 pub type Swept = region.Swept
+pub type Ledger = region.Ledger
 pub type Problem = problem.Problem
 pub type SizeProblem = layout.SizeProblem
 pub type PageSize = layout.PageSize
@@ -25,6 +26,15 @@ pub const max_repair_writes = max_intent_writes + 1
 pub type Client { seat: Seat, pub readonly id: Int }
 
 pub Client is Equal
+
+// Who holds a frame. It names dead clients too, until they're swept.
+pub data Status {
+  frame: Frame,
+  size: Size,
+  owner: Client,
+  recipient: Client?,
+  readers: List<Client>,
+}
 
 // What the simulator knows of the last process to take a seat. It stands for the operating system's
 // process table, and so isn't in the region.
@@ -138,7 +148,26 @@ fn Heap.die(edit self, client: Client) -> never {
   fail Problem.killed
 }
 
-// The rest are the simulator's controls. No client makes these calls, so they write nothing.
+// No client makes the calls from here on, and they write nothing to the region.
+
+pub fn Heap.status(self, frame: Frame) -> Status fails Problem { @status_of(@region.record(frame)) }
+
+pub fn Heap.frames(self) -> List<Status> { @region.records().map(record => @status_of(record)) }
+
+fn Heap.status_of(self, record: Record) -> Status {
+  Status {
+    frame: record.frame,
+    size: record.size,
+    owner: @client_at(record.owner),
+    recipient: record.recipient.map(seat => @client_at(seat)),
+    readers: record.readers.map(seat => @client_at(seat)),
+  }
+}
+
+fn Heap.client_at(self, seat: Seat) -> Client { Client { seat, id: @processes[seat].id } }
+
+// Checks all of the bookkeeping, and says where every byte of the region is.
+pub fn Heap.audit(self) -> Ledger { @region.audit(seat => @processes[seat].is_alive) }
 
 // Kills a client between two of its calls. It does nothing to one that's already gone.
 pub fn Heap.kill(edit self, client: Client) {

@@ -206,3 +206,22 @@ test "a client that leaves needs no sweep" {
   expect heap.hold(viewer, frames[1]) fails :frame_gone
   expect heap.sweep(viewer) == Swept {}
 }
+
+test "an audit puts each byte in one account, and a sweep moves the abandoned ones to free" {
+  var heap = Heap.new(4100, page_size: 64, max_clients: 4)
+  camera = heap.join()
+  viewer = heap.join()
+  _ = heap.allocate(camera, 100)
+  viewed = heap.allocate(camera, 10)
+  heap.hold(viewer, viewed)
+  heap.kill(camera)
+  expect heap.status(viewed)
+    == Status { frame: viewed, size: 10, owner: camera, recipient: none, readers: [viewer] }
+  expect heap.audit()
+    == Ledger { bookkeeping: 1792, held: 10, abandoned: 100, padding: 28 + 54 + 4, free: 33 * 64 }
+
+  _ = heap.sweep(viewer)
+  expect heap.frames()
+    == [Status { frame: viewed, size: 10, owner: viewer, recipient: none, readers: [viewer] }]
+  expect heap.audit() == Ledger { bookkeeping: 1792, held: 10, padding: 54 + 4, free: 35 * 64 }
+}

@@ -4,7 +4,7 @@ import ./journal { Address, Intent, Memory }
 import ./layout { Field, Layout, Seat, inbox, size_class, taken_flag }
 import ./problem { Problem }
 
-part lists, runs, seats, frames, ownership, sweep
+part lists, runs, seats, frames, ownership, sweep, audit
 
 pub type Region { pub memory: Memory, pub readonly layout: Layout }
 

@@ -1,4 +1,6 @@
 import random
+import sim
+import tasks
 
 // The smallest region that has this many pages of one byte.
 fn region_of(pages: Size) -> Region {
@@ -102,4 +104,34 @@ test "the highest seat can read, inherit and be offered a frame" {
   region.offer(last, frame, last)
   expect region.accept(last) == frame
   expect region.sweep(_ => true) == Swept { clients: 1, frames: 1, bytes: 1 }
+}
+
+test "an audit notices damage to any word that the heap relies on" {
+  var region = region_of(8)
+  expect region.take_seat() == 0
+  frames = [2, 2, 2].map(size => region.allocate(0, size))
+  region.release(0, frames[0])
+  region.offer(0, frames[1], 0)
+  expect region.audit(_ => true).total() == region.memory.bytes.size
+
+  free = region.layout.record_of(frames[0].page)
+  offered = region.run_of(frames[1])
+  word = each(
+    taken_flag(0),
+    inbox(0),
+    region.layout.class_bits,
+    region.layout.free_list(2),
+    free + 1,
+    free + Field.pages.offset,
+    free + Field.readers.offset,
+    offered,
+    offered + Field.pages.offset,
+    offered + Field.run_before.offset,
+    offered + Field.parties.offset,
+    region.skip_pages(offered, 1) + Field.parties.offset,
+  )
+
+  region.commit_word(word, region.memory.word(word) ^ 1)
+  sim.allow_panics(1)
+  expect tasks.isolated(() => region.audit(_ => true)) fails
 }
