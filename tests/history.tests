@@ -1,0 +1,84 @@
+// Random histories of calls, for the tests in this folder.
+import mortalheap { Client, Frame, Heap, Problem }
+import random { Rng }
+
+pub const page_size = 16
+pub const region_size = 4400
+pub const active_seats = 5
+const idle_seats = 30
+
+pub type Call =
+  | allocate(Size)
+  | fill(Frame, u8)
+  | hold(Frame)
+  | release(Frame)
+  | offer(Frame, Client)
+  | accept
+  | withdraw(Frame)
+  | sweep
+  | leave
+
+pub type Answer = done | got(Frame) | refused(Problem)
+
+// A heap of about 60 pages. Its first seats go to clients that do nothing, so that the active
+// ones have their reader bits in two different words.
+pub fn crowded_heap() -> Heap {
+  var heap = Heap.new(region_size, page_size, idle_seats + active_seats)
+  for _ in 0..idle_seats { _ = heap.join() }
+  heap
+}
+
+pub fn perform(edit heap: Heap, client: Client, call: Call) -> Answer {
+  {
+    match call {
+      :allocate(size) => return :got(heap.allocate(client, size))
+      :fill(frame, byte) => heap.write(client, frame).fill(byte)
+      :hold(frame) => heap.hold(client, frame)
+      :release(frame) => heap.release(client, frame)
+      :offer(frame, to) => heap.offer(client, frame, to)
+      :accept => if heap.accept(client) is some(frame) { return :got(frame) }
+      :withdraw(frame) => heap.withdraw(client, frame)
+      :sweep => _ = heap.sweep(client)
+      :leave => heap.leave(client)
+    }
+  } catch problem {
+    return :refused(problem)
+  }
+
+  :done
+}
+
+// Every client and frame that a history has seen, including those that are gone.
+pub data Names { clients: List<Client> = [], frames: List<Frame> = [] }
+
+// Usually picks a living client, if there is one.
+pub fn Names.pick_client(self, edit rng: Rng, heap: Heap) -> Client {
+  living = @clients.filter(client => heap.is_alive(client))
+  usual = if rng.chance(0.95) { rng.choice(living) } else { none }
+  (usual else rng.choice(@clients)) else panic("a history starts with a join")
+}
+
+// Usually picks a frame that exists, and often has its owner make the call.
+pub fn Names.pick_call(self, edit rng: Rng, heap: Heap) -> (Client, Call) {
+  var client = @pick_client(edit rng, heap)
+  allocation = Call.allocate(rng.below(page_size << rng.below(6)))
+  var frame = rng.choice(@frames) else return (client, allocation)
+  if rng.chance(0.9) and rng.choice(heap.frames()) is some(status) {
+    frame = status.frame
+    if rng.chance(0.6) and heap.is_alive(status.owner) { client = status.owner }
+  }
+
+  call: Call = match rng.below(40) {
+    0..=10 => allocation
+    11..=12 => :fill(frame, u8(rng.below(256)))
+    13..=18 => :hold(frame)
+    19..=25 => :release(frame)
+    26..=31 => :offer(frame, @pick_client(edit rng, heap))
+    32..=34 => :accept
+    35..=36 => :withdraw(frame)
+    37..=38 => :sweep
+    else => :leave
+  }
+
+  (client, call)
+}

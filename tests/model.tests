@@ -1,0 +1,168 @@
+// Compares the heap with a plain list of frames, which has no pages, seats or intent record.
+import mortalheap { Client, Frame, Heap, Problem }
+import random
+import ./history {
+  Answer, Call, Names, active_seats, crowded_heap, page_size, perform, region_size,
+}
+
+data Entry {
+  size: Size,
+  byte: u8? = none,  // What it was last filled with.
+  owner: Client,
+  recipient: Client? = none,
+  readers: Set<Client> = Set(),
+}
+
+data Model {
+  capacity: Size,  // The free bytes of an empty heap.
+  entries: Map<Frame, Entry> = Map(),
+  offers: List<Frame> = [],  // The oldest is first.
+  living: Set<Client> = Set(),
+  unswept: Set<Client> = Set(),
+}
+
+// The rules leave two things to the heap, so the model looks them up there, after its own call:
+// whether a new frame fits and what it's named, and which of a frame's readers inherits it.
+fn Model.perform(edit self, client: Client, call: Call, heap: Heap, actual: Answer) -> Answer {
+  if not @living.has(client) { return :refused(:client_gone) }
+  if @refusal(client, call) is some(problem) { return :refused(problem) }
+  match call {
+    :allocate(size) => {
+      :got(frame) = actual else return :refused(:no_room)
+      @entries[frame] = Entry { size, owner: client }
+      return :got(frame)
+    }
+    :fill(frame, byte) => @entries[frame].byte = byte
+    :hold(frame) => _ = @entries[frame].readers.add(client)
+    :release(frame) => @let_go(frame, Set.of([client]), heap)
+    :offer(frame, to) => {
+      @entries[frame].recipient = to
+      @offers.push(frame)
+    }
+    :accept => if @offers.filter(each => @entries[each].recipient == client).first()
+        is some(frame) {
+      @end_offer(frame)
+      @entries[frame].owner = client
+      return :got(frame)
+    }
+    :withdraw(frame) => @end_offer(frame)
+    :sweep => @sweep(heap)
+    :leave => {
+      @living.swap_remove(client)
+      @forget(Set.of([client]), heap)
+    }
+  }
+
+  :done
+}
+
+fn Model.refusal(self, client: Client, call: Call) -> Problem? {
+  if call is :offer(_, to) and not @living.has(to) { return :recipient_gone }
+  frame = match call {
+    :fill(named, _) | :hold(named) | :release(named) | :offer(named, _) | :withdraw(named) => named
+    :allocate(_) | :accept | :sweep | :leave => return none
+  }
+
+  entry = @entries.get(frame) else return :frame_gone
+  match call {
+    :hold(_) => none
+    :release(_) => if entry.is_held_by(client) { none } else { :not_held }
+    _ if entry.owner != client => :not_owner
+    :withdraw(_) => if entry.recipient is none { :not_on_offer } else { none }
+    _ if entry.recipient is not none => :on_offer
+    :fill(_, _) if entry.readers.any(reader => reader != client) => :being_read
+    else => none
+  }
+}
+
+fn Entry.is_held_by(self, client: Client) -> Bool { @owner == client or @readers.has(client) }
+
+fn Model.end_offer(edit self, frame: Frame) {
+  @entries[frame].recipient = none
+  @offers.retain(offered => offered != frame)
+}
+
+fn Model.let_go(edit self, frame: Frame, clients: Set<Client>, heap: Heap) {
+  edit entry = @entries[frame]
+  entry.readers = entry.readers.difference(clients)
+  if not clients.has(entry.owner) { return }
+  if entry.recipient is some(recipient) {
+    entry.owner = recipient
+  } else if entry.readers.is_empty() {
+    _ = @entries.swap_remove(frame)
+  } else {
+    entry.owner = heap.status(frame).owner
+    expect entry.readers.has(entry.owner)
+  }
+}
+
+fn Model.forget(edit self, clients: Set<Client>, heap: Heap) {
+  for frame in @entries.keys() {
+    if @entries[frame].recipient is some(recipient) and clients.has(recipient) { @end_offer(frame) }
+    @let_go(frame, clients, heap)
+  }
+}
+
+fn Model.sweep(edit self, heap: Heap) { @forget(replace(edit @unswept, Set()), heap) }
+
+fn Model.expect_same(self, heap: Heap) {
+  expect heap.frames().size == @entries.size
+  var held = 0, abandoned = 0, pages = 0
+  for frame, entry in @entries {
+    status = heap.status(frame)
+    expect (status.size, status.owner, status.recipient)
+      == (entry.size, entry.owner, entry.recipient)
+    expect Set.of(status.readers) == entry.readers
+    for client in @living {
+      if not entry.is_held_by(client) {
+        expect heap.read(client, frame) fails :not_held
+      } else if entry.byte is some(byte) {
+        expect heap.read(client, frame) == List.filled(entry.size, byte)
+      }
+    }
+
+    is_wanted = @living.any(client => entry.is_held_by(client) or entry.recipient == client)
+    if is_wanted { held += entry.size } else { abandoned += entry.size }
+    pages += max(entry.size.ceil_div(page_size), 1)
+  }
+
+  ledger = heap.audit()
+  expect (ledger.held, ledger.abandoned, ledger.total()) == (held, abandoned, region_size)
+  expect ledger.free == @capacity - pages * page_size
+}
+
+test "the heap agrees with a plain list of frames" (seed: u32) {
+  var rng = random.new(seed), heap = crowded_heap(), names = Names {}
+  var model = Model { capacity: heap.audit().free }
+  for _ in 0..150 {
+    if model.living.size < 2 or rng.chance(0.1) {
+      if model.living.size == active_seats {
+        expect heap.join() fails :no_seat
+        continue
+      }
+
+      newcomer = heap.join()
+      if model.living.size + model.unswept.size == active_seats { model.sweep(heap) }
+      expect not names.clients.has(newcomer)
+      names.clients.push(newcomer)
+      model.living.add(newcomer)
+    } else if rng.chance(0.05) {
+      victim = names.pick_client(edit rng, heap)
+      heap.kill(victim)
+      if model.living.swap_remove(victim) { model.unswept.add(victim) }
+    } else {
+      (client, call) = names.pick_call(edit rng, heap)
+      answer = perform(edit heap, client, call)
+      expect answer == model.perform(client, call, heap, answer)
+      if call is :allocate(_) and answer is :got(frame) {
+        expect not names.frames.has(frame)
+        names.frames.push(frame)
+        byte = u8.wrap(names.frames.size)
+        heap.write(client, frame).fill(byte)
+        model.entries[frame].byte = byte
+      }
+    }
+
+    model.expect_same(heap)
+  }
+}
