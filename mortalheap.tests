@@ -225,3 +225,10 @@ test "an audit puts each byte in one account, and a sweep moves the abandoned on
     == [Status { frame: viewed, size: 10, owner: viewer, recipient: none, readers: [viewer] }]
   expect heap.audit() == Ledger { bookkeeping: 1792, held: 10, padding: 54 + 4, free: 35 * 64 }
 }
+
+test "a frame or a client from a larger heap is refused" {
+  var heap = small_heap(), larger = Heap.new(1 << 16, page_size: 64)
+  strangers = List.filled_by(5, _ => larger.join())
+  expect heap.status(larger.allocate(strangers[0], 1)) fails :frame_gone
+  expect heap.allocate(strangers[4], 1) fails :client_gone
+}

@@ -1,0 +1,176 @@
+// Stops calls, repairs and sweeps before each of their writes, and compares what's left with a twin
+// heap in which nothing was stopped.
+import mortalheap { Client, Frame, Heap, Problem, Status, max_repair_writes }
+import random
+import ./history { Call, Names, crowded_heap, perform, region_size }
+
+// What a living client can count on: the frames that it holds, with their bytes.
+fn holdings(heap: Heap, client: Client) -> Map<Frame, List<u8>> {
+  var held = Map<Frame, List<u8>>()
+  for status in heap.frames() {
+    if status.owner == client or status.readers.has(client) {
+      held[status.frame] = heap.read(client, status.frame)
+    }
+  }
+
+  held
+}
+
+// Has a newcomer sweep, and checks that the dead then hold nothing.
+fn frames_after_sweep(edit heap: Heap) -> List<Status> {
+  heap.kill_after(none)
+  _ = heap.sweep(heap.join())
+  ledger = heap.audit()
+  expect ledger.abandoned == 0 and ledger.total() == region_size
+  for status in heap.frames() {
+    expect heap.is_alive(status.owner) and status.readers.all(reader => heap.is_alive(reader))
+    if status.recipient is some(recipient) { expect heap.is_alive(recipient) }
+  }
+
+  heap.frames()
+}
+
+// The frames that are left if the client dies now.
+fn frames_without(heap: Heap, client: Client) -> List<Status> {
+  var twin = heap.snapshot()
+  twin.kill(client)
+  frames_after_sweep(edit twin)
+}
+
+fn stop_at_every_write(before: Heap, client: Client, call: Call, clients: [Client]) {
+  var after = before.snapshot()
+  answer = perform(edit after, client, call)
+  if after.writes() == before.writes() { return }
+  (frames_before, frames_after) = (before.frames(), after.frames())
+  (undone, done) = (frames_without(before, client), frames_without(after, client))
+  bystanders = clients.filter(other => other != client and before.is_alive(other))
+  var kept = bystanders.map(bystander => holdings(before, bystander))
+
+  // The only way to lose a frame to another client is to have offered it.
+  if answer is :got(accepted) {
+    for edit held in kept { _ = held.swap_remove(accepted) }
+  }
+
+  for stop in 0..after.writes() - before.writes() {
+    var heap = before.snapshot()
+    heap.kill_after(stop)
+    expect perform(edit heap, client, call) == :refused(:killed)
+    expect not heap.is_alive(client) and heap.audit().total() == region_size
+
+    // These two are a series of operations, and may stop between any two of them.
+    is_series = call is :sweep | :leave
+    has_happened = heap.frames() != frames_before
+    if has_happened and not is_series { expect heap.frames() == frames_after }
+
+    expect frames_after_sweep(edit heap) == if has_happened { done } else { undone }
+    for index, bystander in bystanders {
+      for frame, bytes in kept[index] { expect heap.read(bystander, frame) == bytes }
+    }
+  }
+}
+
+// Plays a random history, in which clients often die halfway through a call. It calls `visit` with
+// each state and the call that's about to be made there.
+fn play(seed: u32, calls: Size, visit: fn(Heap, Client, Call, Names) fails Problem) {
+  var rng = random.new(seed), heap = crowded_heap(), names = Names {}
+  for _ in 0..calls {
+    // Joining repairs, so it's put off to let the other calls meet an unfinished operation.
+    living = names.clients.count(client => heap.is_alive(client))
+    if living < 2 or (living < 4 and not heap.needs_repair()) { names.clients.push(heap.join()) }
+
+    (client, call) = names.pick_call(edit rng, heap)
+    visit(heap, client, call, names)
+    if rng.chance(0.2) { heap.kill_after(rng.below(24)) }
+    answer = perform(edit heap, client, call)
+    heap.kill_after(none)
+    if call is :allocate(_) and answer is :got(frame) {
+      names.frames.push(frame)
+      heap.write(client, frame).fill(u8.wrap(names.frames.size))
+    }
+  }
+}
+
+test "a call that's stopped before any of its writes happens completely or not at all" (seed: u32) {
+  set_time_limit(120s)
+  play(
+    seed,
+    40,
+    (heap, client, call, names) => stop_at_every_write(heap, client, call, names.clients),
+  )
+}
+
+test "repair can be stopped and repeated, and never takes more than 17 writes" (seed: u32) {
+  set_time_limit(120s)
+  expect max_repair_writes == 17
+  play(seed, 60, (before, _, _, names) => {
+    [first, second, ..] = names.clients.filter(client => before.is_alive(client)) else return
+    if not before.needs_repair() { return }
+    var repaired = before.snapshot()
+    repaired.repair(first)
+    writes = repaired.writes() - before.writes()
+    expect writes <= max_repair_writes and not repaired.needs_repair()
+    for stop in 0..writes {
+      // A client, and then a newcomer, each die while they repair.
+      var heap = before.snapshot()
+      heap.kill_after(stop)
+      expect heap.repair(first) fails :killed
+      heap.kill_after(stop / 2)
+      expect heap.join() fails :killed
+      expect heap.needs_repair() and heap.frames() == repaired.frames()
+
+      start = heap.writes()
+      heap.repair(second)
+      expect heap.writes() - start == writes and not heap.needs_repair()
+      expect heap.frames() == repaired.frames() and heap.audit().free == repaired.audit().free
+    }
+  })
+}
+
+test "a handoff leaves one living owner, whichever side is stopped and wherever" {
+  var heap = Heap.new(4096, page_size: 64, max_clients: 2)
+  sender = heap.join()
+  recipient = heap.join()
+  frame = heap.allocate(sender, 3)
+  heap.write(sender, frame).copy_from("M13")
+
+  // An offer takes 12 writes and is certain after 6. Accepting takes 8, and is certain after 4.
+  stop = each(0..=20)
+  heap.kill_after(stop)
+  if perform(edit heap, sender, :offer(frame, recipient)) == :done {
+    _ = perform(edit heap, recipient, :accept)
+  }
+
+  heap.kill_after(none)
+  survivor = if 12 <= stop < 20 { sender } else { recipient }
+  expect heap.frames().map(status => status.owner) == [if stop < 16 { sender } else { recipient }]
+  _ = heap.sweep(survivor)
+  if stop < 6 or 16 <= stop < 20 {
+    // Its owner died while it was the only holder.
+    expect heap.frames().is_empty()
+  } else {
+    expect heap.status(frame).owner == survivor and heap.read(survivor, frame) == "M13".bytes
+    expect (heap.accept(survivor) == frame) == (stop < 12)
+  }
+
+  expect heap.audit().abandoned == 0
+}
+
+test "a newcomer that's stopped while it sweeps a full table leaves the job to the next" {
+  var before = Heap.new(4096, page_size: 64, max_clients: 2)
+  for _ in 0..2 {
+    client = before.join()
+    for _ in 0..3 { _ = before.allocate(client, 100) }
+    before.kill(client)
+  }
+
+  var after = before.snapshot()
+  _ = after.join()
+  for stop in 0..after.writes() - before.writes() {
+    var heap = before.snapshot()
+    heap.kill_after(stop)
+    expect heap.join() fails :killed
+    _ = heap.sweep(heap.join())
+    expect heap.frames().is_empty() and heap.audit() == after.audit()
+    expect heap.join() succeeds
+  }
+}
