@@ -100,23 +100,34 @@ pub fn Memory.commit(edit self, intent: Intent) fails Stopped {
   require not @needs_repair()
 
   // One write can't be interrupted, so it needs no record.
-  if intent.size == 1 { return @apply(intent.entries[0]) }
+  if intent.size == 1 {
+    return @store(address_of(intent.entries[0]), value_of(intent.entries[0]))
+  }
 
-  for index in 0..intent.size {
-    @begin_write()
+  allowed = @allow_writes(intent.size)
+  for index in 0..allowed {
     @bytes.store_le64(first_entry_offset + index * entry_size, intent.entries[index])
   }
 
+  if allowed < intent.size { fail Stopped {} }
   @store(count_address, u32(intent.size))
-  @repair()
+  @replay()
 }
 
 // Finishes the operation in the intent record, if there is one.
-pub fn Memory.repair(edit self) fails Stopped {
-  count = Int(@load(count_address))
-  if count == 0 { return }
-  for index in 0..count { @apply(@recorded_entry(index)) }
+pub inline fn Memory.repair(edit self) fails Stopped {
+  if @needs_repair() { @replay() }
+}
 
+fn Memory.replay(edit self) fails Stopped {
+  count = Int(@load(count_address))
+  allowed = @allow_writes(count)
+  for index in 0..allowed {
+    entry = @recorded_entry(index)
+    @bytes.store_le32(address_of(entry) * 4, value_of(entry))
+  }
+
+  if allowed < count { fail Stopped {} }
   @store(count_address, 0)
 }
 
@@ -126,19 +137,20 @@ fn Memory.recorded_entry(self, index: Size) -> u64 {
 
 fn Memory.load(self, address: Address) -> u32 { @bytes.load_le32(address * 4) }
 
-fn Memory.apply(edit self, entry: u64) fails Stopped { @store(address_of(entry), value_of(entry)) }
-
 fn Memory.store(edit self, address: Address, value: u32) fails Stopped {
-  @begin_write()
+  if @allow_writes(1) == 0 { fail Stopped {} }
   @bytes.store_le32(address * 4, value)
 }
 
-// Every bookkeeping write starts here, which is how the simulator can stop any of them.
-fn Memory.begin_write(edit self) fails Stopped {
-  if @stop_at == @writes {
+// Every bookkeeping write is counted here first. Returns how many of the next few the simulator
+// allows, and if that isn't all of them, the caller has to stop after those.
+fn Memory.allow_writes(edit self, wanted: Size) -> Size {
+  var allowed = wanted
+  if @stop_at is some(limit) and limit - @writes < wanted {
+    allowed = limit - @writes
     @stop_at = none
-    fail Stopped {}
   }
 
-  @writes += 1
+  @writes += allowed
+  allowed
 }
