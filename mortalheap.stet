@@ -186,7 +186,7 @@ pub fn Heap.is_alive(self, client: Client) -> Bool {
 pub fn Heap.needs_repair(self) -> Bool { @region.memory.needs_repair() }
 
 // The number of bookkeeping writes so far.
-pub fn Heap.writes(self) -> Int { @region.memory.writes }
+pub fn Heap.writes(self) -> Int { @region.memory.writes() }
 
 // Copies the heap and its processes, so that several futures can be tried from one state.
 pub fn Heap.snapshot(self) -> Heap {

@@ -32,6 +32,7 @@ pub data Stopped {}
 // takes one write.
 pub type Intent { entries: [u64; max_intent_writes], pub readonly size: Size }
   where size <= max_intent_writes
+  claim every entry in @entries[..@size] { address_of(entry) >= record_words }
 
 pub fn Intent.new() -> Intent { Intent { entries: [0; max_intent_writes], size: 0 } }
 
@@ -46,12 +47,30 @@ fn address_of(entry: u64) -> Address { Int(entry >> 32) }
 
 fn value_of(entry: u64) -> u32 { u32.wrap(entry) }
 
-pub type Memory {
-  pub readonly bytes: List<u8>,
-  // These two belong to the simulator, and aren't part of the region.
-  pub readonly writes: Int = 0,
-  stop_at: Int? = none,
-} where bytes.size >= record_words * 4
+// Counts the bookkeeping writes, and says where the simulator stops them. It isn't in the region.
+type Meter { writes: Int = 0, stop_at: Int? = none }
+  claim if @stop_at is some(limit) { @writes <= limit }
+
+// Returns how many of the next few writes are allowed. If that isn't all of them, the caller has to
+// stop after those.
+fn Meter.allow(edit self, wanted: Size) -> Size {
+  var allowed = wanted
+  if @stop_at is some(limit) and limit - @writes < wanted {
+    allowed = limit - @writes
+    @stop_at = none
+  }
+
+  @writes += allowed
+  allowed
+}
+
+fn Meter.allow_one(edit self) fails Stopped {
+  if @allow(1) == 0 { fail Stopped {} }
+}
+
+pub type Memory { pub readonly bytes: List<u8>, meter: Meter = Meter {} }
+  where bytes.size >= record_words * 4
+  claim is_sound(@bytes)
 
 pub fn Memory.new(size: Size) -> Memory {
   require size >= record_words * 4
@@ -59,28 +78,44 @@ pub fn Memory.new(size: Size) -> Memory {
   Memory { bytes: List.filled(size, u8(0)) }
 }
 
+pub fn Memory.writes(self) -> Int { @meter.writes }
+
 // Lets this many more writes through, and stops the one after them. With none, it stops nothing.
-pub fn Memory.stop_after(edit self, writes: Size?) { @stop_at = writes.map(n => @writes + n) }
+pub fn Memory.stop_after(edit self, writes: Size?) {
+  @meter.stop_at = writes.map(more => @meter.writes + more)
+}
 
 // The value that a word has, or will have after repair. So a reader never sees half of an
 // operation, and doesn't have to repair anything first.
 pub fn Memory.word(self, address: Address) -> u32 {
-  if @needs_repair() { @word_after_repair(address) } else { @load(address) }
+  claim result == settled(@bytes, address)
+
+  if @needs_repair() { @word_after_repair(address) } else { load(@bytes, address) }
 }
 
 fn Memory.word_after_repair(self, address: Address) -> u32 {
+  claim result == settled(@bytes, address)
+
   hint.no_inline()
-  for index in reverse 0..Int(@load(count_address)) {
-    entry = @recorded_entry(index)
+  for index in reverse 0..Int(load(@bytes, count_address)) {
+    invariant settled(@bytes, address)
+      == overlay(recorded(@bytes)[..index], address, stored(@bytes, address))
+
+    entry = @bytes.load_le64(entry_offset(index))
     if address_of(entry) == address { return value_of(entry) }
   }
 
-  @load(address)
+  load(@bytes, address)
 }
 
 // The value that a word would have if the intent were committed.
 pub fn Memory.planned_word(self, intent: Intent, address: Address) -> u32 {
-  for entry in reverse intent.entries[..intent.size] {
+  claim result == overlay(intent.listed(), address, settled(@bytes, address))
+
+  for index, entry in reverse intent.entries[..intent.size] {
+    invariant overlay(intent.listed(), address, settled(@bytes, address))
+      == overlay(intent.listed()[..index], address, settled(@bytes, address))
+
     if address_of(entry) == address { return value_of(entry) }
   }
 
@@ -94,63 +129,198 @@ pub fn Memory.contents(self, offset: Size, size: Size) -> edit [u8] {
   @bytes[offset..offset + size]
 }
 
-pub fn Memory.needs_repair(self) -> Bool { @load(count_address) != 0 }
+pub fn Memory.needs_repair(self) -> Bool { load(@bytes, count_address) != 0 }
 
 pub fn Memory.commit(edit self, intent: Intent) fails Stopped {
   require not @needs_repair()
 
+  // Wherever it's stopped, the words are all as the intent has them, or all as they were.
+  claim has_changed_by(old @bytes, @bytes, intent.listed())
+    or (fails and has_changed_by(old @bytes, @bytes, []))
+  claim if succeeds { not @needs_repair() }
+  claim if old @meter.stop_at is none { succeeds }
+
   // One write can't be interrupted, so it needs no record.
   if intent.size == 1 {
-    return @store(address_of(intent.entries[0]), value_of(intent.entries[0]))
+    @meter.allow_one()
+    return apply(edit @bytes, intent.entries[0])
   }
 
-  allowed = @allow_writes(intent.size)
-  for index in 0..allowed {
-    @bytes.store_le64(first_entry_offset + index * entry_size, intent.entries[index])
-  }
-
+  allowed = @meter.allow(intent.size)
+  record_entries(edit @bytes, intent.entries[..allowed])
   if allowed < intent.size { fail Stopped {} }
-  @store(count_address, u32(intent.size))
+  @meter.allow_one()
+  store_count(edit @bytes, intent.size)
   @replay()
 }
 
 // Finishes the operation in the intent record, if there is one.
 pub inline fn Memory.repair(edit self) fails Stopped {
+  // However far it gets, the words that it will leave stay the same, so it can be repeated.
+  claim has_changed_by(old @bytes, @bytes, [])
+  claim @meter.writes - old @meter.writes <= 17
+  claim if succeeds { not @needs_repair() }
+  claim if old @meter.stop_at is none { succeeds }
+
   if @needs_repair() { @replay() }
 }
 
 fn Memory.replay(edit self) fails Stopped {
-  count = Int(@load(count_address))
-  allowed = @allow_writes(count)
-  for index in 0..allowed {
-    entry = @recorded_entry(index)
-    @bytes.store_le32(address_of(entry) * 4, value_of(entry))
-  }
+  claim has_changed_by(old @bytes, @bytes, [])
+  claim @meter.writes - old @meter.writes <= 17
+  claim if succeeds { not @needs_repair() }
+  claim if old @meter.stop_at is none { succeeds }
 
+  count = Int(load(@bytes, count_address))
+  allowed = @meter.allow(count)
+  apply_entries(edit @bytes, allowed)
+  proof partial_replay_is_harmless(old @bytes, @bytes, allowed)
   if allowed < count { fail Stopped {} }
-  @store(count_address, 0)
+  @meter.allow_one()
+  store_count(edit @bytes, 0)
 }
 
-fn Memory.recorded_entry(self, index: Size) -> u64 {
-  @bytes.load_le64(first_entry_offset + index * entry_size)
-}
+fn record_entries(edit bytes: [u8], entries: [u64]) {
+  proved require entries.size <= max_intent_writes and bytes.size >= record_words * 4
 
-fn Memory.load(self, address: Address) -> u32 { @bytes.load_le32(address * 4) }
-
-fn Memory.store(edit self, address: Address, value: u32) fails Stopped {
-  if @allow_writes(1) == 0 { fail Stopped {} }
-  @bytes.store_le32(address * 4, value)
-}
-
-// Every bookkeeping write is counted here first. Returns how many of the next few the simulator
-// allows, and if that isn't all of them, the caller has to stop after those.
-fn Memory.allow_writes(edit self, wanted: Size) -> Size {
-  var allowed = wanted
-  if @stop_at is some(limit) and limit - @writes < wanted {
-    allowed = limit - @writes
-    @stop_at = none
+  claim stored(bytes, count_address) == stored(old bytes, count_address)
+  claim every index, entry in entries { entry_at(bytes, index) == entry }
+  claim every address in record_words..bytes.size / 4 {
+    stored(bytes, address) == stored(old bytes, address)
   }
 
-  @writes += allowed
-  allowed
+  for index, entry in entries {
+    invariant stored(bytes, count_address) == stored(old bytes, count_address)
+    invariant every done in 0..index { entry_at(bytes, done) == entries[done] }
+    invariant every address in record_words..bytes.size / 4 {
+      stored(bytes, address) == stored(old bytes, address)
+    }
+
+    bytes.store_le64(entry_offset(index), entry)
+  }
+}
+
+fn store_count(edit bytes: [u8], count: Size) {
+  proved require count <= max_intent_writes and bytes.size >= record_words * 4
+
+  claim stored(bytes, count_address) == count
+  claim every index in 0..max_intent_writes { entry_at(bytes, index) == entry_at(old bytes, index) }
+  claim every address in record_words..bytes.size / 4 {
+    stored(bytes, address) == stored(old bytes, address)
+  }
+
+  bytes.store_le32(count_address * 4, u32(count))
+}
+
+// Makes the first `count` writes in the record.
+fn apply_entries(edit bytes: [u8], count: Size) {
+  proved require is_sound(bytes) and count <= stored(bytes, count_address)
+
+  claim has_same_record(old bytes, bytes)
+  claim every address in record_words..bytes.size / 4 {
+    stored(bytes, address)
+      == overlay(recorded(old bytes)[..count], address, stored(old bytes, address))
+  }
+
+  for index in 0..count {
+    invariant has_same_record(old bytes, bytes)
+    invariant every address in record_words..bytes.size / 4 {
+      stored(bytes, address)
+        == overlay(recorded(old bytes)[..index], address, stored(old bytes, address))
+    }
+
+    apply(edit bytes, bytes.load_le64(entry_offset(index)))
+  }
+}
+
+fn apply(edit bytes: [u8], entry: u64) {
+  proved require address_of(entry) >= record_words
+
+  claim has_same_record(old bytes, bytes)
+  claim every address in record_words..bytes.size / 4 {
+    stored(bytes, address)
+      == if address == address_of(entry) { value_of(entry) } else { stored(old bytes, address) }
+  }
+
+  bytes.store_le32(address_of(entry) * 4, value_of(entry))
+}
+
+fn load(bytes: [u8], address: Address) -> u32 { bytes.load_le32(address * 4) }
+
+fn entry_offset(index: Size) -> Size { first_entry_offset + index * entry_size }
+
+// The claims above are written in terms of these definitions, which are never compiled.
+
+// Whether the words that repair would leave differ by exactly these writes.
+spec fn has_changed_by(before: [u8], after: [u8], entries: [u64]) -> Bool {
+  after.size == before.size and every address in record_words..after.size / 4 {
+    settled(after, address) == overlay(entries, address, settled(before, address))
+  }
+}
+
+// The value that a word will have after repair.
+spec fn settled(bytes: [u8], address: Int) -> u32 {
+  overlay(recorded(bytes), address, stored(bytes, address))
+}
+
+// The value of a word after these writes, if it starts as `value`.
+spec fn overlay(entries: [u64], address: Int, value: u32) -> u32 {
+  last = entries.last() else return value
+  if last >> 32 == address {
+    u32.wrap(last)
+  } else {
+    overlay(entries[..entries.size - 1], address, value)
+  }
+}
+
+spec fn stored(bytes: [u8], address: Int) -> u32 {
+  if 0 <= address and address * 4 + 4 <= bytes.size { bytes.load_le32(address * 4) } else { 0 }
+}
+
+spec fn entry_at(bytes: [u8], index: Int) -> u64 {
+  if 0 <= index and index * 8 + 16 <= bytes.size { bytes.load_le64(8 + index * 8) } else { 0 }
+}
+
+spec fn recorded(bytes: [u8]) -> [u64] {
+  range_list(0, stored(bytes, count_address)).map(index => entry_at(bytes, index))
+}
+
+spec fn Intent.listed(self) -> [u64] { @entries[..@size] }
+
+// The record isn't overfull, and none of its writes is to the record itself.
+spec fn is_sound(bytes: [u8]) -> Bool {
+  bytes.size >= record_words * 4
+    and stored(bytes, count_address) <= max_intent_writes
+    and every index in 0..Int(stored(bytes, count_address)) {
+      entry_at(bytes, index) >> 32 >= record_words
+    }
+}
+
+spec fn has_same_record(before: [u8], after: [u8]) -> Bool {
+  stored(after, count_address) == stored(before, count_address)
+    and every index in 0..max_intent_writes { entry_at(after, index) == entry_at(before, index) }
+}
+
+proof fn partial_replay_is_harmless(before: [u8], after: [u8], done: Int) {
+  require is_sound(before), after.size == before.size, has_same_record(before, after)
+  require 0 <= done <= stored(before, count_address)
+  require every address in record_words..after.size / 4 {
+    stored(after, address) == overlay(recorded(before)[..done], address, stored(before, address))
+  }
+
+  claim has_changed_by(before, after, [])
+
+  prove recorded(after) == recorded(before)
+  prove every address in record_words..after.size / 4 {
+    settled(after, address) == settled(before, address)
+  } by {
+    replay_twice(recorded(before), done, address, stored(before, address))
+  }
+}
+
+proof fn replay_twice(entries: [u64], done: Int, address: Int, value: u32) {
+  require 0 <= done <= entries.size
+
+  claim overlay(entries, address, overlay(entries[..done], address, value))
+    == overlay(entries, address, value)
 }

@@ -59,9 +59,9 @@ test "repairing the longest intent takes 17 writes, and repairing again takes no
   var memory = new_memory()
   memory.stop_after(17)
   expect memory.commit(intent_of(List.filled(16, (Word(0), u32(7))))) fails Stopped {}
-  expect memory.writes == 17 and memory.needs_repair()
+  expect memory.writes() == 17 and memory.needs_repair()
   memory.repair()
-  expect memory.writes == 17 + 17 and memory.words()[0] == 7
+  expect memory.writes() == 17 + 17 and memory.words()[0] == 7
   memory.repair()
-  expect memory.writes == 17 + 17
+  expect memory.writes() == 17 + 17
 }

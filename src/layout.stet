@@ -114,3 +114,8 @@ pub fn size_class(pages: Size) -> Size {
   dropped_bits = max(pages.bit_width() - 4, 0)
   dropped_bits * 8 + (pages >> dropped_bits)
 }
+
+// The allocator relies on this when it takes a run from a higher class without reading its length.
+pub proof fn higher_class_is_longer(pages: u32, other: u32) {
+  claim if size_class(other) > size_class(pages) { other > pages }
+}
