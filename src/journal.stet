@@ -90,7 +90,12 @@ pub fn Memory.stop_after(edit self, writes: Size?) {
 pub fn Memory.word(self, address: Address) -> u32 {
   claim result == settled(@bytes, address)
 
-  if @needs_repair() { @word_after_repair(address) } else { load(@bytes, address) }
+  if @needs_repair() {
+    hint.cold_path()
+    return @word_after_repair(address)
+  }
+
+  load(@bytes, address)
 }
 
 fn Memory.word_after_repair(self, address: Address) -> u32 {
