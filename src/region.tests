@@ -135,3 +135,14 @@ test "an audit notices damage to any word that the heap relies on" {
   sim.allow_panics(1)
   expect tasks.isolated(() => region.audit(_ => true)) fails
 }
+
+test "readers whose seats have the same bit of different words are told apart" {
+  var region = Region.new(1 << 14, Layout.new(1 << 14, 64, 65))
+  frame = region.allocate(0, 1)
+  reader = each(32, 64)
+  for seat in [0, reader] { region.hold(seat, frame) }
+  expect region.writable(0, frame) fails :being_read
+  region.release(0, frame)
+  expect region.record(frame)
+    == Record { frame, size: 1, owner: reader, recipient: none, readers: [reader] }
+}

@@ -1,0 +1,97 @@
+// Several scripts use one heap at the same time, each as a task, and are killed at random writes.
+import mortalheap { Client, Heap }
+import sim { Sim }
+import tasks
+import ./history { Answer, Call, perform }
+
+shared port Observatory = Site { call, stack, abandoned_and_held }
+
+// Each method is one turn with the heap.
+type Site { heap: Heap }
+
+fn Site.call(edit self, client: Client, call: Call, writes_to_live: Size?) -> Answer {
+  @heap.kill_after(writes_to_live)
+  perform(edit @heap, client, call)
+}
+
+// Sweeps, and returns the contents of the frames that were waiting for the stacker.
+fn Site.stack(edit self, stacker: Client) -> List<List<u8>> {
+  @heap.kill_after(none)
+  var contents = List<List<u8>>()
+  {
+    _ = @heap.sweep(stacker)
+    while @heap.accept(stacker) is some(frame) {
+      contents.push(@heap.read(stacker, frame))
+      @heap.release(stacker, frame)
+    }
+  } catch problem {
+    panic("the stacker was refused: {problem}")
+  }
+
+  contents
+}
+
+fn Site.abandoned_and_held(self) -> (Size, Size) {
+  ledger = @heap.audit()
+  (ledger.abandoned, ledger.held)
+}
+
+// Makes a call after letting the other scripts run, and says what it answered.
+fn take_turn(client: Client, call: Call) -> Answer {
+  _ = tasks.sleep(1ms)
+  Observatory.call(client, call, if Sim.below(6) == 0 { Sim.below(24) } else { none })
+}
+
+// Sends frames filled with these numbers until it's killed, and returns how many it surely sent.
+fn run_camera(camera: Client, stacker: Client, numbers: [u8]) -> Size {
+  for sent, number in numbers {
+    answer = take_turn(camera, :allocate(100))
+    if answer == :refused(:killed) { return sent }
+    :got(frame) = answer else panic("there's room for every frame")
+    for call in [Call.fill(frame, number), :offer(frame, stacker)] {
+      outcome = take_turn(camera, call)
+      if outcome == :refused(:killed) { return sent }
+      expect outcome == :done
+    }
+  }
+
+  numbers.size
+}
+
+fn run_stacker(stacker: Client) -> List<List<u8>> {
+  var received = List<List<u8>>()
+  for _ in 0..12 {
+    _ = tasks.sleep(1ms)
+    received.append(Observatory.stack(stacker))
+  }
+
+  received
+}
+
+test "each frame that was sent arrives once, whole and in order, and the rest are freed" (
+  _run: u8,
+) {
+  var heap = Heap.new(1 << 14, page_size: 64, max_clients: 4)
+  stacker = heap.join()
+  cameras = List.filled_by(3, _ => heap.join())
+  numbers = List.filled_by(3, camera => List.filled_by(4, index => u8(camera * 10 + index)))
+  with Observatory = Site { heap } {
+    (sent, early) = simulate(
+      only: [],
+      () => tasks.all(
+        () => tasks.map_index(3, camera => run_camera(cameras[camera], stacker, numbers[camera])),
+        () => run_stacker(stacker),
+      ),
+    )
+
+    received = early + Observatory.stack(stacker)
+    expect received.all(bytes => bytes == List.filled(100, bytes[0]))
+    for camera in 0..3 {
+      // An offer may take effect even though its sender was killed while making it.
+      arrived = received.map(bytes => bytes[0]).filter(number => number / 10 == camera)
+      expect arrived.size - sent[camera] is 0 | 1 and arrived == numbers[camera][..arrived.size]
+    }
+
+    expect Observatory.abandoned_and_held() == (0, 0)
+  }
+}
