@@ -14,3 +14,13 @@ SPEC.md is a short brief, so these are decisions that the owner may want to chan
 4. Repair takes a fixed small number of writes, however large the heap is.
 5. Repair and sweeping can themselves be interrupted and repeated, with the same outcome.
 6. After a sweep, the dead hold nothing, and every byte of the region is accounted for once.
+
+## Other rules
+- An allocation is refused only if no single run of free pages is long enough. Frames are never moved to make room.
+- An empty frame takes one page.
+- Any client that knows a frame's name may hold it. Holds aren't counted, so one release ends them.
+- Of several readers, the one in the lowest seat inherits a frame.
+- A frame whose sender has let go is freed if its recipient dies, unless it has a reader.
+- An offer to a client that's already dead is refused. A client may offer a frame to itself.
+- A sender isn't told when its offer lapses. It still owns the frame, and `status` shows no recipient.
+- A heap seats at most 65,535 clients. Its page size is a power of two up to 2 GiB, and its bookkeeping is at most 16 GiB.
