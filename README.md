@@ -67,8 +67,8 @@ bench/main.stet measured these on one core of a shared machine:
 
 | Work | Time |
 |-|-|
-| Allocate, offer, accept and release a 32 MiB frame, in a 4 GiB heap | 140 ns |
-| Release and allocate among 1,000 frames, or among 1,000,000 | 120 ns, or 550 ns |
+| Allocate, offer, accept and release a 32 MiB frame, in a 4 GiB heap | 170 ns |
+| Release and allocate among 1,000 frames, or among 1,000,000 | 130 ns, or 550 ns |
 | Sweep 1,000,000 frames, and free half of them | 35 ms |
 
 ## What's proved

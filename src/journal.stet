@@ -11,8 +11,6 @@
 // Repair is stages 3 and 4 again. The record holds final values, and not differences, so it doesn't
 // matter how many of the writes were already made, or how often.
 
-import hint
-
 // The position of a word in the region, counted in words.
 pub type Address = Int where 0 <= it < 1 << 32
 
@@ -90,22 +88,13 @@ pub fn Memory.stop_after(edit self, writes: Size?) {
 pub fn Memory.word(self, address: Address) -> u32 {
   claim result == settled(@bytes, address)
 
-  if @needs_repair() {
-    hint.cold_path()
-    return @word_after_repair(address)
-  }
-
-  load(@bytes, address)
-}
-
-fn Memory.word_after_repair(self, address: Address) -> u32 {
-  claim result == settled(@bytes, address)
-
-  hint.no_inline()
-  for index in reverse 0..Int(load(@bytes, count_address)) {
+  var index = Int(load(@bytes, count_address))
+  while index != 0 {
+    invariant 0 <= index <= stored(@bytes, count_address)
     invariant settled(@bytes, address)
       == overlay(recorded(@bytes)[..index], address, stored(@bytes, address))
 
+    index -= 1
     entry = @bytes.load_le64(entry_offset(index))
     if address_of(entry) == address { return value_of(entry) }
   }
