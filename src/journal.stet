@@ -32,10 +32,17 @@ pub type Intent { entries: [u64; max_intent_writes], pub readonly size: Size }
   where size <= max_intent_writes
   claim every entry in @entries[..@size] { address_of(entry) >= record_words }
 
-pub fn Intent.new() -> Intent { Intent { entries: [0; max_intent_writes], size: 0 } }
+pub fn Intent.new() -> Intent {
+  claim result.listed().size == 0
+
+  Intent { entries: [0; max_intent_writes], size: 0 }
+}
 
 pub fn Intent.set(edit self, address: Address, value: u32) {
   require address >= record_words, @size < max_intent_writes
+
+  claim @size == old @size + 1 and @entries[..old @size] == (old self).listed()
+  claim @entries[old @size] >> 32 == address and u32.wrap(@entries[old @size]) == value
 
   @entries[@size] = (u64(address) << 32) | u64(value)
   @size += 1
@@ -123,7 +130,11 @@ pub fn Memory.contents(self, offset: Size, size: Size) -> edit [u8] {
   @bytes[offset..offset + size]
 }
 
-pub fn Memory.needs_repair(self) -> Bool { load(@bytes, count_address) != 0 }
+pub fn Memory.needs_repair(self) -> Bool {
+  claim result == (recorded(@bytes).size > 0)
+
+  load(@bytes, count_address) != 0
+}
 
 pub fn Memory.commit(edit self, intent: Intent) fails Stopped {
   require not @needs_repair()
