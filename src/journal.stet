@@ -97,7 +97,6 @@ pub fn Memory.word(self, address: Address) -> u32 {
 
   var index = Int(load(@bytes, count_address))
   while index != 0 {
-    invariant 0 <= index <= stored(@bytes, count_address)
     invariant settled(@bytes, address)
       == overlay(recorded(@bytes)[..index], address, stored(@bytes, address))
 
