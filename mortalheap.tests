@@ -93,6 +93,27 @@ test "a reader keeps a frame unchanged, and inherits it from its owner" {
   expect heap.hold(viewer, frame) fails :frame_gone
 }
 
+test "readers inherit a frame in the order of their seats, however each owner goes" {
+  var heap = Heap.new(1 << 14, page_size: 64, max_clients: 70)
+  clients = List.filled_by(70, _ => heap.join())
+  frame = heap.allocate(clients[5], 1)
+  for seat in [33, 2, 69, 31, 64, 7, 32] { heap.hold(clients[seat], frame) }
+  way = each("release", "leave", "die")
+  for heir in [2, 7, 31, 32, 33, 64, 69] {
+    owner = heap.status(frame).owner
+    match way {
+      "release" => heap.release(owner, frame)
+      "leave" => heap.leave(owner)
+      else => {
+        heap.kill(owner)
+        _ = heap.sweep(clients[0])
+      }
+    }
+
+    expect heap.status(frame).owner == clients[heir]
+  }
+}
+
 test "frames are accepted in the order that they were offered, unless they're withdrawn" {
   var heap = small_heap()
   camera = heap.join()

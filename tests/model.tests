@@ -1,4 +1,4 @@
-// Compares the heap with a plain list of frames, which has no pages, seats or intent record.
+// Compares the heap with a plain list of frames, which has no pages, links or intent record.
 import mortalheap { Client, Frame, Heap, Problem }
 import random
 import ./history {
@@ -19,11 +19,19 @@ data Model {
   offers: List<Frame> = [],  // The oldest is first.
   living: Set<Client> = Set(),
   unswept: Set<Client> = Set(),
+  seats: Map<Client, Size> = Map(),  // Of the clients that are living or unswept.
 }
 
-// The rules leave two things to the heap, so the model looks them up there, after its own call:
-// whether a new frame fits and what it's named, and which of a frame's readers inherits it.
-fn Model.perform(edit self, client: Client, call: Call, heap: Heap, actual: Answer) -> Answer {
+fn Model.join(edit self, client: Client) {
+  var seat = 0
+  while @seats.values().has(seat) { seat += 1 }
+  @seats[client] = seat
+  @living.add(client)
+}
+
+// The rules leave it to the heap whether a new frame fits and what it's named, so the model takes
+// those from the heap's answer.
+fn Model.perform(edit self, client: Client, call: Call, actual: Answer) -> Answer {
   if not @living.has(client) { return :refused(:client_gone) }
   if @refusal(client, call) is some(problem) { return :refused(problem) }
   match call {
@@ -34,7 +42,7 @@ fn Model.perform(edit self, client: Client, call: Call, heap: Heap, actual: Answ
     }
     :fill(frame, byte) => @entries[frame].byte = byte
     :hold(frame) => _ = @entries[frame].readers.add(client)
-    :release(frame) => @let_go(frame, Set.of([client]), heap)
+    :release(frame) => @let_go(frame, Set.of([client]))
     :offer(frame, to) => {
       @entries[frame].recipient = to
       @offers.push(frame)
@@ -46,10 +54,10 @@ fn Model.perform(edit self, client: Client, call: Call, heap: Heap, actual: Answ
       return :got(frame)
     }
     :withdraw(frame) => @end_offer(frame)
-    :sweep => @sweep(heap)
+    :sweep => @sweep()
     :leave => {
       @living.swap_remove(client)
-      @forget(Set.of([client]), heap)
+      @forget(Set.of([client]))
     }
   }
 
@@ -82,28 +90,29 @@ fn Model.end_offer(edit self, frame: Frame) {
   @offers.retain(offered => offered != frame)
 }
 
-fn Model.let_go(edit self, frame: Frame, clients: Set<Client>, heap: Heap) {
+fn Model.let_go(edit self, frame: Frame, clients: Set<Client>) {
   edit entry = @entries[frame]
   entry.readers = entry.readers.difference(clients)
   if not clients.has(entry.owner) { return }
   if entry.recipient is some(recipient) {
     entry.owner = recipient
-  } else if entry.readers.is_empty() {
-    _ = @entries.swap_remove(frame)
+  } else if entry.readers.keys().min_by(reader => @seats[reader]) is some(heir) {
+    entry.owner = heir
   } else {
-    entry.owner = heap.status(frame).owner
-    expect entry.readers.has(entry.owner)
+    _ = @entries.swap_remove(frame)
   }
 }
 
-fn Model.forget(edit self, clients: Set<Client>, heap: Heap) {
+fn Model.forget(edit self, clients: Set<Client>) {
   for frame in @entries.keys() {
     if @entries[frame].recipient is some(recipient) and clients.has(recipient) { @end_offer(frame) }
-    @let_go(frame, clients, heap)
+    @let_go(frame, clients)
   }
+
+  @seats.retain((client, _) => not clients.has(client))
 }
 
-fn Model.sweep(edit self, heap: Heap) { @forget(replace(edit @unswept, Set()), heap) }
+fn Model.sweep(edit self) { @forget(replace(edit @unswept, Set())) }
 
 fn Model.expect_same(self, heap: Heap) {
   expect heap.frames().size == @entries.size
@@ -142,10 +151,10 @@ test "the heap agrees with a plain list of frames" (seed: u32) {
       }
 
       newcomer = heap.join()
-      if model.living.size + model.unswept.size == active_seats { model.sweep(heap) }
+      if model.living.size + model.unswept.size == active_seats { model.sweep() }
       expect not names.clients.has(newcomer)
       names.clients.push(newcomer)
-      model.living.add(newcomer)
+      model.join(newcomer)
     } else if rng.chance(0.05) {
       victim = names.pick_client(edit rng, heap)
       heap.kill(victim)
@@ -153,7 +162,7 @@ test "the heap agrees with a plain list of frames" (seed: u32) {
     } else {
       (client, call) = names.pick_call(edit rng, heap)
       answer = perform(edit heap, client, call)
-      expect answer == model.perform(client, call, heap, answer)
+      expect answer == model.perform(client, call, answer)
       if call is :allocate(_) and answer is :got(frame) {
         expect not names.frames.has(frame)
         names.frames.push(frame)
