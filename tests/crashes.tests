@@ -126,6 +126,48 @@ test "repair can be stopped and repeated, and never takes more than 17 writes" (
   })
 }
 
+test "every call but read begins with the repair, even one that's then refused" {
+  var before = Heap.new(4096, page_size: 64, max_clients: 3)
+  victim = before.join()
+  client = before.join()
+  own = before.allocate(client, 1)
+  foreign = before.allocate(victim, 1)
+  before.kill_after(8)  // An offer is certain after 6 writes, and its repair takes 6.
+  expect before.offer(victim, foreign, to: client) fails :killed
+
+  frame = each(own, foreign)
+  call = each(
+    Call.allocate(1),
+    :allocate(4096),
+    :fill(frame, 7),
+    :hold(frame),
+    :release(frame),
+    :offer(frame, client),
+    :offer(frame, victim),
+    :accept,
+    :withdraw(frame),
+    :sweep,
+    :leave,
+  )
+
+  var heap = before.snapshot(), repaired = before.snapshot()
+  repaired.repair(client)
+  expect perform(edit heap, client, call) == perform(edit repaired, client, call)
+  expect not heap.needs_repair() and heap.writes() == repaired.writes()
+
+  // A client that's killed in that repair does nothing of its own.
+  for stop in 0..6 {
+    var stopped = before.snapshot()
+    stopped.kill_after(stop)
+    expect perform(edit stopped, client, call) == :refused(:killed)
+    expect stopped.needs_repair() and not stopped.is_alive(client)
+    expect stopped.frames() == before.frames()
+  }
+
+  expect before.read(client, own) succeeds
+  expect before.needs_repair()
+}
+
 test "a handoff leaves one living owner, whichever side is stopped and wherever" {
   var heap = Heap.new(4096, page_size: 64, max_clients: 2)
   sender = heap.join()
