@@ -64,9 +64,20 @@ pub type Layout {
   // This one is in bytes.
   pub readonly pages_offset: Size,
 }
+  // Each part starts where the one before it ends, and has room for all that it holds.
+  claim @class_bits == record_words + @seats * seat_words
+  claim @free_lists == @class_bits + @classes.ceil_div(32)
+  claim @first_record == @free_lists + @classes * link_words
+  claim @records_end == @first_record + @pages * @words_per_record
+  claim @pages_offset >= @records_end * 4
+  claim @reader_words == @seats.ceil_div(32) and @words_per_record == 8 + @reader_words
+  claim @pages >= 1 and size_class(@pages) < @classes
 
 // Fits as many pages as it can into a region of this many bytes.
 pub fn Layout.new(size: Size, page_size: PageSize, seats: ClientCount) -> Layout fails SizeProblem {
+  claim if succeeds { result.page_size == page_size and result.seats == seats }
+  claim if succeeds { result.pages_offset + result.pages * page_size <= size }
+
   reader_words = seats.ceil_div(32)
   words_per_record = Field.readers.offset + reader_words
   classes = size_class(size / page_size) + 1
@@ -78,6 +89,7 @@ pub fn Layout.new(size: Size, page_size: PageSize, seats: ClientCount) -> Layout
   pages = (size.round_down(page_size) - first_record * 4) / (page_size + words_per_record * 4)
   if pages < 1 { fail :too_small }
   records_end = Address.of(first_record + pages * words_per_record) else fail :too_many_pages
+  proof higher_class_is_longer(size / page_size, pages)
   Layout {
     page_size,
     seats,
@@ -106,7 +118,11 @@ pub fn Layout.page_of(self, record: Address) -> Size {
 }
 
 // Where a page starts in the region, in bytes.
-pub fn Layout.offset_of(self, page: Size) -> Size { @pages_offset + page * @page_size }
+pub fn Layout.offset_of(self, page: Size) -> Size {
+  claim result == @pages_offset + page * @page_size
+
+  @pages_offset + page * @page_size
+}
 
 // Free runs are listed by length. Each length up to 15 has a class of its own, and after that
 // there are eight classes for each doubling.
@@ -116,6 +132,6 @@ pub fn size_class(pages: Size) -> Size {
 }
 
 // The allocator relies on this when it takes a run from a higher class without reading its length.
-pub proof fn higher_class_is_longer(pages: u32, other: u32) {
+pub proof fn higher_class_is_longer(pages: Size, other: Size) {
   claim if size_class(other) > size_class(pages) { other > pages }
 }

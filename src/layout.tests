@@ -29,3 +29,10 @@ test "a region is refused if it has no room for a page, or too many to address" 
   expect Layout.new(8192, 4096, 64).pages == 1
   expect Layout.new(1 << 56, each(1, 4096), 64) fails :too_many_pages
 }
+
+test "pages beyond 4 GiB have bytes of their own" {
+  plan = Layout.new(1 << 40, 4096, 64)
+  page = each((1 << 20) - 1, 1 << 20, 1 << 21, plan.pages - 1)
+  expect plan.offset_of(page) - plan.offset_of(0) == page * 4096
+  expect plan.page_of(plan.record_of(page)) == page
+}
