@@ -14,7 +14,7 @@
 // The position of a word in the region, counted in words.
 pub type Address = Int where 0 <= it < 1 << 32
 
-// The longest operations are an allocation that splits a run, and a release that merges three.
+// The longest operation is an allocation that splits a run, which can need all of these.
 pub const max_intent_writes = 16
 
 // The intent record is at the start of the region: the count, a word of padding, and the entries.
@@ -33,13 +33,14 @@ pub type Intent { entries: [u64; max_intent_writes], pub readonly size: Size }
   claim every entry in @entries[..@size] { address_of(entry) >= record_words }
 
 pub fn Intent.new() -> Intent {
-  claim result.listed().size == 0
+  claim result.size == 0
 
   Intent { entries: [0; max_intent_writes], size: 0 }
 }
 
 pub fn Intent.set(edit self, address: Address, value: u32) {
   require address >= record_words, @size < max_intent_writes
+  proved require @size < max_intent_writes  // So no plan can outgrow the record.
 
   claim @size == old @size + 1 and @entries[..old @size] == (old self).listed()
   claim @entries[old @size] >> 32 == address and u32.wrap(@entries[old @size]) == value
@@ -47,6 +48,8 @@ pub fn Intent.set(edit self, address: Address, value: u32) {
   @entries[@size] = (u64(address) << 32) | u64(value)
   @size += 1
 }
+
+pub spec fn Intent.has_room_for(self, writes: Int) -> Bool { @size + writes <= max_intent_writes }
 
 fn address_of(entry: u64) -> Address { Int(entry >> 32) }
 

@@ -9,6 +9,10 @@ fn Region.owner(self, run: Address) -> Seat { Int(@field(run, :parties) & 0xffff
 fn Region.recipient(self, run: Address) -> Seat? { Seat.of(Int(@field(run, :parties) >> 16) - 1) }
 
 fn set_parties(edit intent: Intent, run: Address, owner: Seat, recipient: Seat?) {
+  proved require intent.has_room_for(1)
+
+  claim intent.size == old intent.size + 1
+
   recipient_half = if recipient is some(seat) { seat + 1 } else { 0 }
   set_field(edit intent, run, :parties, (recipient_half << 16) | (owner + 1))
 }

@@ -20,6 +20,10 @@ pub fn Region.new(size: Size, take layout: Layout) -> Region {
 fn Region.field(self, run: Address, field: Field) -> u32 { @memory.word(run + field.offset) }
 
 fn set_field(edit intent: Intent, run: Address, field: Field, value: Int) {
+  proved require intent.has_room_for(1)
+
+  claim intent.size == old intent.size + 1
+
   intent.set(run + field.offset, u32(value))
 }
 

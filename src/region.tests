@@ -94,6 +94,25 @@ test "a page's generation doesn't wrap after 2^32 frames" {
   }
 }
 
+test "the longest plan fills the intent record, and is all or nothing" {
+  // This leaves one free run of 10 pages, between two frames.
+  var region = region_of(12)
+  frames = [1, 10, 1].map(size => region.allocate(0, size))
+  region.release(0, frames[1])
+  for seat in [0, 1] { region.commit_word(taken_flag(seat), 1) }
+  region.commit_word(region.layout.record_of(8) + Field.generation_low.offset, 0xffff_ffff)
+
+  // The split empties one class and starts another, and the generation carries.
+  stop = each(0..2 * 16 + 2)
+  region.memory.stop_after(stop)
+  expect region.allocate(1, 3) fails
+  region.memory.repair()
+  expect region.audit(seat => seat == 1).held == if stop > 16 { 3 } else { 0 }
+  if stop > 16 {
+    expect region.record(Frame { page: 8, generation: 1 << 32 }).owner == 1
+  }
+}
+
 test "the highest seat can read, inherit and be offered a frame" {
   last = 0xfffe
   var region = Region.new(1 << 20, Layout.new(1 << 20, 4096, last + 1))

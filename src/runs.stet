@@ -14,9 +14,13 @@ fn Region.skip_pages(self, run: Address, pages: Size) -> Address {
   run + pages * @layout.words_per_record
 }
 
-// Plans to take a run of exactly this many pages, in at most 12 writes. The caller has to set its
+// Plans to take a run of exactly this many pages. The caller has to set its
 // parties, which marks it as used.
 fn Region.take_run(self, edit intent: Intent, pages: Size) -> Address? {
+  proved require intent.has_room_for(12)
+
+  claim intent.size <= old intent.size + 12
+
   free = try @find_free_run(pages)
   free_pages = @run_pages(free)
   if free_pages == pages {
@@ -68,8 +72,12 @@ fn Region.first_class_with_runs(self, from: Size) -> Size? {
   none
 }
 
-// Plans to free a run and merge it with its free neighbors, in at most 14 writes.
+// Plans to free a run and merge it with its free neighbors.
 fn Region.free_run(self, edit intent: Intent, run: Address) {
+  proved require intent.has_room_for(14)
+
+  claim intent.size <= old intent.size + 14
+
   set_field(edit intent, run, :parties, 0)
   var pages = @run_pages(run), end = @run_after(run)
   merges_forward = end < @layout.records_end and @is_free(end)
@@ -90,10 +98,18 @@ fn Region.free_run(self, edit intent: Intent, run: Address) {
 }
 
 fn Region.set_run_before(self, edit intent: Intent, run: Address, before: Address) {
+  proved require intent.has_room_for(1)
+
+  claim intent.size <= old intent.size + 1
+
   if run < @layout.records_end { set_field(edit intent, run, :run_before, before) }
 }
 
 fn Region.resize_free_run(self, edit intent: Intent, run: Address, pages: Size) {
+  proved require intent.has_room_for(9)
+
+  claim intent.size <= old intent.size + 9
+
   old_pages = @run_pages(run)
   if size_class(pages) == size_class(old_pages) {
     set_field(edit intent, run, :pages, pages)
@@ -104,6 +120,10 @@ fn Region.resize_free_run(self, edit intent: Intent, run: Address, pages: Size) 
 }
 
 fn Region.add_free_run(self, edit intent: Intent, run: Address, pages: Size) {
+  proved require intent.has_room_for(6)
+
+  claim intent.size <= old intent.size + 6
+
   class = size_class(pages)
   @mark_class(edit intent, class, has_runs: true)
   @push_node(edit intent, @layout.free_list(class), run)
@@ -111,10 +131,18 @@ fn Region.add_free_run(self, edit intent: Intent, run: Address, pages: Size) {
 }
 
 fn Region.unlist_free_run(self, edit intent: Intent, run: Address, pages: Size) {
+  proved require intent.has_room_for(3)
+
+  claim intent.size <= old intent.size + 3
+
   if @remove_node(edit intent, run) { @mark_class(edit intent, size_class(pages), has_runs: false) }
 }
 
 fn Region.mark_class(self, edit intent: Intent, class: Size, has_runs: Bool) {
+  proved require intent.has_room_for(1)
+
+  claim intent.size <= old intent.size + 1
+
   address = @layout.class_bits + class / 32
   bit = u32(1) << (class % 32)
   bits = @memory.planned_word(intent, address)
