@@ -34,6 +34,7 @@ pub type Intent { entries: [u64; max_intent_writes], pub readonly size: Size }
 
 pub fn Intent.new() -> Intent {
   claim result.size == 0
+  claim every words: List<u32> { result.applied_to(words) == words }
 
   Intent { entries: [0; max_intent_writes], size: 0 }
 }
@@ -41,6 +42,12 @@ pub fn Intent.new() -> Intent {
 pub fn Intent.set(edit self, address: Address, value: u32) {
   require address >= record_words, @size < max_intent_writes
   proved require @size < max_intent_writes  // So no plan can outgrow the record.
+
+  claim every words: List<u32> {
+    if address < words.size {
+      @applied_to(words) == (old self).applied_to(words).with_item_at(address, value)
+    }
+  }
 
   claim @size == old @size + 1 and @entries[..old @size] == (old self).listed()
   claim @entries[old @size] >> 32 == address and u32.wrap(@entries[old @size]) == value
@@ -76,15 +83,21 @@ fn Meter.allow_one(edit self) fails Stopped {
   if @allow(1) == 0 { fail Stopped {} }
 }
 
-pub type Memory { pub readonly bytes: List<u8>, meter: Meter = Meter {} }
-  where bytes.size >= record_words * 4
-  claim is_sound(@bytes)
+// The bookkeeping is the first `word_count` words. Commits and repairs reach nothing after it.
+pub type Memory { pub readonly bytes: List<u8>, pub readonly word_count: Address, meter: Meter }
+  where record_words <= word_count and word_count * 4 <= bytes.size
+  claim is_sound(@bookkeeping())
 
-pub fn Memory.new(size: Size) -> Memory {
-  require size >= record_words * 4
+pub fn Memory.new(size: Size, word_count: Address) -> Memory {
+  require record_words <= word_count and word_count * 4 <= size
 
-  Memory { bytes: List.filled(size, u8(0)) }
+  claim result.bytes.size == size and result.word_count == word_count and not result.needs_repair()
+  claim every word in result.settled_words() { word == 0 }
+
+  Memory { bytes: List.filled(size, u8(0)), word_count, meter: Meter {} }
 }
+
+fn Memory.bookkeeping(self) -> edit [u8] { @bytes[..@word_count * 4] }
 
 pub fn Memory.writes(self) -> Int { @meter.writes }
 
@@ -96,28 +109,32 @@ pub fn Memory.stop_after(edit self, writes: Size?) {
 // The value that a word has, or will have after repair. So a reader never sees half of an
 // operation, and doesn't have to repair anything first.
 pub fn Memory.word(self, address: Address) -> u32 {
-  claim result == settled(@bytes, address)
+  claim result == settled(@bookkeeping(), address)
+  claim if record_words <= address < @word_count { result == @settled_words()[address] }
 
-  var index = Int(load(@bytes, count_address))
+  var index = Int(load(@bookkeeping(), count_address))
   while index != 0 {
-    invariant settled(@bytes, address)
-      == overlay(recorded(@bytes)[..index], address, stored(@bytes, address))
+    invariant settled(@bookkeeping(), address)
+      == overlay(recorded(@bookkeeping())[..index], address, stored(@bookkeeping(), address))
 
     index -= 1
-    entry = @bytes.load_le64(entry_offset(index))
+    entry = @bookkeeping().load_le64(entry_offset(index))
     if address_of(entry) == address { return value_of(entry) }
   }
 
-  load(@bytes, address)
+  load(@bookkeeping(), address)
 }
 
 // The value that a word would have if the intent were committed.
 pub fn Memory.planned_word(self, intent: Intent, address: Address) -> u32 {
-  claim result == overlay(intent.listed(), address, settled(@bytes, address))
+  claim result == overlay(intent.listed(), address, settled(@bookkeeping(), address))
+  claim if record_words <= address < @word_count {
+    result == intent.applied_to(@settled_words())[address]
+  }
 
   for index, entry in reverse intent.entries[..intent.size] {
-    invariant overlay(intent.listed(), address, settled(@bytes, address))
-      == overlay(intent.listed()[..index], address, settled(@bytes, address))
+    invariant overlay(intent.listed(), address, settled(@bookkeeping(), address))
+      == overlay(intent.listed()[..index], address, settled(@bookkeeping(), address))
 
     if address_of(entry) == address { return value_of(entry) }
   }
@@ -127,44 +144,46 @@ pub fn Memory.planned_word(self, intent: Intent, address: Address) -> u32 {
 
 // A frame's contents. They aren't bookkeeping, so writes to them aren't recorded or counted.
 pub fn Memory.contents(self, offset: Size, size: Size) -> edit [u8] {
-  require offset >= record_words * 4
+  require offset >= @word_count * 4
 
   @bytes[offset..offset + size]
 }
 
 pub fn Memory.needs_repair(self) -> Bool {
-  claim result == (recorded(@bytes).size > 0)
+  claim result == (recorded(@bookkeeping()).size > 0)
 
-  load(@bytes, count_address) != 0
+  load(@bookkeeping(), count_address) != 0
 }
 
 pub fn Memory.commit(edit self, intent: Intent) fails Stopped {
   require not @needs_repair()
 
   // Wherever it's stopped, the words are all as the intent has them, or all as they were.
-  claim has_changed_by(old @bytes, @bytes, intent.listed())
-    or (fails and has_changed_by(old @bytes, @bytes, []))
+  claim @settled_words() == intent.applied_to((old self).settled_words())
+    or (fails and @settled_words() == (old self).settled_words())
+  claim @has_same_contents(old self)
   claim if succeeds { not @needs_repair() }
   claim if old @meter.stop_at is none { succeeds }
 
   // One write can't be interrupted, so it needs no record.
   if intent.size == 1 {
     @meter.allow_one()
-    return apply(edit @bytes, intent.entries[0])
+    return apply(edit @bookkeeping(), intent.entries[0])
   }
 
   allowed = @meter.allow(intent.size)
-  record_entries(edit @bytes, intent.entries[..allowed])
+  record_entries(edit @bookkeeping(), intent.entries[..allowed])
   if allowed < intent.size { fail Stopped {} }
   @meter.allow_one()
-  store_count(edit @bytes, intent.size)
+  store_count(edit @bookkeeping(), intent.size)
+  proof change_shows_in_words((old self).bookkeeping(), @bookkeeping(), intent)
   @replay()
 }
 
 // Finishes the operation in the intent record, if there is one.
 pub inline fn Memory.repair(edit self) fails Stopped {
   // However far it gets, the words that it will leave stay the same, so it can be repeated.
-  claim has_changed_by(old @bytes, @bytes, [])
+  claim @settled_words() == (old self).settled_words() and @has_same_contents(old self)
   claim @meter.writes - old @meter.writes <= 17
   claim if succeeds { not @needs_repair() }
   claim if old @meter.stop_at is none { succeeds }
@@ -173,18 +192,18 @@ pub inline fn Memory.repair(edit self) fails Stopped {
 }
 
 fn Memory.replay(edit self) fails Stopped {
-  claim has_changed_by(old @bytes, @bytes, [])
+  claim @settled_words() == (old self).settled_words() and @has_same_contents(old self)
   claim @meter.writes - old @meter.writes <= 17
   claim if succeeds { not @needs_repair() }
   claim if old @meter.stop_at is none { succeeds }
 
-  count = Int(load(@bytes, count_address))
+  count = Int(load(@bookkeeping(), count_address))
   allowed = @meter.allow(count)
-  apply_entries(edit @bytes, allowed)
-  proof partial_replay_is_harmless(old @bytes, @bytes, allowed)
+  apply_entries(edit @bookkeeping(), allowed)
+  proof partial_replay_is_harmless((old self).bookkeeping(), @bookkeeping(), allowed)
   if allowed < count { fail Stopped {} }
   @meter.allow_one()
-  store_count(edit @bytes, 0)
+  store_count(edit @bookkeeping(), 0)
 }
 
 fn record_entries(edit bytes: [u8], entries: [u64]) {
@@ -245,6 +264,28 @@ fn load(bytes: [u8], address: Address) -> u32 { bytes.load_le32(address * 4) }
 fn entry_offset(index: Size) -> Size { first_entry_offset + index * entry_size }
 
 // The claims above are written in terms of these definitions, which are never compiled.
+
+// The bookkeeping as repair will leave it, with zeros in place of the intent record.
+pub spec fn Memory.settled_words(self) -> [u32] {
+  claim result.size == @word_count
+
+  settled_words(@bookkeeping())
+}
+
+spec fn settled_words(bytes: [u8]) -> [u32] {
+  range_list(0, bytes.size / 4).map(at => if at < record_words { 0 } else { settled(bytes, at) })
+}
+
+// Whether the bytes after the bookkeeping are the same.
+pub spec fn Memory.has_same_contents(self, other: Memory) -> Bool {
+  @word_count == other.word_count and @bytes[@word_count * 4..] == other.bytes[@word_count * 4..]
+}
+
+pub spec fn Intent.applied_to(self, words: [u32]) -> [u32] {
+  claim result.size == words.size
+
+  range_list(0, words.size).map(address => overlay(@listed(), address, words[address]))
+}
 
 // Whether the words that repair would leave differ by exactly these writes.
 spec fn has_changed_by(before: [u8], after: [u8], entries: [u64]) -> Bool {
@@ -317,4 +358,20 @@ proof fn replay_twice(entries: [u64], done: Int, address: Int, value: u32) {
 
   claim overlay(entries, address, overlay(entries[..done], address, value))
     == overlay(entries, address, value)
+}
+
+proof fn change_shows_in_words(before: [u8], after: [u8], intent: Intent) {
+  require has_changed_by(before, after, intent.listed())
+
+  claim settled_words(after) == intent.applied_to(settled_words(before))
+
+  prove every address in 0..record_words { overlay(intent.listed(), address, 0) == 0 } by {
+    unwritten_word_stays(intent.listed(), address, 0)
+  }
+}
+
+proof fn unwritten_word_stays(entries: [u64], address: Int, value: u32) {
+  require every entry in entries { entry >> 32 != address }
+
+  claim overlay(entries, address, value) == value
 }

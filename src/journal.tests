@@ -5,7 +5,9 @@ type Word = Int where 0 <= it < word_count
 type Writes = List<(Word, u32)> where it.size <= max_intent_writes
 type Stop = Int where 0 <= it <= max_intent_writes + 1
 
-fn new_memory() -> Memory { Memory.new((record_words + word_count) * 4) }
+fn new_memory() -> Memory {
+  Memory.new((record_words + word_count) * 4, record_words + word_count)
+}
 
 fn intent_of(writes: [(Word, u32)]) -> Intent {
   var intent = Intent.new()

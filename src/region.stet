@@ -10,7 +10,8 @@ pub type Region { pub memory: Memory, pub readonly layout: Layout }
 
 // Makes a region whose pages are one free run. Zeros stand for everything else that's empty.
 pub fn Region.new(size: Size, take layout: Layout) -> Region {
-  var region = Region { memory: Memory.new(size), layout }, intent = Intent.new()
+  var region = Region { memory: Memory.new(size, layout.records_end), layout }
+  var intent = Intent.new()
   region.add_free_run(edit intent, layout.first_record, layout.pages)
   region.memory.commit(intent) catch _ { panic("nothing can stop a write to a new region") }
   region
