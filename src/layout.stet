@@ -57,7 +57,7 @@ pub type Layout {
   pub readonly reader_words: Size,
   pub readonly words_per_record: Size,
   pub readonly class_bits: Address,
-  free_lists: Address,
+  pub readonly free_lists: Address,
   // The page records are at the addresses from first_record up to records_end.
   pub readonly first_record: Address,
   pub readonly records_end: Address,
@@ -134,4 +134,41 @@ pub fn size_class(pages: Size) -> Size {
 // The allocator relies on this when it takes a run from a higher class without reading its length.
 pub proof fn higher_class_is_longer(pages: Size, other: Size) {
   claim if size_class(other) > size_class(pages) { other > pages }
+}
+
+// The definitions from here on are only for claims.
+
+pub spec fn Layout.is_record(self, address: Int) -> Bool {
+  opaque
+
+  claim if result {
+    @first_record <= address and address + @words_per_record <= @records_end
+  }
+
+  @first_record <= address <= @records_end - @words_per_record
+    and (address - @first_record) % @words_per_record == 0
+}
+
+// Whether this is the head of an inbox or of a list of free runs.
+pub spec fn Layout.is_head(self, address: Int) -> Bool {
+  (record_words <= address < @class_bits and (address - record_words) % seat_words == 0)
+    or (@free_lists <= address < @first_record and (address - @free_lists) % link_words == 0)
+}
+
+// Whether a pair of links starts here.
+pub spec fn Layout.is_node(self, address: Int) -> Bool { @is_head(address) or @is_record(address) }
+
+pub proof fn records_are_apart(layout: Layout, record: Int, other: Int) {
+  require layout.is_record(record), layout.is_record(other)
+
+  claim record == other or (record - other).abs() >= layout.words_per_record
+
+  unfold layout.is_record(record)
+  unfold layout.is_record(other)
+  width = layout.words_per_record
+  scaling_keeps_order(
+    (record - layout.first_record) / width,
+    (other - layout.first_record) / width,
+    width,
+  )
 }

@@ -3,6 +3,7 @@
 import ./journal { Address, Intent, Memory }
 import ./layout { Field, Layout, Seat, inbox, size_class, taken_flag }
 import ./problem { Problem }
+import ./view { View }
 
 part lists, runs, seats, frames, ownership, sweep, audit
 

@@ -1,0 +1,147 @@
+// What a write of each kind of word does to the View.
+part of view
+
+pub proof fn writing_a_field(layout: Layout, words: [u32], run: Int, field: Field, value: u32) {
+  require words.size == layout.records_end, layout.is_record(run), field != :readers
+
+  claim View.of(layout, words.with_item_at(run + field.offset, value))
+    == View.of(layout, words).with_field(run, field, value)
+
+  after = words.with_item_at(run + field.offset, value)
+  writing_in_a_record(layout, words, run, field.offset, value)
+  unfold View.of(layout, words)
+  unfold View.of(layout, after)
+  cases field
+}
+
+proof fn writing_in_a_record(layout: Layout, words: [u32], run: Int, offset: Int, value: u32) {
+  require words.size == layout.records_end, layout.is_record(run)
+  require 0 <= offset < layout.words_per_record
+
+  spec after = words.with_item_at(run + offset, value)
+
+  claim taken_seats(layout, after) == taken_seats(layout, words)
+  claim class_bits(layout, after) == class_bits(layout, words)
+  claim every other in 0..2 {
+    other == offset or links(layout, after, other) == links(layout, words, other)
+  }
+
+  claim every other in 0..8 {
+    column(layout, after, other)
+      == if other == offset {
+        column(layout, words, other).with_item_at(run, Int(value))
+      } else {
+        column(layout, words, other)
+      }
+  }
+
+  claim offset >= 8 or reader_bits(layout, after) == reader_bits(layout, words)
+
+  records_keep_away(layout, run)
+}
+
+pub proof fn writing_readers(layout: Layout, words: [u32], run: Int, index: Int, value: u32) {
+  require words.size == layout.records_end, layout.is_record(run), 0 <= index < layout.reader_words
+
+  spec before = View.of(layout, words)
+
+  claim View.of(layout, words.with_item_at(run + 8 + index, value))
+    == before.with_readers(run, with_word(before.readers[run], index, value))
+
+  after = words.with_item_at(run + 8 + index, value)
+  writing_in_a_record(layout, words, run, 8 + index, value)
+  records_keep_away(layout, run)
+  prove bits_at(after, run + 8, layout.reader_words)
+    == with_word(bits_at(words, run + 8, layout.reader_words), index, value)
+  prove reader_bits(layout, after)
+    == reader_bits(layout, words).with_item_at(run, bits_at(after, run + 8, layout.reader_words))
+  unfold View.of(layout, words)
+  unfold View.of(layout, after)
+}
+
+proof fn records_keep_away(layout: Layout, run: Int) {
+  require layout.is_record(run)
+
+  claim every other in 0..layout.records_end {
+    if layout.is_record(other) {
+      run == other or (run - other).abs() >= layout.words_per_record
+    }
+  } by {
+    records_are_apart(layout, run, other)
+  }
+}
+
+pub proof fn writing_a_link(layout: Layout, words: [u32], node: Int, offset: Int, value: u32) {
+  require words.size == layout.records_end, layout.is_node(node), 0 <= offset < 2
+
+  spec before = View.of(layout, words)
+
+  claim View.of(layout, words.with_item_at(node + offset, value))
+    == if offset == 0 {
+      View { ..before, next: before.next.with_item_at(node, target(value, node)) }
+    } else {
+      View { ..before, previous: before.previous.with_item_at(node, target(value, node)) }
+    }
+
+  after = words.with_item_at(node + offset, value)
+  if layout.is_record(node) {
+    writing_in_a_record(layout, words, node, offset, value)
+    records_keep_away(layout, node)
+  } else {
+    writing_before_the_records(layout, words, node + offset, value)
+  }
+
+  prove links(layout, after, offset)
+    == links(layout, words, offset).with_item_at(node, target(value, node))
+  prove links(layout, after, 1 - offset) == links(layout, words, 1 - offset)
+  prove taken_seats(layout, after) == taken_seats(layout, words)
+  prove class_bits(layout, after) == class_bits(layout, words)
+  unfold View.of(layout, words)
+  unfold View.of(layout, after)
+}
+
+proof fn writing_before_the_records(layout: Layout, words: [u32], address: Int, value: u32) {
+  require words.size == layout.records_end, 0 <= address < layout.first_record
+
+  spec after = words.with_item_at(address, value)
+
+  claim every offset in 0..8 {
+    column(layout, after, offset) == column(layout, words, offset)
+  }
+
+  claim reader_bits(layout, after) == reader_bits(layout, words)
+}
+
+pub proof fn writing_a_seat(layout: Layout, words: [u32], seat: Int, value: u32) {
+  require words.size == layout.records_end, 0 <= seat < layout.seats
+
+  spec before = View.of(layout, words)
+
+  claim View.of(layout, words.with_item_at(record_words + seat * 3 + 2, value))
+    == View { ..before, is_taken: before.is_taken.with_item_at(seat, value != 0) }
+
+  after = words.with_item_at(record_words + seat * 3 + 2, value)
+  writing_before_the_records(layout, words, record_words + seat * 3 + 2, value)
+  prove every offset in 0..2 { links(layout, after, offset) == links(layout, words, offset) }
+  prove taken_seats(layout, after) == taken_seats(layout, words).with_item_at(seat, value != 0)
+  prove class_bits(layout, after) == class_bits(layout, words)
+  unfold View.of(layout, words)
+  unfold View.of(layout, after)
+}
+
+pub proof fn writing_class_bits(layout: Layout, words: [u32], index: Int, value: u32) {
+  require words.size == layout.records_end, 0 <= index < layout.classes.ceil_div(32)
+
+  spec before = View.of(layout, words)
+
+  claim View.of(layout, words.with_item_at(layout.class_bits + index, value))
+    == View { ..before, has_runs: with_word(before.has_runs, index, value) }
+
+  after = words.with_item_at(layout.class_bits + index, value)
+  writing_before_the_records(layout, words, layout.class_bits + index, value)
+  prove every offset in 0..2 { links(layout, after, offset) == links(layout, words, offset) }
+  prove taken_seats(layout, after) == taken_seats(layout, words)
+  prove class_bits(layout, after) == with_word(class_bits(layout, words), index, value)
+  unfold View.of(layout, words)
+  unfold View.of(layout, after)
+}

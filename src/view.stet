@@ -1,0 +1,138 @@
+// The bookkeeping as claims see it. A View takes the region's words apart into a list for each
+// field, so that a claim can say which one a write changes. None of this module is compiled.
+import ./journal { record_words }
+import ./layout { Field, Layout, records_are_apart }
+
+part proofs/words
+
+// Apart from `is_taken` and `has_runs`, each list is indexed by the address of a node or a record.
+pub spec data View {
+  layout: Layout,
+  is_taken: [Bool],  // By seat.
+  has_runs: [Bool],  // By size class.
+  next: [Int],
+  previous: [Int],
+  pages: [Int],
+  run_before: [Int],
+  owner: [Int],  // This is a seat or `nobody`, and so is the next.
+  recipient: [Int],
+  padding: [Int],
+  generation_low: [Int],
+  generation_high: [Int],
+  readers: [[Bool]],  // By record, and then by seat.
+}
+  where is_taken.size == layout.seats
+    and has_runs.size == layout.classes.ceil_div(32) * 32
+    and next.size == previous.size == pages.size == run_before.size == layout.records_end
+    and owner.size == recipient.size == padding.size == readers.size == layout.records_end
+    and generation_low.size == generation_high.size == layout.records_end
+
+pub const nobody = -1
+
+pub spec fn View.of(layout: Layout, words: [u32]) -> View {
+  opaque
+
+  require words.size == layout.records_end
+
+  claim result.layout == layout
+
+  View {
+    layout,
+    is_taken: taken_seats(layout, words),
+    has_runs: class_bits(layout, words),
+    next: links(layout, words, 0),
+    previous: links(layout, words, 1),
+    pages: column(layout, words, 2),
+    run_before: column(layout, words, 3),
+    owner: column(layout, words, 4).map(parties => parties % 0x1_0000 - 1),
+    recipient: column(layout, words, 4).map(parties => parties / 0x1_0000 - 1),
+    padding: column(layout, words, 5),
+    generation_low: column(layout, words, 6),
+    generation_high: column(layout, words, 7),
+    readers: reader_bits(layout, words),
+  }
+}
+
+spec fn taken_seats(layout: Layout, words: [u32]) -> [Bool] {
+  require words.size == layout.records_end
+
+  range_list(0, layout.seats).map(seat => words[record_words + seat * 3 + 2] != 0)
+}
+
+spec fn class_bits(layout: Layout, words: [u32]) -> [Bool] {
+  require words.size == layout.records_end
+
+  bits_at(words, layout.class_bits, layout.classes.ceil_div(32))
+}
+
+spec fn links(layout: Layout, words: [u32], offset: Int) -> [Int] {
+  require words.size == layout.records_end, 0 <= offset < 2
+
+  range_list(0, words.size)
+    .map(node => if layout.is_node(node) { target(words[node + offset], node) } else { 0 })
+}
+
+pub spec fn target(link: u32, node: Int) -> Int {
+  require 0 <= node < 1 << 32
+
+  Int(link ^ u32(node))
+}
+
+spec fn column(layout: Layout, words: [u32], offset: Int) -> [Int] {
+  require words.size == layout.records_end, 0 <= offset < 8
+
+  range_list(0, words.size)
+    .map(run => if layout.is_record(run) { Int(words[run + offset]) } else { 0 })
+}
+
+spec fn reader_bits(layout: Layout, words: [u32]) -> [[Bool]] {
+  require words.size == layout.records_end
+
+  range_list(0, words.size).map(run => if layout.is_record(run) {
+    bits_at(words, run + 8, layout.reader_words)
+  } else {
+    []
+  })
+}
+
+pub spec fn bits_at(words: [u32], from: Int, count: Int) -> [Bool] {
+  require 0 <= from, 0 <= count, from + count <= words.size
+
+  range_list(0, count * 32).map(bit => has_bit32(words[from + bit / 32], bit % 32))
+}
+
+// Returns the bits after one of their words has been replaced.
+pub spec fn with_word(bits: [Bool], index: Int, word: u32) -> [Bool] {
+  range_list(0, bits.size)
+    .map(bit => if bit / 32 == index { has_bit32(word, bit % 32) } else { bits[bit] })
+}
+
+pub spec fn View.with_field(self, run: Int, field: Field, value: Int) -> View {
+  require 0 <= run < @layout.records_end
+
+  match field {
+    :pages => View { ..self, pages: @pages.with_item_at(run, value) }
+    :run_before => View { ..self, run_before: @run_before.with_item_at(run, value) }
+    :parties => @with_parties(run, value % 0x1_0000 - 1, value / 0x1_0000 - 1)
+    :padding => View { ..self, padding: @padding.with_item_at(run, value) }
+    :generation_low => View { ..self, generation_low: @generation_low.with_item_at(run, value) }
+    :generation_high => View { ..self, generation_high: @generation_high.with_item_at(run, value) }
+    :readers => self
+  }
+}
+
+pub spec fn View.with_parties(self, run: Int, owner: Int, recipient: Int) -> View {
+  require 0 <= run < @layout.records_end
+
+  View {
+    ..self,
+    owner: @owner.with_item_at(run, owner),
+    recipient: @recipient.with_item_at(run, recipient),
+  }
+}
+
+pub spec fn View.with_readers(self, run: Int, readers: [Bool]) -> View {
+  require 0 <= run < @layout.records_end
+
+  View { ..self, readers: @readers.with_item_at(run, readers) }
+}
