@@ -172,3 +172,7 @@ pub proof fn records_are_apart(layout: Layout, record: Int, other: Int) {
     width,
   )
 }
+
+pub spec fn Layout.class_head(self, class: Int) -> Int { @free_lists + class * link_words }
+
+pub spec fn inbox_head(seat: Int) -> Int { record_words + seat * seat_words }

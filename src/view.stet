@@ -136,3 +136,42 @@ pub spec fn View.with_readers(self, run: Int, readers: [Bool]) -> View {
 
   View { ..self, readers: @readers.with_item_at(run, readers) }
 }
+
+// What each of the plans that change a list does.
+
+pub spec fn View.joined(self, first: Int, second: Int) -> View {
+  View { ..self, next: put(@next, first, second), previous: put(@previous, second, first) }
+}
+
+pub spec fn View.pushed(self, head: Int, node: Int) -> View {
+  require 0 <= head < @layout.records_end
+
+  @joined(@previous[head], node).joined(node, head)
+}
+
+pub spec fn View.removed(self, node: Int) -> View {
+  require 0 <= node < @layout.records_end
+
+  @joined(@previous[node], @next[node])
+}
+
+pub spec fn View.marked(self, class: Int, has_runs: Bool) -> View {
+  View { ..self, has_runs: put(@has_runs, class, has_runs) }
+}
+
+pub spec fn View.listed(self, run: Int, class: Int) -> View {
+  require 0 <= class < @layout.classes
+
+  @marked(class, true).pushed(@layout.class_head(class), run)
+}
+
+pub spec fn View.unlisted(self, run: Int, class: Int) -> View {
+  require 0 <= run < @layout.records_end
+
+  if @previous[run] == @next[run] { @removed(run).marked(class, false) } else { @removed(run) }
+}
+
+// Replaces an item, if the list is that long.
+pub spec fn put<T: Exact>(items: [T], index: Int, item: T) -> [T] {
+  if 0 <= index < items.size { items.with_item_at(index, item) } else { items }
+}

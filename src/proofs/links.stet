@@ -1,0 +1,159 @@
+// Adding a node to a list and removing one both keep the lists whole.
+part of soundness
+
+pub proof fn a_node_is_linked(view: View, homes: [Int], node: Int) {
+  require has_lists(view, homes), 0 <= node < homes.size, homes[node] != 0
+
+  spec (layout, next, previous) = (view.layout, view.next, view.previous)
+
+  claim homes.size == layout.records_end and are_nodes(layout, next, previous)
+  claim layout.is_node(node) and layout.is_node(next[node]) and layout.is_node(previous[node])
+  claim layout.is_head(homes[node]) and homes[next[node]] == homes[node] == homes[previous[node]]
+  claim previous[next[node]] == node == next[previous[node]]
+
+  unfold are_lists(layout, next, previous, homes)
+}
+
+pub proof fn heads_are_listed(view: View, homes: [Int]) {
+  require has_lists(view, homes)
+
+  claim homes.size == view.layout.records_end and are_nodes(view.layout, view.next, view.previous)
+  claim every node in 0..homes.size {
+    if view.layout.is_head(node) { homes[node] == node }
+  }
+
+  unfold are_lists(view.layout, view.next, view.previous, homes)
+}
+
+proof fn pushing(view: View, homes: [Int], head: Int, node: Int) {
+  require has_lists(view, homes), homes.size == view.layout.records_end
+  require view.layout.is_head(head), view.layout.is_record(node), homes[node] == 0
+
+  spec after = view.pushed(head, node)
+
+  claim are_lists(view.layout, after.next, after.previous, homes.with_item_at(node, head))
+
+  heads_are_listed(view, homes)
+  a_node_is_linked(view, homes, head)
+  last = view.previous[head]
+  a_node_is_linked(view, homes, last)
+  new_homes = homes.with_item_at(node, head)
+  unfold are_lists(view.layout, view.next, view.previous, homes)
+  prove every order: Order {
+    if leads_home(view.previous, homes, order) {
+      any later: Order { leads_home(after.previous, new_homes, later) }
+    }
+  } by {
+    prove leads_home(after.previous, new_homes, Order {
+      ranks: order.ranks.with_item_at(node, order.ranks[last] + 1),
+    })
+  }
+
+  unfold are_lists(view.layout, after.next, after.previous, new_homes)
+}
+
+proof fn removing(view: View, homes: [Int], node: Int) {
+  require has_lists(view, homes), homes.size == view.layout.records_end
+  require view.layout.is_record(node), homes[node] != 0
+
+  spec after = view.removed(node)
+
+  claim are_lists(view.layout, after.next, after.previous, homes.with_item_at(node, 0))
+  claim if view.previous[node] == view.next[node] { view.next[node] == homes[node] }
+
+  heads_are_listed(view, homes)
+  a_node_is_linked(view, homes, node)
+  a_node_is_linked(view, homes, view.next[node])
+  a_node_is_linked(view, homes, view.previous[node])
+  new_homes = homes.with_item_at(node, 0)
+  unfold are_lists(view.layout, view.next, view.previous, homes)
+  prove view.next[node] != node and view.previous[node] != node
+  prove every order: Order {
+    if leads_home(view.previous, homes, order) { leads_home(after.previous, new_homes, order) }
+  }
+
+  unfold are_lists(view.layout, after.next, after.previous, new_homes)
+}
+
+pub proof fn listing(view: View, homes: [Int], run: Int, class: Int) {
+  require has_lists(view, homes), homes.size == view.layout.records_end
+  require view.layout.is_record(run), homes[run] == 0, 0 <= class < view.layout.classes
+
+  claim has_lists(view.listed(run, class), homes.with_item_at(run, view.layout.class_head(class)))
+
+  heads_are_listed(view, homes)
+  pushing(view, homes, view.layout.class_head(class), run)
+}
+
+pub proof fn unlisting(view: View, homes: [Int], run: Int, class: Int) {
+  require has_lists(view, homes), homes.size == view.layout.records_end, view.layout.is_record(run)
+  require 0 <= class < view.layout.classes, homes[run] == view.layout.class_head(class)
+
+  claim has_lists(view.unlisted(run, class), homes.with_item_at(run, 0))
+
+  heads_are_listed(view, homes)
+  a_node_is_linked(view, homes, run)
+  a_node_is_linked(view, homes, homes[run])
+  removing(view, homes, run)
+}
+
+pub proof fn adding_to_an_inbox(view: View, homes: [Int], run: Int, seat: Int) {
+  require has_lists(view, homes), homes.size == view.layout.records_end
+  require view.layout.is_record(run), homes[run] == 0, 0 <= seat < view.layout.seats
+
+  claim has_lists(view.pushed(inbox_head(seat), run), homes.with_item_at(run, inbox_head(seat)))
+
+  heads_are_listed(view, homes)
+  pushing(view, homes, inbox_head(seat), run)
+}
+
+pub proof fn removing_from_an_inbox(view: View, homes: [Int], run: Int, seat: Int) {
+  require has_lists(view, homes), homes.size == view.layout.records_end, view.layout.is_record(run)
+  require 0 <= seat < view.layout.seats, homes[run] == inbox_head(seat)
+
+  claim has_lists(view.removed(run), homes.with_item_at(run, 0))
+
+  heads_are_listed(view, homes)
+  a_node_is_linked(view, homes, run)
+  removing(view, homes, run)
+}
+
+// A walk from a list's head back to it has passed every member.
+pub proof fn a_walk_misses_nothing(view: View, homes: [Int], head: Int, passed: [Int]) {
+  require has_lists(view, homes), homes.size == view.layout.records_end, view.layout.is_head(head)
+  require passed.has(head)
+  require every node in passed { 0 <= node < homes.size and passed.has(view.next[node]) }
+
+  claim every node in 0..homes.size {
+    if homes[node] == head { passed.has(node) }
+  }
+
+  unfold are_lists(view.layout, view.next, view.previous, homes)
+  prove every order: Order {
+    if leads_home(view.previous, homes, order) {
+      every node in 0..homes.size {
+        if homes[node] == head { passed.has(node) }
+      }
+    }
+  } by {
+    prove every node in 0..homes.size {
+      if homes[node] == head { passed.has(node) }
+    } by {
+      a_member_was_passed(view, homes, passed, order, node)
+    }
+  }
+}
+
+proof fn a_member_was_passed(view: View, homes: [Int], passed: [Int], order: Order, member: Int) {
+  require has_lists(view, homes), leads_home(view.previous, homes, order)
+  require 0 <= member < homes.size, homes[member] != 0, passed.has(homes[member])
+  require every node in passed { 0 <= node < homes.size and passed.has(view.next[node]) }
+  decreases order.ranks[member]
+
+  claim passed.has(member)
+
+  a_node_is_linked(view, homes, member)
+  if homes[member] != member {
+    a_member_was_passed(view, homes, passed, order, view.previous[member])
+  }
+}
