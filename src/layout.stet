@@ -176,3 +176,28 @@ pub proof fn records_are_apart(layout: Layout, record: Int, other: Int) {
 pub spec fn Layout.class_head(self, class: Int) -> Int { @free_lists + class * link_words }
 
 pub spec fn inbox_head(seat: Int) -> Int { record_words + seat * seat_words }
+
+pub spec fn Layout.skip(self, record: Int, pages: Int) -> Int { record + pages * @words_per_record }
+
+// The records of a run's pages are evenly spaced.
+pub proof fn skipping_pages(layout: Layout, record: Int, pages: Int) {
+  require layout.is_record(record), pages >= 0
+
+  spec end = layout.skip(record, pages)
+
+  claim if pages > 0 { end > record } else { end == record }
+  claim if end < layout.records_end { layout.is_record(end) }
+  claim if end <= layout.records_end { pages <= layout.pages }
+
+  unfold layout.is_record(record)
+  unfold layout.is_record(end)
+  page = (record - layout.first_record) / layout.words_per_record
+  index_splits(page + pages, 0, layout.words_per_record)
+  scaling_keeps_order(page + pages, layout.pages, layout.words_per_record)
+}
+
+pub proof fn first_is_a_record(layout: Layout) {
+  claim layout.is_record(layout.first_record)
+
+  unfold layout.is_record(layout.first_record)
+}

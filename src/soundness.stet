@@ -1,8 +1,79 @@
 // What it means for the bookkeeping to be sound. None of this module is compiled.
-import ./layout { Layout, inbox_head, size_class }
-import ./view { View }
+import ./layout { Layout, first_is_a_record, inbox_head, size_class, skipping_pages }
+import ./view { View, nobody, put }
 
-part proofs/links
+part proofs/links, proofs/tiles
+
+// The runs of pages. Each list is indexed by the address of a page's record.
+pub spec data Runs { layout: Layout, is_frame: [Bool], pages: [Int], before: [Int] }
+  where is_frame.size == pages.size == before.size == layout.records_end
+
+pub spec fn runs_of(view: View) -> Runs {
+  Runs {
+    layout: view.layout,
+    is_frame: view.owner.map(owner => owner != nobody),
+    pages: view.pages,
+    before: view.run_before,
+  }
+}
+
+pub spec fn Runs.end(self, run: Int) -> Int {
+  require 0 <= run < @pages.size
+
+  @layout.skip(run, @pages[run])
+}
+
+// Which pages start a run. The records of the others are stale, and nothing marks them as that. But
+// free runs never touch, so each one is the first run or comes straight after a frame.
+pub spec fn Runs.starts(self) -> [Bool] {
+  opaque
+
+  claim result.size == @layout.records_end
+
+  range_list(0, @layout.records_end).map(run => @starts_at(run))
+}
+
+spec fn Runs.starts_at(self, run: Int) -> Bool {
+  @layout.is_record(run)
+    and (run == @layout.first_record
+      or @is_frame[run]
+      or (0 <= @before[run] < @pages.size
+        and @is_frame[@before[run]]
+        and @end(@before[run]) == run))
+}
+
+// Whether the runs with these starts cover the pages, with no gap and no overlap.
+pub spec fn Runs.are_tiles(self, starts: [Bool]) -> Bool {
+  opaque
+
+  starts.size == @layout.records_end
+    and starts[@layout.first_record]
+    and every run in 0..starts.size {
+      if @is_frame[run] { starts[run] }
+    }
+    and every run in 0..starts.size {
+      if starts[run] { @meets_neighbors(starts, run) }
+    }
+    and every run in 0..starts.size {
+      every later in run + 1..starts.size {
+        if starts[run] and starts[later] { @end(run) <= later }
+      }
+    }
+}
+
+pub spec fn Runs.meets_neighbors(self, starts: [Bool], run: Int) -> Bool {
+  require starts.size == @layout.records_end, 0 <= run < starts.size
+
+  end = @end(run)
+  before = @before[run]
+  @layout.is_record(run)
+    and @pages[run] >= 1
+    and run < end <= starts.size
+    and (end == starts.size
+      or (starts[end] and @before[end] == run and (@is_frame[run] or @is_frame[end])))
+    and (run == @layout.first_record
+      or (0 <= before < run and starts[before] and @end(before) == run))
+}
 
 // Whether the links make one circular list for each head, and the class bits are right. `homes`
 // has the head of each node's list, or 0 for a node that isn't in one.

@@ -1,0 +1,185 @@
+// Taking, splitting and merging runs all leave the pages covered once.
+part of soundness
+
+pub proof fn a_run_is_a_tile(runs: Runs, starts: [Bool], run: Int) {
+  require runs.are_tiles(starts), 0 <= run < starts.size, starts[run]
+
+  claim starts.size == runs.layout.records_end and runs.meets_neighbors(starts, run)
+  claim every inner in run + 1..runs.end(run) { not starts[inner] and not runs.is_frame[inner] }
+  claim every earlier in 0..run {
+    if starts[earlier] { runs.end(earlier) <= run }
+  }
+
+  claim runs.pages[run] <= runs.layout.pages
+
+  unfold runs.are_tiles(starts)
+  prove runs.meets_neighbors(starts, run)
+  skipping_pages(runs.layout, run, runs.pages[run])
+}
+
+pub proof fn frames_start_runs(runs: Runs, starts: [Bool]) {
+  require runs.are_tiles(starts)
+
+  claim starts.size == runs.layout.records_end and starts[runs.layout.first_record]
+  claim every run in 0..starts.size {
+    if runs.is_frame[run] { starts[run] }
+  }
+
+  unfold runs.are_tiles(starts)
+}
+
+// There's only one way to read the records as runs.
+proof fn starts_are_unique(runs: Runs, starts: [Bool]) {
+  require runs.are_tiles(starts)
+
+  claim runs.starts() == starts
+
+  frames_start_runs(runs, starts)
+  prove every run in 0..starts.size { runs.starts_at(run) == starts[run] } by {
+    before = runs.before[run]
+    if starts[run] { a_run_is_a_tile(runs, starts, run) }
+    if 0 <= before < starts.size and starts[before] { a_run_is_a_tile(runs, starts, before) }
+  }
+
+  unfold runs.starts()
+}
+
+proof fn taking_a_tile(runs: Runs, starts: [Bool], run: Int, after: Runs) {
+  require runs.are_tiles(starts),
+    starts.size == runs.pages.size,
+    0 <= run < starts.size,
+    starts[run]
+  require after == Runs { ..runs, is_frame: runs.is_frame.with_item_at(run, true) }
+
+  claim after.are_tiles(starts)
+
+  unfold runs.are_tiles(starts)
+  unfold after.are_tiles(starts)
+}
+
+// The run at `free` keeps `rest` pages, and those after them become a frame.
+proof fn splitting_a_tile(runs: Runs, starts: [Bool], free: Int, rest: Int, after: Runs) {
+  spec taken = runs.layout.skip(free, rest)
+
+  require runs.are_tiles(starts), starts.size == runs.pages.size, 0 <= free < starts.size
+  require starts[free], 0 < rest < runs.pages[free]
+  require after == Runs {
+    layout: runs.layout,
+    is_frame: put(runs.is_frame, taken, true),
+    pages: put(put(runs.pages, free, rest), taken, runs.pages[free] - rest),
+    before: put(put(runs.before, taken, free), runs.end(free), taken),
+  }
+
+  claim after.are_tiles(put(starts, taken, true))
+
+  a_split_is_inside(runs, starts, free, rest)
+  a_run_is_a_tile(runs, starts, free)
+  frames_start_runs(runs, starts)
+  new_starts = put(starts, taken, true)
+  prove after.end(free) == taken and after.end(taken) == runs.end(free)
+  prove every run in 0..starts.size {
+    run == free or run == taken or after.end(run) == runs.end(run)
+  }
+
+  prove every run in 0..starts.size {
+    if new_starts[run] { after.meets_neighbors(new_starts, run) }
+  } by {
+    if run != taken { a_run_is_a_tile(runs, starts, run) }
+  }
+
+  prove every run in 0..starts.size {
+    every later in run + 1..starts.size {
+      if new_starts[run] and new_starts[later] { after.end(run) <= later }
+    }
+  } by {
+    if run != taken { a_run_is_a_tile(runs, starts, run) }
+  }
+
+  unfold after.are_tiles(new_starts)
+}
+
+pub proof fn a_split_is_inside(runs: Runs, starts: [Bool], free: Int, rest: Int) {
+  require runs.are_tiles(starts), starts.size == runs.pages.size, 0 <= free < starts.size
+  require starts[free], 0 < rest < runs.pages[free]
+
+  spec taken = runs.layout.skip(free, rest)
+
+  claim free < taken < runs.end(free) <= starts.size and runs.layout.is_record(taken)
+  claim not starts[taken] and not runs.is_frame[taken]
+
+  a_run_is_a_tile(runs, starts, free)
+  scaling_keeps_order(rest, runs.pages[free], runs.layout.words_per_record)
+  skipping_pages(runs.layout, free, rest)
+}
+
+// Where the free run starts that a frame's pages will be part of, and how long it is.
+pub spec fn Runs.merged_start(self, run: Int) -> Int {
+  require 0 <= run < @pages.size
+
+  if run != @layout.first_record and @is_frame.get(@before[run]) == false {
+    @before[run]
+  } else {
+    run
+  }
+}
+
+pub spec fn Runs.merged_pages(self, run: Int) -> Int {
+  require 0 <= run < @pages.size
+
+  start = @merged_start(run)
+  (if start == run { 0 } else { @pages[start] })
+    + @pages[run]
+    + if @is_frame.get(@end(run)) == false { @pages[@end(run)] } else { 0 }
+}
+
+spec fn Runs.merged_starts(self, starts: [Bool], run: Int) -> [Bool] {
+  require 0 <= run < @pages.size
+
+  kept = if @is_frame.get(@end(run)) == false { put(starts, @end(run), false) } else { starts }
+  put(kept, run, @merged_start(run) == run)
+}
+
+proof fn merging_tiles(runs: Runs, starts: [Bool], run: Int, after: Runs) {
+  spec start = runs.merged_start(run)
+  spec end = runs.layout.skip(start, runs.merged_pages(run))
+
+  require runs.are_tiles(starts), starts.size == runs.pages.size, 0 <= run < starts.size
+  require runs.is_frame[run]
+  require after == Runs {
+    layout: runs.layout,
+    is_frame: put(runs.is_frame, run, false),
+    pages: put(runs.pages, start, runs.merged_pages(run)),
+    before: put(runs.before, end, start),
+  }
+
+  claim after.are_tiles(runs.merged_starts(starts, run))
+
+  frames_start_runs(runs, starts)
+  a_run_is_a_tile(runs, starts, run)
+  a_run_is_a_tile(runs, starts, start)
+  last = if runs.is_frame.get(runs.end(run)) == false { runs.end(run) } else { run }
+  a_run_is_a_tile(runs, starts, last)
+  new_starts = runs.merged_starts(starts, run)
+  prove after.end(start) == end == runs.end(last)
+  prove every other in 0..starts.size { other == start or after.end(other) == runs.end(other) }
+  prove every other in 0..starts.size {
+    new_starts[other] == (starts[other] and not (start < other < end))
+  }
+
+  prove after.meets_neighbors(new_starts, start)
+  prove every other in 0..starts.size {
+    if new_starts[other] { after.meets_neighbors(new_starts, other) }
+  } by {
+    a_run_is_a_tile(runs, starts, other)
+  }
+
+  prove every other in 0..starts.size {
+    every later in other + 1..starts.size {
+      if new_starts[other] and new_starts[later] { after.end(other) <= later }
+    }
+  } by {
+    a_run_is_a_tile(runs, starts, other)
+  }
+
+  unfold after.are_tiles(new_starts)
+}
