@@ -201,3 +201,14 @@ pub proof fn first_is_a_record(layout: Layout) {
 
   unfold layout.is_record(layout.first_record)
 }
+
+// The size class of a run that fits in the heap.
+pub spec fn Layout.class_of(self, pages: Int) -> Int {
+  opaque
+
+  claim 0 <= result < @classes
+
+  if not (0 <= pages <= @pages) { return 0 }
+  proof higher_class_is_longer(@pages, pages)
+  size_class(pages)
+}

@@ -2,7 +2,61 @@
 import ./layout { Layout, first_is_a_record, inbox_head, size_class, skipping_pages }
 import ./view { View, nobody, put }
 
-part proofs/links, proofs/tiles
+part proofs/links, proofs/tiles, proofs/steps
+
+// Every call starts from a sound heap and leaves one, wherever it's stopped.
+pub spec fn is_sound(view: View) -> Bool { is_arranged(view) and has_seated_holders(view) }
+
+// A frame has one owner, and names only seats that are taken. Other pages name nobody.
+pub spec fn has_seated_holders(view: View) -> Bool {
+  every run in 0..view.layout.records_end {
+    if view.owner[run] != nobody { view.is_seated(view.owner[run]) }
+  }
+    and every run in 0..view.layout.records_end {
+      if view.recipient[run] != nobody {
+        view.is_frame(run) and view.is_seated(view.recipient[run])
+      }
+    }
+    and every run in 0..view.layout.records_end {
+      every seat in 0..view.readers[run].size {
+        if view.readers[run][seat] { view.is_frame(run) and view.is_seated(seat) }
+      }
+    }
+}
+
+// Each page is in one run, and each list has exactly the runs that belong in it.
+pub spec fn is_arranged(view: View) -> Bool {
+  opaque
+
+  runs_of(view).are_tiles(runs_of(view).starts()) and has_lists(view, homes_of(view))
+}
+
+pub spec fn starts_run(view: View, run: Int) -> Bool { runs_of(view).starts().get(run) == true }
+
+pub spec fn is_free_run(view: View, run: Int) -> Bool {
+  starts_run(view, run) and not view.is_frame(run)
+}
+
+pub spec fn homes_of(view: View) -> [Int] {
+  opaque
+
+  claim result.size == view.layout.records_end
+
+  range_list(0, view.layout.records_end).map(node => home_of(view, node))
+}
+
+// The head of the list that a node belongs in, or else 0.
+pub spec fn home_of(view: View, node: Int) -> Int {
+  if view.layout.is_head(node) {
+    node
+  } else if is_free_run(view, node) {
+    view.layout.class_head(view.layout.class_of(view.pages[node]))
+  } else if view.is_frame(node) and view.recipient[node] != nobody {
+    inbox_head(view.recipient[node])
+  } else {
+    0
+  }
+}
 
 // The runs of pages. Each list is indexed by the address of a page's record.
 pub spec data Runs { layout: Layout, is_frame: [Bool], pages: [Int], before: [Int] }

@@ -53,6 +53,14 @@ pub spec fn View.of(layout: Layout, words: [u32]) -> View {
   }
 }
 
+pub spec fn View.is_frame(self, run: Int) -> Bool {
+  0 <= run < @owner.size and @owner[run] != nobody
+}
+
+pub spec fn View.is_seated(self, seat: Int) -> Bool {
+  0 <= seat < @layout.seats and @is_taken[seat]
+}
+
 spec fn taken_seats(layout: Layout, words: [u32]) -> [Bool] {
   require words.size == layout.records_end
 
@@ -171,7 +179,39 @@ pub spec fn View.unlisted(self, run: Int, class: Int) -> View {
   if @previous[run] == @next[run] { @removed(run).marked(class, false) } else { @removed(run) }
 }
 
+pub spec fn View.added(self, run: Int, pages: Int) -> View {
+  View { ..@listed(run, @layout.class_of(pages)), pages: put(@pages, run, pages) }
+}
+
+pub spec fn View.resized(self, run: Int, pages: Int) -> View {
+  require 0 <= run < @layout.records_end
+
+  old_class = @layout.class_of(@pages[run])
+  if @layout.class_of(pages) == old_class {
+    @with_field(run, :pages, pages)
+  } else {
+    @unlisted(run, old_class).added(run, pages)
+  }
+}
+
+pub spec fn View.with_run_before(self, run: Int, before: Int) -> View {
+  View { ..self, run_before: put(@run_before, run, before) }
+}
+
 // Replaces an item, if the list is that long.
 pub spec fn put<T: Exact>(items: [T], index: Int, item: T) -> [T] {
   if 0 <= index < items.size { items.with_item_at(index, item) } else { items }
+}
+
+// How a region of zeros looks. Each node is linked to itself, and nobody holds anything.
+pub spec fn View.is_blank(self) -> Bool {
+  every is_set in @is_taken { not is_set }
+    and every is_set in @has_runs { not is_set }
+    and every node in 0..@layout.records_end {
+      if @layout.is_node(node) { @next[node] == node == @previous[node] }
+    }
+    and every run in 0..@layout.records_end {
+      @owner[run] == nobody == @recipient[run]
+        and every is_reader in @readers[run] { not is_reader }
+    }
 }

@@ -1,0 +1,268 @@
+// Each change that an operation plans leaves the runs and the lists in agreement.
+part of soundness
+
+pub proof fn arrangement(view: View) {
+  require is_arranged(view)
+
+  claim runs_of(view).are_tiles(runs_of(view).starts()) and has_lists(view, homes_of(view))
+  claim every node in 0..view.layout.records_end { homes_of(view)[node] == home_of(view, node) }
+  claim every run in 0..view.layout.records_end {
+    if view.is_frame(run) { starts_run(view, run) }
+  }
+
+  claim are_nodes(view.layout, view.next, view.previous)
+
+  unfold is_arranged(view)
+  unfold homes_of(view)
+  frames_start_runs(runs_of(view), runs_of(view).starts())
+  heads_are_listed(view, homes_of(view))
+}
+
+proof fn arranging(view: View, starts: [Bool], homes: [Int]) {
+  require runs_of(view).are_tiles(starts), runs_of(view).starts() == starts, has_lists(view, homes)
+  require homes.size == view.layout.records_end
+  require every node in 0..homes.size { homes[node] == home_of(view, node) }
+
+  claim is_arranged(view)
+
+  prove homes_of(view) == homes by { unfold homes_of(view) }
+
+  unfold is_arranged(view)
+}
+
+// What the code needs to know of a run, to go on to its neighbors.
+pub proof fn a_run(view: View, run: Int) {
+  require is_arranged(view), view.is_frame(run) or starts_run(view, run)
+
+  spec runs = runs_of(view)
+
+  claim view.layout.is_record(run) and starts_run(view, run)
+  claim 1 <= view.pages[run] <= view.layout.pages and run < runs.end(run) <= view.layout.records_end
+  claim runs.end(run) == view.layout.records_end
+    or (starts_run(view, runs.end(run))
+      and view.run_before[runs.end(run)] == run
+      and (view.is_frame(run) or view.is_frame(runs.end(run))))
+  claim run == view.layout.first_record
+    or (starts_run(view, view.run_before[run]) and runs.end(view.run_before[run]) == run)
+  claim every inner in run + 1..runs.end(run) {
+    not view.is_frame(inner) and not starts_run(view, inner)
+  }
+
+  arrangement(view)
+  a_run_is_a_tile(runs, runs.starts(), run)
+}
+
+pub proof fn the_first_run(view: View) {
+  require is_arranged(view)
+
+  claim starts_run(view, view.layout.first_record)
+
+  arrangement(view)
+  frames_start_runs(runs_of(view), runs_of(view).starts())
+}
+
+// The same of a list's head or one of its members.
+pub proof fn a_member(view: View, node: Int) {
+  require is_arranged(view), home_of(view, node) != 0
+
+  claim view.layout.is_node(node) and view.next[view.previous[node]] == node
+  claim home_of(view, view.next[node]) == home_of(view, node) == home_of(view, view.previous[node])
+
+  arrangement(view)
+  a_node_is_linked(view, homes_of(view), node)
+}
+
+// The arrangement doesn't depend on who a frame's owner and readers are, or on its generation.
+pub proof fn changing_holders(view: View, after: View) {
+  require is_arranged(view), after.layout == view.layout and after.has_runs == view.has_runs
+  require after.next == view.next and after.previous == view.previous
+  require after.pages == view.pages and after.run_before == view.run_before
+  require after.recipient == view.recipient
+  require every run in 0..view.layout.records_end { after.is_frame(run) == view.is_frame(run) }
+
+  claim is_arranged(after)
+
+  arrangement(view)
+  prove runs_of(after).is_frame == runs_of(view).is_frame
+  prove runs_of(after) == runs_of(view)
+  arranging(after, runs_of(view).starts(), homes_of(view))
+}
+
+pub proof fn offering(view: View, run: Int, recipient: Int) {
+  require is_arranged(view), view.is_frame(run), view.recipient[run] == nobody
+  require 0 <= recipient < view.layout.seats
+
+  spec after = view.pushed(inbox_head(recipient), run).with_parties(run, view.owner[run], recipient)
+
+  claim is_arranged(after)
+
+  arrangement(view)
+  a_run(view, run)
+  adding_to_an_inbox(view, homes_of(view), run, recipient)
+  prove after.owner == view.owner
+  prove runs_of(after) == runs_of(view)
+  arranging(after, runs_of(view).starts(), homes_of(view).with_item_at(run, inbox_head(recipient)))
+}
+
+pub proof fn ending_an_offer(view: View, run: Int, owner: Int) {
+  require is_arranged(view), view.is_frame(run), 0 <= view.recipient[run] < view.layout.seats
+  require owner != nobody
+
+  spec after = view.removed(run).with_parties(run, owner, nobody)
+
+  claim is_arranged(after)
+
+  arrangement(view)
+  a_run(view, run)
+  removing_from_an_inbox(view, homes_of(view), run, view.recipient[run])
+  prove runs_of(after).is_frame == runs_of(view).is_frame
+  prove runs_of(after) == runs_of(view)
+  arranging(after, runs_of(view).starts(), homes_of(view).with_item_at(run, 0))
+}
+
+// Any owner would do for a new frame, so these two lemmas use seat 0.
+pub proof fn taking_a_whole_run(view: View, free: Int) {
+  require is_arranged(view), is_free_run(view, free)
+
+  spec class = view.layout.class_of(view.pages[free])
+  spec after = view.unlisted(free, class).with_parties(free, 0, nobody)
+
+  claim is_arranged(after)
+
+  arrangement(view)
+  a_run(view, free)
+  starts = runs_of(view).starts()
+  unlisting(view, homes_of(view), free, class)
+  prove runs_of(after).is_frame == runs_of(view).is_frame.with_item_at(free, true)
+  taking_a_tile(runs_of(view), starts, free, runs_of(after))
+  starts_are_unique(runs_of(after), starts)
+  arranging(after, starts, homes_of(view).with_item_at(free, 0))
+}
+
+pub proof fn splitting_a_run(view: View, free: Int, pages: Int) {
+  require is_arranged(view), is_free_run(view, free), 0 < pages < view.pages[free]
+
+  spec rest = view.pages[free] - pages
+  spec taken = view.layout.skip(free, rest)
+  spec after = view.resized(free, rest)
+    .with_field(taken, :pages, pages)
+    .with_run_before(taken, free)
+    .with_run_before(runs_of(view).end(free), taken)
+    .with_parties(taken, 0, nobody)
+
+  claim view.layout.is_record(taken) and free < taken and not view.is_frame(taken)
+  claim is_arranged(after)
+
+  arrangement(view)
+  a_run(view, free)
+  starts = runs_of(view).starts()
+  a_split_is_inside(runs_of(view), starts, free, rest)
+  resizing(view, homes_of(view), free, rest)
+  homes = homes_of(view).with_item_at(free, view.layout.class_head(view.layout.class_of(rest)))
+  prove runs_of(after).is_frame == put(runs_of(view).is_frame, taken, true)
+  splitting_a_tile(runs_of(view), starts, free, rest, runs_of(after))
+  starts_are_unique(runs_of(after), put(starts, taken, true))
+  arranging(after, put(starts, taken, true), homes)
+}
+
+proof fn resizing(view: View, homes: [Int], run: Int, pages: Int) {
+  spec layout = view.layout
+
+  require has_lists(view, homes), homes.size == layout.records_end, layout.is_record(run)
+  require homes[run] == layout.class_head(layout.class_of(view.pages[run]))
+
+  spec new_homes = homes.with_item_at(run, layout.class_head(layout.class_of(pages)))
+
+  claim has_lists(view.resized(run, pages), new_homes)
+
+  old_class = layout.class_of(view.pages[run])
+  if layout.class_of(pages) == old_class {
+    prove new_homes == homes
+  } else {
+    unlisting(view, homes, run, old_class)
+    listing(view.unlisted(run, old_class), homes.with_item_at(run, 0), run, layout.class_of(pages))
+    prove homes.with_item_at(run, 0).with_item_at(run, new_homes[run]) == new_homes
+  }
+}
+
+pub spec fn freed(view: View, run: Int) -> View {
+  require 0 <= run < view.layout.records_end
+
+  runs = runs_of(view)
+  (start, pages) = (runs.merged_start(run), runs.merged_pages(run))
+  apart = without_next_run(view, run)
+  merged = if start == run { apart.added(run, pages) } else { apart.resized(start, pages) }
+  merged.with_run_before(view.layout.skip(start, pages), start).with_parties(run, nobody, nobody)
+}
+
+spec fn without_next_run(view: View, run: Int) -> View {
+  require 0 <= run < view.layout.records_end
+
+  end = runs_of(view).end(run)
+  if runs_of(view).is_frame.get(end) != false { return view }
+  view.unlisted(end, view.layout.class_of(view.pages[end]))
+}
+
+pub proof fn freeing(view: View, run: Int) {
+  require is_arranged(view), view.is_frame(run), view.recipient[run] == nobody
+
+  spec runs = runs_of(view)
+
+  claim is_arranged(freed(view, run))
+  claim runs.merged_pages(run) <= view.layout.pages
+
+  arrangement(view)
+  a_run(view, run)
+  (start, pages, end) = (runs.merged_start(run), runs.merged_pages(run), runs.end(run))
+  a_run(view, start)
+  apart = without_next_run(view, run)
+  homes = if runs.is_frame.get(end) == false { put(homes_of(view), end, 0) } else { homes_of(view) }
+  if runs.is_frame.get(end) == false {
+    a_run(view, end)
+    unlisting(view, homes_of(view), end, view.layout.class_of(view.pages[end]))
+  }
+
+  prove has_lists(apart, homes) and apart.pages == view.pages
+  class = view.layout.class_of(pages)
+  new_homes = homes.with_item_at(start, view.layout.class_head(class))
+  after = freed(view, run)
+  prove has_lists(after, new_homes) by {
+    if start == run {
+      listing(apart, homes, run, class)
+    } else {
+      resizing(apart, homes, start, pages)
+    }
+  }
+
+  prove after.owner == put(view.owner, run, nobody)
+    and after.recipient == put(view.recipient, run, nobody)
+  prove after.pages == put(view.pages, start, pages)
+  prove after.run_before == put(view.run_before, view.layout.skip(start, pages), start)
+  prove runs_of(after).is_frame == put(runs.is_frame, run, false)
+  merging_tiles(runs, runs.starts(), run, runs_of(after))
+  starts = runs.merged_starts(runs.starts(), run)
+  starts_are_unique(runs_of(after), starts)
+  a_run_is_a_tile(runs_of(after), starts, start)
+  arranging(after, starts, new_homes)
+}
+
+// A region of zeros is sound once its pages have been listed as one free run.
+pub proof fn starting(view: View) {
+  require view.is_blank()
+
+  spec layout = view.layout
+  spec after = view.added(layout.first_record, layout.pages)
+
+  claim is_sound(after)
+
+  first_is_a_record(layout)
+  homes = range_list(0, layout.records_end).map(node => if layout.is_head(node) { node } else { 0 })
+  prove leads_home(view.previous, homes, Order { ranks: homes.map(_ => 0) })
+  unfold are_lists(layout, view.next, view.previous, homes)
+  class = layout.class_of(layout.pages)
+  listing(view, homes, layout.first_record, class)
+  starts = range_list(0, layout.records_end).map(run => run == layout.first_record)
+  prove runs_of(after).are_tiles(starts) by { unfold runs_of(after).are_tiles(starts) }
+  starts_are_unique(runs_of(after), starts)
+  arranging(after, starts, homes.with_item_at(layout.first_record, layout.class_head(class)))
+}
