@@ -61,7 +61,7 @@ pub fn Heap.join(edit self) -> Client fails Problem {
 }
 
 fn Heap.take_seat(edit self) -> Seat {
-  @region.memory.repair()
+  @region.repair()
   if @region.take_seat() is some(seat) { return seat }
   _ = @sweep_the_dead()
   @region.take_seat() else fail Problem.no_seat
@@ -131,7 +131,7 @@ pub fn Heap.write(edit self, client: Client, frame: Frame) -> edit [u8] fails Pr
 // max_repair_writes writes. The client's other calls do this for themselves.
 pub fn Heap.repair(edit self, client: Client) fails Problem {
   if not @is_alive(client) { fail Problem.client_gone }
-  @region.memory.repair() catch Stopped(_) { @die(client) }
+  @region.repair() catch Stopped(_) { @die(client) }
 }
 
 // Lets go of everything that dead clients hold, as if they had left, and vacates their seats. That
@@ -176,7 +176,7 @@ pub fn Heap.kill(edit self, client: Client) {
 
 // Lets this many more bookkeeping writes through, over any number of calls, and then kills the
 // client that tries the next one. It replaces any earlier request, and none just cancels that.
-pub fn Heap.kill_after(edit self, writes: Size?) { @region.memory.stop_after(writes) }
+pub fn Heap.kill_after(edit self, writes: Size?) { @region.stop_after(writes) }
 
 pub fn Heap.is_alive(self, client: Client) -> Bool {
   @processes.get(client.seat) is some(process) and process.id == client.id and process.is_alive

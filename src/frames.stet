@@ -30,14 +30,14 @@ pub fn Region.allocate(edit self, seat: Seat, size: Size) -> Frame {
   pages = max((size + @layout.page_size - 1) >> @layout.page_size.trailing_zeros(), 1)
   var intent = Intent.new()
   run = @take_run(edit intent, pages) else fail Problem.no_room
-  set_parties(edit intent, run, owner: seat, recipient: none)
-  set_field(edit intent, run, :padding, pages * @layout.page_size - size)
+  @set_parties(edit intent, run, owner: seat, recipient: none)
+  @set_field(edit intent, run, :padding, pages * @layout.page_size - size)
 
   generation = @generation(run) + 1
   low_half = u32.wrap(generation)
-  set_field(edit intent, run, :generation_low, low_half)
+  @set_field(edit intent, run, :generation_low, low_half)
   if low_half == 0 {
-    set_field(edit intent, run, :generation_high, Int(generation >> 32))
+    @set_field(edit intent, run, :generation_high, Int(generation >> 32))
   }
 
   @memory.commit(intent)

@@ -207,6 +207,7 @@ pub spec fn Layout.class_of(self, pages: Int) -> Int {
   opaque
 
   claim 0 <= result < @classes
+  claim if 0 <= pages <= @pages { result == size_class(pages) }
 
   if not (0 <= pages <= @pages) { return 0 }
   proof higher_class_is_longer(@pages, pages)

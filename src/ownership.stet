@@ -8,13 +8,13 @@ fn Region.owner(self, run: Address) -> Seat { Int(@field(run, :parties) & 0xffff
 
 fn Region.recipient(self, run: Address) -> Seat? { Seat.of(Int(@field(run, :parties) >> 16) - 1) }
 
-fn set_parties(edit intent: Intent, run: Address, owner: Seat, recipient: Seat?) {
+fn Region.set_parties(self, edit intent: Intent, run: Address, owner: Seat, recipient: Seat?) {
   proved require intent.has_room_for(1)
 
   claim intent.size == old intent.size + 1
 
   recipient_half = if recipient is some(seat) { seat + 1 } else { 0 }
-  set_field(edit intent, run, :parties, (recipient_half << 16) | (owner + 1))
+  @set_field(edit intent, run, :parties, (recipient_half << 16) | (owner + 1))
 }
 
 // The word of a frame's readers that has this seat's bit.
@@ -67,7 +67,7 @@ fn Region.let_go(edit self, run: Address, seat: Seat) {
     // A recipient who inherits the frame still has to find it, so the offer stays in its inbox.
     recipient = @recipient(run)
     if (recipient else @other_reader(run, seat)) is some(heir) {
-      set_parties(edit intent, run, owner: heir, recipient)
+      @set_parties(edit intent, run, owner: heir, recipient)
     } else {
       @free_run(edit intent, run)
     }
@@ -81,7 +81,7 @@ pub fn Region.offer(edit self, seat: Seat, frame: Frame, recipient: Seat) {
   if @recipient(run) is not none { fail Problem.on_offer }
   var intent = Intent.new()
   @push_node(edit intent, inbox(recipient), run)
-  set_parties(edit intent, run, owner: seat, recipient)
+  @set_parties(edit intent, run, owner: seat, recipient)
   @memory.commit(intent)
 }
 
@@ -101,6 +101,6 @@ pub fn Region.withdraw(edit self, seat: Seat, frame: Frame) {
 fn Region.end_offer(edit self, run: Address, owner: Seat) {
   var intent = Intent.new()
   _ = @remove_node(edit intent, run)
-  set_parties(edit intent, run, owner, recipient: none)
+  @set_parties(edit intent, run, owner, recipient: none)
   @memory.commit(intent)
 }

@@ -1,13 +1,28 @@
 // The heap as it's kept in the shared region. Each operation reads the region, plans its writes in
 // one Intent and commits that, so an operation that's refused writes nothing.
-import ./journal { Address, Intent, Memory }
-import ./layout { Field, Layout, Seat, inbox, size_class, taken_flag }
+import ./journal { Address, Intent, Memory, Stopped }
+import ./layout as layouts { Field, Layout, Seat, inbox, size_class, taken_flag }
 import ./problem { Problem }
-import ./view { View }
+import ./soundness {
+  has_room, has_same_frames, has_taken, home_of, is_arranged, is_free_run, is_sound, runs_of,
+  starts_run,
+}
+import ./view as views { View, nobody }
 
 part lists, runs, seats, frames, ownership, sweep, audit
 
-pub type Region { pub memory: Memory, pub readonly layout: Layout }
+pub type Region { pub readonly memory: Memory, pub readonly layout: Layout }
+  claim @memory.word_count == @layout.records_end
+
+// The bookkeeping as it is, or will be after repair.
+pub spec fn Region.view(self) -> View { View.of(@layout, @memory.settled_words()) }
+
+// The bookkeeping as it would be if the intent were committed.
+spec fn Region.planned(self, intent: Intent) -> View { View.of(@layout, @planned_words(intent)) }
+
+spec fn Region.planned_words(self, intent: Intent) -> [u32] {
+  intent.applied_to(@memory.settled_words())
+}
 
 // Makes a region whose pages are one free run. Zeros stand for everything else that's empty.
 pub fn Region.new(size: Size, take layout: Layout) -> Region {
@@ -18,15 +33,29 @@ pub fn Region.new(size: Size, take layout: Layout) -> Region {
   region
 }
 
-// A run is named by the address of its first page's record.
-fn Region.field(self, run: Address, field: Field) -> u32 { @memory.word(run + field.offset) }
+pub inline fn Region.repair(edit self) fails Stopped { @memory.repair() }
 
-fn set_field(edit intent: Intent, run: Address, field: Field, value: Int) {
-  proved require intent.has_room_for(1)
+pub fn Region.stop_after(edit self, writes: Size?) { @memory.stop_after(writes) }
+
+// A run is named by the address of its first page's record.
+fn Region.field(self, run: Address, field: Field) -> u32 {
+  claim if @layout.is_record(run) { @view().has_field(run, field, result) }
+
+  proof if @layout.is_record(run) {
+    views.reading_a_record(@layout, @memory.settled_words(), run)
+  }
+
+  @memory.word(run + field.offset)
+}
+
+fn Region.set_field(self, edit intent: Intent, run: Address, field: Field, value: Int) {
+  proved require intent.has_room_for(1), @layout.is_record(run), field != :readers
 
   claim intent.size == old intent.size + 1
+  claim @planned(intent) == @planned(old intent).with_field(run, field, value)
 
   intent.set(run + field.offset, u32(value))
+  proof views.writing_a_field(@layout, @planned_words(old intent), run, field, u32(value))
 }
 
 fn Region.commit_word(edit self, address: Address, value: u32) {

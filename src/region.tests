@@ -14,7 +14,7 @@ fn Region.take_pages(edit self, pages: Size) -> Size? {
   var intent = Intent.new()
   run = try @take_run(edit intent, pages)
   expect intent.size <= 12
-  set_field(edit intent, run, :parties, 1)
+  @set_field(edit intent, run, :parties, 1)
   @memory.commit(intent)
   @layout.page_of(run)
 }

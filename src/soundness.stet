@@ -1,5 +1,7 @@
 // What it means for the bookkeeping to be sound. None of this module is compiled.
-import ./layout { Layout, first_is_a_record, inbox_head, size_class, skipping_pages }
+import ./layout {
+  Layout, first_is_a_record, higher_class_is_longer, inbox_head, size_class, skipping_pages,
+}
 import ./view { View, nobody, put }
 
 part proofs/links, proofs/tiles, proofs/steps
@@ -35,6 +37,35 @@ pub spec fn starts_run(view: View, run: Int) -> Bool { runs_of(view).starts().ge
 
 pub spec fn is_free_run(view: View, run: Int) -> Bool {
   starts_run(view, run) and not view.is_frame(run)
+}
+
+pub spec fn has_room(view: View, pages: Int) -> Bool {
+  any run in 0..view.layout.records_end { is_free_run(view, run) and view.pages[run] >= pages }
+}
+
+// Whether the plan has set these pages apart, without touching any frame. Any owner would do for
+// them, so this tries seat 0.
+pub spec fn has_taken(view: View, plan: View, run: Int, pages: Int) -> Bool {
+  view.layout.is_record(run)
+    and not view.is_frame(run)
+    and has_same_frames(view, plan)
+    and plan.pages[run] == pages
+    and is_arranged(plan.with_parties(run, 0, nobody))
+}
+
+// Whether only the free runs and the lists differ.
+pub spec fn has_same_frames(view: View, plan: View) -> Bool {
+  plan.layout == view.layout
+    and plan.is_taken == view.is_taken
+    and plan.owner == view.owner
+    and plan.recipient == view.recipient
+    and plan.readers == view.readers
+    and plan.padding == view.padding
+    and plan.generation_low == view.generation_low
+    and plan.generation_high == view.generation_high
+    and every run in 0..view.pages.size {
+      if view.is_frame(run) { plan.pages[run] == view.pages[run] }
+    }
 }
 
 pub spec fn homes_of(view: View) -> [Int] {

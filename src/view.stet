@@ -109,10 +109,31 @@ pub spec fn bits_at(words: [u32], from: Int, count: Int) -> [Bool] {
   range_list(0, count * 32).map(bit => has_bit32(words[from + bit / 32], bit % 32))
 }
 
+// Whether the 32 bits at this index are those of this word.
+pub spec fn has_word(bits: [Bool], index: Int, word: u32) -> Bool {
+  0 <= index
+    and index * 32 + 32 <= bits.size
+    and every bit in index * 32..index * 32 + 32 { bits[bit] == has_bit32(word, bit - index * 32) }
+}
+
 // Returns the bits after one of their words has been replaced.
 pub spec fn with_word(bits: [Bool], index: Int, word: u32) -> [Bool] {
   range_list(0, bits.size)
     .map(bit => if bit / 32 == index { has_bit32(word, bit % 32) } else { bits[bit] })
+}
+
+pub spec fn View.has_field(self, run: Int, field: Field, value: Int) -> Bool {
+  require 0 <= run < @layout.records_end
+
+  match field {
+    :pages => @pages[run] == value
+    :run_before => @run_before[run] == value
+    :parties => @owner[run] == value % 0x1_0000 - 1 and @recipient[run] == value / 0x1_0000 - 1
+    :padding => @padding[run] == value
+    :generation_low => @generation_low[run] == value
+    :generation_high => @generation_high[run] == value
+    :readers => true
+  }
 }
 
 pub spec fn View.with_field(self, run: Int, field: Field, value: Int) -> View {
@@ -168,15 +189,29 @@ pub spec fn View.marked(self, class: Int, has_runs: Bool) -> View {
 }
 
 pub spec fn View.listed(self, run: Int, class: Int) -> View {
+  opaque
+
   require 0 <= class < @layout.classes
+
+  claim result.layout == @layout and result == @with_lists_of(result)
 
   @marked(class, true).pushed(@layout.class_head(class), run)
 }
 
 pub spec fn View.unlisted(self, run: Int, class: Int) -> View {
+  opaque
+
   require 0 <= run < @layout.records_end
 
+  claim result.layout == @layout and result == @with_lists_of(result)
+
   if @previous[run] == @next[run] { @removed(run).marked(class, false) } else { @removed(run) }
+}
+
+pub spec fn View.with_lists_of(self, other: View) -> View {
+  require other.layout == @layout
+
+  View { ..self, has_runs: other.has_runs, next: other.next, previous: other.previous }
 }
 
 pub spec fn View.added(self, run: Int, pages: Int) -> View {

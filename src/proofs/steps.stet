@@ -120,15 +120,14 @@ pub proof fn ending_an_offer(view: View, run: Int, owner: Int) {
   arranging(after, runs_of(view).starts(), homes_of(view).with_item_at(run, 0))
 }
 
-// Any owner would do for a new frame, so these two lemmas use seat 0.
 pub proof fn taking_a_whole_run(view: View, free: Int) {
   require is_arranged(view), is_free_run(view, free)
 
   spec class = view.layout.class_of(view.pages[free])
-  spec after = view.unlisted(free, class).with_parties(free, 0, nobody)
 
-  claim is_arranged(after)
+  claim has_taken(view, view.unlisted(free, class), free, view.pages[free])
 
+  after = view.unlisted(free, class).with_parties(free, 0, nobody)
   arrangement(view)
   a_run(view, free)
   starts = runs_of(view).starts()
@@ -144,15 +143,14 @@ pub proof fn splitting_a_run(view: View, free: Int, pages: Int) {
 
   spec rest = view.pages[free] - pages
   spec taken = view.layout.skip(free, rest)
-  spec after = view.resized(free, rest)
+  spec plan = view.resized(free, rest)
     .with_field(taken, :pages, pages)
     .with_run_before(taken, free)
     .with_run_before(runs_of(view).end(free), taken)
-    .with_parties(taken, 0, nobody)
 
-  claim view.layout.is_record(taken) and free < taken and not view.is_frame(taken)
-  claim is_arranged(after)
+  claim has_taken(view, plan, taken, pages)
 
+  after = plan.with_parties(taken, 0, nobody)
   arrangement(view)
   a_run(view, free)
   starts = runs_of(view).starts()
@@ -162,6 +160,7 @@ pub proof fn splitting_a_run(view: View, free: Int, pages: Int) {
   prove runs_of(after).is_frame == put(runs_of(view).is_frame, taken, true)
   splitting_a_tile(runs_of(view), starts, free, rest, runs_of(after))
   starts_are_unique(runs_of(after), put(starts, taken, true))
+  prove plan.pages == put(put(view.pages, free, rest), taken, pages)
   arranging(after, put(starts, taken, true), homes)
 }
 
@@ -192,15 +191,16 @@ pub spec fn freed(view: View, run: Int) -> View {
   (start, pages) = (runs.merged_start(run), runs.merged_pages(run))
   apart = without_next_run(view, run)
   merged = if start == run { apart.added(run, pages) } else { apart.resized(start, pages) }
-  merged.with_run_before(view.layout.skip(start, pages), start).with_parties(run, nobody, nobody)
+  merged.with_run_before(view.layout.skip(start, pages), start)
 }
 
-spec fn without_next_run(view: View, run: Int) -> View {
+pub spec fn without_next_run(view: View, run: Int) -> View {
   require 0 <= run < view.layout.records_end
 
+  unowned = view.with_parties(run, nobody, nobody)
   end = runs_of(view).end(run)
-  if runs_of(view).is_frame.get(end) != false { return view }
-  view.unlisted(end, view.layout.class_of(view.pages[end]))
+  if runs_of(view).is_frame.get(end) != false { return unowned }
+  unowned.unlisted(end, view.layout.class_of(view.pages[end]))
 }
 
 pub proof fn freeing(view: View, run: Int) {
@@ -209,6 +209,7 @@ pub proof fn freeing(view: View, run: Int) {
   spec runs = runs_of(view)
 
   claim is_arranged(freed(view, run))
+  claim has_same_frames(view.with_parties(run, nobody, nobody), freed(view, run))
   claim runs.merged_pages(run) <= view.layout.pages
 
   arrangement(view)
@@ -219,7 +220,12 @@ pub proof fn freeing(view: View, run: Int) {
   homes = if runs.is_frame.get(end) == false { put(homes_of(view), end, 0) } else { homes_of(view) }
   if runs.is_frame.get(end) == false {
     a_run(view, end)
-    unlisting(view, homes_of(view), end, view.layout.class_of(view.pages[end]))
+    unlisting(
+      view.with_parties(run, nobody, nobody),
+      homes_of(view),
+      end,
+      view.layout.class_of(view.pages[end]),
+    )
   }
 
   prove has_lists(apart, homes) and apart.pages == view.pages
@@ -265,4 +271,96 @@ pub proof fn starting(view: View) {
   prove runs_of(after).are_tiles(starts) by { unfold runs_of(after).are_tiles(starts) }
   starts_are_unique(runs_of(after), starts)
   arranging(after, starts, homes.with_item_at(layout.first_record, layout.class_head(class)))
+}
+
+// The members of a class's list are the free runs of that class.
+pub proof fn a_class(view: View, class: Int) {
+  require is_sound(view), 0 <= class < view.has_runs.size
+
+  spec head = view.layout.class_head(class)
+
+  claim view.has_runs[class] == (class < view.layout.classes and view.previous[head] != head)
+  claim every node in 0..view.layout.records_end {
+    if class < view.layout.classes and home_of(view, node) == head and node != head {
+      is_free_run(view, node) and view.layout.class_of(view.pages[node]) == class
+    }
+  }
+
+  arrangement(view)
+}
+
+pub proof fn every_free_run(view: View) {
+  require is_arranged(view)
+
+  claim every run in 0..view.layout.records_end {
+    if is_free_run(view, run) {
+      view.layout.is_record(run)
+        and 1 <= view.pages[run] <= view.layout.pages
+        and view.has_runs[view.layout.class_of(view.pages[run])]
+    }
+  } by {
+    a_run(view, run)
+    arrangement(view)
+    head = view.layout.class_head(view.layout.class_of(view.pages[run]))
+    a_member(view, head)
+    if view.previous[head] == head { walking_back(view, head, []) }
+  }
+}
+
+// Whether a walk that went backward from the head, and has reached this node, passed these.
+pub spec fn has_walked_back(view: View, head: Int, passed: [Int], reached: Int) -> Bool {
+  0 <= reached < view.next.size
+    and (view.next[reached] == head or passed.has(view.next[reached]))
+    and every node in passed {
+      0 <= node < view.next.size and (view.next[node] == head or passed.has(view.next[node]))
+    }
+}
+
+pub proof fn walking_back(view: View, head: Int, passed: [Int]) {
+  require is_arranged(view), view.layout.is_head(head), has_walked_back(view, head, passed, head)
+
+  claim every node in 0..view.layout.records_end {
+    if home_of(view, node) == head { node == head or passed.has(node) }
+  }
+
+  arrangement(view)
+  a_walk_misses_nothing(view, homes_of(view), head, passed + [head])
+}
+
+pub proof fn finding_a_higher_class(view: View, pages: Int, class: Int) {
+  require is_sound(view), 0 <= pages <= view.layout.pages
+  require view.layout.class_of(pages) < class < view.has_runs.size, view.has_runs[class]
+
+  spec last = view.previous[view.layout.class_head(class)]
+
+  claim class < view.layout.classes and is_free_run(view, last) and view.pages[last] > pages
+
+  a_class(view, class)
+  a_member(view, view.layout.class_head(class))
+  a_run(view, last)
+  higher_class_is_longer(pages, view.pages[last])
+}
+
+// There's no room if the higher classes are empty, and all of this class's runs are too short.
+pub proof fn finding_no_room(view: View, pages: Int, passed: [Int]) {
+  spec class = view.layout.class_of(pages)
+  spec head = view.layout.class_head(class)
+
+  require is_sound(view), 0 <= pages <= view.layout.pages, has_walked_back(view, head, passed, head)
+  require every node in passed { view.pages[node] < pages }
+  require every higher in class + 1..view.layout.classes { not view.has_runs[higher] }
+
+  claim not has_room(view, pages)
+
+  walking_back(view, head, passed)
+  every_free_run(view)
+  prove every run in 0..view.layout.records_end {
+    if is_free_run(view, run) { view.pages[run] < pages }
+  } by {
+    higher_class_is_longer(view.pages[run], pages)
+    prove view.layout.class_of(view.pages[run]) <= class
+    if view.layout.class_of(view.pages[run]) == class {
+      prove home_of(view, run) == head and passed.has(run)
+    }
+  }
 }

@@ -145,3 +145,106 @@ pub proof fn writing_class_bits(layout: Layout, words: [u32], index: Int, value:
   unfold View.of(layout, words)
   unfold View.of(layout, after)
 }
+
+// These go the other way, from a word that the code reads to its place in the View.
+
+pub proof fn reading_a_record(layout: Layout, words: [u32], run: Int) {
+  require words.size == layout.records_end, layout.is_record(run)
+
+  spec view = View.of(layout, words)
+
+  claim view.pages[run] == words[run + 2] and view.run_before[run] == words[run + 3]
+  claim view.owner[run] == words[run + 4] % 0x1_0000 - 1
+  claim view.recipient[run] == words[run + 4] / 0x1_0000 - 1
+  claim view.padding[run] == words[run + 5]
+  claim view.generation_low[run] == words[run + 6] and view.generation_high[run] == words[run + 7]
+
+  unfold View.of(layout, words)
+}
+
+pub proof fn reading_readers(layout: Layout, words: [u32], run: Int, index: Int) {
+  require words.size == layout.records_end, layout.is_record(run), 0 <= index < layout.reader_words
+
+  spec readers = View.of(layout, words).readers[run]
+
+  claim readers.size == layout.reader_words * 32
+    and has_word(readers, index, words[run + 8 + index])
+
+  unfold View.of(layout, words)
+}
+
+pub proof fn reading_links(layout: Layout, words: [u32], node: Int) {
+  require words.size == layout.records_end, layout.is_node(node)
+
+  claim View.of(layout, words).next[node] == target(words[node], node)
+  claim View.of(layout, words).previous[node] == target(words[node + 1], node)
+
+  unfold View.of(layout, words)
+}
+
+pub proof fn reading_a_seat(layout: Layout, words: [u32], seat: Int) {
+  require words.size == layout.records_end, 0 <= seat < layout.seats
+
+  claim View.of(layout, words).is_taken[seat] == (words[record_words + seat * 3 + 2] != 0)
+
+  unfold View.of(layout, words)
+}
+
+pub proof fn reading_class_bits(layout: Layout, words: [u32], index: Int) {
+  require words.size == layout.records_end, 0 <= index < layout.classes.ceil_div(32)
+
+  claim has_word(View.of(layout, words).has_runs, index, words[layout.class_bits + index])
+
+  unfold View.of(layout, words)
+}
+
+pub proof fn reading_zeros(layout: Layout, words: [u32]) {
+  require words.size == layout.records_end, every word in words { word == 0 }
+
+  claim View.of(layout, words).is_blank()
+
+  unfold View.of(layout, words)
+}
+
+// Setting or clearing one bit of a word leaves the others alone.
+pub proof fn changing_a_bit(bits: [Bool], index: Int, word: u32, is_set: Bool) {
+  require 0 <= index < bits.size, has_word(bits, index / 32, word)
+
+  spec mask = u32(1) << (index % 32)
+  spec changed = if is_set { word | mask } else { word & ~mask }
+
+  claim with_word(bits, index / 32, changed) == bits.with_item_at(index, is_set)
+  claim bits[index] == ((word & mask) != 0) and (changed == word) == (bits[index] == is_set)
+
+  prove every bit in 0..32 {
+    has_bit32(changed, bit) == if bit == index % 32 { is_set } else { has_bit32(word, bit) }
+  } by bits
+
+  prove has_bit32(word, index % 32) == ((word & mask) != 0) by bits
+  prove (changed == word) == (has_bit32(word, index % 32) == is_set) by bits
+}
+
+pub proof fn the_lowest_bit(word: u32) {
+  claim every bit in 0..32 {
+    if has_bit32(word, bit) { word != 0 and word.trailing_zeros() <= bit }
+  } by bits
+
+  claim word == 0 or has_bit32(word, word.trailing_zeros()) by bits
+}
+
+// Finds the first set bit from `from` to the end of its word.
+pub proof fn the_next_bit(bits: [Bool], from: Int, word: u32) {
+  require from >= 0, has_word(bits, from / 32, word)
+
+  spec rest = word >> (from % 32)
+  spec word_end = from / 32 * 32 + 32
+  spec found = if rest == 0 { word_end } else { from + rest.trailing_zeros() }
+
+  claim rest == 0 or (found < word_end and bits[found])
+  claim every bit in from..found { not bits[bit] }
+
+  shift = from % 32
+  the_lowest_bit(rest)
+  prove every bit in 0..32 { has_bit32(rest, bit) == has_bit32(word, bit + shift) } by bits
+  prove every bit in from..word_end { bits[bit] == has_bit32(rest, bit - from) }
+}
