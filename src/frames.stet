@@ -6,30 +6,105 @@ pub type Frame { page: u32, generation: u64 }
 
 pub Frame is Equal
 
+// The address of the record of a frame's first page.
+pub spec fn Region.run_for(self, frame: Frame) -> Int {
+  @layout.skip(@layout.first_record, frame.page)
+}
+
+pub spec fn Region.entry(self, frame: Frame) -> Entry { entry_at(@view(), @run_for(frame)) }
+
+pub spec fn Region.has(self, frame: Frame) -> Bool {
+  @view().is_frame(@run_for(frame)) and @entry(frame).generation == frame.generation
+}
+
+// Where a frame's bytes start and end in the region.
+pub spec fn Region.start_of(self, frame: Frame) -> Int {
+  @layout.pages_offset + frame.page * @layout.page_size
+}
+
+pub spec fn Region.end_of(self, frame: Frame) -> Int {
+  @start_of(frame) + @entry(frame).pages * @layout.page_size - @entry(frame).padding
+}
+
 fn Region.generation(self, run: Address) -> u64 {
+  claim if @layout.is_record(run) { result == entry_at(@view(), run).generation }
+
   (u64(@field(run, :generation_high)) << 32) | u64(@field(run, :generation_low))
 }
 
 fn Region.frame_at(self, run: Address) -> Frame {
+  claim if @layout.is_record(run) {
+    @run_for(result) == run and result.generation == entry_at(@view(), run).generation
+  }
+
+  proof if @layout.is_record(run) { unfold @layout.is_record(run) }
+
   Frame { page: u32(@layout.page_of(run)), generation: @generation(run) }
 }
 
 fn Region.frame_size(self, run: Address) -> Size {
+  claim if @layout.is_record(run) {
+    result == @view().pages[run] * @layout.page_size - @view().padding[run]
+  }
+
   @run_pages(run) * @layout.page_size - Int(@field(run, :padding))
 }
 
 fn Region.run_of(self, frame: Frame) -> Address {
+  proved require is_sound(@view())
+
+  claim succeeds == @has(frame)
+  claim if succeeds { result == @run_for(frame) and @layout.is_record(result) }
+
+  proof {
+    layouts.first_is_a_record(@layout)
+    layouts.skipping_pages(@layout, @layout.first_record, frame.page)
+    scaling_keeps_order(frame.page, @layout.pages, @layout.words_per_record)
+  }
+
   if frame.page >= @layout.pages { fail Problem.frame_gone }
   run = @layout.record_of(frame.page)
   if @is_free(run) or @generation(run) != frame.generation { fail Problem.frame_gone }
   run
 }
 
+// Whether a page that started no frame now starts a new one, and nothing else has changed.
+pub spec fn has_allocated(before: View, after: View, run: Int, seat: Int, size: Int) -> Bool {
+  entry = entry_at(after, run)
+  not before.is_frame(run)
+    and has_changed(before, after, run, entry)
+    and entry.generation == entry_at(before, run).generation + 1
+    and entry.pages == pages_for(before.layout, size)
+    and entry.pages * before.layout.page_size - entry.padding == size
+    and entry.owner == seat
+    and entry.recipient == nobody
+    and not entry.readers.has(true)
+}
+
+pub spec fn pages_for(layout: Layout, size: Int) -> Int {
+  max((size + layout.page_size - 1) / layout.page_size, 1)
+}
+
 pub fn Region.allocate(edit self, seat: Seat, size: Size) -> Frame {
+  spec before = (old self).view()
+
+  proved require @is_ready(), before.is_seated(seat)
+
+  claim @follows(old self)
+  claim @view() == before
+    or any run in 0..@layout.records_end { has_allocated(before, @view(), run, seat, size) }
+  claim if succeeds {
+    @has(result) and has_allocated(before, @view(), @run_for(result), seat, size)
+  }
+
+  claim (fails Problem(_)) == not has_room(before, pages_for(@layout, size))
+
   // Even an empty frame takes a page, since its record is that page's.
   pages = max((size + @layout.page_size - 1) >> @layout.page_size.trailing_zeros(), 1)
+  prove pages == pages_for(@layout, size)
   var intent = Intent.new()
   run = @take_run(edit intent, pages) else fail Problem.no_room
+  spec taken = @planned(intent)
   @set_parties(edit intent, run, owner: seat, recipient: none)
   @set_field(edit intent, run, :padding, pages * @layout.page_size - size)
 
@@ -40,6 +115,14 @@ pub fn Region.allocate(edit self, seat: Seat, size: Size) -> Frame {
     @set_field(edit intent, run, :generation_high, Int(generation >> 32))
   }
 
+  spec after = @planned(intent)
+  proof soundness.changing_holders(taken.with_parties(run, 0, nobody), after)
+  prove entry_at(after, run).generation == generation by {
+    views.reading_a_record(@layout, @memory.settled_words(), run)
+  }
+
+  prove has_allocated(before, after, run, seat, size)
+  prove is_sound(after)
   @memory.commit(intent)
   @frame_at(run)
 }

@@ -4,14 +4,23 @@ part of region
 
 // The owner and the recipient are the halves of one word. Each is one more than its seat's number,
 // which leaves 0 for nobody.
-fn Region.owner(self, run: Address) -> Seat { Int(@field(run, :parties) & 0xffff) - 1 }
+fn Region.owner(self, run: Address) -> Seat {
+  claim if @layout.is_record(run) { result == @view().owner[run] }
 
-fn Region.recipient(self, run: Address) -> Seat? { Seat.of(Int(@field(run, :parties) >> 16) - 1) }
+  Int(@field(run, :parties) & 0xffff) - 1
+}
+
+fn Region.recipient(self, run: Address) -> Seat? {
+  claim if @layout.is_record(run) { (result else nobody) == @view().recipient[run] }
+
+  Seat.of(Int(@field(run, :parties) >> 16) - 1)
+}
 
 fn Region.set_parties(self, edit intent: Intent, run: Address, owner: Seat, recipient: Seat?) {
-  proved require intent.has_room_for(1)
+  proved require intent.has_room_for(1), @layout.is_record(run)
 
   claim intent.size == old intent.size + 1
+  claim @planned(intent) == @planned(old intent).with_parties(run, owner, recipient else nobody)
 
   recipient_half = if recipient is some(seat) { seat + 1 } else { 0 }
   @set_field(edit intent, run, :parties, (recipient_half << 16) | (owner + 1))
@@ -23,14 +32,36 @@ fn reader_word(run: Address, seat: Seat) -> Address { run + Field.readers.offset
 fn seat_bit(seat: Seat) -> u32 { u32(1) << (seat % 32) }
 
 fn Region.is_reader(self, run: Address, seat: Seat) -> Bool {
+  proved require @layout.is_record(run), seat < @layout.seats
+
+  claim seat < @view().readers[run].size and result == @view().readers[run][seat]
+
+  proof a_reader_bit(self, run, seat, true)
+
   (@memory.word(reader_word(run, seat)) & seat_bit(seat)) != 0
 }
 
 // The first of a frame's readers, apart from this seat.
 fn Region.other_reader(self, run: Address, seat: Seat) -> Seat? {
+  proved require @layout.is_record(run), seat < @layout.seats
+
+  spec others = views.put(@view().readers[run], seat, false)
+
+  claim result == others.find(true)
+
+  proof views.reading_readers(@layout, @memory.settled_words(), run, 0)
   for index in 0..@layout.reader_words {
+    invariant every passed in 0..index * 32 { not others[passed] }
+
     var bits = @memory.word(run + Field.readers.offset + index)
+    proof views.reading_readers(@layout, @memory.settled_words(), run, index)
+    proof if index == seat / 32 {
+      views.changing_a_bit(@view().readers[run], seat, bits, false)
+    }
+
     if index == seat / 32 { bits &= ~seat_bit(seat) }
+    prove views.has_word(others, index, bits)
+    proof views.the_next_bit(others, index * 32, bits)
     if bits != 0 { return index * 32 + bits.trailing_zeros() }
   }
 
@@ -38,31 +69,90 @@ fn Region.other_reader(self, run: Address, seat: Seat) -> Seat? {
 }
 
 fn Region.held_run(self, seat: Seat, frame: Frame) -> Address {
+  proved require is_sound(@view()), seat < @layout.seats
+
+  claim succeeds == (@has(frame) and @entry(frame).is_held_by(seat))
+  claim if succeeds { result == @run_for(frame) and @layout.is_record(result) }
+
   run = @run_of(frame)
   if @owner(run) != seat and not @is_reader(run, seat) { fail Problem.not_held }
   run
 }
 
 fn Region.owned_run(self, seat: Seat, frame: Frame) -> Address {
+  proved require is_sound(@view())
+
+  claim succeeds == (@has(frame) and @entry(frame).owner == seat)
+  claim if succeeds { result == @run_for(frame) and @layout.is_record(result) }
+
   run = @run_of(frame)
   if @owner(run) != seat { fail Problem.not_owner }
   run
 }
 
+// Whether a frame has come to have this entry, and nothing else has changed.
+pub spec fn Region.has_set(self, before: Region, frame: Frame, entry: Entry) -> Bool {
+  has_changed(before.view(), @view(), before.run_for(frame), entry)
+}
+
 pub fn Region.hold(edit self, seat: Seat, frame: Frame) {
+  spec entry = (old self).entry(frame)
+  spec is_allowed = (old self).has(frame)
+
+  proved require @is_ready(), @view().is_seated(seat)
+
+  claim @follows(old self) and (fails Problem(_)) == not is_allowed
+  claim (is_allowed and @has_set(old self, frame, entry.with_reader(seat, true)))
+    or (fails and @view() == (old self).view())
+
   word = reader_word(@run_of(frame), seat)
+  proof {
+    run = @run_for(frame)
+    a_reader_bit(self, run, seat, true)
+    soundness.changing_holders(
+      @view(),
+      @view().with_readers(run, @view().readers[run].with_item_at(seat, true)),
+    )
+  }
+
   @commit_word(word, @memory.word(word) | seat_bit(seat))
 }
 
-pub fn Region.release(edit self, seat: Seat, frame: Frame) { @let_go(@held_run(seat, frame), seat) }
+pub fn Region.release(edit self, seat: Seat, frame: Frame) {
+  spec entry = (old self).entry(frame)
+  spec is_allowed = (old self).has(frame) and entry.is_held_by(seat)
+
+  proved require @is_ready(), @view().is_seated(seat)
+
+  claim @follows(old self) and (fails Problem(_)) == not is_allowed
+  claim (is_allowed and @has_set(old self, frame, entry.released_by(seat)))
+    or (fails and @view() == (old self).view())
+
+  @let_go(@held_run(seat, frame), seat)
+}
 
 fn Region.let_go(edit self, run: Address, seat: Seat) {
+  spec before = (old self).view()
+
+  proved require @is_ready(), before.is_frame(run), seat < @layout.seats
+
+  claim @follows(old self) and if succeeds { @is_ready() }
+  claim has_changed(before, @view(), run, entry_at(before, run).released_by(seat))
+    or (fails and @view() == before)
+
+  proof {
+    soundness.a_run(before, run)
+    a_reader_bit(self, run, seat, false)
+  }
+
   var intent = Intent.new()
   if @is_reader(run, seat) {
     word = reader_word(run, seat)
     intent.set(word, @memory.word(word) & ~seat_bit(seat))
   }
 
+  spec unread = before.with_readers(run, before.readers[run].with_item_at(seat, false))
+  prove @planned(intent) == unread
   if @owner(run) == seat {
     // A recipient who inherits the frame still has to find it, so the offer stays in its inbox.
     recipient = @recipient(run)
@@ -73,19 +163,63 @@ fn Region.let_go(edit self, run: Address, seat: Seat) {
     }
   }
 
+  spec after = @planned(intent)
+  proof if after.is_frame(run) { soundness.changing_holders(before, after) }
+  prove has_changed(before, after, run, entry_at(before, run).released_by(seat))
+  prove after.readers == unread.readers
+    and (after.is_frame(run) or not unread.readers[run].has(true))
+  prove is_sound(after)
   @memory.commit(intent)
 }
 
 pub fn Region.offer(edit self, seat: Seat, frame: Frame, recipient: Seat) {
+  spec entry = (old self).entry(frame)
+  spec is_allowed = (old self).has(frame) and entry.owner == seat and entry.recipient == nobody
+
+  proved require @is_ready(), @view().is_seated(seat), @view().is_seated(recipient)
+
+  claim @follows(old self) and (fails Problem(_)) == not is_allowed
+  claim (is_allowed and @has_set(old self, frame, Entry { ..entry, recipient }))
+    or (fails and @view() == (old self).view())
+
   run = @owned_run(seat, frame)
   if @recipient(run) is not none { fail Problem.on_offer }
   var intent = Intent.new()
+  proof {
+    soundness.arrangement(@view())
+    soundness.offering(@view(), run, recipient)
+  }
+
   @push_node(edit intent, inbox(recipient), run)
   @set_parties(edit intent, run, owner: seat, recipient)
   @memory.commit(intent)
 }
 
+// Whether a frame that was on offer to this seat is now its own, and nothing else has changed.
+pub spec fn has_accepted(before: View, after: View, run: Int, seat: Int) -> Bool {
+  entry = entry_at(before, run)
+  entry.recipient == seat
+    and has_changed(before, after, run, Entry { ..entry, owner: seat, recipient: nobody })
+}
+
 pub fn Region.accept(edit self, seat: Seat) -> Frame? {
+  spec before = (old self).view()
+
+  proved require @is_ready(), before.is_seated(seat)
+
+  claim @follows(old self)
+  claim @view() == before
+    or any run in 0..@layout.records_end { has_accepted(before, @view(), run, seat) }
+  claim if succeeds and result is some(frame) {
+    (old self).has(frame) and has_accepted(before, @view(), @run_for(frame), seat)
+  }
+
+  claim if succeeds and result is none {
+    every recipient in before.recipient { recipient != seat }
+  }
+
+  proof soundness.an_inbox(before, seat)
+
   run = @link(inbox(seat), :next)
   if run == inbox(seat) { return none }
   @end_offer(run, owner: seat)
@@ -93,14 +227,56 @@ pub fn Region.accept(edit self, seat: Seat) -> Frame? {
 }
 
 pub fn Region.withdraw(edit self, seat: Seat, frame: Frame) {
+  spec entry = (old self).entry(frame)
+  spec is_allowed = (old self).has(frame) and entry.owner == seat and entry.recipient != nobody
+
+  proved require @is_ready(), @view().is_seated(seat)
+
+  claim @follows(old self) and (fails Problem(_)) == not is_allowed
+  claim (is_allowed and @has_set(old self, frame, Entry { ..entry, recipient: nobody }))
+    or (fails and @view() == (old self).view())
+
   run = @owned_run(seat, frame)
   if @recipient(run) is none { fail Problem.not_on_offer }
   @end_offer(run, owner: seat)
 }
 
 fn Region.end_offer(edit self, run: Address, owner: Seat) {
+  spec before = (old self).view()
+  spec entry = entry_at(before, run)
+
+  proved require @is_ready(), before.is_seated(owner), entry.recipient != nobody
+
+  claim @follows(old self) and if succeeds { @is_ready() }
+  claim has_changed(before, @view(), run, Entry { ..entry, owner, recipient: nobody })
+    or (fails and @view() == before)
+
+  proof {
+    soundness.arrangement(before)
+    soundness.a_run(before, run)
+    soundness.ending_an_offer(before, run, owner)
+  }
+
   var intent = Intent.new()
   _ = @remove_node(edit intent, run)
   @set_parties(edit intent, run, owner, recipient: none)
   @memory.commit(intent)
+}
+
+// What reading a seat's bit gives, and what setting or clearing it does.
+proof fn a_reader_bit(region: Region, run: Address, seat: Seat, is_set: Bool) {
+  require region.layout.is_record(run), seat < region.layout.seats
+
+  spec (view, words) = (region.view(), region.memory.settled_words())
+  spec address = run + 8 + seat / 32
+  spec mask = u32(1) << (seat % 32)
+  spec changed = if is_set { words[address] | mask } else { words[address] & ~mask }
+
+  claim seat < view.readers[run].size and view.readers[run][seat] == ((words[address] & mask) != 0)
+  claim View.of(region.layout, words.with_item_at(address, changed))
+    == view.with_readers(run, view.readers[run].with_item_at(seat, is_set))
+
+  views.reading_readers(region.layout, words, run, seat / 32)
+  views.changing_a_bit(view.readers[run], seat, words[address], is_set)
+  views.writing_readers(region.layout, words, run, seat / 32, changed)
 }

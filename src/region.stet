@@ -1,5 +1,6 @@
 // The heap as it's kept in the shared region. Each operation reads the region, plans its writes in
 // one Intent and commits that, so an operation that's refused writes nothing.
+import ./entry { Entry, entry_at, has_changed }
 import ./journal { Address, Intent, Memory, Stopped }
 import ./layout as layouts { Field, Layout, Seat, inbox, size_class, taken_flag }
 import ./problem { Problem }
@@ -13,6 +14,15 @@ part lists, runs, seats, frames, ownership, sweep, audit
 
 pub type Region { pub readonly memory: Memory, pub readonly layout: Layout }
   claim @memory.word_count == @layout.records_end
+  claim @layout.pages_offset + @layout.pages * @layout.page_size <= @memory.bytes.size
+
+// What each operation needs of the region.
+pub spec fn Region.is_ready(self) -> Bool { is_sound(@view()) and not @memory.needs_repair() }
+
+// What each operation leaves, wherever it's stopped: a sound heap, whose pages have the same bytes.
+pub spec fn Region.follows(self, before: Region) -> Bool {
+  is_sound(@view()) and @layout == before.layout and @memory.has_same_contents(before.memory)
+}
 
 // The bookkeeping as it is, or will be after repair.
 pub spec fn Region.view(self) -> View { View.of(@layout, @memory.settled_words()) }
@@ -26,8 +36,18 @@ spec fn Region.planned_words(self, intent: Intent) -> [u32] {
 
 // Makes a region whose pages are one free run. Zeros stand for everything else that's empty.
 pub fn Region.new(size: Size, take layout: Layout) -> Region {
+  proved require layout.pages_offset + layout.pages * layout.page_size <= size
+
+  claim result.is_ready() and result.layout == layout and result.memory.bytes.size == size
+
   var region = Region { memory: Memory.new(size, layout.records_end), layout }
   var intent = Intent.new()
+  proof {
+    layouts.first_is_a_record(layout)
+    views.reading_zeros(layout, region.memory.settled_words())
+    soundness.starting(region.view())
+  }
+
   region.add_free_run(edit intent, layout.first_record, layout.pages)
   region.memory.commit(intent) catch _ { panic("nothing can stop a write to a new region") }
   region
@@ -59,6 +79,15 @@ fn Region.set_field(self, edit intent: Intent, run: Address, field: Field, value
 }
 
 fn Region.commit_word(edit self, address: Address, value: u32) {
+  proved require address < @layout.records_end and not @memory.needs_repair()
+
+  spec words = (old self).memory.settled_words()
+
+  claim @memory.settled_words() == words.with_item_at(address, value)
+    or (fails and @memory.settled_words() == words)
+  claim @layout == old @layout and @memory.has_same_contents(old @memory)
+  claim if succeeds { not @memory.needs_repair() }
+
   var intent = Intent.new()
   intent.set(address, value)
   @memory.commit(intent)

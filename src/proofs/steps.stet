@@ -364,3 +364,29 @@ pub proof fn finding_no_room(view: View, pages: Int, passed: [Int]) {
     }
   }
 }
+
+// An inbox starts with a frame that's on offer to its seat, unless there are none.
+pub proof fn an_inbox(view: View, seat: Int) {
+  require is_sound(view), 0 <= seat < view.layout.seats
+
+  spec head = inbox_head(seat)
+  spec first = view.next[head]
+
+  claim if first == head {
+    every recipient in view.recipient { recipient != seat }
+  } else {
+    view.layout.is_record(first) and view.is_frame(first) and view.recipient[first] == seat
+  }
+
+  arrangement(view)
+  a_node_is_linked(view, homes_of(view), head)
+  if first == head {
+    walking_back(view, head, [])
+    prove every run in 0..view.layout.records_end { view.recipient[run] != seat } by {
+      a_run(view, run)
+    }
+  } else {
+    prove home_of(view, first) == head
+    a_run(view, first)
+  }
+}
