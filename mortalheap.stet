@@ -70,8 +70,9 @@ fn Heap.take_seat(edit self) -> Seat {
 // Ends a client in good order. It lets go of all its frames, and offers to it lapse.
 pub fn Heap.leave(edit self, client: Client) fails Problem {
   @repair(client)
-  _ = @region.sweep(seat => seat == client.seat) catch Stopped(_) { @die(client) }
   @kill(client)
+  gone = List.filled_by(@processes.size, seat => seat == client.seat)
+  _ = @region.sweep(gone) catch Stopped(_) { fail Problem.killed }
 }
 
 // Makes a frame of `size` bytes, which the client owns. Its bytes are whatever was there before.
@@ -141,7 +142,9 @@ pub fn Heap.sweep(edit self, client: Client) -> Swept fails Problem {
   @sweep_the_dead() catch Stopped(_) { @die(client) }
 }
 
-fn Heap.sweep_the_dead(edit self) -> Swept { @region.sweep(seat => not @processes[seat].is_alive) }
+fn Heap.sweep_the_dead(edit self) -> Swept {
+  @region.sweep(@processes.map(process => not process.is_alive))
+}
 
 fn Heap.die(edit self, client: Client) -> never {
   @kill(client)

@@ -1,6 +1,8 @@
 // What a page's record says of its frame, as claims see it. None of this module is compiled.
 import ./view { View, nobody, put }
 
+part proofs/sweeping
+
 // A page that starts no frame has only a generation.
 pub spec data Entry {
   generation: Int,
@@ -52,4 +54,53 @@ pub spec fn has_changed(before: View, after: View, run: Int, entry: Entry) -> Bo
     and every other in 0..before.layout.records_end {
       other == run or entry_at(after, other) == entry_at(before, other)
     }
+}
+
+pub spec fn has_same_entries(before: View, after: View) -> Bool {
+  every run in 0..before.layout.records_end { entry_at(after, run) == entry_at(before, run) }
+}
+
+pub spec fn Entry.names(self, seat: Int) -> Bool { @is_held_by(seat) or @recipient == seat }
+
+// Whether this is the same frame as before, and the seat has lost none of its part in it.
+pub spec fn Entry.keeps(self, before: Entry, seat: Int) -> Bool {
+  not before.names(seat)
+    or (@generation == before.generation
+      and @pages == before.pages
+      and @padding == before.padding
+      and (before.owner != seat or @owner == seat)
+      and (before.recipient != seat or @recipient == seat)
+      and (not before.has_reader(seat) or @has_reader(seat)))
+}
+
+// What a sweep makes of a frame. `gone` says which seats it sweeps.
+pub spec fn Entry.swept(self, gone: [Bool]) -> Entry {
+  opaque
+
+  rest = Entry {
+    ..self,
+    recipient: if is_in(gone, @recipient) { nobody } else { @recipient },
+    readers: without_gone(@readers, gone, @readers.size),
+  }
+
+  if is_in(gone, @owner) { rest.released_by(@owner) } else { rest }
+}
+
+pub spec fn is_in(seats: [Bool], seat: Int) -> Bool { 0 <= seat < seats.size and seats[seat] }
+
+// Clears the readers that are gone, of those in the seats below `end`.
+pub spec fn without_gone(readers: [Bool], gone: [Bool], end: Int) -> [Bool] {
+  range_list(0, readers.size).map(seat => readers[seat] and not (seat < end and is_in(gone, seat)))
+}
+
+// Whether a sweep may have been stopped here. It has taken nothing from the seats that remain, and
+// starting it again will give what it would have.
+pub spec fn Entry.is_partly_swept(self, before: Entry, gone: [Bool]) -> Bool {
+  @generation == before.generation
+    and @swept(gone) == before.swept(gone)
+    and every seat in 0..gone.size { gone[seat] or @keeps(before, seat) }
+}
+
+pub spec fn Entry.names_none_of(self, gone: [Bool]) -> Bool {
+  every seat in 0..gone.size { not (gone[seat] and @names(seat)) }
 }

@@ -1,6 +1,6 @@
 // The heap as it's kept in the shared region. Each operation reads the region, plans its writes in
 // one Intent and commits that, so an operation that's refused writes nothing.
-import ./entry { Entry, entry_at, has_changed }
+import ./entry as entries { Entry, entry_at, has_changed, has_same_entries, is_in, without_gone }
 import ./journal { Address, Intent, Memory, Stopped }
 import ./layout as layouts { Field, Layout, Seat, inbox, size_class, taken_flag }
 import ./problem { Problem }

@@ -119,10 +119,10 @@ test "the highest seat can read, inherit and be offered a frame" {
   for seat in [0, last] { region.commit_word(taken_flag(seat), 1) }
   frame = region.allocate(0, 1)
   region.hold(last, frame)
-  expect region.sweep(seat => seat == 0) == Swept { clients: 1 }
+  expect region.sweep(List.filled_by(last + 1, seat => seat == 0)) == Swept { clients: 1 }
   region.offer(last, frame, last)
   expect region.accept(last) == frame
-  expect region.sweep(_ => true) == Swept { clients: 1, frames: 1, bytes: 1 }
+  expect region.sweep(List.filled(last + 1, true)) == Swept { clients: 1, frames: 1, bytes: 1 }
 }
 
 test "an audit notices damage to any word that the heap relies on" {

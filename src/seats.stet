@@ -1,16 +1,65 @@
 // The table of seats. Everything else in the region refers to a client by its seat.
 part of region
 
-pub fn Region.is_taken(self, seat: Seat) -> Bool { @memory.word(taken_flag(seat)) != 0 }
+pub fn Region.is_taken(self, seat: Seat) -> Bool {
+  claim if seat < @layout.seats { result == @view().is_seated(seat) }
+
+  proof if seat < @layout.seats { views.reading_a_seat(@layout, @memory.settled_words(), seat) }
+
+  @memory.word(taken_flag(seat)) != 0
+}
 
 // Takes the first vacant seat, if there is one.
 pub fn Region.take_seat(edit self) -> Seat? {
+  spec before = (old self).view()
+
+  proved require @is_ready()
+
+  claim @follows(old self) and has_same_entries(before, @view())
+  claim every seat in 0..@layout.seats {
+    if before.is_seated(seat) { @view().is_seated(seat) }
+  }
+
+  claim if succeeds { @is_ready() }
+  claim if succeeds and result is some(seat) {
+    not before.is_seated(seat) and @view().is_seated(seat)
+  }
+
+  claim if succeeds and result is none {
+    every seat in 0..@layout.seats { before.is_seated(seat) }
+  }
+
   for seat in 0..@layout.seats {
+    invariant identical(self, old self) and every passed in 0..seat { before.is_seated(passed) }
+
     if not @is_taken(seat) {
-      @commit_word(taken_flag(seat), 1)
+      @set_taken(seat, true)
       return seat
     }
   }
 
   none
+}
+
+fn Region.set_taken(edit self, seat: Seat, is_taken: Bool) {
+  spec before = (old self).view()
+  spec after = View { ..before, is_taken: views.put(before.is_taken, seat, is_taken) }
+
+  proved require @is_ready(), seat < @layout.seats
+
+  // A seat can't be vacated while a frame names it, or its next client would be given that frame.
+  proved require is_taken
+    or every run in 0..@layout.records_end { not entry_at(before, run).names(seat) }
+
+  claim @follows(old self) and has_same_entries(before, @view())
+  claim @view() == after or (fails and @view() == before)
+  claim if succeeds { @is_ready() }
+
+  proof {
+    views.writing_a_seat(@layout, @memory.settled_words(), seat, u32(Int(is_taken)))
+    soundness.changing_holders(before, after)
+  }
+
+  prove is_sound(after)
+  @commit_word(taken_flag(seat), u32(Int(is_taken)))
 }

@@ -7,17 +7,48 @@ part of region
 // The clients whose seats a sweep vacated, and the frames that it freed, with their total size.
 pub data Swept { clients: Size = 0, frames: Size = 0, bytes: Size = 0 }
 
-pub fn Region.sweep(edit self, is_gone: fn(Seat) -> Bool) -> Swept {
+// `gone` says, for each seat, whether to sweep it.
+pub fn Region.sweep(edit self, gone: [Bool]) -> Swept {
+  spec before = (old self).view()
+
+  proved require @is_ready(), gone.size == @layout.seats
+
+  claim @follows(old self) and is_partly_swept(before, @view(), gone)
+  claim every seat in 0..gone.size {
+    gone[seat] or @view().is_seated(seat) == before.is_seated(seat)
+  }
+
+  claim if succeeds {
+    @is_ready() and is_swept_below(@view(), gone, @layout.records_end)
+  }
+
+  claim if succeeds {
+    every seat in 0..gone.size { not (gone[seat] and @view().is_seated(seat)) }
+  }
+
   var swept = Swept {}
-  for seat in 0..@layout.seats { swept.clients += Int(@is_taken(seat) and is_gone(seat)) }
+  for seat in 0..@layout.seats {
+    invariant swept.clients > 0
+      or every passed in 0..seat { not (gone[passed] and before.is_seated(passed)) }
+
+    swept.clients += Int(@is_taken(seat) and gone[seat])
+  }
+
   if swept.clients == 0 { return swept }
 
+  proof soundness.the_first_run(before)
+  proof soundness.arrangement(before)
   var run = @frame_from(@layout.first_record)
   while run < @layout.records_end {
+    invariant @is_ready() and @follows(old self) and @view().is_taken == before.is_taken
+    invariant is_partly_swept(before, @view(), gone) and is_swept_below(@view(), gone, run)
+    invariant run == @layout.records_end or @view().is_frame(run)
+
     // Freeing this frame may merge it with the run after it, but can't move the next frame.
+    proof soundness.a_run(@view(), run)
     next = @frame_from(@run_after(run))
     size = @frame_size(run)
-    @sweep_frame(run, is_gone)
+    @sweep_frame(run, gone)
     if @is_free(run) {
       swept.frames += 1
       swept.bytes += size
@@ -27,32 +58,130 @@ pub fn Region.sweep(edit self, is_gone: fn(Seat) -> Bool) -> Swept {
   }
 
   // This has to come last, or a newcomer could get a seat that some frame still names.
+  spec cleared = @view()
   for seat in 0..@layout.seats {
-    if @is_taken(seat) and is_gone(seat) { @commit_word(taken_flag(seat), 0) }
+    invariant @is_ready() and @follows(old self) and has_same_entries(cleared, @view())
+    invariant every other in 0..gone.size {
+      @view().is_seated(other) == (before.is_seated(other) and not (other < seat and gone[other]))
+    }
+
+    if @is_taken(seat) and gone[seat] { @set_taken(seat, false) }
   }
 
   swept
 }
 
+pub spec fn is_partly_swept(before: View, after: View, gone: [Bool]) -> Bool {
+  every run in 0..before.layout.records_end {
+    entry_at(after, run).is_partly_swept(entry_at(before, run), gone)
+  }
+}
+
+pub spec fn is_swept_below(view: View, gone: [Bool], end: Int) -> Bool {
+  every run in 0..end { entry_at(view, run).names_none_of(gone) }
+}
+
 // The first frame at or after this run, or else records_end. Two free runs never touch.
 fn Region.frame_from(self, run: Address) -> Address {
+  spec view = @view()
+
+  proved require is_sound(view), run == @layout.records_end or starts_run(view, run)
+
+  claim run <= result and (result == @layout.records_end or view.is_frame(result))
+  claim every passed in run..result { not view.is_frame(passed) }
+
+  proof if run < @layout.records_end { soundness.a_run(view, run) }
+
   if run < @layout.records_end and @is_free(run) { @run_after(run) } else { run }
 }
 
-fn Region.sweep_frame(edit self, run: Address, is_gone: fn(Seat) -> Bool) {
-  if @recipient(run) is some(recipient) and is_gone(recipient) { @end_offer(run, @owner(run)) }
-  for index in 0..@layout.reader_words {
-    word = run + Field.readers.offset + index
-    var unchecked = @memory.word(word), gone: u32 = 0
-    while unchecked != 0 {
-      seat = index * 32 + unchecked.trailing_zeros()
-      if is_gone(seat) { gone |= seat_bit(seat) }
-      unchecked &= unchecked - 1
-    }
+fn Region.sweep_frame(edit self, run: Address, gone: [Bool]) {
+  spec before = (old self).view()
 
-    if gone != 0 { @commit_word(word, @memory.word(word) & ~gone) }
+  proved require @is_ready(), gone.size == @layout.seats, before.is_frame(run)
+
+  claim @follows(old self) and @has_partly_swept(before, run, gone)
+  claim if succeeds { @is_ready() and entry_at(@view(), run).names_none_of(gone) }
+
+  proof soundness.a_run(before, run)
+  if @recipient(run) is some(recipient) and gone[recipient] {
+    proof entries.ending_a_gone_offer(entry_at(before, run), gone)
+    @end_offer(run, @owner(run))
+  }
+
+  spec unoffered = entry_at(@view(), run)
+  prove unoffered.is_partly_swept(entry_at(before, run), gone)
+    and not is_in(gone, unoffered.recipient)
+  proof views.reading_readers(@layout, @memory.settled_words(), run, 0)
+  prove without_gone(unoffered.readers, gone, 0) == unoffered.readers
+  for index in 0..@layout.reader_words {
+    invariant @is_ready() and @follows(old self) and @has_partly_swept(before, run, gone)
+    invariant entry_at(@view(), run)
+      == Entry { ..unoffered, readers: without_gone(unoffered.readers, gone, index * 32) }
+
+    proof entries.clearing_gone_readers(unoffered, gone, index * 32 + 32)
+    @sweep_readers(run, index, gone)
   }
 
   // The owner goes last, so that its heir is one of the clients that remain.
-  if is_gone(@owner(run)) { @let_go(run, @owner(run)) }
+  if gone[@owner(run)] {
+    proof entries.releasing_for_a_gone_owner(entry_at(@view(), run), gone)
+    @let_go(run, @owner(run))
+  }
+}
+
+spec fn Region.has_partly_swept(self, before: View, run: Int, gone: [Bool]) -> Bool {
+  entry = entry_at(@view(), run)
+  has_changed(before, @view(), run, entry) and entry.is_partly_swept(entry_at(before, run), gone)
+}
+
+// Clears the bits of the seats that are gone, in one word of a frame's readers.
+fn Region.sweep_readers(edit self, run: Address, index: Size, gone: [Bool]) {
+  spec before = (old self).view()
+  spec entry = entry_at(before, run)
+  spec cleared = without_gone(entry.readers, gone, index * 32 + 32)
+
+  proved require @is_ready(),
+    gone.size == @layout.seats,
+    before.is_frame(run),
+    index < @layout.reader_words
+  proved require every seat in 0..index * 32 { not (is_in(gone, seat) and entry.has_reader(seat)) }
+
+  claim @follows(old self) and if succeeds { @is_ready() }
+  claim has_changed(before, @view(), run, Entry { ..entry, readers: cleared })
+    or (fails and @view() == before)
+
+  proof {
+    soundness.a_run(before, run)
+    views.reading_readers(@layout, @memory.settled_words(), run, index)
+  }
+
+  word = run + Field.readers.offset + index
+  readers = @memory.word(word)
+  var unchecked = readers, remaining = readers
+  while unchecked != 0 {
+    invariant every bit in 0..32 {
+      if has_bit32(unchecked, bit) {
+        has_bit32(readers, bit) and has_bit32(remaining, bit)
+      } else {
+        has_bit32(remaining, bit) == cleared[index * 32 + bit]
+      }
+    }
+
+    seat = index * 32 + unchecked.trailing_zeros()
+    proof views.clearing_the_lowest_bit(unchecked, remaining)
+    if gone[seat] { remaining &= ~seat_bit(seat) }
+    unchecked &= unchecked - 1
+  }
+
+  spec after = before.with_readers(run, cleared)
+  prove views.with_word(entry.readers, index, remaining) == cleared
+  prove remaining != readers or cleared == entry.readers
+  proof {
+    views.writing_readers(@layout, @memory.settled_words(), run, index, remaining)
+    soundness.changing_holders(before, after)
+  }
+
+  prove is_sound(after) and has_changed(before, after, run, Entry { ..entry, readers: cleared })
+  if remaining != readers { @commit_word(word, remaining) }
 }

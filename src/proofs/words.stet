@@ -248,3 +248,18 @@ pub proof fn the_next_bit(bits: [Bool], from: Int, word: u32) {
   prove every bit in 0..32 { has_bit32(rest, bit) == has_bit32(word, bit + shift) } by bits
   prove every bit in from..word_end { bits[bit] == has_bit32(rest, bit - from) }
 }
+
+pub proof fn clearing_the_lowest_bit(word: u32, other: u32) {
+  require word != 0
+
+  spec lowest = word.trailing_zeros()
+
+  claim lowest < 32 and has_bit32(word, lowest) by bits
+  claim every bit in 0..32 {
+    has_bit32(word & u32(word - 1), bit) == (has_bit32(word, bit) and bit != lowest)
+  } by bits
+
+  claim every bit in 0..32 {
+    has_bit32(other & ~(u32(1) << (lowest % 32)), bit) == (has_bit32(other, bit) and bit != lowest)
+  } by bits
+}
