@@ -10,6 +10,7 @@ import ./src/journal { Stopped, max_intent_writes }
 import ./src/layout { Layout, Seat }
 import ./src/problem
 import ./src/region { Record, Region }
+import ./src/soundness { is_sound }
 
 pub type Frame = region.Frame
 pub type Swept = region.Swept
@@ -42,6 +43,12 @@ type Process { id: Int, is_alive: Bool }
 
 // It's unique so that nobody copies it by accident, and ends up with two heaps that share nothing.
 pub unique type Heap { region: Region, processes: List<Process>, joined: Int = 0 }
+  // Each page is in one run, each frame has one owner, and each list has what belongs in it.
+  claim is_sound(@region.view())
+  claim @processes.size == @region.layout.seats
+  claim every seat, process in @processes {
+    if process.is_alive { @region.view().is_seated(seat) }
+  }
 
 // Makes a heap in a region of `size` bytes, which includes its bookkeeping.
 pub fn Heap.new(size: Size, page_size: PageSize = 4096, max_clients: ClientCount = 64) -> Heap
@@ -118,19 +125,28 @@ pub fn Heap.withdraw(edit self, client: Client, frame: Frame) fails Problem {
 // Lends a frame's bytes to its owner or one of its readers.
 pub fn Heap.read(self, client: Client, frame: Frame) -> [u8] fails Problem {
   if not @is_alive(client) { fail Problem.client_gone }
-  @region.readable(client.seat, frame)
+  @region.contents(frame, @region.readable_size(client.seat, frame))
 }
 
 // Lends a frame's bytes to its owner, to change in place. It's refused while the frame is on offer
 // or has another reader, so that a frame never changes under anyone.
 pub fn Heap.write(edit self, client: Client, frame: Frame) -> edit [u8] fails Problem {
   @repair(client)
-  @region.writable(client.seat, frame)
+  size = @region.writable_size(client.seat, frame)
+  @region.contents(frame, size)
 }
 
 // Finishes the operation that a killed client left half done, if there is one, in at most
 // max_repair_writes writes. The client's other calls do this for themselves.
 pub fn Heap.repair(edit self, client: Client) fails Problem {
+  claim @writes() - (old self).writes() <= 17
+  claim @region.view() == (old self).region.view() and @region.follows(old @region)
+  claim if succeeds {
+    @is_alive(client) and not @needs_repair() and @processes == old @processes
+  }
+
+  claim if (old self).is_alive(client) and not (old @region).memory.will_stop() { succeeds }
+
   if not @is_alive(client) { fail Problem.client_gone }
   @region.repair() catch Stopped(_) { @die(client) }
 }
@@ -143,6 +159,8 @@ pub fn Heap.sweep(edit self, client: Client) -> Swept fails Problem {
 }
 
 fn Heap.sweep_the_dead(edit self) -> Swept {
+  proved require not @needs_repair()
+
   @region.sweep(@processes.map(process => not process.is_alive))
 }
 

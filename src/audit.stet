@@ -4,13 +4,24 @@ part of region
 // What the region records about a frame.
 pub data Record { frame: Frame, size: Size, owner: Seat, recipient: Seat?, readers: List<Seat> }
 
-pub fn Region.record(self, frame: Frame) -> Record { @record_at(@run_of(frame)) }
+pub fn Region.record(self, frame: Frame) -> Record {
+  proved require is_sound(@view())
+
+  @record_at(@run_of(frame))
+}
 
 // Lists the frames in the order of their pages.
 pub fn Region.records(self) -> List<Record> {
+  proved require is_sound(@view())
+
+  proof soundness.the_first_run(@view())
+
   var records = List<Record>(), run = @frame_from(@layout.first_record)
   while run < @layout.records_end {
+    invariant run == @layout.records_end or @view().is_frame(run)
+
     records.push(@record_at(run))
+    proof soundness.a_run(@view(), run)
     run = @frame_from(@run_after(run))
   }
 

@@ -33,6 +33,11 @@ pub spec fn Entry.has_reader(self, seat: Int) -> Bool {
 
 pub spec fn Entry.is_held_by(self, seat: Int) -> Bool { @owner == seat or @has_reader(seat) }
 
+// Whether this seat is the owner, and no other has a part in the frame.
+pub spec fn Entry.is_only_for(self, seat: Int) -> Bool {
+  @owner == seat and @recipient == nobody and not put(@readers, seat, false).has(true)
+}
+
 pub spec fn Entry.with_reader(self, seat: Int, is_reader: Bool) -> Entry {
   Entry { ..self, readers: put(@readers, seat, is_reader) }
 }

@@ -127,15 +127,29 @@ pub fn Region.allocate(edit self, seat: Seat, size: Size) -> Frame {
   @frame_at(run)
 }
 
-pub fn Region.readable(self, seat: Seat, frame: Frame) -> [u8] {
-  size = @frame_size(@held_run(seat, frame))
+// The size of a frame, if this seat may read it.
+pub fn Region.readable_size(self, seat: Seat, frame: Frame) -> Size fails Problem {
+  proved require is_sound(@view()), seat < @layout.seats
+
+  claim succeeds == (@has(frame) and @entry(frame).is_held_by(seat))
+  claim if succeeds { result == @end_of(frame) - @start_of(frame) }
+
+  @frame_size(@held_run(seat, frame))
+}
+
+pub fn Region.contents(self, frame: Frame, size: Size) -> edit [u8] {
   @memory.contents(@layout.offset_of(frame.page), size)
 }
 
-pub fn Region.writable(edit self, seat: Seat, frame: Frame) -> edit [u8] fails Problem {
+// The size of a frame, if this seat may write to it.
+pub fn Region.writable_size(self, seat: Seat, frame: Frame) -> Size fails Problem {
+  proved require @is_ready(), seat < @layout.seats
+
+  claim succeeds == (@has(frame) and @entry(frame).is_only_for(seat))
+  claim if succeeds { result == @end_of(frame) - @start_of(frame) }
+
   run = @owned_run(seat, frame)
   if @recipient(run) is not none { fail Problem.on_offer }
   if @other_reader(run, seat) is not none { fail Problem.being_read }
-  size = @frame_size(run)
-  @memory.contents(@layout.offset_of(frame.page), size)
+  @frame_size(run)
 }

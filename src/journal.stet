@@ -101,6 +101,8 @@ fn Memory.bookkeeping(self) -> edit [u8] { @bytes[..@word_count * 4] }
 
 pub fn Memory.writes(self) -> Int { @meter.writes }
 
+pub spec fn Memory.will_stop(self) -> Bool { @meter.stop_at is not none }
+
 // Lets this many more writes through, and stops the one after them. With none, it stops nothing.
 pub fn Memory.stop_after(edit self, writes: Size?) {
   @meter.stop_at = writes.map(more => @meter.writes + more)

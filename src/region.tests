@@ -160,7 +160,7 @@ test "readers whose seats have the same bit of different words are told apart" {
   frame = region.allocate(0, 1)
   reader = each(32, 64)
   for seat in [0, reader] { region.hold(seat, frame) }
-  expect region.writable(0, frame) fails :being_read
+  expect region.writable_size(0, frame) fails :being_read
   region.release(0, frame)
   expect region.record(frame)
     == Record { frame, size: 1, owner: reader, recipient: none, readers: [reader] }
