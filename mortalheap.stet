@@ -12,6 +12,8 @@ import ./src/problem
 import ./src/region { Record, Region }
 import ./src/soundness { is_sound }
 
+part src/rules
+
 pub type Frame = region.Frame
 pub type Swept = region.Swept
 pub type Ledger = region.Ledger
@@ -49,6 +51,9 @@ pub unique type Heap { region: Region, processes: List<Process>, joined: Int = 0
   claim every seat, process in @processes {
     if process.is_alive { @region.view().is_seated(seat) }
   }
+  // A living client loses no frame, and no frame's bytes change. These four calls are meant to do
+  // some of that, and their own claims say how much.
+  claim every pub method except [release, withdraw, accept, write] { @keeps_all(old self) }
 
 // Makes a heap in a region of `size` bytes, which includes its bookkeeping.
 pub fn Heap.new(size: Size, page_size: PageSize = 4096, max_clients: ClientCount = 64) -> Heap
@@ -68,6 +73,11 @@ pub fn Heap.join(edit self) -> Client fails Problem {
 }
 
 fn Heap.take_seat(edit self) -> Seat {
+  claim @processes == old @processes and @joined == old @joined and @keeps_all(old self)
+  claim if succeeds {
+    @region.view().is_seated(result) and not @processes[result].is_alive
+  }
+
   @region.repair()
   if @region.take_seat() is some(seat) { return seat }
   _ = @sweep_the_dead()
@@ -79,7 +89,7 @@ pub fn Heap.leave(edit self, client: Client) fails Problem {
   @repair(client)
   @kill(client)
   gone = List.filled_by(@processes.size, seat => seat == client.seat)
-  _ = @region.sweep(gone) catch Stopped(_) { fail Problem.killed }
+  _ = @sweep_seats(gone) catch Stopped(_) { fail Problem.killed }
 }
 
 // Makes a frame of `size` bytes, which the client owns. Its bytes are whatever was there before.
@@ -98,6 +108,12 @@ pub fn Heap.hold(edit self, client: Client, frame: Frame) fails Problem {
 // Lets go of a frame, both as its reader and as its owner. Ownership passes to the recipient of a
 // pending offer, or else to a reader. With neither, the frame is freed.
 pub fn Heap.release(edit self, client: Client, frame: Frame) fails Problem {
+  // The client alone loses anything, and only its hold on this frame.
+  claim every other: Client, kept: Frame, role: Role {
+    @keeps(old self, other, kept, role)
+      or (other == client and kept == frame and role != :recipient)
+  }
+
   @repair(client)
   @region.release(client.seat, frame) catch Stopped(_) { @die(client) }
 }
@@ -112,18 +128,33 @@ pub fn Heap.offer(edit self, client: Client, frame: Frame, to: Client) fails Pro
 
 // Takes over the oldest frame in the client's inbox, if there is one.
 pub fn Heap.accept(edit self, client: Client) -> Frame? fails Problem {
+  // The only way to lose a frame to another client is to have offered it. Its readers keep it.
+  claim every other: Client, kept: Frame, role: Role {
+    @keeps(old self, other, kept, role)
+      or (role != :reader and (old self).has(client, kept, :recipient))
+  }
+
   @repair(client)
   @region.accept(client.seat) catch Stopped(_) { @die(client) }
 }
 
 // Takes back an offer that hasn't been accepted.
 pub fn Heap.withdraw(edit self, client: Client, frame: Frame) fails Problem {
+  // All that's lost is the offer, and only the frame's owner can take it back.
+  claim every other: Client, kept: Frame, role: Role {
+    @keeps(old self, other, kept, role)
+      or (kept == frame and role == :recipient and (old self).has(client, frame, :owner))
+  }
+
   @repair(client)
   @region.withdraw(client.seat, frame) catch Stopped(_) { @die(client) }
 }
 
 // Lends a frame's bytes to its owner or one of its readers.
 pub fn Heap.read(self, client: Client, frame: Frame) -> [u8] fails Problem {
+  claim succeeds == @holds(client, frame)
+  claim if succeeds { result == @bytes_of(frame) }
+
   if not @is_alive(client) { fail Problem.client_gone }
   @region.contents(frame, @region.readable_size(client.seat, frame))
 }
@@ -158,10 +189,24 @@ pub fn Heap.sweep(edit self, client: Client) -> Swept fails Problem {
   @sweep_the_dead() catch Stopped(_) { @die(client) }
 }
 
-fn Heap.sweep_the_dead(edit self) -> Swept {
-  proved require not @needs_repair()
+inline fn Heap.sweep_the_dead(edit self) -> Swept {
+  @sweep_seats(@processes.map(process => not process.is_alive))
+}
 
-  @region.sweep(@processes.map(process => not process.is_alive))
+fn Heap.sweep_seats(edit self, gone: [Bool]) -> Swept {
+  proved require not @needs_repair(), gone.size == @processes.size
+  proved require every seat, process in @processes { not (gone[seat] and process.is_alive) }
+
+  claim @processes == old @processes and @joined == old @joined and @keeps_all(old self)
+  claim if succeeds { not @needs_repair() }
+
+  swept = @region.sweep(gone) catch stopped {
+    proof a_sweep_keeps_all(old self, self, gone)
+    fail stopped
+  }
+
+  proof a_sweep_keeps_all(old self, self, gone)
+  swept
 }
 
 fn Heap.die(edit self, client: Client) -> never {

@@ -26,6 +26,11 @@ pub spec fn Region.end_of(self, frame: Frame) -> Int {
   @start_of(frame) + @entry(frame).pages * @layout.page_size - @entry(frame).padding
 }
 
+pub spec fn Region.bytes_of(self, frame: Frame) -> [u8] {
+  skipped = @memory.word_count * 4
+  @memory.bytes[skipped..].slice(@start_of(frame) - skipped, @end_of(frame) - skipped) else []
+}
+
 fn Region.generation(self, run: Address) -> u64 {
   claim if @layout.is_record(run) { result == entry_at(@view(), run).generation }
 
