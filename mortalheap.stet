@@ -6,11 +6,13 @@
 
 pub module
 
+import ./src/entry { Entry, entry_at, nothing_is_left_to_sweep }
 import ./src/journal { Stopped, max_intent_writes }
 import ./src/layout { Layout, Seat }
 import ./src/problem
 import ./src/region { Record, Region }
-import ./src/soundness { is_sound }
+import ./src/soundness { has_room, is_sound }
+import ./src/view { nobody }
 
 part src/rules
 
@@ -54,6 +56,16 @@ pub unique type Heap { region: Region, processes: List<Process>, joined: Int = 0
   // A living client loses no frame, and no frame's bytes change. These four calls are meant to do
   // some of that, and their own claims say how much.
   claim every pub method except [release, withdraw, accept, write] { @keeps_all(old self) }
+  // A call doesn't return until any unfinished operation has been repaired.
+  claim every pub method except [kill, kill_after, write] {
+    if succeeds { not @needs_repair() }
+  }
+  // Nobody dies unless the simulator asks, or the client leaves.
+  claim every pub method except [join, leave, kill, kill_after, write] {
+    if not (old self).will_kill() {
+      not fails :killed and not @will_kill() and @processes == old @processes
+    }
+  }
 
 // Makes a heap in a region of `size` bytes, which includes its bookkeeping.
 pub fn Heap.new(size: Size, page_size: PageSize = 4096, max_clients: ClientCount = 64) -> Heap
@@ -66,6 +78,20 @@ pub fn Heap.new(size: Size, page_size: PageSize = 4096, max_clients: ClientCount
 
 // Starts a new client. If every seat is taken it sweeps first, since there may be nobody left to.
 pub fn Heap.join(edit self) -> Client fails Problem {
+  claim if succeeds { @is_alive(result) and not (old self).is_alive(result) }
+  claim every client: Client {
+    if (old self).is_alive(client) { @is_alive(client) }
+  }
+
+  // A newcomer is never given what an earlier client left in its seat.
+  claim if succeeds {
+    every frame: Frame, role: Role { not @has(result, frame, role) }
+  }
+
+  claim if not (old self).will_kill() and (old @processes).any(process => not process.is_alive) {
+    succeeds
+  }
+
   seat = @take_seat() catch Stopped(_) { fail Problem.killed }
   @joined += 1
   @processes[seat] = Process { id: @joined, is_alive: true }
@@ -73,6 +99,15 @@ pub fn Heap.join(edit self) -> Client fails Problem {
 }
 
 fn Heap.take_seat(edit self) -> Seat {
+  claim if succeeds {
+    every run in 0..@region.layout.records_end { not entry_at(@region.view(), run).names(result) }
+  }
+
+  claim if succeeds { not @needs_repair() }
+  claim if not (old self).will_kill() and @processes.any(process => not process.is_alive) {
+    succeeds
+  }
+
   claim @processes == old @processes and @joined == old @joined and @keeps_all(old self)
   claim if succeeds {
     @region.view().is_seated(result) and not @processes[result].is_alive
@@ -86,6 +121,12 @@ fn Heap.take_seat(edit self) -> Seat {
 
 // Ends a client in good order. It lets go of all its frames, and offers to it lapse.
 pub fn Heap.leave(edit self, client: Client) fails Problem {
+  spec gone_seats = range_list(0, old @processes.size).map(seat => seat == client.seat)
+
+  claim not @is_alive(client) and @spares_all_but(old self, client)
+  claim @is_partly_swept(old self, gone_seats) and if succeeds { @is_swept(old self, gone_seats) }
+  claim if (old self).is_alive(client) and not (old self).will_kill() { succeeds }
+
   @repair(client)
   @kill(client)
   gone = List.filled_by(@processes.size, seat => seat == client.seat)
@@ -94,6 +135,21 @@ pub fn Heap.leave(edit self, client: Client) fails Problem {
 
 // Makes a frame of `size` bytes, which the client owns. Its bytes are whatever was there before.
 pub fn Heap.allocate(edit self, client: Client, size: Size) -> Frame fails Problem {
+  spec before = (old self).region.view()
+
+  claim @is_as(old self) or any run in 0..before.layout.records_end {
+    region.has_allocated(before, @region.view(), run, client.seat, size)
+  }
+
+  claim if succeeds {
+    @has(client, result, :owner)
+      and region.has_allocated(before, @region.view(), @region.run_for(result), client.seat, size)
+  }
+
+  claim if (old self).is_alive(client) and has_room(before, region.pages_for(before.layout, size)) {
+    succeeds or fails :killed
+  }
+
   @repair(client)
   @region.allocate(client.seat, size) catch Stopped(_) { @die(client) }
 }
@@ -101,6 +157,13 @@ pub fn Heap.allocate(edit self, client: Client, size: Size) -> Frame fails Probl
 // Makes the client one of a frame's readers until it releases the frame, whoever owns it meanwhile.
 // Holds aren't counted, so a second one does nothing.
 pub fn Heap.hold(edit self, client: Client, frame: Frame) fails Problem {
+  spec entry = (old self).entry(frame)
+  spec is_allowed = (old self).is_alive(client) and (old self).region.has(frame)
+
+  claim (is_allowed and @has_set(old self, frame, entry.with_reader(client.seat, true)))
+    or (fails and @is_as(old self))
+  claim if is_allowed { succeeds or fails :killed }
+
   @repair(client)
   @region.hold(client.seat, frame) catch Stopped(_) { @die(client) }
 }
@@ -108,6 +171,13 @@ pub fn Heap.hold(edit self, client: Client, frame: Frame) fails Problem {
 // Lets go of a frame, both as its reader and as its owner. Ownership passes to the recipient of a
 // pending offer, or else to a reader. With neither, the frame is freed.
 pub fn Heap.release(edit self, client: Client, frame: Frame) fails Problem {
+  spec entry = (old self).entry(frame)
+  spec is_allowed = (old self).holds(client, frame)
+
+  claim (is_allowed and @has_set(old self, frame, entry.released_by(client.seat)))
+    or (fails and @is_as(old self))
+  claim if is_allowed { succeeds or fails :killed }
+
   // The client alone loses anything, and only its hold on this frame.
   claim every other: Client, kept: Frame, role: Role {
     @keeps(old self, other, kept, role)
@@ -121,6 +191,14 @@ pub fn Heap.release(edit self, client: Client, frame: Frame) fails Problem {
 // Starts a handoff, by putting the frame in the recipient's inbox. The sender owns it until it's
 // accepted, and keeps it if the recipient dies first.
 pub fn Heap.offer(edit self, client: Client, frame: Frame, to: Client) fails Problem {
+  spec entry = (old self).entry(frame)
+  spec is_allowed =
+    (old self).has(client, frame, :owner) and entry.recipient == nobody and (old self).is_alive(to)
+
+  claim (is_allowed and @has_set(old self, frame, Entry { ..entry, recipient: to.seat }))
+    or (fails and @is_as(old self))
+  claim if is_allowed { succeeds or fails :killed }
+
   @repair(client)
   if not @is_alive(to) { fail Problem.recipient_gone }
   @region.offer(client.seat, frame, to.seat) catch Stopped(_) { @die(client) }
@@ -128,6 +206,25 @@ pub fn Heap.offer(edit self, client: Client, frame: Frame, to: Client) fails Pro
 
 // Takes over the oldest frame in the client's inbox, if there is one.
 pub fn Heap.accept(edit self, client: Client) -> Frame? fails Problem {
+  // Wherever it's stopped, a frame is still its sender's and on offer, or is the client's alone.
+  claim @is_as(old self) or any run in 0..@region.layout.records_end {
+    region.has_accepted((old self).region.view(), @region.view(), run, client.seat)
+  }
+
+  claim if succeeds and result is some(frame) {
+    (old self).has(client, frame, :recipient) and @has_set(old self, frame, Entry {
+      ..(old self).entry(frame),
+      owner: client.seat,
+      recipient: nobody,
+    })
+  }
+
+  claim if succeeds and result is none {
+    @is_as(old self) and every frame: Frame { not @has(client, frame, :recipient) }
+  }
+
+  claim if (old self).is_alive(client) { succeeds or fails :killed }
+
   // The only way to lose a frame to another client is to have offered it. Its readers keep it.
   claim every other: Client, kept: Frame, role: Role {
     @keeps(old self, other, kept, role)
@@ -140,6 +237,13 @@ pub fn Heap.accept(edit self, client: Client) -> Frame? fails Problem {
 
 // Takes back an offer that hasn't been accepted.
 pub fn Heap.withdraw(edit self, client: Client, frame: Frame) fails Problem {
+  spec entry = (old self).entry(frame)
+  spec is_allowed = (old self).has(client, frame, :owner) and entry.recipient != nobody
+
+  claim (is_allowed and @has_set(old self, frame, Entry { ..entry, recipient: nobody }))
+    or (fails and @is_as(old self))
+  claim if is_allowed { succeeds or fails :killed }
+
   // All that's lost is the offer, and only the frame's owner can take it back.
   claim every other: Client, kept: Frame, role: Role {
     @keeps(old self, other, kept, role)
@@ -185,6 +289,12 @@ pub fn Heap.repair(edit self, client: Client) fails Problem {
 // Lets go of everything that dead clients hold, as if they had left, and vacates their seats. That
 // frees the frames that no living client holds or has been offered.
 pub fn Heap.sweep(edit self, client: Client) -> Swept fails Problem {
+  spec dead = (old @processes).map(process => not process.is_alive)
+
+  claim @is_partly_swept(old self, dead) and if succeeds { @is_swept(old self, dead) }
+  claim if succeeds { @has_only_the_living() }
+  claim if (old self).is_alive(client) { succeeds or fails :killed }
+
   @repair(client)
   @sweep_the_dead() catch Stopped(_) { @die(client) }
 }
@@ -198,7 +308,9 @@ fn Heap.sweep_seats(edit self, gone: [Bool]) -> Swept {
   proved require every seat, process in @processes { not (gone[seat] and process.is_alive) }
 
   claim @processes == old @processes and @joined == old @joined and @keeps_all(old self)
-  claim if succeeds { not @needs_repair() }
+  claim @is_partly_swept(old self, gone)
+  claim if succeeds { @is_swept(old self, gone) and not @needs_repair() }
+  claim if not (old self).will_kill() { succeeds }
 
   swept = @region.sweep(gone) catch stopped {
     proof a_sweep_keeps_all(old self, self, gone)
@@ -206,6 +318,12 @@ fn Heap.sweep_seats(edit self, gone: [Bool]) -> Swept {
   }
 
   proof a_sweep_keeps_all(old self, self, gone)
+  prove every run in 0..@region.layout.records_end {
+    entry_at(@region.view(), run) == entry_at((old self).region.view(), run).swept(gone)
+  } by {
+    nothing_is_left_to_sweep(entry_at(@region.view(), run), gone)
+  }
+
   swept
 }
 
@@ -237,6 +355,8 @@ pub fn Heap.audit(self) -> Ledger { @region.audit(seat => @processes[seat].is_al
 
 // Kills a client between two of its calls. It does nothing to one that's already gone.
 pub fn Heap.kill(edit self, client: Client) {
+  claim not @is_alive(client) and @spares_all_but(old self, client)
+
   if @is_alive(client) { @processes[client.seat].is_alive = false }
 }
 

@@ -87,6 +87,8 @@ pub spec fn has_allocated(before: View, after: View, run: Int, seat: Int, size: 
 }
 
 pub spec fn pages_for(layout: Layout, size: Int) -> Int {
+  opaque
+
   max((size + layout.page_size - 1) / layout.page_size, 1)
 }
 
@@ -102,6 +104,7 @@ pub fn Region.allocate(edit self, seat: Seat, size: Size) -> Frame {
     @has(result) and has_allocated(before, @view(), @run_for(result), seat, size)
   }
 
+  claim never fails :killed
   claim (fails Problem(_)) == not has_room(before, pages_for(@layout, size))
 
   // Even an empty frame takes a page, since its record is that page's.

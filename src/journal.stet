@@ -165,7 +165,7 @@ pub fn Memory.commit(edit self, intent: Intent) fails Stopped {
     or (fails and @settled_words() == (old self).settled_words())
   claim @has_same_contents(old self)
   claim if succeeds { not @needs_repair() }
-  claim if old @meter.stop_at is none { succeeds }
+  claim if not (old self).will_stop() { succeeds and not @will_stop() }
 
   // One write can't be interrupted, so it needs no record.
   if intent.size == 1 {
@@ -188,7 +188,7 @@ pub inline fn Memory.repair(edit self) fails Stopped {
   claim @settled_words() == (old self).settled_words() and @has_same_contents(old self)
   claim @meter.writes - old @meter.writes <= 17
   claim if succeeds { not @needs_repair() }
-  claim if old @meter.stop_at is none { succeeds }
+  claim if not (old self).will_stop() { succeeds and not @will_stop() }
 
   if @needs_repair() { @replay() }
 }
@@ -197,7 +197,7 @@ fn Memory.replay(edit self) fails Stopped {
   claim @settled_words() == (old self).settled_words() and @has_same_contents(old self)
   claim @meter.writes - old @meter.writes <= 17
   claim if succeeds { not @needs_repair() }
-  claim if old @meter.stop_at is none { succeeds }
+  claim if not (old self).will_stop() { succeeds and not @will_stop() }
 
   count = Int(load(@bookkeeping(), count_address))
   allowed = @meter.allow(count)

@@ -214,6 +214,7 @@ pub fn Region.accept(edit self, seat: Seat) -> Frame? {
     (old self).has(frame) and has_accepted(before, @view(), @run_for(frame), seat)
   }
 
+  claim if succeeds and result is none { @view() == before }
   claim if succeeds and result is none {
     every recipient in before.recipient { recipient != seat }
   }

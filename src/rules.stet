@@ -31,6 +31,49 @@ pub spec fn Heap.keeps_all(self, before: Heap) -> Bool {
   every client: Client, frame: Frame, role: Role { @keeps(before, client, frame, role) }
 }
 
+// Whether no client has died but this one.
+spec fn Heap.spares_all_but(self, before: Heap, client: Client) -> Bool {
+  every other: Client {
+    @is_alive(other) == before.is_alive(other) or other == client
+  }
+}
+
+// Whether this frame's record has become `entry`, and nothing else has changed.
+spec fn Heap.has_set(self, before: Heap, frame: Frame, entry: Entry) -> Bool {
+  @region.has_set(before.region, frame, entry)
+}
+
+spec fn Heap.is_as(self, before: Heap) -> Bool { @region.view() == before.region.view() }
+
+spec fn Heap.entry(self, frame: Frame) -> Entry { @region.entry(frame) }
+
+// Whether the simulator has been asked to kill a client at some later write.
+spec fn Heap.will_kill(self) -> Bool { @region.memory.will_stop() }
+
+// Whether sweeping these seats from here gives each frame what sweeping them from `before` would.
+spec fn Heap.is_partly_swept(self, before: Heap, gone: [Bool]) -> Bool {
+  @region.layout == before.region.layout
+    and region.is_partly_swept(before.region.view(), @region.view(), gone)
+}
+
+// Whether these seats have let go of everything, and are vacant.
+spec fn Heap.is_swept(self, before: Heap, gone: [Bool]) -> Bool {
+  view = @region.view()
+  every seat in 0..gone.size { not (gone[seat] and view.is_seated(seat)) }
+    and every run in 0..view.layout.records_end {
+      entry_at(view, run) == entry_at(before.region.view(), run).swept(gone)
+    }
+}
+
+// Whether every frame's owner, readers and recipient are all alive.
+pub spec fn Heap.has_only_the_living(self) -> Bool {
+  every run in 0..@region.layout.records_end {
+    every seat, process in @processes {
+      process.is_alive or not entry_at(@region.view(), run).names(seat)
+    }
+  }
+}
+
 proof fn a_sweep_keeps_all(before: Heap, after: Heap, gone: [Bool]) {
   require after.processes == before.processes, gone.size == before.processes.size
   require every seat, process in before.processes { not (gone[seat] and process.is_alive) }

@@ -40,6 +40,8 @@ pub spec fn is_free_run(view: View, run: Int) -> Bool {
 }
 
 pub spec fn has_room(view: View, pages: Int) -> Bool {
+  opaque
+
   any run in 0..view.layout.records_end { is_free_run(view, run) and view.pages[run] >= pages }
 }
 
