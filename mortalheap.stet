@@ -54,7 +54,7 @@ pub unique type Heap { region: Region, processes: List<Process>, joined: Int = 0
     if process.is_alive { @region.view().is_seated(seat) }
   }
   // A living client loses no frame, and no frame's bytes change. These four calls are meant to do
-  // some of that, and their own claims say how much.
+  // some of that, and their own claims say how much. Those of `write` are on `overwrite`.
   claim every pub method except [release, withdraw, accept, write] { @keeps_all(old self) }
   // A call doesn't return until any unfinished operation has been repaired.
   claim every pub method except [kill, kill_after, write] {

@@ -10,7 +10,7 @@ import ./soundness {
 }
 import ./view as views { View, nobody }
 
-part lists, runs, seats, frames, ownership, sweep, audit
+part lists, runs, seats, frames, ownership, sweep, audit, proofs/bytes
 
 pub type Region { pub readonly memory: Memory, pub readonly layout: Layout }
   claim @memory.word_count == @layout.records_end

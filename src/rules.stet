@@ -1,5 +1,5 @@
 // The words in which Heap's claims are written, and the rules that hold of any heap. None of this
-// is compiled.
+// is ever run.
 part of mortalheap
 
 pub spec type Role = owner | reader | recipient
@@ -71,6 +71,64 @@ pub spec fn Heap.has_only_the_living(self) -> Bool {
     every seat, process in @processes {
       process.is_alive or not entry_at(@region.view(), run).names(seat)
     }
+  }
+}
+
+// No byte of the region is in two frames, or in both a frame and the bookkeeping.
+pub proof fn frames_never_overlap(heap: Heap, frame: Frame, other: Frame) {
+  require heap.region.has(frame), heap.region.has(other)
+
+  spec (start, end) = (heap.region.start_of(frame), heap.region.end_of(frame))
+
+  claim heap.region.memory.word_count * 4 <= start <= end <= heap.region.memory.bytes.size
+  claim other == frame or end <= heap.region.start_of(other) or heap.region.end_of(other) <= start
+
+  region.a_frame_is_in_the_pages(heap.region, frame)
+  if other != frame { region.frames_are_apart(heap.region, frame, other) }
+}
+
+// A frame's owner is one client, who is either alive or waiting to be swept.
+pub proof fn a_frame_has_one_owner(heap: Heap, frame: Frame) {
+  require heap.region.has(frame)
+
+  claim heap.region.view().is_seated(heap.entry(frame).owner)
+  claim every client: Client, other: Client {
+    if heap.has(client, frame, :owner) and heap.has(other, frame, :owner) { client == other }
+  }
+
+  claim if heap.has_only_the_living() {
+    any client: Client { heap.has(client, frame, :owner) }
+  }
+
+  prove if heap.has_only_the_living() {
+    heap.has(heap.client_at(heap.entry(frame).owner), frame, :owner)
+  }
+}
+
+// `write` lends a place, so it can't have claims. These are about it and any bytes that its caller
+// could store there. Nothing calls this function.
+internal fn overwrite(edit heap: Heap, client: Client, frame: Frame, bytes: [u8]) fails Problem {
+  claim heap.is_as(old heap)
+  claim if succeeds {
+    (old heap).has(client, frame, :owner)
+      and heap.bytes_of(frame) == bytes
+      and not heap.needs_repair()
+  }
+
+  claim every other: Client, kept: Frame, role: Role {
+    heap.keeps(old heap, other, kept, role) or (succeeds and other == client and kept == frame)
+  }
+
+  heap.write(client, frame).copy_from(bytes)
+
+  proof region.a_frame_is_in_the_pages((old heap).region, frame)
+  prove heap.region.differs_only_in((old heap).region, frame)
+  prove every kept: Frame {
+    if (old heap).region.has(kept) and kept != frame {
+      heap.bytes_of(kept) == (old heap).bytes_of(kept)
+    }
+  } by {
+    region.other_frames_keep_their_bytes((old heap).region, heap.region, frame, kept)
   }
 }
 

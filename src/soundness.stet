@@ -7,7 +7,16 @@ import ./view { View, nobody, put }
 part proofs/links, proofs/tiles, proofs/steps
 
 // Every call starts from a sound heap and leaves one, wherever it's stopped.
-pub spec fn is_sound(view: View) -> Bool { is_arranged(view) and has_seated_holders(view) }
+pub spec fn is_sound(view: View) -> Bool {
+  is_arranged(view) and has_seated_holders(view) and has_short_padding(view)
+}
+
+// A frame leaves no more than its last page unused.
+pub spec fn has_short_padding(view: View) -> Bool {
+  every run in 0..view.layout.records_end {
+    if view.is_frame(run) { 0 <= view.padding[run] <= view.layout.page_size }
+  }
+}
 
 // A frame has one owner, and names only seats that are taken. Other pages name nobody.
 pub spec fn has_seated_holders(view: View) -> Bool {
