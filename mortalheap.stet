@@ -351,7 +351,13 @@ fn Heap.status_of(self, record: Record) -> Status {
 fn Heap.client_at(self, seat: Seat) -> Client { Client { seat, id: @processes[seat].id } }
 
 // Checks all of the bookkeeping, and says where every byte of the region is.
-pub fn Heap.audit(self) -> Ledger { @region.audit(seat => @processes[seat].is_alive) }
+pub fn Heap.audit(self) -> Ledger {
+  claim never panics
+  claim result.total() == @region.memory.bytes.size
+  claim if @has_only_the_living() { result.abandoned == 0 }
+
+  @region.audit(@processes.map(process => process.is_alive))
+}
 
 // Kills a client between two of its calls. It does nothing to one that's already gone.
 pub fn Heap.kill(edit self, client: Client) {

@@ -20,8 +20,8 @@ pub fn Region.records(self) -> List<Record> {
   while run < @layout.records_end {
     invariant run == @layout.records_end or @view().is_frame(run)
 
-    records.push(@record_at(run))
     proof soundness.a_run(@view(), run)
+    records.push(@record_at(run))
     run = @frame_from(@run_after(run))
   }
 
@@ -29,6 +29,8 @@ pub fn Region.records(self) -> List<Record> {
 }
 
 fn Region.record_at(self, run: Address) -> Record {
+  proved require is_sound(@view()), @layout.is_record(run), @view().is_frame(run)
+
   Record {
     frame: @frame_at(run),
     size: @frame_size(run),
@@ -39,15 +41,33 @@ fn Region.record_at(self, run: Address) -> Record {
 }
 
 fn Region.readers(self, run: Address) -> List<Seat> {
+  proved require is_sound(@view()), @layout.is_record(run)
+
+  claim never panics
+  claim every seat in result { @view().readers[run].get(seat) == true }
+  claim @view().is_frame(run) or result.is_empty()
+
   var readers = List<Seat>()
   for index in 0..@layout.reader_words {
+    invariant every seat in readers { @view().readers[run].get(seat) == true }
+    invariant readers.size <= index * 32
+
     var bits = @memory.word(run + Field.readers.offset + index)
+    proof views.reading_readers(@layout, @memory.settled_words(), run, index)
     while bits != 0 {
+      invariant every seat in readers { @view().readers[run].get(seat) == true }
+      invariant readers.size <= index * 32 + bits.trailing_zeros()
+      invariant every bit in 0..32 {
+        if has_bit32(bits, bit) { @view().readers[run][index * 32 + bit] }
+      }
+
+      proof views.clearing_the_lowest_bit(bits, 0)
       readers.push(index * 32 + bits.trailing_zeros())
       bits &= bits - 1
     }
   }
 
+  prove readers.is_empty() or @view().readers[run][readers[0]]
   readers
 }
 
@@ -67,43 +87,147 @@ pub data Ledger {
 pub fn Ledger.total(self) -> Size { @bookkeeping + @held + @abandoned + @padding + @free }
 
 // Frames are counted by walking the pages, and free bytes by walking the free lists, so the total
-// is right only if the two agree. No call can make them disagree, so any flaw is a panic.
-pub fn Region.audit(self, is_alive: fn(Seat) -> Bool) -> Ledger {
-  var ledger = Ledger {
-    bookkeeping: @layout.pages_offset,
-    padding: @memory.bytes.size - @layout.offset_of(@layout.pages),
-  }
+// is right only if the two agree. Any flaw is a panic, which a sound heap never reaches.
+pub fn Region.audit(self, is_alive: [Bool]) -> Ledger {
+  spec view = @view()
+
+  proved require is_sound(view), is_alive.size == @layout.seats
+
+  claim never panics
+  claim result.total() == @memory.bytes.size
+  claim if is_owned_by(view, is_alive) { result.abandoned == 0 }
 
   // These are the runs that should be in some list, and haven't yet been found there.
-  var unlisted = Set<Address>(), run = @layout.first_record, before: Address? = none
-  while run < @layout.records_end {
-    @check_run(run, before)
-    if @is_free(run) or @recipient(run) is not none { unlisted.add(run) }
-    if not @is_free(run) { @count_frame(edit ledger, run, is_alive) }
-    before = run
-    run = @run_after(run)
-  }
-
-  for class in 0..@layout.classes {
-    runs = @check_list(@layout.free_list(class), edit unlisted)
-    check((@first_class_with_runs(class) == class) == (runs.size > 0), "a class's bit is wrong")
-    for free in runs {
-      check(@is_free(free) and size_class(@run_pages(free)) == class, "a run is in the wrong list")
-      ledger.free += @run_pages(free) * @layout.page_size
-    }
-  }
-
+  var unlisted = Set<Address>()
+  var ledger = @count_runs(edit unlisted, is_alive)
+  @count_free_runs(edit ledger, edit unlisted)
   for seat in 0..@layout.seats {
+    invariant has_lists_between(view, unlisted, layouts.inbox_head(seat), @layout.class_bits)
+
     offers = @check_list(inbox(seat), edit unlisted)
+    prove every offer in offers { view.recipient[offer] == seat }
     check(offers.all(offer => @recipient(offer) == seat), "a run is in the wrong inbox")
   }
 
+  prove unlisted.is_empty() or unlisted.has(unlisted.keys()[0])
+  prove unlisted.is_empty()
+  prove ledger.total() == @memory.bytes.size
   check(unlisted.is_empty(), "a run is missing from its list")
   check(ledger.total() == @memory.bytes.size, "the bytes don't add up")
   ledger
 }
 
+// Counts everything but the free runs.
+fn Region.count_runs(self, edit unlisted: Set<Address>, is_alive: [Bool]) -> Ledger {
+  spec view = @view()
+
+  proved require is_sound(view), is_alive.size == @layout.seats, unlisted.is_empty()
+
+  claim never panics
+  claim has_lists_between(view, unlisted, 1, @layout.first_record)
+  claim result.total() + free_bytes(view, unlisted.keys()) == @memory.bytes.size
+  claim if is_owned_by(view, is_alive) { result.abandoned == 0 }
+
+  prove 0 <= @layout.pages * @layout.page_size <= @memory.bytes.size - @layout.pages_offset
+  var ledger = Ledger {
+    bookkeeping: @layout.pages_offset,
+    padding: @memory.bytes.size - @layout.offset_of(@layout.pages),
+  }
+
+  var run = @layout.first_record, before: Address? = none
+  spec var page = 0
+  proof soundness.the_first_run(view)
+  while run < @layout.records_end {
+    invariant run == @layout.records_end or starts_run(view, run)
+    invariant run == @layout.skip(@layout.first_record, page) and 0 <= page <= @layout.pages
+    invariant if before is some(neighbor) {
+      starts_run(view, neighbor) and runs_of(view).end(neighbor) == run
+    }
+
+    invariant unlisted.size <= run
+      and every node in unlisted { node < run and is_listed(view, node) }
+    invariant every node in 0..run {
+      if is_listed(view, node) { unlisted.has(node) }
+    }
+
+    invariant sum_of(ledger)
+        + free_bytes(view, unlisted.keys())
+        + (@layout.pages - page) * @layout.page_size
+      == @memory.bytes.size
+    invariant if is_owned_by(view, is_alive) { ledger.abandoned == 0 }
+
+    spec pages = view.pages[run]
+    proof {
+      soundness.a_run(view, run)
+      soundness.arrangement(view)
+      scaling_keeps_order(page + pages, @layout.pages, @layout.words_per_record)
+      scaling_keeps_order(page + pages, @layout.pages, @layout.page_size)
+    }
+
+    @check_run(run, before)
+    if @is_free(run) or @recipient(run) is not none { unlisted.add(run) }
+    if not @is_free(run) { @count_frame(edit ledger, run, is_alive) }
+    before = run
+    spec page += pages
+    run = @run_after(run)
+  }
+
+  proof scaling_keeps_order(page, @layout.pages, @layout.words_per_record)
+  ledger
+}
+
+fn Region.count_free_runs(self, edit ledger: Ledger, edit unlisted: Set<Address>) {
+  spec view = @view()
+
+  proved require is_sound(view), has_lists_between(view, unlisted, 1, @layout.first_record)
+  proved require sum_of(ledger) + free_bytes(view, unlisted.keys()) == @memory.bytes.size
+
+  claim never panics
+  claim has_lists_between(view, unlisted, 1, @layout.class_bits)
+  claim sum_of(ledger) == @memory.bytes.size and ledger.abandoned == old ledger.abandoned
+
+  for class in 0..@layout.classes {
+    invariant every node in unlisted { is_listed(view, node) }
+    invariant every node in 0..@layout.records_end {
+      if is_listed(view, node) {
+        unlisted.has(node)
+          == not (@layout.free_lists <= home_of(view, node) < @layout.class_head(class))
+      }
+    }
+
+    invariant sum_of(ledger) + free_bytes(view, unlisted.keys()) == @memory.bytes.size
+    invariant ledger.abandoned == old ledger.abandoned
+
+    proof soundness.a_class(view, class)
+    runs = @check_list(@layout.free_list(class), edit unlisted)
+    check((@first_class_with_runs(class) == class) == (runs.size > 0), "a class's bit is wrong")
+    for index, free in runs {
+      invariant sum_of(ledger) + free_bytes(view, runs[index..]) + free_bytes(view, unlisted.keys())
+        == @memory.bytes.size
+      invariant ledger.abandoned == old ledger.abandoned
+
+      proof soundness.a_run(view, free)
+      check(@is_free(free) and size_class(@run_pages(free)) == class, "a run is in the wrong list")
+      ledger.free += @run_pages(free) * @layout.page_size
+    }
+  }
+
+  prove every node in unlisted.keys() { not is_free_run(view, node) }
+}
+
 fn Region.check_run(self, run: Address, before: Address?) {
+  spec view = @view()
+
+  proved require is_sound(view), starts_run(view, run)
+  proved require if before is some(neighbor) {
+    starts_run(view, neighbor) and runs_of(view).end(neighbor) == run
+  }
+
+  claim never panics
+
+  proof soundness.a_run(view, run)
+  proof if before is some(neighbor) { soundness.a_run(view, neighbor) }
+
   check(run < @run_after(run) <= @layout.records_end, "a run is empty, or ends past the last page")
   if before is some(neighbor) {
     check(@field(run, :run_before) == neighbor, "a run has lost the one before it")
@@ -113,28 +237,80 @@ fn Region.check_run(self, run: Address, before: Address?) {
   // A stale name could still match a page inside a run, if that page claimed to start a frame.
   first_unused = if @is_free(run) { run } else { @skip_pages(run, 1) }
   var page = first_unused
+  proof layouts.skipping_pages(@layout, run, 1)
   while page < @run_after(run) {
+    invariant page >= first_unused and (page >= @layout.records_end or @layout.is_record(page))
+
+    proof layouts.skipping_pages(@layout, page, 1)
     check(@is_free(page) and @readers(page).is_empty(), "a page that starts no frame is held")
     page = @skip_pages(page, 1)
   }
 }
 
-fn Region.count_frame(self, edit ledger: Ledger, run: Address, is_alive: fn(Seat) -> Bool) {
+fn Region.count_frame(self, edit ledger: Ledger, run: Address, is_alive: [Bool]) {
+  spec view = @view()
+
+  proved require is_sound(view), view.is_frame(run), is_alive.size == @layout.seats
+  proved require sum_of(ledger) + view.pages[run] * @layout.page_size <= @memory.bytes.size
+
+  claim never panics
+  claim sum_of(ledger) == sum_of(old ledger) + view.pages[run] * @layout.page_size
+  claim if is_owned_by(view, is_alive) { ledger.abandoned == old ledger.abandoned }
+
+  proof soundness.a_run(view, run)
+
   var seats = @readers(run)
   seats.push(@owner(run))
   if @recipient(run) is some(recipient) { seats.push(recipient) }
   check(seats.all(seat => seat < @layout.seats and @is_taken(seat)), "a frame names a vacant seat")
-  edit account = if seats.any(seat => is_alive(seat)) { ledger.held } else { ledger.abandoned }
+  edit account = if seats.any(seat => is_alive[seat]) { ledger.held } else { ledger.abandoned }
   account += @frame_size(run)
   ledger.padding += Int(@field(run, :padding))
 }
 
 // Returns a list's members, and crosses each one off.
 fn Region.check_list(self, head: Address, edit unlisted: Set<Address>) -> List<Address> {
+  spec view = @view()
+
+  proved require is_sound(view), @layout.is_head(head)
+  proved require every node in 0..@layout.records_end {
+    if is_listed(view, node) and home_of(view, node) == head { unlisted.has(node) }
+  }
+
+  claim never panics
+  claim every member in result { is_listed(view, member) and home_of(view, member) == head }
+  claim (result.size > 0) == (view.previous[head] != head)
+  claim every node: Address {
+    unlisted.has(node)
+      == ((old unlisted).has(node) and not (is_listed(view, node) and home_of(view, node) == head))
+  }
+
+  claim free_bytes(view, (old unlisted).keys())
+    == free_bytes(view, unlisted.keys()) + free_bytes(view, result)
+
   var members = List<Address>(), node = head
+  proof soundness.arrangement(view)
   loop {
+    invariant node == (members.last() else head) and home_of(view, node) == head
+    invariant every member in members { is_listed(view, member) and home_of(view, member) == head }
+    invariant every member in members {
+      view.previous[member] != node
+        and (view.previous[member] == head or members.has(view.previous[member]))
+    }
+
+    invariant every passed in members + [head] { passed == node or members.has(view.next[passed]) }
+    invariant every other: Address {
+      unlisted.has(other) == ((old unlisted).has(other) and not members.has(other))
+    }
+
+    invariant free_bytes(view, (old unlisted).keys())
+      == free_bytes(view, unlisted.keys()) + free_bytes(view, members)
+    invariant members.size + unlisted.size == (old unlisted).size
+
+    proof soundness.a_node_is_linked(view, soundness.homes_of(view), node)
     next = @link(node, :next)
     check(@link(next, :previous) == node, "a list's links disagree")
+    proof if next == head { soundness.walking_back(view, head, members) }
     if next == head { return members }
     check(unlisted.swap_remove(next), "a run is listed twice, or shouldn't be listed")
     members.push(next)
@@ -144,4 +320,38 @@ fn Region.check_list(self, head: Address, edit unlisted: Set<Address>) -> List<A
 
 fn check(is_sound: Bool, flaw: Str) {
   if not is_sound { panic("the heap is damaged: {flaw}") }
+}
+
+spec fn sum_of(ledger: Ledger) -> Int {
+  ledger.bookkeeping + ledger.held + ledger.abandoned + ledger.padding + ledger.free
+}
+
+// Whether each frame's owner is one of these seats.
+pub spec fn is_owned_by(view: View, seats: [Bool]) -> Bool {
+  every owner in view.owner { owner == nobody or is_in(seats, owner) }
+}
+
+// Whether this is a run that belongs in a list.
+spec fn is_listed(view: View, node: Int) -> Bool {
+  view.layout.is_record(node) and home_of(view, node) != 0
+}
+
+// Whether these are exactly the members of the lists whose heads are in a range.
+spec fn has_lists_between(view: View, runs: Set<Address>, from: Int, to: Int) -> Bool {
+  every node: Address {
+    runs.has(node) == (is_listed(view, node) and from <= home_of(view, node) < to)
+  }
+}
+
+// The total size of those of these runs that are free.
+spec fn free_bytes(view: View, runs: [Int]) -> Int {
+  claim result >= 0
+
+  runs.sum(run => free_size(view, run))
+}
+
+spec fn free_size(view: View, run: Int) -> Int {
+  claim result >= 0
+
+  if is_free_run(view, run) { max(view.pages[run], 0) * view.layout.page_size } else { 0 }
 }

@@ -32,24 +32,35 @@ pub spec fn Region.bytes_of(self, frame: Frame) -> [u8] {
 }
 
 fn Region.generation(self, run: Address) -> u64 {
-  claim if @layout.is_record(run) { result == entry_at(@view(), run).generation }
+  proved require @layout.is_record(run)
+
+  claim never panics
+  claim result == entry_at(@view(), run).generation
 
   (u64(@field(run, :generation_high)) << 32) | u64(@field(run, :generation_low))
 }
 
 fn Region.frame_at(self, run: Address) -> Frame {
-  claim if @layout.is_record(run) {
-    @run_for(result) == run and result.generation == entry_at(@view(), run).generation
-  }
+  proved require @layout.is_record(run)
 
-  proof if @layout.is_record(run) { unfold @layout.is_record(run) }
+  claim never panics
+  claim @run_for(result) == run and result.generation == entry_at(@view(), run).generation
+
+  proof unfold @layout.is_record(run)
 
   Frame { page: u32(@layout.page_of(run)), generation: @generation(run) }
 }
 
 fn Region.frame_size(self, run: Address) -> Size {
-  claim if @layout.is_record(run) {
-    result == @view().pages[run] * @layout.page_size - @view().padding[run]
+  proved require is_sound(@view()), @view().is_frame(run)
+
+  claim never panics
+  claim result == @view().pages[run] * @layout.page_size - @view().padding[run]
+
+  proof {
+    soundness.a_run(@view(), run)
+    scaling_keeps_order(0, @view().pages[run], @layout.page_size)
+    scaling_keeps_order(@view().pages[run], @layout.pages, @layout.page_size)
   }
 
   @run_pages(run) * @layout.page_size - Int(@field(run, :padding))

@@ -111,8 +111,10 @@ pub fn Memory.stop_after(edit self, writes: Size?) {
 // The value that a word has, or will have after repair. So a reader never sees half of an
 // operation, and doesn't have to repair anything first.
 pub fn Memory.word(self, address: Address) -> u32 {
-  claim result == settled(@bookkeeping(), address)
-  claim if record_words <= address < @word_count { result == @settled_words()[address] }
+  proved require record_words <= address < @word_count
+
+  claim never panics
+  claim result == settled(@bookkeeping(), address) and result == @settled_words()[address]
 
   var index = Int(load(@bookkeeping(), count_address))
   while index != 0 {
@@ -129,10 +131,10 @@ pub fn Memory.word(self, address: Address) -> u32 {
 
 // The value that a word would have if the intent were committed.
 pub fn Memory.planned_word(self, intent: Intent, address: Address) -> u32 {
+  proved require record_words <= address < @word_count
+
   claim result == overlay(intent.listed(), address, settled(@bookkeeping(), address))
-  claim if record_words <= address < @word_count {
-    result == intent.applied_to(@settled_words())[address]
-  }
+  claim result == intent.applied_to(@settled_words())[address]
 
   for index, entry in reverse intent.entries[..intent.size] {
     invariant overlay(intent.listed(), address, settled(@bookkeeping(), address))

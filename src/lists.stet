@@ -17,9 +17,12 @@ spec fn Region.has_nodes(self, intent: Intent) -> Bool {
 }
 
 fn Region.link(self, node: Address, direction: Direction) -> Address {
-  claim if @layout.is_node(node) { result == link_in(@view(), node, direction) }
+  proved require @layout.is_node(node)
 
-  proof if @layout.is_node(node) { views.reading_links(@layout, @memory.settled_words(), node) }
+  claim never panics
+  claim result == link_in(@view(), node, direction)
+
+  proof views.reading_links(@layout, @memory.settled_words(), node)
 
   Int(@memory.word(node + Int(direction)) ^ u32(node))
 }

@@ -5,13 +5,19 @@ part of region
 // The owner and the recipient are the halves of one word. Each is one more than its seat's number,
 // which leaves 0 for nobody.
 fn Region.owner(self, run: Address) -> Seat {
-  claim if @layout.is_record(run) { result == @view().owner[run] }
+  proved require @layout.is_record(run), @view().is_frame(run)
+
+  claim never panics
+  claim result == @view().owner[run]
 
   Int(@field(run, :parties) & 0xffff) - 1
 }
 
 fn Region.recipient(self, run: Address) -> Seat? {
-  claim if @layout.is_record(run) { (result else nobody) == @view().recipient[run] }
+  proved require @layout.is_record(run)
+
+  claim never panics
+  claim (result else nobody) == @view().recipient[run]
 
   Seat.of(Int(@field(run, :parties) >> 16) - 1)
 }

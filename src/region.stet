@@ -64,11 +64,12 @@ pub fn Region.stop_after(edit self, writes: Size?) { @memory.stop_after(writes) 
 
 // A run is named by the address of its first page's record.
 fn Region.field(self, run: Address, field: Field) -> u32 {
-  claim if @layout.is_record(run) { @view().has_field(run, field, result) }
+  proved require @layout.is_record(run)
 
-  proof if @layout.is_record(run) {
-    views.reading_a_record(@layout, @memory.settled_words(), run)
-  }
+  claim never panics
+  claim @view().has_field(run, field, result)
+
+  proof views.reading_a_record(@layout, @memory.settled_words(), run)
 
   @memory.word(run + field.offset)
 }

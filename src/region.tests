@@ -107,7 +107,7 @@ test "the longest plan fills the intent record, and is all or nothing" {
   region.memory.stop_after(stop)
   expect region.allocate(1, 3) fails
   region.memory.repair()
-  expect region.audit(seat => seat == 1).held == if stop > 16 { 3 } else { 0 }
+  expect region.audit([false, true]).held == if stop > 16 { 3 } else { 0 }
   if stop > 16 {
     expect region.record(Frame { page: 8, generation: 1 << 32 }).owner == 1
   }
@@ -131,7 +131,7 @@ test "an audit notices damage to any word that the heap relies on" {
   frames = [2, 2, 2].map(size => region.allocate(0, size))
   region.release(0, frames[0])
   region.offer(0, frames[1], 0)
-  expect region.audit(_ => true).total() == region.memory.bytes.size
+  expect region.audit([true, true]).total() == region.memory.bytes.size
 
   free = region.layout.record_of(frames[0].page)
   offered = region.run_of(frames[1])
@@ -152,7 +152,7 @@ test "an audit notices damage to any word that the heap relies on" {
 
   region.commit_word(word, region.memory.word(word) ^ 1)
   sim.allow_panics(1)
-  expect tasks.isolated(() => region.audit(_ => true)) fails
+  expect tasks.isolated(() => region.audit([true, true])) fails
 }
 
 test "readers whose seats have the same bit of different words are told apart" {

@@ -4,22 +4,29 @@
 part of region
 
 fn Region.run_pages(self, run: Address) -> Size {
-  claim if @layout.is_record(run) { result == @view().pages[run] }
+  proved require @layout.is_record(run)
+
+  claim never panics
+  claim result == @view().pages[run]
 
   Int(@field(run, :pages))
 }
 
 fn Region.is_free(self, run: Address) -> Bool {
-  claim if @layout.is_record(run) {
-    result == (@view().owner[run] == nobody and @view().recipient[run] == nobody)
-  }
+  proved require @layout.is_record(run)
+
+  claim never panics
+  claim result == (@view().owner[run] == nobody and @view().recipient[run] == nobody)
 
   @field(run, :parties) == 0
 }
 
 // For the last run, this is the layout's records_end.
 fn Region.run_after(self, run: Address) -> Address {
-  claim if @layout.is_record(run) { result == runs_of(@view()).end(run) }
+  proved require @layout.is_record(run), runs_of(@view()).end(run) <= @layout.records_end
+
+  claim never panics
+  claim result == runs_of(@view()).end(run)
 
   @skip_pages(run, @run_pages(run))
 }
@@ -106,6 +113,8 @@ fn Region.find_free_run(self, pages: Size) -> Address? {
 }
 
 fn Region.first_class_with_runs(self, from: Size) -> Size? {
+  claim never panics
+
   claim if result is some(first) {
     from <= first < @view().has_runs.size and @view().has_runs[first]
   }

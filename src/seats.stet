@@ -2,9 +2,12 @@
 part of region
 
 pub fn Region.is_taken(self, seat: Seat) -> Bool {
-  claim if seat < @layout.seats { result == @view().is_seated(seat) }
+  proved require seat < @layout.seats
 
-  proof if seat < @layout.seats { views.reading_a_seat(@layout, @memory.settled_words(), seat) }
+  claim never panics
+  claim result == @view().is_seated(seat)
+
+  proof views.reading_a_seat(@layout, @memory.settled_words(), seat)
 
   @memory.word(taken_flag(seat)) != 0
 }

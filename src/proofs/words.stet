@@ -255,6 +255,7 @@ pub proof fn clearing_the_lowest_bit(word: u32, other: u32) {
   spec lowest = word.trailing_zeros()
 
   claim lowest < 32 and has_bit32(word, lowest) by bits
+  claim lowest < (word & u32(word - 1)).trailing_zeros() <= 32 by bits
   claim every bit in 0..32 {
     has_bit32(word & u32(word - 1), bit) == (has_bit32(word, bit) and bit != lowest)
   } by bits
