@@ -7,7 +7,7 @@
 pub module
 
 import ./src/entry { Entry, entry_at, nothing_is_left_to_sweep }
-import ./src/journal { Stopped, max_intent_writes }
+import ./src/journal { Stopped, counter_is_full, max_intent_writes }
 import ./src/layout { Layout, Seat }
 import ./src/problem
 import ./src/region { Record, Region }
@@ -78,6 +78,7 @@ pub fn Heap.new(size: Size, page_size: PageSize = 4096, max_clients: ClientCount
 
 // Starts a new client. If every seat is taken it sweeps first, since there may be nobody left to.
 pub fn Heap.join(edit self) -> Client fails Problem {
+  claim never panics except [counter_is_full]
   claim if succeeds { @is_alive(result) and not (old self).is_alive(result) }
   claim every client: Client {
     if (old self).is_alive(client) { @is_alive(client) }
@@ -93,12 +94,13 @@ pub fn Heap.join(edit self) -> Client fails Problem {
   }
 
   seat = @take_seat() catch Stopped(_) { fail Problem.killed }
-  @joined += 1
+  @joined = @joined.checked_add(1) else counter_is_full()
   @processes[seat] = Process { id: @joined, is_alive: true }
   Client { seat, id: @joined }
 }
 
 fn Heap.take_seat(edit self) -> Seat {
+  claim never panics except [counter_is_full]
   claim if succeeds {
     every run in 0..@region.layout.records_end { not entry_at(@region.view(), run).names(result) }
   }
@@ -123,6 +125,7 @@ fn Heap.take_seat(edit self) -> Seat {
 pub fn Heap.leave(edit self, client: Client) fails Problem {
   spec gone_seats = range_list(0, old @processes.size).map(seat => seat == client.seat)
 
+  claim never panics except [counter_is_full]
   claim not @is_alive(client) and @spares_all_but(old self, client)
   claim @is_partly_swept(old self, gone_seats) and if succeeds { @is_swept(old self, gone_seats) }
   claim if (old self).is_alive(client) and not (old self).will_kill() { succeeds }
@@ -137,6 +140,7 @@ pub fn Heap.leave(edit self, client: Client) fails Problem {
 pub fn Heap.allocate(edit self, client: Client, size: Size) -> Frame fails Problem {
   spec before = (old self).region.view()
 
+  claim never panics except [counter_is_full]
   claim @is_as(old self) or any run in 0..before.layout.records_end {
     region.has_allocated(before, @region.view(), run, client.seat, size)
   }
@@ -160,6 +164,7 @@ pub fn Heap.hold(edit self, client: Client, frame: Frame) fails Problem {
   spec entry = (old self).entry(frame)
   spec is_allowed = (old self).is_alive(client) and (old self).region.has(frame)
 
+  claim never panics except [counter_is_full]
   claim (is_allowed and @has_set(old self, frame, entry.with_reader(client.seat, true)))
     or (fails and @is_as(old self))
   claim if is_allowed { succeeds or fails :killed }
@@ -174,6 +179,7 @@ pub fn Heap.release(edit self, client: Client, frame: Frame) fails Problem {
   spec entry = (old self).entry(frame)
   spec is_allowed = (old self).holds(client, frame)
 
+  claim never panics except [counter_is_full]
   claim (is_allowed and @has_set(old self, frame, entry.released_by(client.seat)))
     or (fails and @is_as(old self))
   claim if is_allowed { succeeds or fails :killed }
@@ -195,6 +201,7 @@ pub fn Heap.offer(edit self, client: Client, frame: Frame, to: Client) fails Pro
   spec is_allowed =
     (old self).has(client, frame, :owner) and entry.recipient == nobody and (old self).is_alive(to)
 
+  claim never panics except [counter_is_full]
   claim (is_allowed and @has_set(old self, frame, Entry { ..entry, recipient: to.seat }))
     or (fails and @is_as(old self))
   claim if is_allowed { succeeds or fails :killed }
@@ -206,6 +213,8 @@ pub fn Heap.offer(edit self, client: Client, frame: Frame, to: Client) fails Pro
 
 // Takes over the oldest frame in the client's inbox, if there is one.
 pub fn Heap.accept(edit self, client: Client) -> Frame? fails Problem {
+  claim never panics except [counter_is_full]
+
   // Wherever it's stopped, a frame is still its sender's and on offer, or is the client's alone.
   claim @is_as(old self) or any run in 0..@region.layout.records_end {
     region.has_accepted((old self).region.view(), @region.view(), run, client.seat)
@@ -240,6 +249,7 @@ pub fn Heap.withdraw(edit self, client: Client, frame: Frame) fails Problem {
   spec entry = (old self).entry(frame)
   spec is_allowed = (old self).has(client, frame, :owner) and entry.recipient != nobody
 
+  claim never panics except [counter_is_full]
   claim (is_allowed and @has_set(old self, frame, Entry { ..entry, recipient: nobody }))
     or (fails and @is_as(old self))
   claim if is_allowed { succeeds or fails :killed }
@@ -256,10 +266,12 @@ pub fn Heap.withdraw(edit self, client: Client, frame: Frame) fails Problem {
 
 // Lends a frame's bytes to its owner or one of its readers.
 pub fn Heap.read(self, client: Client, frame: Frame) -> [u8] fails Problem {
+  claim never panics
   claim succeeds == @holds(client, frame)
   claim if succeeds { result == @bytes_of(frame) }
 
   if not @is_alive(client) { fail Problem.client_gone }
+  proof if @region.has(frame) { region.a_frame_is_in_the_pages(@region, frame) }
   @region.contents(frame, @region.readable_size(client.seat, frame))
 }
 
@@ -274,6 +286,7 @@ pub fn Heap.write(edit self, client: Client, frame: Frame) -> edit [u8] fails Pr
 // Finishes the operation that a killed client left half done, if there is one, in at most
 // max_repair_writes writes. The client's other calls do this for themselves.
 pub fn Heap.repair(edit self, client: Client) fails Problem {
+  claim never panics except [counter_is_full]
   claim @writes() - (old self).writes() <= 17
   claim @region.view() == (old self).region.view() and @region.follows(old @region)
   claim if succeeds {
@@ -291,6 +304,7 @@ pub fn Heap.repair(edit self, client: Client) fails Problem {
 pub fn Heap.sweep(edit self, client: Client) -> Swept fails Problem {
   spec dead = (old @processes).map(process => not process.is_alive)
 
+  claim never panics except [counter_is_full]
   claim @is_partly_swept(old self, dead) and if succeeds { @is_swept(old self, dead) }
   claim if succeeds { @has_only_the_living() }
   claim if (old self).is_alive(client) { succeeds or fails :killed }
@@ -307,6 +321,7 @@ fn Heap.sweep_seats(edit self, gone: [Bool]) -> Swept {
   proved require not @needs_repair(), gone.size == @processes.size
   proved require every seat, process in @processes { not (gone[seat] and process.is_alive) }
 
+  claim never panics except [counter_is_full]
   claim @processes == old @processes and @joined == old @joined and @keeps_all(old self)
   claim @is_partly_swept(old self, gone)
   claim if succeeds { @is_swept(old self, gone) and not @needs_repair() }

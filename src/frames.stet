@@ -69,6 +69,7 @@ fn Region.frame_size(self, run: Address) -> Size {
 fn Region.run_of(self, frame: Frame) -> Address {
   proved require is_sound(@view())
 
+  claim never panics
   claim succeeds == @has(frame)
   claim if succeeds { result == @run_for(frame) and @layout.is_record(result) }
 
@@ -108,6 +109,7 @@ pub fn Region.allocate(edit self, seat: Seat, size: Size) -> Frame {
 
   proved require @is_ready(), before.is_seated(seat)
 
+  claim never panics except [counter_is_full]
   claim @follows(old self)
   claim @view() == before
     or any run in 0..@layout.records_end { has_allocated(before, @view(), run, seat, size) }
@@ -121,13 +123,13 @@ pub fn Region.allocate(edit self, seat: Seat, size: Size) -> Frame {
   // Even an empty frame takes a page, since its record is that page's.
   pages = max((size + @layout.page_size - 1) >> @layout.page_size.trailing_zeros(), 1)
   prove pages == pages_for(@layout, size)
-  var intent = Intent.new()
+  var intent = @memory.new_intent()
   run = @take_run(edit intent, pages) else fail Problem.no_room
   spec taken = @planned(intent)
   @set_parties(edit intent, run, owner: seat, recipient: none)
   @set_field(edit intent, run, :padding, pages * @layout.page_size - size)
 
-  generation = @generation(run) + 1
+  generation = @generation(run).checked_add(1) else counter_is_full()
   low_half = u32.wrap(generation)
   @set_field(edit intent, run, :generation_low, low_half)
   if low_half == 0 {
@@ -150,6 +152,7 @@ pub fn Region.allocate(edit self, seat: Seat, size: Size) -> Frame {
 pub fn Region.readable_size(self, seat: Seat, frame: Frame) -> Size fails Problem {
   proved require is_sound(@view()), seat < @layout.seats
 
+  claim never panics
   claim succeeds == (@has(frame) and @entry(frame).is_held_by(seat))
   claim if succeeds { result == @end_of(frame) - @start_of(frame) }
 
@@ -164,6 +167,7 @@ pub fn Region.contents(self, frame: Frame, size: Size) -> edit [u8] {
 pub fn Region.writable_size(self, seat: Seat, frame: Frame) -> Size fails Problem {
   proved require @is_ready(), seat < @layout.seats
 
+  claim never panics
   claim succeeds == (@has(frame) and @entry(frame).is_only_for(seat))
   claim if succeeds { result == @end_of(frame) - @start_of(frame) }
 

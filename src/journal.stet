@@ -28,20 +28,24 @@ pub data Stopped {}
 
 // Each entry has an address in its high half and a value in its low half, so that recording it
 // takes one write.
-pub type Intent { entries: [u64; max_intent_writes], pub readonly size: Size }
-  where size <= max_intent_writes
-  claim every entry in @entries[..@size] { address_of(entry) >= record_words }
+pub type Intent {
+  entries: [u64; max_intent_writes],
+  pub readonly size: Size,
+  word_count: ProofOnly<Address>,  // That of the Memory that it's for.
+} where size <= max_intent_writes
+  claim every entry in @entries[..@size] { record_words <= address_of(entry) < @word_count }
 
-pub fn Intent.new() -> Intent {
-  claim result.size == 0
+pub fn Memory.new_intent(self) -> Intent {
+  claim result.size == 0 and result.is_for(self)
   claim every words: List<u32> { result.applied_to(words) == words }
 
-  Intent { entries: [0; max_intent_writes], size: 0 }
+  Intent { entries: [0; max_intent_writes], size: 0, word_count: proof_only(@word_count) }
 }
 
 pub fn Intent.set(edit self, address: Address, value: u32) {
   require address >= record_words, @size < max_intent_writes
   proved require @size < max_intent_writes  // So no plan can outgrow the record.
+  proved require address < @word_count
 
   claim every words: List<u32> {
     if address < words.size {
@@ -56,14 +60,19 @@ pub fn Intent.set(edit self, address: Address, value: u32) {
   @size += 1
 }
 
-pub spec fn Intent.has_room_for(self, writes: Int) -> Bool { @size + writes <= max_intent_writes }
+pub spec fn Intent.is_for(self, memory: Memory) -> Bool { @word_count == memory.word_count }
 
 fn address_of(entry: u64) -> Address { Int(entry >> 32) }
 
 fn value_of(entry: u64) -> u32 { u32.wrap(entry) }
 
+// Counts of writes, of clients and of a page's frames have at least 63 bits, which would take
+// centuries to use up. That's the only panic that a call can reach.
+pub fn counter_is_full() -> never { panic("a counter has overflowed") }
+
 // Counts the bookkeeping writes, and says where the simulator stops them. It isn't in the region.
 type Meter { writes: Int = 0, stop_at: Int? = none }
+  claim @writes >= 0
   claim if @stop_at is some(limit) { @writes <= limit }
 
 // Returns how many of the next few writes are allowed. If that isn't all of them, the caller has to
@@ -75,7 +84,7 @@ fn Meter.allow(edit self, wanted: Size) -> Size {
     @stop_at = none
   }
 
-  @writes += allowed
+  @writes = @writes.checked_add(allowed) else counter_is_full()
   allowed
 }
 
@@ -105,7 +114,7 @@ pub spec fn Memory.will_stop(self) -> Bool { @meter.stop_at is not none }
 
 // Lets this many more writes through, and stops the one after them. With none, it stops nothing.
 pub fn Memory.stop_after(edit self, writes: Size?) {
-  @meter.stop_at = writes.map(more => @meter.writes + more)
+  @meter.stop_at = writes.map(more => @meter.writes.checked_add(more) else counter_is_full())
 }
 
 // The value that a word has, or will have after repair. So a reader never sees half of an
@@ -133,6 +142,7 @@ pub fn Memory.word(self, address: Address) -> u32 {
 pub fn Memory.planned_word(self, intent: Intent, address: Address) -> u32 {
   proved require record_words <= address < @word_count
 
+  claim never panics
   claim result == overlay(intent.listed(), address, settled(@bookkeeping(), address))
   claim result == intent.applied_to(@settled_words())[address]
 
@@ -161,6 +171,9 @@ pub fn Memory.needs_repair(self) -> Bool {
 
 pub fn Memory.commit(edit self, intent: Intent) fails Stopped {
   require not @needs_repair()
+  proved require intent.is_for(self)
+
+  claim never panics except [counter_is_full]
 
   // Wherever it's stopped, the words are all as the intent has them, or all as they were.
   claim @settled_words() == intent.applied_to((old self).settled_words())
@@ -186,6 +199,8 @@ pub fn Memory.commit(edit self, intent: Intent) fails Stopped {
 
 // Finishes the operation in the intent record, if there is one.
 pub inline fn Memory.repair(edit self) fails Stopped {
+  claim never panics except [counter_is_full]
+
   // However far it gets, the words that it will leave stay the same, so it can be repeated.
   claim @settled_words() == (old self).settled_words() and @has_same_contents(old self)
   claim @meter.writes - old @meter.writes <= 17
@@ -196,6 +211,7 @@ pub inline fn Memory.repair(edit self) fails Stopped {
 }
 
 fn Memory.replay(edit self) fails Stopped {
+  claim never panics except [counter_is_full]
   claim @settled_words() == (old self).settled_words() and @has_same_contents(old self)
   claim @meter.writes - old @meter.writes <= 17
   claim if succeeds { not @needs_repair() }
@@ -242,6 +258,7 @@ fn store_count(edit bytes: [u8], count: Size) {
 fn apply_entries(edit bytes: [u8], count: Size) {
   proved require is_sound(bytes) and count <= stored(bytes, count_address)
 
+  claim never panics
   claim has_same_record(old bytes, bytes)
   claim every address in record_words..bytes.size / 4 {
     stored(bytes, address)
@@ -252,8 +269,9 @@ fn apply_entries(edit bytes: [u8], count: Size) {
 }
 
 fn apply(edit bytes: [u8], entry: u64) {
-  proved require address_of(entry) >= record_words
+  proved require record_words <= address_of(entry) < bytes.size / 4
 
+  claim never panics
   claim has_same_record(old bytes, bytes)
   claim every address in record_words..bytes.size / 4 {
     stored(bytes, address)
@@ -327,12 +345,12 @@ spec fn recorded(bytes: [u8]) -> [u64] {
 
 spec fn Intent.listed(self) -> [u64] { @entries[..@size] }
 
-// The record isn't overfull, and none of its writes is to the record itself.
+// The record isn't overfull, and each of its writes is to a word of the bookkeeping after it.
 spec fn is_sound(bytes: [u8]) -> Bool {
   bytes.size >= record_words * 4
     and stored(bytes, count_address) <= max_intent_writes
     and every index in 0..Int(stored(bytes, count_address)) {
-      entry_at(bytes, index) >> 32 >= record_words
+      record_words <= entry_at(bytes, index) >> 32 < bytes.size / 4
     }
 }
 

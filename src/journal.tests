@@ -10,7 +10,7 @@ fn new_memory() -> Memory {
 }
 
 fn intent_of(writes: [(Word, u32)]) -> Intent {
-  var intent = Intent.new()
+  var intent = new_memory().new_intent()
   for (word, value) in writes { intent.set(record_words + word, value) }
   intent
 }

@@ -30,6 +30,7 @@ fn Region.link(self, node: Address, direction: Direction) -> Address {
 fn Region.planned_link(self, intent: Intent, node: Address, direction: Direction) -> Address {
   proved require @layout.is_node(node)
 
+  claim never panics
   claim result == link_in(@planned(intent), node, direction)
 
   proof views.reading_links(@layout, @planned_words(intent), node)
@@ -38,8 +39,9 @@ fn Region.planned_link(self, intent: Intent, node: Address, direction: Direction
 }
 
 fn Region.join_nodes(self, edit intent: Intent, first: Address, second: Address) {
-  proved require intent.has_room_for(2), @layout.is_node(first), @layout.is_node(second)
+  proved require @has_room_in(intent, 2), @layout.is_node(first), @layout.is_node(second)
 
+  claim never panics
   claim intent.size == old intent.size + 2
   claim @planned(intent) == @planned(old intent).joined(first, second)
 
@@ -53,9 +55,10 @@ fn Region.join_nodes(self, edit intent: Intent, first: Address, second: Address)
 
 // Adds a node to the end of a list.
 fn Region.push_node(self, edit intent: Intent, head: Address, node: Address) {
-  proved require intent.has_room_for(4), @has_nodes(intent)
+  proved require @has_room_in(intent, 4), @has_nodes(intent)
   proved require @layout.is_node(head), @layout.is_node(node)
 
+  claim never panics
   claim intent.size == old intent.size + 4
   claim @planned(intent) == @planned(old intent).pushed(head, node) and @has_nodes(intent)
 
@@ -66,8 +69,9 @@ fn Region.push_node(self, edit intent: Intent, head: Address, node: Address) {
 
 // Removes a node, and returns whether that left its list empty.
 fn Region.remove_node(self, edit intent: Intent, node: Address) -> Bool {
-  proved require intent.has_room_for(2), @has_nodes(intent), @layout.is_node(node)
+  proved require @has_room_in(intent, 2), @has_nodes(intent), @layout.is_node(node)
 
+  claim never panics
   claim intent.size == old intent.size + 2
   claim @planned(intent) == @planned(old intent).removed(node) and @has_nodes(intent)
   claim result == (@planned(old intent).previous[node] == @planned(old intent).next[node])

@@ -23,8 +23,9 @@ fn Region.recipient(self, run: Address) -> Seat? {
 }
 
 fn Region.set_parties(self, edit intent: Intent, run: Address, owner: Seat, recipient: Seat?) {
-  proved require intent.has_room_for(1), @layout.is_record(run)
+  proved require @has_room_in(intent, 1), @layout.is_record(run)
 
+  claim never panics
   claim intent.size == old intent.size + 1
   claim @planned(intent) == @planned(old intent).with_parties(run, owner, recipient else nobody)
 
@@ -40,6 +41,7 @@ fn seat_bit(seat: Seat) -> u32 { u32(1) << (seat % 32) }
 fn Region.is_reader(self, run: Address, seat: Seat) -> Bool {
   proved require @layout.is_record(run), seat < @layout.seats
 
+  claim never panics
   claim seat < @view().readers[run].size and result == @view().readers[run][seat]
 
   proof a_reader_bit(self, run, seat, true)
@@ -49,10 +51,11 @@ fn Region.is_reader(self, run: Address, seat: Seat) -> Bool {
 
 // The first of a frame's readers, apart from this seat.
 fn Region.other_reader(self, run: Address, seat: Seat) -> Seat? {
-  proved require @layout.is_record(run), seat < @layout.seats
+  proved require is_sound(@view()), @layout.is_record(run), seat < @layout.seats
 
   spec others = views.put(@view().readers[run], seat, false)
 
+  claim never panics
   claim result == others.find(true)
 
   proof views.reading_readers(@layout, @memory.settled_words(), run, 0)
@@ -77,6 +80,7 @@ fn Region.other_reader(self, run: Address, seat: Seat) -> Seat? {
 fn Region.held_run(self, seat: Seat, frame: Frame) -> Address {
   proved require is_sound(@view()), seat < @layout.seats
 
+  claim never panics
   claim succeeds == (@has(frame) and @entry(frame).is_held_by(seat))
   claim if succeeds { result == @run_for(frame) and @layout.is_record(result) }
 
@@ -88,6 +92,7 @@ fn Region.held_run(self, seat: Seat, frame: Frame) -> Address {
 fn Region.owned_run(self, seat: Seat, frame: Frame) -> Address {
   proved require is_sound(@view())
 
+  claim never panics
   claim succeeds == (@has(frame) and @entry(frame).owner == seat)
   claim if succeeds { result == @run_for(frame) and @layout.is_record(result) }
 
@@ -107,6 +112,7 @@ pub fn Region.hold(edit self, seat: Seat, frame: Frame) {
 
   proved require @is_ready(), @view().is_seated(seat)
 
+  claim never panics except [counter_is_full]
   claim @follows(old self) and (fails Problem(_)) == not is_allowed
   claim (is_allowed and @has_set(old self, frame, entry.with_reader(seat, true)))
     or (fails and @view() == (old self).view())
@@ -130,6 +136,7 @@ pub fn Region.release(edit self, seat: Seat, frame: Frame) {
 
   proved require @is_ready(), @view().is_seated(seat)
 
+  claim never panics except [counter_is_full]
   claim @follows(old self) and (fails Problem(_)) == not is_allowed
   claim (is_allowed and @has_set(old self, frame, entry.released_by(seat)))
     or (fails and @view() == (old self).view())
@@ -142,6 +149,7 @@ fn Region.let_go(edit self, run: Address, seat: Seat) {
 
   proved require @is_ready(), before.is_frame(run), seat < @layout.seats
 
+  claim never panics except [counter_is_full]
   claim @follows(old self) and if succeeds { @is_ready() }
   claim has_changed(before, @view(), run, entry_at(before, run).released_by(seat))
     or (fails and @view() == before)
@@ -151,7 +159,7 @@ fn Region.let_go(edit self, run: Address, seat: Seat) {
     a_reader_bit(self, run, seat, false)
   }
 
-  var intent = Intent.new()
+  var intent = @memory.new_intent()
   if @is_reader(run, seat) {
     word = reader_word(run, seat)
     intent.set(word, @memory.word(word) & ~seat_bit(seat))
@@ -184,13 +192,14 @@ pub fn Region.offer(edit self, seat: Seat, frame: Frame, recipient: Seat) {
 
   proved require @is_ready(), @view().is_seated(seat), @view().is_seated(recipient)
 
+  claim never panics except [counter_is_full]
   claim @follows(old self) and (fails Problem(_)) == not is_allowed
   claim (is_allowed and @has_set(old self, frame, Entry { ..entry, recipient }))
     or (fails and @view() == (old self).view())
 
   run = @owned_run(seat, frame)
   if @recipient(run) is not none { fail Problem.on_offer }
-  var intent = Intent.new()
+  var intent = @memory.new_intent()
   proof {
     soundness.arrangement(@view())
     soundness.offering(@view(), run, recipient)
@@ -198,6 +207,11 @@ pub fn Region.offer(edit self, seat: Seat, frame: Frame, recipient: Seat) {
 
   @push_node(edit intent, inbox(recipient), run)
   @set_parties(edit intent, run, owner: seat, recipient)
+  spec after = @planned(intent)
+  prove after
+    == @view().pushed(layouts.inbox_head(recipient), run).with_parties(run, seat, recipient)
+  prove has_changed(@view(), after, run, Entry { ..entry, recipient })
+  prove is_sound(after)
   @memory.commit(intent)
 }
 
@@ -213,6 +227,7 @@ pub fn Region.accept(edit self, seat: Seat) -> Frame? {
 
   proved require @is_ready(), before.is_seated(seat)
 
+  claim never panics except [counter_is_full]
   claim @follows(old self)
   claim @view() == before
     or any run in 0..@layout.records_end { has_accepted(before, @view(), run, seat) }
@@ -239,6 +254,7 @@ pub fn Region.withdraw(edit self, seat: Seat, frame: Frame) {
 
   proved require @is_ready(), @view().is_seated(seat)
 
+  claim never panics except [counter_is_full]
   claim @follows(old self) and (fails Problem(_)) == not is_allowed
   claim (is_allowed and @has_set(old self, frame, Entry { ..entry, recipient: nobody }))
     or (fails and @view() == (old self).view())
@@ -254,6 +270,7 @@ fn Region.end_offer(edit self, run: Address, owner: Seat) {
 
   proved require @is_ready(), before.is_seated(owner), entry.recipient != nobody
 
+  claim never panics except [counter_is_full]
   claim @follows(old self) and if succeeds { @is_ready() }
   claim has_changed(before, @view(), run, Entry { ..entry, owner, recipient: nobody })
     or (fails and @view() == before)
@@ -264,9 +281,13 @@ fn Region.end_offer(edit self, run: Address, owner: Seat) {
     soundness.ending_an_offer(before, run, owner)
   }
 
-  var intent = Intent.new()
+  var intent = @memory.new_intent()
   _ = @remove_node(edit intent, run)
   @set_parties(edit intent, run, owner, recipient: none)
+  spec after = @planned(intent)
+  prove after == before.removed(run).with_parties(run, owner, nobody)
+  prove has_changed(before, after, run, Entry { ..entry, owner, recipient: nobody })
+  prove is_sound(after)
   @memory.commit(intent)
 }
 

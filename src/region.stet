@@ -1,7 +1,9 @@
 // The heap as it's kept in the shared region. Each operation reads the region, plans its writes in
 // one Intent and commits that, so an operation that's refused writes nothing.
 import ./entry as entries { Entry, entry_at, has_changed, has_same_entries, is_in, without_gone }
-import ./journal { Address, Intent, Memory, Stopped }
+import ./journal {
+  Address, Intent, Memory, Stopped, counter_is_full, max_intent_writes, record_words,
+}
 import ./layout as layouts { Field, Layout, Seat, inbox, size_class, taken_flag }
 import ./problem { Problem }
 import ./soundness {
@@ -35,6 +37,11 @@ pub spec fn Region.view(self) -> View { View.of(@layout, @memory.settled_words()
 // The bookkeeping as it would be if the intent were committed.
 spec fn Region.planned(self, intent: Intent) -> View { View.of(@layout, @planned_words(intent)) }
 
+// Whether the intent is for this region, and can take this many more writes.
+spec fn Region.has_room_in(self, intent: Intent, writes: Int) -> Bool {
+  intent.is_for(@memory) and intent.size + writes <= max_intent_writes
+}
+
 spec fn Region.planned_words(self, intent: Intent) -> [u32] {
   intent.applied_to(@memory.settled_words())
 }
@@ -46,7 +53,7 @@ pub fn Region.new(size: Size, take layout: Layout) -> Region {
   claim result.is_ready() and result.layout == layout and result.memory.bytes.size == size
 
   var region = Region { memory: Memory.new(size, layout.records_end), layout }
-  var intent = Intent.new()
+  var intent = region.memory.new_intent()
   proof {
     layouts.first_is_a_record(layout)
     views.reading_zeros(layout, region.memory.settled_words())
@@ -75,8 +82,10 @@ fn Region.field(self, run: Address, field: Field) -> u32 {
 }
 
 fn Region.set_field(self, edit intent: Intent, run: Address, field: Field, value: Int) {
-  proved require intent.has_room_for(1), @layout.is_record(run), field != :readers
+  proved require @has_room_in(intent, 1), @layout.is_record(run), field != :readers
+  proved require 0 <= value < 1 << 32
 
+  claim never panics
   claim intent.size == old intent.size + 1
   claim @planned(intent) == @planned(old intent).with_field(run, field, value)
 
@@ -85,16 +94,17 @@ fn Region.set_field(self, edit intent: Intent, run: Address, field: Field, value
 }
 
 fn Region.commit_word(edit self, address: Address, value: u32) {
-  proved require address < @layout.records_end and not @memory.needs_repair()
+  proved require record_words <= address < @layout.records_end and not @memory.needs_repair()
 
   spec words = (old self).memory.settled_words()
 
+  claim never panics except [counter_is_full]
   claim @memory.settled_words() == words.with_item_at(address, value)
     or (fails and @memory.settled_words() == words)
   claim @layout == old @layout and @memory.has_same_contents(old @memory)
   claim if succeeds { not @memory.needs_repair() }
 
-  var intent = Intent.new()
+  var intent = @memory.new_intent()
   intent.set(address, value)
   @memory.commit(intent)
 }

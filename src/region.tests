@@ -11,7 +11,7 @@ fn region_of(pages: Size) -> Region {
 
 // Takes a run, and returns its first page.
 fn Region.take_pages(edit self, pages: Size) -> Size? {
-  var intent = Intent.new()
+  var intent = @memory.new_intent()
   run = try @take_run(edit intent, pages)
   expect intent.size <= 12
   @set_field(edit intent, run, :parties, 1)
@@ -20,7 +20,7 @@ fn Region.take_pages(edit self, pages: Size) -> Size? {
 }
 
 fn Region.free_pages(edit self, page: Size) {
-  var intent = Intent.new()
+  var intent = @memory.new_intent()
   @free_run(edit intent, @layout.record_of(page))
   expect intent.size <= 14
   @memory.commit(intent)

@@ -108,6 +108,9 @@ pub proof fn a_frame_has_one_owner(heap: Heap, frame: Frame) {
 // `write` lends a place, so it can't have claims. These are about it and any bytes that its caller
 // could store there. Nothing calls this function.
 internal fn overwrite(edit heap: Heap, client: Client, frame: Frame, bytes: [u8]) fails Problem {
+  proved require bytes.size == heap.bytes_of(frame).size
+
+  claim never panics except [counter_is_full]
   claim heap.is_as(old heap)
   claim if succeeds {
     (old heap).has(client, frame, :owner)
@@ -119,9 +122,8 @@ internal fn overwrite(edit heap: Heap, client: Client, frame: Frame, bytes: [u8]
     heap.keeps(old heap, other, kept, role) or (succeeds and other == client and kept == frame)
   }
 
+  proof if heap.region.has(frame) { region.a_frame_is_in_the_pages(heap.region, frame) }
   heap.write(client, frame).copy_from(bytes)
-
-  proof region.a_frame_is_in_the_pages((old heap).region, frame)
   prove heap.region.differs_only_in((old heap).region, frame)
   prove every kept: Frame {
     if (old heap).region.has(kept) and kept != frame {

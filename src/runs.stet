@@ -38,9 +38,10 @@ fn Region.skip_pages(self, run: Address, pages: Size) -> Address {
 // Plans to take a run of exactly this many pages. The caller has to set its
 // parties, which marks it as used.
 fn Region.take_run(self, edit intent: Intent, pages: Size) -> Address? {
-  proved require intent.has_room_for(12), @planned(intent) == @view()
+  proved require @has_room_in(intent, 12), @planned(intent) == @view()
   proved require is_sound(@view()), pages >= 1
 
+  claim never panics
   claim intent.size <= old intent.size + 12
   claim if result is some(run) { has_taken(@view(), @planned(intent), run, pages) }
   claim (result is none) == not has_room(@view(), pages)
@@ -75,6 +76,7 @@ fn Region.find_free_run(self, pages: Size) -> Address? {
 
   proved require is_sound(view)
 
+  claim never panics
   claim if result is some(free) { is_free_run(view, free) and view.pages[free] >= pages }
   claim if result is none { not has_room(view, pages) }
 
@@ -145,10 +147,11 @@ fn Region.first_class_with_runs(self, from: Size) -> Size? {
 
 // Plans to free a run and merge it with its free neighbors.
 fn Region.free_run(self, edit intent: Intent, run: Address) {
-  proved require intent.has_room_for(14), is_sound(@view())
+  proved require @has_room_in(intent, 14), is_sound(@view())
   proved require @view().is_frame(run) and @view().recipient[run] == nobody
   proved require @planned(intent) == View { ..@view(), readers: @planned(intent).readers }
 
+  claim never panics
   claim intent.size <= old intent.size + 14
   claim is_arranged(@planned(intent))
   claim has_same_frames(@planned(old intent).with_parties(run, nobody, nobody), @planned(intent))
@@ -194,8 +197,9 @@ fn Region.free_run(self, edit intent: Intent, run: Address) {
 }
 
 fn Region.set_run_before(self, edit intent: Intent, run: Address, before: Address) {
-  proved require intent.has_room_for(1), run >= @layout.records_end or @layout.is_record(run)
+  proved require @has_room_in(intent, 1), run >= @layout.records_end or @layout.is_record(run)
 
+  claim never panics
   claim intent.size <= old intent.size + 1
   claim @planned(intent) == @planned(old intent).with_run_before(run, before)
 
@@ -203,10 +207,11 @@ fn Region.set_run_before(self, edit intent: Intent, run: Address, before: Addres
 }
 
 fn Region.resize_free_run(self, edit intent: Intent, run: Address, pages: Size) {
-  proved require intent.has_room_for(9), @has_nodes(intent)
+  proved require @has_room_in(intent, 9), @has_nodes(intent)
   proved require @layout.is_record(run), pages <= @layout.pages
   proved require @planned(intent).pages[run] == @view().pages[run] <= @layout.pages
 
+  claim never panics
   claim intent.size <= old intent.size + 9
   claim @planned(intent) == @planned(old intent).resized(run, pages)
 
@@ -220,9 +225,10 @@ fn Region.resize_free_run(self, edit intent: Intent, run: Address, pages: Size) 
 }
 
 fn Region.add_free_run(self, edit intent: Intent, run: Address, pages: Size) {
-  proved require intent.has_room_for(6), @has_nodes(intent)
+  proved require @has_room_in(intent, 6), @has_nodes(intent)
   proved require @layout.is_record(run), pages <= @layout.pages
 
+  claim never panics
   claim intent.size <= old intent.size + 6
   claim @planned(intent) == @planned(old intent).added(run, pages)
 
@@ -233,9 +239,10 @@ fn Region.add_free_run(self, edit intent: Intent, run: Address, pages: Size) {
 }
 
 fn Region.unlist_free_run(self, edit intent: Intent, run: Address, pages: Size) {
-  proved require intent.has_room_for(3), @has_nodes(intent)
+  proved require @has_room_in(intent, 3), @has_nodes(intent)
   proved require @layout.is_record(run), pages <= @layout.pages
 
+  claim never panics
   claim intent.size <= old intent.size + 3
   claim @planned(intent) == @planned(old intent).unlisted(run, @layout.class_of(pages))
   claim @has_nodes(intent)
@@ -245,8 +252,9 @@ fn Region.unlist_free_run(self, edit intent: Intent, run: Address, pages: Size) 
 }
 
 fn Region.mark_class(self, edit intent: Intent, class: Size, has_runs: Bool) {
-  proved require intent.has_room_for(1), class < @layout.classes
+  proved require @has_room_in(intent, 1), class < @layout.classes
 
+  claim never panics
   claim intent.size <= old intent.size + 1
   claim @planned(intent) == @planned(old intent).marked(class, has_runs)
 

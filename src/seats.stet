@@ -18,6 +18,7 @@ pub fn Region.take_seat(edit self) -> Seat? {
 
   proved require @is_ready()
 
+  claim never panics except [counter_is_full]
   claim @follows(old self) and has_same_entries(before, @view())
   claim every seat in 0..@layout.seats {
     if before.is_seated(seat) { @view().is_seated(seat) }
@@ -54,6 +55,7 @@ fn Region.set_taken(edit self, seat: Seat, is_taken: Bool) {
   proved require is_taken
     or every run in 0..@layout.records_end { not entry_at(before, run).names(seat) }
 
+  claim never panics except [counter_is_full]
   claim @follows(old self) and has_same_entries(before, @view())
   claim @view() == after or (fails and @view() == before)
   claim if succeeds { @is_ready() }

@@ -13,6 +13,7 @@ pub fn Region.sweep(edit self, gone: [Bool]) -> Swept {
 
   proved require @is_ready(), gone.size == @layout.seats
 
+  claim never panics except [counter_is_full]
   claim @follows(old self) and is_partly_swept(before, @view(), gone)
   claim every seat in 0..gone.size {
     gone[seat] or @view().is_seated(seat) == before.is_seated(seat)
@@ -39,15 +40,22 @@ pub fn Region.sweep(edit self, gone: [Bool]) -> Swept {
   proof soundness.the_first_run(before)
   proof soundness.arrangement(before)
   var run = @frame_from(@layout.first_record)
+  spec var pages = 0  // Of the frames that have been passed.
   while run < @layout.records_end {
     invariant @is_ready() and @follows(old self) and @view().is_taken == before.is_taken
     invariant is_partly_swept(before, @view(), gone) and is_swept_below(@view(), gone, run)
     invariant run == @layout.records_end or @view().is_frame(run)
+    invariant 0 <= pages and @layout.skip(@layout.first_record, pages) <= run
+    invariant swept.frames <= pages and swept.bytes <= pages * @layout.page_size
 
     // Freeing this frame may merge it with the run after it, but can't move the next frame.
     proof soundness.a_run(@view(), run)
     next = @frame_from(@run_after(run))
     size = @frame_size(run)
+    spec pages += @view().pages[run]
+    proof scaling_keeps_order(pages, @layout.pages, @layout.words_per_record)
+    proof scaling_keeps_order(pages, @layout.pages, @layout.page_size)
+    prove swept.bytes + size <= pages * @layout.page_size <= @memory.bytes.size
     @sweep_frame(run, gone)
     if @is_free(run) {
       swept.frames += 1
@@ -87,6 +95,7 @@ fn Region.frame_from(self, run: Address) -> Address {
 
   proved require is_sound(view), run == @layout.records_end or starts_run(view, run)
 
+  claim never panics
   claim run <= result and (result == @layout.records_end or view.is_frame(result))
   claim every passed in run..result { not view.is_frame(passed) }
 
@@ -100,6 +109,7 @@ fn Region.sweep_frame(edit self, run: Address, gone: [Bool]) {
 
   proved require @is_ready(), gone.size == @layout.seats, before.is_frame(run)
 
+  claim never panics except [counter_is_full]
   claim @follows(old self) and @has_partly_swept(before, run, gone)
   claim if succeeds { @is_ready() and entry_at(@view(), run).names_none_of(gone) }
 
@@ -147,6 +157,7 @@ fn Region.sweep_readers(edit self, run: Address, index: Size, gone: [Bool]) {
     index < @layout.reader_words
   proved require every seat in 0..index * 32 { not (is_in(gone, seat) and entry.has_reader(seat)) }
 
+  claim never panics except [counter_is_full]
   claim @follows(old self) and if succeeds { @is_ready() }
   claim has_changed(before, @view(), run, Entry { ..entry, readers: cleared })
     or (fails and @view() == before)
@@ -170,6 +181,7 @@ fn Region.sweep_readers(edit self, run: Address, index: Size, gone: [Bool]) {
 
     seat = index * 32 + unchecked.trailing_zeros()
     proof views.clearing_the_lowest_bit(unchecked, remaining)
+    prove entry.has_reader(seat) and before.is_seated(seat) and seat < gone.size
     if gone[seat] { remaining &= ~seat_bit(seat) }
     unchecked &= unchecked - 1
   }
