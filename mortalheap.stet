@@ -70,6 +70,8 @@ pub unique type Heap { region: Region, processes: List<Process>, joined: Int = 0
 // Makes a heap in a region of `size` bytes, which includes its bookkeeping.
 pub fn Heap.new(size: Size, page_size: PageSize = 4096, max_clients: ClientCount = 64) -> Heap
     fails SizeProblem {
+  claim if succeeds { result.region.memory.bytes.size == size }
+
   Heap {
     region: Region.new(size, Layout.new(size, page_size, max_clients)),
     processes: List.filled(max_clients, Process { id: 0, is_alive: false }),

@@ -125,17 +125,17 @@ pub fn Memory.word(self, address: Address) -> u32 {
   claim never panics
   claim result == settled(@bookkeeping(), address) and result == @settled_words()[address]
 
-  var index = Int(load(@bookkeeping(), count_address))
+  var index = Int(load(@bytes, count_address))
   while index != 0 {
     invariant settled(@bookkeeping(), address)
       == overlay(recorded(@bookkeeping())[..index], address, stored(@bookkeeping(), address))
 
     index -= 1
-    entry = @bookkeeping().load_le64(entry_offset(index))
+    entry = @bytes.load_le64(entry_offset(index))
     if address_of(entry) == address { return value_of(entry) }
   }
 
-  load(@bookkeeping(), address)
+  load(@bytes, address)
 }
 
 // The value that a word would have if the intent were committed.
@@ -166,7 +166,7 @@ pub fn Memory.contents(self, offset: Size, size: Size) -> edit [u8] {
 pub fn Memory.needs_repair(self) -> Bool {
   claim result == (recorded(@bookkeeping()).size > 0)
 
-  load(@bookkeeping(), count_address) != 0
+  load(@bytes, count_address) != 0
 }
 
 pub fn Memory.commit(edit self, intent: Intent) fails Stopped {

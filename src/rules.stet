@@ -112,6 +112,10 @@ internal fn overwrite(edit heap: Heap, client: Client, frame: Frame, bytes: [u8]
 
   claim never panics except [counter_is_full]
   claim heap.is_as(old heap)
+  claim if (old heap).holds(client, frame) and (old heap).entry(frame).is_only_for(client.seat) {
+    succeeds or fails :killed
+  }
+
   claim if succeeds {
     (old heap).has(client, frame, :owner)
       and heap.bytes_of(frame) == bytes
