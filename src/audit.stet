@@ -62,7 +62,11 @@ fn Region.readers(self, run: Address) -> List<Seat> {
       }
 
       proof views.clearing_the_lowest_bit(bits, 0)
-      readers.push(index * 32 + bits.trailing_zeros())
+      seat = index * 32 + bits.trailing_zeros()
+
+      // So it fits a Seat, although the last word has more bits than there are seats.
+      prove @view().readers[run][seat] and @view().is_seated(seat) and seat < 0xffff
+      readers.push(seat)
       bits &= bits - 1
     }
   }

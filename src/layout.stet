@@ -213,3 +213,10 @@ pub spec fn Layout.class_of(self, pages: Int) -> Int {
   proof higher_class_is_longer(@pages, pages)
   size_class(pages)
 }
+
+pub proof fn a_class_has_a_list(layout: Layout, pages: Size) {
+  require pages <= layout.pages
+
+  claim size_class(pages) == layout.class_of(pages) and size_class(pages) < layout.classes
+  claim layout.is_head(layout.class_head(size_class(pages)))
+}

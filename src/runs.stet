@@ -233,6 +233,7 @@ fn Region.add_free_run(self, edit intent: Intent, run: Address, pages: Size) {
   claim @planned(intent) == @planned(old intent).added(run, pages)
 
   class = size_class(pages)
+  proof layouts.a_class_has_a_list(@layout, pages)
   @mark_class(edit intent, class, has_runs: true)
   @push_node(edit intent, @layout.free_list(class), run)
   @set_field(edit intent, run, :pages, pages)
@@ -247,7 +248,7 @@ fn Region.unlist_free_run(self, edit intent: Intent, run: Address, pages: Size) 
   claim @planned(intent) == @planned(old intent).unlisted(run, @layout.class_of(pages))
   claim @has_nodes(intent)
 
-  prove size_class(pages) == @layout.class_of(pages)
+  proof layouts.a_class_has_a_list(@layout, pages)
   if @remove_node(edit intent, run) { @mark_class(edit intent, size_class(pages), has_runs: false) }
 }
 
