@@ -243,8 +243,6 @@ fn Region.check_run(self, run: Address, before: Address?) {
   var page = first_unused
   proof layouts.skipping_pages(@layout, run, 1)
   while page < @run_after(run) {
-    invariant page >= first_unused and (page >= @layout.records_end or @layout.is_record(page))
-
     proof layouts.skipping_pages(@layout, page, 1)
     check(@is_free(page) and @readers(page).is_empty(), "a page that starts no frame is held")
     page = @skip_pages(page, 1)

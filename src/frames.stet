@@ -46,8 +46,6 @@ fn Region.frame_at(self, run: Address) -> Frame {
   claim never panics
   claim @run_for(result) == run and result.generation == entry_at(@view(), run).generation
 
-  proof unfold @layout.is_record(run)
-
   Frame { page: u32(@layout.page_of(run)), generation: @generation(run) }
 }
 
@@ -57,11 +55,7 @@ fn Region.frame_size(self, run: Address) -> Size {
   claim never panics
   claim result == @view().pages[run] * @layout.page_size - @view().padding[run]
 
-  proof {
-    soundness.a_run(@view(), run)
-    scaling_keeps_order(0, @view().pages[run], @layout.page_size)
-    scaling_keeps_order(@view().pages[run], @layout.pages, @layout.page_size)
-  }
+  proof { soundness.a_run(@view(), run) }
 
   @run_pages(run) * @layout.page_size - Int(@field(run, :padding))
 }
@@ -74,8 +68,6 @@ fn Region.run_of(self, frame: Frame) -> Address {
   claim if succeeds { result == @run_for(frame) and @layout.is_record(result) }
 
   proof {
-    layouts.first_is_a_record(@layout)
-    layouts.skipping_pages(@layout, @layout.first_record, frame.page)
     scaling_keeps_order(frame.page, @layout.pages, @layout.words_per_record)
   }
 

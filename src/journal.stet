@@ -386,14 +386,4 @@ proof fn change_shows_in_words(before: [u8], after: [u8], intent: Intent) {
   require has_changed_by(before, after, intent.listed())
 
   claim settled_words(after) == intent.applied_to(settled_words(before))
-
-  prove every address in 0..record_words { overlay(intent.listed(), address, 0) == 0 } by {
-    unwritten_word_stays(intent.listed(), address, 0)
-  }
-}
-
-proof fn unwritten_word_stays(entries: [u64], address: Int, value: u32) {
-  require every entry in entries { entry >> 32 != address }
-
-  claim overlay(entries, address, value) == value
 }

@@ -158,21 +158,6 @@ pub spec fn Layout.is_head(self, address: Int) -> Bool {
 // Whether a pair of links starts here.
 pub spec fn Layout.is_node(self, address: Int) -> Bool { @is_head(address) or @is_record(address) }
 
-pub proof fn records_are_apart(layout: Layout, record: Int, other: Int) {
-  require layout.is_record(record), layout.is_record(other)
-
-  claim record == other or (record - other).abs() >= layout.words_per_record
-
-  unfold layout.is_record(record)
-  unfold layout.is_record(other)
-  width = layout.words_per_record
-  scaling_keeps_order(
-    (record - layout.first_record) / width,
-    (other - layout.first_record) / width,
-    width,
-  )
-}
-
 pub spec fn Layout.class_head(self, class: Int) -> Int { @free_lists + class * link_words }
 
 pub spec fn inbox_head(seat: Int) -> Int { record_words + seat * seat_words }
@@ -189,18 +174,11 @@ pub proof fn skipping_pages(layout: Layout, record: Int, pages: Int) {
   claim if end < layout.records_end { layout.is_record(end) }
   claim if end <= layout.records_end { pages <= layout.pages }
 
-  unfold layout.is_record(record)
-  unfold layout.is_record(end)
   page = (record - layout.first_record) / layout.words_per_record
   index_splits(page + pages, 0, layout.words_per_record)
-  scaling_keeps_order(page + pages, layout.pages, layout.words_per_record)
 }
 
-pub proof fn first_is_a_record(layout: Layout) {
-  claim layout.is_record(layout.first_record)
-
-  unfold layout.is_record(layout.first_record)
-}
+pub proof fn first_is_a_record(layout: Layout) { claim layout.is_record(layout.first_record) }
 
 // The size class of a run that fits in the heap.
 pub spec fn Layout.class_of(self, pages: Int) -> Int {

@@ -69,7 +69,6 @@ fn Region.other_reader(self, run: Address, seat: Seat) -> Seat? {
     }
 
     if index == seat / 32 { bits &= ~seat_bit(seat) }
-    prove views.has_word(others, index, bits)
     proof views.the_next_bit(others, index * 32, bits)
     if bits != 0 { return index * 32 + bits.trailing_zeros() }
   }
@@ -200,10 +199,7 @@ pub fn Region.offer(edit self, seat: Seat, frame: Frame, recipient: Seat) {
   run = @owned_run(seat, frame)
   if @recipient(run) is not none { fail Problem.on_offer }
   var intent = @memory.new_intent()
-  proof {
-    soundness.arrangement(@view())
-    soundness.offering(@view(), run, recipient)
-  }
+  proof { soundness.offering(@view(), run, recipient) }
 
   @push_node(edit intent, inbox(recipient), run)
   @set_parties(edit intent, run, owner: seat, recipient)

@@ -159,7 +159,6 @@ fn Region.free_run(self, edit intent: Intent, run: Address) {
   spec view = @planned(intent)
   proof {
     soundness.changing_holders(@view(), view)
-    soundness.arrangement(view)
     soundness.a_run(view, run)
     soundness.freeing(view, run)
   }
@@ -187,10 +186,7 @@ fn Region.free_run(self, edit intent: Intent, run: Address) {
   } else {
     prove start == run and total == pages
     @add_free_run(edit intent, run, pages)
-    prove @planned(intent).run_before == view.run_before
-    prove merges_forward or views.put(view.run_before, end, run) == view.run_before
     if merges_forward { @set_run_before(edit intent, end, run) }
-    prove @planned(intent).run_before == views.put(view.run_before, end, run)
   }
 
   prove @planned(intent) == soundness.freed(view, run)

@@ -1,7 +1,7 @@
 // The bookkeeping as claims see it. A View takes the region's words apart into a list for each
 // field, so that a claim can say which one a write changes. None of this module is compiled.
 import ./journal { record_words }
-import ./layout { Field, Layout, records_are_apart }
+import ./layout { Field, Layout }
 
 part proofs/words
 

@@ -25,7 +25,7 @@ pub proof fn frames_are_apart(region: Region, frame: Frame, other: Frame) {
   claim region.end_of(frame) <= region.start_of(other)
     or region.end_of(other) <= region.start_of(frame)
 
-  scaling_keeps_order(frame.page, other.page, region.layout.words_per_record)
+  // A page starts at most one frame, so one of the two comes first.
   if frame.page < other.page {
     a_later_frame(region, frame, other)
   } else {
@@ -68,5 +68,4 @@ pub proof fn other_frames_keep_their_bytes(
   claim after.bytes_of(other) == before.bytes_of(other)
 
   frames_are_apart(before, frame, other)
-  a_frame_is_in_the_pages(before, other)
 }

@@ -10,8 +10,6 @@ pub proof fn a_node_is_linked(view: View, homes: [Int], node: Int) {
   claim layout.is_node(node) and layout.is_node(next[node]) and layout.is_node(previous[node])
   claim layout.is_head(homes[node]) and homes[next[node]] == homes[node] == homes[previous[node]]
   claim previous[next[node]] == node == next[previous[node]]
-
-  unfold are_lists(layout, next, previous, homes)
 }
 
 pub proof fn heads_are_listed(view: View, homes: [Int]) {
@@ -21,8 +19,6 @@ pub proof fn heads_are_listed(view: View, homes: [Int]) {
   claim every node in 0..homes.size {
     if view.layout.is_head(node) { homes[node] == node }
   }
-
-  unfold are_lists(view.layout, view.next, view.previous, homes)
 }
 
 proof fn pushing(view: View, homes: [Int], head: Int, node: Int) {
@@ -39,6 +35,8 @@ proof fn pushing(view: View, homes: [Int], head: Int, node: Int) {
   a_node_is_linked(view, homes, last)
   new_homes = homes.with_item_at(node, head)
   unfold are_lists(view.layout, view.next, view.previous, homes)
+
+  // The new node is ranked just above the one that was last.
   prove every order: Order {
     if leads_home(view.previous, homes, order) {
       any later: Order { leads_home(after.previous, new_homes, later) }
@@ -91,9 +89,6 @@ pub proof fn unlisting(view: View, homes: [Int], run: Int, class: Int) {
 
   claim has_lists(view.unlisted(run, class), homes.with_item_at(run, 0))
 
-  heads_are_listed(view, homes)
-  a_node_is_linked(view, homes, run)
-  a_node_is_linked(view, homes, homes[run])
   removing(view, homes, run)
 }
 
@@ -103,7 +98,6 @@ pub proof fn adding_to_an_inbox(view: View, homes: [Int], run: Int, seat: Int) {
 
   claim has_lists(view.pushed(inbox_head(seat), run), homes.with_item_at(run, inbox_head(seat)))
 
-  heads_are_listed(view, homes)
   pushing(view, homes, inbox_head(seat), run)
 }
 
@@ -113,8 +107,6 @@ pub proof fn removing_from_an_inbox(view: View, homes: [Int], run: Int, seat: In
 
   claim has_lists(view.removed(run), homes.with_item_at(run, 0))
 
-  heads_are_listed(view, homes)
-  a_node_is_linked(view, homes, run)
   removing(view, homes, run)
 }
 
@@ -128,7 +120,6 @@ pub proof fn a_walk_misses_nothing(view: View, homes: [Int], head: Int, passed: 
     if homes[node] == head { passed.has(node) }
   }
 
-  unfold are_lists(view.layout, view.next, view.previous, homes)
   prove every order: Order {
     if leads_home(view.previous, homes, order) {
       every node in 0..homes.size {
@@ -152,7 +143,6 @@ proof fn a_member_was_passed(view: View, homes: [Int], passed: [Int], order: Ord
 
   claim passed.has(member)
 
-  a_node_is_linked(view, homes, member)
   if homes[member] != member {
     a_member_was_passed(view, homes, passed, order, view.previous[member])
   }

@@ -13,9 +13,6 @@ pub proof fn arrangement(view: View) {
   claim are_nodes(view.layout, view.next, view.previous)
 
   unfold is_arranged(view)
-  unfold homes_of(view)
-  frames_start_runs(runs_of(view), runs_of(view).starts())
-  heads_are_listed(view, homes_of(view))
 }
 
 proof fn arranging(view: View, starts: [Bool], homes: [Int]) {
@@ -25,9 +22,7 @@ proof fn arranging(view: View, starts: [Bool], homes: [Int]) {
 
   claim is_arranged(view)
 
-  prove homes_of(view) == homes by { unfold homes_of(view) }
-
-  unfold is_arranged(view)
+  prove homes_of(view) == homes
 }
 
 // What the code needs to know of a run, to go on to its neighbors.
@@ -58,7 +53,6 @@ pub proof fn the_first_run(view: View) {
   claim starts_run(view, view.layout.first_record)
 
   arrangement(view)
-  frames_start_runs(runs_of(view), runs_of(view).starts())
 }
 
 // The same of a list's head or one of its members.
@@ -115,7 +109,6 @@ pub proof fn ending_an_offer(view: View, run: Int, owner: Int) {
   arrangement(view)
   a_run(view, run)
   removing_from_an_inbox(view, homes_of(view), run, view.recipient[run])
-  prove runs_of(after).is_frame == runs_of(view).is_frame
   prove runs_of(after) == runs_of(view)
   arranging(after, runs_of(view).starts(), homes_of(view).with_item_at(run, 0))
 }
@@ -132,7 +125,6 @@ pub proof fn taking_a_whole_run(view: View, free: Int) {
   a_run(view, free)
   starts = runs_of(view).starts()
   unlisting(view, homes_of(view), free, class)
-  prove runs_of(after).is_frame == runs_of(view).is_frame.with_item_at(free, true)
   taking_a_tile(runs_of(view), starts, free, runs_of(after))
   starts_are_unique(runs_of(after), starts)
   arranging(after, starts, homes_of(view).with_item_at(free, 0))
@@ -285,8 +277,6 @@ pub proof fn a_class(view: View, class: Int) {
       is_free_run(view, node) and view.layout.class_of(view.pages[node]) == class
     }
   }
-
-  arrangement(view)
 }
 
 pub proof fn every_free_run(view: View) {

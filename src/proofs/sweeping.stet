@@ -7,20 +7,12 @@ pub proof fn ending_a_gone_offer(entry: Entry, gone: [Bool]) {
   spec after = Entry { ..entry, recipient: nobody }
 
   claim after.is_partly_swept(entry, gone)
-
-  unfold entry.swept(gone)
-  unfold after.swept(gone)
 }
 
 pub proof fn clearing_gone_readers(entry: Entry, gone: [Bool], end: Int) {
   spec after = Entry { ..entry, readers: without_gone(entry.readers, gone, end) }
 
   claim after.is_partly_swept(entry, gone)
-
-  size = entry.readers.size
-  prove without_gone(after.readers, gone, size) == without_gone(entry.readers, gone, size)
-  unfold entry.swept(gone)
-  unfold after.swept(gone)
 }
 
 pub proof fn releasing_for_a_gone_owner(entry: Entry, gone: [Bool]) {
@@ -30,20 +22,10 @@ pub proof fn releasing_for_a_gone_owner(entry: Entry, gone: [Bool]) {
   spec after = entry.released_by(entry.owner)
 
   claim after.is_partly_swept(entry, gone) and after.names_none_of(gone)
-
-  prove without_gone(entry.readers, gone, entry.readers.size) == entry.readers
-  prove put(entry.readers, entry.owner, false) == entry.readers
-  prove after.names_none_of(gone)
-  nothing_is_left_to_sweep(after, gone)
-  unfold entry.swept(gone)
 }
 
 pub proof fn nothing_is_left_to_sweep(entry: Entry, gone: [Bool]) {
   require entry.names_none_of(gone)
 
   claim entry.swept(gone) == entry
-
-  prove without_gone(entry.readers, gone, entry.readers.size) == entry.readers
-
-  unfold entry.swept(gone)
 }

@@ -11,10 +11,6 @@ pub proof fn a_run_is_a_tile(runs: Runs, starts: [Bool], run: Int) {
   }
 
   claim runs.pages[run] <= runs.layout.pages
-
-  unfold runs.are_tiles(starts)
-  prove runs.meets_neighbors(starts, run)
-  skipping_pages(runs.layout, run, runs.pages[run])
 }
 
 pub proof fn frames_start_runs(runs: Runs, starts: [Bool]) {
@@ -24,8 +20,6 @@ pub proof fn frames_start_runs(runs: Runs, starts: [Bool]) {
   claim every run in 0..starts.size {
     if runs.is_frame[run] { starts[run] }
   }
-
-  unfold runs.are_tiles(starts)
 }
 
 // There's only one way to read the records as runs.
@@ -35,13 +29,6 @@ proof fn starts_are_unique(runs: Runs, starts: [Bool]) {
   claim runs.starts() == starts
 
   frames_start_runs(runs, starts)
-  prove every run in 0..starts.size { runs.starts_at(run) == starts[run] } by {
-    before = runs.before[run]
-    if starts[run] { a_run_is_a_tile(runs, starts, run) }
-    if 0 <= before < starts.size and starts[before] { a_run_is_a_tile(runs, starts, before) }
-  }
-
-  unfold runs.starts()
 }
 
 proof fn taking_a_tile(runs: Runs, starts: [Bool], run: Int, after: Runs) {
@@ -54,7 +41,6 @@ proof fn taking_a_tile(runs: Runs, starts: [Bool], run: Int, after: Runs) {
   claim after.are_tiles(starts)
 
   unfold runs.are_tiles(starts)
-  unfold after.are_tiles(starts)
 }
 
 // The run at `free` keeps `rest` pages, and those after them become a frame.
@@ -73,8 +59,6 @@ proof fn splitting_a_tile(runs: Runs, starts: [Bool], free: Int, rest: Int, afte
   claim after.are_tiles(put(starts, taken, true))
 
   a_split_is_inside(runs, starts, free, rest)
-  a_run_is_a_tile(runs, starts, free)
-  frames_start_runs(runs, starts)
   new_starts = put(starts, taken, true)
   prove after.end(free) == taken and after.end(taken) == runs.end(free)
   prove every run in 0..starts.size {
@@ -83,19 +67,7 @@ proof fn splitting_a_tile(runs: Runs, starts: [Bool], free: Int, rest: Int, afte
 
   prove every run in 0..starts.size {
     if new_starts[run] { after.meets_neighbors(new_starts, run) }
-  } by {
-    if run != taken { a_run_is_a_tile(runs, starts, run) }
   }
-
-  prove every run in 0..starts.size {
-    every later in run + 1..starts.size {
-      if new_starts[run] and new_starts[later] { after.end(run) <= later }
-    }
-  } by {
-    if run != taken { a_run_is_a_tile(runs, starts, run) }
-  }
-
-  unfold after.are_tiles(new_starts)
 }
 
 pub proof fn a_split_is_inside(runs: Runs, starts: [Bool], free: Int, rest: Int) {
@@ -106,10 +78,6 @@ pub proof fn a_split_is_inside(runs: Runs, starts: [Bool], free: Int, rest: Int)
 
   claim free < taken < runs.end(free) <= starts.size and runs.layout.is_record(taken)
   claim not starts[taken] and not runs.is_frame[taken]
-
-  a_run_is_a_tile(runs, starts, free)
-  scaling_keeps_order(rest, runs.pages[free], runs.layout.words_per_record)
-  skipping_pages(runs.layout, free, rest)
 }
 
 // Where the free run starts that a frame's pages will be part of, and how long it is.

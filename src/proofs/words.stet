@@ -66,8 +66,6 @@ proof fn records_keep_away(layout: Layout, run: Int) {
     if layout.is_record(other) {
       run == other or (run - other).abs() >= layout.words_per_record
     }
-  } by {
-    records_are_apart(layout, run, other)
   }
 }
 
@@ -186,8 +184,6 @@ pub proof fn reading_a_seat(layout: Layout, words: [u32], seat: Int) {
   require words.size == layout.records_end, 0 <= seat < layout.seats
 
   claim View.of(layout, words).is_taken[seat] == (words[record_words + seat * 3 + 2] != 0)
-
-  unfold View.of(layout, words)
 }
 
 pub proof fn reading_class_bits(layout: Layout, words: [u32], index: Int) {
@@ -215,21 +211,6 @@ pub proof fn changing_a_bit(bits: [Bool], index: Int, word: u32, is_set: Bool) {
 
   claim with_word(bits, index / 32, changed) == bits.with_item_at(index, is_set)
   claim bits[index] == ((word & mask) != 0) and (changed == word) == (bits[index] == is_set)
-
-  prove every bit in 0..32 {
-    has_bit32(changed, bit) == if bit == index % 32 { is_set } else { has_bit32(word, bit) }
-  } by bits
-
-  prove has_bit32(word, index % 32) == ((word & mask) != 0) by bits
-  prove (changed == word) == (has_bit32(word, index % 32) == is_set) by bits
-}
-
-pub proof fn the_lowest_bit(word: u32) {
-  claim every bit in 0..32 {
-    if has_bit32(word, bit) { word != 0 and word.trailing_zeros() <= bit }
-  } by bits
-
-  claim word == 0 or has_bit32(word, word.trailing_zeros()) by bits
 }
 
 // Finds the first set bit from `from` to the end of its word.
@@ -242,11 +223,6 @@ pub proof fn the_next_bit(bits: [Bool], from: Int, word: u32) {
 
   claim rest == 0 or (found < word_end and bits[found])
   claim every bit in from..found { not bits[bit] }
-
-  shift = from % 32
-  the_lowest_bit(rest)
-  prove every bit in 0..32 { has_bit32(rest, bit) == has_bit32(word, bit + shift) } by bits
-  prove every bit in from..word_end { bits[bit] == has_bit32(rest, bit - from) }
 }
 
 pub proof fn clearing_the_lowest_bit(word: u32, other: u32) {
