@@ -19,7 +19,8 @@ SPEC.md is a short brief, so these are decisions that the owner may want to chan
 - An allocation is refused only if no single run of free pages is long enough. Frames are never moved to make room.
 - An empty frame takes one page.
 - Any client that knows a frame's name may hold it. Holds aren't counted, so one release ends them.
-- Of several readers, the one in the lowest seat inherits a frame.
+- A newcomer takes the lowest vacant seat. A dead client's seat is vacant once it has been swept.
+- Of several readers, the one in the lowest seat inherits a frame. Until a sweep, the heir can be a client that's dead.
 - A frame whose sender has let go is freed if its recipient dies, unless it has a reader.
 - An offer to a client that's already dead is refused. A client may offer a frame to itself.
 - A sender isn't told when its offer lapses. It still owns the frame, and `status` shows no recipient.

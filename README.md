@@ -72,12 +72,27 @@ bench/main.stet measured these on one core of a shared machine:
 | Sweep 1,000,000 frames, and free half of them | 35 ms |
 
 ## What's proved
-- Wherever a commit is stopped, the heap after repair has all of its planned writes or none of them, and no other word outside the intent record has changed.
-- Repair takes at most 17 writes, as the simulator counts them, and finishes unless it's stopped. Stopping and repeating it doesn't change its outcome.
-- Until the repair is made, the bookkeeping reads as it will afterward.
-- A free run in a higher size class is always longer.
+These hold for a heap of any size, after any series of calls, and wherever the simulator stops one. The claims are on `Heap` and its calls in mortalheap.stet, and in src/rules.stet.
+- **A living client keeps its frames.** No call takes away a frame that it owns, reads or has been offered, or changes that frame's bytes. The exceptions are its own `release`, its own `write`, and the end of a handoff by `accept` or `withdraw`.
+- **Frames never share a byte** with each other or with the bookkeeping. `read` and `write` lend exactly the frame's bytes. A newcomer gets nothing that an earlier client left in its seat.
+- **Every frame has one owner.** The sender still owns a frame after an `offer`. After an `accept`, the frame is either the sender's and still on offer, or the recipient's and no longer on offer. When an owner lets go, its heir is the recipient, or else the reader in the lowest seat.
+- **A call is all or nothing.** `allocate`, `hold`, `release`, `offer`, `accept` and `withdraw` each change one frame as the table above says, or change nothing. Until the repair is made, the heap reads as it will afterward.
+- **A fair call is accepted,** unless the simulator kills its client. An allocation is refused only if no free run is long enough, and `accept` returns none only if nothing is on offer to the client.
+- **Repair takes at most 17 writes,** as the simulator counts them, and stopping and repeating it doesn't change its outcome. No client's call but `read` returns with a repair still to be made.
+- **After a sweep, the dead hold nothing.** If a sweep is stopped, sweeping the same clients again leaves each frame as the first sweep would have.
+- **Every byte is counted once.** Each page is in exactly one frame or free run, and each free run is in exactly one list. `audit` never finds a flaw, its accounts add up to the region's size, and after a sweep none of it is abandoned.
+- **No client's call panics,** short of overflowing a 64-bit counter. In particular, every plan fits the intent record, and every address is inside the region.
+
+The proofs stop at the simulation. They take it that calls take turns, that a bookkeeping write of up to 8 bytes is never torn, and that a client changes only the bytes that `write` lends it.
+
+To follow them, start with src/view.stet, which takes the region's words apart into fields. src/soundness.stet says what a sound heap is, and src/entry.stet what each operation does to a frame. The lemmas are in src/proofs/.
 
 ## What's only tested
-That each operation plans the right writes is only tested, and so are the rules that follow from it: a living client's frame is never reclaimed, a handoff leaves exactly one owner, and after a sweep every byte is accounted for once. The tests compare random histories with a plain model, and stop the calls, repairs and sweeps of such histories before each of their writes (tests/).
+- That each call comes to an end, and how long it takes.
+- That offers are accepted oldest first, which seat a newcomer takes, and that a client's id is never used again.
+- Which `Problem` a refused call gives, and that it still makes the repair.
+- What `status` and `frames` report, the counts that `sweep` returns, and which of the audit's accounts each byte goes in.
+- That `Heap.new` accepts a fair size, and fits as many pages as it can.
+- That `kill_after` stops the write that it was asked to, and kills only that write's client.
 
-That a plan fits the intent record, and that each address is inside the region, is checked on every call. A failed check or audit is a bug in this package, and panics.
+The tests compare random histories with a plain model, stop the calls, repairs and sweeps of such histories before each of their writes, and run several scripts at once (tests/). test/large_heap.stet uses a heap of 9 GiB.
