@@ -73,12 +73,12 @@ bench/main.stet measured these on one core of a shared machine:
 
 ## What's proved
 These hold for a heap of any size, after any series of calls, and wherever the simulator stops one. The claims are on `Heap` and its calls in mortalheap.stet, and in src/rules.stet.
-- **A living client keeps its frames.** No call takes away a frame that it owns, reads or has been offered, or changes that frame's bytes. The exceptions are its own `release`, its own `write`, and the end of a handoff by `accept` or `withdraw`.
+- **A living client keeps its frames.** No call takes away a frame that it owns, reads or has been offered, apart from its own `release` and the end of a handoff by `accept` or `withdraw`. Only the owner's `write` changes a frame's bytes, and never while another living client has a part in it.
 - **Frames never share a byte** with each other or with the bookkeeping. `read` and `write` lend exactly the frame's bytes. A newcomer gets nothing that an earlier client left in its seat.
 - **Every frame has one owner.** The sender still owns a frame after an `offer`. After an `accept`, the frame is either the sender's and still on offer, or the recipient's and no longer on offer. When an owner lets go, its heir is the recipient, or else the reader in the lowest seat.
 - **A call is all or nothing.** `allocate`, `hold`, `release`, `offer`, `accept` and `withdraw` each change one frame as the table above says, or change nothing. Until the repair is made, the heap reads as it will afterward.
 - **A fair call is accepted,** unless the simulator kills its client. An allocation is refused only if no free run is long enough, and `accept` returns none only if nothing is on offer to the client.
-- **Repair takes at most 17 writes,** as the simulator counts them, and stopping and repeating it doesn't change its outcome. No client's call but `read` returns with a repair still to be made.
+- **Repair takes at most 17 writes,** as the simulator counts them, and stopping and repeating it doesn't change its outcome. No client's call but `read` succeeds with a repair still to be made.
 - **After a sweep, the dead hold nothing.** If a sweep is stopped, sweeping the same clients again leaves each frame as the first sweep would have.
 - **Every byte is counted once.** Each page is in exactly one frame or free run, and each free run is in exactly one list. `audit` never finds a flaw, its accounts add up to the region's size, and after a sweep none of it is abandoned.
 - **No client's call panics,** short of overflowing a 64-bit counter. In particular, every plan fits the intent record, and every address is inside the region.

@@ -53,8 +53,10 @@ pub unique type Heap { region: Region, processes: List<Process>, joined: Int = 0
   claim every seat, process in @processes {
     if process.is_alive { @region.view().is_seated(seat) }
   }
-  // A living client loses no frame, and no frame's bytes change. These four calls are meant to do
-  // some of that, and their own claims say how much. Those of `write` are on `overwrite`.
+  // Only `write` changes a byte of the pages. Its claims are on `overwrite`, in src/rules.stet.
+  claim every pub method except [write] { @region.memory.has_same_contents((old @region).memory) }
+  // A living client keeps its frames. The calls that are meant to take one away say how much they
+  // take in their own claims.
   claim every pub method except [release, withdraw, accept, write] { @keeps_all(old self) }
   // A call doesn't return until any unfinished operation has been repaired.
   claim every pub method except [kill, kill_after, write] {
@@ -113,6 +115,7 @@ fn Heap.take_seat(edit self) -> Seat {
   }
 
   claim @processes == old @processes and @joined == old @joined and @keeps_all(old self)
+  claim @region.follows(old @region)
   claim if succeeds {
     @region.view().is_seated(result) and not @processes[result].is_alive
   }
@@ -325,6 +328,7 @@ fn Heap.sweep_seats(edit self, gone: [Bool]) -> Swept {
 
   claim never panics except [counter_is_full]
   claim @processes == old @processes and @joined == old @joined and @keeps_all(old self)
+  claim @region.follows(old @region)
   claim @is_partly_swept(old self, gone)
   claim if succeeds { @is_swept(old self, gone) and not @needs_repair() }
   claim if not (old self).will_kill() { succeeds }
