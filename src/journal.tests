@@ -67,3 +67,49 @@ test "repairing the longest intent takes 17 writes, and repairing again takes no
   memory.repair()
   expect memory.writes() == 17 + 17
 }
+
+// How many writes it takes to get from one region to the other. An entry of the intent record is
+// one write, and so is any other word.
+fn writes_between(before: [u8], after: [u8]) -> Size {
+  var changed = Set<Int>()
+  for at, byte in after {
+    width = if 8 <= at < record_words * 4 { 8 } else { 4 }
+    if byte != before[at] { changed.add(at.round_down(width)) }
+  }
+
+  changed.size
+}
+
+// Stops a job before each of its writes. It looks at the bytes themselves, since `word` hides how
+// far a job has got.
+fn expect_one_write_at_a_time(start: Memory, job: fn(edit Memory) fails Stopped) {
+  var finished = copy start, bytes = copy start.bytes
+  job(edit finished)
+  writes = finished.writes() - start.writes()
+  for stop in 0..=writes {
+    var memory = copy start
+    memory.stop_after(stop)
+    if stop < writes { expect job(edit memory) fails Stopped {} } else { job(edit memory) }
+    expect memory.writes() == start.writes() + stop
+    expect writes_between(bytes, memory.bytes) <= min(stop, 1)
+    bytes = memory.bytes
+  }
+
+  expect bytes == finished.bytes
+}
+
+test "a commit and a repair can each be stopped between any two of their writes" (
+  first: Writes,
+  second: Writes,
+) {
+  var memory = new_memory()
+  memory.commit(intent_of(first))
+  expect_one_write_at_a_time(memory, (edit twin) => twin.commit(intent_of(second)))
+
+  // This leaves a full record, none of whose writes have been made.
+  memory.stop_after(second.size + 1)
+  memory.commit(intent_of(second)) catch _ {}
+  memory.stop_after(none)
+  expect memory.needs_repair() == (second.size > 1)
+  expect_one_write_at_a_time(memory, (edit twin) => twin.repair())
+}
