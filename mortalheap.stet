@@ -62,6 +62,10 @@ pub unique type Heap { region: Region, processes: List<Process>, joined: Int = 0
   claim every pub method except [kill, kill_after, write] {
     if succeeds { not @needs_repair() }
   }
+  // A call is stopped at the very write that `kill_after` named, and at no other.
+  claim every pub method except [kill, kill_after, write] {
+    @region.memory.has_obeyed((old @region).memory, was_stopped: fails :killed)
+  }
   // Nobody dies unless the simulator asks, or the client leaves.
   claim every pub method except [join, leave, kill, kill_after, write] {
     if not (old self).will_kill() {
@@ -93,9 +97,7 @@ pub fn Heap.join(edit self) -> Client fails Problem {
     every frame: Frame, role: Role { not @has(result, frame, role) }
   }
 
-  claim if not (old self).will_kill() and (old @processes).any(process => not process.is_alive) {
-    succeeds
-  }
+  claim if (old @processes).any(process => not process.is_alive) { succeeds or fails :killed }
 
   seat = @take_seat() catch Stopped(_) { fail Problem.killed }
   @joined = @joined.checked_add(1) else counter_is_full()
@@ -110,9 +112,8 @@ fn Heap.take_seat(edit self) -> Seat {
   }
 
   claim if succeeds { not @needs_repair() }
-  claim if not (old self).will_kill() and @processes.any(process => not process.is_alive) {
-    succeeds
-  }
+  claim if @processes.any(process => not process.is_alive) { succeeds or fails Stopped(_) }
+  claim @region.memory.has_obeyed((old @region).memory, was_stopped: fails Stopped(_))
 
   claim @processes == old @processes and @joined == old @joined and @keeps_all(old self)
   claim @region.follows(old @region)
@@ -133,7 +134,7 @@ pub fn Heap.leave(edit self, client: Client) fails Problem {
   claim never panics except [counter_is_full]
   claim not @is_alive(client) and @spares_all_but(old self, client)
   claim @is_partly_swept(old self, gone_seats) and if succeeds { @is_swept(old self, gone_seats) }
-  claim if (old self).is_alive(client) and not (old self).will_kill() { succeeds }
+  claim if (old self).is_alive(client) { succeeds or fails :killed }
 
   @repair(client)
   @kill(client)
@@ -298,7 +299,7 @@ pub fn Heap.repair(edit self, client: Client) fails Problem {
     @is_alive(client) and not @needs_repair() and @processes == old @processes
   }
 
-  claim if (old self).is_alive(client) and not (old @region).memory.will_stop() { succeeds }
+  claim if (old self).is_alive(client) { succeeds or fails :killed }
 
   if not @is_alive(client) { fail Problem.client_gone }
   @region.repair() catch Stopped(_) { @die(client) }
@@ -331,7 +332,7 @@ fn Heap.sweep_seats(edit self, gone: [Bool]) -> Swept {
   claim @region.follows(old @region)
   claim @is_partly_swept(old self, gone)
   claim if succeeds { @is_swept(old self, gone) and not @needs_repair() }
-  claim if not (old self).will_kill() { succeeds }
+  claim @region.memory.has_obeyed((old @region).memory, was_stopped: fails)
 
   swept = @region.sweep(gone) catch stopped {
     proof a_sweep_keeps_all(old self, self, gone)
@@ -383,13 +384,19 @@ pub fn Heap.audit(self) -> Ledger {
 // Kills a client between two of its calls. It does nothing to one that's already gone.
 pub fn Heap.kill(edit self, client: Client) {
   claim not @is_alive(client) and @spares_all_but(old self, client)
+  claim identical(@region, old @region)
 
   if @is_alive(client) { @processes[client.seat].is_alive = false }
 }
 
 // Lets this many more bookkeeping writes through, over any number of calls, and then kills the
 // client that tries the next one. It replaces any earlier request, and none just cancels that.
-pub fn Heap.kill_after(edit self, writes: Size?) { @region.stop_after(writes) }
+pub fn Heap.kill_after(edit self, writes: Size?) {
+  claim @region.memory.stop_at() == writes.map(more => (old self).writes() + more)
+  claim @writes() == (old self).writes() and @processes == old @processes and @is_as(old self)
+
+  @region.stop_after(writes)
+}
 
 pub fn Heap.is_alive(self, client: Client) -> Bool {
   @processes.get(client.seat) is some(process) and process.id == client.id and process.is_alive

@@ -110,7 +110,18 @@ fn Memory.bookkeeping(self) -> edit [u8] { @bytes[..@word_count * 4] }
 
 pub fn Memory.writes(self) -> Int { @meter.writes }
 
-pub spec fn Memory.will_stop(self) -> Bool { @meter.stop_at is not none }
+// The count of writes at which the simulator has asked to stop, if it has.
+pub spec fn Memory.stop_at(self) -> Int? { @meter.stop_at }
+
+// Whether a job was stopped just where the simulator asked, or else has left that request standing.
+// A Meter never passes its limit, so a job can't slip past one.
+pub spec fn Memory.has_obeyed(self, before: Memory, was_stopped: Bool) -> Bool {
+  if was_stopped {
+    before.stop_at() == @meter.writes and @stop_at() is none
+  } else {
+    @stop_at() == before.stop_at()
+  }
+}
 
 // Lets this many more writes through, and stops the one after them. With none, it stops nothing.
 pub fn Memory.stop_after(edit self, writes: Size?) {
@@ -180,7 +191,7 @@ pub fn Memory.commit(edit self, intent: Intent) fails Stopped {
     or (fails and @settled_words() == (old self).settled_words())
   claim @has_same_contents(old self)
   claim if succeeds { not @needs_repair() }
-  claim if not (old self).will_stop() { succeeds and not @will_stop() }
+  claim @has_obeyed(old self, was_stopped: fails)
 
   // One write can't be interrupted, so it needs no record.
   if intent.size == 1 {
@@ -205,7 +216,7 @@ pub inline fn Memory.repair(edit self) fails Stopped {
   claim @settled_words() == (old self).settled_words() and @has_same_contents(old self)
   claim @meter.writes - old @meter.writes <= 17
   claim if succeeds { not @needs_repair() }
-  claim if not (old self).will_stop() { succeeds and not @will_stop() }
+  claim @has_obeyed(old self, was_stopped: fails)
 
   if @needs_repair() { @replay() }
 }
@@ -215,7 +226,7 @@ fn Memory.replay(edit self) fails Stopped {
   claim @settled_words() == (old self).settled_words() and @has_same_contents(old self)
   claim @meter.writes - old @meter.writes <= 17
   claim if succeeds { not @needs_repair() }
-  claim if not (old self).will_stop() { succeeds and not @will_stop() }
+  claim @has_obeyed(old self, was_stopped: fails)
 
   count = Int(load(@bookkeeping(), count_address))
   allowed = @meter.allow(count)

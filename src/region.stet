@@ -17,10 +17,10 @@ part lists, runs, seats, frames, ownership, sweep, audit, proofs/bytes
 pub type Region { pub readonly memory: Memory, pub readonly layout: Layout }
   claim @memory.word_count == @layout.records_end
   claim @layout.pages_offset + @layout.pages * @layout.page_size <= @memory.bytes.size
-  // An operation is stopped only if the simulator asks, and otherwise leaves nothing to repair.
+  // An operation is stopped only where the simulator asks, and otherwise leaves nothing to repair.
   claim every method except [stop_after, contents] {
     (if succeeds { not @memory.needs_repair() })
-      and if not (old @memory).will_stop() { not fails Stopped(_) and not @memory.will_stop() }
+      and @memory.has_obeyed(old @memory, was_stopped: fails Stopped(_))
   }
 
 // What each operation needs of the region.

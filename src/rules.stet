@@ -48,7 +48,7 @@ spec fn Heap.is_as(self, before: Heap) -> Bool { @region.view() == before.region
 spec fn Heap.entry(self, frame: Frame) -> Entry { @region.entry(frame) }
 
 // Whether the simulator has been asked to kill a client at some later write.
-spec fn Heap.will_kill(self) -> Bool { @region.memory.will_stop() }
+spec fn Heap.will_kill(self) -> Bool { @region.memory.stop_at() is not none }
 
 // Whether sweeping these seats from here gives each frame what sweeping them from `before` would.
 spec fn Heap.is_partly_swept(self, before: Heap, gone: [Bool]) -> Bool {
@@ -112,6 +112,7 @@ internal fn overwrite(edit heap: Heap, client: Client, frame: Frame, bytes: [u8]
 
   claim never panics except [counter_is_full]
   claim heap.is_as(old heap)
+  claim heap.region.memory.has_obeyed((old heap).region.memory, was_stopped: fails :killed)
   claim if (old heap).holds(client, frame) and (old heap).entry(frame).is_only_for(client.seat) {
     succeeds or fails :killed
   }
