@@ -132,9 +132,9 @@ pub fn Heap.leave(edit self, client: Client) fails Problem {
   spec gone_seats = range_list(0, old @processes.size).map(seat => seat == client.seat)
 
   claim never panics except [counter_is_full]
-  claim not @is_alive(client) and @spares_all_but(old self, client)
+  claim @ends_only(old self, client, is_ended: true)
   claim @is_partly_swept(old self, gone_seats) and if succeeds { @is_swept(old self, gone_seats) }
-  claim if (old self).is_alive(client) { succeeds or fails :killed }
+  claim (old self).is_alive(client) == (succeeds or fails :killed)
 
   @repair(client)
   @kill(client)
@@ -147,6 +147,7 @@ pub fn Heap.allocate(edit self, client: Client, size: Size) -> Frame fails Probl
   spec before = (old self).region.view()
 
   claim never panics except [counter_is_full]
+  claim @ends_only(old self, client, is_ended: fails :killed)
   claim @is_as(old self) or any run in 0..before.layout.records_end {
     region.has_allocated(before, @region.view(), run, client.seat, size)
   }
@@ -171,6 +172,7 @@ pub fn Heap.hold(edit self, client: Client, frame: Frame) fails Problem {
   spec is_allowed = (old self).is_alive(client) and (old self).region.has(frame)
 
   claim never panics except [counter_is_full]
+  claim @ends_only(old self, client, is_ended: fails :killed)
   claim (is_allowed and @has_set(old self, frame, entry.with_reader(client.seat, true)))
     or (fails and @is_as(old self))
   claim if is_allowed { succeeds or fails :killed }
@@ -186,6 +188,7 @@ pub fn Heap.release(edit self, client: Client, frame: Frame) fails Problem {
   spec is_allowed = (old self).holds(client, frame)
 
   claim never panics except [counter_is_full]
+  claim @ends_only(old self, client, is_ended: fails :killed)
   claim (is_allowed and @has_set(old self, frame, entry.released_by(client.seat)))
     or (fails and @is_as(old self))
   claim if is_allowed { succeeds or fails :killed }
@@ -208,6 +211,7 @@ pub fn Heap.offer(edit self, client: Client, frame: Frame, to: Client) fails Pro
     (old self).has(client, frame, :owner) and entry.recipient == nobody and (old self).is_alive(to)
 
   claim never panics except [counter_is_full]
+  claim @ends_only(old self, client, is_ended: fails :killed)
   claim (is_allowed and @has_set(old self, frame, Entry { ..entry, recipient: to.seat }))
     or (fails and @is_as(old self))
   claim if is_allowed { succeeds or fails :killed }
@@ -220,6 +224,7 @@ pub fn Heap.offer(edit self, client: Client, frame: Frame, to: Client) fails Pro
 // Takes over the oldest frame in the client's inbox, if there is one.
 pub fn Heap.accept(edit self, client: Client) -> Frame? fails Problem {
   claim never panics except [counter_is_full]
+  claim @ends_only(old self, client, is_ended: fails :killed)
 
   // Wherever it's stopped, a frame is still its sender's and on offer, or is the client's alone.
   claim @is_as(old self) or any run in 0..@region.layout.records_end {
@@ -238,7 +243,7 @@ pub fn Heap.accept(edit self, client: Client) -> Frame? fails Problem {
     @is_as(old self) and every frame: Frame { not @has(client, frame, :recipient) }
   }
 
-  claim if (old self).is_alive(client) { succeeds or fails :killed }
+  claim (old self).is_alive(client) == (succeeds or fails :killed)
 
   // The only way to lose a frame to another client is to have offered it. Its readers keep it.
   claim every other: Client, kept: Frame, role: Role {
@@ -256,6 +261,7 @@ pub fn Heap.withdraw(edit self, client: Client, frame: Frame) fails Problem {
   spec is_allowed = (old self).has(client, frame, :owner) and entry.recipient != nobody
 
   claim never panics except [counter_is_full]
+  claim @ends_only(old self, client, is_ended: fails :killed)
   claim (is_allowed and @has_set(old self, frame, Entry { ..entry, recipient: nobody }))
     or (fails and @is_as(old self))
   claim if is_allowed { succeeds or fails :killed }
@@ -293,13 +299,14 @@ pub fn Heap.write(edit self, client: Client, frame: Frame) -> edit [u8] fails Pr
 // max_repair_writes writes. The client's other calls do this for themselves.
 pub fn Heap.repair(edit self, client: Client) fails Problem {
   claim never panics except [counter_is_full]
+  claim @ends_only(old self, client, is_ended: fails :killed)
   claim @writes() - (old self).writes() <= 17
   claim @region.view() == (old self).region.view() and @region.follows(old @region)
   claim if succeeds {
     @is_alive(client) and not @needs_repair() and @processes == old @processes
   }
 
-  claim if (old self).is_alive(client) { succeeds or fails :killed }
+  claim (old self).is_alive(client) == (succeeds or fails :killed)
 
   if not @is_alive(client) { fail Problem.client_gone }
   @region.repair() catch Stopped(_) { @die(client) }
@@ -311,9 +318,10 @@ pub fn Heap.sweep(edit self, client: Client) -> Swept fails Problem {
   spec dead = (old @processes).map(process => not process.is_alive)
 
   claim never panics except [counter_is_full]
+  claim @ends_only(old self, client, is_ended: fails :killed)
   claim @is_partly_swept(old self, dead) and if succeeds { @is_swept(old self, dead) }
   claim if succeeds { @has_only_the_living() }
-  claim if (old self).is_alive(client) { succeeds or fails :killed }
+  claim (old self).is_alive(client) == (succeeds or fails :killed)
 
   @repair(client)
   @sweep_the_dead() catch Stopped(_) { @die(client) }
@@ -383,8 +391,7 @@ pub fn Heap.audit(self) -> Ledger {
 
 // Kills a client between two of its calls. It does nothing to one that's already gone.
 pub fn Heap.kill(edit self, client: Client) {
-  claim not @is_alive(client) and @spares_all_but(old self, client)
-  claim identical(@region, old @region)
+  claim @ends_only(old self, client, is_ended: true) and identical(@region, old @region)
 
   if @is_alive(client) { @processes[client.seat].is_alive = false }
 }

@@ -63,6 +63,20 @@ test "a killed client can do nothing more" {
   expect heap.read(camera, frame) fails :client_gone
 }
 
+test "a killed client doesn't even repair what it left half done" {
+  var heap = small_heap()
+  camera = heap.join()
+  frame = heap.allocate(camera, 1)
+  heap.kill_after(8)
+  expect heap.offer(camera, frame, to: camera) fails :killed
+  writes = heap.writes()
+  expect heap.repair(camera) fails :client_gone
+  expect heap.write(camera, frame) fails :client_gone
+  expect heap.sweep(camera) fails :client_gone
+  expect heap.leave(camera) fails :client_gone
+  expect heap.needs_repair() and heap.writes() == writes
+}
+
 test "the next client finishes an allocation that was stopped halfway" {
   var heap = small_heap()
   camera = heap.join()

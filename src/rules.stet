@@ -31,10 +31,11 @@ pub spec fn Heap.keeps_all(self, before: Heap) -> Bool {
   every client: Client, frame: Frame, role: Role { @keeps(before, client, frame, role) }
 }
 
-// Whether no client has died but this one.
-spec fn Heap.spares_all_but(self, before: Heap, client: Client) -> Bool {
-  every other: Client {
-    @is_alive(other) == before.is_alive(other) or other == client
+// Whether a call has ended its own client just when it should, and no other. A client that was
+// already gone has changed nothing at all.
+spec fn Heap.ends_only(self, before: Heap, client: Client, is_ended: Bool) -> Bool {
+  (before.is_alive(client) or identical(self, before)) and every other: Client {
+    @is_alive(other) == (before.is_alive(other) and not (is_ended and other == client))
   }
 }
 
@@ -111,7 +112,7 @@ internal fn overwrite(edit heap: Heap, client: Client, frame: Frame, bytes: [u8]
   proved require bytes.size == heap.bytes_of(frame).size
 
   claim never panics except [counter_is_full]
-  claim heap.is_as(old heap)
+  claim heap.is_as(old heap) and heap.ends_only(old heap, client, is_ended: fails :killed)
   claim heap.region.memory.has_obeyed((old heap).region.memory, was_stopped: fails :killed)
   claim if (old heap).holds(client, frame) and (old heap).entry(frame).is_only_for(client.seat) {
     succeeds or fails :killed
