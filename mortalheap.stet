@@ -6,7 +6,7 @@
 
 pub module
 
-import ./src/entry { Entry, entry_at, nothing_is_left_to_sweep }
+import ./src/entry { Entry, entry_at, is_in, nothing_is_left_to_sweep, sweeping_more }
 import ./src/journal { Stopped, counter_is_full, max_intent_writes }
 import ./src/layout { Layout, Seat }
 import ./src/problem
@@ -92,6 +92,9 @@ pub fn Heap.join(edit self) -> Client fails Problem {
     if (old self).is_alive(client) { @is_alive(client) }
   }
 
+  // It changes no frame, except as a sweep would.
+  claim @is_partly_swept(old self, (old self).dead_seats())
+
   // A newcomer is never given what an earlier client left in its seat.
   claim if succeeds {
     every frame: Frame, role: Role { not @has(result, frame, role) }
@@ -116,7 +119,7 @@ fn Heap.take_seat(edit self) -> Seat {
   claim @region.memory.has_obeyed((old @region).memory, was_stopped: fails Stopped(_))
 
   claim @processes == old @processes and @joined == old @joined and @keeps_all(old self)
-  claim @region.follows(old @region)
+  claim @region.follows(old @region) and @is_partly_swept(old self, @dead_seats())
   claim if succeeds {
     @region.view().is_seated(result) and not @processes[result].is_alive
   }
@@ -315,7 +318,7 @@ pub fn Heap.repair(edit self, client: Client) fails Problem {
 // Lets go of everything that dead clients hold, as if they had left, and vacates their seats. That
 // frees the frames that no living client holds or has been offered.
 pub fn Heap.sweep(edit self, client: Client) -> Swept fails Problem {
-  spec dead = (old @processes).map(process => not process.is_alive)
+  spec dead = (old self).dead_seats()
 
   claim never panics except [counter_is_full]
   claim @ends_only(old self, client, is_ended: fails :killed)

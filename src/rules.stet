@@ -51,6 +51,9 @@ spec fn Heap.entry(self, frame: Frame) -> Entry { @region.entry(frame) }
 // Whether the simulator has been asked to kill a client at some later write.
 spec fn Heap.will_kill(self) -> Bool { @region.memory.stop_at() is not none }
 
+// Says of each seat whether it has no living client.
+spec fn Heap.dead_seats(self) -> [Bool] { @processes.map(process => not process.is_alive) }
+
 // Whether sweeping these seats from here gives each frame what sweeping them from `before` would.
 spec fn Heap.is_partly_swept(self, before: Heap, gone: [Bool]) -> Bool {
   @region.layout == before.region.layout
@@ -104,6 +107,46 @@ pub proof fn a_frame_has_one_owner(heap: Heap, frame: Frame) {
   prove if heap.has_only_the_living() {
     heap.has(heap.client_at(heap.entry(frame).owner), frame, :owner)
   }
+}
+
+// A sweep that's stopped has killed its client, and others may die before the next one, which so
+// has more seats to sweep. It leaves each frame as if the first had never started.
+pub proof fn a_later_sweep_finishes_the_job(
+  before: Heap,
+  stopped: Heap,
+  after: Heap,
+  gone: [Bool],
+  later: [Bool],
+) {
+  require stopped.is_partly_swept(before, gone), after.is_swept(stopped, later)
+  require after.region.layout == stopped.region.layout
+  require every seat in 0..gone.size { not gone[seat] or is_in(later, seat) }
+
+  claim after.is_swept(before, later)
+
+  prove every run in 0..before.region.layout.records_end {
+    entry_at(stopped.region.view(), run).swept(later)
+      == entry_at(before.region.view(), run).swept(later)
+  } by {
+    sweeping_more(entry_at(before.region.view(), run), gone, later)
+    sweeping_more(entry_at(stopped.region.view(), run), gone, later)
+  }
+}
+
+// This shows that real calls meet those conditions. Nothing calls it.
+internal fn sweep_twice(edit heap: Heap, first: Client, second: Client) fails Problem {
+  claim if succeeds { heap.is_swept(old heap, heap.dead_seats()) }
+
+  _ = heap.sweep(first) catch _ { Swept {} }
+  spec stopped = heap
+  _ = heap.sweep(second)
+  proof a_later_sweep_finishes_the_job(
+    old heap,
+    stopped,
+    heap,
+    (old heap).dead_seats(),
+    heap.dead_seats(),
+  )
 }
 
 // `write` lends a place, so it can't have claims. These are about it and any bytes that its caller

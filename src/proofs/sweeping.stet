@@ -29,3 +29,14 @@ pub proof fn nothing_is_left_to_sweep(entry: Entry, gone: [Bool]) {
 
   claim entry.swept(gone) == entry
 }
+
+// Sweeping some seats first makes no difference to a sweep of those and more.
+pub proof fn sweeping_more(entry: Entry, gone: [Bool], later: [Bool]) {
+  require every seat in 0..gone.size { not gone[seat] or is_in(later, seat) }
+
+  claim entry.swept(gone).swept(later) == entry.swept(later)
+
+  unfold entry.swept(gone)
+  unfold entry.swept(later)
+  unfold entry.swept(gone).swept(later)
+}
