@@ -53,6 +53,9 @@ pub unique type Heap { region: Region, processes: List<Process>, joined: Int = 0
   claim every seat, process in @processes {
     if process.is_alive { @region.view().is_seated(seat) }
   }
+  claim every process in @processes { process.id <= @joined }
+  // The name of a dead client or a freed frame never comes to stand for another.
+  claim every pub method except [write] { @revives_nothing(old self) }
   // Only `write` changes a byte of the pages. Its claims are on `overwrite`, in src/rules.stet.
   claim every pub method except [write] { @region.memory.has_same_contents((old @region).memory) }
   // A living client keeps its frames. The calls that are meant to take one away say how much they
@@ -87,7 +90,7 @@ pub fn Heap.new(size: Size, page_size: PageSize = 4096, max_clients: ClientCount
 // Starts a new client. If every seat is taken it sweeps first, since there may be nobody left to.
 pub fn Heap.join(edit self) -> Client fails Problem {
   claim never panics except [counter_is_full]
-  claim if succeeds { @is_alive(result) and not (old self).is_alive(result) }
+  claim if succeeds { @is_alive(result) and result.id > old @joined }
   claim every client: Client {
     if (old self).is_alive(client) { @is_alive(client) }
   }
@@ -420,5 +423,7 @@ pub fn Heap.writes(self) -> Int { @region.memory.writes() }
 
 // Copies the heap and its processes, so that several futures can be tried from one state.
 pub fn Heap.snapshot(self) -> Heap {
+  claim identical(result, self)
+
   Heap { region: @region, processes: @processes, joined: @joined }
 }

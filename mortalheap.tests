@@ -217,6 +217,19 @@ test "a sender keeps a frame whose recipient dies, and the seat's next client do
   expect heap.is_alive(newcomer)
 }
 
+test "a client's id is never used again, even in a snapshot" {
+  var heap = small_heap(), seen = Set<Client>()
+  for _ in 0..3000 {
+    client = heap.join()
+    expect not seen.has(client)
+    seen.add(client)
+    heap.leave(client)
+  }
+
+  var twin = heap.snapshot()
+  expect not seen.has(twin.join())
+}
+
 test "a newcomer can join after every client has died" {
   var heap = small_heap()
   for _ in 0..4 {

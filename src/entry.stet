@@ -98,10 +98,11 @@ pub spec fn without_gone(readers: [Bool], gone: [Bool], end: Int) -> [Bool] {
   range_list(0, readers.size).map(seat => readers[seat] and not (seat < end and is_in(gone, seat)))
 }
 
-// Whether a sweep may have been stopped here. It has taken nothing from the seats that remain, and
-// starting it again will give what it would have.
+// Whether a sweep may have been stopped here. It has made no frame, it has taken nothing from the
+// seats that remain, and starting it again will give what it would have.
 pub spec fn Entry.is_partly_swept(self, before: Entry, gone: [Bool]) -> Bool {
   @generation == before.generation
+    and (@owner == nobody or before.owner != nobody)
     and @swept(gone) == before.swept(gone)
     and every seat in 0..gone.size { gone[seat] or @keeps(before, seat) }
 }

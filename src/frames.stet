@@ -17,6 +17,11 @@ pub spec fn Region.has(self, frame: Frame) -> Bool {
   @view().is_frame(@run_for(frame)) and @entry(frame).generation == frame.generation
 }
 
+// Whether this frame was made, and has since been freed.
+pub spec fn Region.has_freed(self, frame: Frame) -> Bool {
+  frame.generation <= @entry(frame).generation and not @has(frame)
+}
+
 // Where a frame's bytes start and end in the region.
 pub spec fn Region.start_of(self, frame: Frame) -> Int {
   @layout.pages_offset + frame.page * @layout.page_size

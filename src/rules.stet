@@ -31,6 +31,23 @@ pub spec fn Heap.keeps_all(self, before: Heap) -> Bool {
   every client: Client, frame: Frame, role: Role { @keeps(before, client, frame, role) }
 }
 
+// Whether this client has joined, and has since died or left.
+spec fn Heap.has_ended(self, client: Client) -> Bool {
+  client.id <= @joined and not @is_alive(client)
+}
+
+// Whether each client or frame that was gone still is, and each other is still here or is gone.
+spec fn Heap.revives_nothing(self, before: Heap) -> Bool {
+  every client: Client {
+    (not before.has_ended(client) or @has_ended(client))
+      and (not before.is_alive(client) or @is_alive(client) or @has_ended(client))
+  }
+    and every frame: Frame {
+      (not before.region.has_freed(frame) or @region.has_freed(frame))
+        and (not before.region.has(frame) or @region.has(frame) or @region.has_freed(frame))
+    }
+}
+
 // Whether a call has ended its own client just when it should, and no other. A client that was
 // already gone has changed nothing at all.
 spec fn Heap.ends_only(self, before: Heap, client: Client, is_ended: Bool) -> Bool {
@@ -155,6 +172,7 @@ internal fn overwrite(edit heap: Heap, client: Client, frame: Frame, bytes: [u8]
   proved require bytes.size == heap.bytes_of(frame).size
 
   claim never panics except [counter_is_full]
+  claim heap.revives_nothing(old heap)
   claim heap.is_as(old heap) and heap.ends_only(old heap, client, is_ended: fails :killed)
   claim heap.region.memory.has_obeyed((old heap).region.memory, was_stopped: fails :killed)
   claim if (old heap).holds(client, frame) and (old heap).entry(frame).is_only_for(client.seat) {
