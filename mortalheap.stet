@@ -79,7 +79,21 @@ pub unique type Heap { region: Region, processes: List<Process>, joined: Int = 0
 // Makes a heap in a region of `size` bytes, which includes its bookkeeping.
 pub fn Heap.new(size: Size, page_size: PageSize = 4096, max_clients: ClientCount = 64) -> Heap
     fails SizeProblem {
-  claim if succeeds { result.region.memory.bytes.size == size }
+  claim never panics except [counter_is_full]
+
+  // A fair size is accepted. These bounds leave some slack, and the exact ones are tested.
+  claim if 2 * page_size + 13 * max_clients + 4096 <= size { never fails :too_small }
+  claim if size / page_size <= 1 << 20 { never fails :too_many_pages }
+  claim if succeeds {
+    result.region.memory.bytes.size == size
+      and result.region.layout.page_size == page_size
+      and result.processes.size == max_clients
+  }
+
+  // All of its pages are free, and the region has no room for another.
+  claim if succeeds {
+    has_room(result.region.view(), result.region.layout.pages) and result.region.layout.fills(size)
+  }
 
   Heap {
     region: Region.new(size, Layout.new(size, page_size, max_clients)),

@@ -48,6 +48,14 @@ test "a frame may be empty or fill the heap, but no more" {
   expect heap.read(camera, empty).is_empty()
 }
 
+test "a new heap has pages of the size that was asked for" {
+  page_size = each(1, 64, 4096, 1 << 16)
+  var heap = Heap.new(1 << 18, page_size)
+  free = heap.audit().free
+  _ = heap.allocate(heap.join(), 1)
+  expect heap.audit().free == free - page_size
+}
+
 test "a heap seats only max_clients" {
   var heap = small_heap()
   for _ in 0..4 { _ = heap.join() }

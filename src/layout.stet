@@ -76,7 +76,9 @@ pub type Layout {
 // Fits as many pages as it can into a region of this many bytes.
 pub fn Layout.new(size: Size, page_size: PageSize, seats: ClientCount) -> Layout fails SizeProblem {
   claim if succeeds { result.page_size == page_size and result.seats == seats }
-  claim if succeeds { result.pages_offset + result.pages * page_size <= size }
+  claim if succeeds {
+    result.pages_offset + result.pages * page_size <= size and result.fills(size)
+  }
 
   reader_words = seats.ceil_div(32)
   words_per_record = Field.readers.offset + reader_words
@@ -137,6 +139,11 @@ pub proof fn higher_class_is_longer(pages: Size, other: Size) {
 }
 
 // The definitions from here on are only for claims.
+
+// Whether a region of this size has no room for one more page, with its record.
+pub spec fn Layout.fills(self, size: Int) -> Bool {
+  (@records_end + @words_per_record) * 4 + (@pages + 1) * @page_size > size - size % @page_size
+}
 
 pub spec fn Layout.is_record(self, address: Int) -> Bool {
   opaque

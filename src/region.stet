@@ -51,6 +51,7 @@ pub fn Region.new(size: Size, take layout: Layout) -> Region {
   proved require layout.pages_offset + layout.pages * layout.page_size <= size
 
   claim result.is_ready() and result.layout == layout and result.memory.bytes.size == size
+  claim has_room(result.view(), layout.pages)
 
   var region = Region { memory: Memory.new(size, layout.records_end), layout }
   var intent = region.memory.new_intent()

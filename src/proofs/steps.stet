@@ -251,7 +251,7 @@ pub proof fn starting(view: View) {
   spec layout = view.layout
   spec after = view.added(layout.first_record, layout.pages)
 
-  claim is_sound(after)
+  claim is_sound(after) and has_room(after, layout.pages)
 
   first_is_a_record(layout)
   homes = range_list(0, layout.records_end).map(node => if layout.is_head(node) { node } else { 0 })
@@ -263,6 +263,8 @@ pub proof fn starting(view: View) {
   prove runs_of(after).are_tiles(starts) by { unfold runs_of(after).are_tiles(starts) }
   starts_are_unique(runs_of(after), starts)
   arranging(after, starts, homes.with_item_at(layout.first_record, layout.class_head(class)))
+  prove is_free_run(after, layout.first_record)
+  unfold has_room(after, layout.pages)
 }
 
 // The members of a class's list are the free runs of that class.
