@@ -384,11 +384,30 @@ fn Heap.die(edit self, client: Client) -> never {
 
 // No client makes the calls from here on, and they write nothing to the region.
 
-pub fn Heap.status(self, frame: Frame) -> Status fails Problem { @status_of(@region.record(frame)) }
+pub fn Heap.status(self, frame: Frame) -> Status fails Problem {
+  claim never panics
+  claim succeeds == @region.has(frame)
+  claim if succeeds { result.frame == frame and @agrees_with(result) }
 
-pub fn Heap.frames(self) -> List<Status> { @region.records().map(record => @status_of(record)) }
+  @status_of(@region.record(frame))
+}
+
+pub fn Heap.frames(self) -> List<Status> {
+  claim never panics
+  claim every status in result { @agrees_with(status) }
+
+  // Each frame is listed once, in the order of their pages.
+  claim region.are_all_frames(@region, result.map(status => status.frame))
+
+  @region.records().map(record => @status_of(record))
+}
 
 fn Heap.status_of(self, record: Record) -> Status {
+  proved require @region.agrees_with(record)
+
+  claim never panics
+  claim result.frame == record.frame and @agrees_with(result)
+
   Status {
     frame: record.frame,
     size: record.size,

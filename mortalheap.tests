@@ -120,6 +120,7 @@ test "readers inherit a frame in the order of their seats, however each owner go
   clients = List.filled_by(70, _ => heap.join())
   frame = heap.allocate(clients[5], 1)
   for seat in [33, 2, 69, 31, 64, 7, 32] { heap.hold(clients[seat], frame) }
+  expect heap.status(frame).readers == [2, 7, 31, 32, 33, 64, 69].map(seat => clients[seat])
   way = each("release", "leave", "die")
   for heir in [2, 7, 31, 32, 33, 64, 69] {
     owner = heap.status(frame).owner

@@ -4,8 +4,26 @@ part of region
 // What the region records about a frame.
 pub data Record { frame: Frame, size: Size, owner: Seat, recipient: Seat?, readers: List<Seat> }
 
+pub spec fn Region.agrees_with(self, record: Record) -> Bool {
+  entry = @entry(record.frame)
+  @has(record.frame)
+    and record.size == @end_of(record.frame) - @start_of(record.frame)
+    and record.owner == entry.owner
+    and (record.recipient else nobody) == entry.recipient
+    and every seat: Seat { record.readers.has(seat) == entry.has_reader(seat) }
+}
+
+pub spec fn are_all_frames(region: Region, frames: [Frame]) -> Bool {
+  every at in 1..frames.size { frames[at - 1].page < frames[at].page }
+    and every frame: Frame { frames.has(frame) == region.has(frame) }
+}
+
 pub fn Region.record(self, frame: Frame) -> Record {
   proved require is_sound(@view())
+
+  claim never panics
+  claim succeeds == @has(frame)
+  claim if succeeds { result.frame == frame and @agrees_with(result) }
 
   @record_at(@run_of(frame))
 }
@@ -14,11 +32,21 @@ pub fn Region.record(self, frame: Frame) -> Record {
 pub fn Region.records(self) -> List<Record> {
   proved require is_sound(@view())
 
+  claim never panics
+  claim every record in result { @agrees_with(record) }
+  claim are_all_frames(self, result.map(record => record.frame))
+
   proof soundness.the_first_run(@view())
 
   var records = List<Record>(), run = @frame_from(@layout.first_record)
   while run < @layout.records_end {
     invariant run == @layout.records_end or @view().is_frame(run)
+    invariant records.size <= run
+    invariant every record in records { @agrees_with(record) and @run_for(record.frame) < run }
+    invariant every at in 1..records.size { records[at - 1].frame.page < records[at].frame.page }
+    invariant every frame: Frame {
+      if @has(frame) and @run_for(frame) < run { records.any(record => record.frame == frame) }
+    }
 
     proof soundness.a_run(@view(), run)
     records.push(@record_at(run))
@@ -30,6 +58,9 @@ pub fn Region.records(self) -> List<Record> {
 
 fn Region.record_at(self, run: Address) -> Record {
   proved require is_sound(@view()), @layout.is_record(run), @view().is_frame(run)
+
+  claim never panics
+  claim @run_for(result.frame) == run and @agrees_with(result)
 
   Record {
     frame: @frame_at(run),
@@ -45,12 +76,20 @@ fn Region.readers(self, run: Address) -> List<Seat> {
 
   claim never panics
   claim every seat in result { @view().readers[run].get(seat) == true }
+  claim every seat, is_reader in @view().readers[run] {
+    not is_reader or result.any(each => each == seat)
+  }
+
   claim @view().is_frame(run) or result.is_empty()
 
+  proof views.reading_readers(@layout, @memory.settled_words(), run, 0)
   var readers = List<Seat>()
   for index in 0..@layout.reader_words {
     invariant every seat in readers { @view().readers[run].get(seat) == true }
     invariant readers.size <= index * 32
+    invariant every seat in 0..index * 32 {
+      if @view().readers[run].get(seat) == true { readers.any(each => each == seat) }
+    }
 
     var bits = @memory.word(run + Field.readers.offset + index)
     proof views.reading_readers(@layout, @memory.settled_words(), run, index)
@@ -59,6 +98,13 @@ fn Region.readers(self, run: Address) -> List<Seat> {
       invariant readers.size <= index * 32 + bits.trailing_zeros()
       invariant every bit in 0..32 {
         if has_bit32(bits, bit) { @view().readers[run][index * 32 + bit] }
+      }
+
+      invariant every seat in 0..index * 32 + 32 {
+        if @view().readers[run].get(seat) == true {
+          readers.any(each => each == seat)
+            or (seat >= index * 32 and has_bit32(bits, seat - index * 32))
+        }
       }
 
       proof views.clearing_the_lowest_bit(bits, 0)

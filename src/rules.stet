@@ -20,6 +20,20 @@ pub spec fn Heap.holds(self, client: Client, frame: Frame) -> Bool {
 
 pub spec fn Heap.bytes_of(self, frame: Frame) -> [u8] { @region.bytes_of(frame) }
 
+// Whether this is a frame, with its true size, and with just the clients that have a part in it.
+// They may be dead, but each is the last to have taken its seat.
+spec fn Heap.agrees_with(self, status: Status) -> Bool {
+  entry = @entry(status.frame)
+  @region.has(status.frame)
+    and status.size == @region.end_of(status.frame) - @region.start_of(status.frame)
+    and every client: Client {
+      is_last = @processes.get(client.seat) is some(process) and process.id == client.id
+      (status.owner == client) == (is_last and entry.owner == client.seat)
+        and (status.recipient == client) == (is_last and entry.recipient == client.seat)
+        and status.readers.has(client) == (is_last and entry.has_reader(client.seat))
+    }
+}
+
 // Whether a client that had this part in a frame, and is still alive, has it still. The frame has
 // to be in the same place, with the same bytes.
 pub spec fn Heap.keeps(self, before: Heap, client: Client, frame: Frame, role: Role) -> Bool {
