@@ -80,6 +80,7 @@ pub unique type Heap { region: Region, processes: List<Process>, joined: Int = 0
 pub fn Heap.new(size: Size, page_size: PageSize = 4096, max_clients: ClientCount = 64) -> Heap
     fails SizeProblem {
   claim never panics except [counter_is_full]
+  claim terminates
 
   // A fair size is accepted. These bounds leave some slack, and the exact ones are tested.
   claim if 2 * page_size + 13 * max_clients + 4096 <= size { never fails :too_small }
@@ -104,6 +105,7 @@ pub fn Heap.new(size: Size, page_size: PageSize = 4096, max_clients: ClientCount
 // Starts a new client. If every seat is taken it sweeps first, since there may be nobody left to.
 pub fn Heap.join(edit self) -> Client fails Problem {
   claim never panics except [counter_is_full]
+  claim terminates
   claim if succeeds { @is_alive(result) and result.id > old @joined }
   claim every client: Client {
     if (old self).is_alive(client) { @is_alive(client) }
@@ -152,6 +154,7 @@ pub fn Heap.leave(edit self, client: Client) fails Problem {
   spec gone_seats = range_list(0, old @processes.size).map(seat => seat == client.seat)
 
   claim never panics except [counter_is_full]
+  claim terminates
   claim @ends_only(old self, client, is_ended: true)
   claim @is_partly_swept(old self, gone_seats) and if succeeds { @is_swept(old self, gone_seats) }
   claim (old self).is_alive(client) == (succeeds or fails :killed)
@@ -167,6 +170,7 @@ pub fn Heap.allocate(edit self, client: Client, size: Size) -> Frame fails Probl
   spec before = (old self).region.view()
 
   claim never panics except [counter_is_full]
+  claim terminates
   claim @ends_only(old self, client, is_ended: fails :killed)
   claim @is_as(old self) or any run in 0..before.layout.records_end {
     region.has_allocated(before, @region.view(), run, client.seat, size)
@@ -192,6 +196,7 @@ pub fn Heap.hold(edit self, client: Client, frame: Frame) fails Problem {
   spec is_allowed = (old self).is_alive(client) and (old self).region.has(frame)
 
   claim never panics except [counter_is_full]
+  claim terminates
   claim @ends_only(old self, client, is_ended: fails :killed)
   claim (is_allowed and @has_set(old self, frame, entry.with_reader(client.seat, true)))
     or (fails and @is_as(old self))
@@ -208,6 +213,7 @@ pub fn Heap.release(edit self, client: Client, frame: Frame) fails Problem {
   spec is_allowed = (old self).holds(client, frame)
 
   claim never panics except [counter_is_full]
+  claim terminates
   claim @ends_only(old self, client, is_ended: fails :killed)
   claim (is_allowed and @has_set(old self, frame, entry.released_by(client.seat)))
     or (fails and @is_as(old self))
@@ -231,6 +237,7 @@ pub fn Heap.offer(edit self, client: Client, frame: Frame, to: Client) fails Pro
     (old self).has(client, frame, :owner) and entry.recipient == nobody and (old self).is_alive(to)
 
   claim never panics except [counter_is_full]
+  claim terminates
   claim @ends_only(old self, client, is_ended: fails :killed)
   claim (is_allowed and @has_set(old self, frame, Entry { ..entry, recipient: to.seat }))
     or (fails and @is_as(old self))
@@ -244,6 +251,7 @@ pub fn Heap.offer(edit self, client: Client, frame: Frame, to: Client) fails Pro
 // Takes over the oldest frame in the client's inbox, if there is one.
 pub fn Heap.accept(edit self, client: Client) -> Frame? fails Problem {
   claim never panics except [counter_is_full]
+  claim terminates
   claim @ends_only(old self, client, is_ended: fails :killed)
 
   // Wherever it's stopped, a frame is still its sender's and on offer, or is the client's alone.
@@ -281,6 +289,7 @@ pub fn Heap.withdraw(edit self, client: Client, frame: Frame) fails Problem {
   spec is_allowed = (old self).has(client, frame, :owner) and entry.recipient != nobody
 
   claim never panics except [counter_is_full]
+  claim terminates
   claim @ends_only(old self, client, is_ended: fails :killed)
   claim (is_allowed and @has_set(old self, frame, Entry { ..entry, recipient: nobody }))
     or (fails and @is_as(old self))
@@ -299,6 +308,7 @@ pub fn Heap.withdraw(edit self, client: Client, frame: Frame) fails Problem {
 // Lends a frame's bytes to its owner or one of its readers.
 pub fn Heap.read(self, client: Client, frame: Frame) -> [u8] fails Problem {
   claim never panics
+  claim terminates
   claim succeeds == @holds(client, frame)
   claim if succeeds { result == @bytes_of(frame) }
 
@@ -319,6 +329,7 @@ pub fn Heap.write(edit self, client: Client, frame: Frame) -> edit [u8] fails Pr
 // max_repair_writes writes. The client's other calls do this for themselves.
 pub fn Heap.repair(edit self, client: Client) fails Problem {
   claim never panics except [counter_is_full]
+  claim terminates
   claim @ends_only(old self, client, is_ended: fails :killed)
   claim @writes() - (old self).writes() <= 17
   claim @region.view() == (old self).region.view() and @region.follows(old @region)
@@ -338,6 +349,7 @@ pub fn Heap.sweep(edit self, client: Client) -> Swept fails Problem {
   spec dead = (old self).dead_seats()
 
   claim never panics except [counter_is_full]
+  claim terminates
   claim @ends_only(old self, client, is_ended: fails :killed)
   claim @is_partly_swept(old self, dead) and if succeeds { @is_swept(old self, dead) }
   claim if succeeds { @has_only_the_living() }
@@ -386,6 +398,7 @@ fn Heap.die(edit self, client: Client) -> never {
 
 pub fn Heap.status(self, frame: Frame) -> Status fails Problem {
   claim never panics
+  claim terminates
   claim succeeds == @region.has(frame)
   claim if succeeds { result.frame == frame and @agrees_with(result) }
 
@@ -394,6 +407,7 @@ pub fn Heap.status(self, frame: Frame) -> Status fails Problem {
 
 pub fn Heap.frames(self) -> List<Status> {
   claim never panics
+  claim terminates
   claim every status in result { @agrees_with(status) }
 
   // Each frame is listed once, in the order of their pages.
@@ -422,6 +436,7 @@ fn Heap.client_at(self, seat: Seat) -> Client { Client { seat, id: @processes[se
 // Checks all of the bookkeeping, and says where every byte of the region is.
 pub fn Heap.audit(self) -> Ledger {
   claim never panics
+  claim terminates
   claim result.total() == @region.memory.bytes.size
   claim if @has_only_the_living() { result.abandoned == 0 }
 

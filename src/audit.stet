@@ -40,6 +40,7 @@ pub fn Region.records(self) -> List<Record> {
 
   var records = List<Record>(), run = @frame_from(@layout.first_record)
   while run < @layout.records_end {
+    decreases @layout.records_end - run
     invariant run == @layout.records_end or @view().is_frame(run)
     invariant records.size <= run
     invariant every record in records { @agrees_with(record) and @run_for(record.frame) < run }
@@ -188,6 +189,7 @@ fn Region.count_runs(self, edit unlisted: Set<Address>, is_alive: [Bool]) -> Led
   spec var page = 0
   proof soundness.the_first_run(view)
   while run < @layout.records_end {
+    decreases @layout.records_end - run
     invariant run == @layout.records_end or starts_run(view, run)
     invariant run == @layout.skip(@layout.first_record, page) and 0 <= page <= @layout.pages
     invariant if before is some(neighbor) {
@@ -339,6 +341,7 @@ fn Region.check_list(self, head: Address, edit unlisted: Set<Address>) -> List<A
   var members = List<Address>(), node = head
   proof soundness.arrangement(view)
   loop {
+    decreases unlisted.size
     invariant node == (members.last() else head) and home_of(view, node) == head
     invariant every member in members { is_listed(view, member) and home_of(view, member) == head }
     invariant every member in members {

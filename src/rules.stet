@@ -186,6 +186,7 @@ internal fn overwrite(edit heap: Heap, client: Client, frame: Frame, bytes: [u8]
   proved require bytes.size == heap.bytes_of(frame).size
 
   claim never panics except [counter_is_full]
+  claim terminates
   claim heap.revives_nothing(old heap)
   claim heap.is_as(old heap) and heap.ends_only(old heap, client, is_ended: fails :killed)
   claim heap.region.memory.has_obeyed((old heap).region.memory, was_stopped: fails :killed)

@@ -101,10 +101,16 @@ fn Region.find_free_run(self, pages: Size) -> Address? {
   // The heap is nearly full, so it's worth reading the whole list.
   spec var passed = List<Int>()
   while run != head {
+    decreases @layout.records_end - passed.size
     invariant home_of(view, run) == head and soundness.has_walked_back(view, head, passed, run)
     invariant every node in passed { view.pages[node] < pages }
 
+    // Only one node comes after each, so the walk can't meet any of them twice.
+    invariant passed.all_distinct(node => node) and view.next[run] == (passed.last() else head)
+    invariant every node in passed { view.next[node] != (passed.last() else head) }
+
     proof soundness.a_member(view, run)
+    proof pigeonhole_in_range(passed + [run], node => node, 0, @layout.records_end)
     if @run_pages(run) >= pages { return run }
     spec passed = passed + [run]
     run = @link(run, :previous)

@@ -42,6 +42,7 @@ pub fn Region.sweep(edit self, gone: [Bool]) -> Swept {
   var run = @frame_from(@layout.first_record)
   spec var pages = 0  // Of the frames that have been passed.
   while run < @layout.records_end {
+    decreases @layout.records_end - run
     invariant @is_ready() and @follows(old self) and @view().is_taken == before.is_taken
     invariant is_partly_swept(before, @view(), gone) and is_swept_below(@view(), gone, run)
     invariant run == @layout.records_end or @view().is_frame(run)
