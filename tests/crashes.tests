@@ -16,6 +16,16 @@ fn holdings(heap: Heap, client: Client) -> Map<Frame, List<u8>> {
   held
 }
 
+// The frames that are waiting for each of these clients, in the order that it would accept them.
+fn inboxes(heap: Heap, clients: [Client]) -> List<List<Frame>> {
+  var twin = heap.snapshot()
+  clients.map(client => {
+    var frames = List<Frame>()
+    while twin.accept(client) is some(frame) { frames.push(frame) }
+    frames
+  })
+}
+
 // Has a newcomer sweep, and checks that the dead then hold nothing.
 fn frames_after_sweep(edit heap: Heap) -> List<Status> {
   heap.kill_after(none)
@@ -45,6 +55,7 @@ fn stop_at_every_write(before: Heap, client: Client, call: Call, clients: [Clien
   (undone, done) = (frames_without(before, client), frames_without(after, client))
   bystanders = clients.filter(other => other != client and before.is_alive(other))
   var kept = bystanders.map(bystander => holdings(before, bystander))
+  (waiting_before, waiting_after) = (inboxes(before, bystanders), inboxes(after, bystanders))
 
   // The only way to lose a frame to another client is to have offered it.
   if answer is :got(accepted) {
@@ -63,6 +74,7 @@ fn stop_at_every_write(before: Heap, client: Client, call: Call, clients: [Clien
     if has_happened and not is_series { expect heap.frames() == frames_after }
 
     expect frames_after_sweep(edit heap) == if has_happened { done } else { undone }
+    expect inboxes(heap, bystanders) == if has_happened { waiting_after } else { waiting_before }
     for index, bystander in bystanders {
       for frame, bytes in kept[index] { expect heap.read(bystander, frame) == bytes }
     }

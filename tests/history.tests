@@ -1,5 +1,5 @@
 // Random histories of calls, for the tests in this folder.
-import mortalheap { Client, Frame, Heap, Problem }
+import mortalheap { Client, Frame, Heap, Problem, Swept }
 import random { Rng }
 
 pub const page_size = 16
@@ -18,7 +18,7 @@ pub type Call =
   | sweep
   | leave
 
-pub type Answer = done | got(Frame) | refused(Problem)
+pub type Answer = done | got(Frame) | swept(Swept) | refused(Problem)
 
 // A heap of about 60 pages. Its first seats go to clients that do nothing, so that the active
 // ones have their reader bits in two different words.
@@ -38,7 +38,7 @@ pub fn perform(edit heap: Heap, client: Client, call: Call) -> Answer {
       :offer(frame, to) => heap.offer(client, frame, to)
       :accept => if heap.accept(client) is some(frame) { return :got(frame) }
       :withdraw(frame) => heap.withdraw(client, frame)
-      :sweep => _ = heap.sweep(client)
+      :sweep => return :swept(heap.sweep(client))
       :leave => heap.leave(client)
     }
   } catch problem {

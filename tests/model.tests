@@ -1,5 +1,5 @@
 // Compares the heap with a plain list of frames, which has no pages, links or intent record.
-import mortalheap { Client, Frame, Heap, Problem }
+import mortalheap { Client, Frame, Heap, Problem, Swept }
 import random
 import ./history {
   Answer, Call, Names, active_seats, crowded_heap, page_size, perform, region_size,
@@ -54,7 +54,7 @@ fn Model.perform(edit self, client: Client, call: Call, actual: Answer) -> Answe
       return :got(frame)
     }
     :withdraw(frame) => @end_offer(frame)
-    :sweep => @sweep()
+    :sweep => return :swept(@sweep())
     :leave => {
       @living.swap_remove(client)
       @forget(Set.of([client]))
@@ -112,7 +112,12 @@ fn Model.forget(edit self, clients: Set<Client>) {
   @seats.retain((client, _) => not clients.has(client))
 }
 
-fn Model.sweep(edit self) { @forget(replace(edit @unswept, Set())) }
+fn Model.sweep(edit self) -> Swept {
+  (before, dead) = (@entries, replace(edit @unswept, Set()))
+  @forget(dead)
+  freed = before.keys().filter(frame => not @entries.has(frame))
+  Swept { clients: dead.size, frames: freed.size, bytes: freed.sum(frame => before[frame].size) }
+}
 
 fn Model.expect_same(self, heap: Heap) {
   expect heap.frames().size == @entries.size
@@ -151,7 +156,7 @@ test "the heap agrees with a plain list of frames" (seed: u32) {
       }
 
       newcomer = heap.join()
-      if model.living.size + model.unswept.size == active_seats { model.sweep() }
+      if model.living.size + model.unswept.size == active_seats { _ = model.sweep() }
       expect not names.clients.has(newcomer)
       names.clients.push(newcomer)
       model.join(newcomer)
