@@ -42,7 +42,6 @@ pub fn Region.records(self) -> List<Record> {
   while run < @layout.records_end {
     decreases @layout.records_end - run
     invariant run == @layout.records_end or @view().is_frame(run)
-    invariant records.size <= run
     invariant every record in records { @agrees_with(record) and @run_for(record.frame) < run }
     invariant every at in 1..records.size { records[at - 1].frame.page < records[at].frame.page }
     invariant every frame: Frame {

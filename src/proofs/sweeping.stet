@@ -38,5 +38,4 @@ pub proof fn sweeping_more(entry: Entry, gone: [Bool], later: [Bool]) {
 
   unfold entry.swept(gone)
   unfold entry.swept(later)
-  unfold entry.swept(gone).swept(later)
 }
