@@ -2,6 +2,9 @@
 
 ## Open questions
 SPEC.md is a short brief, so these are decisions that the owner may want to change.
+- **Should a heap refuse another heap's clients and frames?** It can't tell them from its own. With two heaps, `b.release(client_of_a, frame_of_a)` can free a frame that a living client of `b` holds. To refuse that, each heap needs an identity: either a name that the caller gives `Heap.new`, or a random one, for which importers would have to grant `Random`.
+- **Should a dead client hold up a living owner?** Until a sweep, it does. A dead reader makes `write` fail with `:being_read`, and a dead recipient makes `write` and `offer` fail with `:on_offer`. The alternative is for those calls to clear the dead from that one frame.
+- **Should an allocation's time be bounded?** Only its writes are. It searches a list rather than refuse a frame that fits, which is slow among thousands of holes that are slightly too short. The alternative is to refuse, although a run up to an eighth longer than the frame might be free.
 - **Who owns a frame while its handoff is pending?** The sender, until the recipient accepts. If the recipient dies first, the sender keeps the frame. If the sender dies or lets go first, the recipient owns it, and still finds it in its inbox.
 - **Who owns a frame that others are reading when its owner goes?** One of those readers, so a frame is never without an owner.
 - **Who knows that a client is dead?** The simulator, as an operating system would. A killed client writes nothing more, so the region itself can't tell.
@@ -10,10 +13,11 @@ SPEC.md is a short brief, so these are decisions that the owner may want to chan
 ## Rules that must always hold
 1. A frame that a living client holds is never reclaimed, and its bytes are never given to anyone else.
 2. Every frame has exactly one owner, wherever a handoff is interrupted.
-3. An interrupted operation happens completely or not at all.
+3. An interrupted operation happens completely or not at all. A sweep is a series of operations.
 4. Repair takes a fixed small number of writes, however large the heap is.
 5. Repair and sweeping can themselves be interrupted and repeated, with the same outcome.
 6. After a sweep, the dead hold nothing, and every byte of the region is accounted for once.
+7. A dead client writes nothing more, and neither its name nor a freed frame's is ever used again.
 
 ## Other rules
 - An allocation is refused only if no single run of free pages is long enough. Frames are never moved to make room.
@@ -23,5 +27,7 @@ SPEC.md is a short brief, so these are decisions that the owner may want to chan
 - Of several readers, the one in the lowest seat inherits a frame. Until a sweep, the heir can be a client that's dead.
 - A frame whose sender has let go is freed if its recipient dies, unless it has a reader.
 - An offer to a client that's already dead is refused. A client may offer a frame to itself.
+- A recipient that has inherited a frame still owns it after a `release`, until it has accepted it and released it again.
+- `Heap.new` ends the program if the machine has no memory for the region.
 - A sender isn't told when its offer lapses. It still owns the frame, and `status` shows no recipient.
 - A heap seats at most 65,535 clients. Its page size is a power of two up to 2 GiB, and its bookkeeping is at most 16 GiB.

@@ -60,8 +60,10 @@ A call that fails with `:killed` has happened completely or not at all. The exce
 
 The processes are simulated: the region is a list of bytes in one program, and calls take turns.
 
+Give a `Client` or a `Frame` only to the heap that it came from. Another heap may take it for one of its own, and read or free the wrong frame.
+
 ## How it works
-An operation plans at most 16 writes of one word each. It copies them to the intent record, stores their count, makes them, and clears the count. Storing the count is the point of no return, and repair is the last two stages again (src/journal.stet). The allocator keeps free runs of pages in lists by size, and merges a run with its neighbors when it's freed, so no operation needs more writes in a larger heap (src/runs.stet).
+An operation plans at most 16 writes of one word each. It copies them to the intent record, stores their count, makes them, and clears the count. Storing the count is the point of no return, and repair is the last two stages again (src/journal.stet). The allocator keeps free runs of pages in lists by size, and merges a run with its neighbors when it's freed, so no operation needs more writes in a larger heap (src/runs.stet). It may need more reads: when no run of a higher size class is free, an allocation looks through the free runs of its own class. A `sweep` or a `leave` visits every frame.
 
 bench/main.stet measured these on one core of a shared machine:
 
@@ -75,24 +77,27 @@ bench/main.stet measured these on one core of a shared machine:
 These hold for a heap of any size, after any series of calls, and wherever the simulator stops one. The claims are on `Heap` and its calls in mortalheap.stet, and in src/rules.stet.
 - **A living client keeps its frames.** No call takes away a frame that it owns, reads or has been offered, apart from its own `release` and the end of a handoff by `accept` or `withdraw`. Only the owner's `write` changes a frame's bytes, and never while another living client has a part in it.
 - **Frames never share a byte** with each other or with the bookkeeping. `read` and `write` lend exactly the frame's bytes. A newcomer gets nothing that an earlier client left in its seat.
+- **Names aren't used again.** A dead client stays dead, and a freed frame stays freed, whoever takes the seat or the pages.
 - **Every frame has one owner.** The sender still owns a frame after an `offer`. After an `accept`, the frame is either the sender's and still on offer, or the recipient's and no longer on offer. When an owner lets go, its heir is the recipient, or else the reader in the lowest seat.
 - **A call is all or nothing.** `allocate`, `hold`, `release`, `offer`, `accept` and `withdraw` each change one frame as the table above says, or change nothing. Until the repair is made, the heap reads as it will afterward.
 - **A fair call is accepted,** unless the simulator kills its client. An allocation is refused only if no free run is long enough, and `accept` returns none only if nothing is on offer to the client.
 - **Repair takes at most 17 writes,** as the simulator counts them, and stopping and repeating it doesn't change its outcome. No client's call but `read` succeeds with a repair still to be made.
-- **After a sweep, the dead hold nothing.** If a sweep is stopped, sweeping the same clients again leaves each frame as the first sweep would have.
+- **After a sweep, the dead hold nothing.** If a sweep is stopped, the next leaves each frame as if the first had never started, even if more clients have died meanwhile.
 - **Every byte is counted once.** Each page is in exactly one frame or free run, and each free run is in exactly one list. `audit` never finds a flaw, its accounts add up to the region's size, and after a sweep none of it is abandoned.
-- **No client's call panics,** short of overflowing a 64-bit counter. In particular, every plan fits the intent record, and every address is inside the region.
+- **Only the right client dies.** A call is stopped exactly when the count of writes that `kill_after` allowed is used up, and that kills its own client and no other. A dead client's call is refused, and changes nothing.
+- **`status` and `frames` are right.** They give each frame's size, owner, recipient and readers, and `frames` lists every frame once. A `snapshot` is an exact copy.
+- **A new heap is as it was asked for.** It has that size, page size and number of seats, and as many pages as fit, all free.
+- **Every client's call comes to an end, and none panics,** short of overflowing a 64-bit counter. In particular, every plan fits the intent record, and every address is inside the region.
 
-The proofs stop at the simulation. They take it that calls take turns, that a bookkeeping write of up to 8 bytes is never torn, and that a client changes only the bytes that `write` lends it.
+The proofs stop at the simulation. They take it that calls take turns, that a bookkeeping write of up to 8 bytes is never torn, that the machine has memory for the region, and that a client changes only the bytes that `write` lends it.
 
 To follow them, start with src/view.stet, which takes the region's words apart into fields. src/soundness.stet says what a sound heap is, and src/entry.stet what each operation does to a frame. The lemmas are in src/proofs/.
 
 ## What's only tested
-- That each call comes to an end, and how long it takes.
-- That offers are accepted oldest first, which seat a newcomer takes, and that a client's id is never used again.
+- That the simulator counts every write, so that a client can be stopped between any two.
+- That offers are accepted oldest first, which seat a newcomer takes, and that `join` sweeps only if it has to.
 - Which `Problem` a refused call gives, and that it still makes the repair.
-- What `status` and `frames` report, the counts that `sweep` returns, and which of the audit's accounts each byte goes in.
-- That `Heap.new` accepts a fair size, and fits as many pages as it can.
-- That `kill_after` stops the write that it was asked to, and kills only that write's client.
+- The counts that `sweep` returns, and which of the audit's accounts each byte goes in.
+- Just which sizes `Heap.new` refuses. It's proved to accept any that has up to 2^20 pages, and room for two pages, 13 bytes a seat and 4 KiB more.
 
 The tests compare random histories with a plain model, stop the calls, repairs and sweeps of such histories before each of their writes, and run several scripts at once (tests/). test/large_heap.stet uses a heap of 9 GiB.

@@ -82,7 +82,7 @@ pub fn Heap.new(size: Size, page_size: PageSize = 4096, max_clients: ClientCount
   claim never panics except [counter_is_full]
   claim terminates
 
-  // A fair size is accepted. These bounds leave some slack, and the exact ones are tested.
+  // A fair size is accepted. These bounds leave some slack.
   claim if 2 * page_size + 13 * max_clients + 4096 <= size { never fails :too_small }
   claim if size / page_size <= 1 << 20 { never fails :too_many_pages }
   claim if succeeds {
