@@ -3,12 +3,6 @@
 ## Open questions
 SPEC.md is a short brief, so these are decisions that the owner may want to change.
 - **Should a heap refuse another heap's clients and frames?** It can't tell them from its own. With two heaps, `b.release(client_of_a, frame_of_a)` can free a frame that a living client of `b` holds. To refuse that, each heap needs an identity: either a name that the caller gives `Heap.new`, or a random one, for which importers would have to grant `Random`.
-- **Should a dead client hold up a living owner?** Until a sweep, it does. A dead reader makes `write` fail with `:being_read`, and a dead recipient makes `write` and `offer` fail with `:on_offer`. The alternative is for those calls to clear the dead from that one frame.
-- **Should an allocation's time be bounded?** Only its writes are. It searches a list rather than refuse a frame that fits, which is slow among thousands of holes that are slightly too short. The alternative is to refuse, although a run up to an eighth longer than the frame might be free.
-- **Who owns a frame while its handoff is pending?** The sender, until the recipient accepts. If the recipient dies first, the sender keeps the frame. If the sender dies or lets go first, the recipient owns it, and still finds it in its inbox.
-- **Who owns a frame that others are reading when its owner goes?** One of those readers, so a frame is never without an owner.
-- **Who knows that a client is dead?** The simulator, as an operating system would. A killed client writes nothing more, so the region itself can't tell.
-- **Do calls overlap?** No. They take turns, as under a lock that's released when its holder dies, so at most one operation is ever unfinished.
 
 ## Rules that must always hold
 1. A frame that a living client holds is never reclaimed, and its bytes are never given to anyone else.
@@ -20,7 +14,13 @@ SPEC.md is a short brief, so these are decisions that the owner may want to chan
 7. A dead client writes nothing more, and neither its name nor a freed frame's is ever used again.
 
 ## Other rules
+- Calls take turns, as under a lock that's released when its holder dies, so at most one operation is ever unfinished.
+- Only the simulator knows that a client is dead, as an operating system would. The region itself can't tell.
+- A dead client holds up a living owner until a sweep. A dead reader makes `write` fail with `:being_read`, and a dead recipient makes `write` and `offer` fail with `:on_offer`.
+- The sender owns a frame until the recipient accepts it. If the recipient dies first, the sender keeps the frame. If the sender dies or lets go first, the recipient owns it, and still finds it in its inbox.
+- When the owner of a frame that isn't on offer goes, one of its readers owns it, if it has any.
 - An allocation is refused only if no single run of free pages is long enough. Frames are never moved to make room.
+- An allocation's writes are bounded, and its time isn't. It goes on searching rather than refuse a frame that fits, which is slow among thousands of holes that are slightly too short.
 - An empty frame takes one page.
 - Any client that knows a frame's name may hold it. Holds aren't counted, so one release ends them.
 - A newcomer takes the lowest vacant seat. A dead client's seat is vacant once it has been swept.

@@ -49,6 +49,8 @@ demo/main.stet tells a longer story, in which the repair is interrupted too. Bui
 
 A call that fails with `:killed` has happened completely or not at all. The exceptions are `sweep`, `leave` and a `join` that sweeps, which go a step at a time, and which the next sweep completes. src/problem.stet lists the other failures.
 
+If you meet `:being_read` or `:on_offer`, a `sweep` may clear it. A reader or a recipient that has died holds up the frame's owner until it's swept.
+
 | The simulator's call | What it does |
 |-|-|
 | `kill_after(writes)` | Lets that many more writes through, and kills the client that tries the next. `none` cancels it. |

@@ -226,6 +226,25 @@ test "a sender keeps a frame whose recipient dies, and the seat's next client do
   expect heap.is_alive(newcomer)
 }
 
+test "a dead reader or recipient holds up a living owner until a sweep" {
+  var heap = small_heap()
+  camera = heap.join()
+  viewer = heap.join()
+  viewed = heap.allocate(camera, 1)
+  offered = heap.allocate(camera, 1)
+  heap.hold(viewer, viewed)
+  heap.offer(camera, offered, to: viewer)
+  heap.kill(viewer)
+  expect heap.write(camera, viewed) fails :being_read
+  expect heap.write(camera, offered) fails :on_offer
+  expect heap.offer(camera, offered, to: camera) fails :on_offer
+
+  _ = heap.sweep(camera)
+  expect heap.write(camera, viewed) succeeds
+  expect heap.write(camera, offered) succeeds
+  expect heap.offer(camera, offered, to: camera) succeeds
+}
+
 test "a client's id is never used again, even in a snapshot" {
   var heap = small_heap(), seen = Set<Client>()
   for _ in 0..3000 {
