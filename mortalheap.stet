@@ -76,9 +76,14 @@ pub unique type Heap { region: Region, processes: List<Process>, joined: Int = 0
     }
   }
 
-// Makes a heap in a region of `size` bytes, which includes its bookkeeping.
-pub fn Heap.new(size: Size, page_size: PageSize = 4096, max_clients: ClientCount = 64) -> Heap
-    fails SizeProblem {
+// Makes a heap in a region of `size` bytes, which includes its bookkeeping. A program with several
+// heaps gives each its own key, so that each can refuse the others' clients and frames.
+pub fn Heap.new(
+  size: Size,
+  page_size: PageSize = 4096,
+  max_clients: ClientCount = 64,
+  key: u32 = 0,
+) -> Heap fails SizeProblem {
   claim never panics except [counter_is_full]
   claim terminates
 
@@ -97,7 +102,7 @@ pub fn Heap.new(size: Size, page_size: PageSize = 4096, max_clients: ClientCount
   }
 
   Heap {
-    region: Region.new(size, Layout.new(size, page_size, max_clients)),
+    region: Region.new(size, Layout.new(size, page_size, max_clients), key),
     processes: List.filled(max_clients, Process { id: 0, is_alive: false }),
   }
 }

@@ -12,6 +12,7 @@ pub table Problem | message: Str {
   on_offer        | "the frame has been offered, and not yet accepted"
   not_on_offer    | "the frame isn't on offer"
   recipient_gone  | "the recipient is no longer running"
+  wrong_heap      | "the client or frame belongs to another heap"
 }
 
 pub Problem is Shown {

@@ -14,7 +14,8 @@ import ./view as views { View, nobody }
 
 part lists, runs, seats, frames, ownership, sweep, audit, proofs/bytes
 
-pub type Region { pub readonly memory: Memory, pub readonly layout: Layout }
+// The key says which heap this is. It never changes, so it takes none of the region's bytes.
+pub type Region { pub readonly memory: Memory, pub readonly layout: Layout, pub readonly key: u32 }
   claim @memory.word_count == @layout.records_end
   claim @layout.pages_offset + @layout.pages * @layout.page_size <= @memory.bytes.size
   // An operation is stopped only where the simulator asks, and otherwise leaves nothing to repair.
@@ -47,13 +48,13 @@ spec fn Region.planned_words(self, intent: Intent) -> [u32] {
 }
 
 // Makes a region whose pages are one free run. Zeros stand for everything else that's empty.
-pub fn Region.new(size: Size, take layout: Layout) -> Region {
+pub fn Region.new(size: Size, take layout: Layout, key: u32) -> Region {
   proved require layout.pages_offset + layout.pages * layout.page_size <= size
 
   claim result.is_ready() and result.layout == layout and result.memory.bytes.size == size
   claim has_room(result.view(), layout.pages)
 
-  var region = Region { memory: Memory.new(size, layout.records_end), layout }
+  var region = Region { memory: Memory.new(size, layout.records_end), layout, key }
   var intent = region.memory.new_intent()
   proof {
     layouts.first_is_a_record(layout)

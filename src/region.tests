@@ -6,7 +6,7 @@ import tasks
 fn region_of(pages: Size) -> Region {
   var size = pages * 37
   while (Layout.new(size, 1, 2).pages catch _ { 0 }) < pages { size += 1 }
-  Region.new(size, Layout.new(size, 1, 2))
+  Region.new(size, Layout.new(size, 1, 2), key: 0)
 }
 
 // Takes a run, and returns its first page.
@@ -115,7 +115,7 @@ test "the longest plan fills the intent record, and is all or nothing" {
 
 test "the highest seat can read, inherit and be offered a frame" {
   last = 0xfffe
-  var region = Region.new(1 << 20, Layout.new(1 << 20, 4096, last + 1))
+  var region = Region.new(1 << 20, Layout.new(1 << 20, 4096, last + 1), key: 0)
   for seat in [0, last] { region.commit_word(taken_flag(seat), 1) }
   frame = region.allocate(0, 1)
   region.hold(last, frame)
@@ -156,7 +156,7 @@ test "an audit notices damage to any word that the heap relies on" {
 }
 
 test "readers whose seats have the same bit of different words are told apart" {
-  var region = Region.new(1 << 14, Layout.new(1 << 14, 64, 65))
+  var region = Region.new(1 << 14, Layout.new(1 << 14, 64, 65), key: 0)
   frame = region.allocate(0, 1)
   reader = each(32, 64)
   for seat in [0, reader] { region.hold(seat, frame) }

@@ -1,0 +1,106 @@
+// Gives one heap the clients and frames of another.
+import mortalheap { Client, Frame, Heap, Problem, Status }
+
+// A heap whose only client has written this in its only frame.
+fn camera(key: u32, target: Str) -> (Heap, Client, Frame) {
+  var heap = Heap.new(1 << 20, key: key)
+  client = heap.join()
+  frame = heap.allocate(client, target.size)
+  heap.write(client, frame).copy_from(target)
+  (heap, client, frame)
+}
+
+expect "{Problem.wrong_heap}" == "the client or frame belongs to another heap"
+
+test "another heap's frame is refused" {
+  (guide_key, science_key) = each((1, 2), (0, 4_294_967_295), (4_294_967_295, 0))
+  (_, g, star) = camera(u32(guide_key), "Vega")
+  var (science, s, galaxy) = camera(u32(science_key), "M31")
+  expect science.read(s, star) fails :wrong_heap
+  expect science.write(s, star) fails :wrong_heap
+  expect science.hold(s, star) fails :wrong_heap
+  expect science.release(s, star) fails :wrong_heap
+  expect science.withdraw(s, star) fails :wrong_heap
+  expect science.offer(s, star, to: s) fails :wrong_heap
+  expect science.status(star) fails :wrong_heap
+  expect science.read(s, galaxy) == "M31".bytes
+  expect g != s and star != galaxy
+}
+
+test "another heap's client is refused, and can't be killed" {
+  (guide, g, _) = camera(1, "Vega")
+  var (science, s, galaxy) = camera(2, "M31")
+  expect science.allocate(g, 1) fails :wrong_heap
+  expect science.accept(g) fails :wrong_heap
+  expect science.repair(g) fails :wrong_heap
+  expect science.sweep(g) fails :wrong_heap
+  expect science.leave(g) fails :wrong_heap
+  expect science.release(g, galaxy) fails :wrong_heap
+  expect science.offer(s, galaxy, to: g) fails :wrong_heap
+  expect not science.is_alive(g)
+
+  science.kill(g)
+  expect guide.is_alive(g) and science.is_alive(s)
+  expect science.status(galaxy)
+    == Status { frame: galaxy, size: 3, owner: s, recipient: none, readers: [] }
+}
+
+test "a call with a foreign name makes no repair, and leaves kill_after standing" {
+  (_, _, star) = camera(1, "Vega")
+  var (science, s, galaxy) = camera(2, "M31")
+  t = science.join()
+  science.kill_after(8)
+  expect science.offer(s, galaxy, to: t) fails :killed
+  expect science.needs_repair()
+
+  writes = science.writes()
+  science.kill_after(0)
+  expect science.hold(t, star) fails :wrong_heap
+  expect science.is_alive(t) and science.writes() == writes and science.needs_repair()
+  expect science.repair(t) fails :killed
+}
+
+test "a foreign frame is refused before a dead client is" {
+  (_, _, star) = camera(1, "Vega")
+  var (science, s, galaxy) = camera(2, "M31")
+  science.kill(s)
+  expect science.read(s, star) fails :wrong_heap
+  expect science.read(s, galaxy) fails :client_gone
+}
+
+test "a snapshot keeps the key" {
+  (_, _, star) = camera(1, "Vega")
+  (science, s, galaxy) = camera(2, "M31")
+  twin = science.snapshot()
+  expect twin.read(s, galaxy) == "M31".bytes
+  expect twin.read(s, star) fails :wrong_heap
+  expect twin.frames().map(status => (status.frame, status.owner)) == [(galaxy, s)]
+}
+
+test "an accepted frame belongs to the heap that it was offered in" {
+  (guide, g, _) = camera(1, "Vega")
+  var (science, s, galaxy) = camera(2, "M31")
+  t = science.join()
+  science.offer(s, galaxy, to: t)
+  accepted = science.accept(t) else panic("it was offered")
+  expect accepted == galaxy
+  expect science.read(t, accepted) == "M31".bytes
+  expect guide.read(g, accepted) fails :wrong_heap
+}
+
+test "a heap that's made with no key has the key 0, and a key costs no bytes or writes" {
+  (guide, g, star) = camera(1, "Vega")
+  (science, _, _) = camera(2, "M31")
+  var third = Heap.new(1 << 20)
+  client = third.join()
+  frame = third.allocate(client, 3)
+  expect third.audit() == science.audit() and third.writes() == science.writes()
+
+  third.write(client, frame).copy_from("M42")
+  expect third.read(client, frame) == "M42".bytes
+  expect guide.read(client, star) fails :wrong_heap
+  expect guide.read(g, frame) fails :wrong_heap
+
+  (_, client_of_zero, frame_of_zero) = camera(0, "M42")
+  expect client == client_of_zero and frame == frame_of_zero
+}
