@@ -28,7 +28,7 @@ pub type ClientCount = layout.ClientCount
 pub const max_repair_writes = max_intent_writes + 1
 
 // Names a simulated process. Its id is never used again, although its seat is.
-pub type Client { seat: Seat, pub readonly id: Int }
+pub type Client { key: u32, seat: Seat, pub readonly id: Int }
 
 pub Client is Equal
 
@@ -56,6 +56,12 @@ pub unique type Heap { region: Region, processes: List<Process>, joined: Int = 0
   claim every process in @processes { process.id <= @joined }
   // The name of a dead client or a freed frame never comes to stand for another.
   claim every pub method except [write] { @revives_nothing(old self) }
+  // The key never changes, so a name that the heap has given out never becomes foreign.
+  claim every pub method except [write] { @region.key == old @region.key }
+  // A call that's refused for a foreign name changes nothing at all.
+  claim every pub method except [kill, kill_after, write] {
+    if fails :wrong_heap { identical(self, old self) }
+  }
   // Only `write` changes a byte of the pages. Its claims are on `overwrite`, in src/rules.stet.
   claim every pub method except [write] { @region.memory.has_same_contents((old @region).memory) }
   // A living client keeps its frames. The calls that are meant to take one away say how much they
@@ -94,6 +100,7 @@ pub fn Heap.new(
     result.region.memory.bytes.size == size
       and result.region.layout.page_size == page_size
       and result.processes.size == max_clients
+      and result.region.key == key
   }
 
   // All of its pages are free, and the region has no room for another.
@@ -111,6 +118,7 @@ pub fn Heap.new(
 pub fn Heap.join(edit self) -> Client fails Problem {
   claim never panics except [counter_is_full]
   claim terminates
+  claim never fails :wrong_heap
   claim if succeeds { @is_alive(result) and result.id > old @joined }
   claim every client: Client {
     if (old self).is_alive(client) { @is_alive(client) }
@@ -129,7 +137,7 @@ pub fn Heap.join(edit self) -> Client fails Problem {
   seat = @take_seat() catch Stopped(_) { fail Problem.killed }
   @joined = @joined.checked_add(1) else counter_is_full()
   @processes[seat] = Process { id: @joined, is_alive: true }
-  Client { seat, id: @joined }
+  Client { key: @region.key, seat, id: @joined }
 }
 
 fn Heap.take_seat(edit self) -> Seat {
@@ -160,6 +168,7 @@ pub fn Heap.leave(edit self, client: Client) fails Problem {
 
   claim never panics except [counter_is_full]
   claim terminates
+  claim (fails :wrong_heap) == @is_foreign(client)
   claim @ends_only(old self, client, is_ended: true)
   claim @is_partly_swept(old self, gone_seats) and if succeeds { @is_swept(old self, gone_seats) }
   claim (old self).is_alive(client) == (succeeds or fails :killed)
@@ -176,6 +185,7 @@ pub fn Heap.allocate(edit self, client: Client, size: Size) -> Frame fails Probl
 
   claim never panics except [counter_is_full]
   claim terminates
+  claim (fails :wrong_heap) == @is_foreign(client)
   claim @ends_only(old self, client, is_ended: fails :killed)
   claim @is_as(old self) or any run in 0..before.layout.records_end {
     region.has_allocated(before, @region.view(), run, client.seat, size)
@@ -202,6 +212,7 @@ pub fn Heap.hold(edit self, client: Client, frame: Frame) fails Problem {
 
   claim never panics except [counter_is_full]
   claim terminates
+  claim (fails :wrong_heap) == (@is_foreign(client) or @region.is_foreign(frame))
   claim @ends_only(old self, client, is_ended: fails :killed)
   claim (is_allowed and @has_set(old self, frame, entry.with_reader(client.seat, true)))
     or (fails and @is_as(old self))
@@ -219,6 +230,7 @@ pub fn Heap.release(edit self, client: Client, frame: Frame) fails Problem {
 
   claim never panics except [counter_is_full]
   claim terminates
+  claim (fails :wrong_heap) == (@is_foreign(client) or @region.is_foreign(frame))
   claim @ends_only(old self, client, is_ended: fails :killed)
   claim (is_allowed and @has_set(old self, frame, entry.released_by(client.seat)))
     or (fails and @is_as(old self))
@@ -243,6 +255,7 @@ pub fn Heap.offer(edit self, client: Client, frame: Frame, to: Client) fails Pro
 
   claim never panics except [counter_is_full]
   claim terminates
+  claim (fails :wrong_heap) == (@is_foreign(client) or @region.is_foreign(frame) or @is_foreign(to))
   claim @ends_only(old self, client, is_ended: fails :killed)
   claim (is_allowed and @has_set(old self, frame, Entry { ..entry, recipient: to.seat }))
     or (fails and @is_as(old self))
@@ -257,6 +270,7 @@ pub fn Heap.offer(edit self, client: Client, frame: Frame, to: Client) fails Pro
 pub fn Heap.accept(edit self, client: Client) -> Frame? fails Problem {
   claim never panics except [counter_is_full]
   claim terminates
+  claim (fails :wrong_heap) == @is_foreign(client)
   claim @ends_only(old self, client, is_ended: fails :killed)
 
   // Wherever it's stopped, a frame is still its sender's and on offer, or is the client's alone.
@@ -295,6 +309,7 @@ pub fn Heap.withdraw(edit self, client: Client, frame: Frame) fails Problem {
 
   claim never panics except [counter_is_full]
   claim terminates
+  claim (fails :wrong_heap) == (@is_foreign(client) or @region.is_foreign(frame))
   claim @ends_only(old self, client, is_ended: fails :killed)
   claim (is_allowed and @has_set(old self, frame, Entry { ..entry, recipient: nobody }))
     or (fails and @is_as(old self))
@@ -314,6 +329,7 @@ pub fn Heap.withdraw(edit self, client: Client, frame: Frame) fails Problem {
 pub fn Heap.read(self, client: Client, frame: Frame) -> [u8] fails Problem {
   claim never panics
   claim terminates
+  claim (fails :wrong_heap) == (@is_foreign(client) or @region.is_foreign(frame))
   claim succeeds == @holds(client, frame)
   claim if succeeds { result == @bytes_of(frame) }
 
@@ -335,6 +351,7 @@ pub fn Heap.write(edit self, client: Client, frame: Frame) -> edit [u8] fails Pr
 pub fn Heap.repair(edit self, client: Client) fails Problem {
   claim never panics except [counter_is_full]
   claim terminates
+  claim (fails :wrong_heap) == @is_foreign(client)
   claim @ends_only(old self, client, is_ended: fails :killed)
   claim @writes() - (old self).writes() <= 17
   claim @region.view() == (old self).region.view() and @region.follows(old @region)
@@ -355,6 +372,7 @@ pub fn Heap.sweep(edit self, client: Client) -> Swept fails Problem {
 
   claim never panics except [counter_is_full]
   claim terminates
+  claim (fails :wrong_heap) == @is_foreign(client)
   claim @ends_only(old self, client, is_ended: fails :killed)
   claim @is_partly_swept(old self, dead) and if succeeds { @is_swept(old self, dead) }
   claim if succeeds { @has_only_the_living() }
@@ -404,6 +422,7 @@ fn Heap.die(edit self, client: Client) -> never {
 pub fn Heap.status(self, frame: Frame) -> Status fails Problem {
   claim never panics
   claim terminates
+  claim (fails :wrong_heap) == @region.is_foreign(frame)
   claim succeeds == @region.has(frame)
   claim if succeeds { result.frame == frame and @agrees_with(result) }
 
@@ -436,7 +455,9 @@ fn Heap.status_of(self, record: Record) -> Status {
   }
 }
 
-fn Heap.client_at(self, seat: Seat) -> Client { Client { seat, id: @processes[seat].id } }
+fn Heap.client_at(self, seat: Seat) -> Client {
+  Client { key: @region.key, seat, id: @processes[seat].id }
+}
 
 // Checks all of the bookkeeping, and says where every byte of the region is.
 pub fn Heap.audit(self) -> Ledger {
@@ -465,6 +486,9 @@ pub fn Heap.kill_after(edit self, writes: Size?) {
 }
 
 pub fn Heap.is_alive(self, client: Client) -> Bool {
+  // The other claims rest on this one, wherever they say that a client is or isn't alive.
+  claim if @is_foreign(client) { not result }
+
   @processes.get(client.seat) is some(process) and process.id == client.id and process.is_alive
 }
 

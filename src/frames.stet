@@ -2,9 +2,12 @@
 part of region
 
 // Names a frame. Once the frame is freed it names nothing, even if its pages are used again.
-pub type Frame { page: u32, generation: u64 }
+pub type Frame { key: u32, page: u32, generation: u64 }
 
 pub Frame is Equal
+
+// Whether this frame came from another heap.
+pub spec fn Region.is_foreign(self, frame: Frame) -> Bool { frame.key != @key }
 
 // The address of the record of a frame's first page.
 pub spec fn Region.run_for(self, frame: Frame) -> Int {
@@ -14,7 +17,9 @@ pub spec fn Region.run_for(self, frame: Frame) -> Int {
 pub spec fn Region.entry(self, frame: Frame) -> Entry { entry_at(@view(), @run_for(frame)) }
 
 pub spec fn Region.has(self, frame: Frame) -> Bool {
-  @view().is_frame(@run_for(frame)) and @entry(frame).generation == frame.generation
+  not @is_foreign(frame)
+    and @view().is_frame(@run_for(frame))
+    and @entry(frame).generation == frame.generation
 }
 
 // Whether this frame was made, and has since been freed.
@@ -50,8 +55,9 @@ fn Region.frame_at(self, run: Address) -> Frame {
 
   claim never panics
   claim @run_for(result) == run and result.generation == entry_at(@view(), run).generation
+  claim not @is_foreign(result)
 
-  Frame { page: u32(@layout.page_of(run)), generation: @generation(run) }
+  Frame { key: @key, page: u32(@layout.page_of(run)), generation: @generation(run) }
 }
 
 fn Region.frame_size(self, run: Address) -> Size {

@@ -29,7 +29,10 @@ pub spec fn Region.is_ready(self) -> Bool { is_sound(@view()) and not @memory.ne
 
 // What each operation leaves, wherever it's stopped: a sound heap, whose pages have the same bytes.
 pub spec fn Region.follows(self, before: Region) -> Bool {
-  is_sound(@view()) and @layout == before.layout and @memory.has_same_contents(before.memory)
+  is_sound(@view())
+    and @layout == before.layout
+    and @key == before.key
+    and @memory.has_same_contents(before.memory)
 }
 
 // The bookkeeping as it is, or will be after repair.
@@ -52,7 +55,7 @@ pub fn Region.new(size: Size, take layout: Layout, key: u32) -> Region {
   proved require layout.pages_offset + layout.pages * layout.page_size <= size
 
   claim result.is_ready() and result.layout == layout and result.memory.bytes.size == size
-  claim has_room(result.view(), layout.pages)
+  claim has_room(result.view(), layout.pages) and result.key == key
 
   var region = Region { memory: Memory.new(size, layout.records_end), layout, key }
   var intent = region.memory.new_intent()

@@ -109,7 +109,7 @@ test "the longest plan fills the intent record, and is all or nothing" {
   region.memory.repair()
   expect region.audit([false, true]).held == if stop > 16 { 3 } else { 0 }
   if stop > 16 {
-    expect region.record(Frame { page: 8, generation: 1 << 32 }).owner == 1
+    expect region.record(Frame { key: 0, page: 8, generation: 1 << 32 }).owner == 1
   }
 }
 

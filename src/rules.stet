@@ -4,6 +4,9 @@ part of mortalheap
 
 pub spec type Role = owner | reader | recipient
 
+// Whether this client came from another heap.
+spec fn Heap.is_foreign(self, client: Client) -> Bool { client.key != @region.key }
+
 // Whether a living client has this part in a frame.
 pub spec fn Heap.has(self, client: Client, frame: Frame, role: Role) -> Bool {
   entry = @region.entry(frame)
@@ -27,7 +30,9 @@ spec fn Heap.agrees_with(self, status: Status) -> Bool {
   @region.has(status.frame)
     and status.size == @region.end_of(status.frame) - @region.start_of(status.frame)
     and every client: Client {
-      is_last = @processes.get(client.seat) is some(process) and process.id == client.id
+      is_last = not @is_foreign(client)
+        and @processes.get(client.seat) is some(process)
+        and process.id == client.id
       (status.owner == client) == (is_last and entry.owner == client.seat)
         and (status.recipient == client) == (is_last and entry.recipient == client.seat)
         and status.readers.has(client) == (is_last and entry.has_reader(client.seat))
@@ -187,7 +192,9 @@ internal fn overwrite(edit heap: Heap, client: Client, frame: Frame, bytes: [u8]
 
   claim never panics except [counter_is_full]
   claim terminates
-  claim heap.revives_nothing(old heap)
+  claim (fails :wrong_heap) == (heap.is_foreign(client) or heap.region.is_foreign(frame))
+  claim if fails :wrong_heap { identical(heap, old heap) }
+  claim heap.revives_nothing(old heap) and heap.region.key == old heap.region.key
   claim heap.is_as(old heap) and heap.ends_only(old heap, client, is_ended: fails :killed)
   claim heap.region.memory.has_obeyed((old heap).region.memory, was_stopped: fails :killed)
   claim if (old heap).holds(client, frame) and (old heap).entry(frame).is_only_for(client.seat) {

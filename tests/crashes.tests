@@ -1,8 +1,7 @@
 // Stops calls, repairs and sweeps before each of their writes, and compares what's left with a twin
 // heap in which nothing was stopped.
-import mortalheap { Client, Frame, Heap, Problem, Status, max_repair_writes }
-import random
-import ./history { Call, Names, crowded_heap, perform, region_size }
+import mortalheap { Client, Frame, Heap, Status, max_repair_writes }
+import ./history { Call, perform, play, region_size }
 
 // What a living client can count on: the frames that it holds, with their bytes.
 fn holdings(heap: Heap, client: Client) -> Map<Frame, List<u8>> {
@@ -81,40 +80,26 @@ fn stop_at_every_write(before: Heap, client: Client, call: Call, clients: [Clien
   }
 }
 
-// Plays a random history, in which clients often die halfway through a call. It calls `visit` with
-// each state and the call that's about to be made there.
-fn play(seed: u32, calls: Size, visit: fn(Heap, Client, Call, Names) fails Problem) {
-  var rng = random.new(seed), heap = crowded_heap(), names = Names {}
-  for _ in 0..calls {
-    // Joining repairs, so it's put off to let the other calls meet an unfinished operation.
-    living = names.clients.count(client => heap.is_alive(client))
-    if living < 2 or (living < 4 and not heap.needs_repair()) { names.clients.push(heap.join()) }
-
-    (client, call) = names.pick_call(edit rng, heap)
-    visit(heap, client, call, names)
-    if rng.chance(0.2) { heap.kill_after(rng.below(24)) }
-    answer = perform(edit heap, client, call)
-    heap.kill_after(none)
-    if call is :allocate(_) and answer is :got(frame) {
-      names.frames.push(frame)
-      heap.write(client, frame).fill(u8.wrap(names.frames.size))
-    }
-  }
-}
-
-test "a call that's stopped before any of its writes happens completely or not at all" (seed: u32) {
+test "a call that's stopped before any of its writes happens completely or not at all" (
+  seed: u32,
+  key: u32,
+) {
   set_time_limit(120s)
   play(
     seed,
+    key,
     40,
     (heap, client, call, names) => stop_at_every_write(heap, client, call, names.clients),
   )
 }
 
-test "repair can be stopped and repeated, and never takes more than 17 writes" (seed: u32) {
+test "repair can be stopped and repeated, and never takes more than 17 writes" (
+  seed: u32,
+  key: u32,
+) {
   set_time_limit(120s)
   expect max_repair_writes == 17
-  play(seed, 60, (before, _, _, names) => {
+  play(seed, key, 60, (before, _, _, names) => {
     [first, second, ..] = names.clients.filter(client => before.is_alive(client)) else return
     if not before.needs_repair() { return }
     var repaired = before.snapshot()

@@ -22,8 +22,8 @@ pub type Answer = done | got(Frame) | swept(Swept) | refused(Problem)
 
 // A heap of about 60 pages. Its first seats go to clients that do nothing, so that the active
 // ones have their reader bits in two different words.
-pub fn crowded_heap() -> Heap {
-  var heap = Heap.new(region_size, page_size, idle_seats + active_seats)
+pub fn crowded_heap(key: u32) -> Heap {
+  var heap = Heap.new(region_size, page_size, idle_seats + active_seats, key)
   for _ in 0..idle_seats { _ = heap.join() }
   heap
 }
@@ -81,4 +81,25 @@ pub fn Names.pick_call(self, edit rng: Rng, heap: Heap) -> (Client, Call) {
   }
 
   (client, call)
+}
+
+// Plays a random history, in which clients often die halfway through a call. It calls `visit` with
+// each state and the call that's about to be made there.
+pub fn play(seed: u32, key: u32, calls: Size, visit: fn(Heap, Client, Call, Names) fails Problem) {
+  var rng = random.new(seed), heap = crowded_heap(key), names = Names {}
+  for _ in 0..calls {
+    // Joining repairs, so it's put off to let the other calls meet an unfinished operation.
+    living = names.clients.count(client => heap.is_alive(client))
+    if living < 2 or (living < 4 and not heap.needs_repair()) { names.clients.push(heap.join()) }
+
+    (client, call) = names.pick_call(edit rng, heap)
+    visit(heap, client, call, names)
+    if rng.chance(0.2) { heap.kill_after(rng.below(24)) }
+    answer = perform(edit heap, client, call)
+    heap.kill_after(none)
+    if call is :allocate(_) and answer is :got(frame) {
+      names.frames.push(frame)
+      heap.write(client, frame).fill(u8.wrap(names.frames.size))
+    }
+  }
 }

@@ -145,8 +145,8 @@ fn Model.expect_same(self, heap: Heap) {
   expect ledger.free == @capacity - pages * page_size
 }
 
-test "the heap agrees with a plain list of frames" (seed: u32) {
-  var rng = random.new(seed), heap = crowded_heap(), names = Names {}
+test "the heap agrees with a plain list of frames" (seed: u32, key: u32) {
+  var rng = random.new(seed), heap = crowded_heap(key), names = Names {}
   var model = Model { capacity: heap.audit().free }
   for _ in 0..150 {
     if model.living.size < 2 or rng.chance(0.1) {

@@ -1,5 +1,7 @@
 // Gives one heap the clients and frames of another.
 import mortalheap { Client, Frame, Heap, Problem, Status }
+import random
+import ./history { Call, Names, perform, play }
 
 // A heap whose only client has written this in its only frame.
 fn camera(key: u32, target: Str) -> (Heap, Client, Frame) {
@@ -103,4 +105,60 @@ test "a heap that's made with no key has the key 0, and a key costs no bytes or 
 
   (_, client_of_zero, frame_of_zero) = camera(0, "M42")
   expect client == client_of_zero and frame == frame_of_zero
+}
+
+test "a foreign name is refused as such, even if this heap has no such page or seat" {
+  var heap = Heap.new(4096, page_size: 64, max_clients: 4), larger = Heap.new(1 << 20, key: 1)
+  strangers = List.filled_by(5, _ => larger.join())
+  expect heap.status(larger.allocate(strangers[0], 1)) fails :wrong_heap
+  expect heap.allocate(strangers[4], 1) fails :wrong_heap
+}
+
+fn calls_on(frame: Frame, recipient: Client) -> List<Call> {
+  [:fill(frame, 0), :hold(frame), :release(frame), :offer(frame, recipient), :withdraw(frame)]
+}
+
+// Puts a foreign name in each place of each call, with the heap's own names in the others.
+fn expect_all_refused(
+  edit heap: Heap,
+  client: Client,
+  frame: Frame,
+  foreign_client: Client,
+  foreign_frame: Frame,
+) {
+  for call in calls_on(frame, client) + [Call.allocate(1), :accept, :sweep, :leave] {
+    expect perform(edit heap, foreign_client, call) == :refused(:wrong_heap)
+  }
+
+  for call in calls_on(foreign_frame, client) + [Call.offer(frame, foreign_client)] {
+    expect perform(edit heap, client, call) == :refused(:wrong_heap)
+  }
+
+  expect heap.repair(foreign_client) fails :wrong_heap
+  expect heap.read(foreign_client, frame) fails :wrong_heap
+  expect heap.read(client, foreign_frame) fails :wrong_heap
+  expect heap.status(foreign_frame) fails :wrong_heap
+  expect not heap.is_alive(foreign_client)
+  heap.kill(foreign_client)
+}
+
+test "a foreign name reads and changes nothing, in any call and any state" (seed: u32, key: u32) {
+  // The two heaps have the same history, so their names differ only in one bit of the key.
+  var rng = random.new(seed), foreign = Names {}
+  play(seed, key ^ (u32(1) << rng.below(32)), 60, (_, _, _, names) => { foreign = names })
+  play(seed, key, 60, (before, client, _, names) => {
+    if names.frames.is_empty() { return }
+    frame = names.frames[rng.below(names.frames.size)]
+    foreign_client = foreign.clients[rng.below(names.clients.size)]
+    foreign_frame = foreign.frames[rng.below(names.frames.size)]
+    expect not names.clients.has(foreign_client) and not names.frames.has(foreign_frame)
+
+    var heap = before.snapshot()
+    heap.kill_after(0)
+    expect_all_refused(edit heap, client, frame, foreign_client, foreign_frame)
+    expect heap.writes() == before.writes() and heap.needs_repair() == before.needs_repair()
+    expect heap.frames() == before.frames()
+    expect names.clients.all(own => heap.is_alive(own) == before.is_alive(own))
+    if heap.is_alive(client) { expect heap.leave(client) fails :killed }
+  })
 }
