@@ -2,7 +2,7 @@
 //
 // A client's call that changes the heap begins by finishing any operation that a killed client left
 // half done. A call that only looks sees the heap as that repair will leave it. A Client or a Frame
-// means something only to the heap that it came from.
+// carries the key of the heap that it came from, and is foreign to a heap with any other key.
 
 pub module
 
@@ -218,6 +218,7 @@ pub fn Heap.hold(edit self, client: Client, frame: Frame) fails Problem {
     or (fails and @is_as(old self))
   claim if is_allowed { succeeds or fails :killed }
 
+  @region.check_key(frame)
   @repair(client)
   @region.hold(client.seat, frame) catch Stopped(_) { @die(client) }
 }
@@ -242,6 +243,7 @@ pub fn Heap.release(edit self, client: Client, frame: Frame) fails Problem {
       or (other == client and kept == frame and role != :recipient)
   }
 
+  @region.check_key(frame)
   @repair(client)
   @region.release(client.seat, frame) catch Stopped(_) { @die(client) }
 }
@@ -261,6 +263,8 @@ pub fn Heap.offer(edit self, client: Client, frame: Frame, to: Client) fails Pro
     or (fails and @is_as(old self))
   claim if is_allowed { succeeds or fails :killed }
 
+  @region.check_key(frame)
+  @check_key(to)
   @repair(client)
   if not @is_alive(to) { fail Problem.recipient_gone }
   @region.offer(client.seat, frame, to.seat) catch Stopped(_) { @die(client) }
@@ -321,6 +325,7 @@ pub fn Heap.withdraw(edit self, client: Client, frame: Frame) fails Problem {
       or (kept == frame and role == :recipient and (old self).has(client, frame, :owner))
   }
 
+  @region.check_key(frame)
   @repair(client)
   @region.withdraw(client.seat, frame) catch Stopped(_) { @die(client) }
 }
@@ -333,7 +338,8 @@ pub fn Heap.read(self, client: Client, frame: Frame) -> [u8] fails Problem {
   claim succeeds == @holds(client, frame)
   claim if succeeds { result == @bytes_of(frame) }
 
-  if not @is_alive(client) { fail Problem.client_gone }
+  @region.check_key(frame)
+  @check_caller(client)
   proof if @region.has(frame) { region.a_frame_is_in_the_pages(@region, frame) }
   @region.contents(frame, @region.readable_size(client.seat, frame))
 }
@@ -341,6 +347,7 @@ pub fn Heap.read(self, client: Client, frame: Frame) -> [u8] fails Problem {
 // Lends a frame's bytes to its owner, to change in place. It's refused while the frame is on offer
 // or has another reader, so that a frame never changes under anyone.
 pub fn Heap.write(edit self, client: Client, frame: Frame) -> edit [u8] fails Problem {
+  @region.check_key(frame)
   @repair(client)
   size = @region.writable_size(client.seat, frame)
   @region.contents(frame, size)
@@ -361,7 +368,7 @@ pub fn Heap.repair(edit self, client: Client) fails Problem {
 
   claim (old self).is_alive(client) == (succeeds or fails :killed)
 
-  if not @is_alive(client) { fail Problem.client_gone }
+  @check_caller(client)
   @region.repair() catch Stopped(_) { @die(client) }
 }
 
@@ -410,6 +417,17 @@ fn Heap.sweep_seats(edit self, gone: [Bool]) -> Swept {
   }
 
   swept
+}
+
+// A call checks the keys of its other names before this, so that a foreign name is always the first
+// thing to be refused.
+fn Heap.check_caller(self, client: Client) {
+  @check_key(client)
+  if not @is_alive(client) { fail Problem.client_gone }
+}
+
+fn Heap.check_key(self, client: Client) {
+  if client.key != @region.key { fail Problem.wrong_heap }
 }
 
 fn Heap.die(edit self, client: Client) -> never {
@@ -469,7 +487,7 @@ pub fn Heap.audit(self) -> Ledger {
   @region.audit(@processes.map(process => process.is_alive))
 }
 
-// Kills a client between two of its calls. It does nothing to one that's already gone.
+// Kills a client between two of its calls. It does nothing to one that's foreign or already gone.
 pub fn Heap.kill(edit self, client: Client) {
   claim @ends_only(old self, client, is_ended: true) and identical(@region, old @region)
 
@@ -489,7 +507,10 @@ pub fn Heap.is_alive(self, client: Client) -> Bool {
   // The other claims rest on this one, wherever they say that a client is or isn't alive.
   claim if @is_foreign(client) { not result }
 
-  @processes.get(client.seat) is some(process) and process.id == client.id and process.is_alive
+  client.key == @region.key
+    and @processes.get(client.seat) is some(process)
+    and process.id == client.id
+    and process.is_alive
 }
 
 // Whether a killed client has left an operation for the next one to finish.

@@ -302,7 +302,7 @@ test "an audit puts each byte in one account, and a sweep moves the abandoned on
   expect heap.audit() == Ledger { bookkeeping: 1792, held: 10, padding: 54 + 4, free: 35 * 64 }
 }
 
-test "another heap's frame or client is refused if this heap has no such page or seat" {
+test "a name from a heap with the same key is refused if this heap has no such page or seat" {
   var heap = small_heap(), larger = Heap.new(1 << 16, page_size: 64)
   strangers = List.filled_by(5, _ => larger.join())
   expect heap.status(larger.allocate(strangers[0], 1)) fails :frame_gone

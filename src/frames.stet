@@ -9,6 +9,10 @@ pub Frame is Equal
 // Whether this frame came from another heap.
 pub spec fn Region.is_foreign(self, frame: Frame) -> Bool { frame.key != @key }
 
+pub fn Region.check_key(self, frame: Frame) fails Problem {
+  if frame.key != @key { fail Problem.wrong_heap }
+}
+
 // The address of the record of a frame's first page.
 pub spec fn Region.run_for(self, frame: Frame) -> Int {
   @layout.skip(@layout.first_record, frame.page)
@@ -82,6 +86,7 @@ fn Region.run_of(self, frame: Frame) -> Address {
     scaling_keeps_order(frame.page, @layout.pages, @layout.words_per_record)
   }
 
+  @check_key(frame)
   if frame.page >= @layout.pages { fail Problem.frame_gone }
   run = @layout.record_of(frame.page)
   if @is_free(run) or @generation(run) != frame.generation { fail Problem.frame_gone }
