@@ -20,7 +20,7 @@ fn has_mark(heap: Heap, client: Client, frame: Frame, number: u8) -> Bool {
 }
 
 fn main() {
-  var heap = Heap.new(9 * gib, page_size: 1 << 16)
+  var heap = Heap.new(9 * gib, page_size: 1 << 16, key: 0xffff_ffff)
   room = heap.audit().free
   camera = heap.join()
   stacker = heap.join()
@@ -29,6 +29,13 @@ fn main() {
   for index, frame in frames {
     check(has_mark(heap, camera, frame, u8(index + 1)), "each frame keeps its own bytes")
   }
+
+  // This heap's first client and frame differ from the other's only in their key.
+  var other = Heap.new(9 * gib, page_size: 1 << 16, key: 0xffff_fffe)
+  stranger = other.join()
+  heap.release(camera, other.allocate(stranger, gib)) catch :wrong_heap {}
+  heap.leave(stranger) catch :wrong_heap {}
+  check(heap.audit().held == 8 * gib, "another heap's names free nothing")
 
   for frame in [frames[0], frames[7]] { heap.hold(stacker, frame) }
   heap.kill(camera)

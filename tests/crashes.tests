@@ -128,11 +128,11 @@ test "every call but read begins with the repair, even one that's then refused" 
   victim = before.join()
   client = before.join()
   own = before.allocate(client, 1)
-  foreign = before.allocate(victim, 1)
+  offered = before.allocate(victim, 1)
   before.kill_after(8)  // An offer is certain after 6 writes, and its repair takes 6.
-  expect before.offer(victim, foreign, to: client) fails :killed
+  expect before.offer(victim, offered, to: client) fails :killed
 
-  frame = each(own, foreign)
+  frame = each(own, offered)
   call = each(
     Call.allocate(1),
     :allocate(4096),
