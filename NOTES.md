@@ -1,8 +1,7 @@
 # Notes
 
 ## Open questions
-SPEC.md is a short brief, so these are decisions that the owner may want to change.
-- **Should a heap refuse another heap's clients and frames?** It can't tell them from its own. With two heaps, `b.release(client_of_a, frame_of_a)` can free a frame that a living client of `b` holds. To refuse that, each heap needs an identity: either a name that the caller gives `Heap.new`, or a random one, for which importers would have to grant `Random`.
+None.
 
 ## Rules that must always hold
 1. A frame that a living client holds is never reclaimed, and its bytes are never given to anyone else.
@@ -12,6 +11,8 @@ SPEC.md is a short brief, so these are decisions that the owner may want to chan
 5. Repair and sweeping can themselves be interrupted and repeated, with the same outcome.
 6. After a sweep, the dead hold nothing, and every byte of the region is accounted for once.
 7. A dead client writes nothing more, and neither its name nor a freed frame's is ever used again.
+8. A foreign name, which is a client or frame from a heap with a different key, never reads or changes anything in a heap, whichever call it's given to.
+9. Every name that a heap gives out is its own, and is never refused as foreign.
 
 ## Other rules
 - Calls take turns, as under a lock that's released when its holder dies, so at most one operation is ever unfinished.

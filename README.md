@@ -30,7 +30,7 @@ fn main() {
 demo/main.stet tells a longer story, in which the repair is interrupted too. Build it with `stet build demo/main.stet -o tmp/demo`.
 
 ## Calls
-`Heap.new(size, page_size: 4096, max_clients: 64)` makes a heap in a region of `size` bytes, including its bookkeeping. A frame takes whole pages, and each page costs 40 bytes of bookkeeping with 64 clients.
+`Heap.new(size, page_size: 4096, max_clients: 64, key: 0)` makes a heap in a region of `size` bytes, including its bookkeeping. A frame takes whole pages, and each page costs 40 bytes of bookkeeping with 64 clients.
 
 | A client's call | What it does |
 |-|-|
@@ -55,14 +55,21 @@ If you meet `:being_read` or `:on_offer`, a `sweep` may clear it. A reader or a 
 |-|-|
 | `kill_after(writes)` | Lets that many more writes through, and kills the client that tries the next. `none` cancels it. |
 | `kill(client)` | Kills a client between calls. |
-| `snapshot()` | Copies the heap, to try each stopping point from one state. |
+| `snapshot()` | Copies the heap, with its key, to try each stopping point from one state. |
 | `status(frame)`, `frames()` | Say who owns, reads and has been offered each frame. |
 | `audit()` | Checks the bookkeeping, and counts each byte as held, abandoned, free, padding or bookkeeping. |
 | `is_alive(client)`, `needs_repair()`, `writes()` | Report on the simulation. |
 
 The processes are simulated: the region is a list of bytes in one program, and calls take turns.
 
-Give a `Client` or a `Frame` only to the heap that it came from. Another heap may take it for one of its own, and read or free the wrong frame.
+## Several heaps
+Give each heap its own `key`, from 0 to 4,294,967,295, as in `Heap.new(1 << 20, key: 2)`. A `Client` or a `Frame` from a heap with a different key is *foreign*, and never equals one of this heap's.
+
+A client's call, or `status`, fails with `:wrong_heap` if any name given to it is foreign, including an offer's recipient. That comes before every other refusal. The call writes nothing, not even a repair, so it kills nobody and leaves a `kill_after` request standing. For a foreign client, `is_alive` is false and `kill` does nothing.
+
+There are two limits. In each, a heap may take another's name for one of its own, and read or free the wrong frame, or kill the wrong client.
+- Heaps with the same key can't tell each other's names apart. That includes any two that were made with no key.
+- Nor can a heap and its snapshot, for names that were made after it was taken. Those made before it work in both.
 
 ## How it works
 An operation plans at most 16 writes of one word each. It copies them to the intent record, stores their count, makes them, and clears the count. Storing the count is the point of no return, and repair is the last two stages again (src/journal.stet). The allocator keeps free runs of pages in lists by size, and merges a run with its neighbors when it's freed, so no operation needs more writes in a larger heap (src/runs.stet). It may need more reads: when no run of a higher size class is free, an allocation looks through the free runs of its own class. A `sweep` or a `leave` visits every frame.
@@ -80,6 +87,8 @@ These hold for a heap of any size, after any series of calls, and wherever the s
 - **A living client keeps its frames.** No call takes away a frame that it owns, reads or has been offered, apart from its own `release` and the end of a handoff by `accept` or `withdraw`. Only the owner's `write` changes a frame's bytes, and never while another living client has a part in it.
 - **Frames never share a byte** with each other or with the bookkeeping. `read` and `write` lend exactly the frame's bytes. A newcomer gets nothing that an earlier client left in its seat.
 - **Names aren't used again.** A dead client stays dead, and a freed frame stays freed, whoever takes the seat or the pages.
+- **A foreign name reads and changes nothing.** A client's call, or `status`, fails with `:wrong_heap` exactly when one of its names is foreign, and then leaves the heap just as it was. A foreign client is never alive, and killing it changes nothing.
+- **A heap's own names are never foreign.** Each client and frame from `join`, `allocate`, `accept`, `status` and `frames` has the heap's key, and no call changes that key.
 - **Every frame has one owner.** The sender still owns a frame after an `offer`. After an `accept`, the frame is either the sender's and still on offer, or the recipient's and no longer on offer. When an owner lets go, its heir is the recipient, or else the reader in the lowest seat.
 - **A call is all or nothing.** `allocate`, `hold`, `release`, `offer`, `accept` and `withdraw` each change one frame as the table above says, or change nothing. Until the repair is made, the heap reads as it will afterward.
 - **A fair call is accepted,** unless the simulator kills its client. An allocation is refused only if no free run is long enough, and `accept` returns none only if nothing is on offer to the client.
@@ -88,7 +97,7 @@ These hold for a heap of any size, after any series of calls, and wherever the s
 - **Every byte is counted once.** Each page is in exactly one frame or free run, and each free run is in exactly one list. `audit` never finds a flaw, its accounts add up to the region's size, and after a sweep none of it is abandoned.
 - **Only the right client dies.** A call is stopped exactly when the count of writes that `kill_after` allowed is used up, and that kills its own client and no other. A dead client's call is refused, and changes nothing.
 - **`status` and `frames` are right.** They give each frame's size, owner, recipient and readers, and `frames` lists every frame once. A `snapshot` is an exact copy.
-- **A new heap is as it was asked for.** It has that size, page size and number of seats, and as many pages as fit, all free.
+- **A new heap is as it was asked for.** It has that size, page size, number of seats and key, and as many pages as fit, all free.
 - **Every client's call comes to an end, and none panics,** short of overflowing a 64-bit counter. In particular, every plan fits the intent record, and every address is inside the region.
 
 The proofs stop at the simulation. They take it that calls take turns, that a bookkeeping write of up to 8 bytes is never torn, that the machine has memory for the region, and that a client changes only the bytes that `write` lends it.
@@ -98,8 +107,9 @@ To follow them, start with src/view.stet, which takes the region's words apart i
 ## What's only tested
 - That the simulator counts every write, so that a client can be stopped between any two.
 - That offers are accepted oldest first, which seat a newcomer takes, and that `join` sweeps only if it has to.
-- Which `Problem` a refused call gives, and that it still makes the repair.
+- Which `Problem` a call gives when it's refused for anything but a foreign name, and that it still makes the repair.
+- That the key makes no difference to `audit` or the count of writes.
 - The counts that `sweep` returns, and which of the audit's accounts each byte goes in.
 - Just which sizes `Heap.new` refuses. It's proved to accept any that has up to 2^20 pages, and room for two pages, 13 bytes a seat and 4 KiB more.
 
-The tests compare random histories with a plain model, stop the calls, repairs and sweeps of such histories before each of their writes, and run several scripts at once (tests/). test/large_heap.stet uses a heap of 9 GiB.
+The tests compare random histories with a plain model, stop the calls, repairs and sweeps of such histories before each of their writes, give foreign names to every call along the way, and run several scripts at once (tests/). test/large_heap.stet uses a heap of 9 GiB.
