@@ -5,7 +5,7 @@ None.
 
 ## Rules that must always hold
 1. A frame that a living client holds is never reclaimed, and its bytes are never given to anyone else.
-2. Every frame has exactly one owner, wherever a handoff is interrupted.
+2. Every frame has exactly one owner, wherever a handoff is interrupted. A waiting frame's owner is its queue.
 3. An interrupted operation happens completely or not at all. A sweep is a series of operations.
 4. Repair takes a fixed small number of writes, however large the heap is.
 5. Repair and sweeping can themselves be interrupted and repeated, with the same outcome.
@@ -13,13 +13,16 @@ None.
 7. A dead client writes nothing more, and neither its name nor a freed frame's is ever used again.
 8. A foreign name, which is a client or frame from a heap with a different key, never reads or changes anything in a heap, whichever call it's given to.
 9. Every name that a heap gives out is its own, and is never refused as foreign.
+10. A posted frame stays in exactly one queue, with its bytes unchanged, until its taker finishes it, whoever dies and wherever a call is stopped.
+11. A take gives the earliest waiting frame, and never one that's already taken.
+12. No queue ever exceeds its limit, which counts both its waiting and its taken frames.
 
 ## Other rules
 - Calls take turns, as under a lock that's released when its holder dies, so at most one operation is ever unfinished.
 - Only the simulator knows that a client is dead, as an operating system would. The region itself can't tell.
 - A dead client holds up a living owner until a sweep. A dead reader makes `write` fail with `:being_read`, and a dead recipient makes `write` and `offer` fail with `:on_offer`.
 - The sender owns a frame until the recipient accepts it. If the recipient dies first, the sender keeps the frame. If the sender dies or lets go first, the recipient owns it, and still finds it in its inbox.
-- When the owner of a frame that isn't on offer goes, one of its readers owns it, if it has any.
+- When the owner of a frame that isn't on offer or in a queue goes, one of its readers owns it, if it has any.
 - An allocation is refused only if no single run of free pages is long enough. Frames are never moved to make room.
 - An allocation's writes are bounded, and its time isn't. It goes on searching rather than refuse a frame that fits, which is slow among thousands of holes that are slightly too short.
 - An empty frame takes one page.
@@ -31,4 +34,9 @@ None.
 - A recipient that has inherited a frame still owns it after a `release`, until it has accepted it and released it again.
 - `Heap.new` ends the program if the machine has no memory for the region.
 - A sender isn't told when its offer lapses. It still owns the frame, and `status` shows no recipient.
-- A heap seats at most 65,535 clients. Its page size is a power of two up to 2 GiB, and its bookkeeping is at most 16 GiB.
+- A heap has at most 65,535 seats and queues together, and `:too_many_queues` comes before `Heap.new`'s other refusals. Its page size is a power of two up to 2 GiB, and its bookkeeping is at most 16 GiB.
+- A frame whose taker releases it, leaves, or dies and is swept waits again in its original place, and keeps its count of takes. No reader inherits it.
+- A `join` that sweeps sets dead takers' frames waiting too, and no later sweep reports them as `returned`.
+- A `take` passes over the taken frames that are ahead of the first waiting one, so its time grows with those.
+- A negative queue number is refused with `:no_queue`.
+- A taker's `write` fails with `:in_queue` even if the frame has readers. Its `offer` to a dead client fails with `:recipient_gone`, as anyone's does.
