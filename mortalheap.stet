@@ -23,6 +23,7 @@ pub type Problem = problem.Problem
 pub type SizeProblem = layout.SizeProblem
 pub type PageSize = layout.PageSize
 pub type ClientCount = layout.ClientCount
+pub type QueueLimit = layout.QueueLimit
 
 // A repair makes each write in the intent record, and one more to clear it.
 pub const max_repair_writes = max_intent_writes + 1
@@ -83,24 +84,31 @@ pub unique type Heap { region: Region, processes: List<Process>, joined: Int = 0
   }
 
 // Makes a heap in a region of `size` bytes, which includes its bookkeeping. A program with several
-// heaps gives each its own key, so that each can refuse the others' clients and frames.
+// heaps gives each its own key, so that each can refuse the others' clients and frames. The heap
+// has a queue for each limit in `queues`, numbered from 0.
 pub fn Heap.new(
   size: Size,
   page_size: PageSize = 4096,
   max_clients: ClientCount = 64,
   key: u32 = 0,
+  queues: [QueueLimit] = [],
 ) -> Heap fails SizeProblem {
   claim never panics except [counter_is_full]
   claim terminates
 
   // A fair size is accepted. These bounds leave some slack.
-  claim if 2 * page_size + 13 * max_clients + 4096 <= size { never fails :too_small }
+  claim if 2 * page_size + 13 * max_clients + 12 * queues.size + 4096 <= size {
+    never fails :too_small
+  }
+
   claim if size / page_size <= 1 << 20 { never fails :too_many_pages }
+  claim (fails :too_many_queues) == (max_clients + queues.size > 65_535)
   claim if succeeds {
     result.region.memory.bytes.size == size
       and result.region.layout.page_size == page_size
       and result.processes.size == max_clients
       and result.region.key == key
+      and result.region.layout.queue_limits == queues
   }
 
   // All of its pages are free, and the region has no room for another.
@@ -109,7 +117,7 @@ pub fn Heap.new(
   }
 
   Heap {
-    region: Region.new(size, Layout.new(size, page_size, max_clients), key),
+    region: Region.new(size, Layout.new(size, page_size, max_clients, queues), key),
     processes: List.filled(max_clients, Process { id: 0, is_alive: false }),
   }
 }

@@ -2,6 +2,7 @@
 //
 //   the intent record
 //   a seat for each client
+//   the head and the length of each queue
 //   a bit for each size class, which is set if the class has a free run
 //   the head of each size class's list of free runs
 //   a record for each page
@@ -20,13 +21,20 @@ pub type ClientCount = Int where 1 <= it <= 0xffff
 // A client's position in the table of seats.
 pub type Seat = Int where 0 <= it < 0xffff
 
-pub type SizeProblem = too_small | too_many_pages
+// A frame's owner or recipient, which is a seat or a queue. The queues come after the last seat.
+pub type Party = Int where 0 <= it < 0xffff
+
+// A queue's length is counted in one word.
+pub type QueueLimit = Int where 1 <= it <= 0xffff_ffff
+
+pub type SizeProblem = too_small | too_many_pages | too_many_queues
 
 SizeProblem is Shown {
   fn text(self) -> Text {
     match self {
       :too_small => "the region is too small for its bookkeeping and one page"
       :too_many_pages => "the region's bookkeeping would exceed 16 GiB, so raise page_size"
+      :too_many_queues => "there are more than 65,535 seats and queues, so lower max_clients"
     }
   }
 }
@@ -34,7 +42,8 @@ SizeProblem is Shown {
 // A list's head, like each of its members, starts with the next and previous links.
 const link_words = 2
 
-// A seat has the head of its inbox, and then a word that says whether it's taken.
+// A seat has the head of its inbox, and then a word that says whether it's taken. A queue is
+// laid out in the same way, with its length in that word.
 const seat_words = link_words + 1
 
 // The words of a page's record that follow its links. Only the first page of a run uses them,
@@ -52,6 +61,8 @@ pub table Field   | offset: Size {
 pub type Layout {
   pub readonly page_size: PageSize,
   pub readonly seats: ClientCount,
+  pub readonly queues: Size,
+  pub readonly queue_limits: List<QueueLimit>,
   pub readonly classes: Size,
   pub readonly pages: Size,
   pub readonly reader_words: Size,
@@ -64,26 +75,36 @@ pub type Layout {
   // This one is in bytes.
   pub readonly pages_offset: Size,
 }
+  claim @queues == @queue_limits.size and @seats + @queues <= 0xffff
   // Each part starts where the one before it ends, and has room for all that it holds.
-  claim @class_bits == record_words + @seats * seat_words
+  claim @class_bits == record_words + (@seats + @queues) * seat_words
   claim @free_lists == @class_bits + @classes.ceil_div(32)
   claim @first_record == @free_lists + @classes * link_words
   claim @records_end == @first_record + @pages * @words_per_record
   claim @pages_offset >= @records_end * 4
-  claim @reader_words == @seats.ceil_div(32) and @words_per_record == 8 + @reader_words
+  claim @reader_words == @seats.ceil_div(32)
+  claim @words_per_record == 8 + @reader_words + Int(@queues > 0)
   claim @pages >= 1 and size_class(@pages) < @classes
 
 // Fits as many pages as it can into a region of this many bytes.
-pub fn Layout.new(size: Size, page_size: PageSize, seats: ClientCount) -> Layout fails SizeProblem {
+pub fn Layout.new(
+  size: Size,
+  page_size: PageSize,
+  seats: ClientCount,
+  queue_limits: [QueueLimit] = [],
+) -> Layout fails SizeProblem {
   claim if succeeds { result.page_size == page_size and result.seats == seats }
+  claim if succeeds { result.queue_limits == queue_limits }
   claim if succeeds {
     result.pages_offset + result.pages * page_size <= size and result.fills(size)
   }
 
+  queues = queue_limits.size
+  if seats + queues > 0xffff { fail :too_many_queues }
   reader_words = seats.ceil_div(32)
-  words_per_record = Field.readers.offset + reader_words
+  words_per_record = Field.readers.offset + reader_words + Int(queues > 0)
   classes = size_class(size / page_size) + 1
-  class_bits = record_words + seats * seat_words
+  class_bits = record_words + (seats + queues) * seat_words
   free_lists = class_bits + classes.ceil_div(32)
   first_record = free_lists + classes * link_words
 
@@ -95,6 +116,8 @@ pub fn Layout.new(size: Size, page_size: PageSize, seats: ClientCount) -> Layout
   Layout {
     page_size,
     seats,
+    queues,
+    queue_limits,
     classes,
     pages,
     reader_words,

@@ -16,7 +16,7 @@ test "a longer run is never in a lower class, and no class is skipped" (pages: u
 test "the pages are aligned, follow the records, and leave no room for another" (extra: u16) {
   page_size = each(1, 8, 64, 4096)
   size = 16_384 + Int(extra)
-  plan = Layout.new(size, page_size, each(1, 32, 33, 500))
+  plan = Layout.new(size, page_size, each(1, 32, 33, 500), List.filled(each(0, 1, 40), 3))
   expect plan.pages_offset % page_size == 0 and plan.pages_offset >= plan.records_end * 4
   expect plan.pages_offset + plan.pages * page_size <= size
   expect plan.record_of(plan.pages) == plan.records_end
