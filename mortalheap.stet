@@ -37,9 +37,10 @@ pub Client is Equal
 pub data Status {
   frame: Frame,
   size: Size,
-  owner: Client,
+  owner: Client?,  // It's none while the frame waits in a queue.
   recipient: Client?,
   readers: List<Client>,
+  queue: Size? = none,
 }
 
 // What the simulator knows of the last process to take a seat. It stands for the operating system's
@@ -338,6 +339,13 @@ pub fn Heap.withdraw(edit self, client: Client, frame: Frame) fails Problem {
   @region.withdraw(client.seat, frame) catch Stopped(_) { @die(client) }
 }
 
+// Puts a frame that the client owns at the back of a queue, which then owns it.
+pub fn Heap.post(edit self, client: Client, frame: Frame, queue: Int) fails Problem {
+  @region.check_key(frame)
+  @repair(client)
+  @region.post(client.seat, frame, queue) catch Stopped(_) { @die(client) }
+}
+
 // Lends a frame's bytes to its owner or one of its readers.
 pub fn Heap.read(self, client: Client, frame: Frame) -> [u8] fails Problem {
   claim never panics
@@ -475,15 +483,19 @@ fn Heap.status_of(self, record: Record) -> Status {
   Status {
     frame: record.frame,
     size: record.size,
-    owner: @client_at(record.owner),
+    owner: record.owner.map(seat => @client_at(seat)),
     recipient: record.recipient.map(seat => @client_at(seat)),
     readers: record.readers.map(seat => @client_at(seat)),
+    queue: record.queue,
   }
 }
 
 fn Heap.client_at(self, seat: Seat) -> Client {
   Client { key: @region.key, seat, id: @processes[seat].id }
 }
+
+// Lists a queue's frames, both waiting and taken, in the order that they were posted.
+pub fn Heap.backlog(self, queue: Int) -> List<Frame> fails Problem { @region.backlog(queue) }
 
 // Checks all of the bookkeeping, and says where every byte of the region is.
 pub fn Heap.audit(self) -> Ledger {

@@ -123,7 +123,7 @@ test "readers inherit a frame in the order of their seats, however each owner go
   expect heap.status(frame).readers == [2, 7, 31, 32, 33, 64, 69].map(seat => clients[seat])
   way = each("release", "leave", "die")
   for heir in [2, 7, 31, 32, 33, 64, 69] {
-    owner = heap.status(frame).owner
+    owner = heap.status(frame).owner else panic("it's in no queue")
     match way {
       "release" => heap.release(owner, frame)
       "leave" => heap.leave(owner)

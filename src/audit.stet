@@ -2,7 +2,14 @@
 part of region
 
 // What the region records about a frame.
-pub data Record { frame: Frame, size: Size, owner: Seat, recipient: Seat?, readers: List<Seat> }
+pub data Record {
+  frame: Frame,
+  size: Size,
+  owner: Seat?,
+  recipient: Seat?,
+  readers: List<Seat>,
+  queue: Size? = none,
+}
 
 pub spec fn Region.agrees_with(self, record: Record) -> Bool {
   entry = @entry(record.frame)
@@ -65,9 +72,10 @@ fn Region.record_at(self, run: Address) -> Record {
   Record {
     frame: @frame_at(run),
     size: @frame_size(run),
-    owner: @owner(run),
-    recipient: @recipient(run),
+    owner: @layout.as_seat(@owner(run)),
+    recipient: @offered_to(run),
     readers: @readers(run),
+    queue: @queue_of(run),
   }
 }
 
@@ -125,16 +133,20 @@ fn Region.readers(self, run: Address) -> List<Seat> {
 pub data Ledger {
   // Everything before the first page.
   bookkeeping: Size = 0,
-  // In frames that a living client owns, reads or has been offered.
+  // In frames that are in a queue, whether they're waiting or taken.
+  queued: Size = 0,
+  // In other frames that a living client owns, reads or has been offered.
   held: Size = 0,
-  // In the other frames, which the next sweep will free.
+  // In the remaining frames, which the next sweep will free.
   abandoned: Size = 0,
   // The rest of each frame's last page, and anything after the region's last page.
   padding: Size = 0,
   free: Size = 0,
 }
 
-pub fn Ledger.total(self) -> Size { @bookkeeping + @held + @abandoned + @padding + @free }
+pub fn Ledger.total(self) -> Size {
+  @bookkeeping + @queued + @held + @abandoned + @padding + @free
+}
 
 // Frames are counted by walking the pages, and free bytes by walking the free lists, so the total
 // is right only if the two agree. Any flaw is a panic, which a sound heap never reaches.
@@ -151,12 +163,16 @@ pub fn Region.audit(self, is_alive: [Bool]) -> Ledger {
   var unlisted = Set<Address>()
   var ledger = @count_runs(edit unlisted, is_alive)
   @count_free_runs(edit ledger, edit unlisted)
-  for seat in 0..@layout.seats {
-    invariant has_lists_between(view, unlisted, layouts.inbox_head(seat), @layout.class_bits)
+  for party in 0..@layout.seats + @layout.queues {
+    invariant has_lists_between(view, unlisted, layouts.inbox_head(party), @layout.class_bits)
 
-    offers = @check_list(inbox(seat), edit unlisted)
-    prove every offer in offers { view.recipient[offer] == seat }
-    check(offers.all(offer => @recipient(offer) == seat), "a run is in the wrong inbox")
+    runs = @check_list(inbox(party), edit unlisted)
+    prove every run in runs { view.recipient[run] == party }
+    check(runs.all(run => @recipient(run) == party), "a run is in the wrong inbox or queue")
+  }
+
+  for queue in 0..@layout.queues {
+    check(@queued_frames(queue).size == @queue_length(queue), "a queue's length is wrong")
   }
 
   prove unlisted.is_empty() or unlisted.has(unlisted.keys()[0])
@@ -309,10 +325,22 @@ fn Region.count_frame(self, edit ledger: Ledger, run: Address, is_alive: [Bool])
   proof soundness.a_run(view, run)
 
   var seats = @readers(run)
-  seats.push(@owner(run))
-  if @recipient(run) is some(recipient) { seats.push(recipient) }
+  if @layout.as_seat(@owner(run)) is some(owner) {
+    seats.push(owner)
+  } else {
+    check(@recipient(run) == @owner(run), "a queue owns a frame that isn't in it")
+  }
+
+  if @offered_to(run) is some(recipient) { seats.push(recipient) }
   check(seats.all(seat => seat < @layout.seats and @is_taken(seat)), "a frame names a vacant seat")
-  edit account = if seats.any(seat => is_alive[seat]) { ledger.held } else { ledger.abandoned }
+  edit account = if @queue_of(run) is not none {
+    ledger.queued
+  } else if seats.any(seat => is_alive[seat]) {
+    ledger.held
+  } else {
+    ledger.abandoned
+  }
+
   account += @frame_size(run)
   ledger.padding += Int(@field(run, :padding))
 }
@@ -373,7 +401,7 @@ fn check(is_sound: Bool, flaw: Str) {
 }
 
 spec fn sum_of(ledger: Ledger) -> Int {
-  ledger.bookkeeping + ledger.held + ledger.abandoned + ledger.padding + ledger.free
+  ledger.bookkeeping + ledger.queued + ledger.held + ledger.abandoned + ledger.padding + ledger.free
 }
 
 // Whether each frame's owner is one of these seats.

@@ -130,9 +130,21 @@ pub fn Layout.new(
   }
 }
 
-pub fn inbox(seat: Seat) -> Address { record_words + seat * seat_words }
+pub fn inbox(party: Party) -> Address { record_words + party * seat_words }
 
 pub fn taken_flag(seat: Seat) -> Address { inbox(seat) + link_words }
+
+pub fn Layout.queue_party(self, queue: Size) -> Party { @seats + queue }
+
+pub fn Layout.as_seat(self, party: Party) -> Seat? {
+  if party < @seats { party } else { none }
+}
+
+pub fn Layout.as_queue(self, party: Party) -> Size? { Size.of(party - @seats) }
+
+pub fn Layout.queue_head(self, queue: Size) -> Address { inbox(@queue_party(queue)) }
+
+pub fn Layout.length_word(self, queue: Size) -> Address { @queue_head(queue) + link_words }
 
 pub fn Layout.free_list(self, class: Size) -> Address { @free_lists + class * link_words }
 
@@ -179,7 +191,7 @@ pub spec fn Layout.is_record(self, address: Int) -> Bool {
     and (address - @first_record) % @words_per_record == 0
 }
 
-// Whether this is the head of an inbox or of a list of free runs.
+// Whether this is the head of an inbox, a queue or a list of free runs.
 pub spec fn Layout.is_head(self, address: Int) -> Bool {
   (record_words <= address < @class_bits and (address - record_words) % seat_words == 0)
     or (@free_lists <= address < @first_record and (address - @free_lists) % link_words == 0)

@@ -1,4 +1,4 @@
-// Circular, doubly linked lists, for free runs and for inboxes. A run is in at most one of them.
+// Circular, doubly linked lists, for free runs, inboxes and queues. A run is in at most one.
 //
 // A link is stored as its target XOR its own node's address, so a head of zeros is an empty list.
 // One operation may change a list several times, so plans read links as the intent leaves them.

@@ -1,10 +1,11 @@
 // Who holds a frame: always one owner, any number of readers, and at most one recipient to whom
-// it's on offer. A frame that's on offer is in its recipient's inbox.
+// it's on offer. A frame that's on offer is in its recipient's inbox. An owner or a recipient can
+// also be a queue, as queues.stet explains.
 part of region
 
-// The owner and the recipient are the halves of one word. Each is one more than its seat's number,
+// The owner and the recipient are the halves of one word. Each is one more than its party's number,
 // which leaves 0 for nobody.
-fn Region.owner(self, run: Address) -> Seat {
+fn Region.owner(self, run: Address) -> Party {
   proved require @layout.is_record(run), @view().is_frame(run)
 
   claim never panics
@@ -13,23 +14,30 @@ fn Region.owner(self, run: Address) -> Seat {
   Int(@field(run, :parties) & 0xffff) - 1
 }
 
-fn Region.recipient(self, run: Address) -> Seat? {
+fn Region.recipient(self, run: Address) -> Party? {
   proved require @layout.is_record(run)
 
   claim never panics
   claim (result else nobody) == @view().recipient[run]
 
-  Seat.of(Int(@field(run, :parties) >> 16) - 1)
+  Party.of(Int(@field(run, :parties) >> 16) - 1)
 }
 
-fn Region.set_parties(self, edit intent: Intent, run: Address, owner: Seat, recipient: Seat?) {
+// The recipient, if it's a client.
+fn Region.offered_to(self, run: Address) -> Seat? {
+  proved require @layout.is_record(run)
+
+  @layout.as_seat(try @recipient(run))
+}
+
+fn Region.set_parties(self, edit intent: Intent, run: Address, owner: Party, recipient: Party?) {
   proved require @has_room_in(intent, 1), @layout.is_record(run)
 
   claim never panics
   claim intent.size == old intent.size + 1
   claim @planned(intent) == @planned(old intent).with_parties(run, owner, recipient else nobody)
 
-  recipient_half = if recipient is some(seat) { seat + 1 } else { 0 }
+  recipient_half = if recipient is some(party) { party + 1 } else { 0 }
   @set_field(edit intent, run, :parties, (recipient_half << 16) | (owner + 1))
 }
 

@@ -13,6 +13,8 @@ pub table Problem | message: Str {
   not_on_offer    | "the frame isn't on offer"
   recipient_gone  | "the recipient is no longer running"
   wrong_heap      | "the client or frame belongs to another heap"
+  no_queue        | "the heap has no queue with that number"
+  queue_full      | "the queue is at its limit"
 }
 
 pub Problem is Shown {

@@ -4,7 +4,7 @@ import ./entry as entries { Entry, entry_at, has_changed, has_same_entries, is_i
 import ./journal {
   Address, Intent, Memory, Stopped, counter_is_full, max_intent_writes, record_words,
 }
-import ./layout as layouts { Field, Layout, Seat, inbox, size_class, taken_flag }
+import ./layout as layouts { Field, Layout, Party, Seat, inbox, size_class, taken_flag }
 import ./problem { Problem }
 import ./soundness {
   has_room, has_same_frames, has_taken, home_of, is_arranged, is_free_run, is_sound, runs_of,
@@ -12,7 +12,7 @@ import ./soundness {
 }
 import ./view as views { View, nobody }
 
-part lists, runs, seats, frames, ownership, sweep, audit, proofs/bytes
+part lists, runs, seats, frames, ownership, queues, sweep, audit, proofs/bytes
 
 // The key says which heap this is. It never changes, so it takes none of the region's bytes.
 pub type Region { pub readonly memory: Memory, pub readonly layout: Layout, pub readonly key: u32 }

@@ -115,7 +115,7 @@ fn Region.sweep_frame(edit self, run: Address, gone: [Bool]) {
   claim if succeeds { @is_ready() and entry_at(@view(), run).names_none_of(gone) }
 
   proof soundness.a_run(before, run)
-  if @recipient(run) is some(recipient) and gone[recipient] {
+  if @offered_to(run) is some(recipient) and gone[recipient] {
     proof entries.ending_a_gone_offer(entry_at(before, run), gone)
     @end_offer(run, @owner(run))
   }
@@ -135,9 +135,9 @@ fn Region.sweep_frame(edit self, run: Address, gone: [Bool]) {
   }
 
   // The owner goes last, so that its heir is one of the clients that remain.
-  if gone[@owner(run)] {
+  if @layout.as_seat(@owner(run)) is some(owner) and gone[owner] {
     proof entries.releasing_for_a_gone_owner(entry_at(@view(), run), gone)
-    @let_go(run, @owner(run))
+    @let_go(run, owner)
   }
 }
 

@@ -32,7 +32,8 @@ fn frames_after_sweep(edit heap: Heap) -> List<Status> {
   ledger = heap.audit()
   expect ledger.abandoned == 0 and ledger.total() == region_size
   for status in heap.frames() {
-    expect heap.is_alive(status.owner) and status.readers.all(reader => heap.is_alive(reader))
+    expect if status.owner is some(owner) { heap.is_alive(owner) } else { status.queue is not none }
+    expect status.readers.all(reader => heap.is_alive(reader))
     if status.recipient is some(recipient) { expect heap.is_alive(recipient) }
   }
 

@@ -65,7 +65,7 @@ pub fn Names.pick_call(self, edit rng: Rng, heap: Heap) -> (Client, Call) {
   var frame = rng.choice(@frames) else return (client, allocation)
   if rng.chance(0.9) and rng.choice(heap.frames()) is some(status) {
     frame = status.frame
-    if rng.chance(0.6) and heap.is_alive(status.owner) { client = status.owner }
+    if rng.chance(0.6) and status.owner is some(owner) and heap.is_alive(owner) { client = owner }
   }
 
   call: Call = match rng.below(40) {
