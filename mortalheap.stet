@@ -41,6 +41,7 @@ pub data Status {
   recipient: Client?,
   readers: List<Client>,
   queue: Size? = none,
+  takes: Size = 0,  // Since it was last posted. It stops at 255, and is 0 outside a queue.
 }
 
 // What the simulator knows of the last process to take a seat. It stands for the operating system's
@@ -233,7 +234,8 @@ pub fn Heap.hold(edit self, client: Client, frame: Frame) fails Problem {
 }
 
 // Lets go of a frame, both as its reader and as its owner. Ownership passes to the recipient of a
-// pending offer, or else to a reader. With neither, the frame is freed.
+// pending offer, or else to a reader. With neither, the frame is freed. But a taken frame waits
+// again, in its original place.
 pub fn Heap.release(edit self, client: Client, frame: Frame) fails Problem {
   spec entry = (old self).entry(frame)
   spec is_allowed = (old self).holds(client, frame)
@@ -339,11 +341,26 @@ pub fn Heap.withdraw(edit self, client: Client, frame: Frame) fails Problem {
   @region.withdraw(client.seat, frame) catch Stopped(_) { @die(client) }
 }
 
-// Puts a frame that the client owns at the back of a queue, which then owns it.
+// Puts a frame that the client owns at the back of a queue, which then owns it. A taken frame
+// leaves its place in the same step.
 pub fn Heap.post(edit self, client: Client, frame: Frame, queue: Int) fails Problem {
   @region.check_key(frame)
   @repair(client)
   @region.post(client.seat, frame, queue) catch Stopped(_) { @die(client) }
+}
+
+// Takes the waiting frame that was posted earliest, if there is one. It stays in the queue until
+// it's finished, and waits again if the client lets go of it first.
+pub fn Heap.take(edit self, client: Client, queue: Int) -> Frame? fails Problem {
+  @repair(client)
+  @region.take(client.seat, queue) catch Stopped(_) { @die(client) }
+}
+
+// Removes a frame that the client has taken from its queue. The client still owns it.
+pub fn Heap.finish(edit self, client: Client, frame: Frame) fails Problem {
+  @region.check_key(frame)
+  @repair(client)
+  @region.finish(client.seat, frame) catch Stopped(_) { @die(client) }
 }
 
 // Lends a frame's bytes to its owner or one of its readers.
@@ -360,8 +377,8 @@ pub fn Heap.read(self, client: Client, frame: Frame) -> [u8] fails Problem {
   @region.contents(frame, @region.readable_size(client.seat, frame))
 }
 
-// Lends a frame's bytes to its owner, to change in place. It's refused while the frame is on offer
-// or has another reader, so that a frame never changes under anyone.
+// Lends a frame's bytes to its owner, to change in place. It's refused while the frame is on offer,
+// is in a queue or has another reader, so that a frame never changes under anyone.
 pub fn Heap.write(edit self, client: Client, frame: Frame) -> edit [u8] fails Problem {
   @region.check_key(frame)
   @repair(client)
@@ -389,7 +406,7 @@ pub fn Heap.repair(edit self, client: Client) fails Problem {
 }
 
 // Lets go of everything that dead clients hold, as if they had left, and vacates their seats. That
-// frees the frames that no living client holds or has been offered.
+// frees the frames that no living client holds or has been offered, unless they're in a queue.
 pub fn Heap.sweep(edit self, client: Client) -> Swept fails Problem {
   spec dead = (old self).dead_seats()
 
@@ -487,6 +504,7 @@ fn Heap.status_of(self, record: Record) -> Status {
     recipient: record.recipient.map(seat => @client_at(seat)),
     readers: record.readers.map(seat => @client_at(seat)),
     queue: record.queue,
+    takes: record.takes,
   }
 }
 

@@ -9,6 +9,7 @@ pub data Record {
   recipient: Seat?,
   readers: List<Seat>,
   queue: Size? = none,
+  takes: Size = 0,
 }
 
 pub spec fn Region.agrees_with(self, record: Record) -> Bool {
@@ -69,13 +70,15 @@ fn Region.record_at(self, run: Address) -> Record {
   claim never panics
   claim @run_for(result.frame) == run and @agrees_with(result)
 
+  queue = @queue_of(run)
   Record {
     frame: @frame_at(run),
     size: @frame_size(run),
     owner: @layout.as_seat(@owner(run)),
     recipient: @offered_to(run),
     readers: @readers(run),
-    queue: @queue_of(run),
+    queue,
+    takes: if queue is none { 0 } else { @takes(run) },
   }
 }
 

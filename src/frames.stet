@@ -180,7 +180,7 @@ pub fn Region.writable_size(self, seat: Seat, frame: Frame) -> Size fails Proble
   claim if succeeds { result == @end_of(frame) - @start_of(frame) }
 
   run = @owned_run(seat, frame)
-  if @recipient(run) is not none { fail Problem.on_offer }
+  @check_has_no_recipient(run)
   if @other_reader(run, seat) is not none { fail Problem.being_read }
   @frame_size(run)
 }

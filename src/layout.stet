@@ -146,6 +146,11 @@ pub fn Layout.queue_head(self, queue: Size) -> Address { inbox(@queue_party(queu
 
 pub fn Layout.length_word(self, queue: Size) -> Address { @queue_head(queue) + link_words }
 
+// In a heap with queues, each record ends with one more word, for its frame's count of takes.
+pub fn Layout.takes_word(self, record: Address) -> Address {
+  record + Field.readers.offset + @reader_words
+}
+
 pub fn Layout.free_list(self, class: Size) -> Address { @free_lists + class * link_words }
 
 pub fn Layout.record_of(self, page: Size) -> Address { @first_record + page * @words_per_record }

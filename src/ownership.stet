@@ -108,6 +108,17 @@ fn Region.owned_run(self, seat: Seat, frame: Frame) -> Address {
   run
 }
 
+fn Region.check_has_no_recipient(self, run: Address) {
+  proved require @layout.is_record(run)
+
+  claim never panics
+  claim succeeds == (@view().recipient[run] == nobody)
+
+  if @recipient(run) is some(party) {
+    fail if party < @layout.seats { Problem.on_offer } else { Problem.in_queue }
+  }
+}
+
 // Whether a frame has come to have this entry, and nothing else has changed.
 pub spec fn Region.has_set(self, before: Region, frame: Frame, entry: Entry) -> Bool {
   has_changed(before.view(), @view(), before.run_for(frame), entry)
@@ -176,6 +187,7 @@ fn Region.let_go(edit self, run: Address, seat: Seat) {
   prove @planned(intent) == unread
   if @owner(run) == seat {
     // A recipient who inherits the frame still has to find it, so the offer stays in its inbox.
+    // In the same way, a taken frame goes back to its queue without losing its place.
     recipient = @recipient(run)
     if (recipient else @other_reader(run, seat)) is some(heir) {
       @set_parties(edit intent, run, owner: heir, recipient)
@@ -205,7 +217,7 @@ pub fn Region.offer(edit self, seat: Seat, frame: Frame, recipient: Seat) {
     or (fails and @view() == (old self).view())
 
   run = @owned_run(seat, frame)
-  if @recipient(run) is not none { fail Problem.on_offer }
+  @check_has_no_recipient(run)
   var intent = @memory.new_intent()
   proof { soundness.offering(@view(), run, recipient) }
 
@@ -264,7 +276,7 @@ pub fn Region.withdraw(edit self, seat: Seat, frame: Frame) {
     or (fails and @view() == (old self).view())
 
   run = @owned_run(seat, frame)
-  if @recipient(run) is none { fail Problem.not_on_offer }
+  if @offered_to(run) is none { fail Problem.not_on_offer }
   @end_offer(run, owner: seat)
 }
 

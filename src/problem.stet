@@ -15,6 +15,8 @@ pub table Problem | message: Str {
   wrong_heap      | "the client or frame belongs to another heap"
   no_queue        | "the heap has no queue with that number"
   queue_full      | "the queue is at its limit"
+  in_queue        | "the frame is in a queue, and hasn't been finished"
+  not_in_queue    | "the frame isn't in a queue"
 }
 
 pub Problem is Shown {

@@ -4,8 +4,9 @@
 // heap, so one that's interrupted is simply started again.
 part of region
 
-// The clients whose seats a sweep vacated, and the frames that it freed, with their total size.
-pub data Swept { clients: Size = 0, frames: Size = 0, bytes: Size = 0 }
+// The clients whose seats a sweep vacated, the frames that it freed, with their total size, and the
+// taken frames that it set waiting again.
+pub data Swept { clients: Size = 0, frames: Size = 0, bytes: Size = 0, returned: Size = 0 }
 
 // `gone` says, for each seat, whether to sweep it.
 pub fn Region.sweep(edit self, gone: [Bool]) -> Swept {
@@ -47,7 +48,7 @@ pub fn Region.sweep(edit self, gone: [Bool]) -> Swept {
     invariant is_partly_swept(before, @view(), gone) and is_swept_below(@view(), gone, run)
     invariant run == @layout.records_end or @view().is_frame(run)
     invariant 0 <= pages and @layout.skip(@layout.first_record, pages) <= run
-    invariant swept.frames <= pages and swept.bytes <= pages * @layout.page_size
+    invariant swept.frames + swept.returned <= pages and swept.bytes <= pages * @layout.page_size
 
     // Freeing this frame may merge it with the run after it, but can't move the next frame.
     proof soundness.a_run(@view(), run)
@@ -57,10 +58,13 @@ pub fn Region.sweep(edit self, gone: [Bool]) -> Swept {
     proof scaling_keeps_order(pages, @layout.pages, @layout.words_per_record)
     proof scaling_keeps_order(pages, @layout.pages, @layout.page_size)
     prove swept.bytes + size <= pages * @layout.page_size <= @memory.bytes.size
+    owner = @owner(run)
     @sweep_frame(run, gone)
     if @is_free(run) {
       swept.frames += 1
       swept.bytes += size
+    } else if @queue_of(run) is not none and @owner(run) != owner {
+      swept.returned += 1
     }
 
     run = next

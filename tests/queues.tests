@@ -19,6 +19,11 @@ fn queued_held_abandoned(heap: Heap) -> (Size, Size, Size) {
   (ledger.queued, ledger.held, ledger.abandoned)
 }
 
+fn owner_queue_takes(heap: Heap, frame: Frame) -> (Client?, Size?, Size) {
+  status = heap.status(frame)
+  (status.owner, status.queue, status.takes)
+}
+
 test "a heap has at most 65,535 seats and queues together" {
   expect Heap.new(64 << 20, max_clients: 65_534, queues: [1]) succeeds
   expect Heap.new(64 << 20, max_clients: 65_534, queues: [1, 1]) fails :too_many_queues
@@ -54,4 +59,125 @@ test "a heap has no queues unless it's asked for some" {
   queue = each(Int.min_value(), -1, 0, Int.max_value())
   expect heap.post(camera, heap.allocate(camera, 1), queue) fails :no_queue
   expect heap.backlog(queue) fails :no_queue
+}
+
+test "posted frames outlive their camera, and are taken in order" {
+  var (heap, (camera, s, _, _), (a, b, c, _)) = observatory()
+  for frame in [a, b, c] { heap.post(camera, frame, 0) }
+  expect heap.read(camera, a) fails :not_held
+  expect queued_held_abandoned(heap) == (9, 5, 0)
+  heap.kill(camera)
+  expect queued_held_abandoned(heap) == (9, 0, 5)
+  expect heap.sweep(s) == Swept { clients: 1, frames: 1, bytes: 5, returned: 0 }
+  expect heap.accept(s) is none
+
+  for frame in [a, b, c] { expect heap.take(s, 0) == frame }
+  expect heap.take(s, 0) is none
+  expect heap.read(s, a) == "M1".bytes
+  expect heap.status(a)
+    == Status { frame: a, size: 2, owner: s, recipient: none, readers: [], queue: 0, takes: 1 }
+  expect queued_held_abandoned(heap) == (9, 0, 0)
+}
+
+test "a frame waits again in its original place, however its taker goes" {
+  var (heap, (camera, s, t, viewer), (a, b, c, _)) = observatory()
+  for frame in [c, a, b] { heap.post(camera, frame, 0) }
+  expect heap.take(s, 0) == c
+  expect heap.take(t, 0) == a
+  heap.kill(s)
+  expect heap.take(viewer, 0) == b
+  expect heap.take(viewer, 0) is none
+  heap.release(viewer, b)
+  heap.leave(t)
+  expect heap.sweep(viewer) == Swept { clients: 1, frames: 0, bytes: 0, returned: 1 }
+
+  newcomer = heap.join()
+  expect heap.finish(newcomer, c) fails :not_owner
+  for frame in [c, a, b] {
+    expect heap.take(newcomer, 0) == frame
+    expect heap.status(frame).takes == 2
+  }
+}
+
+test "a taken frame counts toward the limit, and can be posted onward" {
+  var (heap, (camera, s, _, _), (a, b, c, d)) = observatory()
+  for frame in [a, b, c] { heap.post(camera, frame, 0) }
+  expect heap.post(camera, d, 0) fails :queue_full
+  expect heap.write(camera, d) succeeds
+  expect heap.take(s, 0) == a
+  expect heap.post(camera, d, 0) fails :queue_full
+
+  heap.post(s, a, 0)
+  expect heap.backlog(0) == [b, c, a] and owner_queue_takes(heap, a) == (none, 0, 0)
+  expect heap.take(s, 0) == b
+  heap.post(s, b, 1)
+  heap.post(camera, d, 0)
+
+  expect heap.take(s, 0) == c
+  expect heap.post(s, c, 1) fails :queue_full
+  expect heap.backlog(0) == [c, a, d] and heap.backlog(1) == [b]
+  expect owner_queue_takes(heap, c) == (s, 0, 1)
+}
+
+test "a taker can't change or offer its frame until it has finished it" {
+  var (heap, (camera, s, t, _), (a, _, _, _)) = observatory()
+  heap.post(camera, a, 0)
+  expect heap.take(s, 0) == a
+  expect heap.write(s, a) fails :in_queue
+  expect heap.offer(s, a, to: t) fails :in_queue
+  expect heap.withdraw(s, a) fails :not_on_offer
+  expect heap.finish(t, a) fails :not_owner
+
+  heap.finish(s, a)
+  expect heap.backlog(0).is_empty() and owner_queue_takes(heap, a) == (s, none, 0)
+  expect heap.write(s, a) succeeds
+  expect heap.finish(s, a) fails :not_in_queue
+  heap.kill(s)
+  expect heap.sweep(t) == Swept { clients: 1, frames: 1, bytes: 2, returned: 0 }
+}
+
+test "no reader inherits a queued frame, and its count of takes stops at 255" {
+  var (heap, (camera, s, t, viewer), (a, _, _, _)) = observatory()
+  heap.post(camera, a, 0)
+  heap.hold(viewer, a)
+  expect heap.take(s, 0) == a
+  heap.kill(s)
+  _ = heap.sweep(t)
+  expect owner_queue_takes(heap, a) == (none, 0, 1) and heap.status(a).readers == [viewer]
+  expect heap.read(viewer, a) == "M1".bytes
+  heap.release(viewer, a)
+  expect owner_queue_takes(heap, a) == (none, 0, 1)
+
+  expect heap.take(t, 0) == a
+  expect heap.status(a).takes == 2
+  for _ in 0..300 {
+    heap.release(t, a)
+    expect heap.take(t, 0) == a
+  }
+
+  expect heap.status(a).takes == 255
+}
+
+test "refusals come in order" {
+  var (heap, (camera, s, _, _), (a, b, _, d)) = observatory()
+  heap.post(camera, a, 1)
+  heap.offer(camera, b, to: s)
+  heap.release(camera, d)
+  expect heap.post(camera, b, 1) fails :on_offer
+  expect heap.finish(camera, b) fails :not_in_queue
+  expect heap.post(camera, d, 1) fails :frame_gone
+  expect heap.post(s, b, 1) fails :not_owner
+  expect heap.post(camera, a, 0) fails :not_owner
+  expect heap.write(camera, a) fails :not_owner
+  expect heap.post(camera, d, 2) fails :no_queue
+  expect heap.take(s, 2) fails :no_queue
+  expect heap.backlog(2) fails :no_queue
+
+  var other = Heap.new(1 << 20, key: 1)
+  foreign = other.allocate(other.join(), 1)
+  expect heap.post(camera, foreign, 2) fails :wrong_heap
+  heap.kill(camera)
+  expect heap.post(camera, foreign, 2) fails :wrong_heap
+  expect heap.post(camera, d, 2) fails :client_gone
+  expect heap.take(camera, 2) fails :client_gone
 }
