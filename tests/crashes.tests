@@ -1,7 +1,7 @@
 // Stops calls, repairs and sweeps before each of their writes, and compares what's left with a twin
 // heap in which nothing was stopped.
 import mortalheap { Client, Frame, Heap, Status, max_repair_writes }
-import ./history { Call, perform, play, region_size }
+import ./history { Call, perform, play, queue_limits, region_size }
 
 // What a living client can count on: the frames that it holds, with their bytes.
 fn holdings(heap: Heap, client: Client) -> Map<Frame, List<u8>> {
@@ -23,6 +23,17 @@ fn inboxes(heap: Heap, clients: [Client]) -> List<List<Frame>> {
     while twin.accept(client) is some(frame) { frames.push(frame) }
     frames
   })
+}
+
+// The frames in each queue, in order, with their bytes.
+fn backlogs(heap: Heap) -> List<List<(Frame, List<u8>)>> {
+  _ = heap.backlog(0) catch :no_queue { return [] }
+  var twin = heap.snapshot()
+  viewer = twin.join()
+  List.filled_by(queue_limits.size, queue => heap.backlog(queue).map(frame => {
+    twin.hold(viewer, frame)
+    (frame, copy twin.read(viewer, frame))
+  }))
 }
 
 // Has a newcomer sweep, and checks that the dead then hold nothing.
@@ -56,9 +67,10 @@ fn stop_at_every_write(before: Heap, client: Client, call: Call, clients: [Clien
   bystanders = clients.filter(other => other != client and before.is_alive(other))
   var kept = bystanders.map(bystander => holdings(before, bystander))
   (waiting_before, waiting_after) = (inboxes(before, bystanders), inboxes(after, bystanders))
+  (queued_before, queued_after) = (backlogs(before), backlogs(after))
 
   // The only way to lose a frame to another client is to have offered it.
-  if answer is :got(accepted) {
+  if call is :accept and answer is :got(accepted) {
     for edit held in kept { _ = held.swap_remove(accepted) }
   }
 
@@ -72,9 +84,12 @@ fn stop_at_every_write(before: Heap, client: Client, call: Call, clients: [Clien
     is_series = call is :sweep | :leave
     has_happened = heap.frames() != frames_before
     if has_happened and not is_series { expect heap.frames() == frames_after }
+    queued = if has_happened { queued_after } else { queued_before }
+    expect backlogs(heap) == queued
 
     expect frames_after_sweep(edit heap) == if has_happened { done } else { undone }
     expect inboxes(heap, bystanders) == if has_happened { waiting_after } else { waiting_before }
+    expect backlogs(heap) == queued
     for index, bystander in bystanders {
       for frame, bytes in kept[index] { expect heap.read(bystander, frame) == bytes }
     }
@@ -89,8 +104,9 @@ test "a call that's stopped before any of its writes happens completely or not a
   play(
     seed,
     key,
-    40,
-    (heap, client, call, names) => stop_at_every_write(heap, client, call, names.clients),
+    has_queues: each(false, true),
+    calls: 40,
+    visit: (heap, client, call, names) => stop_at_every_write(heap, client, call, names.clients),
   )
 }
 
@@ -100,7 +116,7 @@ test "repair can be stopped and repeated, and never takes more than 17 writes" (
 ) {
   set_time_limit(120s)
   expect max_repair_writes == 17
-  play(seed, key, 60, (before, _, _, names) => {
+  play(seed, key, has_queues: each(false, true), calls: 60, visit: (before, _, _, names) => {
     [first, second, ..] = names.clients.filter(client => before.is_alive(client)) else return
     if not before.needs_repair() { return }
     var repaired = before.snapshot()
@@ -125,7 +141,7 @@ test "repair can be stopped and repeated, and never takes more than 17 writes" (
 }
 
 test "every call but read begins with the repair, even one that's then refused" {
-  var before = Heap.new(4096, page_size: 64, max_clients: 3)
+  var before = Heap.new(4096, page_size: 64, max_clients: 3, queues: List.filled(each(0, 1), 1))
   victim = before.join()
   client = before.join()
   own = before.allocate(client, 1)
@@ -144,6 +160,9 @@ test "every call but read begins with the repair, even one that's then refused" 
     :offer(frame, victim),
     :accept,
     :withdraw(frame),
+    :post(frame, 0),
+    :take_from(0),
+    :finish(frame),
     :sweep,
     :leave,
   )

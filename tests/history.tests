@@ -1,11 +1,12 @@
 // Random histories of calls, for the tests in this folder.
-import mortalheap { Client, Frame, Heap, Problem, Swept }
+import mortalheap { Client, Frame, Heap, Problem, QueueLimit, Swept }
 import random { Rng }
 
 pub const page_size = 16
 pub const region_size = 4400
 pub const active_seats = 5
 const idle_seats = 30
+pub const queue_limits: List<QueueLimit> = [4, 1]
 
 pub type Call =
   | allocate(Size)
@@ -15,6 +16,9 @@ pub type Call =
   | offer(Frame, Client)
   | accept
   | withdraw(Frame)
+  | post(Frame, Size)
+  | take_from(Size)
+  | finish(Frame)
   | sweep
   | leave
 
@@ -22,8 +26,9 @@ pub type Answer = done | got(Frame) | swept(Swept) | refused(Problem)
 
 // A heap of about 60 pages. Its first seats go to clients that do nothing, so that the active
 // ones have their reader bits in two different words.
-pub fn crowded_heap(key: u32) -> Heap {
-  var heap = Heap.new(region_size, page_size, idle_seats + active_seats, key)
+pub fn crowded_heap(key: u32, has_queues: Bool) -> Heap {
+  queues = if has_queues { queue_limits } else { [] }
+  var heap = Heap.new(region_size, page_size, idle_seats + active_seats, key, queues)
   for _ in 0..idle_seats { _ = heap.join() }
   heap
 }
@@ -38,6 +43,9 @@ pub fn perform(edit heap: Heap, client: Client, call: Call) -> Answer {
       :offer(frame, to) => heap.offer(client, frame, to)
       :accept => if heap.accept(client) is some(frame) { return :got(frame) }
       :withdraw(frame) => heap.withdraw(client, frame)
+      :post(frame, queue) => heap.post(client, frame, queue)
+      :take_from(queue) => if heap.take(client, queue) is some(frame) { return :got(frame) }
+      :finish(frame) => heap.finish(client, frame)
       :sweep => return :swept(heap.sweep(client))
       :leave => heap.leave(client)
     }
@@ -59,7 +67,7 @@ pub fn Names.pick_client(self, edit rng: Rng, heap: Heap) -> Client {
 }
 
 // Usually picks a frame that exists, and often has its owner make the call.
-pub fn Names.pick_call(self, edit rng: Rng, heap: Heap) -> (Client, Call) {
+pub fn Names.pick_call(self, edit rng: Rng, heap: Heap, has_queues: Bool) -> (Client, Call) {
   var client = @pick_client(edit rng, heap)
   allocation = Call.allocate(rng.below(page_size << rng.below(6)))
   var frame = rng.choice(@frames) else return (client, allocation)
@@ -68,6 +76,7 @@ pub fn Names.pick_call(self, edit rng: Rng, heap: Heap) -> (Client, Call) {
     if rng.chance(0.6) and status.owner is some(owner) and heap.is_alive(owner) { client = owner }
   }
 
+  if has_queues and rng.chance(0.45) { return (client, pick_queue_call(edit rng, frame)) }
   call: Call = match rng.below(40) {
     0..=10 => allocation
     11..=12 => :fill(frame, u8(rng.below(256)))
@@ -83,16 +92,32 @@ pub fn Names.pick_call(self, edit rng: Rng, heap: Heap) -> (Client, Call) {
   (client, call)
 }
 
+// Usually picks the longer queue, and now and then one that doesn't exist.
+fn pick_queue_call(edit rng: Rng, frame: Frame) -> Call {
+  queue = if rng.chance(0.5) { 0 } else { rng.below(queue_limits.size + 1) }
+  match rng.below(8) {
+    0..=3 => :post(frame, queue)
+    4..=6 => :take_from(queue)
+    else => :finish(frame)
+  }
+}
+
 // Plays a random history, in which clients often die halfway through a call. It calls `visit` with
 // each state and the call that's about to be made there.
-pub fn play(seed: u32, key: u32, calls: Size, visit: fn(Heap, Client, Call, Names) fails Problem) {
-  var rng = random.new(seed), heap = crowded_heap(key), names = Names {}
+pub fn play(
+  seed: u32,
+  key: u32,
+  has_queues: Bool,
+  calls: Size,
+  visit: fn(Heap, Client, Call, Names) fails Problem,
+) {
+  var rng = random.new(seed), heap = crowded_heap(key, has_queues), names = Names {}
   for _ in 0..calls {
     // Joining repairs, so it's put off to let the other calls meet an unfinished operation.
     living = names.clients.count(client => heap.is_alive(client))
     if living < 2 or (living < 4 and not heap.needs_repair()) { names.clients.push(heap.join()) }
 
-    (client, call) = names.pick_call(edit rng, heap)
+    (client, call) = names.pick_call(edit rng, heap, has_queues)
     visit(heap, client, call, names)
     if rng.chance(0.2) { heap.kill_after(rng.below(24)) }
     answer = perform(edit heap, client, call)

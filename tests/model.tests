@@ -2,19 +2,21 @@
 import mortalheap { Client, Frame, Heap, Problem, Swept }
 import random
 import ./history {
-  Answer, Call, Names, active_seats, crowded_heap, page_size, perform, region_size,
+  Answer, Call, Names, active_seats, crowded_heap, page_size, perform, queue_limits, region_size,
 }
 
 data Entry {
   size: Size,
   byte: u8? = none,  // What it was last filled with.
-  owner: Client,
+  owner: Client?,
   recipient: Client? = none,
   readers: Set<Client> = Set(),
+  takes: Size = 0,
 }
 
 data Model {
-  capacity: Size,  // The free bytes of an empty heap.
+  capacity: Size,             // The free bytes of an empty heap.
+  queues: List<List<Frame>>,  // In each, the frame that was posted earliest is first.
   entries: Map<Frame, Entry> = Map(),
   offers: List<Frame> = [],  // The oldest is first.
   living: Set<Client> = Set(),
@@ -54,6 +56,17 @@ fn Model.perform(edit self, client: Client, call: Call, actual: Answer) -> Answe
       return :got(frame)
     }
     :withdraw(frame) => @end_offer(frame)
+    :post(frame, queue) => {
+      @dequeue(frame)
+      @queues[queue].push(frame)
+      @entries[frame].owner = none
+    }
+    :take_from(queue) => if @waiting(queue).first() is some(frame) {
+      @entries[frame].owner = client
+      @entries[frame].takes += 1
+      return :got(frame)
+    }
+    :finish(frame) => @dequeue(frame)
     :sweep => return :swept(@sweep())
     :leave => {
       @living.swap_remove(client)
@@ -66,9 +79,11 @@ fn Model.perform(edit self, client: Client, call: Call, actual: Answer) -> Answe
 
 fn Model.refusal(self, client: Client, call: Call) -> Problem? {
   if call is :offer(_, to) and not @living.has(to) { return :recipient_gone }
+  if call is :post(_, queue) | :take_from(queue) and queue >= @queues.size { return :no_queue }
   frame = match call {
     :fill(named, _) | :hold(named) | :release(named) | :offer(named, _) | :withdraw(named) => named
-    :allocate(_) | :accept | :sweep | :leave => return none
+    :post(named, _) | :finish(named) => named
+    :allocate(_) | :accept | :take_from(_) | :sweep | :leave => return none
   }
 
   entry = @entries.get(frame) else return :frame_gone
@@ -77,7 +92,13 @@ fn Model.refusal(self, client: Client, call: Call) -> Problem? {
     :release(_) => if entry.is_held_by(client) { none } else { :not_held }
     _ if entry.owner != client => :not_owner
     :withdraw(_) => if entry.recipient is none { :not_on_offer } else { none }
+    :finish(_) => if @queue_of(frame) is none { :not_in_queue } else { none }
     _ if entry.recipient is not none => :on_offer
+    :post(_, queue) => {
+      is_full = @queues[queue].size == queue_limits[queue]
+      if is_full and not @queues[queue].has(frame) { :queue_full } else { none }
+    }
+    _ if @queue_of(frame) is not none => :in_queue
     :fill(_, _) if entry.readers.any(reader => reader != client) => :being_read
     else => none
   }
@@ -85,16 +106,30 @@ fn Model.refusal(self, client: Client, call: Call) -> Problem? {
 
 fn Entry.is_held_by(self, client: Client) -> Bool { @owner == client or @readers.has(client) }
 
+fn Model.queue_of(self, frame: Frame) -> Size? { @queues.find_where(frames => frames.has(frame)) }
+
+fn Model.waiting(self, queue: Size) -> List<Frame> {
+  @queues[queue].filter(frame => @entries[frame].owner is none)
+}
+
+fn Model.dequeue(edit self, frame: Frame) {
+  for edit frames in @queues { frames.retain(queued => queued != frame) }
+  @entries[frame].takes = 0
+}
+
 fn Model.end_offer(edit self, frame: Frame) {
   @entries[frame].recipient = none
   @offers.retain(offered => offered != frame)
 }
 
 fn Model.let_go(edit self, frame: Frame, clients: Set<Client>) {
+  is_queued = @queue_of(frame) is not none
   edit entry = @entries[frame]
   entry.readers = entry.readers.difference(clients)
-  if not clients.has(entry.owner) { return }
-  if entry.recipient is some(recipient) {
+  if not clients.any(client => entry.owner == client) { return }
+  if is_queued {
+    entry.owner = none
+  } else if entry.recipient is some(recipient) {
     entry.owner = recipient
   } else if entry.readers.keys().min_by(reader => @seats[reader]) is some(heir) {
     entry.owner = heir
@@ -116,17 +151,26 @@ fn Model.sweep(edit self) -> Swept {
   (before, dead) = (@entries, replace(edit @unswept, Set()))
   @forget(dead)
   freed = before.keys().filter(frame => not @entries.has(frame))
-  Swept { clients: dead.size, frames: freed.size, bytes: freed.sum(frame => before[frame].size) }
+  returned =
+    @entries.count((frame, entry) => entry.owner is none and before[frame].owner is not none)
+  Swept {
+    clients: dead.size,
+    frames: freed.size,
+    bytes: freed.sum(frame => before[frame].size),
+    returned,
+  }
 }
 
 fn Model.expect_same(self, heap: Heap) {
   expect heap.frames().size == @entries.size
-  var held = 0, abandoned = 0, pages = 0
+  for queue, frames in @queues { expect heap.backlog(queue) == frames }
+  var queued = 0, held = 0, abandoned = 0, pages = 0
   for frame, entry in @entries {
     status = heap.status(frame)
     expect (status.size, status.owner, status.recipient)
       == (entry.size, entry.owner, entry.recipient)
     expect Set.of(status.readers) == entry.readers
+    expect (status.queue, status.takes) == (@queue_of(frame), min(entry.takes, 255))
     for client in @living {
       if not entry.is_held_by(client) {
         expect heap.read(client, frame) fails :not_held
@@ -136,18 +180,27 @@ fn Model.expect_same(self, heap: Heap) {
     }
 
     is_wanted = @living.any(client => entry.is_held_by(client) or entry.recipient == client)
-    if is_wanted { held += entry.size } else { abandoned += entry.size }
+    if @queue_of(frame) is not none {
+      queued += entry.size
+    } else if is_wanted {
+      held += entry.size
+    } else {
+      abandoned += entry.size
+    }
+
     pages += max(entry.size.ceil_div(page_size), 1)
   }
 
   ledger = heap.audit()
   expect (ledger.held, ledger.abandoned, ledger.total()) == (held, abandoned, region_size)
+  expect ledger.queued == queued
   expect ledger.free == @capacity - pages * page_size
 }
 
 test "the heap agrees with a plain list of frames" (seed: u32, key: u32) {
-  var rng = random.new(seed), heap = crowded_heap(key), names = Names {}
-  var model = Model { capacity: heap.audit().free }
+  has_queues = each(false, true)
+  var rng = random.new(seed), heap = crowded_heap(key, has_queues), names = Names {}
+  var model = Model { capacity: heap.audit().free, queues: if has_queues { [[], []] } else { [] } }
   for _ in 0..150 {
     if model.living.size < 2 or rng.chance(0.1) {
       if model.living.size == active_seats {
@@ -165,7 +218,7 @@ test "the heap agrees with a plain list of frames" (seed: u32, key: u32) {
       heap.kill(victim)
       if model.living.swap_remove(victim) { model.unswept.add(victim) }
     } else {
-      (client, call) = names.pick_call(edit rng, heap)
+      (client, call) = names.pick_call(edit rng, heap, has_queues)
       answer = perform(edit heap, client, call)
       expect answer == model.perform(client, call, answer)
       if call is :allocate(_) and answer is :got(frame) {

@@ -115,7 +115,15 @@ test "a foreign name is refused as such, even if this heap has no such page or s
 }
 
 fn calls_on(frame: Frame, recipient: Client) -> List<Call> {
-  [:fill(frame, 0), :hold(frame), :release(frame), :offer(frame, recipient), :withdraw(frame)]
+  [
+    :fill(frame, 0),
+    :hold(frame),
+    :release(frame),
+    :offer(frame, recipient),
+    :withdraw(frame),
+    :post(frame, 0),
+    :finish(frame),
+  ]
 }
 
 // Puts a foreign name in each place of each call, with the heap's own names in the others.
@@ -126,7 +134,7 @@ fn expect_all_refused(
   foreign_client: Client,
   foreign_frame: Frame,
 ) {
-  for call in calls_on(frame, client) + [Call.allocate(1), :accept, :sweep, :leave] {
+  for call in calls_on(frame, client) + [Call.allocate(1), :accept, :take_from(0), :sweep, :leave] {
     expect perform(edit heap, foreign_client, call) == :refused(:wrong_heap)
   }
 
@@ -143,10 +151,15 @@ fn expect_all_refused(
 }
 
 test "a foreign name reads and changes nothing, in any call and any state" (seed: u32, key: u32) {
+  has_queues = each(false, true)
+
   // The two heaps have the same history, so their names differ only in one bit of the key.
   var rng = random.new(seed), foreign = Names {}
-  play(seed, key ^ (u32(1) << rng.below(32)), 60, (_, _, _, names) => { foreign = names })
-  play(seed, key, 60, (before, client, _, names) => {
+  play(seed, key ^ (u32(1) << rng.below(32)), has_queues, 60, (_, _, _, names) => {
+    foreign = names
+  })
+
+  play(seed, key, has_queues, 60, (before, client, _, names) => {
     if names.frames.is_empty() { return }
     frame = names.frames[rng.below(names.frames.size)]
     foreign_client = foreign.clients[rng.below(names.clients.size)]
