@@ -23,6 +23,23 @@ fn time_pipeline(rounds: Int) {
   report("allocate, offer, accept and release 32 MiB", start, rounds)
 }
 
+// Frames go through a queue in which this many others are waiting.
+fn time_queue(waiting: Int, rounds: Int) {
+  var heap = Heap.new(waiting * 128, page_size: 64, queues: [waiting + 1])
+  camera = heap.join()
+  stacker = heap.join()
+  for _ in 0..waiting { heap.post(camera, heap.allocate(camera, 64), 0) }
+  start = Clock.monotonic()
+  for _ in 0..rounds {
+    heap.post(camera, heap.allocate(camera, 64), 0)
+    frame = heap.take(stacker, 0) else panic("one was just posted")
+    heap.finish(stacker, frame)
+    heap.release(stacker, frame)
+  }
+
+  report("pass a frame through a queue of {waiting.with_commas()}", start, rounds)
+}
+
 // Frees one of the live frames at random, and allocates one of a random size.
 fn time_churn(live: Int, rounds: Int) {
   var heap = Heap.new(live * 1024, page_size: 64), rng = random.new(1)
@@ -60,6 +77,8 @@ fn time_recovery(frames: Int) {
 
 fn main() {
   time_pipeline(5_000_000)
+  time_queue(1_000, 5_000_000)
+  time_queue(1_000_000, 5_000_000)
   time_churn(1_000, 5_000_000)
   time_churn(1_000_000, 2_000_000)
   time_recovery(1_000_000)

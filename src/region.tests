@@ -165,3 +165,22 @@ test "readers whose seats have the same bit of different words are told apart" {
   expect region.record(frame)
     == Record { frame, size: 1, owner: reader, recipient: none, readers: [reader] }
 }
+
+test "an audit notices damage to a queue" {
+  var region = Region.new(4096, Layout.new(4096, 64, 2, [2, 2]), key: 0)
+  expect region.take_seat() == 0
+  frame = region.allocate(0, 1)
+  region.post(0, frame, 0)
+  expect region.audit([true, true]).queued == 1
+
+  word = each(
+    region.layout.queue_head(0),
+    region.layout.length_word(0),
+    region.layout.length_word(1),
+    region.run_of(frame) + Field.parties.offset,
+  )
+
+  region.commit_word(word, region.memory.word(word) + 1)
+  sim.allow_panics(1)
+  expect tasks.isolated(() => region.audit([true, true])) fails
+}

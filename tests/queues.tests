@@ -1,5 +1,6 @@
 // Queues, as a script sees them.
-import mortalheap { Client, Frame, Heap, Status, Swept }
+import mortalheap { Client, Frame, Heap, Problem, Status, Swept }
+import ./history { Call, perform }
 
 // A heap with two queues and four clients, the first of which has written four frames.
 fn observatory() -> (Heap, (Client, Client, Client, Client), (Frame, Frame, Frame, Frame)) {
@@ -180,4 +181,70 @@ test "refusals come in order" {
   expect heap.post(camera, foreign, 2) fails :wrong_heap
   expect heap.post(camera, d, 2) fails :client_gone
   expect heap.take(camera, 2) fails :client_gone
+}
+
+// Visits each heap that's left by stopping a call before one of its writes.
+fn at_each_stop(before: Heap, client: Client, call: Call, visit: fn(edit Heap) fails Problem) {
+  var after = before.snapshot()
+  expect perform(edit after, client, call) is not :refused(_)
+  expect after.writes() > before.writes()
+  for stop in 0..after.writes() - before.writes() {
+    var heap = before.snapshot()
+    heap.kill_after(stop)
+    expect perform(edit heap, client, call) == :refused(:killed)
+    visit(edit heap)
+  }
+}
+
+// Checks what's left of `a` and `b` once a stopped call's client has been swept.
+fn expect_all_or_nothing(heap: Heap, call: Call, s: Client, a: Frame, b: Frame) {
+  backlogs = (heap.backlog(0), heap.backlog(1))
+  if call is :take_from(_) {
+    expect backlogs == ([a, b], []) and owner_queue_takes(heap, a) == (s, 0, 1)
+    expect owner_queue_takes(heap, b) is (none, some(0), 0 | 1)
+    return
+  }
+
+  expect owner_queue_takes(heap, b) == (none, 0, 0)
+  has_left = not heap.backlog(0).has(a)
+  if has_left and call is :post(_, _) {
+    expect backlogs == ([b], [a]) and owner_queue_takes(heap, a) == (none, 1, 0)
+  } else if has_left and call is :finish(_) {
+    expect backlogs == ([b], [])
+    expect heap.status(a) fails :frame_gone
+  } else {
+    expect backlogs == ([a, b], []) and owner_queue_takes(heap, a) == (none, 0, 1)
+  }
+}
+
+test "a queue's calls are all or nothing, wherever they and the next sweep are stopped" {
+  set_time_limit(120s)
+  var (before, (camera, s, t, viewer), (a, b, _, _)) = observatory()
+  for frame in [a, b] { before.post(camera, frame, 0) }
+  expect before.take(s, 0) == a
+
+  call = each(Call.take_from(0), :post(a, 1), :finish(a), :release(a), :leave)
+  at_each_stop(before, if call is :take_from(_) { t } else { s }, call, (edit heap) => {
+    at_each_stop(heap, viewer, :sweep, (edit again) => {
+      _ = again.sweep(camera)
+      expect_all_or_nothing(again, call, s, a, b)
+    })
+
+    _ = heap.sweep(viewer)
+    expect_all_or_nothing(heap, call, s, a, b)
+  })
+}
+
+test "a newcomer that needs a dead taker's seat doesn't get its frame with it" {
+  var heap = Heap.new(1 << 14, max_clients: 1, queues: [1])
+  script = heap.join()
+  frame = heap.allocate(script, 0)
+  heap.post(script, frame, 0)
+  expect heap.take(script, 0) == frame
+  heap.kill(script)
+
+  restarted = heap.join()
+  expect heap.finish(restarted, frame) fails :not_owner
+  expect heap.sweep(restarted) == Swept {}
+  expect heap.take(restarted, 0) == frame
 }

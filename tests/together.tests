@@ -1,5 +1,5 @@
 // Several scripts use one heap at the same time, each as a task, and are killed at random writes.
-import mortalheap { Client, Heap }
+import mortalheap { Client, Frame, Heap }
 import sim { Sim }
 import tasks
 import ./history { Answer, Call, perform }
@@ -93,5 +93,41 @@ test "each frame that was sent arrives once, whole and in order, and the rest ar
     }
 
     expect Observatory.abandoned_and_held() == (0, 0)
+  }
+}
+
+// Moves frames to queue 1 until it's killed or none is waiting, and returns those it surely moved.
+fn run_worker(worker: Client) -> List<Frame> {
+  var moved = List<Frame>()
+  while take_turn(worker, :sweep) is :swept(_) and take_turn(worker, :take_from(0)) is :got(frame) {
+    outcome = take_turn(worker, :post(frame, 1))
+    if outcome == :refused(:killed) { break }
+    expect outcome == :done
+    moved.push(frame)
+  }
+
+  moved
+}
+
+fn take_all(client: Client, queue: Size) -> List<Frame> {
+  var taken = List<Frame>()
+  while Observatory.call(client, :take_from(queue), none) is :got(frame) { taken.push(frame) }
+  taken
+}
+
+test "workers that share a queue pass each frame on once, and lose none" (_run: u8) {
+  var heap = Heap.new(1 << 14, page_size: 64, max_clients: 4, queues: [6, 6])
+  camera = heap.join()
+  workers = List.filled_by(3, _ => heap.join())
+  frames = List.filled_by(6, _ => heap.allocate(camera, 100))
+  for frame in frames { heap.post(camera, frame, 0) }
+  with Observatory = Site { heap } {
+    passed =
+      simulate(only: [], () => tasks.map_index(3, index => run_worker(workers[index]))).join([])
+    expect Observatory.call(camera, :sweep, none) is :swept(_)
+    (left, arrived) = (take_all(camera, 0), take_all(camera, 1))
+    expect Set.of(passed).size == passed.size and passed.all(frame => arrived.has(frame))
+    expect left == frames.filter(frame => not arrived.has(frame))
+    expect left.size + arrived.size == frames.size
   }
 }
