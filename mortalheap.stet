@@ -69,7 +69,7 @@ pub unique type Heap { region: Region, processes: List<Process>, joined: Int = 0
   claim every pub method except [write] { @region.memory.has_same_contents((old @region).memory) }
   // A living client keeps its frames. The calls that are meant to take one away say how much they
   // take in their own claims.
-  claim every pub method except [release, withdraw, accept, write] { @keeps_all(old self) }
+  claim every pub method except [release, withdraw, accept, post, write] { @keeps_all(old self) }
   // A call doesn't return until any unfinished operation has been repaired.
   claim every pub method except [kill, kill_after, write] {
     if succeeds { not @needs_repair() }
@@ -320,7 +320,8 @@ pub fn Heap.accept(edit self, client: Client) -> Frame? fails Problem {
 // Takes back an offer that hasn't been accepted.
 pub fn Heap.withdraw(edit self, client: Client, frame: Frame) fails Problem {
   spec entry = (old self).entry(frame)
-  spec is_allowed = (old self).has(client, frame, :owner) and entry.recipient != nobody
+  spec is_allowed =
+    (old self).has(client, frame, :owner) and 0 <= entry.recipient < old @processes.size
 
   claim never panics except [counter_is_full]
   claim terminates
@@ -344,6 +345,22 @@ pub fn Heap.withdraw(edit self, client: Client, frame: Frame) fails Problem {
 // Puts a frame that the client owns at the back of a queue, which then owns it. A taken frame
 // leaves its place in the same step.
 pub fn Heap.post(edit self, client: Client, frame: Frame, queue: Int) fails Problem {
+  spec posted = (old self).entry(frame).posted_to(old @region.layout.seats + queue)
+  spec is_allowed =
+    (old self).has(client, frame, :owner) and (old self).region.can_queue(frame, queue)
+
+  claim never panics except [counter_is_full]
+  claim terminates
+  claim (fails :wrong_heap) == (@is_foreign(client) or @region.is_foreign(frame))
+  claim @ends_only(old self, client, is_ended: fails :killed)
+  claim (is_allowed and @has_set(old self, frame, posted)) or (fails and @is_as(old self))
+  claim if is_allowed { succeeds or fails :killed }
+
+  // All that's lost is the client's ownership of this frame.
+  claim every other: Client, kept: Frame, role: Role {
+    @keeps(old self, other, kept, role) or (other == client and kept == frame and role == :owner)
+  }
+
   @region.check_key(frame)
   @repair(client)
   @region.post(client.seat, frame, queue) catch Stopped(_) { @die(client) }
@@ -352,12 +369,47 @@ pub fn Heap.post(edit self, client: Client, frame: Frame, queue: Int) fails Prob
 // Takes the waiting frame that was posted earliest, if there is one. It stays in the queue until
 // it's finished, and waits again if the client lets go of it first.
 pub fn Heap.take(edit self, client: Client, queue: Int) -> Frame? fails Problem {
+  spec before = (old self).region.view()
+  spec is_allowed = (old self).is_alive(client) and 0 <= queue < before.layout.queues
+
+  claim never panics except [counter_is_full]
+  claim terminates
+  claim (fails :wrong_heap) == @is_foreign(client)
+  claim @ends_only(old self, client, is_ended: fails :killed)
+  claim @is_as(old self) or any run in 0..before.layout.records_end {
+    region.has_delivered(before, @region.view(), run, queue, client.seat)
+  }
+
+  claim if succeeds and result is some(frame) {
+    (old self).is_waiting(frame, queue)
+      and @has(client, frame, :owner)
+      and region.has_delivered(before, @region.view(), @region.run_for(frame), queue, client.seat)
+  }
+
+  claim if succeeds and result is none {
+    @is_as(old self) and every frame: Frame { not @is_waiting(frame, queue) }
+  }
+
+  claim if is_allowed { succeeds or fails :killed } else { fails }
+
   @repair(client)
   @region.take(client.seat, queue) catch Stopped(_) { @die(client) }
 }
 
 // Removes a frame that the client has taken from its queue. The client still owns it.
 pub fn Heap.finish(edit self, client: Client, frame: Frame) fails Problem {
+  spec entry = (old self).entry(frame)
+  spec is_allowed =
+    (old self).has(client, frame, :owner) and (old @region).layout.is_queue(entry.recipient)
+
+  claim never panics except [counter_is_full]
+  claim terminates
+  claim (fails :wrong_heap) == (@is_foreign(client) or @region.is_foreign(frame))
+  claim @ends_only(old self, client, is_ended: fails :killed)
+  claim (is_allowed and @has_set(old self, frame, Entry { ..entry, recipient: nobody }))
+    or (fails and @is_as(old self))
+  claim if is_allowed { succeeds or fails :killed }
+
   @region.check_key(frame)
   @repair(client)
   @region.finish(client.seat, frame) catch Stopped(_) { @die(client) }

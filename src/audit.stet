@@ -14,10 +14,15 @@ pub data Record {
 
 pub spec fn Region.agrees_with(self, record: Record) -> Bool {
   entry = @entry(record.frame)
+  is_queued = entry.recipient >= @layout.seats
   @has(record.frame)
     and record.size == @end_of(record.frame) - @start_of(record.frame)
-    and record.owner == entry.owner
-    and (record.recipient else nobody) == entry.recipient
+    and (record.owner else nobody)
+      == (if entry.owner < @layout.seats { entry.owner } else { nobody })
+    and (record.recipient else nobody) == (if is_queued { nobody } else { entry.recipient })
+    and (record.queue else nobody)
+      == (if is_queued { entry.recipient - @layout.seats } else { nobody })
+    and record.takes == (if is_queued { entry.takes } else { 0 })
     and every seat: Seat { record.readers.has(seat) == entry.has_reader(seat) }
 }
 
@@ -407,9 +412,11 @@ spec fn sum_of(ledger: Ledger) -> Int {
   ledger.bookkeeping + ledger.queued + ledger.held + ledger.abandoned + ledger.padding + ledger.free
 }
 
-// Whether each frame's owner is one of these seats.
+// Whether each frame's owner is a queue or one of these seats.
 pub spec fn is_owned_by(view: View, seats: [Bool]) -> Bool {
-  every owner in view.owner { owner == nobody or is_in(seats, owner) }
+  every owner in view.owner {
+    owner == nobody or view.layout.is_queue(owner) or is_in(seats, owner)
+  }
 }
 
 // Whether this is a run that belongs in a list.

@@ -3,7 +3,7 @@ import ./view { View, nobody, put }
 
 part proofs/sweeping
 
-// A page that starts no frame has only a generation.
+// A page that starts no frame has only a generation. A queued frame has its queue as its recipient.
 pub spec data Entry {
   generation: Int,
   pages: Int = 0,
@@ -11,6 +11,7 @@ pub spec data Entry {
   owner: Int = nobody,
   recipient: Int = nobody,
   readers: [Bool] = [],
+  takes: Int = 0,
 }
 
 pub spec fn entry_at(view: View, run: Int) -> Entry {
@@ -24,6 +25,7 @@ pub spec fn entry_at(view: View, run: Int) -> Entry {
     owner: view.owner[run],
     recipient: view.recipient[run],
     readers: view.readers[run],
+    takes: view.takes[run],
   }
 }
 
@@ -42,7 +44,11 @@ pub spec fn Entry.with_reader(self, seat: Int, is_reader: Bool) -> Entry {
   Entry { ..self, readers: put(@readers, seat, is_reader) }
 }
 
-// An owner's heir is the recipient, or else the reader in the lowest seat.
+pub spec fn Entry.posted_to(self, party: Int) -> Entry {
+  Entry { ..self, owner: party, recipient: party, takes: 0 }
+}
+
+// An owner's heir is the recipient, which may be a queue, or else the reader in the lowest seat.
 pub spec fn Entry.released_by(self, seat: Int) -> Entry {
   rest = @with_reader(seat, false)
   if @owner != seat { return rest }

@@ -151,6 +151,7 @@ pub fn Region.allocate(edit self, seat: Seat, size: Size) -> Frame {
   }
 
   prove has_allocated(before, after, run, seat, size)
+  prove after.recipient == before.recipient and after.queue_length == before.queue_length
   prove is_sound(after)
   @memory.commit(intent)
   @frame_at(run)

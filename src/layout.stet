@@ -207,7 +207,9 @@ pub spec fn Layout.is_node(self, address: Int) -> Bool { @is_head(address) or @i
 
 pub spec fn Layout.class_head(self, class: Int) -> Int { @free_lists + class * link_words }
 
-pub spec fn inbox_head(seat: Int) -> Int { record_words + seat * seat_words }
+pub spec fn inbox_head(party: Int) -> Int { record_words + party * seat_words }
+
+pub spec fn Layout.is_queue(self, party: Int) -> Bool { @seats <= party < @seats + @queues }
 
 pub spec fn Layout.skip(self, record: Int, pages: Int) -> Int { record + pages * @words_per_record }
 

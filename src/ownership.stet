@@ -27,6 +27,10 @@ fn Region.recipient(self, run: Address) -> Party? {
 fn Region.offered_to(self, run: Address) -> Seat? {
   proved require @layout.is_record(run)
 
+  claim never panics
+  claim (result else nobody)
+    == if @view().recipient[run] < @layout.seats { @view().recipient[run] } else { nobody }
+
   @layout.as_seat(try @recipient(run))
 }
 
@@ -199,6 +203,7 @@ fn Region.let_go(edit self, run: Address, seat: Seat) {
   spec after = @planned(intent)
   proof if after.is_frame(run) { soundness.changing_holders(before, after) }
   prove has_changed(before, after, run, entry_at(before, run).released_by(seat))
+  prove after.recipient == before.recipient and after.queue_length == before.queue_length
   prove after.readers == unread.readers
     and (after.is_frame(run) or not unread.readers[run].has(true))
   prove is_sound(after)
@@ -219,7 +224,10 @@ pub fn Region.offer(edit self, seat: Seat, frame: Frame, recipient: Seat) {
   run = @owned_run(seat, frame)
   @check_has_no_recipient(run)
   var intent = @memory.new_intent()
-  proof { soundness.offering(@view(), run, recipient) }
+  proof {
+    soundness.offering(@view(), run, recipient)
+    soundness.recounting(@view(), run, recipient, @view().queue_length)
+  }
 
   @push_node(edit intent, inbox(recipient), run)
   @set_parties(edit intent, run, owner: seat, recipient)
@@ -266,7 +274,8 @@ pub fn Region.accept(edit self, seat: Seat) -> Frame? {
 
 pub fn Region.withdraw(edit self, seat: Seat, frame: Frame) {
   spec entry = (old self).entry(frame)
-  spec is_allowed = (old self).has(frame) and entry.owner == seat and entry.recipient != nobody
+  spec is_allowed =
+    (old self).has(frame) and entry.owner == seat and 0 <= entry.recipient < old @layout.seats
 
   proved require @is_ready(), @view().is_seated(seat)
 
@@ -284,7 +293,7 @@ fn Region.end_offer(edit self, run: Address, owner: Seat) {
   spec before = (old self).view()
   spec entry = entry_at(before, run)
 
-  proved require @is_ready(), before.is_seated(owner), entry.recipient != nobody
+  proved require @is_ready(), before.is_seated(owner), 0 <= entry.recipient < @layout.seats
 
   claim never panics except [counter_is_full]
   claim @follows(old self) and if succeeds { @is_ready() }
@@ -295,6 +304,7 @@ fn Region.end_offer(edit self, run: Address, owner: Seat) {
     soundness.arrangement(before)
     soundness.a_run(before, run)
     soundness.ending_an_offer(before, run, owner)
+    soundness.recounting(before, run, nobody, before.queue_length)
   }
 
   var intent = @memory.new_intent()

@@ -7,6 +7,10 @@ part of region
 
 const max_takes = 255
 
+pub spec fn Region.is_in_queue(self, frame: Frame, queue: Int) -> Bool {
+  @has(frame) and @view().is_in_queue(@run_for(frame), queue)
+}
+
 fn Region.check_queue(self, queue: Int) fails Problem {
   if not (0 <= queue < @layout.queues) { fail Problem.no_queue }
 }
@@ -14,86 +18,271 @@ fn Region.check_queue(self, queue: Int) fails Problem {
 fn Region.queue_of(self, run: Address) -> Size? {
   proved require @layout.is_record(run)
 
+  claim never panics
+  claim (result else nobody) == max(@view().recipient[run] - @layout.seats, nobody)
+
   @layout.as_queue(try @recipient(run))
 }
 
-fn Region.queue_length(self, queue: Size) -> Size { Int(@memory.word(@layout.length_word(queue))) }
+fn Region.queue_length(self, queue: Size) -> Size {
+  proved require queue < @layout.queues
+
+  claim never panics
+  claim result == @view().queue_length[queue] and result < 1 << 32
+
+  proof views.reading_a_queue_length(@layout, @memory.settled_words(), queue)
+
+  Int(@memory.word(@layout.length_word(queue)))
+}
 
 fn Region.set_queue_length(self, edit intent: Intent, queue: Size, length: Size) {
+  proved require @has_room_in(intent, 1), queue < @layout.queues, length < 1 << 32
+
+  claim never panics
+  claim intent.size == old intent.size + 1
+  claim @planned(intent) == @planned(old intent).with_queue_length(queue, length)
+
   intent.set(@layout.length_word(queue), u32(length))
+  proof views.writing_a_queue_length(@layout, @planned_words(old intent), queue, u32(length))
 }
 
 // A post resets this count, and it means nothing outside a queue.
-fn Region.takes(self, run: Address) -> Size { Int(@memory.word(@layout.takes_word(run))) }
+fn Region.takes(self, run: Address) -> Size {
+  proved require @layout.is_record(run), @layout.queues > 0
+
+  claim never panics
+  claim result == @view().takes[run]
+
+  proof views.reading_a_record(@layout, @memory.settled_words(), run)
+
+  Int(@memory.word(@layout.takes_word(run)))
+}
 
 fn Region.set_takes(self, edit intent: Intent, run: Address, takes: Size) {
+  proved require @has_room_in(intent, 1), @layout.is_record(run), @layout.queues > 0
+  proved require takes <= max_takes
+
+  claim never panics
+  claim intent.size == old intent.size + 1
+  claim @planned(intent) == @planned(old intent).with_takes(run, takes)
+
   intent.set(@layout.takes_word(run), u32(takes))
+  proof views.writing_takes(@layout, @planned_words(old intent), run, u32(takes))
+}
+
+// Whether the frame isn't on offer, and the queue is below its limit or has that frame already.
+pub spec fn Region.can_queue(self, frame: Frame, queue: Int) -> Bool {
+  0 <= queue < @layout.queues
+    and not (0 <= @entry(frame).recipient < @layout.seats)
+    and (@view().queue_length[queue] < @layout.queue_limits[queue] or @is_in_queue(frame, queue))
 }
 
 pub fn Region.post(edit self, seat: Seat, frame: Frame, queue: Int) {
+  spec before = (old self).view()
+  spec entry = (old self).entry(frame)
+  spec is_allowed =
+    (old self).has(frame) and entry.owner == seat and (old self).can_queue(frame, queue)
+
+  proved require @is_ready(), before.is_seated(seat)
+
+  claim never panics except [counter_is_full]
+  claim @follows(old self) and (fails Problem(_)) == not is_allowed
+  claim (is_allowed and @has_set(old self, frame, entry.posted_to(@layout.seats + queue)))
+    or (fails and @view() == before)
+
   @check_queue(queue)
   run = @owned_run(seat, frame)
   if @offered_to(run) is not none { fail Problem.on_offer }
   source = @queue_of(run)
   length = @queue_length(queue) + Int(source != queue)
+  proof soundness.a_queue_length(before, queue)
   if length > @layout.queue_limits[queue] { fail Problem.queue_full }
 
   var intent = @memory.new_intent()
-  if source is some(left) { @leave_queue(edit intent, run, left) }
-  party = @layout.queue_party(queue)
-  @push_node(edit intent, @layout.queue_head(queue), run)
-  @set_parties(edit intent, run, owner: party, recipient: party)
-  @set_queue_length(edit intent, queue, length)
-  @set_takes(edit intent, run, 0)
+  if source is some(left) { @dequeue(edit intent, run, left) }
+  @enqueue(edit intent, run, queue, length)
+  prove has_changed(before, @planned(intent), run, entry.posted_to(@layout.seats + queue))
   @memory.commit(intent)
 }
 
+// Whether a frame that was waiting in this queue is now this seat's, and nothing else has changed.
+pub spec fn has_delivered(before: View, after: View, run: Int, queue: Int, seat: Int) -> Bool {
+  entry = entry_at(before, run)
+  before.is_in_queue(run, queue)
+    and entry.owner == before.layout.seats + queue
+    and has_changed(before, after, run, Entry {
+      ..entry,
+      owner: seat,
+      takes: min(entry.takes + 1, 255),
+    })
+}
+
 pub fn Region.take(edit self, seat: Seat, queue: Int) -> Frame? {
+  spec before = (old self).view()
+
+  proved require @is_ready(), before.is_seated(seat)
+
+  claim never panics except [counter_is_full]
+  claim @follows(old self) and (fails Problem(_)) == not (0 <= queue < @layout.queues)
+  claim @view() == before
+    or any run in 0..@layout.records_end { has_delivered(before, @view(), run, queue, seat) }
+  claim if succeeds and result is some(frame) {
+    (old self).has(frame) and has_delivered(before, @view(), @run_for(frame), queue, seat)
+  }
+
+  claim if succeeds and result is none {
+    @view() == before and every owner in before.owner { owner != @layout.seats + queue }
+  }
+
   @check_queue(queue)
   run = try @first_waiting(queue)
   var intent = @memory.new_intent()
   @set_parties(edit intent, run, owner: seat, recipient: @layout.queue_party(queue))
   @set_takes(edit intent, run, min(@takes(run) + 1, max_takes))
+  spec after = @planned(intent)
+  prove after.recipient == before.recipient
+  proof soundness.changing_holders(before, after)
+  prove has_delivered(before, after, run, queue, seat)
+  prove is_sound(after)
   @memory.commit(intent)
   @frame_at(run)
 }
 
 // This passes over only frames that are taken.
 fn Region.first_waiting(self, queue: Size) -> Address? {
+  spec view = @view()
+  spec party = @layout.seats + queue
+  spec runs = backlog_of(view, queue)
+
+  proved require is_sound(view), queue < @layout.queues
+
+  claim never panics
+  claim if result is some(run) {
+    @layout.is_record(run) and view.is_in_queue(run, queue) and view.owner[run] == party
+  }
+
+  claim if result is none {
+    every owner in view.owner { owner != party }
+  }
+
+  proof soundness.a_backlog(view, queue)
   head = @layout.queue_head(queue)
   var run = @link(head, :next)
+  spec var at = 0
   while run != head {
+    decreases runs.size - at
+    invariant 0 <= at <= runs.size and run == (runs.get(at) else head)
+    invariant every passed in 0..at { view.owner[runs[passed]] != party }
+
     if @owner(run) == @layout.queue_party(queue) { return run }
     run = @link(run, :next)
+    spec at += 1
   }
 
   none
 }
 
 pub fn Region.finish(edit self, seat: Seat, frame: Frame) {
+  spec before = (old self).view()
+  spec entry = (old self).entry(frame)
+  spec is_allowed =
+    (old self).has(frame) and entry.owner == seat and before.layout.is_queue(entry.recipient)
+
+  proved require @is_ready(), before.is_seated(seat)
+
+  claim never panics except [counter_is_full]
+  claim @follows(old self) and (fails Problem(_)) == not is_allowed
+  claim (is_allowed and @has_set(old self, frame, Entry { ..entry, recipient: nobody }))
+    or (fails and @view() == before)
+
   run = @owned_run(seat, frame)
   queue = @queue_of(run) else fail Problem.not_in_queue
   var intent = @memory.new_intent()
-  @leave_queue(edit intent, run, queue)
-  @set_parties(edit intent, run, owner: seat, recipient: none)
+  @dequeue(edit intent, run, queue)
   @memory.commit(intent)
 }
 
-// Plans to remove a frame from its queue's list. The caller has to set its parties.
-fn Region.leave_queue(self, edit intent: Intent, run: Address, queue: Size) {
+// Plans to put a frame at the back of a queue, which will then have this length.
+fn Region.enqueue(self, edit intent: Intent, run: Address, queue: Size, length: Size) {
+  spec before = @planned(old intent)
+  spec after = before.enqueued(run, queue)
+  spec posted = entry_at(before, run).posted_to(@layout.seats + queue)
+
+  proved require @has_room_in(intent, 7), is_sound(before), queue < @layout.queues
+  proved require before.is_frame(run) and before.recipient[run] == nobody
+  proved require before.queue_length[queue] + 1 == length <= @layout.queue_limits[queue]
+
+  claim never panics
+  claim is_sound(@planned(intent)) and has_changed(before, @planned(intent), run, posted)
+
+  proof {
+    soundness.arrangement(before)
+    soundness.a_run(before, run)
+    soundness.enqueuing(before, run, queue)
+  }
+
+  prove has_changed(before, after, run, posted)
+  party = @layout.queue_party(queue)
+  @push_node(edit intent, @layout.queue_head(queue), run)
+  @set_parties(edit intent, run, owner: party, recipient: party)
+  @set_queue_length(edit intent, queue, length)
+  @set_takes(edit intent, run, 0)
+  prove @planned(intent) == after
+}
+
+// Plans to remove a taken frame from its queue, and leave it with its taker.
+fn Region.dequeue(self, edit intent: Intent, run: Address, queue: Size) {
+  spec before = @view()
+
+  proved require @has_room_in(intent, 4), @planned(intent) == before, is_sound(before)
+  proved require before.is_in_queue(run, queue) and before.is_seated(before.owner[run])
+
+  claim never panics
+  claim intent.size == old intent.size + 4
+  claim is_sound(@planned(intent))
+  claim @planned(intent).queue_length
+    == before.queue_length.with_item_at(queue, before.queue_length[queue] - 1)
+  claim has_changed(before, @planned(intent), run, Entry {
+    ..entry_at(before, run),
+    recipient: nobody,
+  })
+
+  proof {
+    soundness.arrangement(before)
+    soundness.a_run(before, run)
+    soundness.dequeuing(before, run, queue)
+  }
+
   _ = @remove_node(edit intent, run)
+  @set_parties(edit intent, run, @owner(run), recipient: none)
   @set_queue_length(edit intent, queue, @queue_length(queue) - 1)
+  prove @planned(intent) == before.dequeued(run, queue)
 }
 
 pub fn Region.backlog(self, queue: Int) -> List<Frame> fails Problem {
+  proved require is_sound(@view())
+
   @check_queue(queue)
   @queued_frames(queue)
 }
 
 fn Region.queued_frames(self, queue: Size) -> List<Frame> {
+  spec runs = backlog_of(@view(), queue)
+
+  proved require is_sound(@view()), queue < @layout.queues
+
+  claim never panics
+  claim result.size == runs.size == @view().queue_length[queue]
+  claim every at, frame in result { @has(frame) and @run_for(frame) == runs[at] }
+
+  proof soundness.a_backlog(@view(), queue)
   head = @layout.queue_head(queue)
   var frames = List<Frame>(), run = @link(head, :next)
   while run != head {
+    decreases runs.size - frames.size
+    invariant frames.size <= runs.size and run == (runs.get(frames.size) else head)
+    invariant every at, frame in frames { @has(frame) and @run_for(frame) == runs[at] }
+
     frames.push(@frame_at(run))
     run = @link(run, :next)
   }

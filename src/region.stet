@@ -7,8 +7,8 @@ import ./journal {
 import ./layout as layouts { Field, Layout, Party, Seat, inbox, size_class, taken_flag }
 import ./problem { Problem }
 import ./soundness {
-  has_room, has_same_frames, has_taken, home_of, is_arranged, is_free_run, is_sound, runs_of,
-  starts_run,
+  backlog_of, has_room, has_same_frames, has_taken, home_of, is_arranged, is_free_run, is_sound,
+  runs_of, starts_run,
 }
 import ./view as views { View, nobody }
 

@@ -21,14 +21,21 @@ pub spec fn Heap.holds(self, client: Client, frame: Frame) -> Bool {
   @has(client, frame, :owner) or @has(client, frame, :reader)
 }
 
+// Whether a frame is waiting in this queue, which so owns it.
+pub spec fn Heap.is_waiting(self, frame: Frame, queue: Int) -> Bool {
+  @region.is_in_queue(frame, queue) and @entry(frame).owner == @region.layout.seats + queue
+}
+
 pub spec fn Heap.bytes_of(self, frame: Frame) -> [u8] { @region.bytes_of(frame) }
 
-// Whether this is a frame, with its true size, and with just the clients that have a part in it.
-// They may be dead, but each is the last to have taken its seat.
+// Whether this is a frame, with its true size, queue and takes, and with just the clients that have
+// a part in it. They may be dead, but each is the last to have taken its seat.
 spec fn Heap.agrees_with(self, status: Status) -> Bool {
   entry = @entry(status.frame)
   @region.has(status.frame)
     and status.size == @region.end_of(status.frame) - @region.start_of(status.frame)
+    and (status.queue else nobody) == max(entry.recipient - @region.layout.seats, nobody)
+    and status.takes == (if status.queue is none { 0 } else { entry.takes })
     and every client: Client {
       is_last = not @is_foreign(client)
         and @processes.get(client.seat) is some(process)
@@ -127,20 +134,22 @@ pub proof fn frames_never_overlap(heap: Heap, frame: Frame, other: Frame) {
   if other != frame { region.frames_are_apart(heap.region, frame, other) }
 }
 
-// A frame's owner is one client, who is either alive or waiting to be swept.
+// A frame's owner is the queue that it waits in, or else one client, who is alive or not yet swept.
 pub proof fn a_frame_has_one_owner(heap: Heap, frame: Frame) {
   require heap.region.has(frame)
 
-  claim heap.region.view().is_seated(heap.entry(frame).owner)
+  spec is_waiting = heap.is_waiting(frame, heap.entry(frame).owner - heap.region.layout.seats)
+
+  claim heap.region.view().is_seated(heap.entry(frame).owner) != is_waiting
   claim every client: Client, other: Client {
     if heap.has(client, frame, :owner) and heap.has(other, frame, :owner) { client == other }
   }
 
-  claim if heap.has_only_the_living() {
+  claim if heap.has_only_the_living() and not is_waiting {
     any client: Client { heap.has(client, frame, :owner) }
   }
 
-  prove if heap.has_only_the_living() {
+  prove if heap.has_only_the_living() and not is_waiting {
     heap.has(heap.client_at(heap.entry(frame).owner), frame, :owner)
   }
 }

@@ -4,11 +4,24 @@ import ./layout {
 }
 import ./view { View, nobody, put }
 
-part proofs/links, proofs/tiles, proofs/steps
+part proofs/links, proofs/tiles, proofs/steps, proofs/queuing
 
 // Every call starts from a sound heap and leaves one, wherever it's stopped.
 pub spec fn is_sound(view: View) -> Bool {
-  is_arranged(view) and has_seated_holders(view) and has_short_padding(view)
+  is_arranged(view)
+    and has_seated_holders(view)
+    and has_short_padding(view)
+    and are_queue_lengths(view.layout, view.recipient, view.queue_length)
+}
+
+// Each queue's length is the number of its frames, and is within its limit.
+pub spec fn are_queue_lengths(layout: Layout, recipients: [Int], lengths: [Int]) -> Bool {
+  opaque
+
+  lengths.size == layout.queues and every queue in 0..layout.queues {
+    lengths[queue] == recipients.count_of(layout.seats + queue)
+      and lengths[queue] <= layout.queue_limits[queue]
+  }
 }
 
 // A frame leaves no more than its last page unused.
@@ -18,14 +31,19 @@ pub spec fn has_short_padding(view: View) -> Bool {
   }
 }
 
-// A frame has one owner, and names only seats that are taken. Other pages name nobody.
+// A frame has one owner, and names only seats that are taken and at most one queue. Other pages
+// name nobody.
 pub spec fn has_seated_holders(view: View) -> Bool {
   every run in 0..view.layout.records_end {
-    if view.owner[run] != nobody { view.is_seated(view.owner[run]) }
+    if view.owner[run] != nobody {
+      view.is_seated(view.owner[run])
+        or (view.layout.is_queue(view.owner[run]) and view.recipient[run] == view.owner[run])
+    }
   }
     and every run in 0..view.layout.records_end {
       if view.recipient[run] != nobody {
-        view.is_frame(run) and view.is_seated(view.recipient[run])
+        view.is_frame(run)
+          and (view.is_seated(view.recipient[run]) or view.layout.is_queue(view.recipient[run]))
       }
     }
     and every run in 0..view.layout.records_end {
@@ -68,6 +86,8 @@ pub spec fn has_taken(view: View, plan: View, run: Int, pages: Int) -> Bool {
 pub spec fn has_same_frames(view: View, plan: View) -> Bool {
   plan.layout == view.layout
     and plan.is_taken == view.is_taken
+    and plan.queue_length == view.queue_length
+    and plan.takes == view.takes
     and plan.owner == view.owner
     and plan.recipient == view.recipient
     and plan.readers == view.readers
@@ -224,4 +244,61 @@ pub spec fn has_true_class_bits(view: View) -> Bool {
       == (class < view.layout.classes
         and view.previous[view.layout.class_head(class)] != view.layout.class_head(class))
   }
+}
+
+// A queue's frames, in the order of its list.
+pub spec fn backlog_of(view: View, queue: Int) -> [Int] {
+  followed(
+    queue_links(view),
+    inbox_head(view.layout.seats + queue),
+    view.queue_length.get(queue) else 0,
+  )
+}
+
+// The node after each queue's head and each queued frame. It has 0 for every other address.
+pub spec fn queue_links(view: View) -> [Int] {
+  opaque
+
+  claim result.size == view.layout.records_end
+
+  range_list(0, view.layout.records_end)
+    .map(node => if is_queue_node(view, node) { view.next[node] } else { 0 })
+}
+
+spec fn is_queue_node(view: View, node: Int) -> Bool {
+  require 0 <= node < view.layout.records_end
+
+  view.layout.is_queue(view.recipient[node])
+    or (view.layout.is_head(node)
+      and inbox_head(view.layout.seats) <= node < view.layout.class_bits)
+}
+
+// The first few nodes after a head.
+spec fn followed(next: [Int], head: Int, count: Int) -> [Int] {
+  opaque
+
+  if count <= 0 { return [] }
+  earlier = followed(next, head, count - 1)
+  earlier + [next.get(earlier.last() else head) else 0]
+}
+
+// Whether the links lead from a queue's head through these of its frames, and meet none twice.
+pub spec fn starts_backlog(view: View, queue: Int, runs: [Int]) -> Bool {
+  every run in runs { view.is_in_queue(run, queue) and view.layout.is_record(run) }
+    and (runs.is_empty() or view.next.get(inbox_head(view.layout.seats + queue)) == runs[0])
+    and every later in 0..runs.size {
+      every at in 0..later {
+        runs[at] != runs[later] and (later != at + 1 or view.next[runs[at]] == runs[later])
+      }
+    }
+}
+
+// Whether those are all of its frames, and the links then lead back to the head.
+pub spec fn is_backlog(view: View, queue: Int, runs: [Int]) -> Bool {
+  head = inbox_head(view.layout.seats + queue)
+  starts_backlog(view, queue, runs)
+    and view.next.get(runs.last() else head) == head
+    and every run in 0..view.layout.records_end {
+      if view.is_in_queue(run, queue) { runs.has(run) }
+    }
 }

@@ -1,31 +1,34 @@
 // The bookkeeping as claims see it. A View takes the region's words apart into a list for each
 // field, so that a claim can say which one a write changes. None of this module is compiled.
 import ./journal { record_words }
-import ./layout { Field, Layout }
+import ./layout { Field, Layout, inbox_head }
 
 part proofs/words
 
-// Apart from `is_taken` and `has_runs`, each list is indexed by the address of a node or a record.
+// Apart from the first three, each list is indexed by the address of a node or a record.
 pub spec data View {
   layout: Layout,
-  is_taken: [Bool],  // By seat.
-  has_runs: [Bool],  // By size class.
+  is_taken: [Bool],     // By seat.
+  queue_length: [Int],  // By queue.
+  has_runs: [Bool],     // By size class.
   next: [Int],
   previous: [Int],
   pages: [Int],
   run_before: [Int],
-  owner: [Int],  // This is a seat or `nobody`, and so is the next.
+  owner: [Int],  // This is a party or `nobody`, and so is the next.
   recipient: [Int],
   padding: [Int],
   generation_low: [Int],
   generation_high: [Int],
   readers: [[Bool]],  // By record, and then by seat.
+  takes: [Int],
 }
   where is_taken.size == layout.seats
+    and queue_length.size == layout.queues
     and has_runs.size == layout.classes.ceil_div(32) * 32
     and next.size == previous.size == pages.size == run_before.size == layout.records_end
     and owner.size == recipient.size == padding.size == readers.size == layout.records_end
-    and generation_low.size == generation_high.size == layout.records_end
+    and generation_low.size == generation_high.size == takes.size == layout.records_end
 
 pub const nobody = -1
 
@@ -39,6 +42,7 @@ pub spec fn View.of(layout: Layout, words: [u32]) -> View {
   View {
     layout,
     is_taken: taken_seats(layout, words),
+    queue_length: queue_lengths(layout, words),
     has_runs: class_bits(layout, words),
     next: links(layout, words, 0),
     previous: links(layout, words, 1),
@@ -50,6 +54,7 @@ pub spec fn View.of(layout: Layout, words: [u32]) -> View {
     generation_low: column(layout, words, 6),
     generation_high: column(layout, words, 7),
     readers: reader_bits(layout, words),
+    takes: take_counts(layout, words),
   }
 }
 
@@ -59,6 +64,29 @@ pub spec fn View.is_frame(self, run: Int) -> Bool {
 
 pub spec fn View.is_seated(self, seat: Int) -> Bool {
   0 <= seat < @layout.seats and @is_taken[seat]
+}
+
+pub spec fn View.is_in_queue(self, run: Int, queue: Int) -> Bool {
+  0 <= queue < @layout.queues
+    and 0 <= run < @recipient.size
+    and @recipient[run] == @layout.seats + queue
+}
+
+spec fn queue_lengths(layout: Layout, words: [u32]) -> [Int] {
+  require words.size == layout.records_end
+
+  range_list(0, layout.queues)
+    .map(queue => Int(words[record_words + (layout.seats + queue) * 3 + 2]))
+}
+
+spec fn take_counts(layout: Layout, words: [u32]) -> [Int] {
+  require words.size == layout.records_end
+
+  range_list(0, words.size).map(run => if layout.is_record(run) and layout.queues > 0 {
+    Int(words[run + 8 + layout.reader_words])
+  } else {
+    0
+  })
 }
 
 spec fn taken_seats(layout: Layout, words: [u32]) -> [Bool] {
@@ -166,6 +194,14 @@ pub spec fn View.with_readers(self, run: Int, readers: [Bool]) -> View {
   View { ..self, readers: @readers.with_item_at(run, readers) }
 }
 
+pub spec fn View.with_takes(self, run: Int, takes: Int) -> View {
+  View { ..self, takes: put(@takes, run, takes) }
+}
+
+pub spec fn View.with_queue_length(self, queue: Int, length: Int) -> View {
+  View { ..self, queue_length: put(@queue_length, queue, length) }
+}
+
 // What each of the plans that change a list does.
 
 pub spec fn View.joined(self, first: Int, second: Int) -> View {
@@ -182,6 +218,24 @@ pub spec fn View.removed(self, node: Int) -> View {
   require 0 <= node < @layout.records_end
 
   @joined(@previous[node], @next[node])
+}
+
+pub spec fn View.enqueued(self, run: Int, queue: Int) -> View {
+  require 0 <= run < @layout.records_end, 0 <= queue < @layout.queues
+
+  party = @layout.seats + queue
+  @pushed(inbox_head(party), run)
+    .with_parties(run, party, party)
+    .with_queue_length(queue, @queue_length[queue] + 1)
+    .with_takes(run, 0)
+}
+
+pub spec fn View.dequeued(self, run: Int, queue: Int) -> View {
+  require 0 <= run < @layout.records_end, 0 <= queue < @layout.queues
+
+  @removed(run)
+    .with_parties(run, @owner[run], nobody)
+    .with_queue_length(queue, @queue_length[queue] - 1)
 }
 
 pub spec fn View.marked(self, class: Int, has_runs: Bool) -> View {
@@ -241,6 +295,7 @@ pub spec fn put<T: Exact>(items: [T], index: Int, item: T) -> [T] {
 // How a region of zeros looks. Each node is linked to itself, and nobody holds anything.
 pub spec fn View.is_blank(self) -> Bool {
   every is_set in @is_taken { not is_set }
+    and every length in @queue_length { length == 0 }
     and every is_set in @has_runs { not is_set }
     and every node in 0..@layout.records_end {
       if @layout.is_node(node) { @next[node] == node == @previous[node] }

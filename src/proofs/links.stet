@@ -92,18 +92,20 @@ pub proof fn unlisting(view: View, homes: [Int], run: Int, class: Int) {
   removing(view, homes, run)
 }
 
-pub proof fn adding_to_an_inbox(view: View, homes: [Int], run: Int, seat: Int) {
+pub proof fn adding_to_an_inbox(view: View, homes: [Int], run: Int, party: Int) {
   require has_lists(view, homes), homes.size == view.layout.records_end
-  require view.layout.is_record(run), homes[run] == 0, 0 <= seat < view.layout.seats
+  require view.layout.is_record(run),
+    homes[run] == 0,
+    0 <= party < view.layout.seats + view.layout.queues
 
-  claim has_lists(view.pushed(inbox_head(seat), run), homes.with_item_at(run, inbox_head(seat)))
+  claim has_lists(view.pushed(inbox_head(party), run), homes.with_item_at(run, inbox_head(party)))
 
-  pushing(view, homes, inbox_head(seat), run)
+  pushing(view, homes, inbox_head(party), run)
 }
 
-pub proof fn removing_from_an_inbox(view: View, homes: [Int], run: Int, seat: Int) {
+pub proof fn removing_from_an_inbox(view: View, homes: [Int], run: Int, party: Int) {
   require has_lists(view, homes), homes.size == view.layout.records_end, view.layout.is_record(run)
-  require 0 <= seat < view.layout.seats, homes[run] == inbox_head(seat)
+  require 0 <= party < view.layout.seats + view.layout.queues, homes[run] == inbox_head(party)
 
   claim has_lists(view.removed(run), homes.with_item_at(run, 0))
 

@@ -84,7 +84,7 @@ pub proof fn changing_holders(view: View, after: View) {
 
 pub proof fn offering(view: View, run: Int, recipient: Int) {
   require is_arranged(view), view.is_frame(run), view.recipient[run] == nobody
-  require 0 <= recipient < view.layout.seats
+  require 0 <= recipient < view.layout.seats + view.layout.queues
 
   spec after = view.pushed(inbox_head(recipient), run).with_parties(run, view.owner[run], recipient)
 
@@ -99,7 +99,9 @@ pub proof fn offering(view: View, run: Int, recipient: Int) {
 }
 
 pub proof fn ending_an_offer(view: View, run: Int, owner: Int) {
-  require is_arranged(view), view.is_frame(run), 0 <= view.recipient[run] < view.layout.seats
+  require is_arranged(view),
+    view.is_frame(run),
+    0 <= view.recipient[run] < view.layout.seats + view.layout.queues
   require owner != nobody
 
   spec after = view.removed(run).with_parties(run, owner, nobody)
@@ -265,6 +267,7 @@ pub proof fn starting(view: View) {
   arranging(after, starts, homes.with_item_at(layout.first_record, layout.class_head(class)))
   prove is_free_run(after, layout.first_record)
   unfold has_room(after, layout.pages)
+  unfold are_queue_lengths(layout, after.recipient, after.queue_length)
 }
 
 // The members of a class's list are the free runs of that class.

@@ -21,6 +21,7 @@ proof fn writing_in_a_record(layout: Layout, words: [u32], run: Int, offset: Int
   spec after = words.with_item_at(run + offset, value)
 
   claim taken_seats(layout, after) == taken_seats(layout, words)
+  claim queue_lengths(layout, after) == queue_lengths(layout, words)
   claim class_bits(layout, after) == class_bits(layout, words)
   claim every other in 0..2 {
     other == offset or links(layout, after, other) == links(layout, words, other)
@@ -35,7 +36,14 @@ proof fn writing_in_a_record(layout: Layout, words: [u32], run: Int, offset: Int
       }
   }
 
-  claim offset >= 8 or reader_bits(layout, after) == reader_bits(layout, words)
+  claim 8 <= offset < 8 + layout.reader_words
+    or reader_bits(layout, after) == reader_bits(layout, words)
+  claim take_counts(layout, after)
+    == if offset == 8 + layout.reader_words {
+      take_counts(layout, words).with_item_at(run, Int(value))
+    } else {
+      take_counts(layout, words)
+    }
 
   records_keep_away(layout, run)
 }
@@ -55,6 +63,18 @@ pub proof fn writing_readers(layout: Layout, words: [u32], run: Int, index: Int,
     == with_word(bits_at(words, run + 8, layout.reader_words), index, value)
   prove reader_bits(layout, after)
     == reader_bits(layout, words).with_item_at(run, bits_at(after, run + 8, layout.reader_words))
+  unfold View.of(layout, words)
+  unfold View.of(layout, after)
+}
+
+pub proof fn writing_takes(layout: Layout, words: [u32], run: Int, value: u32) {
+  require words.size == layout.records_end, layout.is_record(run), layout.queues > 0
+
+  spec after = words.with_item_at(run + 8 + layout.reader_words, value)
+
+  claim View.of(layout, after) == View.of(layout, words).with_takes(run, value)
+
+  writing_in_a_record(layout, words, run, 8 + layout.reader_words, value)
   unfold View.of(layout, words)
   unfold View.of(layout, after)
 }
@@ -92,6 +112,7 @@ pub proof fn writing_a_link(layout: Layout, words: [u32], node: Int, offset: Int
   prove links(layout, after, offset)
     == links(layout, words, offset).with_item_at(node, target(value, node))
   prove links(layout, after, 1 - offset) == links(layout, words, 1 - offset)
+  prove queue_lengths(layout, after) == queue_lengths(layout, words)
   prove taken_seats(layout, after) == taken_seats(layout, words)
   prove class_bits(layout, after) == class_bits(layout, words)
   unfold View.of(layout, words)
@@ -108,6 +129,7 @@ proof fn writing_before_the_records(layout: Layout, words: [u32], address: Int, 
   }
 
   claim reader_bits(layout, after) == reader_bits(layout, words)
+  claim take_counts(layout, after) == take_counts(layout, words)
 }
 
 pub proof fn writing_a_seat(layout: Layout, words: [u32], seat: Int, value: u32) {
@@ -122,6 +144,24 @@ pub proof fn writing_a_seat(layout: Layout, words: [u32], seat: Int, value: u32)
   writing_before_the_records(layout, words, record_words + seat * 3 + 2, value)
   prove every offset in 0..2 { links(layout, after, offset) == links(layout, words, offset) }
   prove taken_seats(layout, after) == taken_seats(layout, words).with_item_at(seat, value != 0)
+  prove queue_lengths(layout, after) == queue_lengths(layout, words)
+  prove class_bits(layout, after) == class_bits(layout, words)
+  unfold View.of(layout, words)
+  unfold View.of(layout, after)
+}
+
+pub proof fn writing_a_queue_length(layout: Layout, words: [u32], queue: Int, value: u32) {
+  require words.size == layout.records_end, 0 <= queue < layout.queues
+
+  spec address = inbox_head(layout.seats + queue) + 2
+  spec after = words.with_item_at(address, value)
+
+  claim View.of(layout, after) == View.of(layout, words).with_queue_length(queue, value)
+
+  writing_before_the_records(layout, words, address, value)
+  prove every offset in 0..2 { links(layout, after, offset) == links(layout, words, offset) }
+  prove taken_seats(layout, after) == taken_seats(layout, words)
+  prove queue_lengths(layout, after) == queue_lengths(layout, words).with_item_at(queue, Int(value))
   prove class_bits(layout, after) == class_bits(layout, words)
   unfold View.of(layout, words)
   unfold View.of(layout, after)
@@ -139,6 +179,7 @@ pub proof fn writing_class_bits(layout: Layout, words: [u32], index: Int, value:
   writing_before_the_records(layout, words, layout.class_bits + index, value)
   prove every offset in 0..2 { links(layout, after, offset) == links(layout, words, offset) }
   prove taken_seats(layout, after) == taken_seats(layout, words)
+  prove queue_lengths(layout, after) == queue_lengths(layout, words)
   prove class_bits(layout, after) == with_word(class_bits(layout, words), index, value)
   unfold View.of(layout, words)
   unfold View.of(layout, after)
@@ -156,6 +197,7 @@ pub proof fn reading_a_record(layout: Layout, words: [u32], run: Int) {
   claim view.recipient[run] == words[run + 4] / 0x1_0000 - 1
   claim view.padding[run] == words[run + 5]
   claim view.generation_low[run] == words[run + 6] and view.generation_high[run] == words[run + 7]
+  claim if layout.queues > 0 { view.takes[run] == words[run + 8 + layout.reader_words] }
 
   unfold View.of(layout, words)
 }
@@ -184,6 +226,14 @@ pub proof fn reading_a_seat(layout: Layout, words: [u32], seat: Int) {
   require words.size == layout.records_end, 0 <= seat < layout.seats
 
   claim View.of(layout, words).is_taken[seat] == (words[record_words + seat * 3 + 2] != 0)
+}
+
+pub proof fn reading_a_queue_length(layout: Layout, words: [u32], queue: Int) {
+  require words.size == layout.records_end, 0 <= queue < layout.queues
+
+  claim View.of(layout, words).queue_length[queue] == words[inbox_head(layout.seats + queue) + 2]
+
+  unfold View.of(layout, words)
 }
 
 pub proof fn reading_class_bits(layout: Layout, words: [u32], index: Int) {
