@@ -6,7 +6,9 @@
 
 pub module
 
-import ./src/entry { Entry, entry_at, is_in, nothing_is_left_to_sweep, sweeping_more }
+import ./src/entry {
+  Entry, a_queue_is_never_swept, entry_at, is_in, nothing_is_left_to_sweep, sweeping_more,
+}
 import ./src/journal { Stopped, counter_is_full, max_intent_writes }
 import ./src/layout { Layout, Seat }
 import ./src/problem
@@ -70,6 +72,8 @@ pub unique type Heap { region: Region, processes: List<Process>, joined: Int = 0
   // A living client keeps its frames. The calls that are meant to take one away say how much they
   // take in their own claims.
   claim every pub method except [release, withdraw, accept, post, write] { @keeps_all(old self) }
+  // A posted frame stays in its queue, with the same bytes, until its taker moves or finishes it.
+  claim every pub method except [post, finish, write] { @keeps_all_queued(old self) }
   // A call doesn't return until any unfinished operation has been repaired.
   claim every pub method except [kill, kill_after, write] {
     if succeeds { not @needs_repair() }
@@ -161,6 +165,7 @@ fn Heap.take_seat(edit self) -> Seat {
   claim @region.memory.has_obeyed((old @region).memory, was_stopped: fails Stopped(_))
 
   claim @processes == old @processes and @joined == old @joined and @keeps_all(old self)
+  claim @keeps_all_queued(old self)
   claim @region.follows(old @region) and @is_partly_swept(old self, @dead_seats())
   claim if succeeds {
     @region.view().is_seated(result) and not @processes[result].is_alive
@@ -247,6 +252,13 @@ pub fn Heap.release(edit self, client: Client, frame: Frame) fails Problem {
   claim (is_allowed and @has_set(old self, frame, entry.released_by(client.seat)))
     or (fails and @is_as(old self))
   claim if is_allowed { succeeds or fails :killed }
+
+  // A taken frame goes back to its queue, and not to a reader.
+  claim every queue: Int {
+    if succeeds and entry.owner == client.seat and (old self).region.is_in_queue(frame, queue) {
+      @is_waiting(frame, queue)
+    }
+  }
 
   // The client alone loses anything, and only its hold on this frame.
   claim every other: Client, kept: Frame, role: Role {
@@ -356,6 +368,14 @@ pub fn Heap.post(edit self, client: Client, frame: Frame, queue: Int) fails Prob
   claim (is_allowed and @has_set(old self, frame, posted)) or (fails and @is_as(old self))
   claim if is_allowed { succeeds or fails :killed }
 
+  // A queued frame stays where it is, unless its taker has moved it.
+  claim every kept: Frame, source: Int {
+    @keeps_in_queue(old self, kept, source)
+      or (kept == frame and (old self).has(client, frame, :owner) and @is_waiting(frame, queue))
+  }
+
+  claim @bytes_of(frame) == (old self).bytes_of(frame)
+
   // All that's lost is the client's ownership of this frame.
   claim every other: Client, kept: Frame, role: Role {
     @keeps(old self, other, kept, role) or (other == client and kept == frame and role == :owner)
@@ -409,6 +429,12 @@ pub fn Heap.finish(edit self, client: Client, frame: Frame) fails Problem {
   claim (is_allowed and @has_set(old self, frame, Entry { ..entry, recipient: nobody }))
     or (fails and @is_as(old self))
   claim if is_allowed { succeeds or fails :killed }
+
+  // Only its taker can remove a frame from a queue.
+  claim every kept: Frame, queue: Int {
+    @keeps_in_queue(old self, kept, queue)
+      or (kept == frame and (old self).has(client, frame, :owner))
+  }
 
   @region.check_key(frame)
   @repair(client)
@@ -484,17 +510,19 @@ fn Heap.sweep_seats(edit self, gone: [Bool]) -> Swept {
 
   claim never panics except [counter_is_full]
   claim @processes == old @processes and @joined == old @joined and @keeps_all(old self)
-  claim @region.follows(old @region)
+  claim @region.follows(old @region) and @keeps_all_queued(old self)
   claim @is_partly_swept(old self, gone)
   claim if succeeds { @is_swept(old self, gone) and not @needs_repair() }
   claim @region.memory.has_obeyed((old @region).memory, was_stopped: fails)
 
   swept = @region.sweep(gone) catch stopped {
     proof a_sweep_keeps_all(old self, self, gone)
+    proof a_sweep_keeps_all_queued(old self, self, gone)
     fail stopped
   }
 
   proof a_sweep_keeps_all(old self, self, gone)
+  proof a_sweep_keeps_all_queued(old self, self, gone)
   prove every run in 0..@region.layout.records_end {
     entry_at(@region.view(), run) == entry_at((old self).region.view(), run).swept(gone)
   } by {
@@ -565,7 +593,17 @@ fn Heap.client_at(self, seat: Seat) -> Client {
 }
 
 // Lists a queue's frames, both waiting and taken, in the order that they were posted.
-pub fn Heap.backlog(self, queue: Int) -> List<Frame> fails Problem { @region.backlog(queue) }
+pub fn Heap.backlog(self, queue: Int) -> List<Frame> fails Problem {
+  claim never panics
+  claim terminates
+  claim succeeds == (0 <= queue < @region.layout.queues)
+  claim if succeeds { @region.has_backlog(queue, result) }
+
+  // No queue ever exceeds its limit.
+  claim if succeeds { result.size <= @region.layout.queue_limits[queue] }
+
+  @region.backlog(queue)
+}
 
 // Checks all of the bookkeeping, and says where every byte of the region is.
 pub fn Heap.audit(self) -> Ledger {

@@ -259,6 +259,12 @@ fn Region.dequeue(self, edit intent: Intent, run: Address, queue: Size) {
   prove @planned(intent) == before.dequeued(run, queue)
 }
 
+// Whether these are just the frames that are in a queue, in its order.
+pub spec fn Region.has_backlog(self, queue: Int, frames: [Frame]) -> Bool {
+  frames.map(frame => @run_for(frame)) == backlog_of(@view(), queue)
+    and every frame: Frame { frames.has(frame) == @is_in_queue(frame, queue) }
+}
+
 pub fn Region.backlog(self, queue: Int) -> List<Frame> fails Problem {
   proved require is_sound(@view())
 
@@ -272,8 +278,8 @@ fn Region.queued_frames(self, queue: Size) -> List<Frame> {
   proved require is_sound(@view()), queue < @layout.queues
 
   claim never panics
-  claim result.size == runs.size == @view().queue_length[queue]
-  claim every at, frame in result { @has(frame) and @run_for(frame) == runs[at] }
+  claim result.size == @view().queue_length[queue] <= @layout.queue_limits[queue]
+  claim @has_backlog(queue, result)
 
   proof soundness.a_backlog(@view(), queue)
   head = @layout.queue_head(queue)
@@ -285,6 +291,14 @@ fn Region.queued_frames(self, queue: Size) -> List<Frame> {
 
     frames.push(@frame_at(run))
     run = @link(run, :next)
+  }
+
+  prove frames.size == runs.size
+  prove every frame: Frame {
+    if @is_in_queue(frame, queue) { frames.has(frame) }
+  } by {
+    prove runs.has(@run_for(frame))
+    if runs.find(@run_for(frame)) is some(at) { prove frames[at] == frame }
   }
 
   frames

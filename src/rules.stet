@@ -57,6 +57,16 @@ pub spec fn Heap.keeps_all(self, before: Heap) -> Bool {
   every client: Client, frame: Frame, role: Role { @keeps(before, client, frame, role) }
 }
 
+// Whether a frame that was in this queue is in it still, with the same bytes.
+pub spec fn Heap.keeps_in_queue(self, before: Heap, frame: Frame, queue: Int) -> Bool {
+  not before.region.is_in_queue(frame, queue)
+    or (@region.is_in_queue(frame, queue) and @bytes_of(frame) == before.bytes_of(frame))
+}
+
+pub spec fn Heap.keeps_all_queued(self, before: Heap) -> Bool {
+  every frame: Frame, queue: Int { @keeps_in_queue(before, frame, queue) }
+}
+
 // Whether this client has joined, and has since died or left.
 spec fn Heap.has_ended(self, client: Client) -> Bool {
   client.id <= @joined and not @is_alive(client)
@@ -154,6 +164,23 @@ pub proof fn a_frame_has_one_owner(heap: Heap, frame: Frame) {
   }
 }
 
+// When a taker leaves or is swept, its frame goes back to the queue, and not to a reader.
+pub proof fn a_taken_frame_waits_again(
+  before: Heap,
+  after: Heap,
+  gone: [Bool],
+  frame: Frame,
+  queue: Int,
+) {
+  require after.is_swept(before, gone), after.region.follows(before.region)
+  require gone.size == before.processes.size
+  require before.region.is_in_queue(frame, queue), is_in(gone, before.entry(frame).owner)
+
+  claim after.is_waiting(frame, queue) and after.entry(frame).takes == before.entry(frame).takes
+
+  unfold before.entry(frame).swept(gone)
+}
+
 // A sweep that's stopped has killed its client, and others may die before the next one, which so
 // has more seats to sweep. It leaves each frame as if the first had never started.
 pub proof fn a_later_sweep_finishes_the_job(
@@ -204,6 +231,7 @@ internal fn overwrite(edit heap: Heap, client: Client, frame: Frame, bytes: [u8]
   claim (fails :wrong_heap) == (heap.is_foreign(client) or heap.region.is_foreign(frame))
   claim if fails :wrong_heap { identical(heap, old heap) }
   claim heap.revives_nothing(old heap) and heap.region.key == old heap.region.key
+  claim heap.keeps_all_queued(old heap)
   claim heap.is_as(old heap) and heap.ends_only(old heap, client, is_ended: fails :killed)
   claim heap.region.memory.has_obeyed((old heap).region.memory, was_stopped: fails :killed)
   claim if (old heap).holds(client, frame) and (old heap).entry(frame).is_only_for(client.seat) {
@@ -244,5 +272,18 @@ proof fn a_sweep_keeps_all(before: Heap, after: Heap, gone: [Bool]) {
     after.keeps(before, client, frame, role)
   } by {
     prove after.region.entry(frame).keeps(before.region.entry(frame), client.seat)
+  }
+}
+
+proof fn a_sweep_keeps_all_queued(before: Heap, after: Heap, gone: [Bool]) {
+  require gone.size == before.processes.size, after.region.follows(before.region)
+  require region.is_partly_swept(before.region.view(), after.region.view(), gone)
+
+  claim after.keeps_all_queued(before)
+
+  prove every frame: Frame, queue: Int { after.keeps_in_queue(before, frame, queue) } by {
+    if before.region.is_in_queue(frame, queue) {
+      a_queue_is_never_swept(before.entry(frame), after.entry(frame), gone)
+    }
   }
 }

@@ -39,3 +39,14 @@ pub proof fn sweeping_more(entry: Entry, gone: [Bool], later: [Bool]) {
   unfold entry.swept(gone)
   unfold entry.swept(later)
 }
+
+pub proof fn a_queue_is_never_swept(entry: Entry, after: Entry, gone: [Bool]) {
+  require after.is_partly_swept(entry, gone), entry.recipient >= gone.size
+
+  claim after.recipient == entry.recipient
+    and after.pages == entry.pages
+    and after.padding == entry.padding
+
+  unfold entry.swept(gone)
+  unfold after.swept(gone)
+}
