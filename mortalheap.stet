@@ -13,7 +13,7 @@ import ./src/journal { Stopped, counter_is_full, max_intent_writes }
 import ./src/layout { Layout, Seat }
 import ./src/problem
 import ./src/region { Record, Region }
-import ./src/soundness { has_room, is_sound }
+import ./src/soundness { backlog_of, has_room, is_sound }
 import ./src/view { nobody }
 
 part src/rules
@@ -74,6 +74,12 @@ pub unique type Heap { region: Region, processes: List<Process>, joined: Int = 0
   claim every pub method except [release, withdraw, accept, post, write] { @keeps_all(old self) }
   // A posted frame stays in its queue, with the same bytes, until its taker moves or finishes it.
   claim every pub method except [post, finish, write] { @keeps_all_queued(old self) }
+  // Nor does any other call change its place there.
+  claim every pub method except [post, finish, write] {
+    every queue in 0..@region.layout.queues {
+      backlog_of(@region.view(), queue) == backlog_of((old @region).view(), queue)
+    }
+  }
   // A call doesn't return until any unfinished operation has been repaired.
   claim every pub method except [kill, kill_after, write] {
     if succeeds { not @needs_repair() }
@@ -357,7 +363,6 @@ pub fn Heap.withdraw(edit self, client: Client, frame: Frame) fails Problem {
 // Puts a frame that the client owns at the back of a queue, which then owns it. A taken frame
 // leaves its place in the same step.
 pub fn Heap.post(edit self, client: Client, frame: Frame, queue: Int) fails Problem {
-  spec posted = (old self).entry(frame).posted_to(old @region.layout.seats + queue)
   spec is_allowed =
     (old self).has(client, frame, :owner) and (old self).region.can_queue(frame, queue)
 
@@ -365,7 +370,8 @@ pub fn Heap.post(edit self, client: Client, frame: Frame, queue: Int) fails Prob
   claim terminates
   claim (fails :wrong_heap) == (@is_foreign(client) or @region.is_foreign(frame))
   claim @ends_only(old self, client, is_ended: fails :killed)
-  claim (is_allowed and @has_set(old self, frame, posted)) or (fails and @is_as(old self))
+  claim (is_allowed and @region.has_posted(old @region, frame, queue))
+    or (fails and @is_as(old self))
   claim if is_allowed { succeeds or fails :killed }
 
   // A queued frame stays where it is, unless its taker has moved it.
@@ -426,8 +432,7 @@ pub fn Heap.finish(edit self, client: Client, frame: Frame) fails Problem {
   claim terminates
   claim (fails :wrong_heap) == (@is_foreign(client) or @region.is_foreign(frame))
   claim @ends_only(old self, client, is_ended: fails :killed)
-  claim (is_allowed and @has_set(old self, frame, Entry { ..entry, recipient: nobody }))
-    or (fails and @is_as(old self))
+  claim (is_allowed and @region.has_finished(old @region, frame)) or (fails and @is_as(old self))
   claim if is_allowed { succeeds or fails :killed }
 
   // Only its taker can remove a frame from a queue.

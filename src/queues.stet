@@ -77,6 +77,12 @@ pub spec fn Region.can_queue(self, frame: Frame, queue: Int) -> Bool {
     and (@view().queue_length[queue] < @layout.queue_limits[queue] or @is_in_queue(frame, queue))
 }
 
+// Whether a frame now waits at the back of this queue, and nothing else has changed.
+pub spec fn Region.has_posted(self, before: Region, frame: Frame, queue: Int) -> Bool {
+  @has_set(before, frame, before.entry(frame).posted_to(before.layout.seats + queue))
+    and has_moved(before.view(), @view(), before.run_for(frame), queue)
+}
+
 pub fn Region.post(edit self, seat: Seat, frame: Frame, queue: Int) {
   spec before = (old self).view()
   spec entry = (old self).entry(frame)
@@ -86,9 +92,8 @@ pub fn Region.post(edit self, seat: Seat, frame: Frame, queue: Int) {
   proved require @is_ready(), before.is_seated(seat)
 
   claim never panics except [counter_is_full]
-  claim @follows(old self) and (fails Problem(_)) == not is_allowed
-  claim (is_allowed and @has_set(old self, frame, entry.posted_to(@layout.seats + queue)))
-    or (fails and @view() == before)
+  claim @is_intact(old self) and (fails Problem(_)) == not is_allowed
+  claim (is_allowed and @has_posted(old self, frame, queue)) or (fails and @view() == before)
 
   @check_queue(queue)
   run = @owned_run(seat, frame)
@@ -100,16 +105,23 @@ pub fn Region.post(edit self, seat: Seat, frame: Frame, queue: Int) {
 
   var intent = @memory.new_intent()
   if source is some(left) { @dequeue(edit intent, run, left) }
+  spec between = @planned(intent)
   @enqueue(edit intent, run, queue, length)
+  proof if source is not none {
+    soundness.moving_onward(before, between, @planned(intent), run, queue)
+  }
+
+  prove has_moved(before, @planned(intent), run, queue)
   prove has_changed(before, @planned(intent), run, entry.posted_to(@layout.seats + queue))
   @memory.commit(intent)
 }
 
-// Whether a frame that was waiting in this queue is now this seat's, and nothing else has changed.
+// Whether this queue's first waiting frame is now this seat's, and nothing else has changed.
 pub spec fn has_delivered(before: View, after: View, run: Int, queue: Int, seat: Int) -> Bool {
   entry = entry_at(before, run)
   before.is_in_queue(run, queue)
     and entry.owner == before.layout.seats + queue
+    and is_first_waiting(before, queue, run)
     and has_changed(before, after, run, Entry {
       ..entry,
       owner: seat,
@@ -158,7 +170,10 @@ fn Region.first_waiting(self, queue: Size) -> Address? {
 
   claim never panics
   claim if result is some(run) {
-    @layout.is_record(run) and view.is_in_queue(run, queue) and view.owner[run] == party
+    @layout.is_record(run)
+      and view.is_in_queue(run, queue)
+      and view.owner[run] == party
+      and is_first_waiting(view, queue, run)
   }
 
   claim if result is none {
@@ -174,12 +189,22 @@ fn Region.first_waiting(self, queue: Size) -> Address? {
     invariant 0 <= at <= runs.size and run == (runs.get(at) else head)
     invariant every passed in 0..at { view.owner[runs[passed]] != party }
 
+    prove if view.owner[run] == party { is_first_waiting(view, queue, run) } by {
+      unfold is_first_waiting(view, queue, run)
+    }
+
     if @owner(run) == @layout.queue_party(queue) { return run }
     run = @link(run, :next)
     spec at += 1
   }
 
   none
+}
+
+// Whether a frame has left its queue, and nothing else has changed.
+pub spec fn Region.has_finished(self, before: Region, frame: Frame) -> Bool {
+  @has_set(before, frame, Entry { ..before.entry(frame), recipient: nobody })
+    and has_moved(before.view(), @view(), before.run_for(frame), nobody)
 }
 
 pub fn Region.finish(edit self, seat: Seat, frame: Frame) {
@@ -191,9 +216,8 @@ pub fn Region.finish(edit self, seat: Seat, frame: Frame) {
   proved require @is_ready(), before.is_seated(seat)
 
   claim never panics except [counter_is_full]
-  claim @follows(old self) and (fails Problem(_)) == not is_allowed
-  claim (is_allowed and @has_set(old self, frame, Entry { ..entry, recipient: nobody }))
-    or (fails and @view() == before)
+  claim @is_intact(old self) and (fails Problem(_)) == not is_allowed
+  claim (is_allowed and @has_finished(old self, frame)) or (fails and @view() == before)
 
   run = @owned_run(seat, frame)
   queue = @queue_of(run) else fail Problem.not_in_queue
@@ -214,11 +238,13 @@ fn Region.enqueue(self, edit intent: Intent, run: Address, queue: Size, length: 
 
   claim never panics
   claim is_sound(@planned(intent)) and has_changed(before, @planned(intent), run, posted)
+  claim has_moved(before, @planned(intent), run, queue)
 
   proof {
     soundness.arrangement(before)
     soundness.a_run(before, run)
     soundness.enqueuing(before, run, queue)
+    soundness.enqueuing_in_order(before, run, queue)
   }
 
   prove has_changed(before, after, run, posted)
@@ -239,7 +265,7 @@ fn Region.dequeue(self, edit intent: Intent, run: Address, queue: Size) {
 
   claim never panics
   claim intent.size == old intent.size + 4
-  claim is_sound(@planned(intent))
+  claim is_sound(@planned(intent)) and has_moved(before, @planned(intent), run, nobody)
   claim @planned(intent).queue_length
     == before.queue_length.with_item_at(queue, before.queue_length[queue] - 1)
   claim has_changed(before, @planned(intent), run, Entry {
@@ -251,6 +277,7 @@ fn Region.dequeue(self, edit intent: Intent, run: Address, queue: Size) {
     soundness.arrangement(before)
     soundness.a_run(before, run)
     soundness.dequeuing(before, run, queue)
+    soundness.dequeuing_in_order(before, run, queue)
   }
 
   _ = @remove_node(edit intent, run)

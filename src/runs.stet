@@ -160,6 +160,7 @@ fn Region.free_run(self, edit intent: Intent, run: Address) {
   claim never panics
   claim intent.size <= old intent.size + 14
   claim is_arranged(@planned(intent))
+  claim has_same_backlogs(@view(), @planned(intent))
   claim has_same_frames(@planned(old intent).with_parties(run, nobody, nobody), @planned(intent))
 
   spec view = @planned(intent)
@@ -196,6 +197,7 @@ fn Region.free_run(self, edit intent: Intent, run: Address) {
   }
 
   prove @planned(intent) == soundness.freed(view, run)
+  proof soundness.freeing_leaves_queues_alone(view, run)
 }
 
 fn Region.set_run_before(self, edit intent: Intent, run: Address, before: Address) {

@@ -4,7 +4,7 @@ import ./layout {
 }
 import ./view { View, nobody, put }
 
-part proofs/links, proofs/tiles, proofs/steps, proofs/queuing
+part proofs/links, proofs/tiles, proofs/steps, proofs/queuing, proofs/order
 
 // Every call starts from a sound heap and leaves one, wherever it's stopped.
 pub spec fn is_sound(view: View) -> Bool {
@@ -80,6 +80,7 @@ pub spec fn has_taken(view: View, plan: View, run: Int, pages: Int) -> Bool {
     and has_same_frames(view, plan)
     and plan.pages[run] == pages
     and is_arranged(plan.with_parties(run, 0, nobody))
+    and queue_links(plan.with_parties(run, 0, nobody)) == queue_links(view)
 }
 
 // Whether only the free runs and the lists differ.
@@ -255,6 +256,38 @@ pub spec fn backlog_of(view: View, queue: Int) -> [Int] {
   )
 }
 
+// Whether each queue has the same frames, in the same order.
+pub spec fn has_same_backlogs(before: View, after: View) -> Bool {
+  queue_links(after) == queue_links(before) and after.queue_length == before.queue_length
+}
+
+// Whether a frame has left its place in any queue, and is at the back of `queue`, unless that's
+// `nobody`. All the other frames have to keep their order.
+pub spec fn has_moved(before: View, after: View, run: Int, queue: Int) -> Bool {
+  opaque
+
+  every other in 0..before.layout.queues {
+    rest = without_run(backlog_of(before, other), run)
+    backlog_of(after, other) == if other == queue { rest + [run] } else { rest }
+  }
+}
+
+spec fn without_run(runs: [Int], run: Int) -> [Int] {
+  if runs.find(run) is some(at) { runs.without(at) } else { runs }
+}
+
+// Whether this frame is waiting in the queue, and each one that's ahead of it is taken.
+pub spec fn is_first_waiting(view: View, queue: Int, run: Int) -> Bool {
+  opaque
+
+  runs = backlog_of(view, queue)
+  any at in 0..runs.size {
+    runs[at] == run
+      and view.owner.get(run) == view.layout.seats + queue
+      and every ahead in 0..at { view.owner.get(runs[ahead]) != view.layout.seats + queue }
+  }
+}
+
 // The node after each queue's head and each queued frame. It has 0 for every other address.
 pub spec fn queue_links(view: View) -> [Int] {
   opaque
@@ -268,7 +301,7 @@ pub spec fn queue_links(view: View) -> [Int] {
 spec fn is_queue_node(view: View, node: Int) -> Bool {
   require 0 <= node < view.layout.records_end
 
-  view.layout.is_queue(view.recipient[node])
+  (view.is_frame(node) and view.layout.is_queue(view.recipient[node]))
     or (view.layout.is_head(node)
       and inbox_head(view.layout.seats) <= node < view.layout.class_bits)
 }

@@ -28,6 +28,9 @@ proof fn pushing(view: View, homes: [Int], head: Int, node: Int) {
   spec after = view.pushed(head, node)
 
   claim are_lists(view.layout, after.next, after.previous, homes.with_item_at(node, head))
+  claim every other in 0..homes.size {
+    homes[other] == 0 or homes[other] == head or after.next[other] == view.next[other]
+  }
 
   heads_are_listed(view, homes)
   a_node_is_linked(view, homes, head)
@@ -57,6 +60,10 @@ proof fn removing(view: View, homes: [Int], node: Int) {
   spec after = view.removed(node)
 
   claim are_lists(view.layout, after.next, after.previous, homes.with_item_at(node, 0))
+  claim every other in 0..homes.size {
+    homes[other] == homes[node] or after.next[other] == view.next[other]
+  }
+
   claim if view.previous[node] == view.next[node] { view.next[node] == homes[node] }
 
   heads_are_listed(view, homes)
@@ -73,11 +80,19 @@ proof fn removing(view: View, homes: [Int], node: Int) {
   unfold are_lists(view.layout, after.next, after.previous, new_homes)
 }
 
+// Whether each node of an inbox or a queue has the same node after it.
+pub spec fn has_same_inboxes(view: View, after: View, homes: [Int]) -> Bool {
+  after.next.size == view.next.size == homes.size and every node in 0..homes.size {
+    if 0 < homes[node] < view.layout.class_bits { after.next[node] == view.next[node] }
+  }
+}
+
 pub proof fn listing(view: View, homes: [Int], run: Int, class: Int) {
   require has_lists(view, homes), homes.size == view.layout.records_end
   require view.layout.is_record(run), homes[run] == 0, 0 <= class < view.layout.classes
 
   claim has_lists(view.listed(run, class), homes.with_item_at(run, view.layout.class_head(class)))
+  claim has_same_inboxes(view, view.listed(run, class), homes)
 
   heads_are_listed(view, homes)
   pushing(view, homes, view.layout.class_head(class), run)
@@ -88,6 +103,7 @@ pub proof fn unlisting(view: View, homes: [Int], run: Int, class: Int) {
   require 0 <= class < view.layout.classes, homes[run] == view.layout.class_head(class)
 
   claim has_lists(view.unlisted(run, class), homes.with_item_at(run, 0))
+  claim has_same_inboxes(view, view.unlisted(run, class), homes)
 
   removing(view, homes, run)
 }

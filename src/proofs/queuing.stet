@@ -146,9 +146,8 @@ proof fn the_only_backlog(view: View, queue: Int, runs: [Int]) {
 }
 
 proof fn following(view: View, queue: Int, runs: [Int], count: Int) {
-  require 0 <= queue < view.layout.queues,
-    starts_backlog(view, queue, runs),
-    0 <= count <= runs.size
+  require is_sound(view), 0 <= queue < view.layout.queues
+  require starts_backlog(view, queue, runs), 0 <= count <= runs.size
 
   spec head = inbox_head(view.layout.seats + queue)
 

@@ -75,6 +75,7 @@ pub proof fn changing_holders(view: View, after: View) {
   require every run in 0..view.layout.records_end { after.is_frame(run) == view.is_frame(run) }
 
   claim is_arranged(after)
+  claim queue_links(after) == queue_links(view) by { leaving_queues_alone(view, after) }
 
   arrangement(view)
   prove runs_of(after).is_frame == runs_of(view).is_frame
@@ -89,6 +90,10 @@ pub proof fn offering(view: View, run: Int, recipient: Int) {
   spec after = view.pushed(inbox_head(recipient), run).with_parties(run, view.owner[run], recipient)
 
   claim is_arranged(after)
+  claim if recipient < view.layout.seats { queue_links(after) == queue_links(view) } by {
+    pushing(view, homes_of(view), inbox_head(recipient), run)
+    leaving_queues_alone(view, after)
+  }
 
   arrangement(view)
   a_run(view, run)
@@ -107,6 +112,10 @@ pub proof fn ending_an_offer(view: View, run: Int, owner: Int) {
   spec after = view.removed(run).with_parties(run, owner, nobody)
 
   claim is_arranged(after)
+  claim if view.recipient[run] < view.layout.seats { queue_links(after) == queue_links(view) } by {
+    removing(view, homes_of(view), run)
+    leaving_queues_alone(view, after)
+  }
 
   arrangement(view)
   a_run(view, run)
@@ -130,6 +139,7 @@ pub proof fn taking_a_whole_run(view: View, free: Int) {
   taking_a_tile(runs_of(view), starts, free, runs_of(after))
   starts_are_unique(runs_of(after), starts)
   arranging(after, starts, homes_of(view).with_item_at(free, 0))
+  leaving_queues_alone(view, after)
 }
 
 pub proof fn splitting_a_run(view: View, free: Int, pages: Int) {
@@ -156,6 +166,7 @@ pub proof fn splitting_a_run(view: View, free: Int, pages: Int) {
   starts_are_unique(runs_of(after), put(starts, taken, true))
   prove plan.pages == put(put(view.pages, free, rest), taken, pages)
   arranging(after, put(starts, taken, true), homes)
+  leaving_queues_alone(view, after)
 }
 
 proof fn resizing(view: View, homes: [Int], run: Int, pages: Int) {
@@ -167,6 +178,7 @@ proof fn resizing(view: View, homes: [Int], run: Int, pages: Int) {
   spec new_homes = homes.with_item_at(run, layout.class_head(layout.class_of(pages)))
 
   claim has_lists(view.resized(run, pages), new_homes)
+  claim has_same_inboxes(view, view.resized(run, pages), homes)
 
   old_class = layout.class_of(view.pages[run])
   if layout.class_of(pages) == old_class {
