@@ -283,7 +283,7 @@ fn Region.dequeue(self, edit intent: Intent, run: Address, queue: Size) {
   _ = @remove_node(edit intent, run)
   @set_parties(edit intent, run, @owner(run), recipient: none)
   @set_queue_length(edit intent, queue, @queue_length(queue) - 1)
-  prove @planned(intent) == before.dequeued(run, queue)
+  prove @planned(intent) == before.dequeued(run, queue)  // The lemmas above are about this plan.
 }
 
 // Whether these are just the frames that are in a queue, in its order.

@@ -56,7 +56,6 @@ pub fn Region.sweep(edit self, gone: [Bool]) -> Swept {
     size = @frame_size(run)
     spec pages += @view().pages[run]
     proof scaling_keeps_order(pages, @layout.pages, @layout.words_per_record)
-    proof scaling_keeps_order(pages, @layout.pages, @layout.page_size)
     prove swept.bytes + size <= pages * @layout.page_size <= @memory.bytes.size
     owner = @owner(run)
     @sweep_frame(run, gone)

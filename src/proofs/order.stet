@@ -80,8 +80,6 @@ pub proof fn enqueuing_in_order(view: View, run: Int, queue: Int) {
     a_backlog_after_enqueuing(view, run, queue, other, runs)
     the_only_backlog(after, other, if other == queue { runs + [run] } else { runs })
   }
-
-  unfold has_moved(view, after, run, queue)
 }
 
 proof fn a_backlog_after_enqueuing(view: View, run: Int, queue: Int, other: Int, runs: [Int]) {
@@ -121,8 +119,6 @@ pub proof fn dequeuing_in_order(view: View, run: Int, queue: Int) {
     a_backlog_after_dequeuing(view, run, queue, other, runs)
     the_only_backlog(after, other, without_run(runs, run))
   }
-
-  unfold has_moved(view, after, run, nobody)
 }
 
 proof fn a_backlog_after_dequeuing(view: View, run: Int, queue: Int, other: Int, runs: [Int]) {
@@ -183,8 +179,4 @@ pub proof fn moving_onward(before: View, between: View, after: View, run: Int, q
   } by {
     a_backlog(between, other)
   }
-
-  unfold has_moved(before, between, run, nobody)
-  unfold has_moved(between, after, run, queue)
-  unfold has_moved(before, after, run, queue)
 }

@@ -6,8 +6,6 @@ pub proof fn a_queue_length(view: View, queue: Int) {
 
   claim view.queue_length[queue] == view.recipient.count_of(view.layout.seats + queue)
   claim 0 <= view.queue_length[queue] <= view.layout.queue_limits[queue]
-
-  unfold are_queue_lengths(view.layout, view.recipient, view.queue_length)
 }
 
 // The lengths stay right when a frame's recipient changes, if they change to match.
@@ -27,9 +25,6 @@ pub proof fn recounting(view: View, run: Int, recipient: Int, lengths: [Int]) {
   }
 
   claim are_queue_lengths(layout, view.recipient.with_item_at(run, recipient), lengths)
-
-  unfold are_queue_lengths(layout, view.recipient, view.queue_length)
-  unfold are_queue_lengths(layout, view.recipient.with_item_at(run, recipient), lengths)
 }
 
 pub proof fn enqueuing(view: View, run: Int, queue: Int) {
@@ -71,7 +66,6 @@ pub proof fn a_backlog(view: View, queue: Int) {
 
   walking_on(view, queue, [])
   the_only_backlog(view, queue, backlog_of(view, queue))
-  a_queue_length(view, queue)
 }
 
 // A walk along a queue's list can't meet a frame twice, so it gets back to the head.
@@ -131,7 +125,6 @@ proof fn reaching_the_head(view: View, queue: Int, passed: [Int]) {
     if view.is_in_queue(run, queue) { passed.has(run) }
   } by {
     a_run(view, run)
-    prove home_of(view, run) == head
   }
 }
 
@@ -140,7 +133,6 @@ proof fn the_only_backlog(view: View, queue: Int, runs: [Int]) {
 
   claim backlog_of(view, queue) == runs and runs.size == view.queue_length[queue]
 
-  a_queue_length(view, queue)
   counting_positions(view.recipient, view.layout.seats + queue, runs)
   following(view, queue, runs, runs.size)
 }
@@ -158,8 +150,6 @@ proof fn following(view: View, queue: Int, runs: [Int], count: Int) {
     last = if count == 1 { head } else { runs[count - 2] }
     prove queue_links(view)[last] == runs[count - 1] by { unfold queue_links(view) }
   }
-
-  unfold followed(queue_links(view), head, count)
 }
 
 // If a list has each position of an item once, its size is that item's count.

@@ -11,8 +11,6 @@ pub proof fn arrangement(view: View) {
   }
 
   claim are_nodes(view.layout, view.next, view.previous)
-
-  unfold is_arranged(view)
 }
 
 proof fn arranging(view: View, starts: [Bool], homes: [Int]) {
@@ -51,8 +49,6 @@ pub proof fn the_first_run(view: View) {
   require is_arranged(view)
 
   claim starts_run(view, view.layout.first_record)
-
-  arrangement(view)
 }
 
 // The same of a list's head or one of its members.

@@ -46,7 +46,4 @@ pub proof fn a_queue_is_never_swept(entry: Entry, after: Entry, gone: [Bool]) {
   claim after.recipient == entry.recipient
     and after.pages == entry.pages
     and after.padding == entry.padding
-
-  unfold entry.swept(gone)
-  unfold after.swept(gone)
 }

@@ -130,6 +130,8 @@ proof fn merging_tiles(runs: Runs, starts: [Bool], run: Int, after: Runs) {
   new_starts = runs.merged_starts(starts, run)
   prove after.end(start) == end == runs.end(last)
   prove every other in 0..starts.size { other == start or after.end(other) == runs.end(other) }
+
+  // Only the starts inside the merged run are lost, so every run still meets its neighbors.
   prove every other in 0..starts.size {
     new_starts[other] == (starts[other] and not (start < other < end))
   }

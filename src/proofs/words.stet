@@ -75,8 +75,6 @@ pub proof fn writing_takes(layout: Layout, words: [u32], run: Int, value: u32) {
   claim View.of(layout, after) == View.of(layout, words).with_takes(run, value)
 
   writing_in_a_record(layout, words, run, 8 + layout.reader_words, value)
-  unfold View.of(layout, words)
-  unfold View.of(layout, after)
 }
 
 proof fn records_keep_away(layout: Layout, run: Int) {
@@ -163,8 +161,6 @@ pub proof fn writing_a_queue_length(layout: Layout, words: [u32], queue: Int, va
   prove taken_seats(layout, after) == taken_seats(layout, words)
   prove queue_lengths(layout, after) == queue_lengths(layout, words).with_item_at(queue, Int(value))
   prove class_bits(layout, after) == class_bits(layout, words)
-  unfold View.of(layout, words)
-  unfold View.of(layout, after)
 }
 
 pub proof fn writing_class_bits(layout: Layout, words: [u32], index: Int, value: u32) {
