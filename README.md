@@ -30,21 +30,24 @@ fn main() {
 demo/main.stet tells a longer story, in which the repair is interrupted too. Build it with `stet build demo/main.stet -o tmp/demo`.
 
 ## Calls
-`Heap.new(size, page_size: 4096, max_clients: 64, key: 0)` makes a heap in a region of `size` bytes, including its bookkeeping. A frame takes whole pages, and each page costs 40 bytes of bookkeeping with 64 clients.
+`Heap.new(size, page_size: 4096, max_clients: 64, key: 0, queues: [])` makes a heap in a region of `size` bytes, including its bookkeeping. A frame takes whole pages, and each page costs 40 bytes of bookkeeping with 64 clients, or 44 if the heap has queues.
 
 | A client's call | What it does |
 |-|-|
 | `join()` | Starts a client. If every seat is taken, it sweeps first. |
 | `allocate(client, size)` | Makes a frame that the client owns. Its bytes aren't cleared. |
-| `write(client, frame)` | Lends the bytes to the owner, unless the frame is on offer or has another reader. |
+| `write(client, frame)` | Lends the bytes to the owner, unless the frame is on offer, is in a queue or has another reader. |
 | `read(client, frame)` | Lends the bytes to the owner or a reader. |
 | `hold(client, frame)` | Makes the client a reader until it releases the frame. |
-| `release(client, frame)` | Lets go. Ownership passes to a pending recipient, or else a reader, or else the frame is freed. |
+| `release(client, frame)` | Lets go. Ownership passes to a pending recipient, or else a reader, or else the frame is freed. A taken frame waits again. |
 | `offer(client, frame, to)` | Puts the frame in the recipient's inbox. The sender owns it until it's accepted. |
 | `accept(client)` | Takes over the oldest frame in the inbox, or returns none. |
 | `withdraw(client, frame)` | Takes back an offer. |
+| `post(client, frame, queue)` | Puts a frame that the client owns at the back of a queue, waiting. Its readers stay readers. |
+| `take(client, queue)` | Takes the waiting frame that was posted earliest, or returns none. |
+| `finish(client, frame)` | Removes a taken frame from its queue, and leaves its taker as an ordinary owner. |
 | `repair(client)` | Finishes an interrupted operation. Every other call here but `read` does this first. |
-| `sweep(client)` | Lets go of all that dead clients hold, and cancels offers to them. |
+| `sweep(client)` | Lets go of all that dead clients hold, and cancels offers to them. The frames that they had taken wait again, and it counts those as `returned`. |
 | `leave(client)` | Does the same for this client, and ends it. |
 
 A call that fails with `:killed` has happened completely or not at all. The exceptions are `sweep`, `leave` and a `join` that sweeps, which go a step at a time, and which the next sweep completes. src/problem.stet lists the other failures.
@@ -56,11 +59,50 @@ If you meet `:being_read` or `:on_offer`, a `sweep` may clear it. A reader or a 
 | `kill_after(writes)` | Lets that many more writes through, and kills the client that tries the next. `none` cancels it. |
 | `kill(client)` | Kills a client between calls. |
 | `snapshot()` | Copies the heap, with its key, to try each stopping point from one state. |
-| `status(frame)`, `frames()` | Say who owns, reads and has been offered each frame. |
-| `audit()` | Checks the bookkeeping, and counts each byte as held, abandoned, free, padding or bookkeeping. |
+| `status(frame)`, `frames()` | Say who owns, reads and has been offered each frame, and give its `queue` and `takes`. A waiting frame's `owner` is none. |
+| `backlog(queue)` | Lists a queue's frames, waiting and taken, earliest first. |
+| `audit()` | Checks the bookkeeping, and counts each byte as queued, held, abandoned, free, padding or bookkeeping. |
 | `is_alive(client)`, `needs_repair()`, `writes()` | Report on the simulation. |
 
 The processes are simulated: the region is a list of bytes in one program, and calls take turns.
+
+## Queues
+An offer is to one process, and ends with it. A queue keeps a frame until some script has finished with it. `queues: [100, 10]` makes queues 0 and 1, with those limits, each from 1 to 4,294,967,295. A heap has at most 65,535 seats and queues together.
+
+```stet
+import observatory/mortalheap { Heap }
+
+fn main() {
+  var heap = Heap.new(64 << 20, queues: [100])
+  camera = heap.join()
+  for target in ["M31", "M42"] {
+    frame = heap.allocate(camera, 3)
+    heap.write(camera, frame).copy_from(target)
+    heap.post(camera, frame, 0)
+  }
+
+  stacker = heap.join()
+  _ = heap.take(stacker, 0)
+  heap.kill(stacker)  // It never finishes M31.
+
+  // The restarted script sweeps first, which sets M31 waiting again, ahead of M42.
+  restarted = heap.join()
+  _ = heap.sweep(restarted)
+  while heap.take(restarted, 0) is some(frame) {
+    target = heap.read(restarted, frame).utf8_lossy()
+    Console.print("{target}, take {heap.status(frame).takes}")  // "M31, take 2", then "M42, take 1"
+    heap.finish(restarted, frame)
+    heap.release(restarted, frame)
+  }
+}
+```
+
+**A frame can be delivered more than once.** If a script does its work and dies before its `finish`, the next taker gets the same frame. So make that work safe to repeat. A status's `takes` counts the takes since the frame was last posted, up to 255, so a script can spot a frame that keeps crashing it.
+
+- A queued frame is either *waiting*, when the queue owns it, or *taken*, when its taker does. Both count toward the limit, and a queue at its limit refuses a post with `:queue_full`.
+- If a taker releases its frame, leaves, or dies and is swept, the frame waits again in its original place. Until that sweep, a dead taker's frame stays taken, and later frames are delivered ahead of it.
+- A taker may post its frame onward, which moves it in one step. If that's refused, the frame stays taken. Posting it to the same queue sends it to the back, even at the limit.
+- A taker may read its frame, but `write` and `offer` fail with `:in_queue`. Any client may hold a queued frame, and then read it.
 
 ## Several heaps
 Give each heap its own `key`, from 0 to 4,294,967,295, as in `Heap.new(1 << 20, key: 2)`. A `Client` or a `Frame` from a heap with a different key is *foreign*, and never equals one of this heap's.
@@ -74,30 +116,36 @@ There are two limits. In each, a heap may take another's name for one of its own
 ## How it works
 An operation plans at most 16 writes of one word each. It copies them to the intent record, stores their count, makes them, and clears the count. Storing the count is the point of no return, and repair is the last two stages again (src/journal.stet). The allocator keeps free runs of pages in lists by size, and merges a run with its neighbors when it's freed, so no operation needs more writes in a larger heap (src/runs.stet). It may need more reads: when no run of a higher size class is free, an allocation looks through the free runs of its own class. A `sweep` or a `leave` visits every frame.
 
+A queue is kept like the inbox of a client that never dies, in 12 bytes of the region (src/queues.stet). Its limit never changes, so it's kept with the layout, as the page size is. A taken frame stays in the queue's list, so a `take` passes over the taken frames that are ahead of the first waiting one, at about 3 ns each. The time of a `post`, a `take` or a `finish` doesn't grow with the number that are waiting.
+
 bench/main.stet measured these on one core of a shared machine:
 
 | Work | Time |
 |-|-|
 | Allocate, offer, accept and release a 32 MiB frame, in a 4 GiB heap | 170 ns |
+| Allocate, post, take, finish and release, with 1,000 frames waiting, or 1,000,000 | 210 ns, or 220 ns |
 | Release and allocate among 1,000 frames, or among 1,000,000 | 130 ns, or 550 ns |
 | Sweep 1,000,000 frames, and free half of them | 35 ms |
 
 ## What's proved
 These hold for a heap of any size, after any series of calls, and wherever the simulator stops one. The claims are on `Heap` and its calls in mortalheap.stet, and in src/rules.stet.
-- **A living client keeps its frames.** No call takes away a frame that it owns, reads or has been offered, apart from its own `release` and the end of a handoff by `accept` or `withdraw`. Only the owner's `write` changes a frame's bytes, and never while another living client has a part in it.
+- **A living client keeps its frames.** No call takes away a frame that it owns, reads or has been offered, apart from its own `release` or `post`, and the end of a handoff by `accept` or `withdraw`. Only the owner's `write` changes a frame's bytes, and never while another living client has a part in it.
 - **Frames never share a byte** with each other or with the bookkeeping. `read` and `write` lend exactly the frame's bytes. A newcomer gets nothing that an earlier client left in its seat.
 - **Names aren't used again.** A dead client stays dead, and a freed frame stays freed, whoever takes the seat or the pages.
 - **A foreign name reads and changes nothing.** A client's call, or `status`, fails with `:wrong_heap` exactly when one of its names is foreign, and then leaves the heap just as it was. A foreign client is never alive, and killing it changes nothing.
-- **A heap's own names are never foreign.** Each client and frame from `join`, `allocate`, `accept`, `status` and `frames` has the heap's key, and no call changes that key.
-- **Every frame has one owner.** The sender still owns a frame after an `offer`. After an `accept`, the frame is either the sender's and still on offer, or the recipient's and no longer on offer. When an owner lets go, its heir is the recipient, or else the reader in the lowest seat.
-- **A call is all or nothing.** `allocate`, `hold`, `release`, `offer`, `accept` and `withdraw` each change one frame as the table above says, or change nothing. Until the repair is made, the heap reads as it will afterward.
-- **A fair call is accepted,** unless the simulator kills its client. An allocation is refused only if no free run is long enough, and `accept` returns none only if nothing is on offer to the client.
+- **A heap's own names are never foreign.** Each client and frame from `join`, `allocate`, `accept`, `take`, `backlog`, `status` and `frames` has the heap's key, and no call changes that key.
+- **Every frame has one owner.** The sender still owns a frame after an `offer`. After an `accept`, the frame is either the sender's and still on offer, or the recipient's and no longer on offer. When an owner lets go, its heir is the frame's queue or recipient, or else the reader in the lowest seat.
+- **A posted frame stays in exactly one queue, with the same bytes,** until its taker finishes it. Only its taker can post it onward. If the taker releases it, leaves or is swept, it waits again.
+- **A take gives the earliest waiting frame,** and never one that's taken. A `post` puts its frame at the back, a `finish` removes its frame, and nothing else changes a queue's order.
+- **No queue ever exceeds its limit.**
+- **A call is all or nothing.** `allocate`, `hold`, `release`, `offer`, `accept`, `withdraw`, `post`, `take` and `finish` each change one frame as the table above says, or change nothing. Until the repair is made, the heap reads as it will afterward.
+- **A fair call is accepted,** unless the simulator kills its client. An allocation is refused only if no free run is long enough, `accept` returns none only if nothing is on offer to the client, and `take` returns none only if nothing is waiting.
 - **Repair takes at most 17 writes,** as the simulator counts them, and stopping and repeating it doesn't change its outcome. No client's call but `read` succeeds with a repair still to be made.
 - **After a sweep, the dead hold nothing.** If a sweep is stopped, the next leaves each frame as if the first had never started, even if more clients have died meanwhile.
 - **Every byte is counted once.** Each page is in exactly one frame or free run, and each free run is in exactly one list. `audit` never finds a flaw, its accounts add up to the region's size, and after a sweep none of it is abandoned.
 - **Only the right client dies.** A call is stopped exactly when the count of writes that `kill_after` allowed is used up, and that kills its own client and no other. A dead client's call is refused, and changes nothing.
-- **`status` and `frames` are right.** They give each frame's size, owner, recipient and readers, and `frames` lists every frame once. A `snapshot` is an exact copy.
-- **A new heap is as it was asked for.** It has that size, page size, number of seats and key, and as many pages as fit, all free.
+- **`status`, `frames` and `backlog` are right.** The first two give each frame's size, owner, recipient, readers, queue and takes. `frames` lists every frame once, and `backlog` lists just its queue's frames, in order. A `snapshot` is an exact copy.
+- **A new heap is as it was asked for.** It has that size, page size, number of seats, key and queue limits, and as many pages as fit, all free.
 - **Every client's call comes to an end, and none panics,** short of overflowing a 64-bit counter. In particular, every plan fits the intent record, and every address is inside the region.
 
 The proofs stop at the simulation. They take it that calls take turns, that a bookkeeping write of up to 8 bytes is never torn, that the machine has memory for the region, and that a client changes only the bytes that `write` lends it.
@@ -109,7 +157,8 @@ To follow them, start with src/view.stet, which takes the region's words apart i
 - That offers are accepted oldest first, which seat a newcomer takes, and that `join` sweeps only if it has to.
 - Which `Problem` a call gives when it's refused for anything but a foreign name, and that it still makes the repair.
 - That the key makes no difference to `audit` or the count of writes.
+- That a queue's calls stay quick with a million frames waiting.
 - The counts that `sweep` returns, and which of the audit's accounts each byte goes in.
-- Just which sizes `Heap.new` refuses. It's proved to accept any that has up to 2^20 pages, and room for two pages, 13 bytes a seat and 4 KiB more.
+- Just which sizes `Heap.new` refuses. It's proved to accept any that has up to 2^20 pages and 65,535 seats and queues, and room for two pages, 13 bytes a seat, 12 a queue and 4 KiB more.
 
-The tests compare random histories with a plain model, stop the calls, repairs and sweeps of such histories before each of their writes, give foreign names to every call along the way, and run several scripts at once (tests/). test/large_heap.stet uses a heap of 9 GiB.
+The tests compare random histories (with and without queues) against a plain model, stop the calls, repairs and sweeps of such histories before each of their writes, give foreign names to every call along the way, and run several scripts at once (tests/). test/large_heap.stet uses a heap of 9 GiB, and test/large_queues.stet one with 65,534 queues. In test/long_night.stet, a stacker is restarted 36 times and reads all of 3,000 exposures.
