@@ -13,9 +13,12 @@ None.
 7. A dead client writes nothing more, and neither its name nor a freed frame's is ever used again.
 8. A foreign name, which is a client or frame from a heap with a different key, never reads or changes anything in a heap, whichever call it's given to.
 9. Every name that a heap gives out is its own, and is never refused as foreign.
-10. A posted frame stays in exactly one queue, with its bytes unchanged, until its taker finishes it, whoever dies and wherever a call is stopped.
+10. A posted frame stays in exactly one queue, with its bytes unchanged, until its taker finishes it or `post_latest` drops it, whoever dies and wherever a call is stopped.
 11. A take gives the earliest waiting frame, and never one that's already taken.
 12. No queue ever exceeds its limit, which counts both its waiting and its taken frames.
+13. A frame is dropped only if the new one is posted, wherever the call is stopped.
+14. A call drops at most one frame, and only the earliest waiting frame of a full queue.
+15. The frames that stay in a queue keep their order and their bytes.
 
 ## Other rules
 - Calls take turns, as under a lock that's released when its holder dies, so at most one operation is ever unfinished.
@@ -37,6 +40,8 @@ None.
 - A heap has at most 65,535 seats and queues together, and `:too_many_queues` comes before `Heap.new`'s other refusals. Its page size is a power of two up to 2 GiB, and its bookkeeping is at most 16 GiB.
 - A frame whose taker releases it, leaves, or dies and is swept waits again in its original place, and keeps its count of takes. No reader inherits it.
 - A `join` that sweeps sets dead takers' frames waiting too, and no later sweep reports them as `returned`.
-- A `take` passes over the taken frames that are ahead of the first waiting one, so its time grows with those.
+- A `take`, or a `post_latest` on a full queue, passes over the taken frames that are ahead of the first waiting one, so its time grows with those.
 - A negative queue number is refused with `:no_queue`.
 - A taker's `write` fails with `:in_queue` even if the frame has readers. Its `offer` to a dead client fails with `:recipient_gone`, as anyone's does.
+- A waiting frame is dropped even if it has readers, but by rule 1 it isn't freed. They all keep their holds, the caller included, and the one in the lowest seat owns it.
+- `post_latest` posts and drops in one operation, and then frees the dropped frame in another. If it's killed between them, that frame is in no queue and belongs to the dead caller, so a sweep frees it.
