@@ -392,6 +392,16 @@ pub fn Heap.post(edit self, client: Client, frame: Frame, queue: Int) fails Prob
   @region.post(client.seat, frame, queue) catch Stopped(_) { @die(client) }
 }
 
+// Posts a frame as `post` does, but makes room in a full queue by dropping the waiting frame that
+// was posted earliest, and returns that one's name. A dropped frame is freed, unless it has a
+// reader to inherit it.
+pub fn Heap.post_latest(edit self, client: Client, frame: Frame, queue: Int) -> Frame?
+    fails Problem {
+  @region.check_key(frame)
+  @repair(client)
+  @region.post_latest(client.seat, frame, queue) catch Stopped(_) { @die(client) }
+}
+
 // Takes the waiting frame that was posted earliest, if there is one. It stays in the queue until
 // it's finished, and waits again if the client lets go of it first.
 pub fn Heap.take(edit self, client: Client, queue: Int) -> Frame? fails Problem {

@@ -88,6 +88,10 @@ fn Region.other_reader(self, run: Address, seat: Seat) -> Seat? {
   none
 }
 
+fn Region.first_reader(self, run: Address) -> Seat? {
+  if @is_reader(run, 0) { 0 } else { @other_reader(run, 0) }
+}
+
 fn Region.held_run(self, seat: Seat, frame: Frame) -> Address {
   proved require is_sound(@view()), seat < @layout.seats
 

@@ -104,7 +104,7 @@ pub fn Region.post(edit self, seat: Seat, frame: Frame, queue: Int) {
   if length > @layout.queue_limits[queue] { fail Problem.queue_full }
 
   var intent = @memory.new_intent()
-  if source is some(left) { @dequeue(edit intent, run, left) }
+  if source is some(left) { @dequeue(edit intent, run, left, owner: seat) }
   spec between = @planned(intent)
   @enqueue(edit intent, run, queue, length)
   proof if source is not none {
@@ -113,6 +113,31 @@ pub fn Region.post(edit self, seat: Seat, frame: Frame, queue: Int) {
 
   prove has_moved(before, @planned(intent), run, queue)
   prove has_changed(before, @planned(intent), run, entry.posted_to(@layout.seats + queue))
+  @memory.commit(intent)
+}
+
+pub fn Region.post_latest(edit self, seat: Seat, frame: Frame, queue: Int) -> Frame? {
+  @post(seat, frame, queue) catch :queue_full {
+    dropped = @first_waiting(queue) else fail Problem.queue_full
+    name = @frame_at(dropped)
+    heir = @first_reader(dropped)
+    @displace(seat, @run_of(frame), queue, dropped, heir: heir else seat)
+
+    // Freeing a frame takes up to 14 writes, which don't fit in the same intent. So the caller owns
+    // it for a moment, and if it dies just then, a sweep frees it.
+    if heir is none { @let_go(dropped, seat) }
+    return name
+  }
+
+  none
+}
+
+// In one step, gives a full queue's waiting frame to an heir, and posts this seat's frame there.
+fn Region.displace(edit self, seat: Seat, run: Address, queue: Size, dropped: Address, heir: Seat) {
+  var intent = @memory.new_intent()
+  @dequeue(edit intent, dropped, queue, owner: heir)
+  if @queue_of(run) is some(left) { @dequeue(edit intent, run, left, owner: seat) }
+  @enqueue(edit intent, run, queue, @queue_length(queue))
   @memory.commit(intent)
 }
 
@@ -222,7 +247,7 @@ pub fn Region.finish(edit self, seat: Seat, frame: Frame) {
   run = @owned_run(seat, frame)
   queue = @queue_of(run) else fail Problem.not_in_queue
   var intent = @memory.new_intent()
-  @dequeue(edit intent, run, queue)
+  @dequeue(edit intent, run, queue, owner: seat)
   @memory.commit(intent)
 }
 
@@ -256,8 +281,8 @@ fn Region.enqueue(self, edit intent: Intent, run: Address, queue: Size, length: 
   prove @planned(intent) == after
 }
 
-// Plans to remove a taken frame from its queue, and leave it with its taker.
-fn Region.dequeue(self, edit intent: Intent, run: Address, queue: Size) {
+// Plans to remove a frame from its queue, and leave it with this owner.
+fn Region.dequeue(self, edit intent: Intent, run: Address, queue: Size, owner: Seat) {
   spec before = @view()
 
   proved require @has_room_in(intent, 4), @planned(intent) == before, is_sound(before)
@@ -281,7 +306,7 @@ fn Region.dequeue(self, edit intent: Intent, run: Address, queue: Size) {
   }
 
   _ = @remove_node(edit intent, run)
-  @set_parties(edit intent, run, @owner(run), recipient: none)
+  @set_parties(edit intent, run, owner, recipient: none)
   @set_queue_length(edit intent, queue, @queue_length(queue) - 1)
   prove @planned(intent) == before.dequeued(run, queue)  // The lemmas above are about this plan.
 }

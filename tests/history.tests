@@ -17,6 +17,7 @@ pub type Call =
   | accept
   | withdraw(Frame)
   | post(Frame, Size)
+  | post_latest(Frame, Size)
   | take_from(Size)
   | finish(Frame)
   | sweep
@@ -44,6 +45,9 @@ pub fn perform(edit heap: Heap, client: Client, call: Call) -> Answer {
       :accept => if heap.accept(client) is some(frame) { return :got(frame) }
       :withdraw(frame) => heap.withdraw(client, frame)
       :post(frame, queue) => heap.post(client, frame, queue)
+      :post_latest(frame, queue) => if heap.post_latest(client, frame, queue) is some(dropped) {
+        return :got(dropped)
+      }
       :take_from(queue) => if heap.take(client, queue) is some(frame) { return :got(frame) }
       :finish(frame) => heap.finish(client, frame)
       :sweep => return :swept(heap.sweep(client))

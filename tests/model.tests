@@ -56,10 +56,10 @@ fn Model.perform(edit self, client: Client, call: Call, actual: Answer) -> Answe
       return :got(frame)
     }
     :withdraw(frame) => @end_offer(frame)
-    :post(frame, queue) => {
-      @dequeue(frame)
-      @queues[queue].push(frame)
-      @entries[frame].owner = none
+    :post(frame, queue) => @post(frame, queue)
+    :post_latest(frame, queue) => {
+      @post(frame, queue)
+      if @queues[queue].size > queue_limits[queue] { return :got(@drop_earliest(queue)) }
     }
     :take_from(queue) => if @waiting(queue).first() is some(frame) {
       @entries[frame].owner = client
@@ -83,6 +83,10 @@ fn Model.refusal(self, client: Client, call: Call) -> Problem? {
   frame = match call {
     :fill(named, _) | :hold(named) | :release(named) | :offer(named, _) | :withdraw(named) => named
     :post(named, _) | :finish(named) => named
+    :post_latest(named, queue) => {
+      problem = @refusal(client, :post(named, queue))
+      return if problem == :queue_full and not @waiting(queue).is_empty() { none } else { problem }
+    }
     :allocate(_) | :accept | :take_from(_) | :sweep | :leave => return none
   }
 
@@ -110,6 +114,24 @@ fn Model.queue_of(self, frame: Frame) -> Size? { @queues.find_where(frames => fr
 
 fn Model.waiting(self, queue: Size) -> List<Frame> {
   @queues[queue].filter(frame => @entries[frame].owner is none)
+}
+
+fn Model.post(edit self, frame: Frame, queue: Size) {
+  @dequeue(frame)
+  @queues[queue].push(frame)
+  @entries[frame].owner = none
+}
+
+fn Model.drop_earliest(edit self, queue: Size) -> Frame {
+  frame = @waiting(queue)[0]
+  @dequeue(frame)
+  if @entries[frame].readers.keys().min_by(reader => @seats[reader]) is some(heir) {
+    @entries[frame].owner = heir
+  } else {
+    _ = @entries.swap_remove(frame)
+  }
+
+  frame
 }
 
 fn Model.dequeue(edit self, frame: Frame) {

@@ -15,12 +15,12 @@ fn observatory() -> (Heap, (Client, Client, Client, Client), (Frame, Frame, Fram
   (heap, clients, (frames[0], frames[1], frames[2], frames[3]))
 }
 
-fn queued_held_abandoned(heap: Heap) -> (Size, Size, Size) {
+pub fn queued_held_abandoned(heap: Heap) -> (Size, Size, Size) {
   ledger = heap.audit()
   (ledger.queued, ledger.held, ledger.abandoned)
 }
 
-fn owner_queue_takes(heap: Heap, frame: Frame) -> (Client?, Size?, Size) {
+pub fn owner_queue_takes(heap: Heap, frame: Frame) -> (Client?, Size?, Size) {
   status = heap.status(frame)
   (status.owner, status.queue, status.takes)
 }
@@ -184,7 +184,7 @@ test "refusals come in order" {
 }
 
 // Visits each heap that's left by stopping a call before one of its writes.
-fn at_each_stop(before: Heap, client: Client, call: Call, visit: fn(edit Heap) fails Problem) {
+pub fn at_each_stop(before: Heap, client: Client, call: Call, visit: fn(edit Heap) fails Problem) {
   var after = before.snapshot()
   expect perform(edit after, client, call) is not :refused(_)
   expect after.writes() > before.writes()
