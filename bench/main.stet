@@ -40,6 +40,16 @@ fn time_queue(waiting: Int, rounds: Int) {
   report("pass a frame through a queue of {waiting.with_commas()}", start, rounds)
 }
 
+// Each frame displaces another from a queue with this limit.
+fn time_drops(limit: Int, rounds: Int) {
+  var heap = Heap.new(limit * 128, page_size: 64, queues: [limit])
+  camera = heap.join()
+  for _ in 0..limit { heap.post(camera, heap.allocate(camera, 64), 0) }
+  start = Clock.monotonic()
+  for _ in 0..rounds { _ = heap.post_latest(camera, heap.allocate(camera, 64), 0) }
+  report("allocate, post and drop in a queue of {limit.with_commas()}", start, rounds)
+}
+
 // Frees one of the live frames at random, and allocates one of a random size.
 fn time_churn(live: Int, rounds: Int) {
   var heap = Heap.new(live * 1024, page_size: 64), rng = random.new(1)
@@ -79,6 +89,8 @@ fn main() {
   time_pipeline(5_000_000)
   time_queue(1_000, 5_000_000)
   time_queue(1_000_000, 5_000_000)
+  time_drops(1_000, 5_000_000)
+  time_drops(1_000_000, 5_000_000)
   time_churn(1_000, 5_000_000)
   time_churn(1_000_000, 2_000_000)
   time_recovery(1_000_000)

@@ -117,7 +117,7 @@ pub fn Region.post(edit self, seat: Seat, frame: Frame, queue: Int) {
 }
 
 pub fn Region.post_latest(edit self, seat: Seat, frame: Frame, queue: Int) -> Frame? {
-  @post(seat, frame, queue) catch :queue_full {
+  @post(seat, frame, queue) catch Problem.queue_full {
     dropped = @first_waiting(queue) else fail Problem.queue_full
     name = @frame_at(dropped)
     heir = @first_reader(dropped)

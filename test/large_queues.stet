@@ -1,6 +1,6 @@
-// Uses as many queues as a heap can have, and puts a million frames in the last. That would take
-// hours if a call's time grew with the number of waiting frames.
-import mortalheap { Heap }
+// Uses as many queues as a heap can have, and queues of a million frames. That would take hours if
+// a call's time grew with the number of waiting frames.
+import mortalheap { Frame, Heap }
 
 const last_queue = 65_533
 
@@ -8,7 +8,7 @@ fn check(is_right: Bool, rule: Str) {
   if not is_right { panic("this should be true: {rule}") }
 }
 
-fn main() {
+fn use_every_queue() {
   var heap = Heap.new(
     64 << 20,
     page_size: 1,
@@ -35,4 +35,24 @@ fn main() {
   }
 
   check(heap.frames().is_empty(), "no frame is left")
+}
+
+fn drop_a_million() {
+  limit = 1_000_000
+  var heap = Heap.new(64 << 20, page_size: 1, max_clients: 1, queues: [limit])
+  camera = heap.join()
+  var frames = List<Frame>()
+  for number in 0..2 * limit {
+    frames.push(heap.allocate(camera, 1))
+    dropped = heap.post_latest(camera, frames[number], 0)
+    check(dropped == frames.get(number - limit), "a full queue's frames are dropped in order")
+  }
+
+  check(heap.backlog(0) == frames[limit..], "the newest frames stay, in order")
+  check(heap.frames().size == limit, "the dropped frames are freed")
+}
+
+fn main() {
+  use_every_queue()
+  drop_a_million()
 }

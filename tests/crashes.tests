@@ -1,5 +1,6 @@
 // Stops calls, repairs and sweeps before each of their writes, and compares what's left with a twin
 // heap in which nothing was stopped.
+import arrays
 import mortalheap { Client, Frame, Heap, Status, max_repair_writes }
 import ./history { Call, perform, play, queue_limits, region_size }
 
@@ -83,7 +84,19 @@ fn stop_at_every_write(before: Heap, client: Client, call: Call, clients: [Clien
     // These two are a series of operations, and may stop between any two of them.
     is_series = call is :sweep | :leave
     has_happened = heap.frames() != frames_before
-    if has_happened and not is_series { expect heap.frames() == frames_after }
+    if call is :post_latest(_, _)
+        and answer is :got(dropped)
+        and has_happened
+        and heap.frames().size > frames_after.size {
+      // The post and the drop are both done, and the dropped frame is left for a sweep to free.
+      size = before.status(dropped).size
+      expect heap.status(dropped)
+        == Status { frame: dropped, size, owner: client, recipient: none, readers: [] }
+      expect heap.frames().filter(status => status.frame != dropped) == frames_after
+    } else if has_happened and not is_series {
+      expect heap.frames() == frames_after
+    }
+
     queued = if has_happened { queued_after } else { queued_before }
     expect backlogs(heap) == queued
 
@@ -105,9 +118,37 @@ test "a call that's stopped before any of its writes happens completely or not a
     seed,
     key,
     has_queues: each(false, true),
-    calls: 40,
+    calls: 60,
     visit: (heap, client, call, names) => stop_at_every_write(heap, client, call, names.clients),
   )
+}
+
+test "a drop is all or nothing, whatever is beside its frame and whoever reads it" {
+  set_time_limit(120s)
+  var heap = Heap.new(region_size, page_size: 16, max_clients: 4, queues: queue_limits)
+  (script, viewer) = (heap.join(), heap.join())
+  [above, earliest, below, latest] =
+    arrays.map([2, 3, 4, 1], pages => heap.allocate(script, pages * 16))
+  heap.write(script, earliest).fill(1)
+  heap.write(script, latest).fill(2)
+  heap.post(script, earliest, 1)
+  for neighbor in [above, below] {
+    if each(false, true) { heap.release(script, neighbor) }
+  }
+
+  for reader in [script, viewer] {
+    if each(false, true) { heap.hold(reader, earliest) }
+  }
+
+  // The plan is longest when the new frame comes from another queue.
+  if each(false, true) {
+    heap.post(script, latest, 0)
+    expect heap.take(script, 0) == latest
+  }
+
+  var twin = heap.snapshot()
+  expect twin.post_latest(script, latest, 1) == earliest
+  stop_at_every_write(heap, script, :post_latest(latest, 1), [viewer])
 }
 
 test "repair can be stopped and repeated, and never takes more than 17 writes" (
@@ -161,6 +202,7 @@ test "every call but read begins with the repair, even one that's then refused" 
     :accept,
     :withdraw(frame),
     :post(frame, 0),
+    :post_latest(frame, 0),
     :take_from(0),
     :finish(frame),
     :sweep,

@@ -80,6 +80,12 @@ pub fn Names.pick_call(self, edit rng: Rng, heap: Heap, has_queues: Bool) -> (Cl
     if rng.chance(0.6) and status.owner is some(owner) and heap.is_alive(owner) { client = owner }
   }
 
+  // Most other posts are refused, so without these a queue would seldom be full.
+  if has_queues and rng.chance(0.2) {
+    (owner, owned) = rng.choice(owned_by_the_living(heap)) else return (client, allocation)
+    return (owner, :post_latest(owned, rng.below(queue_limits.size)))
+  }
+
   if has_queues and rng.chance(0.45) { return (client, pick_queue_call(edit rng, frame)) }
   call: Call = match rng.below(40) {
     0..=10 => allocation
@@ -96,12 +102,20 @@ pub fn Names.pick_call(self, edit rng: Rng, heap: Heap, has_queues: Bool) -> (Cl
   (client, call)
 }
 
+fn owned_by_the_living(heap: Heap) -> List<(Client, Frame)> {
+  heap.frames().filter_map(status => {
+    owner = try status.owner
+    if heap.is_alive(owner) { (owner, status.frame) } else { none }
+  })
+}
+
 // Usually picks the longer queue, and now and then one that doesn't exist.
 fn pick_queue_call(edit rng: Rng, frame: Frame) -> Call {
   queue = if rng.chance(0.5) { 0 } else { rng.below(queue_limits.size + 1) }
-  match rng.below(8) {
+  match rng.below(9) {
     0..=3 => :post(frame, queue)
     4..=6 => :take_from(queue)
+    7 => :post_latest(frame, queue)
     else => :finish(frame)
   }
 }

@@ -131,3 +131,59 @@ test "workers that share a queue pass each frame on once, and lose none" (_run: 
     expect left.size + arrived.size == frames.size
   }
 }
+
+// Posts each frame until it's killed, and returns those that it's known to have dropped.
+fn run_guide_camera(camera: Client, frames: [Frame]) -> List<Frame> {
+  var dropped = List<Frame>()
+  for frame in frames {
+    answer = take_turn(camera, :post_latest(frame, 0))
+    if answer == :refused(:killed) { break }
+    if answer is :got(earliest) { dropped.push(earliest) } else { expect answer == :done }
+  }
+
+  dropped
+}
+
+// Returns the frames that it has finished and released. It's never killed.
+fn run_guider(guider: Client) -> List<Frame> {
+  var seen = List<Frame>()
+  for _ in 0..3 {
+    answer = Observatory.call(guider, :take_from(0), none)
+    _ = tasks.sleep(2ms)
+    :got(frame) = answer else continue
+    for call in [Call.finish(frame), :release(frame)] {
+      expect Observatory.call(guider, call, none) == :done
+    }
+
+    seen.push(frame)
+  }
+
+  seen
+}
+
+test "cameras that share a queue drop no frame twice, none that's taken, and leak none" (_run: u8) {
+  var heap = Heap.new(1 << 14, page_size: 64, max_clients: 4, queues: [2])
+  guider = heap.join()
+  cameras = List.filled_by(3, _ => heap.join())
+  frames = cameras.map(camera => List.filled_by(4, _ => heap.allocate(camera, 100)))
+  with Observatory = Site { heap } {
+    (dropped, seen) = simulate(
+      only: [],
+      () => tasks.all(
+        () => tasks.map_index(3, camera => run_guide_camera(cameras[camera], frames[camera])),
+        () => run_guider(guider),
+      ),
+    )
+
+    expect Observatory.call(guider, :sweep, none) is :swept(_)
+    left = take_all(guider, 0)
+    delivered = seen + left
+    all = dropped.join([]) + delivered
+    expect left.size <= 2 and Set.of(all).size == all.size
+    for own in frames {
+      expect delivered.filter(frame => own.has(frame)) == own.filter(frame => delivered.has(frame))
+    }
+
+    expect Observatory.abandoned_and_held() == (0, 0)
+  }
+}

@@ -122,6 +122,7 @@ fn calls_on(frame: Frame, recipient: Client) -> List<Call> {
     :offer(frame, recipient),
     :withdraw(frame),
     :post(frame, 0),
+    :post_latest(frame, 1),
     :finish(frame),
   ]
 }
