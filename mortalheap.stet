@@ -13,7 +13,7 @@ import ./src/journal { Stopped, counter_is_full, max_intent_writes }
 import ./src/layout { Layout, Seat }
 import ./src/problem
 import ./src/region { Record, Region }
-import ./src/soundness { backlog_of, has_room, is_sound }
+import ./src/soundness { backlog_of, has_room, is_first_waiting, is_sound }
 import ./src/view { nobody }
 
 part src/rules
@@ -71,11 +71,14 @@ pub unique type Heap { region: Region, processes: List<Process>, joined: Int = 0
   claim every pub method except [write] { @region.memory.has_same_contents((old @region).memory) }
   // A living client keeps its frames. The calls that are meant to take one away say how much they
   // take in their own claims.
-  claim every pub method except [release, withdraw, accept, post, write] { @keeps_all(old self) }
-  // A posted frame stays in its queue, with the same bytes, until its taker moves or finishes it.
-  claim every pub method except [post, finish, write] { @keeps_all_queued(old self) }
+  claim every pub method except [release, withdraw, accept, post, post_latest, write] {
+    @keeps_all(old self)
+  }
+  // A posted frame stays in its queue, with the same bytes, until its taker moves or finishes it,
+  // or it's dropped.
+  claim every pub method except [post, post_latest, finish, write] { @keeps_all_queued(old self) }
   // Nor does any other call change its place there.
-  claim every pub method except [post, finish, write] {
+  claim every pub method except [post, post_latest, finish, write] {
     every queue in 0..@region.layout.queues {
       backlog_of(@region.view(), queue) == backlog_of((old @region).view(), queue)
     }
@@ -397,6 +400,51 @@ pub fn Heap.post(edit self, client: Client, frame: Frame, queue: Int) fails Prob
 // reader to inherit it.
 pub fn Heap.post_latest(edit self, client: Client, frame: Frame, queue: Int) -> Frame?
     fails Problem {
+  spec before = old @region
+  spec is_owner = (old self).has(client, frame, :owner)
+  spec fits = is_owner and before.can_queue(frame, queue)
+  spec displaces = is_owner and before.can_displace(frame, queue)
+
+  claim never panics except [counter_is_full]
+  claim terminates
+  claim (fails :wrong_heap) == (@is_foreign(client) or @region.is_foreign(frame))
+  claim @ends_only(old self, client, is_ended: fails :killed)
+
+  // Wherever it's stopped, it has just posted, done nothing, or both posted and dropped.
+  claim (fits and @region.has_posted(before, frame, queue))
+    or (fails and @is_as(old self))
+    or (displaces and any run in 0..before.layout.records_end {
+      @region.has_dropped(before, frame, queue, run)
+        or @region.has_yet_to_free(before, frame, queue, run, client.seat)
+    })
+
+  claim if fits or displaces { succeeds or fails :killed }
+  claim if succeeds { (result is none) == fits }
+
+  // It names the frame that it dropped, which is gone unless it has a reader.
+  claim if succeeds and result is some(dropped) {
+    (old self).is_waiting(dropped, queue)
+      and @region.has_dropped(before, frame, queue, before.run_for(dropped))
+      and @region.has(dropped) == before.entry(dropped).readers.has(true)
+  }
+
+  // Nothing leaves a queue unless the new frame is posted. Apart from that frame, only a full
+  // queue's earliest waiting one can.
+  claim every kept: Frame, source: Int {
+    is_dropped = source == queue
+      and before.is_full_for(frame, queue)
+      and is_first_waiting(before.view(), queue, before.run_for(kept))
+    @keeps_in_queue(old self, kept, source)
+      or (is_owner and @is_waiting(frame, queue) and (kept == frame or is_dropped))
+  }
+
+  claim @bytes_of(frame) == (old self).bytes_of(frame)
+
+  // All that a client loses is its ownership of this frame. A dropped frame's readers keep it.
+  claim every other: Client, kept: Frame, role: Role {
+    @keeps(old self, other, kept, role) or (other == client and kept == frame and role == :owner)
+  }
+
   @region.check_key(frame)
   @repair(client)
   @region.post_latest(client.seat, frame, queue) catch Stopped(_) { @die(client) }

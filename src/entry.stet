@@ -48,6 +48,16 @@ pub spec fn Entry.posted_to(self, party: Int) -> Entry {
   Entry { ..self, owner: party, recipient: party, takes: 0 }
 }
 
+pub spec fn Entry.left_with(self, owner: Int) -> Entry {
+  Entry { ..self, owner, recipient: nobody }
+}
+
+// A dropped frame goes to the reader in the lowest seat, or else is freed.
+pub spec fn Entry.dropped(self) -> Entry {
+  heir = @readers.find(true) else return Entry { generation: @generation }
+  @left_with(heir)
+}
+
 // An owner's heir is the recipient, which may be a queue, or else the reader in the lowest seat.
 pub spec fn Entry.released_by(self, seat: Int) -> Entry {
   rest = @with_reader(seat, false)
@@ -115,4 +125,10 @@ pub spec fn Entry.is_partly_swept(self, before: Entry, gone: [Bool]) -> Bool {
 
 pub spec fn Entry.names_none_of(self, gone: [Bool]) -> Bool {
   every seat in 0..gone.size { not (gone[seat] and @names(seat)) }
+}
+
+pub proof fn freeing_a_dropped_frame(entry: Entry, seat: Int) {
+  require entry.readers.find(true) is none
+
+  claim entry.left_with(seat).released_by(seat) == entry.dropped() and not entry.readers.has(true)
 }

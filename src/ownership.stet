@@ -89,6 +89,11 @@ fn Region.other_reader(self, run: Address, seat: Seat) -> Seat? {
 }
 
 fn Region.first_reader(self, run: Address) -> Seat? {
+  proved require is_sound(@view()), @layout.is_record(run)
+
+  claim never panics
+  claim result == @view().readers[run].find(true)
+
   if @is_reader(run, 0) { 0 } else { @other_reader(run, 0) }
 }
 

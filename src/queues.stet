@@ -77,6 +77,14 @@ pub spec fn Region.can_queue(self, frame: Frame, queue: Int) -> Bool {
     and (@view().queue_length[queue] < @layout.queue_limits[queue] or @is_in_queue(frame, queue))
 }
 
+// Whether the queue's limit is all that keeps the frame out of it.
+pub spec fn Region.is_full_for(self, frame: Frame, queue: Int) -> Bool {
+  0 <= queue < @layout.queues
+    and not (0 <= @entry(frame).recipient < @layout.seats)
+    and @view().queue_length[queue] == @layout.queue_limits[queue]
+    and not @is_in_queue(frame, queue)
+}
+
 // Whether a frame now waits at the back of this queue, and nothing else has changed.
 pub spec fn Region.has_posted(self, before: Region, frame: Frame, queue: Int) -> Bool {
   @has_set(before, frame, before.entry(frame).posted_to(before.layout.seats + queue))
@@ -94,6 +102,9 @@ pub fn Region.post(edit self, seat: Seat, frame: Frame, queue: Int) {
   claim never panics except [counter_is_full]
   claim @is_intact(old self) and (fails Problem(_)) == not is_allowed
   claim (is_allowed and @has_posted(old self, frame, queue)) or (fails and @view() == before)
+  claim (fails Problem.queue_full)
+    == ((old self).has(frame) and entry.owner == seat and (old self).is_full_for(frame, queue))
+  claim if fails Problem(_) { identical(self, old self) }
 
   @check_queue(queue)
   run = @owned_run(seat, frame)
@@ -116,7 +127,83 @@ pub fn Region.post(edit self, seat: Seat, frame: Frame, queue: Int) {
   @memory.commit(intent)
 }
 
+// Whether a full queue has a waiting frame, which this one can displace.
+pub spec fn Region.can_displace(self, frame: Frame, queue: Int) -> Bool {
+  @is_full_for(frame, queue) and @view().owner.has(@layout.seats + queue)
+}
+
+// Whether a frame now waits at the back of this queue, the first that was waiting there has left it
+// and become `left`, and nothing else has changed.
+pub spec fn has_displaced(
+  before: View,
+  after: View,
+  run: Int,
+  queue: Int,
+  dropped: Int,
+  left: Entry,
+) -> Bool {
+  party = before.layout.seats + queue
+  before.is_in_queue(dropped, queue)
+    and entry_at(before, dropped).owner == party
+    and is_first_waiting(before, queue, dropped)
+    and has_moved_and_dropped(before, after, run, queue, dropped)
+    and after.layout == before.layout
+    and after.is_taken == before.is_taken
+    and entry_at(after, run) == entry_at(before, run).posted_to(party)
+    and entry_at(after, dropped) == left
+    and every other in 0..before.layout.records_end {
+      other == run or other == dropped or entry_at(after, other) == entry_at(before, other)
+    }
+}
+
+// Whether a frame has displaced another, which has been freed or has gone to a reader.
+pub spec fn Region.has_dropped(
+  self,
+  before: Region,
+  frame: Frame,
+  queue: Int,
+  dropped: Int,
+) -> Bool {
+  left = entry_at(before.view(), dropped).dropped()
+  has_displaced(before.view(), @view(), before.run_for(frame), queue, dropped, left)
+}
+
+// The same, except that the other frame is still to be freed, and this seat alone holds it.
+pub spec fn Region.has_yet_to_free(
+  self,
+  before: Region,
+  frame: Frame,
+  queue: Int,
+  dropped: Int,
+  seat: Int,
+) -> Bool {
+  left = entry_at(before.view(), dropped).left_with(seat)
+  not left.readers.has(true)
+    and has_displaced(before.view(), @view(), before.run_for(frame), queue, dropped, left)
+}
+
 pub fn Region.post_latest(edit self, seat: Seat, frame: Frame, queue: Int) -> Frame? {
+  spec before = (old self).view()
+  spec is_owner = (old self).has(frame) and (old self).entry(frame).owner == seat
+  spec fits = is_owner and (old self).can_queue(frame, queue)
+  spec displaces = is_owner and (old self).can_displace(frame, queue)
+
+  proved require @is_ready(), before.is_seated(seat)
+
+  claim never panics except [counter_is_full]
+  claim @is_intact(old self) and (fails Problem(_)) == not (fits or displaces)
+  claim (fits and @has_posted(old self, frame, queue))
+    or (fails and @view() == before)
+    or (displaces and any run in 0..@layout.records_end {
+      @has_dropped(old self, frame, queue, run)
+        or @has_yet_to_free(old self, frame, queue, run, seat)
+    })
+
+  claim if succeeds { (result is none) == fits }
+  claim if succeeds and result is some(dropped) {
+    (old self).has(dropped) and @has_dropped(old self, frame, queue, @run_for(dropped))
+  }
+
   @post(seat, frame, queue) catch Problem.queue_full {
     dropped = @first_waiting(queue) else fail Problem.queue_full
     name = @frame_at(dropped)
@@ -125,7 +212,14 @@ pub fn Region.post_latest(edit self, seat: Seat, frame: Frame, queue: Int) -> Fr
 
     // Freeing a frame takes up to 14 writes, which don't fit in the same intent. So the caller owns
     // it for a moment, and if it dies just then, a sweep frees it.
-    if heir is none { @let_go(dropped, seat) }
+    if heir is none {
+      proof entries.freeing_a_dropped_frame(entry_at(before, dropped), seat)
+      proof soundness.staying_dropped(before, @view(), @run_for(frame), queue, dropped)
+      prove @has_yet_to_free(old self, frame, queue, dropped, seat)
+      @let_go(dropped, seat)
+      prove @has_dropped(old self, frame, queue, dropped)
+    }
+
     return name
   }
 
@@ -134,10 +228,39 @@ pub fn Region.post_latest(edit self, seat: Seat, frame: Frame, queue: Int) -> Fr
 
 // In one step, gives a full queue's waiting frame to an heir, and posts this seat's frame there.
 fn Region.displace(edit self, seat: Seat, run: Address, queue: Size, dropped: Address, heir: Seat) {
+  spec before = (old self).view()
+  spec inherited = entry_at(before, dropped).left_with(heir)
+
+  proved require @is_ready(), before.is_seated(seat), before.is_seated(heir)
+  proved require entry_at(before, run).owner == seat, not before.is_in_queue(run, queue)
+  proved require not (0 <= entry_at(before, run).recipient < @layout.seats)
+  proved require before.is_in_queue(dropped, queue), is_first_waiting(before, queue, dropped)
+  proved require before.owner[dropped] == @layout.seats + queue
+
+  claim never panics except [counter_is_full]
+  claim @is_intact(old self) and if succeeds { @is_ready() }
+  claim has_displaced(before, @view(), run, queue, dropped, inherited)
+    or (fails and @view() == before)
+
+  proof soundness.a_queue_length(before, queue)
+  proof soundness.a_run(before, run)
   var intent = @memory.new_intent()
   @dequeue(edit intent, dropped, queue, owner: heir)
-  if @queue_of(run) is some(left) { @dequeue(edit intent, run, left, owner: seat) }
+  spec with_room = @planned(intent)
+  source = @queue_of(run)
+  if source is some(left) { @dequeue(edit intent, run, left, owner: seat) }
+  spec between = @planned(intent)
   @enqueue(edit intent, run, queue, @queue_length(queue))
+  spec after = @planned(intent)
+  proof {
+    if source is not none {
+      soundness.moving_onward(with_room, between, after, run, queue)
+    }
+
+    soundness.dropping_and_moving(before, with_room, after, run, queue, dropped)
+  }
+
+  prove has_displaced(before, after, run, queue, dropped, inherited)
   @memory.commit(intent)
 }
 
@@ -283,32 +406,32 @@ fn Region.enqueue(self, edit intent: Intent, run: Address, queue: Size, length: 
 
 // Plans to remove a frame from its queue, and leave it with this owner.
 fn Region.dequeue(self, edit intent: Intent, run: Address, queue: Size, owner: Seat) {
-  spec before = @view()
+  spec before = @planned(old intent)
 
-  proved require @has_room_in(intent, 4), @planned(intent) == before, is_sound(before)
-  proved require before.is_in_queue(run, queue) and before.is_seated(before.owner[run])
+  proved require @has_room_in(intent, 4), is_sound(before)
+  proved require before.is_in_queue(run, queue) and before.is_seated(owner)
+  proved require before.queue_length[queue] == @view().queue_length[queue]
 
   claim never panics
   claim intent.size == old intent.size + 4
   claim is_sound(@planned(intent)) and has_moved(before, @planned(intent), run, nobody)
   claim @planned(intent).queue_length
     == before.queue_length.with_item_at(queue, before.queue_length[queue] - 1)
-  claim has_changed(before, @planned(intent), run, Entry {
-    ..entry_at(before, run),
-    recipient: nobody,
-  })
+  claim has_changed(before, @planned(intent), run, entry_at(before, run).left_with(owner))
 
   proof {
     soundness.arrangement(before)
     soundness.a_run(before, run)
-    soundness.dequeuing(before, run, queue)
-    soundness.dequeuing_in_order(before, run, queue)
+    soundness.dequeuing(before, run, queue, owner)
+    soundness.dequeuing_in_order(before, run, queue, owner)
   }
 
   _ = @remove_node(edit intent, run)
   @set_parties(edit intent, run, owner, recipient: none)
   @set_queue_length(edit intent, queue, @queue_length(queue) - 1)
-  prove @planned(intent) == before.dequeued(run, queue)  // The lemmas above are about this plan.
+
+  // The lemmas above are about this plan.
+  prove @planned(intent) == before.dequeued(run, queue, owner)
 }
 
 // Whether these are just the frames that are in a queue, in its order.

@@ -7,8 +7,8 @@ import ./journal {
 import ./layout as layouts { Field, Layout, Party, Seat, inbox, size_class, taken_flag }
 import ./problem { Problem }
 import ./soundness {
-  backlog_of, has_moved, has_room, has_same_backlogs, has_same_frames, has_taken, home_of,
-  is_arranged, is_first_waiting, is_free_run, is_sound, runs_of, starts_run,
+  backlog_of, has_moved, has_moved_and_dropped, has_room, has_same_backlogs, has_same_frames,
+  has_taken, home_of, is_arranged, is_first_waiting, is_free_run, is_sound, runs_of, starts_run,
 }
 import ./view as views { View, nobody }
 
@@ -27,12 +27,12 @@ pub type Region { pub readonly memory: Memory, pub readonly layout: Layout, pub 
 // What each operation needs of the region.
 pub spec fn Region.is_ready(self) -> Bool { is_sound(@view()) and not @memory.needs_repair() }
 
-// What an operation leaves, wherever it's stopped, unless it's a post or a finish.
+// What an operation leaves, wherever it's stopped, unless it's a post, a drop or a finish.
 pub spec fn Region.follows(self, before: Region) -> Bool {
   @is_intact(before) and has_same_backlogs(before.view(), @view())
 }
 
-// What even those two leave: a sound heap, whose pages have the same bytes.
+// What even those leave: a sound heap, whose pages have the same bytes.
 pub spec fn Region.is_intact(self, before: Region) -> Bool {
   is_sound(@view())
     and @layout == before.layout

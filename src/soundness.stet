@@ -272,6 +272,22 @@ pub spec fn has_moved(before: View, after: View, run: Int, queue: Int) -> Bool {
   }
 }
 
+// The same, except that `dropped` has also left its queue.
+pub spec fn has_moved_and_dropped(
+  before: View,
+  after: View,
+  run: Int,
+  queue: Int,
+  dropped: Int,
+) -> Bool {
+  opaque
+
+  every other in 0..before.layout.queues {
+    rest = without_run(without_run(backlog_of(before, other), dropped), run)
+    backlog_of(after, other) == if other == queue { rest + [run] } else { rest }
+  }
+}
+
 spec fn without_run(runs: [Int], run: Int) -> [Int] {
   if runs.find(run) is some(at) { runs.without(at) } else { runs }
 }

@@ -230,12 +230,10 @@ pub spec fn View.enqueued(self, run: Int, queue: Int) -> View {
     .with_takes(run, 0)
 }
 
-pub spec fn View.dequeued(self, run: Int, queue: Int) -> View {
+pub spec fn View.dequeued(self, run: Int, queue: Int, owner: Int) -> View {
   require 0 <= run < @layout.records_end, 0 <= queue < @layout.queues
 
-  @removed(run)
-    .with_parties(run, @owner[run], nobody)
-    .with_queue_length(queue, @queue_length[queue] - 1)
+  @removed(run).with_parties(run, owner, nobody).with_queue_length(queue, @queue_length[queue] - 1)
 }
 
 pub spec fn View.marked(self, class: Int, has_runs: Bool) -> View {

@@ -1,4 +1,4 @@
-// Only a post or a finish changes a queue's order, and each moves just its own frame.
+// Only a post, a drop or a finish changes a queue's order, and each moves just its own frame.
 part of soundness
 
 proof fn leaving_queues_alone(view: View, after: View) {
@@ -104,10 +104,10 @@ proof fn a_backlog_after_enqueuing(view: View, run: Int, queue: Int, other: Int,
   }
 }
 
-pub proof fn dequeuing_in_order(view: View, run: Int, queue: Int) {
-  require is_sound(view), view.is_in_queue(run, queue), is_sound(view.dequeued(run, queue))
+pub proof fn dequeuing_in_order(view: View, run: Int, queue: Int, owner: Int) {
+  require is_sound(view), view.is_in_queue(run, queue), is_sound(view.dequeued(run, queue, owner))
 
-  spec after = view.dequeued(run, queue)
+  spec after = view.dequeued(run, queue, owner)
 
   claim has_moved(view, after, run, nobody)
 
@@ -116,16 +116,23 @@ pub proof fn dequeuing_in_order(view: View, run: Int, queue: Int) {
   } by {
     runs = backlog_of(view, other)
     a_backlog(view, other)
-    a_backlog_after_dequeuing(view, run, queue, other, runs)
+    a_backlog_after_dequeuing(view, run, queue, owner, other, runs)
     the_only_backlog(after, other, without_run(runs, run))
   }
 }
 
-proof fn a_backlog_after_dequeuing(view: View, run: Int, queue: Int, other: Int, runs: [Int]) {
+proof fn a_backlog_after_dequeuing(
+  view: View,
+  run: Int,
+  queue: Int,
+  owner: Int,
+  other: Int,
+  runs: [Int],
+) {
   require is_sound(view), view.is_in_queue(run, queue)
   require 0 <= other < view.layout.queues, is_backlog(view, other, runs)
 
-  spec after = view.dequeued(run, queue)
+  spec after = view.dequeued(run, queue, owner)
 
   claim is_backlog(after, other, without_run(runs, run))
 
@@ -178,5 +185,33 @@ pub proof fn moving_onward(before: View, between: View, after: View, run: Int, q
     without_run(backlog_of(between, other), run) == backlog_of(between, other)
   } by {
     a_backlog(between, other)
+  }
+}
+
+pub proof fn dropping_and_moving(
+  before: View,
+  between: View,
+  after: View,
+  run: Int,
+  queue: Int,
+  dropped: Int,
+) {
+  require has_moved(before, between, dropped, nobody), has_moved(between, after, run, queue)
+  require between.layout == before.layout
+
+  claim has_moved_and_dropped(before, after, run, queue, dropped)
+}
+
+// That stays true after any step that leaves the queues alone.
+pub proof fn staying_dropped(before: View, after: View, run: Int, queue: Int, dropped: Int) {
+  require has_moved_and_dropped(before, after, run, queue, dropped)
+
+  claim every later: View {
+    if later.layout == after.layout and has_same_backlogs(after, later) {
+      has_moved_and_dropped(before, later, run, queue, dropped)
+    }
+  } by {
+    unfold has_moved_and_dropped(before, after, run, queue, dropped)
+    unfold has_moved_and_dropped(before, later, run, queue, dropped)
   }
 }

@@ -45,15 +45,15 @@ pub proof fn enqueuing(view: View, run: Int, queue: Int) {
   recounting(view, run, party, after.queue_length)
 }
 
-pub proof fn dequeuing(view: View, run: Int, queue: Int) {
-  require is_sound(view), view.is_in_queue(run, queue), view.is_seated(view.owner[run])
+pub proof fn dequeuing(view: View, run: Int, queue: Int, owner: Int) {
+  require is_sound(view), view.is_in_queue(run, queue), view.is_seated(owner)
 
-  spec after = view.dequeued(run, queue)
+  spec after = view.dequeued(run, queue, owner)
 
   claim is_sound(after) and view.queue_length[queue] >= 1
 
-  ending_an_offer(view, run, view.owner[run])
-  changing_holders(view.removed(run).with_parties(run, view.owner[run], nobody), after)
+  ending_an_offer(view, run, owner)
+  changing_holders(view.removed(run).with_parties(run, owner, nobody), after)
   recounting(view, run, nobody, after.queue_length)
   a_queue_length(after, queue)
 }
