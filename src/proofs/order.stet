@@ -212,6 +212,5 @@ pub proof fn staying_dropped(before: View, after: View, run: Int, queue: Int, dr
     }
   } by {
     unfold has_moved_and_dropped(before, after, run, queue, dropped)
-    unfold has_moved_and_dropped(before, later, run, queue, dropped)
   }
 }
