@@ -44,13 +44,14 @@ demo/main.stet tells a longer story, in which the repair is interrupted too. Bui
 | `accept(client)` | Takes over the oldest frame in the inbox, or returns none. |
 | `withdraw(client, frame)` | Takes back an offer. |
 | `post(client, frame, queue)` | Puts a frame that the client owns at the back of a queue, waiting. Its readers stay readers. |
+| `post_latest(client, frame, queue)` | Does the same, and returns none. But if the queue is full, it drops the earliest waiting frame to make room, and returns that one's name. |
 | `take(client, queue)` | Takes the waiting frame that was posted earliest, or returns none. |
 | `finish(client, frame)` | Removes a taken frame from its queue, and leaves its taker as an ordinary owner. |
 | `repair(client)` | Finishes an interrupted operation. Every other call here but `read` does this first. |
 | `sweep(client)` | Lets go of all that dead clients hold, and cancels offers to them. The frames that they had taken wait again, and it counts those as `returned`. |
 | `leave(client)` | Does the same for this client, and ends it. |
 
-A call that fails with `:killed` has happened completely or not at all. The exceptions are `sweep`, `leave` and a `join` that sweeps, which go a step at a time, and which the next sweep completes. src/problem.stet lists the other failures.
+A call that fails with `:killed` has happened completely or not at all. The exceptions are `sweep`, `leave` and a `join` that sweeps, which go a step at a time, and which the next sweep completes. A `post_latest` posts and drops in one step, but may leave the dropped frame for that sweep to free. src/problem.stet lists the other failures.
 
 If you meet `:being_read` or `:on_offer`, a `sweep` may clear it. A reader or a recipient that has died holds up the frame's owner until it's swept.
 
@@ -67,7 +68,7 @@ If you meet `:being_read` or `:on_offer`, a `sweep` may clear it. A reader or a 
 The processes are simulated: the region is a list of bytes in one program, and calls take turns.
 
 ## Queues
-An offer is to one process, and ends with it. A queue keeps a frame until some script has finished with it. `queues: [100, 10]` makes queues 0 and 1, with those limits, each from 1 to 4,294,967,295. A heap has at most 65,535 seats and queues together.
+An offer is to one process, and ends with it. A queue keeps a frame until some script has finished with it, or `post_latest` drops it. `queues: [100, 10]` makes queues 0 and 1, with those limits, each from 1 to 4,294,967,295. A heap has at most 65,535 seats and queues together.
 
 ```stet
 import observatory/mortalheap { Heap }
@@ -99,10 +100,41 @@ fn main() {
 
 **A frame can be delivered more than once.** If a script does its work and dies before its `finish`, the next taker gets the same frame. So make that work safe to repeat. A status's `takes` counts the takes since the frame was last posted, up to 255, so a script can spot a frame that keeps crashing it.
 
-- A queued frame is either *waiting*, when the queue owns it, or *taken*, when its taker does. Both count toward the limit, and a queue at its limit refuses a post with `:queue_full`.
+- A queued frame is either *waiting*, when the queue owns it, or *taken*, when its taker does. Both count toward the limit, and a queue at its limit refuses a `post` with `:queue_full`.
 - If a taker releases its frame, leaves, or dies and is swept, the frame waits again in its original place. Until that sweep, a dead taker's frame stays taken, and later frames are delivered ahead of it.
 - A taker may post its frame onward, which moves it in one step. If that's refused, the frame stays taken. Posting it to the same queue sends it to the back, even at the limit.
 - A taker may read its frame, but `write` and `offer` fail with `:in_queue`. Any client may hold a queued frame, and then read it.
+
+### Keeping the newest frames
+A guider needs to see where the star is now, so its camera uses `post_latest`, which makes room in a full queue. Both kinds of post work on any queue.
+
+```stet
+import observatory/mortalheap { Heap }
+
+fn main() {
+  var heap = Heap.new(64 << 20, queues: [3])
+  camera = heap.join()
+  var dropped = 0
+  for number in 1..=60 {
+    frame = heap.allocate(camera, 1)
+    heap.write(camera, frame).fill(u8(number))
+    if heap.post_latest(camera, frame, 0) is some(_) { dropped += 1 }
+  }
+
+  Console.print("dropped {dropped}")  // dropped 57
+  guider = heap.join()
+  while heap.take(guider, 0) is some(frame) {
+    Console.print("exposure {heap.read(guider, frame)[0]}")  // 58, then 59, then 60
+    heap.finish(guider, frame)
+    heap.release(guider, frame)
+  }
+}
+```
+
+- It drops the waiting frame that was posted earliest. One that's waiting again counts in its original place. A taker that sends its frame to the back of the same queue drops nothing.
+- A taken frame is never dropped, so if all of a full queue's frames are taken, it fails with `:queue_full`. Its other refusals are those of `post`, and a refused call drops nothing.
+- The dropped frame is freed, with no `release`. **But if any client holds it, it only leaves the queue.** Its readers keep it, the one in the lowest seat owns it, and it's freed when they've all let go.
+- If the caller is killed after the drop and before the frame is freed, that frame is the dead caller's, and a sweep frees it.
 
 ## Several heaps
 Give each heap its own `key`, from 0 to 4,294,967,295, as in `Heap.new(1 << 20, key: 2)`. A `Client` or a `Frame` from a heap with a different key is *foreign*, and never equals one of this heap's.
@@ -116,7 +148,7 @@ There are two limits. In each, a heap may take another's name for one of its own
 ## How it works
 An operation plans at most 16 writes of one word each. It copies them to the intent record, stores their count, makes them, and clears the count. Storing the count is the point of no return, and repair is the last two stages again (src/journal.stet). The allocator keeps free runs of pages in lists by size, and merges a run with its neighbors when it's freed, so no operation needs more writes in a larger heap (src/runs.stet). It may need more reads: when no run of a higher size class is free, an allocation looks through the free runs of its own class. A `sweep` or a `leave` visits every frame.
 
-A queue is kept like the inbox of a client that never dies, in 12 bytes of the region (src/queues.stet). Its limit never changes, so it's kept with the layout, as the page size is. A taken frame stays in the queue's list, so a `take` passes over the taken frames that are ahead of the first waiting one, at about 3 ns each. The time of a `post`, a `take` or a `finish` doesn't grow with the number that are waiting.
+A queue is kept like the inbox of a client that never dies, in 12 bytes of the region (src/queues.stet). Its limit never changes, so it's kept with the layout, as the page size is. A taken frame stays in the queue's list, so a `take` passes over the taken frames that are ahead of the first waiting one, at about 3 ns each, and so does a `post_latest` on a full queue. The time of a `post`, a `post_latest`, a `take` or a `finish` doesn't grow with the number that are waiting. Posting and dropping take up to 15 writes together, so freeing the dropped frame is a second operation.
 
 bench/main.stet measured these on one core of a shared machine:
 
@@ -124,21 +156,23 @@ bench/main.stet measured these on one core of a shared machine:
 |-|-|
 | Allocate, offer, accept and release a 32 MiB frame, in a 4 GiB heap | 170 ns |
 | Allocate, post, take, finish and release, with 1,000 frames waiting, or 1,000,000 | 210 ns, or 220 ns |
+| Allocate, `post_latest` and drop, in a full queue of 1,000, or of 1,000,000 | 115 ns, or 120 ns |
 | Release and allocate among 1,000 frames, or among 1,000,000 | 130 ns, or 550 ns |
 | Sweep 1,000,000 frames, and free half of them | 35 ms |
 
 ## What's proved
 These hold for a heap of any size, after any series of calls, and wherever the simulator stops one. The claims are on `Heap` and its calls in mortalheap.stet, and in src/rules.stet.
-- **A living client keeps its frames.** No call takes away a frame that it owns, reads or has been offered, apart from its own `release` or `post`, and the end of a handoff by `accept` or `withdraw`. Only the owner's `write` changes a frame's bytes, and never while another living client has a part in it.
+- **A living client keeps its frames.** No call takes away a frame that it owns, reads or has been offered, apart from its own `release`, `post` or `post_latest` of that frame, and the end of a handoff by `accept` or `withdraw`. So a dropped frame's readers keep it. Only the owner's `write` changes a frame's bytes, and never while another living client has a part in it.
 - **Frames never share a byte** with each other or with the bookkeeping. `read` and `write` lend exactly the frame's bytes. A newcomer gets nothing that an earlier client left in its seat.
 - **Names aren't used again.** A dead client stays dead, and a freed frame stays freed, whoever takes the seat or the pages.
 - **A foreign name reads and changes nothing.** A client's call, or `status`, fails with `:wrong_heap` exactly when one of its names is foreign, and then leaves the heap just as it was. A foreign client is never alive, and killing it changes nothing.
-- **A heap's own names are never foreign.** Each client and frame from `join`, `allocate`, `accept`, `take`, `backlog`, `status` and `frames` has the heap's key, and no call changes that key.
+- **A heap's own names are never foreign.** Each client and frame from `join`, `allocate`, `accept`, `post_latest`, `take`, `backlog`, `status` and `frames` has the heap's key, and no call changes that key.
 - **Every frame has one owner.** The sender still owns a frame after an `offer`. After an `accept`, the frame is either the sender's and still on offer, or the recipient's and no longer on offer. When an owner lets go, its heir is the frame's queue or recipient, or else the reader in the lowest seat.
-- **A posted frame stays in exactly one queue, with the same bytes,** until its taker finishes it. Only its taker can post it onward. If the taker releases it, leaves or is swept, it waits again.
-- **A take gives the earliest waiting frame,** and never one that's taken. A `post` puts its frame at the back, a `finish` removes its frame, and nothing else changes a queue's order.
+- **A posted frame stays in exactly one queue, with the same bytes,** until its taker finishes it or `post_latest` drops it. Only its taker can post it onward. If the taker releases it, leaves or is swept, it waits again.
+- **A take gives the earliest waiting frame,** and never one that's taken. A `post` or a `post_latest` puts its frame at the back, a `finish` or a drop removes one frame, and nothing else changes a queue's order.
+- **A frame is dropped only if the new one is posted.** A `post_latest` drops at most one, which is the earliest waiting frame of a full queue, and the frames that stay keep their order and their bytes. If it succeeds, it returns none just where `post` would have succeeded. Otherwise it names the dropped frame, which has been freed, or has gone to its reader in the lowest seat.
 - **No queue ever exceeds its limit.**
-- **A call is all or nothing.** `allocate`, `hold`, `release`, `offer`, `accept`, `withdraw`, `post`, `take` and `finish` each change one frame as the table above says, or change nothing. Until the repair is made, the heap reads as it will afterward.
+- **A call is all or nothing.** `allocate`, `hold`, `release`, `offer`, `accept`, `withdraw`, `post`, `take` and `finish` each change one frame as the table above says, or change nothing. A `post_latest` that's stopped has done nothing, or everything, or all but free the dropped frame, which its dead client then owns. Until the repair is made, the heap reads as it will afterward.
 - **A fair call is accepted,** unless the simulator kills its client. An allocation is refused only if no free run is long enough, `accept` returns none only if nothing is on offer to the client, and `take` returns none only if nothing is waiting.
 - **Repair takes at most 17 writes,** as the simulator counts them, and stopping and repeating it doesn't change its outcome. No client's call but `read` succeeds with a repair still to be made.
 - **After a sweep, the dead hold nothing.** If a sweep is stopped, the next leaves each frame as if the first had never started, even if more clients have died meanwhile.
@@ -161,4 +195,4 @@ To follow them, start with src/view.stet, which takes the region's words apart i
 - The counts that `sweep` returns, and which of the audit's accounts each byte goes in.
 - Just which sizes `Heap.new` refuses. It's proved to accept any that has up to 2^20 pages and 65,535 seats and queues, and room for two pages, 13 bytes a seat, 12 a queue and 4 KiB more.
 
-The tests compare random histories (with and without queues) against a plain model, stop the calls, repairs and sweeps of such histories before each of their writes, give foreign names to every call along the way, and run several scripts at once (tests/). test/large_heap.stet uses a heap of 9 GiB, and test/large_queues.stet one with 65,534 queues. In test/long_night.stet, a stacker is restarted 36 times and reads all of 3,000 exposures.
+The tests compare random histories (with and without queues) against a plain model, stop the calls, repairs and sweeps of such histories before each of their writes, give foreign names to every call along the way, and run several scripts at once (tests/). test/large_heap.stet uses a heap of 9 GiB, and test/large_queues.stet one with 65,534 queues, and another that drops a million frames. In test/long_night.stet, a stacker is restarted 36 times and reads all of 3,000 exposures.

@@ -1,5 +1,6 @@
 // Why a call failed. After `killed`, its operation has either happened completely or not at all,
-// except that a sweep may be partly done. After any of the others, it hasn't happened.
+// except that a sweep may be partly done, and a dropped frame may be left for a sweep to free.
+// After any of the others, it hasn't happened.
 pub table Problem | message: Str {
   killed          | "the client was killed during this call"
   client_gone     | "the client is no longer running"

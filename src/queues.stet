@@ -1,4 +1,4 @@
-// Queues, which keep a frame until some client has finished with it.
+// Queues, which keep a frame until some client has finished with it, or a newer one displaces it.
 //
 // A queue is a party that never dies, and its list is that party's inbox. It's the recipient of
 // each of its frames, and the owner of those that are waiting. Taking a frame changes only its
