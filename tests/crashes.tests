@@ -1,6 +1,5 @@
 // Stops calls, repairs and sweeps before each of their writes, and compares what's left with a twin
 // heap in which nothing was stopped.
-import arrays
 import mortalheap { Client, Frame, Heap, Status, max_repair_writes }
 import ./history { Call, perform, play, queue_limits, region_size }
 
@@ -127,8 +126,8 @@ test "a drop is all or nothing, whatever is beside its frame and whoever reads i
   set_time_limit(120s)
   var heap = Heap.new(region_size, page_size: 16, max_clients: 4, queues: queue_limits)
   (script, viewer) = (heap.join(), heap.join())
-  [above, earliest, below, latest] =
-    arrays.map([2, 3, 4, 1], pages => heap.allocate(script, pages * 16))
+  frames = [2, 3, 4, 1].map(pages => heap.allocate(script, pages * 16))
+  (above, earliest, below, latest) = (frames[0], frames[1], frames[2], frames[3])
   heap.write(script, earliest).fill(1)
   heap.write(script, latest).fill(2)
   heap.post(script, earliest, 1)
