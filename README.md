@@ -154,11 +154,11 @@ bench/main.stet measured these on one core of a shared machine:
 
 | Work | Time |
 |-|-|
-| Allocate, offer, accept and release a 32 MiB frame, in a 4 GiB heap | 170 ns |
-| Allocate, post, take, finish and release, with 1,000 frames waiting, or 1,000,000 | 210 ns, or 220 ns |
-| Allocate, `post_latest` and drop, in a full queue of 1,000, or of 1,000,000 | 115 ns, or 120 ns |
-| Release and allocate among 1,000 frames, or among 1,000,000 | 130 ns, or 550 ns |
-| Sweep 1,000,000 frames, and free half of them | 35 ms |
+| Allocate, offer, accept and release a 32 MiB frame, in a 4 GiB heap | 115 ns |
+| Allocate, post, take, finish and release, with 1,000 frames waiting, or 1,000,000 | 145 ns for each |
+| Allocate, `post_latest` and drop, in a full queue of 1,000, or of 1,000,000 | 120 ns for each |
+| Release and allocate among 1,000 frames, or among 1,000,000 | 85 ns, or 620 ns |
+| Sweep 1,000,000 frames, and free half of them | 22 ms |
 
 ## What's proved
 These hold for a heap of any size, after any series of calls, and wherever the simulator stops one. The claims are on `Heap` and its calls in mortalheap.stet, and in src/rules.stet.
