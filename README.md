@@ -161,24 +161,24 @@ bench/main.stet measured these on one core of a shared machine:
 | Sweep 1,000,000 frames, and free half of them | 22 ms |
 
 ## What's proved
-These hold for a heap of any size, after any series of calls, and wherever the simulator stops one. The claims are on `Heap` and its calls in mortalheap.stet, and in src/rules.stet.
-- **A living client keeps its frames.** No call takes away a frame that it owns, reads or has been offered, apart from its own `release`, `post` or `post_latest` of that frame, and the end of a handoff by `accept` or `withdraw`. So a dropped frame's readers keep it. Only the owner's `write` changes a frame's bytes, and never while another living client has a part in it.
-- **Frames never share a byte** with each other or with the bookkeeping. `read` and `write` lend exactly the frame's bytes. A newcomer gets nothing that an earlier client left in its seat.
+These hold for a heap of any size, after any series of calls, and wherever the simulator stops one. A *seat* is one of the heap's `max_clients` numbered places for a client. The claims are on `Heap` and its calls in mortalheap.stet, and in src/rules.stet.
+- **A living client keeps its frames.** No call takes away a frame that it owns, reads or has been offered, apart from its own `release`, `post` or `post_latest` of that frame, and the end of a handoff by `accept` or `withdraw`. So a dropped frame's readers keep it. Only the owner's `write` changes a frame's bytes, and never while another living client reads it or has been offered it.
+- **Frames never share a byte** with each other or with the bookkeeping. `read` and `write` lend exactly the frame's bytes. A new client starts with no frames or offers, whoever had its seat before. But a new frame isn't cleared, so it may still have a freed frame's contents.
 - **Names aren't used again.** A dead client stays dead, and a freed frame stays freed, whoever takes the seat or the pages.
-- **A foreign name reads and changes nothing.** A client's call, or `status`, fails with `:wrong_heap` exactly when one of its names is foreign, and then leaves the heap just as it was. A foreign client is never alive, and killing it changes nothing.
+- **A foreign name reads and changes nothing.** A client's call, or `status`, fails with `:wrong_heap` exactly when one of its names is foreign, and then leaves the heap just as it was. A foreign client is never alive, and killing it changes nothing. This protects only heaps with different keys (see "Several heaps").
 - **A heap's own names are never foreign.** Each client and frame from `join`, `allocate`, `accept`, `post_latest`, `take`, `backlog`, `status` and `frames` has the heap's key, and no call changes that key.
-- **Every frame has one owner.** The sender still owns a frame after an `offer`. After an `accept`, the frame is either the sender's and still on offer, or the recipient's and no longer on offer. When an owner lets go, its heir is the frame's queue or recipient, or else the reader in the lowest seat.
+- **Every frame has one owner.** The sender still owns a frame after an `offer`. After an `accept`, the frame is either the sender's and still on offer, or the recipient's and no longer on offer. When an owner lets go, the frame goes to its queue or recipient, or else to the reader in the lowest seat. Until a sweep, the owner may be dead. So a recipient that's killed during its `accept` may already own the frame, which a sweep then frees unless it has a living reader.
 - **A posted frame stays in exactly one queue, with the same bytes,** until its taker finishes it or `post_latest` drops it. Only its taker can post it onward. If the taker releases it, leaves or is swept, it waits again.
 - **A take gives the earliest waiting frame,** and never one that's taken. A `post` or a `post_latest` puts its frame at the back, a `finish` or a drop removes one frame, and nothing else changes a queue's order.
 - **A frame is dropped only if the new one is posted.** A `post_latest` drops at most one, which is the earliest waiting frame of a full queue, and the frames that stay keep their order and their bytes. If it succeeds, it returns none just where `post` would have succeeded. Otherwise it names the dropped frame, which has been freed, or has gone to its reader in the lowest seat.
 - **No queue ever exceeds its limit.**
 - **A call is all or nothing.** `allocate`, `hold`, `release`, `offer`, `accept`, `withdraw`, `post`, `take` and `finish` each change one frame as the table above says, or change nothing. A `post_latest` that's stopped has done nothing, or everything, or all but free the dropped frame, which its dead client then owns. Until the repair is made, the heap reads as it will afterward.
-- **A fair call is accepted,** unless the simulator kills its client. An allocation is refused only if no free run is long enough, `accept` returns none only if nothing is on offer to the client, and `take` returns none only if nothing is waiting.
+- **A call that the rules above allow succeeds,** unless the simulator kills its client. An allocation is refused only if no free run is long enough, `accept` returns none only if nothing is on offer to the client, and `take` returns none only if nothing is waiting.
 - **Repair takes at most 17 writes,** as the simulator counts them, and stopping and repeating it doesn't change its outcome. No client's call but `read` succeeds with a repair still to be made.
-- **After a sweep, the dead hold nothing.** If a sweep is stopped, the next leaves each frame as if the first had never started, even if more clients have died meanwhile.
+- **After a sweep, the dead hold nothing.** If a sweep is stopped, the next finishes the job, even if more clients have died meanwhile. With no other change between them, the two leave each frame as one whole sweep would.
 - **Every byte is counted once.** Each page is in exactly one frame or free run, and each free run is in exactly one list. `audit` never finds a flaw, its accounts add up to the region's size, and after a sweep none of it is abandoned.
-- **Only the right client dies.** A call is stopped exactly when the count of writes that `kill_after` allowed is used up, and that kills its own client and no other. A dead client's call is refused, and changes nothing.
-- **`status`, `frames` and `backlog` are right.** The first two give each frame's size, owner, recipient, readers, queue and takes. `frames` lists every frame once, and `backlog` lists just its queue's frames, in order. A `snapshot` is an exact copy.
+- **Only the right client dies.** A call is stopped just when it tries one more write than `kill_after` allowed, and that kills its own client and no other. A dead client's call is refused, and changes nothing.
+- **`status`, `frames` and `backlog` are right.** The first two give each frame's size, queue and takes, and say just which living clients own it, read it or have been offered it. `frames` lists every frame once, and `backlog` lists just its queue's frames, in order. A `snapshot` is an exact copy.
 - **A new heap is as it was asked for.** It has that size, page size, number of seats, key and queue limits, and as many pages as fit, all free.
 - **Every client's call comes to an end, and none panics,** short of overflowing a 64-bit counter. In particular, every plan fits the intent record, and every address is inside the region.
 
@@ -190,6 +190,7 @@ To follow them, start with src/view.stet, which takes the region's words apart i
 - That the simulator counts every write, so that a client can be stopped between any two.
 - That offers are accepted oldest first, which seat a newcomer takes, and that `join` sweeps only if it has to.
 - Which `Problem` a call gives when it's refused for anything but a foreign name, and that it still makes the repair.
+- Which dead client a status names as an owner, a recipient or a reader.
 - That the key makes no difference to `audit` or the count of writes.
 - That a queue's calls stay quick with a million frames waiting.
 - The counts that `sweep` returns, and which of the audit's accounts each byte goes in.
