@@ -1,0 +1,25 @@
+#!/bin/sh
+# Makes each of README.md's examples the main program of a tool that imports the package, and checks
+# that it prints what its comments say. With the argument `release`, it releases each one.
+. test/support/importing.sh
+step=${1:-build}
+examples=0
+
+next_example() {
+  examples=$((examples + 1))
+  awk -v wanted="$examples" '
+    /^```/ { is_inside = $0 == "```stet" && ++seen == wanted; next }
+    is_inside
+  ' README.md >"$scratch/example.stet"
+  new_tool "example$examples" <"$scratch/example.stet"
+  check_tool "$step" "$@"
+}
+
+next_example "the camera died" "received M31" "swept 1048576 bytes"
+next_example "M31, take 2" "M42, take 1"
+next_example "dropped 57" "exposure 58" "exposure 59" "exposure 60"
+
+if [ "$(grep -c '^```stet$' README.md)" != "$examples" ]; then
+  echo "README.md has an example that this script doesn't check" >&2
+  exit 1
+fi
