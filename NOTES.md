@@ -19,6 +19,7 @@ None.
 13. A frame is dropped only if the new one is posted, wherever the call is stopped.
 14. A call drops at most one frame, and only the earliest waiting frame of a full queue.
 15. The frames that stay in a queue keep their order and their bytes.
+16. A program that imports the package as README.md says can be released, with no extra step or option.
 
 ## Other rules
 - Calls take turns, as under a lock that's released when its holder dies, so at most one operation is ever unfinished.

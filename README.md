@@ -197,3 +197,5 @@ To follow them, start with src/view.stet, which takes the region's words apart i
 - Just which sizes `Heap.new` refuses. It's proved to accept any that has up to 2^20 pages and 65,535 seats and queues, and room for two pages, 13 bytes a seat, 12 a queue and 4 KiB more.
 
 The tests compare random histories (with and without queues) against a plain model, stop the calls, repairs and sweeps of such histories before each of their writes, give foreign names to every call along the way, and run several scripts at once (tests/). test/large_heap.stet uses a heap of 9 GiB, and test/large_queues.stet one with 65,534 queues, and another that drops a million frames. In test/long_night.stet, a stacker is restarted 36 times and reads all of 3,000 exposures.
+
+That an importing program can be released is only tested too. Its release proves the claims that it needs again, without proofs/found/, and so can fail where the package's own proof passes. test/release.sh releases the smallest such program, and test/readme.sh runs this page's examples in programs of their own. After a change to a claim or a proof, run the scripts in slow/, which release those examples and a program that makes every call.

@@ -109,10 +109,19 @@ pub fn Layout.new(
   first_record = free_lists + classes * link_words
 
   // The pages have to be aligned, so a part of a page at the region's end can't be used.
-  pages = (size.round_down(page_size) - first_record * 4) / (page_size + words_per_record * 4)
+  usable = size.round_down(page_size)
+  pages = (usable - first_record * 4) / (page_size + words_per_record * 4)
   if pages < 1 { fail :too_small }
   records_end = Address.of(first_record + pages * words_per_record) else fail :too_many_pages
+  pages_offset = (records_end * 4).round_up(page_size)
   proof higher_class_is_longer(size / page_size, pages)
+
+  // Without these steps the prover needs a long search, which fails in an importer's release.
+  proof {
+    prove records_end * 4 + pages * page_size <= usable
+    aligned_pages_fit(pages_offset, pages, page_size, usable)
+  }
+
   Layout {
     page_size,
     seats,
@@ -126,7 +135,7 @@ pub fn Layout.new(
     free_lists,
     first_record,
     records_end,
-    pages_offset: (records_end * 4).round_up(page_size),
+    pages_offset,
   }
 }
 
@@ -183,6 +192,16 @@ pub proof fn higher_class_is_longer(pages: Size, other: Size) {
 // Whether a region of this size has no room for one more page, with its record.
 pub spec fn Layout.fills(self, size: Int) -> Bool {
   (@records_end + @words_per_record) * 4 + (@pages + 1) * @page_size > size - size % @page_size
+}
+
+// Aligned pages can't overrun an aligned end by less than a page.
+proof fn aligned_pages_fit(start: Int, pages: Int, page_size: Int, end: Int) {
+  require page_size >= 1, start % page_size == 0, end % page_size == 0
+  require start + pages * page_size < end + page_size
+
+  claim start + pages * page_size <= end
+
+  scaling_keeps_order(end / page_size, start / page_size + pages, page_size)
 }
 
 pub spec fn Layout.is_record(self, address: Int) -> Bool {
