@@ -1,5 +1,6 @@
 // Long nights in which a script keeps a small note of each exposure, in a frame of its own.
 import mortalheap { Client, Heap }
+import random
 import ./queues { queued_held_abandoned }
 
 // Gives an exposure to `post_latest`, and then keeps a note.
@@ -36,4 +37,37 @@ test "a camera whose stacker keeps notes is never refused" {
   }
 
   expect queued_held_abandoned(heap) == (156_000_000, 499_700, 0)
+}
+
+test "cameras of any limit and exposure size that keep notes are never refused" {
+  set_time_limit(120s)
+  var rng = random.new(each(0..30)), heap = Heap.new(256 << 20, queues: [1 + rng.below(8)])
+  exposure_size = 300_000 + rng.below(7_700_001)
+  camera = heap.join()
+  for _ in 0..20_000 { guide(edit heap, camera, exposure_size) }
+}
+
+// The heap is small, so that the notes soon fill it and it has to refuse something.
+test "notes don't make a heap refuse a frame until most of it is in use" (seed: u32) {
+  var rng = random.new(seed)
+  (limit, page_size) = (1 + rng.below(8), 256)
+  exposure_size = 16 * page_size + rng.below(100 * page_size)
+  note_size = rng.below(3 * page_size)
+  var heap = Heap.new((30 + rng.below(10)) * exposure_size, page_size, queues: [limit])
+  room = heap.audit().free
+  camera = heap.join()
+  stacker = heap.join()
+  has_stacker = each(false, true)
+  {
+    loop {
+      if has_stacker {
+        heap.post(camera, heap.allocate(camera, exposure_size), 0)
+        stack(edit heap, stacker, waiting: rng.below(limit), note_size)
+      } else {
+        guide(edit heap, camera, exposure_size, note_size)
+      }
+    }
+  } catch :no_room {}
+
+  expect heap.audit().free < room / 2
 }
