@@ -20,6 +20,7 @@ None.
 14. A call drops at most one frame, and only the earliest waiting frame of a full queue.
 15. The frames that stay in a queue keep their order and their bytes.
 16. A program that imports the package as README.md says can be released, with no extra step or option.
+17. Wherever a frame is placed, it shares no byte with another, and an allocation is refused only if no single run of free pages is long enough. Frames are never moved to make room.
 
 ## Other rules
 - Calls take turns, as under a lock that's released when its holder dies, so at most one operation is ever unfinished.
@@ -27,7 +28,6 @@ None.
 - A dead client holds up a living owner until a sweep. A dead reader makes `write` fail with `:being_read`, and a dead recipient makes `write` and `offer` fail with `:on_offer`.
 - The sender owns a frame until the recipient accepts it. If the recipient dies first, the sender keeps the frame. If the sender dies or lets go first, the recipient owns it, and still finds it in its inbox.
 - When the owner of a frame that isn't on offer or in a queue goes, one of its readers owns it, if it has any.
-- An allocation is refused only if no single run of free pages is long enough. Frames are never moved to make room.
 - An allocation's writes are bounded, and its time isn't. It goes on searching rather than refuse a frame that fits, which is slow among thousands of holes that are slightly too short.
 - An empty frame takes one page.
 - Any client that knows a frame's name may hold it. Holds aren't counted, so one release ends them.

@@ -136,6 +136,13 @@ fn main() {
 - The dropped frame is freed, with no `release`. **But if any client holds it, it only leaves the queue.** Its readers keep it, the one in the lowest seat owns it, and it's freed when they've all let go.
 - If the caller is killed after the drop and before the frame is freed, that frame is the dead caller's, and a sweep frees it.
 
+## Where a frame goes
+**A frame that can't reuse a hole of about its own size is cut from the oldest of the next larger holes.** So small frames, such as a note of each exposure, fill one hole before they start on another, and leave the hole of the latest exposure for the next.
+
+To be exact, the free runs of pages are listed by size class, in the order that they came into it. Each length up to 15 pages is a class, and after that there are eight for each doubling. A frame takes the end of the newest run of its own class, if it fits there, or else of the oldest run of the next class that has any. If all of those are empty, it takes any run of its own class that's long enough.
+
+No rule suits every order of sizes, and frames are never moved. So **scattered frames can still cause `:no_room`,** however many bytes are free, if no one free run is long enough.
+
 ## Several heaps
 Give each heap its own `key`, from 0 to 4,294,967,295, as in `Heap.new(1 << 20, key: 2)`. A `Client` or a `Frame` from a heap with a different key is *foreign*, and never equals one of this heap's.
 
@@ -191,6 +198,7 @@ To follow them, start with src/view.stet, which takes the region's words apart i
 - That offers are accepted oldest first, which seat a newcomer takes, and that `join` sweeps only if it has to.
 - Which `Problem` a call gives when it's refused for anything but a foreign name, and that it still makes the repair.
 - Which dead client a status names as an owner, a recipient or a reader.
+- Which free run a frame goes in, and that notes kept among exposures don't make a mostly free heap refuse one (tests/notes.tests).
 - That the key makes no difference to `audit` or the count of writes.
 - That a queue's calls stay quick with a million frames waiting.
 - The counts that `sweep` returns, and which of the audit's accounts each byte goes in.

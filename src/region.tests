@@ -44,6 +44,16 @@ test "a run that fits is found behind a shorter one of the same class" {
   expect region.take_pages(17) == 18
 }
 
+test "a frame reuses the newest run of its own class, or else is cut from the oldest longer one" {
+  var region = region_of(101)
+  expect [33, 1, 33, 1, 33].map(pages => region.take_pages(pages)) == [68, 67, 34, 33, 0]
+  for page in [34, 68, 0] { region.free_pages(page) }
+  expect region.take_pages(1) == 66
+  expect region.take_pages(33) == 0
+  expect region.take_pages(1) == 65
+  expect region.take_pages(1) == 64
+}
+
 fn longest_gap(is_used: [Bool]) -> Int {
   var longest = 0, gap = 0
   for used in is_used {

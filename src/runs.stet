@@ -91,11 +91,12 @@ fn Region.find_free_run(self, pages: Size) -> Address? {
   var run = @link(head, :previous)
   if run != head and @run_pages(run) >= pages { return run }
 
-  // Any run of a higher class is long enough.
+  // Any run of a higher class is long enough. Cutting the oldest keeps small frames together. The
+  // newest is often a large frame's hole, and each small frame would spoil another of those.
   if @first_class_with_runs(class + 1) is some(higher) {
     proof soundness.finding_a_higher_class(view, pages, higher)
 
-    return @link(@layout.free_list(higher), :previous)
+    return @link(@layout.free_list(higher), :next)
   }
 
   // The heap is nearly full, so it's worth reading the whole list.

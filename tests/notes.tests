@@ -41,10 +41,12 @@ test "a camera whose stacker keeps notes is never refused" {
 
 test "cameras of any limit and exposure size that keep notes are never refused" {
   set_time_limit(120s)
-  var rng = random.new(each(0..30)), heap = Heap.new(256 << 20, queues: [1 + rng.below(8)])
-  exposure_size = 300_000 + rng.below(7_700_001)
+  var rng = random.new(each(0..30))
+  (limit, exposure_size) = (1 + rng.below(8), 300_000 + rng.below(7_700_001))
+  var heap = Heap.new(256 << 20, queues: [limit])
   camera = heap.join()
   for _ in 0..20_000 { guide(edit heap, camera, exposure_size) }
+  expect queued_held_abandoned(heap) == (limit * exposure_size, 2_000_000, 0)
 }
 
 // The heap is small, so that the notes soon fill it and it has to refuse something.

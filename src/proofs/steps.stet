@@ -334,14 +334,16 @@ pub proof fn finding_a_higher_class(view: View, pages: Int, class: Int) {
   require is_sound(view), 0 <= pages <= view.layout.pages
   require view.layout.class_of(pages) < class < view.has_runs.size, view.has_runs[class]
 
-  spec last = view.previous[view.layout.class_head(class)]
+  spec first = view.next[view.layout.class_head(class)]
 
-  claim class < view.layout.classes and is_free_run(view, last) and view.pages[last] > pages
+  claim class < view.layout.classes and is_free_run(view, first) and view.pages[first] > pages
 
   a_class(view, class)
   a_member(view, view.layout.class_head(class))
-  a_run(view, last)
-  higher_class_is_longer(pages, view.pages[last])
+  arrangement(view)
+  a_node_is_linked(view, homes_of(view), view.layout.class_head(class))
+  a_run(view, first)
+  higher_class_is_longer(pages, view.pages[first])
 }
 
 // There's no room if the higher classes are empty, and all of this class's runs are too short.
