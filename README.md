@@ -46,7 +46,7 @@ demo/main.stet tells a longer story, in which the repair is interrupted too. Bui
 | `post(client, frame, queue)` | Puts a frame that the client owns at the back of a queue, waiting. Its readers stay readers. |
 | `post_latest(client, frame, queue)` | Does the same, and returns none. But if the queue is full, it drops the earliest waiting frame to make room, and returns that one's name. |
 | `take(client, queue)` | Takes the waiting frame that was posted earliest, or returns none. |
-| `finish(client, frame)` | Removes a taken frame from its queue, and leaves its taker as an ordinary owner. |
+| `finish(client, frame)` | Removes a taken frame from its queue, and leaves its taker as an ordinary owner. The queue no longer keeps it safe. |
 | `repair(client)` | Finishes an interrupted operation. Every other call here but `read` does this first. |
 | `sweep(client)` | Lets go of all that dead clients hold, and cancels offers to them. The frames that they had taken wait again, and it counts those as `returned`. |
 | `leave(client)` | Does the same for this client, and ends it. |
@@ -100,6 +100,8 @@ fn main() {
 
 **A frame can be delivered more than once.** If a script does its work and dies before its `finish`, the next taker gets the same frame. So make that work safe to repeat. A status's `takes` counts the takes since the frame was last posted, up to 255, so a script can spot a frame that keeps crashing it.
 
+**A finished frame is no longer kept safe by its queue.** It's an ordinary frame again, and a sweep frees it if its owner dies. So call `finish` only once the work is safe (see "Calibrating a frame").
+
 - A queued frame is either *waiting*, when the queue owns it, or *taken*, when its taker does. Both count toward the limit, and a queue at its limit refuses a `post` with `:queue_full`.
 - If a taker releases its frame, leaves, or dies and is swept, the frame waits again in its original place. Until that sweep, a dead taker's frame stays taken, and later frames are delivered ahead of it.
 - A taker may post its frame onward, which moves it in one step. If that's refused, the frame stays taken. Posting it to the same queue sends it to the back, even at the limit.
@@ -135,6 +137,49 @@ fn main() {
 - A taken frame is never dropped, so if all of a full queue's frames are taken, it fails with `:queue_full`. Its other refusals are those of `post`, and a refused call drops nothing.
 - The dropped frame is freed, with no `release`. **But if any client holds it, it only leaves the queue.** Its readers keep it, the one in the lowest seat owns it, and it's freed when they've all let go.
 - If the caller is killed after the drop and before the frame is freed, that frame is the dead caller's, and a sweep frees it.
+
+### Calibrating a frame
+A taker can't write to its frame. **Don't get round that by `take`, `finish`, `write` and `post`:** if the script is killed between the `finish` and the `post`, the next sweep frees the exposure. Write the result to a new frame, post that, and only then finish the original.
+
+```stet
+import observatory/mortalheap { Client, Heap }
+
+fn calibrate_next(edit heap: Heap, script: Client) {
+  raw = heap.take(script, 0) else return
+  pixels = heap.read(script, raw).upper_ascii()  // This stands for the real work.
+  calibrated = heap.allocate(script, pixels.size)
+  heap.write(script, calibrated).copy_from(pixels)
+  heap.post(script, calibrated, 1)
+  heap.finish(script, raw)  // This has to come after the post.
+  heap.release(script, raw)
+}
+
+fn main() {
+  var heap = Heap.new(64 << 20, queues: [100, 100])
+  camera = heap.join()
+  frame = heap.allocate(camera, 3)
+  heap.write(camera, frame).copy_from("m31")
+  heap.post(camera, frame, 0)
+
+  script = heap.join()
+  heap.kill_after(40)  // By then its post has taken effect, and its finish hasn't.
+  calibrate_next(edit heap, script) catch :killed { Console.print("the script died") }
+
+  restarted = heap.join()
+  _ = heap.sweep(restarted)
+  calibrate_next(edit heap, restarted)
+
+  stacker = heap.join()
+  while heap.take(stacker, 1) is some(received) {
+    target = heap.read(stacker, received).utf8_lossy()
+    Console.print("calibrated {target}")  // "calibrated M31", then "calibrated M31" again
+    heap.finish(stacker, received)
+    heap.release(stacker, received)
+  }
+}
+```
+
+Wherever this script is killed, a sweep leaves the original waiting in queue 0, or the result in queue 1, or both. So **the result can be posted twice,** as it is here, and once more for each further death at that point. Put the exposure's number in it, so that the next script can skip a repeat.
 
 ## Where a frame goes
 **A frame that can't reuse a hole of about its own size is cut from the oldest of the next larger holes.** So small frames, such as a note of each exposure, fill one hole before they start on another, and leave the hole of the latest exposure for the next.
@@ -199,6 +244,7 @@ To follow them, start with src/view.stet, which takes the region's words apart i
 - Which `Problem` a call gives when it's refused for anything but a foreign name, and that it still makes the repair.
 - Which dead client a status names as an owner, a recipient or a reader.
 - Which free run a frame goes in, and that notes kept among exposures don't make a mostly free heap refuse one (tests/notes.tests).
+- That the script in "Calibrating a frame" loses no exposure, wherever it's killed (tests/calibrating.tests).
 - That the key makes no difference to `audit` or the count of writes.
 - That a queue's calls stay quick with a million frames waiting.
 - The counts that `sweep` returns, and which of the audit's accounts each byte goes in.
