@@ -133,6 +133,8 @@ fn main() {
 }
 ```
 
+**The heap needs room for one frame more than the queue's limit,** besides any frames that are held outside that queue. That's because the camera allocates its next exposure before `post_latest` drops one. If the heap fills first, the allocations fail with `:no_room`, nothing is dropped, and the guider gets the *oldest* frames. A heap of 16 MiB has room for seven exposures of 2 MiB, so its limit can be at most 6.
+
 - It drops the waiting frame that was posted earliest. One that's waiting again counts in its original place. A taker that sends its frame to the back of the same queue drops nothing.
 - A taken frame is never dropped, so if all of a full queue's frames are taken, it fails with `:queue_full`. Its other refusals are those of `post`, and a refused call drops nothing.
 - The dropped frame is freed, with no `release`. **But if any client holds it, it only leaves the queue.** Its readers keep it, the one in the lowest seat owns it, and it's freed when they've all let go.
@@ -245,6 +247,7 @@ To follow them, start with src/view.stet, which takes the region's words apart i
 - Which dead client a status names as an owner, a recipient or a reader.
 - Which free run a frame goes in, and that notes kept among exposures don't make a mostly free heap refuse one (tests/notes.tests).
 - That the script in "Calibrating a frame" loses no exposure, wherever it's killed (tests/calibrating.tests).
+- How much room a camera that uses `post_latest` needs.
 - That the key makes no difference to `audit` or the count of writes.
 - That a queue's calls stay quick with a million frames waiting.
 - The counts that `sweep` returns, and which of the audit's accounts each byte goes in.

@@ -120,6 +120,50 @@ test "a camera that nobody takes from never runs out of room" {
   }
 }
 
+// Tries to post 60 numbered exposures. It returns those that were refused, and those that are left.
+fn try_to_guide(edit heap: Heap, camera: Client, size: Size) -> (List<Int>, List<Int>) {
+  var refused = List<Int>(), left = List<Int>()
+  for number in 1..=60 {
+    frame = heap.allocate(camera, size) catch :no_room {
+      refused.push(number)
+      continue
+    }
+
+    heap.write(camera, frame).fill(u8(number))
+    _ = heap.post_latest(camera, frame, 0)
+  }
+
+  while heap.take(camera, 0) is some(frame) { left.push(heap.read(camera, frame)[0]) }
+  (refused, left)
+}
+
+fn numbers(first: Int, last: Int) -> List<Int> {
+  List.filled_by(last + 1 - first, at => first + at)
+}
+
+test "a heap of seven exposures keeps the newest with a limit of 6, and the oldest with 7" {
+  limit = each(6, 7)
+  var heap = Heap.new(16 << 20, queues: [limit])
+  expect try_to_guide(edit heap, heap.join(), 2 << 20)
+    == if limit == 6 { ([], numbers(55, 60)) } else { (numbers(8, 60), numbers(1, 7)) }
+}
+
+test "a camera needs room for one frame more than the limit, besides those held outside the queue" {
+  (limit, held, pages) = (each(1..=8), each(0..=3), each(1, 5, 17))
+  var heap = Heap.new(1 << 16, page_size: 64, queues: [limit])
+  (camera, viewer) = (heap.join(), heap.join())
+  size = pages * 64
+  spare = each(size - 64, size)
+  _ = heap.allocate(viewer, heap.audit().free - (limit + held) * size - spare)
+  for _ in 0..held { _ = heap.allocate(viewer, size) }
+  (refused, left) = try_to_guide(edit heap, camera, size)
+  if spare == size {
+    expect refused.is_empty() and left == numbers(61 - limit, 60)
+  } else {
+    expect refused == numbers(limit + 1, 60) and left == numbers(1, limit)
+  }
+}
+
 test "a dropped frame's readers keep it, and the one in the lowest seat owns it" {
   var (heap, (camera, s, t), (a, b, _, _, _)) = observatory()
   heap.post(camera, a, 1)
