@@ -21,6 +21,7 @@ None.
 15. The frames that stay in a queue keep their order and their bytes.
 16. A program that imports the package as README.md says can be released, with no extra step or option.
 17. Wherever a frame is placed, it shares no byte with another, and an allocation is refused only if no single run of free pages is long enough. Frames are never moved to make room.
+18. Two frames' names print the same only if they're equal, and an importer can't make a name for itself.
 
 ## Other rules
 - Calls take turns, as under a lock that's released when its holder dies, so at most one operation is ever unfinished.

@@ -183,6 +183,26 @@ fn main() {
 
 Wherever this script is killed, a sweep leaves the original waiting in queue 0, or the result in queue 1, or both. So **the result can be posted twice,** as it is here, and once more for each further death at that point. Put the exposure's number in it, so that the next script can skip a repeat.
 
+## Logging a frame's name
+A `Frame` prints without its heap, as one word of at most 43 ASCII letters and digits. `k1p251g1` has the heap's **k**ey, the frame's first **p**age, and its **g**eneration, which counts the frames that have started at that page.
+
+```stet
+import observatory/mortalheap { Heap }
+
+fn main() {
+  var heap = Heap.new(1 << 20, key: 1, queues: [1])
+  camera = heap.join()
+  for _ in 0..4 {
+    frame = heap.allocate(camera, 3)
+    if heap.post_latest(camera, frame, 0) is some(dropped) {
+      Console.print("dropped {dropped}")  // "dropped k1p251g1", "dropped k1p250g1", "dropped k1p251g2"
+    }
+  }
+}
+```
+
+Two names print the same just when they're equal. The text is the same on every run, and doesn't change when the frame is freed. It can't be turned back into a name, since only a heap gives those out.
+
 ## Where a frame goes
 **A frame that can't reuse a hole of about its own size is cut from the oldest of the next larger holes.** So small frames, such as a note of each exposure, fill one hole before they start on another, and leave the hole of the latest exposure for the next.
 
@@ -219,6 +239,7 @@ These hold for a heap of any size, after any series of calls, and wherever the s
 - **A living client keeps its frames.** No call takes away a frame that it owns, reads or has been offered, apart from its own `release`, `post` or `post_latest` of that frame, and the end of a handoff by `accept` or `withdraw`. So a dropped frame's readers keep it. Only the owner's `write` changes a frame's bytes, and never while another living client reads it or has been offered it.
 - **Frames never share a byte** with each other or with the bookkeeping. `read` and `write` lend exactly the frame's bytes. A new client starts with no frames or offers, whoever had its seat before. But a new frame isn't cleared, so it may still have a freed frame's contents.
 - **Names aren't used again.** A dead client stays dead, and a freed frame stays freed, whoever takes the seat or the pages.
+- **Two frames' names print the same just when they're equal** (src/frames.stet).
 - **A foreign name reads and changes nothing.** A client's call, or `status`, fails with `:wrong_heap` exactly when one of its names is foreign, and then leaves the heap just as it was. A foreign client is never alive, and killing it changes nothing. This protects only heaps with different keys (see "Several heaps").
 - **A heap's own names are never foreign.** Each client and frame from `join`, `allocate`, `accept`, `post_latest`, `take`, `backlog`, `status` and `frames` has the heap's key, and no call changes that key.
 - **Every frame has one owner.** The sender still owns a frame after an `offer`. After an `accept`, the frame is either the sender's and still on offer, or the recipient's and no longer on offer. When an owner lets go, the frame goes to its queue or recipient, or else to the reader in the lowest seat. Until a sweep, the owner may be dead. So a recipient that's killed during its `accept` may already own the frame, which a sweep then frees unless it has a living reader.
@@ -248,6 +269,7 @@ To follow them, start with src/view.stet, which takes the region's words apart i
 - Which free run a frame goes in, and that notes kept among exposures don't make a mostly free heap refuse one (tests/notes.tests).
 - That the script in "Calibrating a frame" loses no exposure, wherever it's killed (tests/calibrating.tests).
 - How much room a camera that uses `post_latest` needs.
+- The form of a printed name, and that an importer can't make a name (test/names.sh).
 - That the key makes no difference to `audit` or the count of writes.
 - That a queue's calls stay quick with a million frames waiting.
 - The counts that `sweep` returns, and which of the audit's accounts each byte goes in.

@@ -6,6 +6,15 @@ pub type Frame { key: u32, page: u32, generation: u64 }
 
 pub Frame is Equal
 
+pub Frame is Shown {
+  fn text(self) -> Text { "k{@key}p{@page}g{@generation}" }
+}
+
+// So a log never takes one frame for another.
+pub proof fn names_print_apart(frame: Frame, other: Frame) {
+  claim ("{frame}" == "{other}") == (frame == other)
+}
+
 // Whether this frame came from another heap.
 pub spec fn Region.is_foreign(self, frame: Frame) -> Bool { frame.key != @key }
 

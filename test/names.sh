@@ -38,4 +38,4 @@ if (cd "$tool" && stet check) >"$scratch/refusal" 2>&1; then
   echo "an importer made a name for itself" >&2
   exit 1
 fi
-grep private "$scratch/refusal"
+grep -q private-field "$scratch/refusal"

@@ -19,6 +19,7 @@ next_example "the camera died" "received M31" "swept 1048576 bytes"
 next_example "M31, take 2" "M42, take 1"
 next_example "dropped 57" "exposure 58" "exposure 59" "exposure 60"
 next_example "the script died" "calibrated M31" "calibrated M31"
+next_example "dropped k1p251g1" "dropped k1p250g1" "dropped k1p251g2"
 
 if [ "$(grep -c '^```stet$' README.md)" != "$examples" ]; then
   echo "README.md has an example that this script doesn't check" >&2
