@@ -201,6 +201,7 @@ proof fn aligned_pages_fit(start: Int, pages: Int, page_size: Int, end: Int) {
 
   claim start + pages * page_size <= end
 
+  // Both ends are a whole number of pages, so it's enough to compare those numbers.
   scaling_keeps_order(end / page_size, start / page_size + pages, page_size)
 }
 
