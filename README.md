@@ -266,7 +266,7 @@ To follow them, start with src/view.stet, which takes the region's words apart i
 - That offers are accepted oldest first, which seat a newcomer takes, and that `join` sweeps only if it has to.
 - Which `Problem` a call gives when it's refused for anything but a foreign name, and that it still makes the repair.
 - Which dead client a status names as an owner, a recipient or a reader.
-- Which free run a frame goes in, and that notes kept among exposures don't make a mostly free heap refuse one (tests/notes.tests).
+- Which free run a frame goes in, and that in nights like those of tests/notes.tests, small notes don't make a mostly free heap refuse an exposure.
 - That the script in "Calibrating a frame" loses no exposure, wherever it's killed (tests/calibrating.tests).
 - How much room a camera that uses `post_latest` needs.
 - The form of a printed name, and that an importer can't make a name (test/names.sh).
