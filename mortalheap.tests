@@ -48,6 +48,23 @@ test "a frame may be empty or fill the heap, but no more" {
   expect heap.read(camera, empty).is_empty()
 }
 
+test "scattered frames leave no room, until one that parts two holes is freed" {
+  var heap = Heap.new(1 << 20)
+  camera = heap.join()
+  frames = List.filled_by(253, _ => heap.allocate(camera, 1))
+  expect heap.allocate(camera, 1) fails :no_room
+  for index in 0..253 by 2 { heap.release(camera, frames[index]) }
+  expect heap.audit().free == 520_192
+  writes = heap.writes()
+  expect heap.allocate(camera, 4097) fails :no_room
+  expect heap.writes() == writes
+
+  heap.release(camera, frames[1])
+  expect heap.allocate(camera, 12_289) fails :no_room
+  merged = heap.allocate(camera, 12_288)
+  expect "{merged}" == "k0p250g2"
+}
+
 test "a new heap has pages of the size that was asked for" {
   page_size = each(1, 64, 4096, 1 << 16)
   var heap = Heap.new(1 << 18, page_size)
@@ -180,6 +197,17 @@ test "a sender that holds a frame can still read it after the handoff" {
   expect heap.read(camera, frame) succeeds
 }
 
+test "a client can offer a frame to itself" {
+  var heap = Heap.new(1 << 20)
+  camera = heap.join()
+  frame = heap.allocate(camera, 1)
+  heap.offer(camera, frame, to: camera)
+  expect heap.write(camera, frame) fails :on_offer
+  expect heap.accept(camera) == frame
+  expect heap.accept(camera) is none
+  expect heap.write(camera, frame) succeeds
+}
+
 test "nothing can be offered to a dead client" {
   var heap = small_heap()
   camera = heap.join()
@@ -224,6 +252,41 @@ test "a sender keeps a frame whose recipient dies, and the seat's next client do
   expect heap.accept(stacker) fails :client_gone
   heap.kill(stacker)
   expect heap.is_alive(newcomer)
+}
+
+test "a frame whose sender has let go is freed if its recipient dies, unless it has a reader" {
+  var heap = Heap.new(1 << 20)
+  (camera, stacker, viewer) = (heap.join(), heap.join(), heap.join())
+  frame = heap.allocate(camera, 3)
+  heap.write(camera, frame).copy_from("M31")
+  has_reader = each(false, true)
+  if has_reader { heap.hold(viewer, frame) }
+  heap.offer(camera, frame, to: stacker)
+  heap.release(camera, frame)
+  heap.kill(stacker)
+  if has_reader {
+    expect heap.sweep(camera) == Swept { clients: 1 }
+    expect heap.read(viewer, frame) == "M31".bytes
+    expect heap.write(viewer, frame) succeeds
+  } else {
+    expect heap.sweep(camera) == Swept { clients: 1, frames: 1, bytes: 3 }
+    expect heap.status(frame) fails :frame_gone
+  }
+}
+
+test "a dead reader can inherit a frame, and a sweep passes it on to a living one" {
+  var heap = Heap.new(1 << 20)
+  (camera, guider, viewer) = (heap.join(), heap.join(), heap.join())
+  frame = heap.allocate(camera, 3)
+  heap.write(camera, frame).copy_from("M31")
+  for reader in [guider, viewer] { heap.hold(reader, frame) }
+  heap.kill(guider)
+  heap.release(camera, frame)
+  expect heap.status(frame).owner == guider
+  expect heap.read(viewer, frame) == "M31".bytes
+  expect heap.write(viewer, frame) fails :not_owner
+  expect heap.sweep(viewer) == Swept { clients: 1 }
+  expect heap.write(viewer, frame) succeeds
 }
 
 test "a dead reader or recipient holds up a living owner until a sweep" {

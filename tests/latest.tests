@@ -194,3 +194,19 @@ test "a dropped frame whose only reader is dead is freed by a sweep" {
   expect owner_queue_takes(heap, a) == (s, none, 0)
   expect heap.sweep(camera) == Swept { clients: 1, frames: 1, bytes: 2 }
 }
+
+test "a dead reader's dropped frames can fill the heap, and a sweep makes room" {
+  var heap = Heap.new(16 << 20, queues: [4])
+  (camera, viewer) = (heap.join(), heap.join())
+  for number in 1..=7 {
+    if number == 5 { heap.kill(viewer) }
+    frame = heap.allocate(camera, 2 << 20)
+    _ = heap.post_latest(camera, frame, 0)
+    if number <= 4 { heap.hold(viewer, frame) }
+  }
+
+  expect heap.allocate(camera, 2 << 20) fails :no_room
+  expect queued_held_abandoned(heap) == (8_388_608, 0, 6_291_456)
+  expect heap.sweep(camera) == Swept { clients: 1, frames: 3, bytes: 6_291_456, returned: 0 }
+  expect heap.allocate(camera, 2 << 20) succeeds
+}

@@ -137,6 +137,20 @@ test "a taker can't change or offer its frame until it has finished it" {
   expect heap.sweep(t) == Swept { clients: 1, frames: 1, bytes: 2, returned: 0 }
 }
 
+test "a taker is refused for its queue before a reader, but for a dead recipient before its queue" {
+  var heap = Heap.new(1 << 20, queues: [1])
+  (camera, s, viewer) = (heap.join(), heap.join(), heap.join())
+  frame = heap.allocate(camera, 1)
+  heap.post(camera, frame, 0)
+  expect heap.take(s, 0) == frame
+  heap.hold(viewer, frame)
+  expect heap.write(s, frame) fails :in_queue
+  expect heap.offer(s, frame, to: viewer) fails :in_queue
+  heap.kill(viewer)
+  expect heap.offer(s, frame, to: viewer) fails :recipient_gone
+  expect owner_queue_takes(heap, frame) == (s, 0, 1)
+}
+
 test "no reader inherits a queued frame, and its count of takes stops at 255" {
   var (heap, (camera, s, t, viewer), (a, _, _, _)) = observatory()
   heap.post(camera, a, 0)
