@@ -403,7 +403,7 @@ pub fn Heap.post_latest(edit self, client: Client, frame: Frame, queue: Int) -> 
   spec before = old @region
   spec is_owner = (old self).has(client, frame, :owner)
   spec fits = is_owner and before.can_queue(frame, queue)
-  spec displaces = is_owner and before.can_displace(frame, queue)
+  spec drops = is_owner and before.can_drop_for(frame, queue)
 
   claim never panics except [counter_is_full]
   claim terminates
@@ -413,12 +413,12 @@ pub fn Heap.post_latest(edit self, client: Client, frame: Frame, queue: Int) -> 
   // Wherever it's stopped, it has just posted, done nothing, or both posted and dropped.
   claim (fits and @region.has_posted(before, frame, queue))
     or (fails and @is_as(old self))
-    or (displaces and any run in 0..before.layout.records_end {
+    or (drops and any run in 0..before.layout.records_end {
       @region.has_dropped(before, frame, queue, run)
         or @region.has_yet_to_free(before, frame, queue, run, client.seat)
     })
 
-  claim if fits or displaces { succeeds or fails :killed }
+  claim if fits or drops { succeeds or fails :killed }
   claim if succeeds { (result is none) == fits }
 
   // It names the frame that it dropped, which is gone unless it has a reader.

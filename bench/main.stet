@@ -40,7 +40,7 @@ fn time_queue(waiting: Int, rounds: Int) {
   report("pass a frame through a queue of {waiting.with_commas()}", start, rounds)
 }
 
-// Each frame displaces another from a queue with this limit.
+// Each post drops a frame from a queue with this limit.
 fn time_drops(limit: Int, rounds: Int) {
   var heap = Heap.new(limit * 128, page_size: 64, queues: [limit])
   camera = heap.join()

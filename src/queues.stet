@@ -1,8 +1,11 @@
-// Queues, which keep a frame until some client has finished with it, or a newer one displaces it.
+// Queues, which keep a frame until some client has finished with it, or it's dropped for a newer
+// one.
 //
 // A queue is a party that never dies, and its list is that party's inbox. It's the recipient of
 // each of its frames, and the owner of those that are waiting. Taking a frame changes only its
 // owner, so it keeps its place in the list, and the queue inherits it when its taker lets go.
+//
+// The steps that `post` and `post_latest` share are inline, so that sharing them costs no time.
 part of region
 
 const max_takes = 255
@@ -33,6 +36,17 @@ fn Region.queue_length(self, queue: Size) -> Size {
   proof views.reading_a_queue_length(@layout, @memory.settled_words(), queue)
 
   Int(@memory.word(@layout.length_word(queue)))
+}
+
+fn Region.planned_queue_length(self, intent: Intent, queue: Size) -> Size {
+  proved require queue < @layout.queues
+
+  claim never panics
+  claim result == @planned(intent).queue_length[queue] and result < 1 << 32
+
+  proof views.reading_a_queue_length(@layout, @planned_words(intent), queue)
+
+  Int(@memory.planned_word(intent, @layout.length_word(queue)))
 }
 
 fn Region.set_queue_length(self, edit intent: Intent, queue: Size, length: Size) {
@@ -70,19 +84,18 @@ fn Region.set_takes(self, edit intent: Intent, run: Address, takes: Size) {
   proof views.writing_takes(@layout, @planned_words(old intent), run, u32(takes))
 }
 
-// Whether the frame isn't on offer, and the queue is below its limit or has that frame already.
+// Whether the queue exists, and the frame isn't on offer.
+spec fn Region.is_postable(self, frame: Frame, queue: Int) -> Bool {
+  0 <= queue < @layout.queues and not (0 <= @entry(frame).recipient < @layout.seats)
+}
+
 pub spec fn Region.can_queue(self, frame: Frame, queue: Int) -> Bool {
-  0 <= queue < @layout.queues
-    and not (0 <= @entry(frame).recipient < @layout.seats)
-    and (@view().queue_length[queue] < @layout.queue_limits[queue] or @is_in_queue(frame, queue))
+  @is_postable(frame, queue) and @view().has_place_for(@run_for(frame), queue)
 }
 
 // Whether the queue's limit is all that keeps the frame out of it.
 pub spec fn Region.is_full_for(self, frame: Frame, queue: Int) -> Bool {
-  0 <= queue < @layout.queues
-    and not (0 <= @entry(frame).recipient < @layout.seats)
-    and @view().queue_length[queue] == @layout.queue_limits[queue]
-    and not @is_in_queue(frame, queue)
+  @is_postable(frame, queue) and not @can_queue(frame, queue)
 }
 
 // Whether a frame now waits at the back of this queue, and nothing else has changed.
@@ -106,35 +119,62 @@ pub fn Region.post(edit self, seat: Seat, frame: Frame, queue: Int) {
     == ((old self).has(frame) and entry.owner == seat and (old self).is_full_for(frame, queue))
   claim if fails Problem(_) { identical(self, old self) }
 
+  run = @postable_run(seat, frame, queue)
+  if not @fits_in_queue(run, queue) { fail Problem.queue_full }
+  @post_run(seat, run, queue)
+}
+
+// Makes each of a post's refusals, except the one for a full queue.
+inline fn Region.postable_run(self, seat: Seat, frame: Frame, queue: Int) -> Address {
+  proved require is_sound(@view())
+
+  claim never panics
+  claim never fails Problem.queue_full
+  claim succeeds == (@has(frame) and @entry(frame).owner == seat and @is_postable(frame, queue))
+  claim if succeeds { result == @run_for(frame) and @layout.is_record(result) }
+
   @check_queue(queue)
   run = @owned_run(seat, frame)
   if @offered_to(run) is not none { fail Problem.on_offer }
-  source = @queue_of(run)
-  length = @queue_length(queue) + Int(source != queue)
-  proof soundness.a_queue_length(before, queue)
-  if length > @layout.queue_limits[queue] { fail Problem.queue_full }
+  run
+}
+
+inline fn Region.fits_in_queue(self, run: Address, queue: Size) -> Bool {
+  proved require @layout.is_record(run), queue < @layout.queues
+
+  @queue_length(queue) < @layout.queue_limits[queue] or @queue_of(run) == queue
+}
+
+// Whether this seat owns the frame, and hasn't offered it.
+spec fn may_post(view: View, seat: Int, run: Int) -> Bool {
+  entry = entry_at(view, run)
+  view.is_seated(seat) and entry.owner == seat and not (0 <= entry.recipient < view.layout.seats)
+}
+
+inline fn Region.post_run(edit self, seat: Seat, run: Address, queue: Size) {
+  spec before = (old self).view()
+  spec posted = entry_at(before, run).posted_to(before.layout.seats + queue)
+
+  proved require @is_ready(), may_post(before, seat, run), before.has_place_for(run, queue)
+
+  claim never panics except [counter_is_full]
+  claim @is_intact(old self)
+  claim (has_changed(before, @view(), run, posted) and has_moved(before, @view(), run, queue))
+    or (fails and @view() == before)
 
   var intent = @memory.new_intent()
-  if source is some(left) { @dequeue(edit intent, run, left, owner: seat) }
-  spec between = @planned(intent)
-  @enqueue(edit intent, run, queue, length)
-  proof if source is not none {
-    soundness.moving_onward(before, between, @planned(intent), run, queue)
-  }
-
-  prove has_moved(before, @planned(intent), run, queue)
-  prove has_changed(before, @planned(intent), run, entry.posted_to(@layout.seats + queue))
+  @move_to_back(edit intent, seat, run, queue)
   @memory.commit(intent)
 }
 
-// Whether a full queue has a waiting frame, which this one can displace.
-pub spec fn Region.can_displace(self, frame: Frame, queue: Int) -> Bool {
+// Whether a full queue has a waiting frame, which can be dropped for this one.
+pub spec fn Region.can_drop_for(self, frame: Frame, queue: Int) -> Bool {
   @is_full_for(frame, queue) and @view().owner.has(@layout.seats + queue)
 }
 
 // Whether a frame now waits at the back of this queue, the first that was waiting there has left it
 // and become `left`, and nothing else has changed.
-pub spec fn has_displaced(
+pub spec fn has_posted_and_dropped(
   before: View,
   after: View,
   run: Int,
@@ -156,7 +196,7 @@ pub spec fn has_displaced(
     }
 }
 
-// Whether a frame has displaced another, which has been freed or has gone to a reader.
+// Whether a frame has been posted, and the one dropped for it is freed or has gone to a reader.
 pub spec fn Region.has_dropped(
   self,
   before: Region,
@@ -165,10 +205,10 @@ pub spec fn Region.has_dropped(
   dropped: Int,
 ) -> Bool {
   left = entry_at(before.view(), dropped).dropped()
-  has_displaced(before.view(), @view(), before.run_for(frame), queue, dropped, left)
+  has_posted_and_dropped(before.view(), @view(), before.run_for(frame), queue, dropped, left)
 }
 
-// The same, except that the other frame is still to be freed, and this seat alone holds it.
+// The same, except that the dropped frame is still to be freed, and this seat alone holds it.
 pub spec fn Region.has_yet_to_free(
   self,
   before: Region,
@@ -179,22 +219,22 @@ pub spec fn Region.has_yet_to_free(
 ) -> Bool {
   left = entry_at(before.view(), dropped).left_with(seat)
   not left.readers.has(true)
-    and has_displaced(before.view(), @view(), before.run_for(frame), queue, dropped, left)
+    and has_posted_and_dropped(before.view(), @view(), before.run_for(frame), queue, dropped, left)
 }
 
 pub fn Region.post_latest(edit self, seat: Seat, frame: Frame, queue: Int) -> Frame? {
   spec before = (old self).view()
   spec is_owner = (old self).has(frame) and (old self).entry(frame).owner == seat
   spec fits = is_owner and (old self).can_queue(frame, queue)
-  spec displaces = is_owner and (old self).can_displace(frame, queue)
+  spec drops = is_owner and (old self).can_drop_for(frame, queue)
 
   proved require @is_ready(), before.is_seated(seat)
 
   claim never panics except [counter_is_full]
-  claim @is_intact(old self) and (fails Problem(_)) == not (fits or displaces)
+  claim @is_intact(old self) and (fails Problem(_)) == not (fits or drops)
   claim (fits and @has_posted(old self, frame, queue))
     or (fails and @view() == before)
-    or (displaces and any run in 0..@layout.records_end {
+    or (drops and any run in 0..@layout.records_end {
       @has_dropped(old self, frame, queue, run)
         or @has_yet_to_free(old self, frame, queue, run, seat)
     })
@@ -204,63 +244,59 @@ pub fn Region.post_latest(edit self, seat: Seat, frame: Frame, queue: Int) -> Fr
     (old self).has(dropped) and @has_dropped(old self, frame, queue, @run_for(dropped))
   }
 
-  @post(seat, frame, queue) catch Problem.queue_full {
-    dropped = @first_waiting(queue) else fail Problem.queue_full
-    name = @frame_at(dropped)
-    heir = @first_reader(dropped)
-    @displace(seat, @run_of(frame), queue, dropped, heir: heir else seat)
-
-    // Freeing a frame takes up to 14 writes, which don't fit in the same intent. So the caller owns
-    // it for a moment, and if it dies just then, a sweep frees it.
-    if heir is none {
-      proof entries.freeing_a_dropped_frame(entry_at(before, dropped), seat)
-      proof soundness.staying_dropped(before, @view(), @run_for(frame), queue, dropped)
-      prove @has_yet_to_free(old self, frame, queue, dropped, seat)
-      @let_go(dropped, seat)
-      prove @has_dropped(old self, frame, queue, dropped)
-    }
-
-    return name
+  run = @postable_run(seat, frame, queue)
+  if @fits_in_queue(run, queue) {
+    @post_run(seat, run, queue)
+    return none
   }
 
-  none
+  dropped = @first_waiting(queue) else fail Problem.queue_full
+  name = @frame_at(dropped)
+  heir = @first_reader(dropped)
+  @post_and_drop(seat, run, queue, dropped, heir: heir else seat)
+
+  // Freeing a frame takes up to 14 writes, which don't fit in the same intent. So the caller owns
+  // it for a moment, and if it dies just then, a sweep frees it.
+  if heir is none {
+    proof entries.freeing_a_dropped_frame(entry_at(before, dropped), seat)
+    proof soundness.staying_dropped(before, @view(), run, queue, dropped)
+    prove @has_yet_to_free(old self, frame, queue, dropped, seat)
+    @let_go(dropped, seat)
+    prove @has_dropped(old self, frame, queue, dropped)
+  }
+
+  name
 }
 
 // In one step, gives a full queue's waiting frame to an heir, and posts this seat's frame there.
-fn Region.displace(edit self, seat: Seat, run: Address, queue: Size, dropped: Address, heir: Seat) {
+fn Region.post_and_drop(
+  edit self,
+  seat: Seat,
+  run: Address,
+  queue: Size,
+  dropped: Address,
+  heir: Seat,
+) {
   spec before = (old self).view()
   spec inherited = entry_at(before, dropped).left_with(heir)
 
-  proved require @is_ready(), before.is_seated(seat), before.is_seated(heir)
-  proved require entry_at(before, run).owner == seat, not before.is_in_queue(run, queue)
-  proved require not (0 <= entry_at(before, run).recipient < @layout.seats)
+  proved require @is_ready(), before.is_seated(heir)
+  proved require may_post(before, seat, run), not before.is_in_queue(run, queue)
   proved require before.is_in_queue(dropped, queue), is_first_waiting(before, queue, dropped)
   proved require before.owner[dropped] == @layout.seats + queue
 
   claim never panics except [counter_is_full]
   claim @is_intact(old self) and if succeeds { @is_ready() }
-  claim has_displaced(before, @view(), run, queue, dropped, inherited)
+  claim has_posted_and_dropped(before, @view(), run, queue, dropped, inherited)
     or (fails and @view() == before)
 
   proof soundness.a_queue_length(before, queue)
-  proof soundness.a_run(before, run)
   var intent = @memory.new_intent()
   @dequeue(edit intent, dropped, queue, owner: heir)
   spec with_room = @planned(intent)
-  source = @queue_of(run)
-  if source is some(left) { @dequeue(edit intent, run, left, owner: seat) }
-  spec between = @planned(intent)
-  @enqueue(edit intent, run, queue, @queue_length(queue))
-  spec after = @planned(intent)
-  proof {
-    if source is not none {
-      soundness.moving_onward(with_room, between, after, run, queue)
-    }
-
-    soundness.dropping_and_moving(before, with_room, after, run, queue, dropped)
-  }
-
-  prove has_displaced(before, after, run, queue, dropped, inherited)
+  @move_to_back(edit intent, seat, run, queue)
+  proof soundness.dropping_and_moving(before, with_room, @planned(intent), run, queue, dropped)
+  prove has_posted_and_dropped(before, @planned(intent), run, queue, dropped, inherited)
   @memory.commit(intent)
 }
 
@@ -374,15 +410,39 @@ pub fn Region.finish(edit self, seat: Seat, frame: Frame) {
   @memory.commit(intent)
 }
 
-// Plans to put a frame at the back of a queue, which will then have this length.
-fn Region.enqueue(self, edit intent: Intent, run: Address, queue: Size, length: Size) {
+// Plans to put this seat's frame at the back of a queue. A taken frame first leaves its place.
+inline fn Region.move_to_back(self, edit intent: Intent, seat: Seat, run: Address, queue: Size) {
+  spec before = @planned(old intent)
+  spec posted = entry_at(before, run).posted_to(@layout.seats + queue)
+
+  proved require @has_room_in(intent, 11), is_sound(before)
+  proved require may_post(before, seat, run), before.has_place_for(run, queue)
+  proved require entry_at(before, run) == entry_at(@view(), run)
+
+  claim never panics
+  claim is_sound(@planned(intent)) and has_changed(before, @planned(intent), run, posted)
+  claim has_moved(before, @planned(intent), run, queue)
+
+  proof soundness.a_run(before, run)
+  proof soundness.a_queue_length(before, queue)
+  source = @queue_of(run)
+  if source is some(left) { @dequeue(edit intent, run, left, owner: seat) }
+  spec between = @planned(intent)
+  @enqueue(edit intent, run, queue)
+  proof if source is not none {
+    soundness.moving_onward(before, between, @planned(intent), run, queue)
+  }
+}
+
+// Plans to add a frame that's in no queue to the back of this one.
+inline fn Region.enqueue(self, edit intent: Intent, run: Address, queue: Size) {
   spec before = @planned(old intent)
   spec after = before.enqueued(run, queue)
   spec posted = entry_at(before, run).posted_to(@layout.seats + queue)
 
   proved require @has_room_in(intent, 7), is_sound(before), queue < @layout.queues
   proved require before.is_frame(run) and before.recipient[run] == nobody
-  proved require before.queue_length[queue] + 1 == length <= @layout.queue_limits[queue]
+  proved require before.queue_length[queue] < @layout.queue_limits[queue]
 
   claim never panics
   claim is_sound(@planned(intent)) and has_changed(before, @planned(intent), run, posted)
@@ -397,9 +457,10 @@ fn Region.enqueue(self, edit intent: Intent, run: Address, queue: Size, length: 
 
   prove has_changed(before, after, run, posted)
   party = @layout.queue_party(queue)
+  length = @planned_queue_length(intent, queue)
   @push_node(edit intent, @layout.queue_head(queue), run)
   @set_parties(edit intent, run, owner: party, recipient: party)
-  @set_queue_length(edit intent, queue, length)
+  @set_queue_length(edit intent, queue, length + 1)
   @set_takes(edit intent, run, 0)
   prove @planned(intent) == after
 }
@@ -410,7 +471,6 @@ fn Region.dequeue(self, edit intent: Intent, run: Address, queue: Size, owner: S
 
   proved require @has_room_in(intent, 4), is_sound(before)
   proved require before.is_in_queue(run, queue) and before.is_seated(owner)
-  proved require before.queue_length[queue] == @view().queue_length[queue]
 
   claim never panics
   claim intent.size == old intent.size + 4
@@ -426,9 +486,10 @@ fn Region.dequeue(self, edit intent: Intent, run: Address, queue: Size, owner: S
     soundness.dequeuing_in_order(before, run, queue, owner)
   }
 
+  length = @planned_queue_length(intent, queue)
   _ = @remove_node(edit intent, run)
   @set_parties(edit intent, run, owner, recipient: none)
-  @set_queue_length(edit intent, queue, @queue_length(queue) - 1)
+  @set_queue_length(edit intent, queue, length - 1)
 
   // The lemmas above are about this plan.
   prove @planned(intent) == before.dequeued(run, queue, owner)

@@ -72,6 +72,12 @@ pub spec fn View.is_in_queue(self, run: Int, queue: Int) -> Bool {
     and @recipient[run] == @layout.seats + queue
 }
 
+// Whether the queue is below its limit, or has this frame already.
+pub spec fn View.has_place_for(self, run: Int, queue: Int) -> Bool {
+  0 <= queue < @layout.queues
+    and (@queue_length[queue] < @layout.queue_limits[queue] or @is_in_queue(run, queue))
+}
+
 spec fn queue_lengths(layout: Layout, words: [u32]) -> [Int] {
   require words.size == layout.records_end
 
