@@ -46,8 +46,8 @@ pub data Status {
   takes: Size = 0,  // Since it was last posted. It stops at 255, and is 0 outside a queue.
 }
 
-// What the simulator knows of the last process to take a seat. It stands for the operating system's
-// process table, and so isn't in the region.
+// What the simulator knows of the last process to occupy a seat. It stands for the operating
+// system's process table, and so isn't in the region.
 type Process { id: Int, is_alive: Bool }
 
 // It's unique so that nobody copies it by accident, and ends up with two heaps that share nothing.
@@ -137,7 +137,7 @@ pub fn Heap.new(
   }
 }
 
-// Starts a new client. If every seat is taken it sweeps first, since there may be nobody left to.
+// Starts a new client. If no seat is vacant it sweeps first, since there may be nobody left to.
 pub fn Heap.join(edit self) -> Client fails Problem {
   claim never panics except [counter_is_full]
   claim terminates
@@ -157,13 +157,13 @@ pub fn Heap.join(edit self) -> Client fails Problem {
 
   claim if (old @processes).any(process => not process.is_alive) { succeeds or fails :killed }
 
-  seat = @take_seat() catch Stopped(_) { fail Problem.killed }
+  seat = @occupy_seat() catch Stopped(_) { fail Problem.killed }
   @joined = @joined.checked_add(1) else counter_is_full()
   @processes[seat] = Process { id: @joined, is_alive: true }
   Client { key: @region.key, seat, id: @joined }
 }
 
-fn Heap.take_seat(edit self) -> Seat {
+fn Heap.occupy_seat(edit self) -> Seat {
   claim never panics except [counter_is_full]
   claim if succeeds {
     every run in 0..@region.layout.records_end { not entry_at(@region.view(), run).names(result) }
@@ -181,9 +181,9 @@ fn Heap.take_seat(edit self) -> Seat {
   }
 
   @region.repair()
-  if @region.take_seat() is some(seat) { return seat }
+  if @region.occupy_seat() is some(seat) { return seat }
   _ = @sweep_the_dead()
-  @region.take_seat() else fail Problem.no_seat
+  @region.occupy_seat() else fail Problem.no_seat
 }
 
 // Ends a client in good order. It lets go of all its frames, and offers to it lapse.

@@ -340,7 +340,10 @@ fn Region.count_frame(self, edit ledger: Ledger, run: Address, is_alive: [Bool])
   }
 
   if @offered_to(run) is some(recipient) { seats.push(recipient) }
-  check(seats.all(seat => seat < @layout.seats and @is_taken(seat)), "a frame names a vacant seat")
+  check(
+    seats.all(seat => seat < @layout.seats and @is_occupied(seat)),
+    "a frame names a vacant seat",
+  )
   edit account = if @queue_of(run) is not none {
     ledger.queued
   } else if seats.any(seat => is_alive[seat]) {

@@ -70,7 +70,7 @@ pub spec fn Entry.released_by(self, seat: Int) -> Entry {
 // Whether this page has come to have this entry, and no other frame or seat has changed.
 pub spec fn has_changed(before: View, after: View, run: Int, entry: Entry) -> Bool {
   after.layout == before.layout
-    and after.is_taken == before.is_taken
+    and after.is_occupied == before.is_occupied
     and entry_at(after, run) == entry
     and every other in 0..before.layout.records_end {
       other == run or entry_at(after, other) == entry_at(before, other)

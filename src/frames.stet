@@ -141,8 +141,8 @@ pub fn Region.allocate(edit self, seat: Seat, size: Size) -> Frame {
   pages = max((size + @layout.page_size - 1) >> @layout.page_size.trailing_zeros(), 1)
   prove pages == pages_for(@layout, size)
   var intent = @memory.new_intent()
-  run = @take_run(edit intent, pages) else fail Problem.no_room
-  spec taken = @planned(intent)
+  run = @reserve_run(edit intent, pages) else fail Problem.no_room
+  spec reserved = @planned(intent)
   @set_parties(edit intent, run, owner: seat, recipient: none)
   @set_field(edit intent, run, :padding, pages * @layout.page_size - size)
 
@@ -154,7 +154,7 @@ pub fn Region.allocate(edit self, seat: Seat, size: Size) -> Frame {
   }
 
   spec after = @planned(intent)
-  proof soundness.changing_holders(taken.with_parties(run, 0, nobody), after)
+  proof soundness.changing_holders(reserved.with_parties(run, 0, nobody), after)
   prove entry_at(after, run).generation == generation by {
     views.reading_a_record(@layout, @memory.settled_words(), run)
   }

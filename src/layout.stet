@@ -42,7 +42,7 @@ SizeProblem is Shown {
 // A list's head, like each of its members, starts with the next and previous links.
 const link_words = 2
 
-// A seat has the head of its inbox, and then a word that says whether it's taken. A queue is
+// A seat has the head of its inbox, and then a word that says whether it's occupied. A queue is
 // laid out in the same way, with its length in that word.
 const seat_words = link_words + 1
 
@@ -141,7 +141,7 @@ pub fn Layout.new(
 
 pub fn inbox(party: Party) -> Address { record_words + party * seat_words }
 
-pub fn taken_flag(seat: Seat) -> Address { inbox(seat) + link_words }
+pub fn occupied_flag(seat: Seat) -> Address { inbox(seat) + link_words }
 
 pub fn Layout.queue_party(self, queue: Size) -> Party { @seats + queue }
 
@@ -182,7 +182,7 @@ pub fn size_class(pages: Size) -> Size {
   dropped_bits * 8 + (pages >> dropped_bits)
 }
 
-// The allocator relies on this when it takes a run from a higher class without reading its length.
+// The allocator relies on this when it picks a run from a higher class without reading its length.
 pub proof fn higher_class_is_longer(pages: Size, other: Size) {
   claim if size_class(other) > size_class(pages) { other > pages }
 }

@@ -188,7 +188,7 @@ pub spec fn has_posted_and_dropped(
     and is_first_waiting(before, queue, dropped)
     and has_moved_and_dropped(before, after, run, queue, dropped)
     and after.layout == before.layout
-    and after.is_taken == before.is_taken
+    and after.is_occupied == before.is_occupied
     and entry_at(after, run) == entry_at(before, run).posted_to(party)
     and entry_at(after, dropped) == left
     and every other in 0..before.layout.records_end {

@@ -4,11 +4,11 @@ import ./entry as entries { Entry, entry_at, has_changed, has_same_entries, is_i
 import ./journal {
   Address, Intent, Memory, Stopped, counter_is_full, max_intent_writes, record_words,
 }
-import ./layout as layouts { Field, Layout, Party, Seat, inbox, size_class, taken_flag }
+import ./layout as layouts { Field, Layout, Party, Seat, inbox, size_class, occupied_flag }
 import ./problem { Problem }
 import ./soundness {
   backlog_of, has_moved, has_moved_and_dropped, has_room, has_same_backlogs, has_same_frames,
-  has_taken, home_of, is_arranged, is_first_waiting, is_free_run, is_sound, runs_of, starts_run,
+  has_reserved, home_of, is_arranged, is_first_waiting, is_free_run, is_sound, runs_of, starts_run,
 }
 import ./view as views { View, nobody }
 

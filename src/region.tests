@@ -9,10 +9,10 @@ fn region_of(pages: Size) -> Region {
   Region.new(size, Layout.new(size, 1, 2), key: 0)
 }
 
-// Takes a run, and returns its first page.
-fn Region.take_pages(edit self, pages: Size) -> Size? {
+// Reserves a run, and returns its first page.
+fn Region.reserve_pages(edit self, pages: Size) -> Size? {
   var intent = @memory.new_intent()
-  run = try @take_run(edit intent, pages)
+  run = try @reserve_run(edit intent, pages)
   expect intent.size <= 12
   @set_field(edit intent, run, :parties, 1)
   @memory.commit(intent)
@@ -28,30 +28,30 @@ fn Region.free_pages(edit self, page: Size) {
 
 test "a freed run merges with both of its neighbors" {
   var region = region_of(30)
-  expect [0, 1, 2].map(_ => region.take_pages(10)) == [20, 10, 0]
+  expect [0, 1, 2].map(_ => region.reserve_pages(10)) == [20, 10, 0]
   region.free_pages(0)
   region.free_pages(20)
-  expect region.take_pages(11) is none
+  expect region.reserve_pages(11) is none
   region.free_pages(10)
-  expect region.take_pages(30) == 0
+  expect region.reserve_pages(30) == 0
 }
 
 test "a run that fits is found behind a shorter one of the same class" {
   var region = region_of(35)
-  expect [17, 1, 16, 1].map(pages => region.take_pages(pages)) == [18, 17, 1, 0]
+  expect [17, 1, 16, 1].map(pages => region.reserve_pages(pages)) == [18, 17, 1, 0]
   region.free_pages(18)
   region.free_pages(1)
-  expect region.take_pages(17) == 18
+  expect region.reserve_pages(17) == 18
 }
 
 test "a frame reuses the newest run of its own class, or else is cut from the oldest longer one" {
   var region = region_of(101)
-  expect [33, 1, 33, 1, 33].map(pages => region.take_pages(pages)) == [68, 67, 34, 33, 0]
+  expect [33, 1, 33, 1, 33].map(pages => region.reserve_pages(pages)) == [68, 67, 34, 33, 0]
   for page in [34, 68, 0] { region.free_pages(page) }
-  expect region.take_pages(1) == 66
-  expect region.take_pages(33) == 0
-  expect region.take_pages(1) == 65
-  expect region.take_pages(1) == 64
+  expect region.reserve_pages(1) == 66
+  expect region.reserve_pages(33) == 0
+  expect region.reserve_pages(1) == 65
+  expect region.reserve_pages(1) == 64
 }
 
 fn longest_gap(is_used: [Bool]) -> Int {
@@ -76,7 +76,7 @@ test "runs never overlap, and one is refused only if no gap is long enough" (see
     }
 
     pages = 1 + rng.below(1 << rng.below(8))
-    page = region.take_pages(pages) else {
+    page = region.reserve_pages(pages) else {
       expect longest_gap(is_used) < pages
       continue
     }
@@ -87,7 +87,7 @@ test "runs never overlap, and one is refused only if no gap is long enough" (see
   }
 
   for (page, _) in runs { region.free_pages(page) }
-  expect region.take_pages(400) == 0
+  expect region.reserve_pages(400) == 0
 }
 
 // No generated test would get this far, so it starts just short of the carry.
@@ -109,7 +109,7 @@ test "the longest plan fills the intent record, and is all or nothing" {
   var region = region_of(12)
   frames = [1, 10, 1].map(size => region.allocate(0, size))
   region.release(0, frames[1])
-  for seat in [0, 1] { region.commit_word(taken_flag(seat), 1) }
+  for seat in [0, 1] { region.commit_word(occupied_flag(seat), 1) }
   region.commit_word(region.layout.record_of(8) + Field.generation_low.offset, 0xffff_ffff)
 
   // The split empties one class and starts another, and the generation carries.
@@ -126,7 +126,7 @@ test "the longest plan fills the intent record, and is all or nothing" {
 test "the highest seat can read, inherit and be offered a frame" {
   last = 0xfffe
   var region = Region.new(1 << 20, Layout.new(1 << 20, 4096, last + 1), key: 0)
-  for seat in [0, last] { region.commit_word(taken_flag(seat), 1) }
+  for seat in [0, last] { region.commit_word(occupied_flag(seat), 1) }
   frame = region.allocate(0, 1)
   region.hold(last, frame)
   expect region.sweep(List.filled_by(last + 1, seat => seat == 0)) == Swept { clients: 1 }
@@ -137,7 +137,7 @@ test "the highest seat can read, inherit and be offered a frame" {
 
 test "an audit notices damage to any word that the heap relies on" {
   var region = region_of(8)
-  expect region.take_seat() == 0
+  expect region.occupy_seat() == 0
   frames = [2, 2, 2].map(size => region.allocate(0, size))
   region.release(0, frames[0])
   region.offer(0, frames[1], 0)
@@ -146,7 +146,7 @@ test "an audit notices damage to any word that the heap relies on" {
   free = region.layout.record_of(frames[0].page)
   offered = region.run_of(frames[1])
   word = each(
-    taken_flag(0),
+    occupied_flag(0),
     inbox(0),
     region.layout.class_bits,
     region.layout.free_list(2),
@@ -178,7 +178,7 @@ test "readers whose seats have the same bit of different words are told apart" {
 
 test "an audit notices damage to a queue" {
   var region = Region.new(4096, Layout.new(4096, 64, 2, [2, 2]), key: 0)
-  expect region.take_seat() == 0
+  expect region.occupy_seat() == 0
   frame = region.allocate(0, 1)
   region.post(0, frame, 0)
   expect region.audit([true, true]).queued == 1

@@ -29,7 +29,7 @@ pub spec fn Heap.is_waiting(self, frame: Frame, queue: Int) -> Bool {
 pub spec fn Heap.bytes_of(self, frame: Frame) -> [u8] { @region.bytes_of(frame) }
 
 // Whether this is a frame, with its true size, queue and takes, and with just the clients that have
-// a part in it. They may be dead, but each is the last to have taken its seat.
+// a part in it. They may be dead, but each is the last to have occupied its seat.
 spec fn Heap.agrees_with(self, status: Status) -> Bool {
   entry = @entry(status.frame)
   @region.has(status.frame)

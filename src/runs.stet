@@ -1,6 +1,6 @@
 // The allocator. The pages are divided into runs, each of which is free or is one frame. Free runs
-// are listed by size class, and are merged as soon as they touch. Taking or freeing a run changes
-// only it and its two neighbors, which is what keeps the intent record short.
+// are listed by size class, and are merged as soon as they touch. Reserving or freeing a run
+// changes only it and its two neighbors, which is what keeps the intent record short.
 part of region
 
 fn Region.run_pages(self, run: Address) -> Size {
@@ -35,15 +35,15 @@ fn Region.skip_pages(self, run: Address, pages: Size) -> Address {
   run + pages * @layout.words_per_record
 }
 
-// Plans to take a run of exactly this many pages. The caller has to set its
-// parties, which marks it as used.
-fn Region.take_run(self, edit intent: Intent, pages: Size) -> Address? {
+// Plans to reserve a run of exactly this many pages. The caller has to set its parties, which marks
+// it as used.
+fn Region.reserve_run(self, edit intent: Intent, pages: Size) -> Address? {
   proved require @has_room_in(intent, 12), @planned(intent) == @view()
   proved require is_sound(@view()), pages >= 1
 
   claim never panics
   claim intent.size <= old intent.size + 12
-  claim if result is some(run) { has_taken(@view(), @planned(intent), run, pages) }
+  claim if result is some(run) { has_reserved(@view(), @planned(intent), run, pages) }
   claim (result is none) == not has_room(@view(), pages)
 
   free = try @find_free_run(pages)
@@ -52,22 +52,22 @@ fn Region.take_run(self, edit intent: Intent, pages: Size) -> Address? {
   free_pages = @run_pages(free)
   if free_pages == pages {
     @unlist_free_run(edit intent, free, free_pages)
-    proof soundness.taking_a_whole_run(@view(), free)
+    proof soundness.reserving_a_whole_run(@view(), free)
     return free
   }
 
-  // Taking the end of the run leaves the rest where it is, and often in the same list.
-  taken = @skip_pages(free, free_pages - pages)
+  // Reserving the end of the run leaves the rest where it is, and often in the same list.
+  reserved = @skip_pages(free, free_pages - pages)
   proof soundness.splitting_a_run(@view(), free, pages)
   proof if runs_of(@view()).end(free) < @layout.records_end {
     soundness.a_run(@view(), runs_of(@view()).end(free))
   }
 
   @resize_free_run(edit intent, free, free_pages - pages)
-  @set_field(edit intent, taken, :pages, pages)
-  @set_field(edit intent, taken, :run_before, free)
-  @set_run_before(edit intent, @skip_pages(taken, pages), taken)
-  taken
+  @set_field(edit intent, reserved, :pages, pages)
+  @set_field(edit intent, reserved, :run_before, free)
+  @set_run_before(edit intent, @skip_pages(reserved, pages), reserved)
+  reserved
 }
 
 // Returns none only if no free run is long enough.

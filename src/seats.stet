@@ -1,7 +1,7 @@
 // The table of seats. Everything else in the region refers to a client by its seat.
 part of region
 
-pub fn Region.is_taken(self, seat: Seat) -> Bool {
+pub fn Region.is_occupied(self, seat: Seat) -> Bool {
   proved require seat < @layout.seats
 
   claim never panics
@@ -9,11 +9,11 @@ pub fn Region.is_taken(self, seat: Seat) -> Bool {
 
   proof views.reading_a_seat(@layout, @memory.settled_words(), seat)
 
-  @memory.word(taken_flag(seat)) != 0
+  @memory.word(occupied_flag(seat)) != 0
 }
 
-// Takes the first vacant seat, if there is one.
-pub fn Region.take_seat(edit self) -> Seat? {
+// Occupies the first vacant seat, if there is one.
+pub fn Region.occupy_seat(edit self) -> Seat? {
   spec before = (old self).view()
 
   proved require @is_ready()
@@ -36,8 +36,8 @@ pub fn Region.take_seat(edit self) -> Seat? {
   for seat in 0..@layout.seats {
     invariant identical(self, old self) and every passed in 0..seat { before.is_seated(passed) }
 
-    if not @is_taken(seat) {
-      @set_taken(seat, true)
+    if not @is_occupied(seat) {
+      @set_occupied(seat, true)
       return seat
     }
   }
@@ -45,14 +45,14 @@ pub fn Region.take_seat(edit self) -> Seat? {
   none
 }
 
-fn Region.set_taken(edit self, seat: Seat, is_taken: Bool) {
+fn Region.set_occupied(edit self, seat: Seat, is_occupied: Bool) {
   spec before = (old self).view()
-  spec after = View { ..before, is_taken: views.put(before.is_taken, seat, is_taken) }
+  spec after = View { ..before, is_occupied: views.put(before.is_occupied, seat, is_occupied) }
 
   proved require @is_ready(), seat < @layout.seats
 
   // A seat can't be vacated while a frame names it, or its next client would be given that frame.
-  proved require is_taken
+  proved require is_occupied
     or every run in 0..@layout.records_end { not entry_at(before, run).names(seat) }
 
   claim never panics except [counter_is_full]
@@ -61,10 +61,10 @@ fn Region.set_taken(edit self, seat: Seat, is_taken: Bool) {
   claim if succeeds { @is_ready() }
 
   proof {
-    views.writing_a_seat(@layout, @memory.settled_words(), seat, u32(Int(is_taken)))
+    views.writing_a_seat(@layout, @memory.settled_words(), seat, u32(Int(is_occupied)))
     soundness.changing_holders(before, after)
   }
 
   prove is_sound(after)
-  @commit_word(taken_flag(seat), u32(Int(is_taken)))
+  @commit_word(occupied_flag(seat), u32(Int(is_occupied)))
 }

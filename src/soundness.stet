@@ -31,7 +31,7 @@ pub spec fn has_short_padding(view: View) -> Bool {
   }
 }
 
-// A frame has one owner, and names only seats that are taken and at most one queue. Other pages
+// A frame has one owner, and names only occupied seats and at most one queue. Other pages
 // name nobody.
 pub spec fn has_seated_holders(view: View) -> Bool {
   every run in 0..view.layout.records_end {
@@ -74,7 +74,7 @@ pub spec fn has_room(view: View, pages: Int) -> Bool {
 
 // Whether the plan has set these pages apart, without touching any frame. Any owner would do for
 // them, so this tries seat 0.
-pub spec fn has_taken(view: View, plan: View, run: Int, pages: Int) -> Bool {
+pub spec fn has_reserved(view: View, plan: View, run: Int, pages: Int) -> Bool {
   view.layout.is_record(run)
     and not view.is_frame(run)
     and has_same_frames(view, plan)
@@ -86,7 +86,7 @@ pub spec fn has_taken(view: View, plan: View, run: Int, pages: Int) -> Bool {
 // Whether only the free runs and the lists differ.
 pub spec fn has_same_frames(view: View, plan: View) -> Bool {
   plan.layout == view.layout
-    and plan.is_taken == view.is_taken
+    and plan.is_occupied == view.is_occupied
     and plan.queue_length == view.queue_length
     and plan.takes == view.takes
     and plan.owner == view.owner

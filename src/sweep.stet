@@ -33,7 +33,7 @@ pub fn Region.sweep(edit self, gone: [Bool]) -> Swept {
     invariant swept.clients > 0
       or every passed in 0..seat { not (gone[passed] and before.is_seated(passed)) }
 
-    swept.clients += Int(@is_taken(seat) and gone[seat])
+    swept.clients += Int(@is_occupied(seat) and gone[seat])
   }
 
   if swept.clients == 0 { return swept }
@@ -44,7 +44,7 @@ pub fn Region.sweep(edit self, gone: [Bool]) -> Swept {
   spec var pages = 0  // Of the frames that have been passed.
   while run < @layout.records_end {
     decreases @layout.records_end - run
-    invariant @is_ready() and @follows(old self) and @view().is_taken == before.is_taken
+    invariant @is_ready() and @follows(old self) and @view().is_occupied == before.is_occupied
     invariant is_partly_swept(before, @view(), gone) and is_swept_below(@view(), gone, run)
     invariant run == @layout.records_end or @view().is_frame(run)
     invariant 0 <= pages and @layout.skip(@layout.first_record, pages) <= run
@@ -77,7 +77,7 @@ pub fn Region.sweep(edit self, gone: [Bool]) -> Swept {
       @view().is_seated(other) == (before.is_seated(other) and not (other < seat and gone[other]))
     }
 
-    if @is_taken(seat) and gone[seat] { @set_taken(seat, false) }
+    if @is_occupied(seat) and gone[seat] { @set_occupied(seat, false) }
   }
 
   swept

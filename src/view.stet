@@ -8,7 +8,7 @@ part proofs/words
 // Apart from the first three, each list is indexed by the address of a node or a record.
 pub spec data View {
   layout: Layout,
-  is_taken: [Bool],     // By seat.
+  is_occupied: [Bool],  // By seat.
   queue_length: [Int],  // By queue.
   has_runs: [Bool],     // By size class.
   next: [Int],
@@ -23,7 +23,7 @@ pub spec data View {
   readers: [[Bool]],  // By record, and then by seat.
   takes: [Int],
 }
-  where is_taken.size == layout.seats
+  where is_occupied.size == layout.seats
     and queue_length.size == layout.queues
     and has_runs.size == layout.classes.ceil_div(32) * 32
     and next.size == previous.size == pages.size == run_before.size == layout.records_end
@@ -41,7 +41,7 @@ pub spec fn View.of(layout: Layout, words: [u32]) -> View {
 
   View {
     layout,
-    is_taken: taken_seats(layout, words),
+    is_occupied: occupied_seats(layout, words),
     queue_length: queue_lengths(layout, words),
     has_runs: class_bits(layout, words),
     next: links(layout, words, 0),
@@ -63,7 +63,7 @@ pub spec fn View.is_frame(self, run: Int) -> Bool {
 }
 
 pub spec fn View.is_seated(self, seat: Int) -> Bool {
-  0 <= seat < @layout.seats and @is_taken[seat]
+  0 <= seat < @layout.seats and @is_occupied[seat]
 }
 
 pub spec fn View.is_in_queue(self, run: Int, queue: Int) -> Bool {
@@ -95,7 +95,7 @@ spec fn take_counts(layout: Layout, words: [u32]) -> [Int] {
   })
 }
 
-spec fn taken_seats(layout: Layout, words: [u32]) -> [Bool] {
+spec fn occupied_seats(layout: Layout, words: [u32]) -> [Bool] {
   require words.size == layout.records_end
 
   range_list(0, layout.seats).map(seat => words[record_words + seat * 3 + 2] != 0)
@@ -298,7 +298,7 @@ pub spec fn put<T: Exact>(items: [T], index: Int, item: T) -> [T] {
 
 // How a region of zeros looks. Each node is linked to itself, and nobody holds anything.
 pub spec fn View.is_blank(self) -> Bool {
-  every is_set in @is_taken { not is_set }
+  every is_set in @is_occupied { not is_set }
     and every length in @queue_length { length == 0 }
     and every is_set in @has_runs { not is_set }
     and every node in 0..@layout.records_end {

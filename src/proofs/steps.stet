@@ -120,19 +120,19 @@ pub proof fn ending_an_offer(view: View, run: Int, owner: Int) {
   arranging(after, runs_of(view).starts(), homes_of(view).with_item_at(run, 0))
 }
 
-pub proof fn taking_a_whole_run(view: View, free: Int) {
+pub proof fn reserving_a_whole_run(view: View, free: Int) {
   require is_arranged(view), is_free_run(view, free)
 
   spec class = view.layout.class_of(view.pages[free])
 
-  claim has_taken(view, view.unlisted(free, class), free, view.pages[free])
+  claim has_reserved(view, view.unlisted(free, class), free, view.pages[free])
 
   after = view.unlisted(free, class).with_parties(free, 0, nobody)
   arrangement(view)
   a_run(view, free)
   starts = runs_of(view).starts()
   unlisting(view, homes_of(view), free, class)
-  taking_a_tile(runs_of(view), starts, free, runs_of(after))
+  reserving_a_tile(runs_of(view), starts, free, runs_of(after))
   starts_are_unique(runs_of(after), starts)
   arranging(after, starts, homes_of(view).with_item_at(free, 0))
   leaving_queues_alone(view, after)
@@ -142,26 +142,26 @@ pub proof fn splitting_a_run(view: View, free: Int, pages: Int) {
   require is_arranged(view), is_free_run(view, free), 0 < pages < view.pages[free]
 
   spec rest = view.pages[free] - pages
-  spec taken = view.layout.skip(free, rest)
+  spec reserved = view.layout.skip(free, rest)
   spec plan = view.resized(free, rest)
-    .with_field(taken, :pages, pages)
-    .with_run_before(taken, free)
-    .with_run_before(runs_of(view).end(free), taken)
+    .with_field(reserved, :pages, pages)
+    .with_run_before(reserved, free)
+    .with_run_before(runs_of(view).end(free), reserved)
 
-  claim has_taken(view, plan, taken, pages)
+  claim has_reserved(view, plan, reserved, pages)
 
-  after = plan.with_parties(taken, 0, nobody)
+  after = plan.with_parties(reserved, 0, nobody)
   arrangement(view)
   a_run(view, free)
   starts = runs_of(view).starts()
   a_split_is_inside(runs_of(view), starts, free, rest)
   resizing(view, homes_of(view), free, rest)
   homes = homes_of(view).with_item_at(free, view.layout.class_head(view.layout.class_of(rest)))
-  prove runs_of(after).is_frame == put(runs_of(view).is_frame, taken, true)
+  prove runs_of(after).is_frame == put(runs_of(view).is_frame, reserved, true)
   splitting_a_tile(runs_of(view), starts, free, rest, runs_of(after))
-  starts_are_unique(runs_of(after), put(starts, taken, true))
-  prove plan.pages == put(put(view.pages, free, rest), taken, pages)
-  arranging(after, put(starts, taken, true), homes)
+  starts_are_unique(runs_of(after), put(starts, reserved, true))
+  prove plan.pages == put(put(view.pages, free, rest), reserved, pages)
+  arranging(after, put(starts, reserved, true), homes)
   leaving_queues_alone(view, after)
 }
 

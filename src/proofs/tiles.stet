@@ -1,4 +1,4 @@
-// Taking, splitting and merging runs all leave the pages covered once.
+// Reserving, splitting and merging runs all leave the pages covered once.
 part of soundness
 
 pub proof fn a_run_is_a_tile(runs: Runs, starts: [Bool], run: Int) {
@@ -31,7 +31,7 @@ proof fn starts_are_unique(runs: Runs, starts: [Bool]) {
   frames_start_runs(runs, starts)
 }
 
-proof fn taking_a_tile(runs: Runs, starts: [Bool], run: Int, after: Runs) {
+proof fn reserving_a_tile(runs: Runs, starts: [Bool], run: Int, after: Runs) {
   require runs.are_tiles(starts),
     starts.size == runs.pages.size,
     0 <= run < starts.size,
@@ -45,24 +45,24 @@ proof fn taking_a_tile(runs: Runs, starts: [Bool], run: Int, after: Runs) {
 
 // The run at `free` keeps `rest` pages, and those after them become a frame.
 proof fn splitting_a_tile(runs: Runs, starts: [Bool], free: Int, rest: Int, after: Runs) {
-  spec taken = runs.layout.skip(free, rest)
+  spec reserved = runs.layout.skip(free, rest)
 
   require runs.are_tiles(starts), starts.size == runs.pages.size, 0 <= free < starts.size
   require starts[free], 0 < rest < runs.pages[free]
   require after == Runs {
     layout: runs.layout,
-    is_frame: put(runs.is_frame, taken, true),
-    pages: put(put(runs.pages, free, rest), taken, runs.pages[free] - rest),
-    before: put(put(runs.before, taken, free), runs.end(free), taken),
+    is_frame: put(runs.is_frame, reserved, true),
+    pages: put(put(runs.pages, free, rest), reserved, runs.pages[free] - rest),
+    before: put(put(runs.before, reserved, free), runs.end(free), reserved),
   }
 
-  claim after.are_tiles(put(starts, taken, true))
+  claim after.are_tiles(put(starts, reserved, true))
 
   a_split_is_inside(runs, starts, free, rest)
-  new_starts = put(starts, taken, true)
-  prove after.end(free) == taken and after.end(taken) == runs.end(free)
+  new_starts = put(starts, reserved, true)
+  prove after.end(free) == reserved and after.end(reserved) == runs.end(free)
   prove every run in 0..starts.size {
-    run == free or run == taken or after.end(run) == runs.end(run)
+    run == free or run == reserved or after.end(run) == runs.end(run)
   }
 
   prove every run in 0..starts.size {
@@ -74,10 +74,10 @@ pub proof fn a_split_is_inside(runs: Runs, starts: [Bool], free: Int, rest: Int)
   require runs.are_tiles(starts), starts.size == runs.pages.size, 0 <= free < starts.size
   require starts[free], 0 < rest < runs.pages[free]
 
-  spec taken = runs.layout.skip(free, rest)
+  spec reserved = runs.layout.skip(free, rest)
 
-  claim free < taken < runs.end(free) <= starts.size and runs.layout.is_record(taken)
-  claim not starts[taken] and not runs.is_frame[taken]
+  claim free < reserved < runs.end(free) <= starts.size and runs.layout.is_record(reserved)
+  claim not starts[reserved] and not runs.is_frame[reserved]
 }
 
 // Where the free run starts that a frame's pages will be part of, and how long it is.

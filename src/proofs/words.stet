@@ -20,7 +20,7 @@ proof fn writing_in_a_record(layout: Layout, words: [u32], run: Int, offset: Int
 
   spec after = words.with_item_at(run + offset, value)
 
-  claim taken_seats(layout, after) == taken_seats(layout, words)
+  claim occupied_seats(layout, after) == occupied_seats(layout, words)
   claim queue_lengths(layout, after) == queue_lengths(layout, words)
   claim class_bits(layout, after) == class_bits(layout, words)
   claim every other in 0..2 {
@@ -111,7 +111,7 @@ pub proof fn writing_a_link(layout: Layout, words: [u32], node: Int, offset: Int
     == links(layout, words, offset).with_item_at(node, target(value, node))
   prove links(layout, after, 1 - offset) == links(layout, words, 1 - offset)
   prove queue_lengths(layout, after) == queue_lengths(layout, words)
-  prove taken_seats(layout, after) == taken_seats(layout, words)
+  prove occupied_seats(layout, after) == occupied_seats(layout, words)
   prove class_bits(layout, after) == class_bits(layout, words)
   unfold View.of(layout, words)
   unfold View.of(layout, after)
@@ -136,12 +136,13 @@ pub proof fn writing_a_seat(layout: Layout, words: [u32], seat: Int, value: u32)
   spec before = View.of(layout, words)
 
   claim View.of(layout, words.with_item_at(record_words + seat * 3 + 2, value))
-    == View { ..before, is_taken: before.is_taken.with_item_at(seat, value != 0) }
+    == View { ..before, is_occupied: before.is_occupied.with_item_at(seat, value != 0) }
 
   after = words.with_item_at(record_words + seat * 3 + 2, value)
   writing_before_the_records(layout, words, record_words + seat * 3 + 2, value)
   prove every offset in 0..2 { links(layout, after, offset) == links(layout, words, offset) }
-  prove taken_seats(layout, after) == taken_seats(layout, words).with_item_at(seat, value != 0)
+  prove occupied_seats(layout, after)
+    == occupied_seats(layout, words).with_item_at(seat, value != 0)
   prove queue_lengths(layout, after) == queue_lengths(layout, words)
   prove class_bits(layout, after) == class_bits(layout, words)
   unfold View.of(layout, words)
@@ -158,7 +159,7 @@ pub proof fn writing_a_queue_length(layout: Layout, words: [u32], queue: Int, va
 
   writing_before_the_records(layout, words, address, value)
   prove every offset in 0..2 { links(layout, after, offset) == links(layout, words, offset) }
-  prove taken_seats(layout, after) == taken_seats(layout, words)
+  prove occupied_seats(layout, after) == occupied_seats(layout, words)
   prove queue_lengths(layout, after) == queue_lengths(layout, words).with_item_at(queue, Int(value))
   prove class_bits(layout, after) == class_bits(layout, words)
 }
@@ -174,7 +175,7 @@ pub proof fn writing_class_bits(layout: Layout, words: [u32], index: Int, value:
   after = words.with_item_at(layout.class_bits + index, value)
   writing_before_the_records(layout, words, layout.class_bits + index, value)
   prove every offset in 0..2 { links(layout, after, offset) == links(layout, words, offset) }
-  prove taken_seats(layout, after) == taken_seats(layout, words)
+  prove occupied_seats(layout, after) == occupied_seats(layout, words)
   prove queue_lengths(layout, after) == queue_lengths(layout, words)
   prove class_bits(layout, after) == with_word(class_bits(layout, words), index, value)
   unfold View.of(layout, words)
@@ -221,7 +222,7 @@ pub proof fn reading_links(layout: Layout, words: [u32], node: Int) {
 pub proof fn reading_a_seat(layout: Layout, words: [u32], seat: Int) {
   require words.size == layout.records_end, 0 <= seat < layout.seats
 
-  claim View.of(layout, words).is_taken[seat] == (words[record_words + seat * 3 + 2] != 0)
+  claim View.of(layout, words).is_occupied[seat] == (words[record_words + seat * 3 + 2] != 0)
 }
 
 pub proof fn reading_a_queue_length(layout: Layout, words: [u32], queue: Int) {
