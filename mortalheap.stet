@@ -12,7 +12,7 @@ import ./src/entry {
 import ./src/journal { Stopped, counter_is_full, max_intent_writes }
 import ./src/layout { Layout, Seat }
 import ./src/problem
-import ./src/region { Record, Region }
+import ./src/region { Description, Region }
 import ./src/soundness { backlog_of, has_room, is_first_waiting, is_sound }
 import ./src/view { nobody }
 
@@ -620,7 +620,7 @@ pub fn Heap.status(self, frame: Frame) -> Status fails Problem {
   claim succeeds == @region.has(frame)
   claim if succeeds { result.frame == frame and @agrees_with(result) }
 
-  @status_of(@region.record(frame))
+  @status_of(@region.describe(frame))
 }
 
 pub fn Heap.frames(self) -> List<Status> {
@@ -631,23 +631,23 @@ pub fn Heap.frames(self) -> List<Status> {
   // Each frame is listed once, in the order of their pages.
   claim region.are_all_frames(@region, result.map(status => status.frame))
 
-  @region.records().map(record => @status_of(record))
+  @region.describe_all().map(description => @status_of(description))
 }
 
-fn Heap.status_of(self, record: Record) -> Status {
-  proved require @region.agrees_with(record)
+fn Heap.status_of(self, description: Description) -> Status {
+  proved require @region.agrees_with(description)
 
   claim never panics
-  claim result.frame == record.frame and @agrees_with(result)
+  claim result.frame == description.frame and @agrees_with(result)
 
   Status {
-    frame: record.frame,
-    size: record.size,
-    owner: record.owner.map(seat => @client_at(seat)),
-    recipient: record.recipient.map(seat => @client_at(seat)),
-    readers: record.readers.map(seat => @client_at(seat)),
-    queue: record.queue,
-    takes: record.takes,
+    frame: description.frame,
+    size: description.size,
+    owner: description.owner.map(seat => @client_at(seat)),
+    recipient: description.recipient.map(seat => @client_at(seat)),
+    readers: description.readers.map(seat => @client_at(seat)),
+    queue: description.queue,
+    takes: description.takes,
   }
 }
 

@@ -1,8 +1,8 @@
 // Reads the whole heap, to list its frames or to account for its bytes.
 part of region
 
-// What the region records about a frame.
-pub data Record {
+// A frame as the region knows it, with seats where a Status has clients.
+pub data Description {
   frame: Frame,
   size: Size,
   owner: Seat?,
@@ -12,18 +12,18 @@ pub data Record {
   takes: Size = 0,
 }
 
-pub spec fn Region.agrees_with(self, record: Record) -> Bool {
-  entry = @entry(record.frame)
+pub spec fn Region.agrees_with(self, description: Description) -> Bool {
+  entry = @entry(description.frame)
   is_queued = entry.recipient >= @layout.seats
-  @has(record.frame)
-    and record.size == @end_of(record.frame) - @start_of(record.frame)
-    and (record.owner else nobody)
+  @has(description.frame)
+    and description.size == @end_of(description.frame) - @start_of(description.frame)
+    and (description.owner else nobody)
       == (if entry.owner < @layout.seats { entry.owner } else { nobody })
-    and (record.recipient else nobody) == (if is_queued { nobody } else { entry.recipient })
-    and (record.queue else nobody)
+    and (description.recipient else nobody) == (if is_queued { nobody } else { entry.recipient })
+    and (description.queue else nobody)
       == (if is_queued { entry.recipient - @layout.seats } else { nobody })
-    and record.takes == (if is_queued { entry.takes } else { 0 })
-    and every seat: Seat { record.readers.has(seat) == entry.has_reader(seat) }
+    and description.takes == (if is_queued { entry.takes } else { 0 })
+    and every seat: Seat { description.readers.has(seat) == entry.has_reader(seat) }
 }
 
 pub spec fn are_all_frames(region: Region, frames: [Frame]) -> Bool {
@@ -31,52 +31,60 @@ pub spec fn are_all_frames(region: Region, frames: [Frame]) -> Bool {
     and every frame: Frame { frames.has(frame) == region.has(frame) }
 }
 
-pub fn Region.record(self, frame: Frame) -> Record {
+pub fn Region.describe(self, frame: Frame) -> Description {
   proved require is_sound(@view())
 
   claim never panics
   claim succeeds == @has(frame)
   claim if succeeds { result.frame == frame and @agrees_with(result) }
 
-  @record_at(@run_of(frame))
+  @describe_run(@run_of(frame))
 }
 
 // Lists the frames in the order of their pages.
-pub fn Region.records(self) -> List<Record> {
+pub fn Region.describe_all(self) -> List<Description> {
   proved require is_sound(@view())
 
   claim never panics
-  claim every record in result { @agrees_with(record) }
-  claim are_all_frames(self, result.map(record => record.frame))
+  claim every description in result { @agrees_with(description) }
+  claim are_all_frames(self, result.map(description => description.frame))
 
   proof soundness.the_first_run(@view())
 
-  var records = List<Record>(), run = @frame_from(@layout.first_record)
+  var described = List<Description>(), run = @frame_from(@layout.first_record)
   while run < @layout.records_end {
     decreases @layout.records_end - run
     invariant run == @layout.records_end or @view().is_frame(run)
-    invariant every record in records { @agrees_with(record) and @run_for(record.frame) < run }
-    invariant every at in 1..records.size { records[at - 1].frame.page < records[at].frame.page }
+    invariant every description in described {
+      @agrees_with(description) and @run_for(description.frame) < run
+    }
+
+    invariant every at in 1..described.size {
+      described[at - 1].frame.page < described[at].frame.page
+    }
+
     invariant every frame: Frame {
-      if @has(frame) and @run_for(frame) < run { records.any(record => record.frame == frame) }
+      if @has(frame) and @run_for(frame) < run {
+        described.any(description => description.frame == frame)
+      }
     }
 
     proof soundness.a_run(@view(), run)
-    records.push(@record_at(run))
+    described.push(@describe_run(run))
     run = @frame_from(@run_after(run))
   }
 
-  records
+  described
 }
 
-fn Region.record_at(self, run: Address) -> Record {
+fn Region.describe_run(self, run: Address) -> Description {
   proved require is_sound(@view()), @layout.is_record(run), @view().is_frame(run)
 
   claim never panics
   claim @run_for(result.frame) == run and @agrees_with(result)
 
   queue = @queue_of(run)
-  Record {
+  Description {
     frame: @frame_at(run),
     size: @frame_size(run),
     owner: @layout.as_seat(@owner(run)),

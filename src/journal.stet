@@ -18,10 +18,11 @@ pub type Address = Int where 0 <= it < 1 << 32
 pub const max_intent_writes = 16
 
 // The intent record is at the start of the region: the count, a word of padding, and the entries.
+// Names call it the intent, and keep "record" for a page's.
 const count_address = 0
 const first_entry_offset = 8
 const entry_size = 8
-pub const record_words = (first_entry_offset + max_intent_writes * entry_size) / 4
+pub const intent_words = (first_entry_offset + max_intent_writes * entry_size) / 4
 
 // The simulator stopped the client just before a write.
 pub data Stopped {}
@@ -33,7 +34,7 @@ pub type Intent {
   pub readonly size: Size,
   word_count: ProofOnly<Address>,  // That of the Memory that it's for.
 } where size <= max_intent_writes
-  claim every entry in @entries[..@size] { record_words <= address_of(entry) < @word_count }
+  claim every entry in @entries[..@size] { intent_words <= address_of(entry) < @word_count }
 
 pub fn Memory.new_intent(self) -> Intent {
   claim result.size == 0 and result.is_for(self)
@@ -43,7 +44,7 @@ pub fn Memory.new_intent(self) -> Intent {
 }
 
 pub fn Intent.set(edit self, address: Address, value: u32) {
-  require address >= record_words, @size < max_intent_writes
+  require address >= intent_words, @size < max_intent_writes
   proved require @size < max_intent_writes  // So no plan can outgrow the record.
   proved require address < @word_count
 
@@ -94,11 +95,11 @@ fn Meter.allow_one(edit self) fails Stopped {
 
 // The bookkeeping is the first `word_count` words. Commits and repairs reach nothing after it.
 pub type Memory { pub readonly bytes: List<u8>, pub readonly word_count: Address, meter: Meter }
-  where record_words <= word_count and word_count * 4 <= bytes.size
+  where intent_words <= word_count and word_count * 4 <= bytes.size
   claim is_sound(@bookkeeping())
 
 pub fn Memory.new(size: Size, word_count: Address) -> Memory {
-  require record_words <= word_count and word_count * 4 <= size
+  require intent_words <= word_count and word_count * 4 <= size
 
   claim result.bytes.size == size and result.word_count == word_count and not result.needs_repair()
   claim every word in result.settled_words() { word == 0 }
@@ -131,7 +132,7 @@ pub fn Memory.stop_after(edit self, writes: Size?) {
 // The value that a word has, or will have after repair. So a reader never sees half of an
 // operation, and doesn't have to repair anything first.
 pub fn Memory.word(self, address: Address) -> u32 {
-  proved require record_words <= address < @word_count
+  proved require intent_words <= address < @word_count
 
   claim never panics
   claim result == settled(@bookkeeping(), address) and result == @settled_words()[address]
@@ -139,7 +140,7 @@ pub fn Memory.word(self, address: Address) -> u32 {
   var index = Int(load(@bytes, count_address))
   while index != 0 {
     invariant settled(@bookkeeping(), address)
-      == overlay(recorded(@bookkeeping())[..index], address, stored(@bookkeeping(), address))
+      == overlay(pending(@bookkeeping())[..index], address, stored(@bookkeeping(), address))
 
     index -= 1
     entry = @bytes.load_le64(entry_offset(index))
@@ -151,7 +152,7 @@ pub fn Memory.word(self, address: Address) -> u32 {
 
 // The value that a word would have if the intent were committed.
 pub fn Memory.planned_word(self, intent: Intent, address: Address) -> u32 {
-  proved require record_words <= address < @word_count
+  proved require intent_words <= address < @word_count
 
   claim never panics
   claim result == overlay(intent.listed(), address, settled(@bookkeeping(), address))
@@ -175,7 +176,7 @@ pub fn Memory.contents(self, offset: Size, size: Size) -> edit [u8] {
 }
 
 pub fn Memory.needs_repair(self) -> Bool {
-  claim result == (recorded(@bookkeeping()).size > 0)
+  claim result == (pending(@bookkeeping()).size > 0)
 
   load(@bytes, count_address) != 0
 }
@@ -200,7 +201,7 @@ pub fn Memory.commit(edit self, intent: Intent) fails Stopped {
   }
 
   allowed = @meter.allow(intent.size)
-  record_entries(edit @bookkeeping(), intent.entries[..allowed])
+  store_entries(edit @bookkeeping(), intent.entries[..allowed])
   if allowed < intent.size { fail Stopped {} }
   @meter.allow_one()
   store_count(edit @bookkeeping(), intent.size)
@@ -237,12 +238,12 @@ fn Memory.replay(edit self) fails Stopped {
   store_count(edit @bookkeeping(), 0)
 }
 
-fn record_entries(edit bytes: [u8], entries: [u64]) {
-  proved require entries.size <= max_intent_writes and bytes.size >= record_words * 4
+fn store_entries(edit bytes: [u8], entries: [u64]) {
+  proved require entries.size <= max_intent_writes and bytes.size >= intent_words * 4
 
   claim stored(bytes, count_address) == stored(old bytes, count_address)
   claim every index, entry in entries { entry_at(bytes, index) == entry }
-  claim every address in record_words..bytes.size / 4 {
+  claim every address in intent_words..bytes.size / 4 {
     stored(bytes, address) == stored(old bytes, address)
   }
 
@@ -254,11 +255,11 @@ fn record_entries(edit bytes: [u8], entries: [u64]) {
 }
 
 fn store_count(edit bytes: [u8], count: Size) {
-  proved require count <= max_intent_writes and bytes.size >= record_words * 4
+  proved require count <= max_intent_writes and bytes.size >= intent_words * 4
 
   claim stored(bytes, count_address) == count
   claim every index in 0..max_intent_writes { entry_at(bytes, index) == entry_at(old bytes, index) }
-  claim every address in record_words..bytes.size / 4 {
+  claim every address in intent_words..bytes.size / 4 {
     stored(bytes, address) == stored(old bytes, address)
   }
 
@@ -270,21 +271,21 @@ fn apply_entries(edit bytes: [u8], count: Size) {
   proved require is_sound(bytes) and count <= stored(bytes, count_address)
 
   claim never panics
-  claim has_same_record(old bytes, bytes)
-  claim every address in record_words..bytes.size / 4 {
+  claim has_same_intent(old bytes, bytes)
+  claim every address in intent_words..bytes.size / 4 {
     stored(bytes, address)
-      == overlay(recorded(old bytes)[..count], address, stored(old bytes, address))
+      == overlay(pending(old bytes)[..count], address, stored(old bytes, address))
   }
 
   for index in 0..count { apply(edit bytes, bytes.load_le64(entry_offset(index))) }
 }
 
 fn apply(edit bytes: [u8], entry: u64) {
-  proved require record_words <= address_of(entry) < bytes.size / 4
+  proved require intent_words <= address_of(entry) < bytes.size / 4
 
   claim never panics
-  claim has_same_record(old bytes, bytes)
-  claim every address in record_words..bytes.size / 4 {
+  claim has_same_intent(old bytes, bytes)
+  claim every address in intent_words..bytes.size / 4 {
     stored(bytes, address)
       == if address == address_of(entry) { value_of(entry) } else { stored(old bytes, address) }
   }
@@ -306,7 +307,7 @@ pub spec fn Memory.settled_words(self) -> [u32] {
 }
 
 spec fn settled_words(bytes: [u8]) -> [u32] {
-  range_list(0, bytes.size / 4).map(at => if at < record_words { 0 } else { settled(bytes, at) })
+  range_list(0, bytes.size / 4).map(at => if at < intent_words { 0 } else { settled(bytes, at) })
 }
 
 // Whether the bytes after the bookkeeping are the same.
@@ -322,14 +323,14 @@ pub spec fn Intent.applied_to(self, words: [u32]) -> [u32] {
 
 // Whether the words that repair would leave differ by exactly these writes.
 spec fn has_changed_by(before: [u8], after: [u8], entries: [u64]) -> Bool {
-  after.size == before.size and every address in record_words..after.size / 4 {
+  after.size == before.size and every address in intent_words..after.size / 4 {
     settled(after, address) == overlay(entries, address, settled(before, address))
   }
 }
 
 // The value that a word will have after repair.
 spec fn settled(bytes: [u8], address: Int) -> u32 {
-  overlay(recorded(bytes), address, stored(bytes, address))
+  overlay(pending(bytes), address, stored(bytes, address))
 }
 
 // The value of a word after these writes, if it starts as `value`.
@@ -350,7 +351,7 @@ spec fn entry_at(bytes: [u8], index: Int) -> u64 {
   if 0 <= index and index * 8 + 16 <= bytes.size { bytes.load_le64(8 + index * 8) } else { 0 }
 }
 
-spec fn recorded(bytes: [u8]) -> [u64] {
+spec fn pending(bytes: [u8]) -> [u64] {
   range_list(0, stored(bytes, count_address)).map(index => entry_at(bytes, index))
 }
 
@@ -358,31 +359,31 @@ spec fn Intent.listed(self) -> [u64] { @entries[..@size] }
 
 // The record isn't overfull, and each of its writes is to a word of the bookkeeping after it.
 spec fn is_sound(bytes: [u8]) -> Bool {
-  bytes.size >= record_words * 4
+  bytes.size >= intent_words * 4
     and stored(bytes, count_address) <= max_intent_writes
     and every index in 0..Int(stored(bytes, count_address)) {
-      record_words <= entry_at(bytes, index) >> 32 < bytes.size / 4
+      intent_words <= entry_at(bytes, index) >> 32 < bytes.size / 4
     }
 }
 
-spec fn has_same_record(before: [u8], after: [u8]) -> Bool {
+spec fn has_same_intent(before: [u8], after: [u8]) -> Bool {
   stored(after, count_address) == stored(before, count_address)
     and every index in 0..max_intent_writes { entry_at(after, index) == entry_at(before, index) }
 }
 
 proof fn partial_replay_is_harmless(before: [u8], after: [u8], done: Int) {
-  require is_sound(before), after.size == before.size, has_same_record(before, after)
+  require is_sound(before), after.size == before.size, has_same_intent(before, after)
   require 0 <= done <= stored(before, count_address)
-  require every address in record_words..after.size / 4 {
-    stored(after, address) == overlay(recorded(before)[..done], address, stored(before, address))
+  require every address in intent_words..after.size / 4 {
+    stored(after, address) == overlay(pending(before)[..done], address, stored(before, address))
   }
 
   claim has_changed_by(before, after, [])
 
-  prove every address in record_words..after.size / 4 {
+  prove every address in intent_words..after.size / 4 {
     settled(after, address) == settled(before, address)
   } by {
-    replay_twice(recorded(before), done, address, stored(before, address))
+    replay_twice(pending(before), done, address, stored(before, address))
   }
 }
 

@@ -6,16 +6,16 @@ type Writes = List<(Word, u32)> where it.size <= max_intent_writes
 type Stop = Int where 0 <= it <= max_intent_writes + 1
 
 fn new_memory() -> Memory {
-  Memory.new((record_words + word_count) * 4, record_words + word_count)
+  Memory.new((intent_words + word_count) * 4, intent_words + word_count)
 }
 
 fn intent_of(writes: [(Word, u32)]) -> Intent {
   var intent = new_memory().new_intent()
-  for (word, value) in writes { intent.set(record_words + word, value) }
+  for (word, value) in writes { intent.set(intent_words + word, value) }
   intent
 }
 
-fn Memory.words(self) -> List<u32> { List.filled_by(word_count, i => @word(record_words + i)) }
+fn Memory.words(self) -> List<u32> { List.filled_by(word_count, i => @word(intent_words + i)) }
 
 fn after_writes(take words: List<u32>, writes: [(Word, u32)]) -> List<u32> {
   for (word, value) in writes { words[word] = value }
@@ -26,7 +26,7 @@ test "a plan reads its own writes, and changes nothing" (first: Writes, second: 
   var memory = new_memory()
   memory.commit(intent_of(first))
   planned =
-    List.filled_by(word_count, i => memory.planned_word(intent_of(second), record_words + i))
+    List.filled_by(word_count, i => memory.planned_word(intent_of(second), intent_words + i))
   expect memory.words() == after_writes(List.filled(word_count, u32(0)), first)
   expect planned == after_writes(memory.words(), second)
 }
@@ -73,7 +73,7 @@ test "repairing the longest intent takes 17 writes, and repairing again takes no
 fn writes_between(before: [u8], after: [u8]) -> Size {
   var changed = Set<Int>()
   for at, byte in after {
-    width = if 8 <= at < record_words * 4 { 8 } else { 4 }
+    width = if 8 <= at < intent_words * 4 { 8 } else { 4 }
     if byte != before[at] { changed.add(at.round_down(width)) }
   }
 

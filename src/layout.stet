@@ -10,7 +10,7 @@
 //
 // No bookkeeping is kept in the pages, so nothing that a client puts in a frame can damage the
 // heap.
-import ./journal { Address, record_words }
+import ./journal { Address, intent_words }
 
 // A frame's unused bytes, which are at most a page, are counted in one word.
 pub type PageSize = Int where 1 <= it <= 1 << 31 and it.is_power_of_two()
@@ -77,7 +77,7 @@ pub type Layout {
 }
   claim @queues == @queue_limits.size and @seats + @queues <= 0xffff
   // Each part starts where the one before it ends, and has room for all that it holds.
-  claim @class_bits == record_words + (@seats + @queues) * seat_words
+  claim @class_bits == intent_words + (@seats + @queues) * seat_words
   claim @free_lists == @class_bits + @classes.ceil_div(32)
   claim @first_record == @free_lists + @classes * link_words
   claim @records_end == @first_record + @pages * @words_per_record
@@ -104,7 +104,7 @@ pub fn Layout.new(
   reader_words = seats.ceil_div(32)
   words_per_record = Field.readers.offset + reader_words + Int(queues > 0)
   classes = size_class(size / page_size) + 1
-  class_bits = record_words + (seats + queues) * seat_words
+  class_bits = intent_words + (seats + queues) * seat_words
   free_lists = class_bits + classes.ceil_div(32)
   first_record = free_lists + classes * link_words
 
@@ -139,7 +139,7 @@ pub fn Layout.new(
   }
 }
 
-pub fn inbox(party: Party) -> Address { record_words + party * seat_words }
+pub fn inbox(party: Party) -> Address { intent_words + party * seat_words }
 
 pub fn occupied_flag(seat: Seat) -> Address { inbox(seat) + link_words }
 
@@ -218,7 +218,7 @@ pub spec fn Layout.is_record(self, address: Int) -> Bool {
 
 // Whether this is the head of an inbox, a queue or a list of free runs.
 pub spec fn Layout.is_head(self, address: Int) -> Bool {
-  (record_words <= address < @class_bits and (address - record_words) % seat_words == 0)
+  (intent_words <= address < @class_bits and (address - intent_words) % seat_words == 0)
     or (@free_lists <= address < @first_record and (address - @free_lists) % link_words == 0)
 }
 
@@ -227,7 +227,7 @@ pub spec fn Layout.is_node(self, address: Int) -> Bool { @is_head(address) or @i
 
 pub spec fn Layout.class_head(self, class: Int) -> Int { @free_lists + class * link_words }
 
-pub spec fn inbox_head(party: Int) -> Int { record_words + party * seat_words }
+pub spec fn inbox_head(party: Int) -> Int { intent_words + party * seat_words }
 
 pub spec fn Layout.is_queue(self, party: Int) -> Bool { @seats <= party < @seats + @queues }
 

@@ -2,7 +2,7 @@
 // one Intent and commits that, so an operation that's refused writes nothing.
 import ./entry as entries { Entry, entry_at, has_changed, has_same_entries, is_in, without_gone }
 import ./journal {
-  Address, Intent, Memory, Stopped, counter_is_full, max_intent_writes, record_words,
+  Address, Intent, Memory, Stopped, counter_is_full, max_intent_writes, intent_words,
 }
 import ./layout as layouts { Field, Layout, Party, Seat, inbox, size_class, occupied_flag }
 import ./problem { Problem }
@@ -104,7 +104,7 @@ fn Region.set_field(self, edit intent: Intent, run: Address, field: Field, value
 }
 
 fn Region.commit_word(edit self, address: Address, value: u32) {
-  proved require record_words <= address < @layout.records_end and not @memory.needs_repair()
+  proved require intent_words <= address < @layout.records_end and not @memory.needs_repair()
 
   spec words = (old self).memory.settled_words()
 

@@ -119,7 +119,7 @@ test "the longest plan fills the intent record, and is all or nothing" {
   region.memory.repair()
   expect region.audit([false, true]).held == if stop > 16 { 3 } else { 0 }
   if stop > 16 {
-    expect region.record(Frame { key: 0, page: 8, generation: 1 << 32 }).owner == 1
+    expect region.describe(Frame { key: 0, page: 8, generation: 1 << 32 }).owner == 1
   }
 }
 
@@ -172,8 +172,8 @@ test "readers whose seats have the same bit of different words are told apart" {
   for seat in [0, reader] { region.hold(seat, frame) }
   expect region.writable_size(0, frame) fails :being_read
   region.release(0, frame)
-  expect region.record(frame)
-    == Record { frame, size: 1, owner: reader, recipient: none, readers: [reader] }
+  expect region.describe(frame)
+    == Description { frame, size: 1, owner: reader, recipient: none, readers: [reader] }
 }
 
 test "an audit notices damage to a queue" {

@@ -1,6 +1,6 @@
 // The bookkeeping as claims see it. A View takes the region's words apart into a list for each
 // field, so that a claim can say which one a write changes. None of this module is compiled.
-import ./journal { record_words }
+import ./journal { intent_words }
 import ./layout { Field, Layout, inbox_head }
 
 part proofs/words
@@ -82,7 +82,7 @@ spec fn queue_lengths(layout: Layout, words: [u32]) -> [Int] {
   require words.size == layout.records_end
 
   range_list(0, layout.queues)
-    .map(queue => Int(words[record_words + (layout.seats + queue) * 3 + 2]))
+    .map(queue => Int(words[intent_words + (layout.seats + queue) * 3 + 2]))
 }
 
 spec fn take_counts(layout: Layout, words: [u32]) -> [Int] {
@@ -98,7 +98,7 @@ spec fn take_counts(layout: Layout, words: [u32]) -> [Int] {
 spec fn occupied_seats(layout: Layout, words: [u32]) -> [Bool] {
   require words.size == layout.records_end
 
-  range_list(0, layout.seats).map(seat => words[record_words + seat * 3 + 2] != 0)
+  range_list(0, layout.seats).map(seat => words[intent_words + seat * 3 + 2] != 0)
 }
 
 spec fn class_bits(layout: Layout, words: [u32]) -> [Bool] {

@@ -135,11 +135,11 @@ pub proof fn writing_a_seat(layout: Layout, words: [u32], seat: Int, value: u32)
 
   spec before = View.of(layout, words)
 
-  claim View.of(layout, words.with_item_at(record_words + seat * 3 + 2, value))
+  claim View.of(layout, words.with_item_at(intent_words + seat * 3 + 2, value))
     == View { ..before, is_occupied: before.is_occupied.with_item_at(seat, value != 0) }
 
-  after = words.with_item_at(record_words + seat * 3 + 2, value)
-  writing_before_the_records(layout, words, record_words + seat * 3 + 2, value)
+  after = words.with_item_at(intent_words + seat * 3 + 2, value)
+  writing_before_the_records(layout, words, intent_words + seat * 3 + 2, value)
   prove every offset in 0..2 { links(layout, after, offset) == links(layout, words, offset) }
   prove occupied_seats(layout, after)
     == occupied_seats(layout, words).with_item_at(seat, value != 0)
@@ -222,7 +222,7 @@ pub proof fn reading_links(layout: Layout, words: [u32], node: Int) {
 pub proof fn reading_a_seat(layout: Layout, words: [u32], seat: Int) {
   require words.size == layout.records_end, 0 <= seat < layout.seats
 
-  claim View.of(layout, words).is_occupied[seat] == (words[record_words + seat * 3 + 2] != 0)
+  claim View.of(layout, words).is_occupied[seat] == (words[intent_words + seat * 3 + 2] != 0)
 }
 
 pub proof fn reading_a_queue_length(layout: Layout, words: [u32], queue: Int) {
