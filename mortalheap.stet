@@ -284,14 +284,15 @@ pub fn Heap.release(edit self, client: Client, frame: Frame) fails Problem {
 // accepted, and keeps it if the recipient dies first.
 pub fn Heap.offer(edit self, client: Client, frame: Frame, to: Client) fails Problem {
   spec entry = (old self).entry(frame)
-  spec is_allowed =
-    (old self).has(client, frame, :owner) and entry.recipient == nobody and (old self).is_alive(to)
+  spec is_allowed = (old self).has(client, frame, :owner)
+    and entry.destination == nobody
+    and (old self).is_alive(to)
 
   claim never panics except [counter_is_full]
   claim terminates
   claim (fails :wrong_heap) == (@is_foreign(client) or @region.is_foreign(frame) or @is_foreign(to))
   claim @ends_only(old self, client, is_ended: fails :killed)
-  claim (is_allowed and @has_set(old self, frame, Entry { ..entry, recipient: to.seat }))
+  claim (is_allowed and @has_set(old self, frame, Entry { ..entry, destination: to.seat }))
     or (fails and @is_as(old self))
   claim if is_allowed { succeeds or fails :killed }
 
@@ -318,7 +319,7 @@ pub fn Heap.accept(edit self, client: Client) -> Frame? fails Problem {
     (old self).has(client, frame, :recipient) and @has_set(old self, frame, Entry {
       ..(old self).entry(frame),
       owner: client.seat,
-      recipient: nobody,
+      destination: nobody,
     })
   }
 
@@ -342,13 +343,13 @@ pub fn Heap.accept(edit self, client: Client) -> Frame? fails Problem {
 pub fn Heap.withdraw(edit self, client: Client, frame: Frame) fails Problem {
   spec entry = (old self).entry(frame)
   spec is_allowed =
-    (old self).has(client, frame, :owner) and 0 <= entry.recipient < old @processes.size
+    (old self).has(client, frame, :owner) and 0 <= entry.destination < old @processes.size
 
   claim never panics except [counter_is_full]
   claim terminates
   claim (fails :wrong_heap) == (@is_foreign(client) or @region.is_foreign(frame))
   claim @ends_only(old self, client, is_ended: fails :killed)
-  claim (is_allowed and @has_set(old self, frame, Entry { ..entry, recipient: nobody }))
+  claim (is_allowed and @has_set(old self, frame, Entry { ..entry, destination: nobody }))
     or (fails and @is_as(old self))
   claim if is_allowed { succeeds or fails :killed }
 
@@ -484,7 +485,7 @@ pub fn Heap.take(edit self, client: Client, queue: Int) -> Frame? fails Problem 
 pub fn Heap.finish(edit self, client: Client, frame: Frame) fails Problem {
   spec entry = (old self).entry(frame)
   spec is_allowed =
-    (old self).has(client, frame, :owner) and (old @region).layout.is_queue(entry.recipient)
+    (old self).has(client, frame, :owner) and (old @region).layout.is_queue(entry.destination)
 
   claim never panics except [counter_is_full]
   claim terminates

@@ -14,14 +14,14 @@ pub data Description {
 
 pub spec fn Region.agrees_with(self, description: Description) -> Bool {
   entry = @entry(description.frame)
-  is_queued = entry.recipient >= @layout.seats
+  is_queued = entry.destination >= @layout.seats
   @has(description.frame)
     and description.size == @end_of(description.frame) - @start_of(description.frame)
     and (description.owner else nobody)
       == (if entry.owner < @layout.seats { entry.owner } else { nobody })
-    and (description.recipient else nobody) == (if is_queued { nobody } else { entry.recipient })
+    and (description.recipient else nobody) == (if is_queued { nobody } else { entry.destination })
     and (description.queue else nobody)
-      == (if is_queued { entry.recipient - @layout.seats } else { nobody })
+      == (if is_queued { entry.destination - @layout.seats } else { nobody })
     and description.takes == (if is_queued { entry.takes } else { 0 })
     and every seat: Seat { description.readers.has(seat) == entry.has_reader(seat) }
 }
@@ -88,7 +88,7 @@ fn Region.describe_run(self, run: Address) -> Description {
     frame: @frame_at(run),
     size: @frame_size(run),
     owner: @layout.as_seat(@owner(run)),
-    recipient: @offered_to(run),
+    recipient: @recipient(run),
     readers: @readers(run),
     queue,
     takes: if queue is none { 0 } else { @takes(run) },
@@ -183,8 +183,8 @@ pub fn Region.audit(self, is_alive: [Bool]) -> Ledger {
     invariant has_lists_between(view, unlisted, layouts.inbox_head(party), @layout.class_bits)
 
     runs = @check_list(inbox(party), edit unlisted)
-    prove every run in runs { view.recipient[run] == party }
-    check(runs.all(run => @recipient(run) == party), "a run is in the wrong inbox or queue")
+    prove every run in runs { view.destination[run] == party }
+    check(runs.all(run => @destination(run) == party), "a run is in the wrong inbox or queue")
   }
 
   for queue in 0..@layout.queues {
@@ -248,7 +248,7 @@ fn Region.count_runs(self, edit unlisted: Set<Address>, is_alive: [Bool]) -> Led
     }
 
     @check_run(run, before)
-    if @is_free(run) or @recipient(run) is not none { unlisted.add(run) }
+    if @is_free(run) or @destination(run) is not none { unlisted.add(run) }
     if not @is_free(run) { @count_frame(edit ledger, run, is_alive) }
     before = run
     spec page += pages
@@ -344,10 +344,10 @@ fn Region.count_frame(self, edit ledger: Ledger, run: Address, is_alive: [Bool])
   if @layout.as_seat(@owner(run)) is some(owner) {
     seats.push(owner)
   } else {
-    check(@recipient(run) == @owner(run), "a queue owns a frame that isn't in it")
+    check(@destination(run) == @owner(run), "a queue owns a frame that isn't in it")
   }
 
-  if @offered_to(run) is some(recipient) { seats.push(recipient) }
+  if @recipient(run) is some(recipient) { seats.push(recipient) }
   check(
     seats.all(seat => seat < @layout.seats and @is_occupied(seat)),
     "a frame names a vacant seat",

@@ -3,13 +3,13 @@ import ./view { View, nobody, put }
 
 part proofs/sweeping
 
-// A page that starts no frame has only a generation. A queued frame has its queue as its recipient.
+// A page that starts no frame has only a generation.
 pub spec data Entry {
   generation: Int,
   pages: Int = 0,
   padding: Int = 0,
   owner: Int = nobody,
-  recipient: Int = nobody,
+  destination: Int = nobody,
   readers: [Bool] = [],
   takes: Int = 0,
 }
@@ -23,7 +23,7 @@ pub spec fn entry_at(view: View, run: Int) -> Entry {
     pages: view.pages[run],
     padding: view.padding[run],
     owner: view.owner[run],
-    recipient: view.recipient[run],
+    destination: view.destination[run],
     readers: view.readers[run],
     takes: view.takes[run],
   }
@@ -37,7 +37,7 @@ pub spec fn Entry.is_held_by(self, seat: Int) -> Bool { @owner == seat or @has_r
 
 // Whether this seat is the owner, and no other has a part in the frame.
 pub spec fn Entry.is_only_for(self, seat: Int) -> Bool {
-  @owner == seat and @recipient == nobody and not put(@readers, seat, false).has(true)
+  @owner == seat and @destination == nobody and not put(@readers, seat, false).has(true)
 }
 
 pub spec fn Entry.with_reader(self, seat: Int, is_reader: Bool) -> Entry {
@@ -45,11 +45,11 @@ pub spec fn Entry.with_reader(self, seat: Int, is_reader: Bool) -> Entry {
 }
 
 pub spec fn Entry.posted_to(self, party: Int) -> Entry {
-  Entry { ..self, owner: party, recipient: party, takes: 0 }
+  Entry { ..self, owner: party, destination: party, takes: 0 }
 }
 
 pub spec fn Entry.left_with(self, owner: Int) -> Entry {
-  Entry { ..self, owner, recipient: nobody }
+  Entry { ..self, owner, destination: nobody }
 }
 
 // A dropped frame goes to the reader in the lowest seat, or else is freed.
@@ -58,11 +58,11 @@ pub spec fn Entry.dropped(self) -> Entry {
   @left_with(heir)
 }
 
-// An owner's heir is the recipient, which may be a queue, or else the reader in the lowest seat.
+// An owner's heir is the frame's destination, or else the reader in the lowest seat.
 pub spec fn Entry.released_by(self, seat: Int) -> Entry {
   rest = @with_reader(seat, false)
   if @owner != seat { return rest }
-  if @recipient != nobody { return Entry { ..rest, owner: @recipient } }
+  if @destination != nobody { return Entry { ..rest, owner: @destination } }
   heir = rest.readers.find(true) else return Entry { generation: @generation }
   Entry { ..rest, owner: heir }
 }
@@ -81,7 +81,7 @@ pub spec fn has_same_entries(before: View, after: View) -> Bool {
   every run in 0..before.layout.records_end { entry_at(after, run) == entry_at(before, run) }
 }
 
-pub spec fn Entry.names(self, seat: Int) -> Bool { @is_held_by(seat) or @recipient == seat }
+pub spec fn Entry.names(self, seat: Int) -> Bool { @is_held_by(seat) or @destination == seat }
 
 // Whether this is the same frame as before, and the seat has lost none of its part in it.
 pub spec fn Entry.keeps(self, before: Entry, seat: Int) -> Bool {
@@ -90,7 +90,7 @@ pub spec fn Entry.keeps(self, before: Entry, seat: Int) -> Bool {
       and @pages == before.pages
       and @padding == before.padding
       and (before.owner != seat or @owner == seat)
-      and (before.recipient != seat or @recipient == seat)
+      and (before.destination != seat or @destination == seat)
       and (not before.has_reader(seat) or @has_reader(seat)))
 }
 
@@ -100,7 +100,7 @@ pub spec fn Entry.swept(self, gone: [Bool]) -> Entry {
 
   rest = Entry {
     ..self,
-    recipient: if is_in(gone, @recipient) { nobody } else { @recipient },
+    destination: if is_in(gone, @destination) { nobody } else { @destination },
     readers: without_gone(@readers, gone, @readers.size),
   }
 

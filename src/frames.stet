@@ -111,7 +111,7 @@ pub spec fn has_allocated(before: View, after: View, run: Int, seat: Int, size: 
     and entry.pages == pages_for(before.layout, size)
     and entry.pages * before.layout.page_size - entry.padding == size
     and entry.owner == seat
-    and entry.recipient == nobody
+    and entry.destination == nobody
     and not entry.readers.has(true)
 }
 
@@ -143,7 +143,7 @@ pub fn Region.allocate(edit self, seat: Seat, size: Size) -> Frame {
   var intent = @memory.new_intent()
   run = @reserve_run(edit intent, pages) else fail Problem.no_room
   spec reserved = @planned(intent)
-  @set_parties(edit intent, run, owner: seat, recipient: none)
+  @set_parties(edit intent, run, owner: seat, destination: none)
   @set_field(edit intent, run, :padding, pages * @layout.page_size - size)
 
   generation = @generation(run).checked_add(1) else counter_is_full()
@@ -160,7 +160,7 @@ pub fn Region.allocate(edit self, seat: Seat, size: Size) -> Frame {
   }
 
   prove has_allocated(before, after, run, seat, size)
-  prove after.recipient == before.recipient and after.queue_length == before.queue_length
+  prove after.destination == before.destination and after.queue_length == before.queue_length
   prove is_sound(after)
   @memory.commit(intent)
   @frame_at(run)
@@ -190,7 +190,7 @@ pub fn Region.writable_size(self, seat: Seat, frame: Frame) -> Size fails Proble
   claim if succeeds { result == @end_of(frame) - @start_of(frame) }
 
   run = @owned_run(seat, frame)
-  @check_has_no_recipient(run)
+  @check_not_offered_or_queued(run)
   if @other_reader(run, seat) is not none { fail Problem.being_read }
   @frame_size(run)
 }

@@ -15,13 +15,13 @@ import ./journal { Address, intent_words }
 // A frame's unused bytes, which are at most a page, are counted in one word.
 pub type PageSize = Int where 1 <= it <= 1 << 31 and it.is_power_of_two()
 
-// A frame's owner and recipient share one word, and 0 stands for nobody.
+// A frame's owner and destination share one word, and 0 stands for nobody.
 pub type ClientCount = Int where 1 <= it <= 0xffff
 
 // A client's position in the table of seats.
 pub type Seat = Int where 0 <= it < 0xffff
 
-// A frame's owner or recipient, which is a seat or a queue. The queues come after the last seat.
+// A frame's owner or destination, which is a seat or a queue. The queues come after the last seat.
 pub type Party = Int where 0 <= it < 0xffff
 
 // A queue's length is counted in one word.
@@ -51,7 +51,7 @@ const seat_words = link_words + 1
 pub table Field   | offset: Size {
   pages           | 2  // The length of the run.
   run_before      | 3  // The address of the run that ends where this one starts.
-  parties         | 4  // The owner and the recipient. It's 0 unless a frame starts here.
+  parties         | 4  // The owner and the destination. It's 0 unless a frame starts here.
   padding         | 5  // The bytes at the end of the last page that aren't part of the frame.
   generation_low  | 6  // These two count the frames that have started at this page.
   generation_high | 7

@@ -1,10 +1,11 @@
-// Who holds a frame: always one owner, any number of readers, and at most one recipient to whom
-// it's on offer. A frame that's on offer is in its recipient's inbox. An owner or a recipient can
-// also be a queue, as queues.stet explains.
+// Who holds a frame: always one owner, any number of readers, and at most one destination.
+//
+// A frame's destination is the party in whose inbox it is. That's either its recipient, a client to
+// whom it's on offer, or a queue. An owner can be a queue too, as queues.stet explains.
 part of region
 
-// The owner and the recipient are the halves of one word. Each is one more than its party's number,
-// which leaves 0 for nobody.
+// The owner and the destination are the halves of one word. Each is one more than its party's
+// number, which leaves 0 for nobody.
 fn Region.owner(self, run: Address) -> Party {
   proved require @layout.is_record(run), @view().is_frame(run)
 
@@ -14,35 +15,35 @@ fn Region.owner(self, run: Address) -> Party {
   Int(@field(run, :parties) & 0xffff) - 1
 }
 
-fn Region.recipient(self, run: Address) -> Party? {
+fn Region.destination(self, run: Address) -> Party? {
   proved require @layout.is_record(run)
 
   claim never panics
-  claim (result else nobody) == @view().recipient[run]
+  claim (result else nobody) == @view().destination[run]
 
   Party.of(Int(@field(run, :parties) >> 16) - 1)
 }
 
-// The recipient, if it's a client.
-fn Region.offered_to(self, run: Address) -> Seat? {
+// The destination, if it's a client.
+fn Region.recipient(self, run: Address) -> Seat? {
   proved require @layout.is_record(run)
 
   claim never panics
   claim (result else nobody)
-    == if @view().recipient[run] < @layout.seats { @view().recipient[run] } else { nobody }
+    == if @view().destination[run] < @layout.seats { @view().destination[run] } else { nobody }
 
-  @layout.as_seat(try @recipient(run))
+  @layout.as_seat(try @destination(run))
 }
 
-fn Region.set_parties(self, edit intent: Intent, run: Address, owner: Party, recipient: Party?) {
+fn Region.set_parties(self, edit intent: Intent, run: Address, owner: Party, destination: Party?) {
   proved require @has_room_in(intent, 1), @layout.is_record(run)
 
   claim never panics
   claim intent.size == old intent.size + 1
-  claim @planned(intent) == @planned(old intent).with_parties(run, owner, recipient else nobody)
+  claim @planned(intent) == @planned(old intent).with_parties(run, owner, destination else nobody)
 
-  recipient_half = if recipient is some(party) { party + 1 } else { 0 }
-  @set_field(edit intent, run, :parties, (recipient_half << 16) | (owner + 1))
+  destination_half = if destination is some(party) { party + 1 } else { 0 }
+  @set_field(edit intent, run, :parties, (destination_half << 16) | (owner + 1))
 }
 
 // The word of a frame's readers that has this seat's bit.
@@ -121,13 +122,13 @@ fn Region.owned_run(self, seat: Seat, frame: Frame) -> Address {
   run
 }
 
-fn Region.check_has_no_recipient(self, run: Address) {
+fn Region.check_not_offered_or_queued(self, run: Address) {
   proved require @layout.is_record(run)
 
   claim never panics
-  claim succeeds == (@view().recipient[run] == nobody)
+  claim succeeds == (@view().destination[run] == nobody)
 
-  if @recipient(run) is some(party) {
+  if @destination(run) is some(party) {
     fail if party < @layout.seats { Problem.on_offer } else { Problem.in_queue }
   }
 }
@@ -201,9 +202,9 @@ fn Region.let_go(edit self, run: Address, seat: Seat) {
   if @owner(run) == seat {
     // A recipient who inherits the frame still has to find it, so the offer stays in its inbox.
     // In the same way, a taken frame goes back to its queue without losing its place.
-    recipient = @recipient(run)
-    if (recipient else @other_reader(run, seat)) is some(heir) {
-      @set_parties(edit intent, run, owner: heir, recipient)
+    destination = @destination(run)
+    if (destination else @other_reader(run, seat)) is some(heir) {
+      @set_parties(edit intent, run, owner: heir, destination)
     } else {
       @free_run(edit intent, run)
     }
@@ -212,7 +213,7 @@ fn Region.let_go(edit self, run: Address, seat: Seat) {
   spec after = @planned(intent)
   proof if after.is_frame(run) { soundness.changing_holders(before, after) }
   prove has_changed(before, after, run, entry_at(before, run).released_by(seat))
-  prove after.recipient == before.recipient and after.queue_length == before.queue_length
+  prove after.destination == before.destination and after.queue_length == before.queue_length
   prove after.readers == unread.readers
     and (after.is_frame(run) or not unread.readers[run].has(true))
   prove is_sound(after)
@@ -221,29 +222,29 @@ fn Region.let_go(edit self, run: Address, seat: Seat) {
 
 pub fn Region.offer(edit self, seat: Seat, frame: Frame, recipient: Seat) {
   spec entry = (old self).entry(frame)
-  spec is_allowed = (old self).has(frame) and entry.owner == seat and entry.recipient == nobody
+  spec is_allowed = (old self).has(frame) and entry.owner == seat and entry.destination == nobody
 
   proved require @is_ready(), @view().is_seated(seat), @view().is_seated(recipient)
 
   claim never panics except [counter_is_full]
   claim @follows(old self) and (fails Problem(_)) == not is_allowed
-  claim (is_allowed and @has_set(old self, frame, Entry { ..entry, recipient }))
+  claim (is_allowed and @has_set(old self, frame, Entry { ..entry, destination: recipient }))
     or (fails and @view() == (old self).view())
 
   run = @owned_run(seat, frame)
-  @check_has_no_recipient(run)
+  @check_not_offered_or_queued(run)
   var intent = @memory.new_intent()
   proof {
-    soundness.offering(@view(), run, recipient)
+    soundness.setting_a_destination(@view(), run, recipient)
     soundness.recounting(@view(), run, recipient, @view().queue_length)
   }
 
   @push_node(edit intent, inbox(recipient), run)
-  @set_parties(edit intent, run, owner: seat, recipient)
+  @set_parties(edit intent, run, owner: seat, destination: recipient)
   spec after = @planned(intent)
   prove after
     == @view().pushed(layouts.inbox_head(recipient), run).with_parties(run, seat, recipient)
-  prove has_changed(@view(), after, run, Entry { ..entry, recipient })
+  prove has_changed(@view(), after, run, Entry { ..entry, destination: recipient })
   prove is_sound(after)
   @memory.commit(intent)
 }
@@ -251,8 +252,8 @@ pub fn Region.offer(edit self, seat: Seat, frame: Frame, recipient: Seat) {
 // Whether a frame that was on offer to this seat is now its own, and nothing else has changed.
 pub spec fn has_accepted(before: View, after: View, run: Int, seat: Int) -> Bool {
   entry = entry_at(before, run)
-  entry.recipient == seat
-    and has_changed(before, after, run, Entry { ..entry, owner: seat, recipient: nobody })
+  entry.destination == seat
+    and has_changed(before, after, run, Entry { ..entry, owner: seat, destination: nobody })
 }
 
 pub fn Region.accept(edit self, seat: Seat) -> Frame? {
@@ -270,7 +271,7 @@ pub fn Region.accept(edit self, seat: Seat) -> Frame? {
 
   claim if succeeds and result is none { @view() == before }
   claim if succeeds and result is none {
-    every recipient in before.recipient { recipient != seat }
+    every destination in before.destination { destination != seat }
   }
 
   proof soundness.an_inbox(before, seat)
@@ -284,17 +285,17 @@ pub fn Region.accept(edit self, seat: Seat) -> Frame? {
 pub fn Region.withdraw(edit self, seat: Seat, frame: Frame) {
   spec entry = (old self).entry(frame)
   spec is_allowed =
-    (old self).has(frame) and entry.owner == seat and 0 <= entry.recipient < old @layout.seats
+    (old self).has(frame) and entry.owner == seat and 0 <= entry.destination < old @layout.seats
 
   proved require @is_ready(), @view().is_seated(seat)
 
   claim never panics except [counter_is_full]
   claim @follows(old self) and (fails Problem(_)) == not is_allowed
-  claim (is_allowed and @has_set(old self, frame, Entry { ..entry, recipient: nobody }))
+  claim (is_allowed and @has_set(old self, frame, Entry { ..entry, destination: nobody }))
     or (fails and @view() == (old self).view())
 
   run = @owned_run(seat, frame)
-  if @offered_to(run) is none { fail Problem.not_on_offer }
+  if @recipient(run) is none { fail Problem.not_on_offer }
   @end_offer(run, owner: seat)
 }
 
@@ -302,26 +303,26 @@ fn Region.end_offer(edit self, run: Address, owner: Seat) {
   spec before = (old self).view()
   spec entry = entry_at(before, run)
 
-  proved require @is_ready(), before.is_seated(owner), 0 <= entry.recipient < @layout.seats
+  proved require @is_ready(), before.is_seated(owner), 0 <= entry.destination < @layout.seats
 
   claim never panics except [counter_is_full]
   claim @follows(old self) and if succeeds { @is_ready() }
-  claim has_changed(before, @view(), run, Entry { ..entry, owner, recipient: nobody })
+  claim has_changed(before, @view(), run, Entry { ..entry, owner, destination: nobody })
     or (fails and @view() == before)
 
   proof {
     soundness.arrangement(before)
     soundness.a_run(before, run)
-    soundness.ending_an_offer(before, run, owner)
+    soundness.clearing_a_destination(before, run, owner)
     soundness.recounting(before, run, nobody, before.queue_length)
   }
 
   var intent = @memory.new_intent()
   _ = @remove_node(edit intent, run)
-  @set_parties(edit intent, run, owner, recipient: none)
+  @set_parties(edit intent, run, owner, destination: none)
   spec after = @planned(intent)
   prove after == before.removed(run).with_parties(run, owner, nobody)
-  prove has_changed(before, after, run, Entry { ..entry, owner, recipient: nobody })
+  prove has_changed(before, after, run, Entry { ..entry, owner, destination: nobody })
   prove is_sound(after)
   @memory.commit(intent)
 }

@@ -1,7 +1,7 @@
 // Queues, which keep a frame until some client has finished with it, or it's dropped for a newer
 // one.
 //
-// A queue is a party that never dies, and its list is that party's inbox. It's the recipient of
+// A queue is a party that never dies, and its list is that party's inbox. It's the destination of
 // each of its frames, and the owner of those that are waiting. Taking a frame changes only its
 // owner, so it keeps its place in the list, and the queue inherits it when its taker lets go.
 //
@@ -22,9 +22,9 @@ fn Region.queue_of(self, run: Address) -> Size? {
   proved require @layout.is_record(run)
 
   claim never panics
-  claim (result else nobody) == max(@view().recipient[run] - @layout.seats, nobody)
+  claim (result else nobody) == max(@view().destination[run] - @layout.seats, nobody)
 
-  @layout.as_queue(try @recipient(run))
+  @layout.as_queue(try @destination(run))
 }
 
 fn Region.queue_length(self, queue: Size) -> Size {
@@ -86,7 +86,7 @@ fn Region.set_takes(self, edit intent: Intent, run: Address, takes: Size) {
 
 // Whether the queue exists, and the frame isn't on offer.
 spec fn Region.is_postable(self, frame: Frame, queue: Int) -> Bool {
-  0 <= queue < @layout.queues and not (0 <= @entry(frame).recipient < @layout.seats)
+  0 <= queue < @layout.queues and not (0 <= @entry(frame).destination < @layout.seats)
 }
 
 pub spec fn Region.can_queue(self, frame: Frame, queue: Int) -> Bool {
@@ -135,7 +135,7 @@ inline fn Region.postable_run(self, seat: Seat, frame: Frame, queue: Int) -> Add
 
   @check_queue(queue)
   run = @owned_run(seat, frame)
-  if @offered_to(run) is not none { fail Problem.on_offer }
+  if @recipient(run) is not none { fail Problem.on_offer }
   run
 }
 
@@ -148,7 +148,7 @@ inline fn Region.fits_in_queue(self, run: Address, queue: Size) -> Bool {
 // Whether this seat owns the frame, and hasn't offered it.
 spec fn may_post(view: View, seat: Int, run: Int) -> Bool {
   entry = entry_at(view, run)
-  view.is_seated(seat) and entry.owner == seat and not (0 <= entry.recipient < view.layout.seats)
+  view.is_seated(seat) and entry.owner == seat and not (0 <= entry.destination < view.layout.seats)
 }
 
 inline fn Region.post_run(edit self, seat: Seat, run: Address, queue: Size) {
@@ -333,10 +333,10 @@ pub fn Region.take(edit self, seat: Seat, queue: Int) -> Frame? {
   @check_queue(queue)
   run = try @first_waiting(queue)
   var intent = @memory.new_intent()
-  @set_parties(edit intent, run, owner: seat, recipient: @layout.queue_party(queue))
+  @set_parties(edit intent, run, owner: seat, destination: @layout.queue_party(queue))
   @set_takes(edit intent, run, min(@takes(run) + 1, max_takes))
   spec after = @planned(intent)
-  prove after.recipient == before.recipient
+  prove after.destination == before.destination
   proof soundness.changing_holders(before, after)
   prove has_delivered(before, after, run, queue, seat)
   prove is_sound(after)
@@ -387,7 +387,7 @@ fn Region.first_waiting(self, queue: Size) -> Address? {
 
 // Whether a frame has left its queue, and nothing else has changed.
 pub spec fn Region.has_finished(self, before: Region, frame: Frame) -> Bool {
-  @has_set(before, frame, Entry { ..before.entry(frame), recipient: nobody })
+  @has_set(before, frame, Entry { ..before.entry(frame), destination: nobody })
     and has_moved(before.view(), @view(), before.run_for(frame), nobody)
 }
 
@@ -395,7 +395,7 @@ pub fn Region.finish(edit self, seat: Seat, frame: Frame) {
   spec before = (old self).view()
   spec entry = (old self).entry(frame)
   spec is_allowed =
-    (old self).has(frame) and entry.owner == seat and before.layout.is_queue(entry.recipient)
+    (old self).has(frame) and entry.owner == seat and before.layout.is_queue(entry.destination)
 
   proved require @is_ready(), before.is_seated(seat)
 
@@ -441,7 +441,7 @@ inline fn Region.enqueue(self, edit intent: Intent, run: Address, queue: Size) {
   spec posted = entry_at(before, run).posted_to(@layout.seats + queue)
 
   proved require @has_room_in(intent, 7), is_sound(before), queue < @layout.queues
-  proved require before.is_frame(run) and before.recipient[run] == nobody
+  proved require before.is_frame(run) and before.destination[run] == nobody
   proved require before.queue_length[queue] < @layout.queue_limits[queue]
 
   claim never panics
@@ -459,7 +459,7 @@ inline fn Region.enqueue(self, edit intent: Intent, run: Address, queue: Size) {
   party = @layout.queue_party(queue)
   length = @planned_queue_length(intent, queue)
   @push_node(edit intent, @layout.queue_head(queue), run)
-  @set_parties(edit intent, run, owner: party, recipient: party)
+  @set_parties(edit intent, run, owner: party, destination: party)
   @set_queue_length(edit intent, queue, length + 1)
   @set_takes(edit intent, run, 0)
   prove @planned(intent) == after
@@ -488,7 +488,7 @@ fn Region.dequeue(self, edit intent: Intent, run: Address, queue: Size, owner: S
 
   length = @planned_queue_length(intent, queue)
   _ = @remove_node(edit intent, run)
-  @set_parties(edit intent, run, owner, recipient: none)
+  @set_parties(edit intent, run, owner, destination: none)
   @set_queue_length(edit intent, queue, length - 1)
 
   // The lemmas above are about this plan.

@@ -13,7 +13,7 @@ pub spec fn Heap.has(self, client: Client, frame: Frame, role: Role) -> Bool {
   @is_alive(client) and @region.has(frame) and match role {
     :owner => entry.owner == client.seat
     :reader => entry.has_reader(client.seat)
-    :recipient => entry.recipient == client.seat
+    :recipient => entry.destination == client.seat
   }
 }
 
@@ -34,14 +34,14 @@ spec fn Heap.agrees_with(self, status: Status) -> Bool {
   entry = @entry(status.frame)
   @region.has(status.frame)
     and status.size == @region.end_of(status.frame) - @region.start_of(status.frame)
-    and (status.queue else nobody) == max(entry.recipient - @region.layout.seats, nobody)
+    and (status.queue else nobody) == max(entry.destination - @region.layout.seats, nobody)
     and status.takes == (if status.queue is none { 0 } else { entry.takes })
     and every client: Client {
       is_last = not @is_foreign(client)
         and @processes.get(client.seat) is some(process)
         and process.id == client.id
       (status.owner == client) == (is_last and entry.owner == client.seat)
-        and (status.recipient == client) == (is_last and entry.recipient == client.seat)
+        and (status.recipient == client) == (is_last and entry.destination == client.seat)
         and status.readers.has(client) == (is_last and entry.has_reader(client.seat))
     }
 }

@@ -16,7 +16,7 @@ fn Region.is_free(self, run: Address) -> Bool {
   proved require @layout.is_record(run)
 
   claim never panics
-  claim result == (@view().owner[run] == nobody and @view().recipient[run] == nobody)
+  claim result == (@view().owner[run] == nobody and @view().destination[run] == nobody)
 
   @field(run, :parties) == 0
 }
@@ -155,7 +155,7 @@ fn Region.first_class_with_runs(self, from: Size) -> Size? {
 // Plans to free a run and merge it with its free neighbors.
 fn Region.free_run(self, edit intent: Intent, run: Address) {
   proved require @has_room_in(intent, 14), is_sound(@view())
-  proved require @view().is_frame(run) and @view().recipient[run] == nobody
+  proved require @view().is_frame(run) and @view().destination[run] == nobody
   proved require @planned(intent) == View { ..@view(), readers: @planned(intent).readers }
 
   claim never panics

@@ -11,15 +11,15 @@ pub spec fn is_sound(view: View) -> Bool {
   is_arranged(view)
     and has_seated_holders(view)
     and has_short_padding(view)
-    and are_queue_lengths(view.layout, view.recipient, view.queue_length)
+    and are_queue_lengths(view.layout, view.destination, view.queue_length)
 }
 
 // Each queue's length is the number of its frames, and is within its limit.
-pub spec fn are_queue_lengths(layout: Layout, recipients: [Int], lengths: [Int]) -> Bool {
+pub spec fn are_queue_lengths(layout: Layout, destinations: [Int], lengths: [Int]) -> Bool {
   opaque
 
   lengths.size == layout.queues and every queue in 0..layout.queues {
-    lengths[queue] == recipients.count_of(layout.seats + queue)
+    lengths[queue] == destinations.count_of(layout.seats + queue)
       and lengths[queue] <= layout.queue_limits[queue]
   }
 }
@@ -37,13 +37,13 @@ pub spec fn has_seated_holders(view: View) -> Bool {
   every run in 0..view.layout.records_end {
     if view.owner[run] != nobody {
       view.is_seated(view.owner[run])
-        or (view.layout.is_queue(view.owner[run]) and view.recipient[run] == view.owner[run])
+        or (view.layout.is_queue(view.owner[run]) and view.destination[run] == view.owner[run])
     }
   }
     and every run in 0..view.layout.records_end {
-      if view.recipient[run] != nobody {
+      if view.destination[run] != nobody {
         view.is_frame(run)
-          and (view.is_seated(view.recipient[run]) or view.layout.is_queue(view.recipient[run]))
+          and (view.is_seated(view.destination[run]) or view.layout.is_queue(view.destination[run]))
       }
     }
     and every run in 0..view.layout.records_end {
@@ -90,7 +90,7 @@ pub spec fn has_same_frames(view: View, plan: View) -> Bool {
     and plan.queue_length == view.queue_length
     and plan.takes == view.takes
     and plan.owner == view.owner
-    and plan.recipient == view.recipient
+    and plan.destination == view.destination
     and plan.readers == view.readers
     and plan.padding == view.padding
     and plan.generation_low == view.generation_low
@@ -114,8 +114,8 @@ pub spec fn home_of(view: View, node: Int) -> Int {
     node
   } else if is_free_run(view, node) {
     view.layout.class_head(view.layout.class_of(view.pages[node]))
-  } else if view.is_frame(node) and view.recipient[node] != nobody {
-    inbox_head(view.recipient[node])
+  } else if view.is_frame(node) and view.destination[node] != nobody {
+    inbox_head(view.destination[node])
   } else {
     0
   }
@@ -317,7 +317,7 @@ pub spec fn queue_links(view: View) -> [Int] {
 spec fn is_queue_node(view: View, node: Int) -> Bool {
   require 0 <= node < view.layout.records_end
 
-  (view.is_frame(node) and view.layout.is_queue(view.recipient[node]))
+  (view.is_frame(node) and view.layout.is_queue(view.destination[node]))
     or (view.layout.is_head(node)
       and inbox_head(view.layout.seats) <= node < view.layout.class_bits)
 }

@@ -118,14 +118,14 @@ fn Region.sweep_frame(edit self, run: Address, gone: [Bool]) {
   claim if succeeds { @is_ready() and entry_at(@view(), run).names_none_of(gone) }
 
   proof soundness.a_run(before, run)
-  if @offered_to(run) is some(recipient) and gone[recipient] {
+  if @recipient(run) is some(recipient) and gone[recipient] {
     proof entries.ending_a_gone_offer(entry_at(before, run), gone)
     @end_offer(run, @owner(run))
   }
 
   spec unoffered = entry_at(@view(), run)
   prove unoffered.is_partly_swept(entry_at(before, run), gone)
-    and not is_in(gone, unoffered.recipient)
+    and not is_in(gone, unoffered.destination)
   proof views.reading_readers(@layout, @memory.settled_words(), run, 0)
   prove without_gone(unoffered.readers, gone, 0) == unoffered.readers
   for index in 0..@layout.reader_words {

@@ -16,7 +16,7 @@ pub spec data View {
   pages: [Int],
   run_before: [Int],
   owner: [Int],  // This is a party or `nobody`, and so is the next.
-  recipient: [Int],
+  destination: [Int],
   padding: [Int],
   generation_low: [Int],
   generation_high: [Int],
@@ -27,7 +27,7 @@ pub spec data View {
     and queue_length.size == layout.queues
     and has_runs.size == layout.classes.ceil_div(32) * 32
     and next.size == previous.size == pages.size == run_before.size == layout.records_end
-    and owner.size == recipient.size == padding.size == readers.size == layout.records_end
+    and owner.size == destination.size == padding.size == readers.size == layout.records_end
     and generation_low.size == generation_high.size == takes.size == layout.records_end
 
 pub const nobody = -1
@@ -49,7 +49,7 @@ pub spec fn View.of(layout: Layout, words: [u32]) -> View {
     pages: column(layout, words, 2),
     run_before: column(layout, words, 3),
     owner: column(layout, words, 4).map(parties => parties % 0x1_0000 - 1),
-    recipient: column(layout, words, 4).map(parties => parties / 0x1_0000 - 1),
+    destination: column(layout, words, 4).map(parties => parties / 0x1_0000 - 1),
     padding: column(layout, words, 5),
     generation_low: column(layout, words, 6),
     generation_high: column(layout, words, 7),
@@ -68,8 +68,8 @@ pub spec fn View.is_seated(self, seat: Int) -> Bool {
 
 pub spec fn View.is_in_queue(self, run: Int, queue: Int) -> Bool {
   0 <= queue < @layout.queues
-    and 0 <= run < @recipient.size
-    and @recipient[run] == @layout.seats + queue
+    and 0 <= run < @destination.size
+    and @destination[run] == @layout.seats + queue
 }
 
 // Whether the queue is below its limit, or has this frame already.
@@ -162,7 +162,7 @@ pub spec fn View.has_field(self, run: Int, field: Field, value: Int) -> Bool {
   match field {
     :pages => @pages[run] == value
     :run_before => @run_before[run] == value
-    :parties => @owner[run] == value % 0x1_0000 - 1 and @recipient[run] == value / 0x1_0000 - 1
+    :parties => @owner[run] == value % 0x1_0000 - 1 and @destination[run] == value / 0x1_0000 - 1
     :padding => @padding[run] == value
     :generation_low => @generation_low[run] == value
     :generation_high => @generation_high[run] == value
@@ -184,13 +184,13 @@ pub spec fn View.with_field(self, run: Int, field: Field, value: Int) -> View {
   }
 }
 
-pub spec fn View.with_parties(self, run: Int, owner: Int, recipient: Int) -> View {
+pub spec fn View.with_parties(self, run: Int, owner: Int, destination: Int) -> View {
   require 0 <= run < @layout.records_end
 
   View {
     ..self,
     owner: @owner.with_item_at(run, owner),
-    recipient: @recipient.with_item_at(run, recipient),
+    destination: @destination.with_item_at(run, destination),
   }
 }
 
@@ -305,7 +305,7 @@ pub spec fn View.is_blank(self) -> Bool {
       if @layout.is_node(node) { @next[node] == node == @previous[node] }
     }
     and every run in 0..@layout.records_end {
-      @owner[run] == nobody == @recipient[run]
+      @owner[run] == nobody == @destination[run]
         and every is_reader in @readers[run] { not is_reader }
     }
 }

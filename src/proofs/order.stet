@@ -23,7 +23,7 @@ proof fn leaving_queues_alone(view: View, after: View) {
 }
 
 pub proof fn freeing_leaves_queues_alone(view: View, run: Int) {
-  require is_arranged(view), view.is_frame(run), view.recipient[run] == nobody
+  require is_arranged(view), view.is_frame(run), view.destination[run] == nobody
 
   claim queue_links(freed(view, run)) == queue_links(view)
 
@@ -58,12 +58,12 @@ pub proof fn freeing_leaves_queues_alone(view: View, run: Int) {
 
   prove has_same_inboxes(view, after, homes_of(view))
   prove after.owner == put(view.owner, run, nobody)
-    and after.recipient == put(view.recipient, run, nobody)
+    and after.destination == put(view.destination, run, nobody)
   leaving_queues_alone(view, after)
 }
 
 pub proof fn enqueuing_in_order(view: View, run: Int, queue: Int) {
-  require is_sound(view), view.is_frame(run), view.recipient[run] == nobody
+  require is_sound(view), view.is_frame(run), view.destination[run] == nobody
   require 0 <= queue < view.layout.queues, is_sound(view.enqueued(run, queue))
 
   spec after = view.enqueued(run, queue)
@@ -83,7 +83,7 @@ pub proof fn enqueuing_in_order(view: View, run: Int, queue: Int) {
 }
 
 proof fn a_backlog_after_enqueuing(view: View, run: Int, queue: Int, other: Int, runs: [Int]) {
-  require is_sound(view), view.is_frame(run), view.recipient[run] == nobody
+  require is_sound(view), view.is_frame(run), view.destination[run] == nobody
   require 0 <= queue < view.layout.queues, 0 <= other < view.layout.queues
   require is_backlog(view, other, runs)
 
@@ -177,7 +177,7 @@ proof fn a_backlog_is_linked(view: View, queue: Int, runs: [Int]) {
 // Removing a frame from one queue and adding it to another is one move.
 pub proof fn moving_onward(before: View, between: View, after: View, run: Int, queue: Int) {
   require has_moved(before, between, run, nobody), has_moved(between, after, run, queue)
-  require is_sound(between), between.layout == before.layout, between.recipient.get(run) == nobody
+  require is_sound(between), between.layout == before.layout, between.destination.get(run) == nobody
 
   claim has_moved(before, after, run, queue)
 

@@ -4,31 +4,31 @@ part of soundness
 pub proof fn a_queue_length(view: View, queue: Int) {
   require is_sound(view), 0 <= queue < view.layout.queues
 
-  claim view.queue_length[queue] == view.recipient.count_of(view.layout.seats + queue)
+  claim view.queue_length[queue] == view.destination.count_of(view.layout.seats + queue)
   claim 0 <= view.queue_length[queue] <= view.layout.queue_limits[queue]
 }
 
-// The lengths stay right when a frame's recipient changes, if they change to match.
-pub proof fn recounting(view: View, run: Int, recipient: Int, lengths: [Int]) {
+// The lengths stay right when a frame's destination changes, if they change to match.
+pub proof fn recounting(view: View, run: Int, destination: Int, lengths: [Int]) {
   spec layout = view.layout
 
   require is_sound(view), 0 <= run < layout.records_end, lengths.size == layout.queues
   require every queue in 0..layout.queues {
     lengths[queue]
       == view.queue_length[queue]
-        + Int(recipient == layout.seats + queue)
+        + Int(destination == layout.seats + queue)
         - Int(view.is_in_queue(run, queue))
   }
 
-  require if layout.is_queue(recipient) {
-    lengths[recipient - layout.seats] <= layout.queue_limits[recipient - layout.seats]
+  require if layout.is_queue(destination) {
+    lengths[destination - layout.seats] <= layout.queue_limits[destination - layout.seats]
   }
 
-  claim are_queue_lengths(layout, view.recipient.with_item_at(run, recipient), lengths)
+  claim are_queue_lengths(layout, view.destination.with_item_at(run, destination), lengths)
 }
 
 pub proof fn enqueuing(view: View, run: Int, queue: Int) {
-  require is_sound(view), view.is_frame(run), view.recipient[run] == nobody
+  require is_sound(view), view.is_frame(run), view.destination[run] == nobody
   require 0 <= queue < view.layout.queues,
     view.queue_length[queue] < view.layout.queue_limits[queue]
 
@@ -37,7 +37,7 @@ pub proof fn enqueuing(view: View, run: Int, queue: Int) {
   claim is_sound(after)
 
   party = view.layout.seats + queue
-  offering(view, run, party)
+  setting_a_destination(view, run, party)
   changing_holders(
     view.pushed(inbox_head(party), run).with_parties(run, view.owner[run], party),
     after,
@@ -52,7 +52,7 @@ pub proof fn dequeuing(view: View, run: Int, queue: Int, owner: Int) {
 
   claim is_sound(after) and view.queue_length[queue] >= 1
 
-  ending_an_offer(view, run, owner)
+  clearing_a_destination(view, run, owner)
   changing_holders(view.removed(run).with_parties(run, owner, nobody), after)
   recounting(view, run, nobody, after.queue_length)
   a_queue_length(after, queue)
@@ -133,7 +133,7 @@ proof fn the_only_backlog(view: View, queue: Int, runs: [Int]) {
 
   claim backlog_of(view, queue) == runs and runs.size == view.queue_length[queue]
 
-  counting_positions(view.recipient, view.layout.seats + queue, runs)
+  counting_positions(view.destination, view.layout.seats + queue, runs)
   following(view, queue, runs, runs.size)
 }
 

@@ -67,7 +67,7 @@ pub proof fn changing_holders(view: View, after: View) {
   require is_arranged(view), after.layout == view.layout and after.has_runs == view.has_runs
   require after.next == view.next and after.previous == view.previous
   require after.pages == view.pages and after.run_before == view.run_before
-  require after.recipient == view.recipient
+  require after.destination == view.destination
   require every run in 0..view.layout.records_end { after.is_frame(run) == view.is_frame(run) }
 
   claim is_arranged(after)
@@ -79,43 +79,52 @@ pub proof fn changing_holders(view: View, after: View) {
   arranging(after, runs_of(view).starts(), homes_of(view))
 }
 
-pub proof fn offering(view: View, run: Int, recipient: Int) {
-  require is_arranged(view), view.is_frame(run), view.recipient[run] == nobody
-  require 0 <= recipient < view.layout.seats + view.layout.queues
+// An offer or a post does this.
+pub proof fn setting_a_destination(view: View, run: Int, destination: Int) {
+  require is_arranged(view), view.is_frame(run), view.destination[run] == nobody
+  require 0 <= destination < view.layout.seats + view.layout.queues
 
-  spec after = view.pushed(inbox_head(recipient), run).with_parties(run, view.owner[run], recipient)
+  spec after =
+    view.pushed(inbox_head(destination), run).with_parties(run, view.owner[run], destination)
 
   claim is_arranged(after)
-  claim if recipient < view.layout.seats { queue_links(after) == queue_links(view) } by {
-    pushing(view, homes_of(view), inbox_head(recipient), run)
+  claim if destination < view.layout.seats { queue_links(after) == queue_links(view) } by {
+    pushing(view, homes_of(view), inbox_head(destination), run)
     leaving_queues_alone(view, after)
   }
 
   arrangement(view)
   a_run(view, run)
-  adding_to_an_inbox(view, homes_of(view), run, recipient)
+  adding_to_an_inbox(view, homes_of(view), run, destination)
   prove after.owner == view.owner
   prove runs_of(after) == runs_of(view)
-  arranging(after, runs_of(view).starts(), homes_of(view).with_item_at(run, inbox_head(recipient)))
+  arranging(
+    after,
+    runs_of(view).starts(),
+    homes_of(view).with_item_at(run, inbox_head(destination)),
+  )
 }
 
-pub proof fn ending_an_offer(view: View, run: Int, owner: Int) {
+// This happens when an offer ends, or a frame leaves its queue.
+pub proof fn clearing_a_destination(view: View, run: Int, owner: Int) {
   require is_arranged(view),
     view.is_frame(run),
-    0 <= view.recipient[run] < view.layout.seats + view.layout.queues
+    0 <= view.destination[run] < view.layout.seats + view.layout.queues
   require owner != nobody
 
   spec after = view.removed(run).with_parties(run, owner, nobody)
 
   claim is_arranged(after)
-  claim if view.recipient[run] < view.layout.seats { queue_links(after) == queue_links(view) } by {
+  claim if view.destination[run] < view.layout.seats {
+    queue_links(after) == queue_links(view)
+  } by {
     removing(view, homes_of(view), run)
     leaving_queues_alone(view, after)
   }
 
   arrangement(view)
   a_run(view, run)
-  removing_from_an_inbox(view, homes_of(view), run, view.recipient[run])
+  removing_from_an_inbox(view, homes_of(view), run, view.destination[run])
   prove runs_of(after) == runs_of(view)
   arranging(after, runs_of(view).starts(), homes_of(view).with_item_at(run, 0))
 }
@@ -206,7 +215,7 @@ pub spec fn without_next_run(view: View, run: Int) -> View {
 }
 
 pub proof fn freeing(view: View, run: Int) {
-  require is_arranged(view), view.is_frame(run), view.recipient[run] == nobody
+  require is_arranged(view), view.is_frame(run), view.destination[run] == nobody
 
   spec runs = runs_of(view)
 
@@ -243,7 +252,7 @@ pub proof fn freeing(view: View, run: Int) {
   }
 
   prove after.owner == put(view.owner, run, nobody)
-    and after.recipient == put(view.recipient, run, nobody)
+    and after.destination == put(view.destination, run, nobody)
   prove after.pages == put(view.pages, start, pages)
   prove after.run_before == put(view.run_before, view.layout.skip(start, pages), start)
   prove runs_of(after).is_frame == put(runs.is_frame, run, false)
@@ -275,7 +284,7 @@ pub proof fn starting(view: View) {
   arranging(after, starts, homes.with_item_at(layout.first_record, layout.class_head(class)))
   prove is_free_run(after, layout.first_record)
   unfold has_room(after, layout.pages)
-  unfold are_queue_lengths(layout, after.recipient, after.queue_length)
+  unfold are_queue_lengths(layout, after.destination, after.queue_length)
 }
 
 // The members of a class's list are the free runs of that class.
@@ -378,16 +387,16 @@ pub proof fn an_inbox(view: View, seat: Int) {
   spec first = view.next[head]
 
   claim if first == head {
-    every recipient in view.recipient { recipient != seat }
+    every destination in view.destination { destination != seat }
   } else {
-    view.layout.is_record(first) and view.is_frame(first) and view.recipient[first] == seat
+    view.layout.is_record(first) and view.is_frame(first) and view.destination[first] == seat
   }
 
   arrangement(view)
   a_node_is_linked(view, homes_of(view), head)
   if first == head {
     walking_back(view, head, [])
-    prove every run in 0..view.layout.records_end { view.recipient[run] != seat } by {
+    prove every run in 0..view.layout.records_end { view.destination[run] != seat } by {
       a_run(view, run)
     }
   } else {

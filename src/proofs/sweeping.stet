@@ -2,9 +2,9 @@
 part of entry
 
 pub proof fn ending_a_gone_offer(entry: Entry, gone: [Bool]) {
-  require is_in(gone, entry.recipient)
+  require is_in(gone, entry.destination)
 
-  spec after = Entry { ..entry, recipient: nobody }
+  spec after = Entry { ..entry, destination: nobody }
 
   claim after.is_partly_swept(entry, gone)
 }
@@ -16,7 +16,7 @@ pub proof fn clearing_gone_readers(entry: Entry, gone: [Bool], end: Int) {
 }
 
 pub proof fn releasing_for_a_gone_owner(entry: Entry, gone: [Bool]) {
-  require is_in(gone, entry.owner), not is_in(gone, entry.recipient)
+  require is_in(gone, entry.owner), not is_in(gone, entry.destination)
   require every seat in 0..gone.size { not (gone[seat] and entry.has_reader(seat)) }
 
   spec after = entry.released_by(entry.owner)
@@ -41,9 +41,9 @@ pub proof fn sweeping_more(entry: Entry, gone: [Bool], later: [Bool]) {
 }
 
 pub proof fn a_queue_is_never_swept(entry: Entry, after: Entry, gone: [Bool]) {
-  require after.is_partly_swept(entry, gone), entry.recipient >= gone.size
+  require after.is_partly_swept(entry, gone), entry.destination >= gone.size
 
-  claim after.recipient == entry.recipient
+  claim after.destination == entry.destination
     and after.pages == entry.pages
     and after.padding == entry.padding
 }

@@ -191,7 +191,7 @@ pub proof fn reading_a_record(layout: Layout, words: [u32], run: Int) {
 
   claim view.pages[run] == words[run + 2] and view.run_before[run] == words[run + 3]
   claim view.owner[run] == words[run + 4] % 0x1_0000 - 1
-  claim view.recipient[run] == words[run + 4] / 0x1_0000 - 1
+  claim view.destination[run] == words[run + 4] / 0x1_0000 - 1
   claim view.padding[run] == words[run + 5]
   claim view.generation_low[run] == words[run + 6] and view.generation_high[run] == words[run + 7]
   claim if layout.queues > 0 { view.takes[run] == words[run + 8 + layout.reader_words] }
