@@ -21,7 +21,7 @@ pub spec fn Region.agrees_with(self, description: Description) -> Bool {
       == (if entry.owner < @layout.seats { entry.owner } else { nobody })
     and (description.recipient else nobody) == (if is_queued { nobody } else { entry.destination })
     and (description.queue else nobody)
-      == (if is_queued { entry.destination - @layout.seats } else { nobody })
+      == (if is_queued { @layout.queue_number(entry.destination) } else { nobody })
     and description.takes == (if is_queued { entry.takes } else { 0 })
     and every seat: Seat { description.readers.has(seat) == entry.has_reader(seat) }
 }

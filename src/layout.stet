@@ -229,6 +229,13 @@ pub spec fn Layout.class_head(self, class: Int) -> Int { @free_lists + class * l
 
 pub spec fn inbox_head(party: Int) -> Int { intent_words + party * seat_words }
 
+// The party that stands for a queue. The code has queue_party, and the proofs check that they
+// agree.
+pub spec fn Layout.party_of(self, queue: Int) -> Int { @seats + queue }
+
+// The queue that a party stands for. It's negative for a seat.
+pub spec fn Layout.queue_number(self, party: Int) -> Int { party - @seats }
+
 pub spec fn Layout.is_queue(self, party: Int) -> Bool { @seats <= party < @seats + @queues }
 
 pub spec fn Layout.skip(self, record: Int, pages: Int) -> Int { record + pages * @words_per_record }

@@ -22,7 +22,7 @@ fn Region.queue_of(self, run: Address) -> Size? {
   proved require @layout.is_record(run)
 
   claim never panics
-  claim (result else nobody) == max(@view().destination[run] - @layout.seats, nobody)
+  claim (result else nobody) == max(@layout.queue_number(@view().destination[run]), nobody)
 
   @layout.as_queue(try @destination(run))
 }
@@ -100,7 +100,7 @@ pub spec fn Region.is_full_for(self, frame: Frame, queue: Int) -> Bool {
 
 // Whether a frame now waits at the back of this queue, and nothing else has changed.
 pub spec fn Region.has_posted(self, before: Region, frame: Frame, queue: Int) -> Bool {
-  @has_set(before, frame, before.entry(frame).posted_to(before.layout.seats + queue))
+  @has_set(before, frame, before.entry(frame).posted_to(before.layout.party_of(queue)))
     and has_moved(before.view(), @view(), before.run_for(frame), queue)
 }
 
@@ -153,7 +153,7 @@ spec fn may_post(view: View, seat: Int, run: Int) -> Bool {
 
 inline fn Region.post_run(edit self, seat: Seat, run: Address, queue: Size) {
   spec before = (old self).view()
-  spec posted = entry_at(before, run).posted_to(before.layout.seats + queue)
+  spec posted = entry_at(before, run).posted_to(before.layout.party_of(queue))
 
   proved require @is_ready(), may_post(before, seat, run), before.has_place_for(run, queue)
 
@@ -169,7 +169,7 @@ inline fn Region.post_run(edit self, seat: Seat, run: Address, queue: Size) {
 
 // Whether a full queue has a waiting frame, which can be dropped for this one.
 pub spec fn Region.can_drop_for(self, frame: Frame, queue: Int) -> Bool {
-  @is_full_for(frame, queue) and @view().owner.has(@layout.seats + queue)
+  @is_full_for(frame, queue) and @view().owner.has(@layout.party_of(queue))
 }
 
 // Whether a frame now waits at the back of this queue, the first that was waiting there has left it
@@ -182,7 +182,7 @@ pub spec fn has_posted_and_dropped(
   dropped: Int,
   left: Entry,
 ) -> Bool {
-  party = before.layout.seats + queue
+  party = before.layout.party_of(queue)
   before.is_in_queue(dropped, queue)
     and entry_at(before, dropped).owner == party
     and is_first_waiting(before, queue, dropped)
@@ -283,7 +283,7 @@ fn Region.post_and_drop(
   proved require @is_ready(), before.is_seated(heir)
   proved require may_post(before, seat, run), not before.is_in_queue(run, queue)
   proved require before.is_in_queue(dropped, queue), is_first_waiting(before, queue, dropped)
-  proved require before.owner[dropped] == @layout.seats + queue
+  proved require before.owner[dropped] == @layout.party_of(queue)
 
   claim never panics except [counter_is_full]
   claim @is_intact(old self) and if succeeds { @is_ready() }
@@ -304,7 +304,7 @@ fn Region.post_and_drop(
 pub spec fn has_delivered(before: View, after: View, run: Int, queue: Int, seat: Int) -> Bool {
   entry = entry_at(before, run)
   before.is_in_queue(run, queue)
-    and entry.owner == before.layout.seats + queue
+    and entry.owner == before.layout.party_of(queue)
     and is_first_waiting(before, queue, run)
     and has_changed(before, after, run, Entry {
       ..entry,
@@ -327,7 +327,7 @@ pub fn Region.take(edit self, seat: Seat, queue: Int) -> Frame? {
   }
 
   claim if succeeds and result is none {
-    @view() == before and every owner in before.owner { owner != @layout.seats + queue }
+    @view() == before and every owner in before.owner { owner != @layout.party_of(queue) }
   }
 
   @check_queue(queue)
@@ -347,7 +347,7 @@ pub fn Region.take(edit self, seat: Seat, queue: Int) -> Frame? {
 // This passes over only frames that are taken.
 fn Region.first_waiting(self, queue: Size) -> Address? {
   spec view = @view()
-  spec party = @layout.seats + queue
+  spec party = @layout.party_of(queue)
   spec runs = backlog_of(view, queue)
 
   proved require is_sound(view), queue < @layout.queues
@@ -413,7 +413,7 @@ pub fn Region.finish(edit self, seat: Seat, frame: Frame) {
 // Plans to put this seat's frame at the back of a queue. A taken frame first leaves its place.
 inline fn Region.move_to_back(self, edit intent: Intent, seat: Seat, run: Address, queue: Size) {
   spec before = @planned(old intent)
-  spec posted = entry_at(before, run).posted_to(@layout.seats + queue)
+  spec posted = entry_at(before, run).posted_to(@layout.party_of(queue))
 
   proved require @has_room_in(intent, 11), is_sound(before)
   proved require may_post(before, seat, run), before.has_place_for(run, queue)
@@ -438,7 +438,7 @@ inline fn Region.move_to_back(self, edit intent: Intent, seat: Seat, run: Addres
 inline fn Region.enqueue(self, edit intent: Intent, run: Address, queue: Size) {
   spec before = @planned(old intent)
   spec after = before.enqueued(run, queue)
-  spec posted = entry_at(before, run).posted_to(@layout.seats + queue)
+  spec posted = entry_at(before, run).posted_to(@layout.party_of(queue))
 
   proved require @has_room_in(intent, 7), is_sound(before), queue < @layout.queues
   proved require before.is_frame(run) and before.destination[run] == nobody

@@ -23,7 +23,7 @@ pub spec fn Heap.holds(self, client: Client, frame: Frame) -> Bool {
 
 // Whether a frame is waiting in this queue, which so owns it.
 pub spec fn Heap.is_waiting(self, frame: Frame, queue: Int) -> Bool {
-  @region.is_in_queue(frame, queue) and @entry(frame).owner == @region.layout.seats + queue
+  @region.is_in_queue(frame, queue) and @entry(frame).owner == @region.layout.party_of(queue)
 }
 
 pub spec fn Heap.bytes_of(self, frame: Frame) -> [u8] { @region.bytes_of(frame) }
@@ -34,7 +34,7 @@ spec fn Heap.agrees_with(self, status: Status) -> Bool {
   entry = @entry(status.frame)
   @region.has(status.frame)
     and status.size == @region.end_of(status.frame) - @region.start_of(status.frame)
-    and (status.queue else nobody) == max(entry.destination - @region.layout.seats, nobody)
+    and (status.queue else nobody) == max(@region.layout.queue_number(entry.destination), nobody)
     and status.takes == (if status.queue is none { 0 } else { entry.takes })
     and every client: Client {
       is_last = not @is_foreign(client)
@@ -148,7 +148,7 @@ pub proof fn frames_never_overlap(heap: Heap, frame: Frame, other: Frame) {
 pub proof fn a_frame_has_one_owner(heap: Heap, frame: Frame) {
   require heap.region.has(frame)
 
-  spec is_waiting = heap.is_waiting(frame, heap.entry(frame).owner - heap.region.layout.seats)
+  spec is_waiting = heap.is_waiting(frame, heap.region.layout.queue_number(heap.entry(frame).owner))
 
   claim heap.region.view().is_seated(heap.entry(frame).owner) != is_waiting
   claim every client: Client, other: Client {

@@ -19,7 +19,7 @@ pub spec fn are_queue_lengths(layout: Layout, destinations: [Int], lengths: [Int
   opaque
 
   lengths.size == layout.queues and every queue in 0..layout.queues {
-    lengths[queue] == destinations.count_of(layout.seats + queue)
+    lengths[queue] == destinations.count_of(layout.party_of(queue))
       and lengths[queue] <= layout.queue_limits[queue]
   }
 }
@@ -251,7 +251,7 @@ pub spec fn has_true_class_bits(view: View) -> Bool {
 pub spec fn backlog_of(view: View, queue: Int) -> [Int] {
   followed(
     queue_links(view),
-    inbox_head(view.layout.seats + queue),
+    inbox_head(view.layout.party_of(queue)),
     view.queue_length.get(queue) else 0,
   )
 }
@@ -299,8 +299,8 @@ pub spec fn is_first_waiting(view: View, queue: Int, run: Int) -> Bool {
   runs = backlog_of(view, queue)
   any at in 0..runs.size {
     runs[at] == run
-      and view.owner.get(run) == view.layout.seats + queue
-      and every ahead in 0..at { view.owner.get(runs[ahead]) != view.layout.seats + queue }
+      and view.owner.get(run) == view.layout.party_of(queue)
+      and every ahead in 0..at { view.owner.get(runs[ahead]) != view.layout.party_of(queue) }
   }
 }
 
@@ -334,7 +334,7 @@ spec fn followed(next: [Int], head: Int, count: Int) -> [Int] {
 // Whether the links lead from a queue's head through these of its frames, and meet none twice.
 pub spec fn starts_backlog(view: View, queue: Int, runs: [Int]) -> Bool {
   every run in runs { view.is_in_queue(run, queue) and view.layout.is_record(run) }
-    and (runs.is_empty() or view.next.get(inbox_head(view.layout.seats + queue)) == runs[0])
+    and (runs.is_empty() or view.next.get(inbox_head(view.layout.party_of(queue))) == runs[0])
     and every later in 0..runs.size {
       every at in 0..later {
         runs[at] != runs[later] and (later != at + 1 or view.next[runs[at]] == runs[later])
@@ -344,7 +344,7 @@ pub spec fn starts_backlog(view: View, queue: Int, runs: [Int]) -> Bool {
 
 // Whether those are all of its frames, and the links then lead back to the head.
 pub spec fn is_backlog(view: View, queue: Int, runs: [Int]) -> Bool {
-  head = inbox_head(view.layout.seats + queue)
+  head = inbox_head(view.layout.party_of(queue))
   starts_backlog(view, queue, runs)
     and view.next.get(runs.last() else head) == head
     and every run in 0..view.layout.records_end {

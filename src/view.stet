@@ -69,7 +69,7 @@ pub spec fn View.is_seated(self, seat: Int) -> Bool {
 pub spec fn View.is_in_queue(self, run: Int, queue: Int) -> Bool {
   0 <= queue < @layout.queues
     and 0 <= run < @destination.size
-    and @destination[run] == @layout.seats + queue
+    and @destination[run] == @layout.party_of(queue)
 }
 
 // Whether the queue is below its limit, or has this frame already.
@@ -82,7 +82,7 @@ spec fn queue_lengths(layout: Layout, words: [u32]) -> [Int] {
   require words.size == layout.records_end
 
   range_list(0, layout.queues)
-    .map(queue => Int(words[intent_words + (layout.seats + queue) * 3 + 2]))
+    .map(queue => Int(words[intent_words + layout.party_of(queue) * 3 + 2]))
 }
 
 spec fn take_counts(layout: Layout, words: [u32]) -> [Int] {
@@ -229,7 +229,7 @@ pub spec fn View.removed(self, node: Int) -> View {
 pub spec fn View.enqueued(self, run: Int, queue: Int) -> View {
   require 0 <= run < @layout.records_end, 0 <= queue < @layout.queues
 
-  party = @layout.seats + queue
+  party = @layout.party_of(queue)
   @pushed(inbox_head(party), run)
     .with_parties(run, party, party)
     .with_queue_length(queue, @queue_length[queue] + 1)

@@ -93,7 +93,7 @@ proof fn a_backlog_after_enqueuing(view: View, run: Int, queue: Int, other: Int,
     if other == queue { runs + [run] } else { runs },
   )
 
-  head = inbox_head(view.layout.seats + queue)
+  head = inbox_head(view.layout.party_of(queue))
   prove view.layout.is_record(run) by { a_run(view, run) }
   a_backlog_is_linked(view, other, runs)
   if other == queue {
@@ -136,7 +136,7 @@ proof fn a_backlog_after_dequeuing(
 
   claim is_backlog(after, other, without_run(runs, run))
 
-  head = inbox_head(view.layout.seats + queue)
+  head = inbox_head(view.layout.party_of(queue))
   a_backlog_is_linked(view, other, runs)
   if runs.find(run) is some(at) {
     prove other == queue
@@ -158,7 +158,7 @@ proof fn a_backlog_after_dequeuing(
 proof fn a_backlog_is_linked(view: View, queue: Int, runs: [Int]) {
   require is_sound(view), 0 <= queue < view.layout.queues, is_backlog(view, queue, runs)
 
-  spec head = inbox_head(view.layout.seats + queue)
+  spec head = inbox_head(view.layout.party_of(queue))
 
   claim every run in runs { home_of(view, run) == head }
   claim view.previous[head] == (runs.last() else head) by {

@@ -4,7 +4,7 @@ part of soundness
 pub proof fn a_queue_length(view: View, queue: Int) {
   require is_sound(view), 0 <= queue < view.layout.queues
 
-  claim view.queue_length[queue] == view.destination.count_of(view.layout.seats + queue)
+  claim view.queue_length[queue] == view.destination.count_of(view.layout.party_of(queue))
   claim 0 <= view.queue_length[queue] <= view.layout.queue_limits[queue]
 }
 
@@ -16,12 +16,13 @@ pub proof fn recounting(view: View, run: Int, destination: Int, lengths: [Int]) 
   require every queue in 0..layout.queues {
     lengths[queue]
       == view.queue_length[queue]
-        + Int(destination == layout.seats + queue)
+        + Int(destination == layout.party_of(queue))
         - Int(view.is_in_queue(run, queue))
   }
 
   require if layout.is_queue(destination) {
-    lengths[destination - layout.seats] <= layout.queue_limits[destination - layout.seats]
+    queue = layout.queue_number(destination)
+    lengths[queue] <= layout.queue_limits[queue]
   }
 
   claim are_queue_lengths(layout, view.destination.with_item_at(run, destination), lengths)
@@ -36,7 +37,7 @@ pub proof fn enqueuing(view: View, run: Int, queue: Int) {
 
   claim is_sound(after)
 
-  party = view.layout.seats + queue
+  party = view.layout.party_of(queue)
   setting_a_destination(view, run, party)
   changing_holders(
     view.pushed(inbox_head(party), run).with_parties(run, view.owner[run], party),
@@ -75,7 +76,7 @@ proof fn walking_on(view: View, queue: Int, passed: [Int]) {
 
   claim is_backlog(view, queue, backlog_of(view, queue))
 
-  head = inbox_head(view.layout.seats + queue)
+  head = inbox_head(view.layout.party_of(queue))
   next = view.next[passed.last() else head]
   pigeonhole_in_range(passed, run => run, 0, view.layout.records_end)
   if next == head {
@@ -88,7 +89,7 @@ proof fn walking_on(view: View, queue: Int, passed: [Int]) {
 }
 
 proof fn reaching_a_frame(view: View, queue: Int, passed: [Int], next: Int) {
-  spec head = inbox_head(view.layout.seats + queue)
+  spec head = inbox_head(view.layout.party_of(queue))
 
   require is_sound(view), 0 <= queue < view.layout.queues, starts_backlog(view, queue, passed)
   require next == view.next[passed.last() else head], next != head
@@ -107,7 +108,7 @@ proof fn reaching_a_frame(view: View, queue: Int, passed: [Int], next: Int) {
 }
 
 proof fn reaching_the_head(view: View, queue: Int, passed: [Int]) {
-  spec head = inbox_head(view.layout.seats + queue)
+  spec head = inbox_head(view.layout.party_of(queue))
 
   require is_sound(view), 0 <= queue < view.layout.queues, starts_backlog(view, queue, passed)
   require view.next[passed.last() else head] == head
@@ -133,7 +134,7 @@ proof fn the_only_backlog(view: View, queue: Int, runs: [Int]) {
 
   claim backlog_of(view, queue) == runs and runs.size == view.queue_length[queue]
 
-  counting_positions(view.destination, view.layout.seats + queue, runs)
+  counting_positions(view.destination, view.layout.party_of(queue), runs)
   following(view, queue, runs, runs.size)
 }
 
@@ -141,7 +142,7 @@ proof fn following(view: View, queue: Int, runs: [Int], count: Int) {
   require is_sound(view), 0 <= queue < view.layout.queues
   require starts_backlog(view, queue, runs), 0 <= count <= runs.size
 
-  spec head = inbox_head(view.layout.seats + queue)
+  spec head = inbox_head(view.layout.party_of(queue))
 
   claim followed(queue_links(view), head, count) == runs[..count]
 

@@ -152,7 +152,7 @@ pub proof fn writing_a_seat(layout: Layout, words: [u32], seat: Int, value: u32)
 pub proof fn writing_a_queue_length(layout: Layout, words: [u32], queue: Int, value: u32) {
   require words.size == layout.records_end, 0 <= queue < layout.queues
 
-  spec address = inbox_head(layout.seats + queue) + 2
+  spec address = inbox_head(layout.party_of(queue)) + 2
   spec after = words.with_item_at(address, value)
 
   claim View.of(layout, after) == View.of(layout, words).with_queue_length(queue, value)
@@ -228,7 +228,7 @@ pub proof fn reading_a_seat(layout: Layout, words: [u32], seat: Int) {
 pub proof fn reading_a_queue_length(layout: Layout, words: [u32], queue: Int) {
   require words.size == layout.records_end, 0 <= queue < layout.queues
 
-  claim View.of(layout, words).queue_length[queue] == words[inbox_head(layout.seats + queue) + 2]
+  claim View.of(layout, words).queue_length[queue] == words[inbox_head(layout.party_of(queue)) + 2]
 
   unfold View.of(layout, words)
 }
