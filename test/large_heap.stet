@@ -1,12 +1,9 @@
 // Uses a heap of more than 8 GiB, with frames that are 4 GiB apart and one that's longer than 4
 // GiB. It only touches the ends of each frame, so it needs little real memory.
 import mortalheap { Client, Frame, Heap }
+import ./support/checking { check }
 
 const gib = 1 << 30
-
-fn check(is_right: Bool, rule: Str) {
-  if not is_right { panic("this should be true: {rule}") }
-}
 
 fn mark(edit heap: Heap, client: Client, frame: Frame, number: u8) {
   edit bytes = heap.write(client, frame)

@@ -1,12 +1,9 @@
 // Uses as many queues as a heap can have, and queues of a million frames. That would take hours if
 // a call's time grew with the number of waiting frames.
 import mortalheap { Frame, Heap }
+import ./support/checking { check }
 
 const last_queue = 65_533
-
-fn check(is_right: Bool, rule: Str) {
-  if not is_right { panic("this should be true: {rule}") }
-}
 
 fn use_every_queue() {
   var heap = Heap.new(

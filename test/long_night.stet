@@ -1,6 +1,7 @@
 // A camera posts 3,000 exposures of 2 MiB to a stacker that's killed and restarted 36 times.
 import mortalheap { Client, Frame, Heap }
 import random { Rng }
+import ./support/checking { check }
 
 const exposures = 3000
 const exposure_size = 2 << 20
@@ -8,10 +9,6 @@ const restarts = 36
 
 // Each restart is set off by a round of its own, and this many rounds come between them.
 const rounds_apart = 80
-
-fn check(is_right: Bool, rule: Str) {
-  if not is_right { panic("this should be true: {rule}") }
-}
 
 type Camera { client: Client, posted: Size = 0, kept: Frame? = none, refusals: Size = 0 }
 

@@ -1,22 +1,11 @@
 // `post_latest`, as a script sees it.
 import mortalheap { Client, Frame, Heap, Status, Swept }
-import ./queues { at_each_stop, owner_queue_takes, queued_held_abandoned }
-
-// A heap with two queues and three clients, the first of which has written five frames.
-fn observatory() -> (Heap, (Client, Client, Client), (Frame, Frame, Frame, Frame, Frame)) {
-  var heap = Heap.new(1 << 20, queues: [3, 1])
-  clients = (heap.join(), heap.join(), heap.join())
-  frames = ["M1", "M31", "Vega", "Deneb", "Altair"].map(target => {
-    frame = heap.allocate(clients.0, target.size)
-    heap.write(clients.0, frame).copy_from(target)
-    frame
-  })
-
-  (heap, clients, (frames[0], frames[1], frames[2], frames[3], frames[4]))
-}
+import ./helpers { expose, observatory, owner_queue_takes, queued_held_abandoned }
+import ./queues { at_each_stop }
 
 test "a full queue's earliest frame is dropped and freed" {
-  var (heap, (camera, s, _), (a, b, c, d, _)) = observatory()
+  var (heap, (camera, s, _, _), (a, b, c, d)) = observatory()
+  _ = expose(edit heap, camera, "Altair")  // The camera keeps this one.
   for frame in [a, b, c] { expect heap.post_latest(camera, frame, 0) is none }
   free = heap.audit().free
   expect heap.post_latest(camera, d, 0) == a
@@ -28,7 +17,8 @@ test "a full queue's earliest frame is dropped and freed" {
 }
 
 test "a taken frame isn't dropped, and one that waits again counts in its original place" {
-  var (heap, (camera, s, _), (a, b, c, d, e)) = observatory()
+  var (heap, (camera, s, _, _), (a, b, c, d)) = observatory()
+  e = expose(edit heap, camera, "Altair")
   for frame in [a, b, c] { heap.post(camera, frame, 0) }
   expect heap.take(s, 0) == a
   expect heap.post_latest(camera, d, 0) == b
@@ -39,7 +29,7 @@ test "a taken frame isn't dropped, and one that waits again counts in its origin
 }
 
 test "a queue whose frames are all taken stays full, until a dead taker is swept" {
-  var (heap, (camera, s, t), (a, b, _, _, _)) = observatory()
+  var (heap, (camera, s, t, _), (a, b, _, _)) = observatory()
   heap.post(camera, a, 1)
   expect heap.take(s, 1) == a
   expect heap.post_latest(camera, b, 1) fails :queue_full
@@ -53,7 +43,7 @@ test "a queue whose frames are all taken stays full, until a dead taker is swept
 }
 
 test "a taker drops nothing from its own queue, but does from the next" {
-  var (heap, (camera, s, _), (a, b, c, d, _)) = observatory()
+  var (heap, (camera, s, _, _), (a, b, c, d)) = observatory()
   for frame in [a, b, c] { heap.post(camera, frame, 0) }
   heap.post(camera, d, 1)
   expect heap.take(s, 0) == a
@@ -66,7 +56,7 @@ test "a taker drops nothing from its own queue, but does from the next" {
 }
 
 test "a refused call drops nothing" {
-  var (heap, (camera, s, _), (a, b, c, d, _)) = observatory()
+  var (heap, (camera, s, _, _), (a, b, c, d)) = observatory()
   var other = Heap.new(1 << 20, key: 1)
   foreign = other.allocate(other.join(), 1)
   heap.post(camera, a, 1)
@@ -84,7 +74,7 @@ test "a refused call drops nothing" {
 }
 
 test "a frame is dropped only if the new one is posted, wherever the call is stopped" {
-  var (before, (camera, s, _), (a, b, _, _, _)) = observatory()
+  var (before, (camera, s, _, _), (a, b, _, _)) = observatory()
   before.post(camera, a, 1)
   var survivors = List<Frame>()
   at_each_stop(before, camera, :post_latest(b, 1), (edit heap) => {
@@ -165,7 +155,7 @@ test "a camera needs room for one frame more than the limit, besides those held 
 }
 
 test "a dropped frame's readers keep it, and the one in the lowest seat owns it" {
-  var (heap, (camera, s, t), (a, b, _, _, _)) = observatory()
+  var (heap, (camera, s, t, _), (a, b, _, _)) = observatory()
   heap.post(camera, a, 1)
   heap.post(camera, b, 0)
   expect heap.take(s, 0) == b
@@ -186,7 +176,7 @@ test "a dropped frame's readers keep it, and the one in the lowest seat owns it"
 }
 
 test "a dropped frame whose only reader is dead is freed by a sweep" {
-  var (heap, (camera, s, _), (a, b, _, _, _)) = observatory()
+  var (heap, (camera, s, _, _), (a, b, _, _)) = observatory()
   heap.post(camera, a, 1)
   heap.hold(s, a)
   heap.kill(s)

@@ -1,7 +1,7 @@
 // Long nights in which a script keeps a small note of each exposure, in a frame of its own.
 import mortalheap { Client, Heap }
 import random
-import ./queues { queued_held_abandoned }
+import ./helpers { queued_held_abandoned }
 
 // Gives an exposure to `post_latest`, and then keeps a note.
 fn guide(edit heap: Heap, camera: Client, exposure_size: Size, note_size: Size = 100) {

@@ -1,29 +1,7 @@
 // Queues, as a script sees them.
 import mortalheap { Client, Frame, Heap, Problem, Status, Swept }
+import ./helpers { observatory, owner_queue_takes, queued_held_abandoned }
 import ./history { Call, perform }
-
-// A heap with two queues and four clients, the first of which has written four frames.
-fn observatory() -> (Heap, (Client, Client, Client, Client), (Frame, Frame, Frame, Frame)) {
-  var heap = Heap.new(1 << 20, queues: [3, 1])
-  clients = (heap.join(), heap.join(), heap.join(), heap.join())
-  frames = ["M1", "M31", "Vega", "Deneb"].map(target => {
-    frame = heap.allocate(clients.0, target.size)
-    heap.write(clients.0, frame).copy_from(target)
-    frame
-  })
-
-  (heap, clients, (frames[0], frames[1], frames[2], frames[3]))
-}
-
-pub fn queued_held_abandoned(heap: Heap) -> (Size, Size, Size) {
-  ledger = heap.audit()
-  (ledger.queued, ledger.held, ledger.abandoned)
-}
-
-pub fn owner_queue_takes(heap: Heap, frame: Frame) -> (Client?, Size?, Size) {
-  status = heap.status(frame)
-  (status.owner, status.queue, status.takes)
-}
 
 test "a heap has at most 65,535 seats and queues together" {
   expect Heap.new(64 << 20, max_clients: 65_534, queues: [1]) succeeds

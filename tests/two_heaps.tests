@@ -1,14 +1,14 @@
 // Gives one heap the clients and frames of another.
 import mortalheap { Client, Frame, Heap, Problem, Status }
 import random
+import ./helpers { expose }
 import ./history { Call, Names, perform, play }
 
 // A heap whose only client has written this in its only frame.
 fn camera(key: u32, target: Str) -> (Heap, Client, Frame) {
   var heap = Heap.new(1 << 20, key: key)
   client = heap.join()
-  frame = heap.allocate(client, target.size)
-  heap.write(client, frame).copy_from(target)
+  frame = expose(edit heap, client, target)
   (heap, client, frame)
 }
 
