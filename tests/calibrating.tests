@@ -1,5 +1,6 @@
 // A script that takes a frame from one queue, and posts what it makes of it to the next.
 import mortalheap { Client, Frame, Heap, Problem }
+import ./helpers { at_each_stop }
 
 // The way that README.md shows.
 fn calibrate_safely(edit heap: Heap, script: Client) {
@@ -28,16 +29,18 @@ fn left_by_each_stop(script: fn(edit Heap, Client) fails Problem) -> List<(Text,
   before.write(camera, raw).copy_from("raw")
   before.post(camera, raw, 0)
 
-  var after = before.snapshot()
-  script(edit after, client)
-  List.filled_by(after.writes() - before.writes(), stop => {
-    var heap = before.snapshot()
-    heap.kill_after(stop)
-    expect script(edit heap, client) fails :killed
-    _ = heap.sweep(camera)
-    expect heap.frames().all(status => status.queue is not none and status.owner is none)
-    (waiting_text(edit heap, camera, 0), waiting_text(edit heap, camera, 1))
-  })
+  var left = List<(Text, Text)>()
+  at_each_stop(
+    before,
+    (edit heap) => script(edit heap, client),
+    (edit heap) => {
+      _ = heap.sweep(camera)
+      expect heap.frames().all(status => status.queue is not none and status.owner is none)
+      left.push((waiting_text(edit heap, camera, 0), waiting_text(edit heap, camera, 1)))
+    },
+  )
+
+  left
 }
 
 fn waiting_text(edit heap: Heap, reader: Client, queue: Size) -> Text {

@@ -1,7 +1,8 @@
 // Stops calls, repairs and sweeps before each of their writes, and compares what's left with a twin
 // heap in which nothing was stopped.
-import mortalheap { Client, Frame, Heap, Status, max_repair_writes }
-import ./history { Call, perform, play, queue_limits, region_size }
+import mortalheap { Client, Frame, Heap, Problem, Status, max_repair_writes }
+import ./helpers { at_each_stop }
+import ./history { Answer, Call, perform, play, queue_limits, region_size }
 
 // What a living client can count on: the frames that it holds, with their bytes.
 fn holdings(heap: Heap, client: Client) -> Map<Frame, List<u8>> {
@@ -58,54 +59,73 @@ fn frames_without(heap: Heap, client: Client) -> List<Status> {
   frames_after_sweep(edit twin)
 }
 
-fn stop_at_every_write(before: Heap, client: Client, call: Call, clients: [Client]) {
+// What can be seen of a heap whose caller dies now.
+data Outcome {
+  frames: List<Status>,
+  swept_frames: List<Status>,
+  inboxes: List<List<Frame>>,
+  backlogs: List<List<(Frame, List<u8>)>>,
+}
+
+fn outcome_of(heap: Heap, caller: Client, bystanders: [Client]) -> Outcome {
+  Outcome {
+    frames: heap.frames(),
+    swept_frames: frames_without(heap, caller),
+    inboxes: inboxes(heap, bystanders),
+    backlogs: backlogs(heap),
+  }
+}
+
+// What a bystander has to keep. The only way to lose a frame to another client is to have offered
+// it.
+fn kept_by(before: Heap, bystander: Client, call: Call, answer: Answer) -> Map<Frame, List<u8>> {
+  var kept = holdings(before, bystander)
+  if call is :accept and answer is :got(accepted) { _ = kept.swap_remove(accepted) }
+  kept
+}
+
+// A `post_latest` that has posted and dropped may leave the dropped frame like this, for a sweep.
+fn unfreed_frame(before: Heap, caller: Client, call: Call, answer: Answer) -> Status? {
+  (:post_latest(_, _), :got(frame)) = (call, answer) else return none
+  Status { frame, size: before.status(frame).size, owner: caller, recipient: none, readers: [] }
+}
+
+// A call that's refused may still write, since it repairs first, so only `:killed` is a failure.
+fn attempt(edit heap: Heap, client: Client, call: Call) fails Problem {
+  if perform(edit heap, client, call) == :refused(:killed) { fail :killed }
+}
+
+fn expect_all_or_nothing(before: Heap, caller: Client, call: Call, clients: [Client]) {
   var after = before.snapshot()
-  answer = perform(edit after, client, call)
+  answer = perform(edit after, caller, call)
   if after.writes() == before.writes() { return }
-  (frames_before, frames_after) = (before.frames(), after.frames())
-  (undone, done) = (frames_without(before, client), frames_without(after, client))
-  bystanders = clients.filter(other => other != client and before.is_alive(other))
-  var kept = bystanders.map(bystander => holdings(before, bystander))
-  (waiting_before, waiting_after) = (inboxes(before, bystanders), inboxes(after, bystanders))
-  (queued_before, queued_after) = (backlogs(before), backlogs(after))
+  bystanders = clients.filter(other => other != caller and before.is_alive(other))
+  (undone, done) = (outcome_of(before, caller, bystanders), outcome_of(after, caller, bystanders))
+  kept = bystanders.map(bystander => kept_by(before, bystander, call, answer))
+  unfreed = unfreed_frame(before, caller, call, answer)
 
-  // The only way to lose a frame to another client is to have offered it.
-  if call is :accept and answer is :got(accepted) {
-    for edit held in kept { _ = held.swap_remove(accepted) }
-  }
+  at_each_stop(
+    before,
+    (edit heap) => attempt(edit heap, caller, call),
+    (edit heap) => {
+      expect not heap.is_alive(caller) and heap.audit().total() == region_size
 
-  for stop in 0..after.writes() - before.writes() {
-    var heap = before.snapshot()
-    heap.kill_after(stop)
-    expect perform(edit heap, client, call) == :refused(:killed)
-    expect not heap.is_alive(client) and heap.audit().total() == region_size
+      // These two are a series of operations, and may stop between any two of them.
+      is_series = call is :sweep | :leave
+      has_happened = heap.frames() != undone.frames
+      if has_happened and not is_series {
+        expect heap.frames().filter(status => status != unfreed) == done.frames
+      }
 
-    // These two are a series of operations, and may stop between any two of them.
-    is_series = call is :sweep | :leave
-    has_happened = heap.frames() != frames_before
-    if call is :post_latest(_, _)
-        and answer is :got(dropped)
-        and has_happened
-        and heap.frames().size > frames_after.size {
-      // The post and the drop are both done, and the dropped frame is left for a sweep to free.
-      size = before.status(dropped).size
-      expect heap.status(dropped)
-        == Status { frame: dropped, size, owner: client, recipient: none, readers: [] }
-      expect heap.frames().filter(status => status.frame != dropped) == frames_after
-    } else if has_happened and not is_series {
-      expect heap.frames() == frames_after
-    }
-
-    queued = if has_happened { queued_after } else { queued_before }
-    expect backlogs(heap) == queued
-
-    expect frames_after_sweep(edit heap) == if has_happened { done } else { undone }
-    expect inboxes(heap, bystanders) == if has_happened { waiting_after } else { waiting_before }
-    expect backlogs(heap) == queued
-    for index, bystander in bystanders {
-      for frame, bytes in kept[index] { expect heap.read(bystander, frame) == bytes }
-    }
-  }
+      expected = if has_happened { done } else { undone }
+      expect backlogs(heap) == expected.backlogs
+      expect frames_after_sweep(edit heap) == expected.swept_frames
+      expect inboxes(heap, bystanders) == expected.inboxes and backlogs(heap) == expected.backlogs
+      for index, bystander in bystanders {
+        for frame, bytes in kept[index] { expect heap.read(bystander, frame) == bytes }
+      }
+    },
+  )
 }
 
 test "a call that's stopped before any of its writes happens completely or not at all" (
@@ -118,7 +138,7 @@ test "a call that's stopped before any of its writes happens completely or not a
     key,
     has_queues: each(false, true),
     calls: 60,
-    visit: (heap, client, call, names) => stop_at_every_write(heap, client, call, names.clients),
+    visit: (heap, client, call, names) => expect_all_or_nothing(heap, client, call, names.clients),
   )
 }
 
@@ -147,7 +167,7 @@ test "a drop is all or nothing, whatever is beside its frame and whoever reads i
 
   var twin = heap.snapshot()
   expect twin.post_latest(script, latest, 1) == earliest
-  stop_at_every_write(heap, script, :post_latest(latest, 1), [viewer])
+  expect_all_or_nothing(heap, script, :post_latest(latest, 1), [viewer])
 }
 
 test "repair can be stopped and repeated, and never takes more than 17 writes" (
@@ -163,20 +183,21 @@ test "repair can be stopped and repeated, and never takes more than 17 writes" (
     repaired.repair(first)
     writes = repaired.writes() - before.writes()
     expect writes <= max_repair_writes and not repaired.needs_repair()
-    for stop in 0..writes {
-      // A client, and then a newcomer, each die while they repair.
-      var heap = before.snapshot()
-      heap.kill_after(stop)
-      expect heap.repair(first) fails :killed
-      heap.kill_after(stop / 2)
-      expect heap.join() fails :killed
-      expect heap.needs_repair() and heap.frames() == repaired.frames()
+    at_each_stop(
+      before,
+      (edit heap) => heap.repair(first),
+      (edit heap) => {
+        // After that client, a newcomer dies while it repairs, and gets half as far.
+        heap.kill_after((heap.writes() - before.writes()) / 2)
+        expect heap.join() fails :killed
+        expect heap.needs_repair() and heap.frames() == repaired.frames()
 
-      start = heap.writes()
-      heap.repair(second)
-      expect heap.writes() - start == writes and not heap.needs_repair()
-      expect heap.frames() == repaired.frames() and heap.audit().free == repaired.audit().free
-    }
+        start = heap.writes()
+        heap.repair(second)
+        expect heap.writes() - start == writes and not heap.needs_repair()
+        expect heap.frames() == repaired.frames() and heap.audit().free == repaired.audit().free
+      },
+    )
   })
 }
 
@@ -265,12 +286,13 @@ test "a newcomer that's stopped while it sweeps a full table leaves the job to t
 
   var after = before.snapshot()
   _ = after.join()
-  for stop in 0..after.writes() - before.writes() {
-    var heap = before.snapshot()
-    heap.kill_after(stop)
-    expect heap.join() fails :killed
-    _ = heap.sweep(heap.join())
-    expect heap.frames().is_empty() and heap.audit() == after.audit()
-    expect heap.join() succeeds
-  }
+  at_each_stop(
+    before,
+    (edit heap) => { _ = heap.join() },
+    (edit heap) => {
+      _ = heap.sweep(heap.join())
+      expect heap.frames().is_empty() and heap.audit() == after.audit()
+      expect heap.join() succeeds
+    },
+  )
 }

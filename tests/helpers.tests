@@ -1,5 +1,5 @@
-// Ways to set up a heap and to look at one, for the tests in this folder.
-import mortalheap { Client, Frame, Heap }
+// Ways to set up a heap, to look at one and to stop its calls, for the tests in this folder.
+import mortalheap { Client, Frame, Heap, Problem }
 
 // Makes a frame whose bytes are the target's name.
 pub fn expose(edit heap: Heap, camera: Client, target: Str) -> Frame {
@@ -24,4 +24,22 @@ pub fn queued_held_abandoned(heap: Heap) -> (Size, Size, Size) {
 pub fn owner_queue_takes(heap: Heap, frame: Frame) -> (Client?, Size?, Size) {
   status = heap.status(frame)
   (status.owner, status.queue, status.takes)
+}
+
+// Visits each heap that's left by stopping a job before one of its writes, from first to last. If
+// it isn't stopped, the job has to succeed and write something.
+pub fn at_each_stop(
+  before: Heap,
+  job: fn(edit Heap) fails Problem,
+  visit: fn(edit Heap) fails Problem,
+) {
+  var after = before.snapshot()
+  expect job(edit after) succeeds
+  expect after.writes() > before.writes()
+  for stop in 0..after.writes() - before.writes() {
+    var heap = before.snapshot()
+    heap.kill_after(stop)
+    expect job(edit heap) fails :killed
+    visit(edit heap)
+  }
 }

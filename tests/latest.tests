@@ -1,7 +1,6 @@
 // `post_latest`, as a script sees it.
 import mortalheap { Client, Frame, Heap, Status, Swept }
-import ./helpers { expose, observatory, owner_queue_takes, queued_held_abandoned }
-import ./queues { at_each_stop }
+import ./helpers { at_each_stop, expose, observatory, owner_queue_takes, queued_held_abandoned }
 
 test "a full queue's earliest frame is dropped and freed" {
   var (heap, (camera, s, _, _), (a, b, c, d)) = observatory()
@@ -77,15 +76,19 @@ test "a frame is dropped only if the new one is posted, wherever the call is sto
   var (before, (camera, s, _, _), (a, b, _, _)) = observatory()
   before.post(camera, a, 1)
   var survivors = List<Frame>()
-  at_each_stop(before, camera, :post_latest(b, 1), (edit heap) => {
-    _ = heap.sweep(s)
-    expect heap.frames().size == 1
-    frame = heap.frames()[0].frame
-    expect heap.backlog(1) == [frame] and owner_queue_takes(heap, frame) == (none, 1, 0)
-    heap.hold(s, frame)
-    expect heap.read(s, frame) == if frame == a { "M1".bytes } else { "M31".bytes }
-    survivors.push(frame)
-  })
+  at_each_stop(
+    before,
+    (edit heap) => { _ = heap.post_latest(camera, b, 1) },
+    (edit heap) => {
+      _ = heap.sweep(s)
+      expect heap.frames().size == 1
+      frame = heap.frames()[0].frame
+      expect heap.backlog(1) == [frame] and owner_queue_takes(heap, frame) == (none, 1, 0)
+      heap.hold(s, frame)
+      expect heap.read(s, frame) == if frame == a { "M1".bytes } else { "M31".bytes }
+      survivors.push(frame)
+    },
+  )
 
   survivors.dedup()
   expect survivors == [a, b]

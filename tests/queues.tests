@@ -1,6 +1,6 @@
 // Queues, as a script sees them.
 import mortalheap { Client, Frame, Heap, Problem, Status, Swept }
-import ./helpers { observatory, owner_queue_takes, queued_held_abandoned }
+import ./helpers { at_each_stop, observatory, owner_queue_takes, queued_held_abandoned }
 import ./history { Call, perform }
 
 test "a heap has at most 65,535 seats and queues together" {
@@ -175,21 +175,12 @@ test "refusals come in order" {
   expect heap.take(camera, 2) fails :client_gone
 }
 
-// Visits each heap that's left by stopping a call before one of its writes.
-pub fn at_each_stop(before: Heap, client: Client, call: Call, visit: fn(edit Heap) fails Problem) {
-  var after = before.snapshot()
-  expect perform(edit after, client, call) is not :refused(_)
-  expect after.writes() > before.writes()
-  for stop in 0..after.writes() - before.writes() {
-    var heap = before.snapshot()
-    heap.kill_after(stop)
-    expect perform(edit heap, client, call) == :refused(:killed)
-    visit(edit heap)
-  }
+fn perform_or_fail(edit heap: Heap, client: Client, call: Call) fails Problem {
+  if perform(edit heap, client, call) is :refused(problem) { fail problem }
 }
 
 // Checks what's left of `a` and `b` once a stopped call's client has been swept.
-fn expect_all_or_nothing(heap: Heap, call: Call, s: Client, a: Frame, b: Frame) {
+fn expect_moved_or_unmoved(heap: Heap, call: Call, s: Client, a: Frame, b: Frame) {
   backlogs = (heap.backlog(0), heap.backlog(1))
   if call is :take_from(_) {
     expect backlogs == ([a, b], []) and owner_queue_takes(heap, a) == (s, 0, 1)
@@ -216,15 +207,24 @@ test "a queue's calls are all or nothing, wherever they and the next sweep are s
   expect before.take(s, 0) == a
 
   call = each(Call.take_from(0), :post(a, 1), :finish(a), :release(a), :leave)
-  at_each_stop(before, if call is :take_from(_) { t } else { s }, call, (edit heap) => {
-    at_each_stop(heap, viewer, :sweep, (edit again) => {
-      _ = again.sweep(camera)
-      expect_all_or_nothing(again, call, s, a, b)
-    })
+  client = if call is :take_from(_) { t } else { s }
+  at_each_stop(
+    before,
+    (edit heap) => perform_or_fail(edit heap, client, call),
+    (edit heap) => {
+      at_each_stop(
+        heap,
+        (edit again) => { _ = again.sweep(viewer) },
+        (edit again) => {
+          _ = again.sweep(camera)
+          expect_moved_or_unmoved(again, call, s, a, b)
+        },
+      )
 
-    _ = heap.sweep(viewer)
-    expect_all_or_nothing(heap, call, s, a, b)
-  })
+      _ = heap.sweep(viewer)
+      expect_moved_or_unmoved(heap, call, s, a, b)
+    },
+  )
 }
 
 test "a newcomer that needs a dead taker's seat doesn't get its frame with it" {
