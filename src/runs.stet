@@ -198,7 +198,6 @@ fn Region.free_run(self, edit intent: Intent, run: Address) {
   }
 
   prove @planned(intent) == soundness.freed(view, run)
-  proof soundness.freeing_leaves_queues_alone(view, run)
 }
 
 fn Region.set_run_before(self, edit intent: Intent, run: Address, before: Address) {

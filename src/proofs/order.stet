@@ -22,46 +22,6 @@ proof fn leaving_queues_alone(view: View, after: View) {
   unfold queue_links(after)
 }
 
-pub proof fn freeing_leaves_queues_alone(view: View, run: Int) {
-  require is_arranged(view), view.is_frame(run), view.destination[run] == nobody
-
-  claim queue_links(freed(view, run)) == queue_links(view)
-
-  runs = runs_of(view)
-  (start, pages, end) = (runs.merged_start(run), runs.merged_pages(run), runs.end(run))
-  arrangement(view)
-  a_run(view, run)
-  a_run(view, start)
-  apart = without_next_run(view, run)
-  homes = if runs.is_frame.get(end) == false { put(homes_of(view), end, 0) } else { homes_of(view) }
-  if runs.is_frame.get(end) == false {
-    a_run(view, end)
-    unlisting(
-      view.with_parties(run, nobody, nobody),
-      homes_of(view),
-      end,
-      view.layout.class_of(view.pages[end]),
-    )
-    prove homes_of(view)[end] >= view.layout.class_bits
-  }
-
-  prove has_lists(apart, homes) and apart.pages == view.pages
-  prove has_same_inboxes(view, apart, homes_of(view))
-  after = freed(view, run)
-  prove has_same_inboxes(apart, after, homes) by {
-    if start == run {
-      listing(apart, homes, run, view.layout.class_of(pages))
-    } else {
-      resizing(apart, homes, start, pages)
-    }
-  }
-
-  prove has_same_inboxes(view, after, homes_of(view))
-  prove after.owner == put(view.owner, run, nobody)
-    and after.destination == put(view.destination, run, nobody)
-  leaving_queues_alone(view, after)
-}
-
 pub proof fn enqueuing_in_order(view: View, run: Int, queue: Int) {
   require is_sound(view), view.is_frame(run), view.destination[run] == nobody
   require 0 <= queue < view.layout.queues, is_sound(view.enqueued(run, queue))

@@ -222,35 +222,14 @@ pub proof fn freeing(view: View, run: Int) {
   claim is_arranged(freed(view, run))
   claim has_same_frames(view.with_parties(run, nobody, nobody), freed(view, run))
   claim runs.merged_pages(run) <= view.layout.pages
+  claim queue_links(freed(view, run)) == queue_links(view)
 
   arrangement(view)
   a_run(view, run)
-  (start, pages, end) = (runs.merged_start(run), runs.merged_pages(run), runs.end(run))
+  (start, pages, after) = (runs.merged_start(run), runs.merged_pages(run), freed(view, run))
   a_run(view, start)
-  apart = without_next_run(view, run)
-  homes = if runs.is_frame.get(end) == false { put(homes_of(view), end, 0) } else { homes_of(view) }
-  if runs.is_frame.get(end) == false {
-    a_run(view, end)
-    unlisting(
-      view.with_parties(run, nobody, nobody),
-      homes_of(view),
-      end,
-      view.layout.class_of(view.pages[end]),
-    )
-  }
-
-  prove has_lists(apart, homes) and apart.pages == view.pages
-  class = view.layout.class_of(pages)
-  new_homes = homes.with_item_at(start, view.layout.class_head(class))
-  after = freed(view, run)
-  prove has_lists(after, new_homes) by {
-    if start == run {
-      listing(apart, homes, run, class)
-    } else {
-      resizing(apart, homes, start, pages)
-    }
-  }
-
+  if runs.is_frame.get(runs.end(run)) == false { a_run(view, runs.end(run)) }
+  relisting(view, run)
   prove after.owner == put(view.owner, run, nobody)
     and after.destination == put(view.destination, run, nobody)
   prove after.pages == put(view.pages, start, pages)
@@ -260,7 +239,64 @@ pub proof fn freeing(view: View, run: Int) {
   starts = runs.merged_starts(runs.starts(), run)
   starts_are_unique(runs_of(after), starts)
   a_run_is_a_tile(runs_of(after), starts, start)
-  arranging(after, starts, new_homes)
+  arranging(after, starts, freed_homes(view, run))
+  leaving_queues_alone(view, after)
+}
+
+// The part of `freeing` that's about the lists.
+proof fn relisting(view: View, run: Int) {
+  require is_arranged(view), view.is_frame(run), view.destination[run] == nobody
+
+  claim has_lists(freed(view, run), freed_homes(view, run))
+  claim has_same_inboxes(view, freed(view, run), homes_of(view))
+
+  runs = runs_of(view)
+  (start, pages, end) = (runs.merged_start(run), runs.merged_pages(run), runs.end(run))
+  arrangement(view)
+  a_run(view, run)
+  a_run(view, start)
+  (apart, homes) = (without_next_run(view, run), homes_without_next_run(view, run))
+  if runs.is_frame.get(end) == false {
+    a_run(view, end)
+    unlisting(
+      view.with_parties(run, nobody, nobody),
+      homes_of(view),
+      end,
+      view.layout.class_of(view.pages[end]),
+    )
+    prove homes_of(view)[end] >= view.layout.class_bits
+  }
+
+  prove has_lists(apart, homes) and apart.pages == view.pages
+  prove has_same_inboxes(view, apart, homes_of(view))
+  after = freed(view, run)
+  prove has_lists(after, freed_homes(view, run)) and has_same_inboxes(apart, after, homes) by {
+    if start == run {
+      listing(apart, homes, run, view.layout.class_of(pages))
+    } else {
+      resizing(apart, homes, start, pages)
+    }
+  }
+}
+
+// These two say which list each node belongs in, after each stage of freeing a run.
+spec fn homes_without_next_run(view: View, run: Int) -> [Int] {
+  require 0 <= run < view.layout.records_end
+
+  end = runs_of(view).end(run)
+  if runs_of(view).is_frame.get(end) == false {
+    put(homes_of(view), end, 0)
+  } else {
+    homes_of(view)
+  }
+}
+
+spec fn freed_homes(view: View, run: Int) -> [Int] {
+  require 0 <= run < view.layout.records_end
+
+  runs = runs_of(view)
+  head = view.layout.class_head(view.layout.class_of(runs.merged_pages(run)))
+  put(homes_without_next_run(view, run), runs.merged_start(run), head)
 }
 
 // A region of zeros is sound once its pages have been listed as one free run.
