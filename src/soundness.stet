@@ -262,30 +262,25 @@ pub spec fn has_same_backlogs(before: View, after: View) -> Bool {
 }
 
 // Whether a frame has left its place in any queue, and is at the back of `queue`, unless that's
-// `nobody`. All the other frames have to keep their order.
-pub spec fn has_moved(before: View, after: View, run: Int, queue: Int) -> Bool {
-  opaque
-
-  every other in 0..before.layout.queues {
-    rest = without_run(backlog_of(before, other), run)
-    backlog_of(after, other) == if other == queue { rest + [run] } else { rest }
-  }
-}
-
-// The same, except that `dropped` has also left its queue.
+// `nobody`. Any `dropped` frame has left its queue too. All the others have to keep their order.
 pub spec fn has_moved_and_dropped(
   before: View,
   after: View,
   run: Int,
   queue: Int,
-  dropped: Int,
+  dropped: Int?,
 ) -> Bool {
   opaque
 
   every other in 0..before.layout.queues {
-    rest = without_run(without_run(backlog_of(before, other), dropped), run)
+    runs = backlog_of(before, other)
+    rest = without_run(if dropped is some(gone) { without_run(runs, gone) } else { runs }, run)
     backlog_of(after, other) == if other == queue { rest + [run] } else { rest }
   }
+}
+
+pub spec fn has_moved(before: View, after: View, run: Int, queue: Int) -> Bool {
+  has_moved_and_dropped(before, after, run, queue, dropped: none)
 }
 
 spec fn without_run(runs: [Int], run: Int) -> [Int] {
