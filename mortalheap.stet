@@ -175,7 +175,8 @@ fn Heap.occupy_seat(edit self) -> Seat {
 
   claim @processes == old @processes and @joined == old @joined and @keeps_all(old self)
   claim @keeps_all_queued(old self)
-  claim @region.follows(old @region) and @is_partly_swept(old self, @dead_seats())
+  claim @region.is_intact_with_same_queues(old @region)
+    and @is_partly_swept(old self, @dead_seats())
   claim if succeeds {
     @region.view().is_seated(result) and not @processes[result].is_alive
   }
@@ -536,7 +537,8 @@ pub fn Heap.repair(edit self, client: Client) fails Problem {
   claim (fails :wrong_heap) == @is_foreign(client)
   claim @ends_only(old self, client, is_ended: fails :killed)
   claim @writes() - (old self).writes() <= 17
-  claim @region.view() == (old self).region.view() and @region.follows(old @region)
+  claim @region.view() == (old self).region.view()
+    and @region.is_intact_with_same_queues(old @region)
   claim if succeeds {
     @is_alive(client) and not @needs_repair() and @processes == old @processes
   }
@@ -574,7 +576,7 @@ fn Heap.sweep_seats(edit self, gone: [Bool]) -> Swept {
 
   claim never panics except [counter_is_full]
   claim @processes == old @processes and @joined == old @joined and @keeps_all(old self)
-  claim @region.follows(old @region) and @keeps_all_queued(old self)
+  claim @region.is_intact_with_same_queues(old @region) and @keeps_all_queued(old self)
   claim @is_partly_swept(old self, gone)
   claim if succeeds { @is_swept(old self, gone) and not @needs_repair() }
   claim @region.memory.has_obeyed((old @region).memory, was_stopped: fails)

@@ -127,7 +127,7 @@ pub fn Region.allocate(edit self, seat: Seat, size: Size) -> Frame {
   proved require @is_ready(), before.is_seated(seat)
 
   claim never panics except [counter_is_full]
-  claim @follows(old self)
+  claim @is_intact_with_same_queues(old self)
   claim @view() == before
     or any run in 0..@layout.records_end { has_allocated(before, @view(), run, seat, size) }
   claim if succeeds {

@@ -145,7 +145,7 @@ pub fn Region.hold(edit self, seat: Seat, frame: Frame) {
   proved require @is_ready(), @view().is_seated(seat)
 
   claim never panics except [counter_is_full]
-  claim @follows(old self) and (fails Problem(_)) == not is_allowed
+  claim @is_intact_with_same_queues(old self) and (fails Problem(_)) == not is_allowed
   claim (is_allowed and @has_set(old self, frame, entry.with_reader(seat, true)))
     or (fails and @view() == (old self).view())
 
@@ -169,7 +169,7 @@ pub fn Region.release(edit self, seat: Seat, frame: Frame) {
   proved require @is_ready(), @view().is_seated(seat)
 
   claim never panics except [counter_is_full]
-  claim @follows(old self) and (fails Problem(_)) == not is_allowed
+  claim @is_intact_with_same_queues(old self) and (fails Problem(_)) == not is_allowed
   claim (is_allowed and @has_set(old self, frame, entry.released_by(seat)))
     or (fails and @view() == (old self).view())
 
@@ -182,7 +182,7 @@ fn Region.let_go(edit self, run: Address, seat: Seat) {
   proved require @is_ready(), before.is_frame(run), seat < @layout.seats
 
   claim never panics except [counter_is_full]
-  claim @follows(old self) and if succeeds { @is_ready() }
+  claim @is_intact_with_same_queues(old self) and if succeeds { @is_ready() }
   claim has_changed(before, @view(), run, entry_at(before, run).released_by(seat))
     or (fails and @view() == before)
 
@@ -227,7 +227,7 @@ pub fn Region.offer(edit self, seat: Seat, frame: Frame, recipient: Seat) {
   proved require @is_ready(), @view().is_seated(seat), @view().is_seated(recipient)
 
   claim never panics except [counter_is_full]
-  claim @follows(old self) and (fails Problem(_)) == not is_allowed
+  claim @is_intact_with_same_queues(old self) and (fails Problem(_)) == not is_allowed
   claim (is_allowed and @has_set(old self, frame, Entry { ..entry, destination: recipient }))
     or (fails and @view() == (old self).view())
 
@@ -262,7 +262,7 @@ pub fn Region.accept(edit self, seat: Seat) -> Frame? {
   proved require @is_ready(), before.is_seated(seat)
 
   claim never panics except [counter_is_full]
-  claim @follows(old self)
+  claim @is_intact_with_same_queues(old self)
   claim @view() == before
     or any run in 0..@layout.records_end { has_accepted(before, @view(), run, seat) }
   claim if succeeds and result is some(frame) {
@@ -290,7 +290,7 @@ pub fn Region.withdraw(edit self, seat: Seat, frame: Frame) {
   proved require @is_ready(), @view().is_seated(seat)
 
   claim never panics except [counter_is_full]
-  claim @follows(old self) and (fails Problem(_)) == not is_allowed
+  claim @is_intact_with_same_queues(old self) and (fails Problem(_)) == not is_allowed
   claim (is_allowed and @has_set(old self, frame, Entry { ..entry, destination: nobody }))
     or (fails and @view() == (old self).view())
 
@@ -306,7 +306,7 @@ fn Region.end_offer(edit self, run: Address, owner: Seat) {
   proved require @is_ready(), before.is_seated(owner), 0 <= entry.destination < @layout.seats
 
   claim never panics except [counter_is_full]
-  claim @follows(old self) and if succeeds { @is_ready() }
+  claim @is_intact_with_same_queues(old self) and if succeeds { @is_ready() }
   claim has_changed(before, @view(), run, Entry { ..entry, owner, destination: nobody })
     or (fails and @view() == before)
 

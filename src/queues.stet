@@ -319,7 +319,8 @@ pub fn Region.take(edit self, seat: Seat, queue: Int) -> Frame? {
   proved require @is_ready(), before.is_seated(seat)
 
   claim never panics except [counter_is_full]
-  claim @follows(old self) and (fails Problem(_)) == not (0 <= queue < @layout.queues)
+  claim @is_intact_with_same_queues(old self)
+    and (fails Problem(_)) == not (0 <= queue < @layout.queues)
   claim @view() == before
     or any run in 0..@layout.records_end { has_delivered(before, @view(), run, queue, seat) }
   claim if succeeds and result is some(frame) {

@@ -27,17 +27,17 @@ pub type Region { pub readonly memory: Memory, pub readonly layout: Layout, pub 
 // What each operation needs of the region.
 pub spec fn Region.is_ready(self) -> Bool { is_sound(@view()) and not @memory.needs_repair() }
 
-// What an operation leaves, wherever it's stopped, unless it's a post, a drop or a finish.
-pub spec fn Region.follows(self, before: Region) -> Bool {
-  @is_intact(before) and has_same_backlogs(before.view(), @view())
-}
-
-// What even those leave: a sound heap, whose pages have the same bytes.
+// What every operation leaves, wherever it's stopped: a sound heap whose pages have the same bytes.
 pub spec fn Region.is_intact(self, before: Region) -> Bool {
   is_sound(@view())
     and @layout == before.layout
     and @key == before.key
     and @memory.has_same_contents(before.memory)
+}
+
+// What an operation leaves unless it's a post, a drop or a finish.
+pub spec fn Region.is_intact_with_same_queues(self, before: Region) -> Bool {
+  @is_intact(before) and has_same_backlogs(before.view(), @view())
 }
 
 // The bookkeeping as it is, or will be after repair.

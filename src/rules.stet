@@ -172,7 +172,7 @@ pub proof fn a_taken_frame_waits_again(
   frame: Frame,
   queue: Int,
 ) {
-  require after.is_swept(before, gone), after.region.follows(before.region)
+  require after.is_swept(before, gone), after.region.is_intact_with_same_queues(before.region)
   require gone.size == before.processes.size
   require before.region.is_in_queue(frame, queue), is_in(gone, before.entry(frame).owner)
 
@@ -263,7 +263,7 @@ internal fn overwrite(edit heap: Heap, client: Client, frame: Frame, bytes: [u8]
 proof fn a_sweep_keeps_all(before: Heap, after: Heap, gone: [Bool]) {
   require after.processes == before.processes, gone.size == before.processes.size
   require every seat, process in before.processes { not (gone[seat] and process.is_alive) }
-  require after.region.follows(before.region)
+  require after.region.is_intact_with_same_queues(before.region)
   require region.is_partly_swept(before.region.view(), after.region.view(), gone)
 
   claim after.keeps_all(before)
@@ -276,7 +276,7 @@ proof fn a_sweep_keeps_all(before: Heap, after: Heap, gone: [Bool]) {
 }
 
 proof fn a_sweep_keeps_all_queued(before: Heap, after: Heap, gone: [Bool]) {
-  require gone.size == before.processes.size, after.region.follows(before.region)
+  require gone.size == before.processes.size, after.region.is_intact_with_same_queues(before.region)
   require region.is_partly_swept(before.region.view(), after.region.view(), gone)
 
   claim after.keeps_all_queued(before)

@@ -19,7 +19,7 @@ pub fn Region.occupy_seat(edit self) -> Seat? {
   proved require @is_ready()
 
   claim never panics except [counter_is_full]
-  claim @follows(old self) and has_same_entries(before, @view())
+  claim @is_intact_with_same_queues(old self) and has_same_entries(before, @view())
   claim every seat in 0..@layout.seats {
     if before.is_seated(seat) { @view().is_seated(seat) }
   }
@@ -56,7 +56,7 @@ fn Region.set_occupied(edit self, seat: Seat, is_occupied: Bool) {
     or every run in 0..@layout.records_end { not entry_at(before, run).names(seat) }
 
   claim never panics except [counter_is_full]
-  claim @follows(old self) and has_same_entries(before, @view())
+  claim @is_intact_with_same_queues(old self) and has_same_entries(before, @view())
   claim @view() == after or (fails and @view() == before)
   claim if succeeds { @is_ready() }
 

@@ -15,7 +15,7 @@ pub fn Region.sweep(edit self, gone: [Bool]) -> Swept {
   proved require @is_ready(), gone.size == @layout.seats
 
   claim never panics except [counter_is_full]
-  claim @follows(old self) and is_partly_swept(before, @view(), gone)
+  claim @is_intact_with_same_queues(old self) and is_partly_swept(before, @view(), gone)
   claim every seat in 0..gone.size {
     gone[seat] or @view().is_seated(seat) == before.is_seated(seat)
   }
@@ -44,7 +44,9 @@ pub fn Region.sweep(edit self, gone: [Bool]) -> Swept {
   spec var pages = 0  // Of the frames that have been passed.
   while run < @layout.records_end {
     decreases @layout.records_end - run
-    invariant @is_ready() and @follows(old self) and @view().is_occupied == before.is_occupied
+    invariant @is_ready()
+      and @is_intact_with_same_queues(old self)
+      and @view().is_occupied == before.is_occupied
     invariant is_partly_swept(before, @view(), gone) and is_swept_below(@view(), gone, run)
     invariant run == @layout.records_end or @view().is_frame(run)
     invariant 0 <= pages and @layout.skip(@layout.first_record, pages) <= run
@@ -72,7 +74,9 @@ pub fn Region.sweep(edit self, gone: [Bool]) -> Swept {
   // This has to come last, or a newcomer could get a seat that some frame still names.
   spec cleared = @view()
   for seat in 0..@layout.seats {
-    invariant @is_ready() and @follows(old self) and has_same_entries(cleared, @view())
+    invariant @is_ready()
+      and @is_intact_with_same_queues(old self)
+      and has_same_entries(cleared, @view())
     invariant every other in 0..gone.size {
       @view().is_seated(other) == (before.is_seated(other) and not (other < seat and gone[other]))
     }
@@ -114,7 +118,7 @@ fn Region.sweep_frame(edit self, run: Address, gone: [Bool]) {
   proved require @is_ready(), gone.size == @layout.seats, before.is_frame(run)
 
   claim never panics except [counter_is_full]
-  claim @follows(old self) and @has_partly_swept(before, run, gone)
+  claim @is_intact_with_same_queues(old self) and @has_partly_swept(before, run, gone)
   claim if succeeds { @is_ready() and entry_at(@view(), run).names_none_of(gone) }
 
   proof soundness.a_run(before, run)
@@ -129,7 +133,9 @@ fn Region.sweep_frame(edit self, run: Address, gone: [Bool]) {
   proof views.reading_readers(@layout, @memory.settled_words(), run, 0)
   prove without_gone(unoffered.readers, gone, 0) == unoffered.readers
   for index in 0..@layout.reader_words {
-    invariant @is_ready() and @follows(old self) and @has_partly_swept(before, run, gone)
+    invariant @is_ready()
+      and @is_intact_with_same_queues(old self)
+      and @has_partly_swept(before, run, gone)
     invariant entry_at(@view(), run)
       == Entry { ..unoffered, readers: without_gone(unoffered.readers, gone, index * 32) }
 
@@ -162,7 +168,7 @@ fn Region.sweep_readers(edit self, run: Address, index: Size, gone: [Bool]) {
   proved require every seat in 0..index * 32 { not (is_in(gone, seat) and entry.has_reader(seat)) }
 
   claim never panics except [counter_is_full]
-  claim @follows(old self) and if succeeds { @is_ready() }
+  claim @is_intact_with_same_queues(old self) and if succeeds { @is_ready() }
   claim has_changed(before, @view(), run, Entry { ..entry, readers: cleared })
     or (fails and @view() == before)
 
