@@ -46,58 +46,6 @@ fn Region.set_parties(self, edit intent: Intent, run: Address, owner: Party, des
   @set_field(edit intent, run, :parties, (destination_half << 16) | (owner + 1))
 }
 
-// The word of a frame's readers that has this seat's bit.
-fn reader_word(run: Address, seat: Seat) -> Address { run + Field.readers.offset + seat / 32 }
-
-fn seat_bit(seat: Seat) -> u32 { u32(1) << (seat % 32) }
-
-fn Region.is_reader(self, run: Address, seat: Seat) -> Bool {
-  proved require @layout.is_record(run), seat < @layout.seats
-
-  claim never panics
-  claim seat < @view().readers[run].size and result == @view().readers[run][seat]
-
-  proof a_reader_bit(self, run, seat, true)
-
-  (@memory.word(reader_word(run, seat)) & seat_bit(seat)) != 0
-}
-
-// The first of a frame's readers, apart from this seat.
-fn Region.other_reader(self, run: Address, seat: Seat) -> Seat? {
-  proved require is_sound(@view()), @layout.is_record(run), seat < @layout.seats
-
-  spec others = views.put(@view().readers[run], seat, false)
-
-  claim never panics
-  claim result == others.find(true)
-
-  proof views.reading_readers(@layout, @memory.settled_words(), run, 0)
-  for index in 0..@layout.reader_words {
-    invariant every passed in 0..index * 32 { not others[passed] }
-
-    var bits = @memory.word(run + Field.readers.offset + index)
-    proof views.reading_readers(@layout, @memory.settled_words(), run, index)
-    proof if index == seat / 32 {
-      views.changing_a_bit(@view().readers[run], seat, bits, false)
-    }
-
-    if index == seat / 32 { bits &= ~seat_bit(seat) }
-    proof views.the_next_bit(others, index * 32, bits)
-    if bits != 0 { return index * 32 + bits.trailing_zeros() }
-  }
-
-  none
-}
-
-fn Region.first_reader(self, run: Address) -> Seat? {
-  proved require is_sound(@view()), @layout.is_record(run)
-
-  claim never panics
-  claim result == @view().readers[run].find(true)
-
-  if @is_reader(run, 0) { 0 } else { @other_reader(run, 0) }
-}
-
 fn Region.held_run(self, seat: Seat, frame: Frame) -> Address {
   proved require is_sound(@view()), seat < @layout.seats
 

@@ -12,7 +12,17 @@ import ./soundness {
 }
 import ./view as views { View, nobody }
 
-part lists, runs, seats, frames, ownership, queues, sweep, audit, proofs/bytes
+part lists
+part runs
+part seats
+part frames
+part readers
+part ownership
+part queues
+part sweep
+part descriptions
+part audit
+part proofs/bytes
 
 // The key says which heap this is. It never changes, so it takes none of the region's bytes.
 pub type Region { pub readonly memory: Memory, pub readonly layout: Layout, pub readonly key: u32 }

@@ -154,56 +154,3 @@ spec fn Region.has_partly_swept(self, before: View, run: Int, gone: [Bool]) -> B
   entry = entry_at(@view(), run)
   has_changed(before, @view(), run, entry) and entry.is_partly_swept(entry_at(before, run), gone)
 }
-
-// Clears the bits of the seats that are gone, in one word of a frame's readers.
-fn Region.sweep_readers(edit self, run: Address, index: Size, gone: [Bool]) {
-  spec before = (old self).view()
-  spec entry = entry_at(before, run)
-  spec cleared = without_gone(entry.readers, gone, index * 32 + 32)
-
-  proved require @is_ready(),
-    gone.size == @layout.seats,
-    before.is_frame(run),
-    index < @layout.reader_words
-  proved require every seat in 0..index * 32 { not (is_in(gone, seat) and entry.has_reader(seat)) }
-
-  claim never panics except [counter_is_full]
-  claim @is_intact_with_same_queues(old self) and if succeeds { @is_ready() }
-  claim has_changed(before, @view(), run, Entry { ..entry, readers: cleared })
-    or (fails and @view() == before)
-
-  proof {
-    soundness.a_run(before, run)
-    views.reading_readers(@layout, @memory.settled_words(), run, index)
-  }
-
-  word = run + Field.readers.offset + index
-  readers = @memory.word(word)
-  var unchecked = readers, remaining = readers
-  while unchecked != 0 {
-    invariant every bit in 0..32 {
-      if has_bit32(unchecked, bit) {
-        has_bit32(readers, bit) and has_bit32(remaining, bit)
-      } else {
-        has_bit32(remaining, bit) == cleared[index * 32 + bit]
-      }
-    }
-
-    seat = index * 32 + unchecked.trailing_zeros()
-    proof views.clearing_the_lowest_bit(unchecked, remaining)
-    prove entry.has_reader(seat) and before.is_seated(seat) and seat < gone.size
-    if gone[seat] { remaining &= ~seat_bit(seat) }
-    unchecked &= unchecked - 1
-  }
-
-  spec after = before.with_readers(run, cleared)
-  prove views.with_word(entry.readers, index, remaining) == cleared
-  prove remaining != readers or cleared == entry.readers
-  proof {
-    views.writing_readers(@layout, @memory.settled_words(), run, index, remaining)
-    soundness.changing_holders(before, after)
-  }
-
-  prove is_sound(after) and has_changed(before, after, run, Entry { ..entry, readers: cleared })
-  if remaining != readers { @commit_word(word, remaining) }
-}
