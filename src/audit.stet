@@ -103,6 +103,13 @@ fn Region.count_runs(self, edit unlisted: Set<Address>, is_alive: [Bool]) -> Led
       scaling_keeps_order(page + pages, @layout.pages, @layout.page_size)
     }
 
+    // So the run's bytes fit in what's left. Without this step, the prover needs a long search.
+    proof {
+      scaling_keeps_order(pages, @layout.pages - page, @layout.page_size)
+      prove pages * @layout.page_size <= (@layout.pages - page) * @layout.page_size
+      prove sum_of(ledger) + pages * @layout.page_size <= @memory.bytes.size
+    }
+
     @check_run(run, before)
     if @is_free(run) or @destination(run) is not none { unlisted.add(run) }
     if not @is_free(run) { @count_frame(edit ledger, run, is_alive) }

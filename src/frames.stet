@@ -191,6 +191,6 @@ pub fn Region.writable_size(self, seat: Seat, frame: Frame) -> Size fails Proble
 
   run = @owned_run(seat, frame)
   @check_not_offered_or_queued(run)
-  if @other_reader(run, seat) is not none { fail Problem.being_read }
+  if @first_reader(run, besides: seat) is not none { fail Problem.being_read }
   @frame_size(run)
 }

@@ -97,17 +97,11 @@ pub fn Region.hold(edit self, seat: Seat, frame: Frame) {
   claim (is_allowed and @has_set(old self, frame, entry.with_reader(seat, true)))
     or (fails and @view() == (old self).view())
 
-  word = reader_word(@run_of(frame), seat)
-  proof {
-    run = @run_for(frame)
-    a_reader_bit(self, run, seat, true)
-    soundness.changing_holders(
-      @view(),
-      @view().with_readers(run, @view().readers[run].with_item_at(seat, true)),
-    )
-  }
-
-  @commit_word(word, @memory.word(word) | seat_bit(seat))
+  run = @run_of(frame)
+  var intent = @memory.new_intent()
+  @set_reader(edit intent, run, seat, true)
+  proof soundness.changing_holders(@view(), @planned(intent))
+  @memory.commit(intent)
 }
 
 pub fn Region.release(edit self, seat: Seat, frame: Frame) {
@@ -134,24 +128,16 @@ fn Region.let_go(edit self, run: Address, seat: Seat) {
   claim has_changed(before, @view(), run, entry_at(before, run).released_by(seat))
     or (fails and @view() == before)
 
-  proof {
-    soundness.a_run(before, run)
-    a_reader_bit(self, run, seat, false)
-  }
-
+  proof soundness.a_run(before, run)
   var intent = @memory.new_intent()
-  if @is_reader(run, seat) {
-    word = reader_word(run, seat)
-    intent.set(word, @memory.word(word) & ~seat_bit(seat))
-  }
-
+  if @is_reader(run, seat) { @set_reader(edit intent, run, seat, false) }
   spec unread = before.with_readers(run, before.readers[run].with_item_at(seat, false))
   prove @planned(intent) == unread
   if @owner(run) == seat {
     // A recipient who inherits the frame still has to find it, so the offer stays in its inbox.
     // In the same way, a taken frame goes back to its queue without losing its place.
     destination = @destination(run)
-    if (destination else @other_reader(run, seat)) is some(heir) {
+    if (destination else @first_reader(run, besides: seat)) is some(heir) {
       @set_parties(edit intent, run, owner: heir, destination)
     } else {
       @free_run(edit intent, run)

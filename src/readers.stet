@@ -2,9 +2,9 @@
 // client is one of them.
 part of region
 
-// The word of a frame's readers that has this seat's bit.
-fn reader_word(run: Address, seat: Seat) -> Address { run + Field.readers.offset + seat / 32 }
+fn reader_word(run: Address, index: Size) -> Address { run + Field.readers.offset + index }
 
+// A seat's bit is this one, in the word whose index is `seat / 32`.
 fn seat_bit(seat: Seat) -> u32 { u32(1) << (seat % 32) }
 
 fn Region.is_reader(self, run: Address, seat: Seat) -> Bool {
@@ -15,14 +15,31 @@ fn Region.is_reader(self, run: Address, seat: Seat) -> Bool {
 
   proof a_reader_bit(self, run, seat, true)
 
-  (@memory.word(reader_word(run, seat)) & seat_bit(seat)) != 0
+  (@memory.word(reader_word(run, seat / 32)) & seat_bit(seat)) != 0
 }
 
-// The first of a frame's readers, apart from this seat.
-fn Region.other_reader(self, run: Address, seat: Seat) -> Seat? {
-  proved require is_sound(@view()), @layout.is_record(run), seat < @layout.seats
+// Plans to set or clear a seat's bit, as the first write of an intent.
+inline fn Region.set_reader(self, edit intent: Intent, run: Address, seat: Seat, is_reader: Bool) {
+  spec view = @view()
 
-  spec others = views.put(@view().readers[run], seat, false)
+  proved require @has_room_in(intent, 1), @planned_words(intent) == @memory.settled_words()
+  proved require @layout.is_record(run), seat < @layout.seats
+
+  claim never panics
+  claim intent.size == old intent.size + 1 and seat < view.readers[run].size
+  claim @planned(intent) == view.with_readers(run, views.put(view.readers[run], seat, is_reader))
+
+  proof a_reader_bit(self, run, seat, is_reader)
+  word = reader_word(run, seat / 32)
+  bits = @memory.word(word)
+  intent.set(word, if is_reader { bits | seat_bit(seat) } else { bits & ~seat_bit(seat) })
+}
+
+// The reader in the lowest seat, leaving out `besides`. It's inline because most releases call it.
+inline fn Region.first_reader(self, run: Address, besides: Seat? = none) -> Seat? {
+  proved require is_sound(@view()), @layout.is_record(run), (besides else nobody) < @layout.seats
+
+  spec others = views.put(@view().readers[run], besides else nobody, false)
 
   claim never panics
   claim result == others.find(true)
@@ -31,27 +48,18 @@ fn Region.other_reader(self, run: Address, seat: Seat) -> Seat? {
   for index in 0..@layout.reader_words {
     invariant every passed in 0..index * 32 { not others[passed] }
 
-    var bits = @memory.word(run + Field.readers.offset + index)
+    var bits = @memory.word(reader_word(run, index))
     proof views.reading_readers(@layout, @memory.settled_words(), run, index)
-    proof if index == seat / 32 {
-      views.changing_a_bit(@view().readers[run], seat, bits, false)
+    if besides is some(seat) and index == seat / 32 {
+      proof views.changing_a_bit(@view().readers[run], seat, bits, false)
+      bits &= ~seat_bit(seat)
     }
 
-    if index == seat / 32 { bits &= ~seat_bit(seat) }
     proof views.the_next_bit(others, index * 32, bits)
     if bits != 0 { return index * 32 + bits.trailing_zeros() }
   }
 
   none
-}
-
-fn Region.first_reader(self, run: Address) -> Seat? {
-  proved require is_sound(@view()), @layout.is_record(run)
-
-  claim never panics
-  claim result == @view().readers[run].find(true)
-
-  if @is_reader(run, 0) { 0 } else { @other_reader(run, 0) }
 }
 
 fn Region.readers(self, run: Address) -> List<Seat> {
@@ -74,7 +82,7 @@ fn Region.readers(self, run: Address) -> List<Seat> {
       if @view().readers[run].get(seat) == true { readers.any(each => each == seat) }
     }
 
-    var bits = @memory.word(run + Field.readers.offset + index)
+    var bits = @memory.word(reader_word(run, index))
     proof views.reading_readers(@layout, @memory.settled_words(), run, index)
     while bits != 0 {
       invariant every seat in readers { @view().readers[run].get(seat) == true }
@@ -126,7 +134,7 @@ fn Region.sweep_readers(edit self, run: Address, index: Size, gone: [Bool]) {
     views.reading_readers(@layout, @memory.settled_words(), run, index)
   }
 
-  word = run + Field.readers.offset + index
+  word = reader_word(run, index)
   readers = @memory.word(word)
   var unchecked = readers, remaining = readers
   while unchecked != 0 {
