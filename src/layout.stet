@@ -46,8 +46,9 @@ const link_words = 2
 // laid out in the same way, with its length in that word.
 const seat_words = link_words + 1
 
-// The words of a page's record that follow its links. Only the first page of a run uses them,
-// except that every page remembers its generation.
+// A page's record has its links, then these fields, and last, in a heap with queues, its frame's
+// count of takes. That has no fixed offset, since it follows the readers, so takes_word finds it.
+// Only the first page of a run uses its record, except that every page remembers its generation.
 pub table Field   | offset: Size {
   pages           | 2  // The length of the run.
   run_before      | 3  // The address of the run that ends where this one starts.
@@ -155,7 +156,7 @@ pub fn Layout.queue_head(self, queue: Size) -> Address { inbox(@queue_party(queu
 
 pub fn Layout.length_word(self, queue: Size) -> Address { @queue_head(queue) + link_words }
 
-// In a heap with queues, each record ends with one more word, for its frame's count of takes.
+// A heap with no queues has no such word.
 pub fn Layout.takes_word(self, record: Address) -> Address {
   record + Field.readers.offset + @reader_words
 }

@@ -99,7 +99,8 @@ fn Region.find_free_run(self, pages: Size) -> Address? {
     return @link(@layout.free_list(higher), :next)
   }
 
-  // The heap is nearly full, so it's worth reading the whole list.
+  // No higher class has a run, because the heap is nearly full or its free pages are scattered.
+  // An older run of this class may still fit, so the whole list is read before refusing.
   spec var passed = List<Int>()
   while run != head {
     decreases @layout.records_end - passed.size

@@ -1,5 +1,8 @@
 // The bookkeeping as claims see it. A View takes the region's words apart into a list for each
 // field, so that a claim can say which one a write changes. None of this module is compiled.
+//
+// The offsets here and in proofs/words.stet repeat those of layout.stet on purpose. If they were
+// shared, a slip in one would move the claims along with the code, and no proof would notice.
 import ./journal { intent_words }
 import ./layout { Field, Layout, inbox_head }
 
@@ -32,6 +35,23 @@ pub spec data View {
 
 pub const nobody = -1
 
+// The offsets in a page's record. A list's head starts with the first two as well.
+const next_at = 0
+const previous_at = 1
+const pages_at = 2
+const run_before_at = 3
+const parties_at = 4  // Its halves are each one more than the owner and the destination.
+const padding_at = 5
+const generation_low_at = 6
+const generation_high_at = 7
+const readers_at = 8
+
+spec fn takes_at(layout: Layout) -> Int { readers_at + layout.reader_words }
+
+// Each party has three words: its inbox's two links, and then this one. It says whether a seat is
+// occupied, or how long a queue is.
+spec fn party_word(party: Int) -> Int { intent_words + party * 3 + 2 }
+
 pub spec fn View.of(layout: Layout, words: [u32]) -> View {
   opaque
 
@@ -44,15 +64,15 @@ pub spec fn View.of(layout: Layout, words: [u32]) -> View {
     is_occupied: occupied_seats(layout, words),
     queue_length: queue_lengths(layout, words),
     has_runs: class_bits(layout, words),
-    next: links(layout, words, 0),
-    previous: links(layout, words, 1),
-    pages: column(layout, words, 2),
-    run_before: column(layout, words, 3),
-    owner: column(layout, words, 4).map(parties => parties % 0x1_0000 - 1),
-    destination: column(layout, words, 4).map(parties => parties / 0x1_0000 - 1),
-    padding: column(layout, words, 5),
-    generation_low: column(layout, words, 6),
-    generation_high: column(layout, words, 7),
+    next: links(layout, words, next_at),
+    previous: links(layout, words, previous_at),
+    pages: column(layout, words, pages_at),
+    run_before: column(layout, words, run_before_at),
+    owner: column(layout, words, parties_at).map(parties => parties % 0x1_0000 - 1),
+    destination: column(layout, words, parties_at).map(parties => parties / 0x1_0000 - 1),
+    padding: column(layout, words, padding_at),
+    generation_low: column(layout, words, generation_low_at),
+    generation_high: column(layout, words, generation_high_at),
     readers: reader_bits(layout, words),
     takes: take_counts(layout, words),
   }
@@ -81,15 +101,14 @@ pub spec fn View.has_place_for(self, run: Int, queue: Int) -> Bool {
 spec fn queue_lengths(layout: Layout, words: [u32]) -> [Int] {
   require words.size == layout.records_end
 
-  range_list(0, layout.queues)
-    .map(queue => Int(words[intent_words + layout.party_of(queue) * 3 + 2]))
+  range_list(0, layout.queues).map(queue => Int(words[party_word(layout.party_of(queue))]))
 }
 
 spec fn take_counts(layout: Layout, words: [u32]) -> [Int] {
   require words.size == layout.records_end
 
   range_list(0, words.size).map(run => if layout.is_record(run) and layout.queues > 0 {
-    Int(words[run + 8 + layout.reader_words])
+    Int(words[run + takes_at(layout)])
   } else {
     0
   })
@@ -98,7 +117,7 @@ spec fn take_counts(layout: Layout, words: [u32]) -> [Int] {
 spec fn occupied_seats(layout: Layout, words: [u32]) -> [Bool] {
   require words.size == layout.records_end
 
-  range_list(0, layout.seats).map(seat => words[intent_words + seat * 3 + 2] != 0)
+  range_list(0, layout.seats).map(seat => words[party_word(seat)] != 0)
 }
 
 spec fn class_bits(layout: Layout, words: [u32]) -> [Bool] {
@@ -108,7 +127,7 @@ spec fn class_bits(layout: Layout, words: [u32]) -> [Bool] {
 }
 
 spec fn links(layout: Layout, words: [u32], offset: Int) -> [Int] {
-  require words.size == layout.records_end, 0 <= offset < 2
+  require words.size == layout.records_end, next_at <= offset <= previous_at
 
   range_list(0, words.size)
     .map(node => if layout.is_node(node) { target(words[node + offset], node) } else { 0 })
@@ -121,7 +140,7 @@ pub spec fn target(link: u32, node: Int) -> Int {
 }
 
 spec fn column(layout: Layout, words: [u32], offset: Int) -> [Int] {
-  require words.size == layout.records_end, 0 <= offset < 8
+  require words.size == layout.records_end, 0 <= offset < readers_at
 
   range_list(0, words.size)
     .map(run => if layout.is_record(run) { Int(words[run + offset]) } else { 0 })
@@ -131,7 +150,7 @@ spec fn reader_bits(layout: Layout, words: [u32]) -> [[Bool]] {
   require words.size == layout.records_end
 
   range_list(0, words.size).map(run => if layout.is_record(run) {
-    bits_at(words, run + 8, layout.reader_words)
+    bits_at(words, run + readers_at, layout.reader_words)
   } else {
     []
   })

@@ -51,7 +51,7 @@ pub proof fn the_first_run(view: View) {
   claim starts_run(view, view.layout.first_record)
 }
 
-// The same of a list's head or one of its members.
+// What the code needs to know of a list's head or one of its members, to follow its links.
 pub proof fn a_member(view: View, node: Int) {
   require is_arranged(view), home_of(view, node) != 0
 

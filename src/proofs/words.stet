@@ -23,11 +23,11 @@ proof fn writing_in_a_record(layout: Layout, words: [u32], run: Int, offset: Int
   claim occupied_seats(layout, after) == occupied_seats(layout, words)
   claim queue_lengths(layout, after) == queue_lengths(layout, words)
   claim class_bits(layout, after) == class_bits(layout, words)
-  claim every other in 0..2 {
+  claim every other in next_at..=previous_at {
     other == offset or links(layout, after, other) == links(layout, words, other)
   }
 
-  claim every other in 0..8 {
+  claim every other in 0..readers_at {
     column(layout, after, other)
       == if other == offset {
         column(layout, words, other).with_item_at(run, Int(value))
@@ -36,10 +36,10 @@ proof fn writing_in_a_record(layout: Layout, words: [u32], run: Int, offset: Int
       }
   }
 
-  claim 8 <= offset < 8 + layout.reader_words
+  claim readers_at <= offset < takes_at(layout)
     or reader_bits(layout, after) == reader_bits(layout, words)
   claim take_counts(layout, after)
-    == if offset == 8 + layout.reader_words {
+    == if offset == takes_at(layout) {
       take_counts(layout, words).with_item_at(run, Int(value))
     } else {
       take_counts(layout, words)
@@ -53,16 +53,16 @@ pub proof fn writing_readers(layout: Layout, words: [u32], run: Int, index: Int,
 
   spec before = View.of(layout, words)
 
-  claim View.of(layout, words.with_item_at(run + 8 + index, value))
+  claim View.of(layout, words.with_item_at(run + readers_at + index, value))
     == before.with_readers(run, with_word(before.readers[run], index, value))
 
-  after = words.with_item_at(run + 8 + index, value)
-  writing_in_a_record(layout, words, run, 8 + index, value)
+  after = words.with_item_at(run + readers_at + index, value)
+  writing_in_a_record(layout, words, run, readers_at + index, value)
   records_keep_away(layout, run)
-  prove bits_at(after, run + 8, layout.reader_words)
-    == with_word(bits_at(words, run + 8, layout.reader_words), index, value)
-  prove reader_bits(layout, after)
-    == reader_bits(layout, words).with_item_at(run, bits_at(after, run + 8, layout.reader_words))
+  prove bits_at(after, run + readers_at, layout.reader_words)
+    == with_word(bits_at(words, run + readers_at, layout.reader_words), index, value)
+  prove reader_bits(layout, after) == reader_bits(layout, words)
+    .with_item_at(run, bits_at(after, run + readers_at, layout.reader_words))
   unfold View.of(layout, words)
   unfold View.of(layout, after)
 }
@@ -70,11 +70,11 @@ pub proof fn writing_readers(layout: Layout, words: [u32], run: Int, index: Int,
 pub proof fn writing_takes(layout: Layout, words: [u32], run: Int, value: u32) {
   require words.size == layout.records_end, layout.is_record(run), layout.queues > 0
 
-  spec after = words.with_item_at(run + 8 + layout.reader_words, value)
+  spec after = words.with_item_at(run + takes_at(layout), value)
 
   claim View.of(layout, after) == View.of(layout, words).with_takes(run, value)
 
-  writing_in_a_record(layout, words, run, 8 + layout.reader_words, value)
+  writing_in_a_record(layout, words, run, takes_at(layout), value)
 }
 
 proof fn records_keep_away(layout: Layout, run: Int) {
@@ -88,12 +88,12 @@ proof fn records_keep_away(layout: Layout, run: Int) {
 }
 
 pub proof fn writing_a_link(layout: Layout, words: [u32], node: Int, offset: Int, value: u32) {
-  require words.size == layout.records_end, layout.is_node(node), 0 <= offset < 2
+  require words.size == layout.records_end, layout.is_node(node), next_at <= offset <= previous_at
 
   spec before = View.of(layout, words)
 
   claim View.of(layout, words.with_item_at(node + offset, value))
-    == if offset == 0 {
+    == if offset == next_at {
       View { ..before, next: before.next.with_item_at(node, target(value, node)) }
     } else {
       View { ..before, previous: before.previous.with_item_at(node, target(value, node)) }
@@ -122,7 +122,7 @@ proof fn writing_before_the_records(layout: Layout, words: [u32], address: Int, 
 
   spec after = words.with_item_at(address, value)
 
-  claim every offset in 0..8 {
+  claim every offset in 0..readers_at {
     column(layout, after, offset) == column(layout, words, offset)
   }
 
@@ -135,12 +135,15 @@ pub proof fn writing_a_seat(layout: Layout, words: [u32], seat: Int, value: u32)
 
   spec before = View.of(layout, words)
 
-  claim View.of(layout, words.with_item_at(intent_words + seat * 3 + 2, value))
+  claim View.of(layout, words.with_item_at(party_word(seat), value))
     == View { ..before, is_occupied: before.is_occupied.with_item_at(seat, value != 0) }
 
-  after = words.with_item_at(intent_words + seat * 3 + 2, value)
-  writing_before_the_records(layout, words, intent_words + seat * 3 + 2, value)
-  prove every offset in 0..2 { links(layout, after, offset) == links(layout, words, offset) }
+  after = words.with_item_at(party_word(seat), value)
+  writing_before_the_records(layout, words, party_word(seat), value)
+  prove every offset in next_at..=previous_at {
+    links(layout, after, offset) == links(layout, words, offset)
+  }
+
   prove occupied_seats(layout, after)
     == occupied_seats(layout, words).with_item_at(seat, value != 0)
   prove queue_lengths(layout, after) == queue_lengths(layout, words)
@@ -152,13 +155,16 @@ pub proof fn writing_a_seat(layout: Layout, words: [u32], seat: Int, value: u32)
 pub proof fn writing_a_queue_length(layout: Layout, words: [u32], queue: Int, value: u32) {
   require words.size == layout.records_end, 0 <= queue < layout.queues
 
-  spec address = inbox_head(layout.party_of(queue)) + 2
+  spec address = party_word(layout.party_of(queue))
   spec after = words.with_item_at(address, value)
 
   claim View.of(layout, after) == View.of(layout, words).with_queue_length(queue, value)
 
   writing_before_the_records(layout, words, address, value)
-  prove every offset in 0..2 { links(layout, after, offset) == links(layout, words, offset) }
+  prove every offset in next_at..=previous_at {
+    links(layout, after, offset) == links(layout, words, offset)
+  }
+
   prove occupied_seats(layout, after) == occupied_seats(layout, words)
   prove queue_lengths(layout, after) == queue_lengths(layout, words).with_item_at(queue, Int(value))
   prove class_bits(layout, after) == class_bits(layout, words)
@@ -174,7 +180,10 @@ pub proof fn writing_class_bits(layout: Layout, words: [u32], index: Int, value:
 
   after = words.with_item_at(layout.class_bits + index, value)
   writing_before_the_records(layout, words, layout.class_bits + index, value)
-  prove every offset in 0..2 { links(layout, after, offset) == links(layout, words, offset) }
+  prove every offset in next_at..=previous_at {
+    links(layout, after, offset) == links(layout, words, offset)
+  }
+
   prove occupied_seats(layout, after) == occupied_seats(layout, words)
   prove queue_lengths(layout, after) == queue_lengths(layout, words)
   prove class_bits(layout, after) == with_word(class_bits(layout, words), index, value)
@@ -189,12 +198,14 @@ pub proof fn reading_a_record(layout: Layout, words: [u32], run: Int) {
 
   spec view = View.of(layout, words)
 
-  claim view.pages[run] == words[run + 2] and view.run_before[run] == words[run + 3]
-  claim view.owner[run] == words[run + 4] % 0x1_0000 - 1
-  claim view.destination[run] == words[run + 4] / 0x1_0000 - 1
-  claim view.padding[run] == words[run + 5]
-  claim view.generation_low[run] == words[run + 6] and view.generation_high[run] == words[run + 7]
-  claim if layout.queues > 0 { view.takes[run] == words[run + 8 + layout.reader_words] }
+  claim view.pages[run] == words[run + pages_at]
+    and view.run_before[run] == words[run + run_before_at]
+  claim view.owner[run] == words[run + parties_at] % 0x1_0000 - 1
+  claim view.destination[run] == words[run + parties_at] / 0x1_0000 - 1
+  claim view.padding[run] == words[run + padding_at]
+  claim view.generation_low[run] == words[run + generation_low_at]
+    and view.generation_high[run] == words[run + generation_high_at]
+  claim if layout.queues > 0 { view.takes[run] == words[run + takes_at(layout)] }
 
   unfold View.of(layout, words)
 }
@@ -205,7 +216,7 @@ pub proof fn reading_readers(layout: Layout, words: [u32], run: Int, index: Int)
   spec readers = View.of(layout, words).readers[run]
 
   claim readers.size == layout.reader_words * 32
-    and has_word(readers, index, words[run + 8 + index])
+    and has_word(readers, index, words[run + readers_at + index])
 
   unfold View.of(layout, words)
 }
@@ -213,8 +224,8 @@ pub proof fn reading_readers(layout: Layout, words: [u32], run: Int, index: Int)
 pub proof fn reading_links(layout: Layout, words: [u32], node: Int) {
   require words.size == layout.records_end, layout.is_node(node)
 
-  claim View.of(layout, words).next[node] == target(words[node], node)
-  claim View.of(layout, words).previous[node] == target(words[node + 1], node)
+  claim View.of(layout, words).next[node] == target(words[node + next_at], node)
+  claim View.of(layout, words).previous[node] == target(words[node + previous_at], node)
 
   unfold View.of(layout, words)
 }
@@ -222,13 +233,13 @@ pub proof fn reading_links(layout: Layout, words: [u32], node: Int) {
 pub proof fn reading_a_seat(layout: Layout, words: [u32], seat: Int) {
   require words.size == layout.records_end, 0 <= seat < layout.seats
 
-  claim View.of(layout, words).is_occupied[seat] == (words[intent_words + seat * 3 + 2] != 0)
+  claim View.of(layout, words).is_occupied[seat] == (words[party_word(seat)] != 0)
 }
 
 pub proof fn reading_a_queue_length(layout: Layout, words: [u32], queue: Int) {
   require words.size == layout.records_end, 0 <= queue < layout.queues
 
-  claim View.of(layout, words).queue_length[queue] == words[inbox_head(layout.party_of(queue)) + 2]
+  claim View.of(layout, words).queue_length[queue] == words[party_word(layout.party_of(queue))]
 
   unfold View.of(layout, words)
 }
