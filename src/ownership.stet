@@ -260,21 +260,3 @@ fn Region.end_offer(edit self, run: Address, owner: Seat) {
   prove is_sound(after)
   @memory.commit(intent)
 }
-
-// What reading a seat's bit gives, and what setting or clearing it does.
-proof fn a_reader_bit(region: Region, run: Address, seat: Seat, is_set: Bool) {
-  require region.layout.is_record(run), seat < region.layout.seats
-
-  spec (view, words) = (region.view(), region.memory.settled_words())
-  spec address = run + 8 + seat / 32
-  spec mask = u32(1) << (seat % 32)
-  spec changed = if is_set { words[address] | mask } else { words[address] & ~mask }
-
-  claim seat < view.readers[run].size and view.readers[run][seat] == ((words[address] & mask) != 0)
-  claim View.of(region.layout, words.with_item_at(address, changed))
-    == view.with_readers(run, view.readers[run].with_item_at(seat, is_set))
-
-  views.reading_readers(region.layout, words, run, seat / 32)
-  views.changing_a_bit(view.readers[run], seat, words[address], is_set)
-  views.writing_readers(region.layout, words, run, seat / 32, changed)
-}

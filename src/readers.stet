@@ -148,6 +148,9 @@ fn Region.sweep_readers(edit self, run: Address, index: Size, gone: [Bool]) {
 
     seat = index * 32 + unchecked.trailing_zeros()
     proof views.clearing_the_lowest_bit(unchecked, remaining)
+
+    // So it's a real seat. Without the first step, the prover needs a long search.
+    proof views.reading_a_bit(entry.readers, index, readers, unchecked.trailing_zeros())
     prove entry.has_reader(seat) and before.is_seated(seat) and seat < gone.size
     if gone[seat] { remaining &= ~seat_bit(seat) }
     unchecked &= unchecked - 1
@@ -163,4 +166,22 @@ fn Region.sweep_readers(edit self, run: Address, index: Size, gone: [Bool]) {
 
   prove is_sound(after) and has_changed(before, after, run, Entry { ..entry, readers: cleared })
   if remaining != readers { @commit_word(word, remaining) }
+}
+
+// What reading a seat's bit gives, and what setting or clearing it does.
+proof fn a_reader_bit(region: Region, run: Address, seat: Seat, is_set: Bool) {
+  require region.layout.is_record(run), seat < region.layout.seats
+
+  spec (view, words) = (region.view(), region.memory.settled_words())
+  spec address = run + views.readers_at + seat / 32
+  spec mask = u32(1) << (seat % 32)
+  spec changed = if is_set { words[address] | mask } else { words[address] & ~mask }
+
+  claim seat < view.readers[run].size and view.readers[run][seat] == ((words[address] & mask) != 0)
+  claim View.of(region.layout, words.with_item_at(address, changed))
+    == view.with_readers(run, view.readers[run].with_item_at(seat, is_set))
+
+  views.reading_readers(region.layout, words, run, seat / 32)
+  views.changing_a_bit(view.readers[run], seat, words[address], is_set)
+  views.writing_readers(region.layout, words, run, seat / 32, changed)
 }

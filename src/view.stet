@@ -44,7 +44,7 @@ const parties_at = 4  // Its halves are each one more than the owner and the des
 const padding_at = 5
 const generation_low_at = 6
 const generation_high_at = 7
-const readers_at = 8
+pub const readers_at = 8
 
 spec fn takes_at(layout: Layout) -> Int { readers_at + layout.reader_words }
 

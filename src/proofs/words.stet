@@ -260,6 +260,12 @@ pub proof fn reading_zeros(layout: Layout, words: [u32]) {
   unfold View.of(layout, words)
 }
 
+pub proof fn reading_a_bit(bits: [Bool], index: Int, word: u32, bit: Int) {
+  require has_word(bits, index, word), 0 <= bit < 32, has_bit32(word, bit)
+
+  claim index * 32 + bit < bits.size and bits[index * 32 + bit]
+}
+
 // Setting or clearing one bit of a word leaves the others alone.
 pub proof fn changing_a_bit(bits: [Bool], index: Int, word: u32, is_set: Bool) {
   require 0 <= index < bits.size, has_word(bits, index / 32, word)
