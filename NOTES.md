@@ -24,8 +24,6 @@ None.
 - A client that dies in a call gives up its turn, as if a lock were released, and at most one operation is ever unfinished.
 - Only the simulator knows that a client is dead, as an operating system would. The region itself can't tell.
 - `:too_many_queues` comes before `Heap.new`'s other refusals.
-- `Heap.new` ends the program if the machine has no memory for the region.
-- A page size is a power of two up to 2 GiB, and a heap's bookkeeping is at most 16 GiB.
 - A newcomer gets the lowest vacant seat. A dead client's seat is vacant once it has been swept.
 - A `join` that sweeps sets dead takers' frames waiting too, and no later sweep reports them as `returned`.
 - An empty frame uses one page.

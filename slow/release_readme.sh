@@ -1,3 +1,4 @@
 #!/bin/sh
-# Releases each of README.md's examples, which takes about a minute each. Run it at the project's top.
+# Releases each example in README.md and EXAMPLES.md, which takes about a minute each.
+# Run it at the project's top.
 exec test/readme.sh release
