@@ -75,7 +75,6 @@ pub fn Region.new(size: Size, take layout: Layout, key: u32) -> Region {
   var region = Region { memory: Memory.new(size, layout.records_end), layout, key }
   var intent = region.memory.new_intent()
   proof {
-    layouts.first_is_a_record(layout)
     views.reading_zeros(layout, region.memory.settled_words())
     soundness.starting(region.view())
   }

@@ -36,7 +36,6 @@ pub proof fn enqueuing_in_order(view: View, run: Int, queue: Int) {
   } by {
     runs = backlog_of(view, other)
     a_backlog(view, other)
-    prove without_run(runs, run) == runs
     a_backlog_after_enqueuing(view, run, queue, other, runs)
     the_only_backlog(after, other, if other == queue { runs + [run] } else { runs })
   }

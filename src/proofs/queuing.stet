@@ -149,6 +149,8 @@ proof fn following(view: View, queue: Int, runs: [Int], count: Int) {
   if count > 0 {
     following(view, queue, runs, count - 1)
     last = if count == 1 { head } else { runs[count - 2] }
+
+    // One more link leads to the next frame.
     prove queue_links(view)[last] == runs[count - 1] by { unfold queue_links(view) }
   }
 }

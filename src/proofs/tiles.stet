@@ -28,6 +28,7 @@ proof fn starts_are_unique(runs: Runs, starts: [Bool]) {
 
   claim runs.starts() == starts
 
+  // The first run and the frames are starts, and each other start comes straight after a frame.
   frames_start_runs(runs, starts)
 }
 
@@ -122,7 +123,6 @@ proof fn merging_tiles(runs: Runs, starts: [Bool], run: Int, after: Runs) {
 
   claim after.are_tiles(runs.merged_starts(starts, run))
 
-  frames_start_runs(runs, starts)
   a_run_is_a_tile(runs, starts, run)
   a_run_is_a_tile(runs, starts, start)
   last = if runs.is_frame.get(runs.end(run)) == false { runs.end(run) } else { run }
@@ -136,7 +136,10 @@ proof fn merging_tiles(runs: Runs, starts: [Bool], run: Int, after: Runs) {
     new_starts[other] == (starts[other] and not (start < other < end))
   }
 
+  // The merged run meets its neighbors.
   prove after.meets_neighbors(new_starts, start)
+
+  // So does each of the others.
   prove every other in 0..starts.size {
     if new_starts[other] { after.meets_neighbors(new_starts, other) }
   } by {
@@ -150,6 +153,4 @@ proof fn merging_tiles(runs: Runs, starts: [Bool], run: Int, after: Runs) {
   } by {
     a_run_is_a_tile(runs, starts, other)
   }
-
-  unfold after.are_tiles(new_starts)
 }
