@@ -146,7 +146,7 @@ inline fn Region.fits_in_queue(self, run: Address, queue: Size) -> Bool {
 }
 
 // Whether this seat owns the frame, and hasn't offered it.
-spec fn may_post(view: View, seat: Int, run: Int) -> Bool {
+spec fn owns_unoffered(view: View, seat: Int, run: Int) -> Bool {
   entry = entry_at(view, run)
   view.is_seated(seat) and entry.owner == seat and not (0 <= entry.destination < view.layout.seats)
 }
@@ -155,7 +155,7 @@ inline fn Region.post_run(edit self, seat: Seat, run: Address, queue: Size) {
   spec before = (old self).view()
   spec posted = entry_at(before, run).posted_to(before.layout.party_of(queue))
 
-  proved require @is_ready(), may_post(before, seat, run), before.has_place_for(run, queue)
+  proved require @is_ready(), owns_unoffered(before, seat, run), before.has_place_for(run, queue)
 
   claim never panics except [counter_is_full]
   claim @is_intact(old self)
@@ -281,7 +281,7 @@ fn Region.post_and_drop(
   spec inherited = entry_at(before, dropped).left_with(heir)
 
   proved require @is_ready(), before.is_seated(heir)
-  proved require may_post(before, seat, run), not before.is_in_queue(run, queue)
+  proved require owns_unoffered(before, seat, run), not before.is_in_queue(run, queue)
   proved require before.is_in_queue(dropped, queue), is_first_waiting(before, queue, dropped)
   proved require before.owner[dropped] == @layout.party_of(queue)
 
@@ -417,7 +417,7 @@ inline fn Region.move_to_back(self, edit intent: Intent, seat: Seat, run: Addres
   spec posted = entry_at(before, run).posted_to(@layout.party_of(queue))
 
   proved require @has_room_in(intent, 11), is_sound(before)
-  proved require may_post(before, seat, run), before.has_place_for(run, queue)
+  proved require owns_unoffered(before, seat, run), before.has_place_for(run, queue)
   proved require entry_at(before, run) == entry_at(@view(), run)
 
   claim never panics

@@ -2,13 +2,14 @@
 // one Intent and commits that, so an operation that's refused writes nothing.
 import ./entry as entries { Entry, entry_at, has_changed, has_same_entries, is_in, without_gone }
 import ./journal {
-  Address, Intent, Memory, Stopped, counter_is_full, max_intent_writes, intent_words,
+  Address, Intent, Memory, Stopped, counter_is_full, intent_words, max_intent_writes,
 }
-import ./layout as layouts { Field, Layout, Party, Seat, inbox, size_class, occupied_flag }
+import ./layout as layouts { Field, Layout, Party, Seat, inbox, occupied_flag, size_class }
 import ./problem { Problem }
 import ./soundness {
-  backlog_of, has_moved, has_moved_and_dropped, has_room, has_same_backlogs, has_same_frames,
-  has_reserved, home_of, is_arranged, is_first_waiting, is_free_run, is_sound, runs_of, starts_run,
+  backlog_of, has_moved, has_moved_and_dropped, has_reserved, has_room, has_same_backlogs,
+  has_same_frames, home_of, is_arranged, is_first_waiting, is_free_run, is_sound, runs_of,
+  starts_run,
 }
 import ./view as views { View, nobody }
 
