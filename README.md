@@ -49,13 +49,13 @@ fn main() {
 | `read(client, frame)` | Lends the bytes to the owner or a reader. |
 | `hold(client, frame)` | Makes the client a reader until it releases the frame, even if that's in a queue. |
 | `release(client, frame)` | Lets go. An owner's frame passes to its queue or recipient, or else to the reader in the lowest seat, or else is freed. |
-| `post(client, frame, queue)` | Moves the owner's frame to the back of a queue, in one step. A taker may post to another queue, or to the same one even at its limit. |
+| `post(client, frame, queue)` | Moves the owner's frame to the back of a queue in one step, unless it's on offer. A taker may post to another queue, or to the same one even at its limit. |
 | `post_latest(client, frame, queue)` | Does the same, but makes room in a full queue by dropping the earliest waiting frame, whose name it returns. |
 | `take(client, queue)` | Makes the client the owner of the earliest waiting frame, and returns it, or none. |
 | `finish(client, frame)` | Removes a taken frame from its queue. The taker still owns it. |
-| `offer(client, frame, to)` | Offers a frame that's in no queue to one recipient. The sender owns it until it's accepted. |
+| `offer(client, frame, to)` | Offers the owner's frame to a living client, unless it's already on offer or in a queue. The sender owns it until it's accepted. |
 | `accept(client)` | Makes the client the owner of the frame that it was offered first, and returns it, or none. |
-| `withdraw(client, frame)` | Cancels an offer. |
+| `withdraw(client, frame)` | Cancels the owner's offer. |
 | `repair(client)` | Completes an interrupted operation. Every other call here but `read` does this first. |
 | `sweep(client)` | Releases all that dead clients hold, and cancels offers to them. It counts the `clients`, the `frames` and `bytes` that it freed, and the taken frames that it `returned`. |
 | `leave(client)` | Releases all that this client holds, cancels offers to it, and ends it. |
@@ -157,12 +157,12 @@ bench/main.stet measured these on one core of a shared machine.
 
 ## What's proved
 These hold for a heap of any size, after any series of calls, and wherever a client is killed.
-- **A living client keeps its frames.** It loses a frame or an offer only by releasing or posting it, or through an `accept` or a `withdraw` of that offer. Only the owner's `write` changes a frame's bytes, and never while another living client reads it or has been offered it.
+- **A living client keeps its frames.** It loses one that it owns, reads or has been offered only by releasing or posting it, or when an `accept` or a `withdraw` ends that frame's handoff. Only the owner's `write` changes a frame's bytes, and never while another living client reads it or has been offered it.
 - **Every frame has one owner,** which is its queue or a client, although that client may be dead until a sweep.
 - **A posted frame stays in exactly one queue, with the same bytes,** until its taker finishes it or `post_latest` drops it. A queue keeps its order and never exceeds its limit, and a `take` gives its earliest waiting frame.
 - **A frame is dropped only if the new one is posted,** and only the earliest waiting frame of a full queue is dropped.
 - **A call happens completely or not at all.** The exceptions are that `sweep`, `leave` and a `join` that sweeps go a step at a time, and that a killed `post_latest` may leave its dropped frame for a sweep to free.
-- **A call that the table above allows succeeds,** unless its client is killed. An allocation is refused only if no run of free pages is long enough.
+- **A call that this page allows succeeds,** unless its client is killed. An allocation is refused only if no run of free pages is long enough.
 - **Repair takes at most 17 writes,** and stopping and repeating it doesn't change its outcome.
 - **After a sweep, the dead hold nothing.** If a sweep is stopped, the next one finishes the job.
 - **Every byte is counted once.** Frames never share a byte with each other or with the bookkeeping. `audit` never finds a flaw, and its accounts add up to the heap's size.
